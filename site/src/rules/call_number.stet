@@ -1,0 +1,45 @@
+// Call numbers, and the order in which they stand on the shelves. Dewey numbers such as 641.5,
+// Library of Congress classes such as QA76 and local ones such as FIC A all go by one rule.
+import text_search
+
+// Where a subject begins, as in "500", or its whole range, as in "500-599".
+pub type CallNumber = Text
+  where not first_of(it).is_empty(), "Enter a call number, such as 500, 500-599 or QA76."
+
+// What a call number is filed by, with the part that counts most first. `whole` is the count of its
+// digits and then the digits, so that QA9 comes before QA76 however long the number is. The digits
+// of `fraction` and `cutter` are decimals, which sort as text does.
+pub type FilingKey { letters: Text, whole: (Int, Text), fraction: Text, cutter: Text }
+pub FilingKey is Ordered
+
+const digits = ascii_set("0123456789")
+
+// The call number that a range begins with.
+pub fn first_of(call: Str) -> Text { call.replace("–", "-").cut('-').0.trim() }
+
+// The call number that a range ends with. One that isn't a range ends where it begins.
+pub fn last_of(call: Str) -> Text {
+  hyphenated = call.replace("–", "-")
+  last = (hyphenated.cut('-').1 else "").trim()
+  if last.is_empty() { first_of(call) } else { last }
+}
+
+pub fn filing_key(call: Str) -> FilingKey {
+  text = text_search.fold(first_of(call))
+  number_start = text.find_in(digits) else text.size
+  (whole, after_whole) = leading_digits(text[number_start..])
+  (fraction, cutter) = leading_digits(after_whole.strip_prefix(".") else after_whole)
+  significant = whole[whole.skip(0, ascii_set("0"))..]
+
+  FilingKey {
+    letters: text[..number_start].words().list().join(" "),
+    whole: (significant.size, significant),
+    fraction,
+    cutter: cutter.replace(".", " ").words().list().join(" "),
+  }
+}
+
+fn leading_digits(text: Str) -> (Str, Str) {
+  end = text.skip(0, digits)
+  (text[..end], text[end..])
+}

@@ -1,0 +1,65 @@
+// The library's subjects, which are always in call number order.
+import json { Json }
+import ./call_number { CallNumber, filing_key }
+import ./units { Feet, Height }
+
+pub type Name = Text where not it.is_blank(), "Enter a name."
+pub type Length = Feet where 0 <= it <= 1_000_000, "Enter from 0 to 1,000,000 feet."
+
+// The feet that are bought in a year, less those that are discarded.
+pub type Growth = Feet where -100_000 <= it <= 100_000, "Enter from -100,000 to 100,000 feet."
+
+// A number of years after the collection was measured.
+pub type Years = Int where 0 <= it <= 1_000
+
+// `height` is that of the subject's tallest books.
+pub data Subject is Json {
+  call: CallNumber,
+  name: Name,
+  length: Length,
+  growth: Growth,
+  height: Height,
+}
+
+// A subject that's being weeded shrinks to nothing, and stays there.
+pub fn Subject.length_after(self, years: Years) -> Feet { max(0, @length + @growth * years) }
+
+pub type Collection { pub readonly subjects: List<Subject> }
+  claim every later in 0..@subjects.size {
+    every earlier in 0..later {
+      filing_key(@subjects[earlier].call) <= filing_key(@subjects[later].call)
+    }
+  }
+
+// A collection is saved as its list of subjects, which is put in order again as it's read.
+pub Collection is StandIn {
+  fn stand_in(self) -> List<Subject> { @subjects }
+  fn from_stand_in(take subjects: List<Subject>) -> Collection? { Collection(subjects) }
+}
+
+// Subjects that have the same call number keep the order that they're given in.
+pub fn Collection.new(subjects: [Subject] = []) -> Collection {
+  claim is_permutation(result.subjects, subjects)
+
+  Collection { subjects: subjects.sorted_by(subject => filing_key(subject.call)) }
+}
+
+pub fn Collection.add(edit self, added: [Subject]) { self = Collection(@subjects + added) }
+
+pub fn Collection.replace(edit self, index: Size, subject: Subject) {
+  require index < @subjects.size
+
+  var subjects = copy @subjects
+  subjects[index] = subject
+  self = Collection(subjects)
+}
+
+pub fn Collection.remove(edit self, index: Size) {
+  require index < @subjects.size
+
+  @subjects.remove(index)
+}
+
+pub fn Collection.length_after(self, years: Years) -> Feet {
+  @subjects.sum(subject => subject.length_after(years))
+}

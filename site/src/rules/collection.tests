@@ -1,0 +1,28 @@
+fn named(call: CallNumber, name: Name) -> Subject {
+  Subject { call, name, length: 10, growth: 1.5, height: 10 }
+}
+
+fn names(collection: Collection) -> List<Text> { collection.subjects.map(it => "{it.name}") }
+
+test "subjects stay in call number order as they're added, changed and removed" {
+  var collection = Collection([named("700", "Art"), named("92", "Lives")])
+  collection.add([named("500", "Science"), named("700", "Folios")])
+  expect names(collection) == ["Lives", "Science", "Art", "Folios"]
+  collection.replace(0, named("920", "Lives"))
+  expect names(collection) == ["Science", "Art", "Folios", "Lives"]
+  collection.remove(1)
+  expect names(collection) == ["Science", "Folios", "Lives"]
+}
+
+test "a subject grows by the same length each year, and can't shrink below nothing" {
+  weeded = Subject { ..named("030", "Encyclopedias"), growth: -4 }
+  collection = Collection([named("500", "Science"), weeded])
+  expect collection.length_after(2) == 15
+  expect collection.length_after(3) == 14.5
+}
+
+test "a saved collection that's out of order is put back in order" {
+  saved = json.encode(Collection([named("100", "Philosophy"), named("200", "Religion")]))
+  expect names(json.decode<Collection>(saved.replace(`"100"`, `"300"`)))
+    == ["Religion", "Philosophy"]
+}
