@@ -1,0 +1,83 @@
+// One bookcase: its shelves, and the patch of floor that it stands on. Places on the floor are in
+// whole feet, east and south of the room's north-west corner.
+import json { Json }
+import ./units { Height }
+
+pub const max_room_feet = 200
+pub const max_bays = 20
+pub const max_shelves = 10
+
+pub type Coordinate = Int where -1_000 <= it <= 1_000
+pub type Bays = Int where 1 <= it <= max_bays, "Enter from 1 to 20 bays."
+pub type BayWidth = Int where 12 <= it <= 60, "Enter a width from 12 to 60 inches."
+pub type Openings = List<Height> where 1 <= it.size <= max_shelves
+
+pub table Direction | dx: Int | dy: Int {
+  north             | 0       | -1
+  east              | 1       | 0
+  south             | 0       | 1
+  west              | -1      | 0
+}
+
+pub Direction is Json
+
+pub table clockwise(direction: Direction) -> Direction {
+  :north => :east
+  :east  => :south
+  :south => :west
+  :west  => :north
+}
+
+pub fn opposite(direction: Direction) -> Direction { clockwise(clockwise(direction)) }
+
+pub table Side | letter: Str {
+  front        | "A"
+  back         | "B"
+}
+
+pub Side is Json
+
+pub data Area { left: Int, top: Int, right: Int, bottom: Int }
+
+// Areas that only touch don't overlap.
+pub fn Area.overlaps(self, other: Area) -> Bool {
+  @left < other.right and other.left < @right and @top < other.bottom and other.top < @bottom
+}
+
+// A bay is one upright stack of shelves, `bay_width` inches wide. Every bay has the same
+// `openings`, which are listed from the top down. `x` and `y` are the north-west corner.
+pub data Bookcase is Json {
+  x: Coordinate = 0,
+  y: Coordinate = 0,
+  facing: Direction = :south,
+  is_double_sided: Bool = false,
+  bays: Bays,
+  bay_width: BayWidth = 36,
+  openings: Openings,
+}
+
+pub fn Bookcase.has_side(self, side: Side) -> Bool { side == :front or @is_double_sided }
+
+pub fn Bookcase.sides(self) -> List<Side> { Side.all.filter(side => @has_side(side)) }
+
+pub fn Bookcase.facing_of(self, side: Side) -> Direction {
+  if side == :front { @facing } else { opposite(@facing) }
+}
+
+// The feet of floor that the bookcase takes along its length, rounded up.
+pub fn Bookcase.length(self) -> Int { (@bays * @bay_width + 11) / 12 }
+
+// Each side is a foot deep.
+pub fn Bookcase.depth(self) -> Int {
+  if @is_double_sided { 2 } else { 1 }
+}
+
+pub fn Bookcase.area(self) -> Area {
+  (across, down) = if @facing is :north | :south {
+    (@length(), @depth())
+  } else {
+    (@depth(), @length())
+  }
+
+  Area { left: @x, top: @y, right: @x + across, bottom: @y + down }
+}
