@@ -1,0 +1,120 @@
+// Pours the subjects onto the shelves. The page's three rules are claimed here, and they hold
+// however many shelves each subject is offered, so the search in spacing.stet needs no proof.
+import ./collection { Subject, Years }
+import ./shelves { FillLimit, Shelf }
+import ./units { Feet, Height }
+
+// What's on one shelf. `subject` is a place in the list of subjects. A shelf that's too low for
+// its subject is skipped, and has a length of 0.
+pub data Load { subject: Size, length: Feet }
+
+// `loads` follows the shelves, and stops where the spare ones begin. `overflow` has each subject's
+// length that found no shelf.
+pub data Shelving { loads: List<Load>, overflow: List<Feet> }
+
+// Subjects stay in order along the route.
+pub spec fn is_in_order(loads: [Load]) -> Bool {
+  every later in 0..loads.size {
+    every earlier in 0..later { loads[earlier].subject <= loads[later].subject }
+  }
+}
+
+pub spec fn shelved(loads: [Load], subject: Int) -> Int {
+  loads.sum(load => if load.subject == subject { load.length.units } else { 0 })
+}
+
+// The books are no taller than the opening, and stop at the limit. The two lengths are compared in
+// hundredths of an inch.
+pub spec fn fits(length: Feet, height: Height, shelf: Shelf, limit: Int) -> Bool {
+  (length == 0 or height <= shelf.opening) and 0 <= length.units * 12 <= shelf.width * limit
+}
+
+// Gives each subject the next `counts[i]` shelves, for the length that it has after `years`.
+pub fn pour(
+  subjects: [Subject],
+  years: Years,
+  shelves: [Shelf],
+  limit: FillLimit,
+  counts: [Size],
+) -> Shelving {
+  require counts.size == subjects.size
+  claim result.loads.size <= shelves.size and result.overflow.size == subjects.size
+  claim is_in_order(result.loads)
+  claim every i, subject in subjects {
+    result.overflow[i] >= 0
+      and shelved(result.loads, i) + result.overflow[i].units == subject.length_after(years).units
+  }
+
+  claim every i, load in result.loads {
+    load.subject < subjects.size
+      and fits(load.length, subjects[load.subject].height, shelves[i], limit)
+  }
+
+  var loads = List<Load>(), overflow = List<Feet>()
+  for index, subject in subjects {
+    invariant is_in_order(loads) and every load in loads { load.subject < index }
+    invariant every i in index..subjects.size { shelved(loads, i) == 0 }
+    invariant every i in 0..index {
+      overflow[i] >= 0
+        and shelved(loads, i) + overflow[i].units == subjects[i].length_after(years).units
+    }
+
+    start = loads.size
+    end = min(start + counts[index], shelves.size)
+    (lengths, left_over) =
+      spread(subject.length_after(years), subject.height, shelves[start..end], limit)
+    add_loads(edit loads, index, lengths)
+    overflow.push(left_over)
+  }
+
+  Shelving { loads, overflow }
+}
+
+fn add_loads(edit loads: List<Load>, subject: Size, lengths: [Feet]) {
+  claim loads == old loads + lengths.map(length => Load { subject, length })
+  claim every other: Int {
+    shelved(loads, other)
+      == shelved(old loads, other) + if other == subject { lengths.sum(it => it.units) } else { 0 }
+  }
+
+  for length in lengths { loads.push(Load { subject, length }) }
+}
+
+// Fills the shelves about equally, so that each has its share of the room to grow. Returns each
+// one's length, and what's left over.
+fn spread(length: Feet, height: Height, shelves: [Shelf], limit: FillLimit) -> (List<Feet>, Feet) {
+  require length >= 0
+  claim result.0.size == shelves.size
+  claim every i, placed in result.0 { fits(placed, height, shelves[i], limit) }
+  claim result.0.sum(placed => placed.units) + result.1.units == length.units
+
+  // No book is left over while one of its own shelves could take it.
+  claim result.1.units
+    == max(0, length.units - shelves.sum(shelf => shelf.room_for(height, limit).units))
+
+  var lengths = List<Feet>()
+  var left = length.units
+  var room_left = shelves.sum(shelf => shelf.room_for(height, limit).units)
+  spec excess = max(0, left - room_left)
+  for i, shelf in shelves {
+    invariant room_left == shelves[i..].sum(later => later.room_for(height, limit).units)
+    invariant left >= 0 and max(0, left - room_left) == excess
+
+    room = shelf.room_for(height, limit).units
+    share = share_of(left, room, room_left)
+    lengths.push(Feet.units(share))
+    left -= share
+    room_left -= room
+  }
+
+  (lengths, Feet.units(left))
+}
+
+// How much of `length` goes on a shelf that has `room` out of `all_room`.
+fn share_of(length: Int, room: Int, all_room: Int) -> Int {
+  require length >= 0 and 0 <= room <= all_room
+  claim 0 <= result <= min(length, room)
+  claim if length >= all_room { result == room } else { length - result <= all_room - room }
+
+  if length >= all_room { room } else { length * room / all_room }
+}

@@ -1,0 +1,57 @@
+// A floor's shelves, in the order that a reader meets them.
+import ./bookcase { BayWidth }
+import ./floor { Floor }
+import ./units { Feet, Height }
+
+// The percentage of a shelf's width that books may take.
+pub type FillLimit = Int where 10 <= it <= 100
+
+// `stop` counts faces along the route, `bay` counts from the reader's left, and `level` from the
+// top. `width` is in inches.
+pub data Shelf { stop: Size, bay: Size, level: Size, width: BayWidth, opening: Height }
+
+// The most books that the shelf may hold.
+pub fn Shelf.capacity(self, limit: FillLimit) -> Feet {
+  // Both sides are in hundredths of an inch.
+  claim 0 < result.units * 12 <= @width * limit < (result.units + 1) * 12
+
+  Feet.units(@width * limit / 12)
+}
+
+// The same for books of a given height, which is nothing if they're too tall for it.
+pub fn Shelf.room_for(self, height: Height, limit: FillLimit) -> Feet {
+  if height <= @opening { @capacity(limit) } else { 0 }
+}
+
+pub spec fn comes_before(a: Shelf, b: Shelf) -> Bool {
+  (a.stop, a.bay, a.level) < (b.stop, b.bay, b.level)
+}
+
+// The shelf is one of those that the route passes, and has its bookcase's real measurements.
+pub spec fn is_on(shelf: Shelf, floor: Floor) -> Bool {
+  shelf.stop < floor.route.size
+    and floor.bookcases.get(floor.route[shelf.stop].number) is some(standing)
+    and shelf.bay < standing.bays
+    and shelf.width == standing.bay_width
+    and standing.openings.get(shelf.level) == shelf.opening
+}
+
+// Readers go down each bay, and then on to the bay at its right.
+pub fn along_route(floor: Floor) -> List<Shelf> {
+  claim every shelf in result { is_on(shelf, floor) }
+  claim every later in 0..result.size {
+    every earlier in 0..later { comes_before(result[earlier], result[later]) }
+  }
+
+  var shelves = List<Shelf>()
+  for stop, face in floor.route {
+    standing = floor.bookcase_of(face)
+    for bay in 0..standing.bays {
+      for level, opening in standing.openings {
+        shelves.push(Shelf { stop, bay, level, width: standing.bay_width, opening })
+      }
+    }
+  }
+
+  shelves
+}
