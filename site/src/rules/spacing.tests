@@ -1,0 +1,115 @@
+import ./fixtures { shelves_of, subject }
+import ./units { Feet, Height, Inches }
+
+fn counts(subjects: [Subject], openings: [Height], spacing: Spacing = :by_growth) -> List<Size> {
+  shelf_counts(subjects, shelves_of(openings), 100, spacing)
+}
+
+test "the subject that grows three times as fast gets three times the spare shelves" {
+  subjects = [subject("1", 6, growth: 1), subject("2", 6, growth: 3), subject("3", 6, growth: -1)]
+  expect counts(subjects, [12; 18]) == [5, 11, 2]
+  expect counts(subjects, [12; 18], spacing: :evenly) == [6, 6, 6]
+}
+
+test "when tall books are hemmed in, the other subjects still share the rest" {
+  subjects = [
+    subject("1", 3, growth: 3, height: 14),
+    subject("2", 3, growth: 1),
+    subject("3", 3, growth: 2),
+  ]
+  expect counts(subjects, [14, 14, 12, 12, 12, 12, 12, 12, 12, 12]) == [2, 3, 5]
+}
+
+test "nobody is given more than a century of room" {
+  expect counts([subject("1", 3, growth: 0.06)], [12; 10]) == [3]
+}
+
+test "when there are too few shelves, it's the end of the collection that overflows" {
+  expect counts([subject("1", 4), subject("2", 4), subject("3", 4)], [12; 3]) == [2, 1, 0]
+}
+
+test "a few tall books don't push a long subject off the route" {
+  expect counts([subject("1", 5, height: 14), subject("2", 9)], [14, 12, 12, 12, 14]) == [1, 3]
+}
+
+test "books that fit nowhere take no shelves" {
+  expect counts([subject("1", 5, growth: 1, height: 30), subject("2", 3)], [12, 12]) == [0, 1]
+  expect counts([subject("1", 5, growth: 1)], []) == [0]
+  expect counts([], [12]).is_empty()
+}
+
+// The tests below compare the search with trying every way to divide a few shelves among three
+// subjects.
+
+type Few = Int where 0 <= it <= 3
+type SmallSubject { length: Few, growth: Few, is_tall: Bool }
+type SmallShelf { extra_feet: Few, is_tall: Bool }
+type SmallRow = List<SmallShelf> where it.size <= 14
+
+fn small_subjects(drawn: [SmallSubject]) -> List<Subject> {
+  drawn.map(
+    it => subject(
+      "1",
+      Feet.units(it.length * 170),
+      growth: Feet.units(it.growth * 30),
+      height: if it.is_tall { 14 } else { 10 },
+    )
+  )
+}
+
+fn small_shelves(drawn: SmallRow) -> List<Shelf> {
+  drawn.map(it => Shelf {
+    stop: 0,
+    bay: 0,
+    level: 0,
+    width: 12 + 12 * it.extra_feet,
+    opening: if it.is_tall { 14 } else { 10 },
+  })
+}
+
+fn every_division(total: Size) -> List<List<Size>> {
+  var divisions = List<List<Size>>()
+  for first in 0..=total {
+    for second in 0..=total - first { divisions.push([first, second, total - first - second]) }
+  }
+
+  divisions
+}
+
+fn overflows(subjects: [Subject], shelves: [Shelf], division: [Size], years: Int) -> List<Feet> {
+  List.filled_by(subjects.size, i => {
+    start = division[..i].sum()
+    room = shelves[start..start + division[i]].sum(it => it.room_for(subjects[i].height, 100))
+    max(0, subjects[i].length_after(years) - room)
+  })
+}
+
+fn years_lasted(subjects: [Subject], shelves: [Shelf], division: [Size]) -> Int {
+  for years in 0..100 {
+    if overflows(subjects, shelves, division, years).any(length => length > 0) { return years }
+  }
+
+  100
+}
+
+test "no other division puts off the first overflow for longer" (
+  drawn: [SmallSubject; 3],
+  row: SmallRow,
+) {
+  (subjects, shelves) = (small_subjects(drawn), small_shelves(row))
+  best = every_division(shelves.size).map(it => years_lasted(subjects, shelves, it)).max()
+  expect best == years_lasted(subjects, shelves, shelf_counts(subjects, shelves, 100, :by_growth))
+}
+
+test "no subject's overflow today could be less, unless another's were more" (
+  drawn: [SmallSubject; 3],
+  row: SmallRow,
+  spacing: Spacing,
+) {
+  (subjects, shelves) = (small_subjects(drawn), small_shelves(row))
+  found = overflows(subjects, shelves, shelf_counts(subjects, shelves, 100, spacing), 0)
+  for division in every_division(shelves.size) {
+    other = overflows(subjects, shelves, division, 0)
+    expect other == found or any i in 0..3 { other[i] > found[i] }
+  }
+}
