@@ -1,8 +1,9 @@
 // Short ways to write what the tests need.
 import ./bookcase { Bays, Bookcase, Openings }
 import ./call_number { CallNumber }
-import ./collection { Growth, Length, Subject }
-import ./floor { Face }
+import ./collection { Collection, Growth, Length, Subject }
+import ./floor { Face, Floor, Room }
+import ./plan { Plan }
 import ./shelves { Shelf }
 import ./units { Height }
 
@@ -30,4 +31,25 @@ pub fn shelves_of(openings: [Height]) -> List<Shelf> {
     width: 36,
     opening: openings[bay],
   })
+}
+
+// A plan that's small enough to work out by hand. At its limit of 80%, a shelf holds 2.4 feet.
+//
+//   Shelves  0-3  1A, two bays of 11 and 11 inches     Science  5 ft + 1 a year     shelves 0-3
+//   Shelves  4-7  1B, the same                         Cooking  3 ft + 1.5 a year   shelves 4-7
+//   Shelves 8-11  2A, two bays of 15 and 11 inches     Art      4 ft + 0.4 a year   shelves 8 and 10
+//                                                      History  2 ft - 0.5 a year   shelf 11
+pub fn small_plan() -> Plan {
+  var floor = Floor(Room { width: 30, depth: 20 })
+  floor.put(1, Bookcase { ..plain_case(2, [11, 11]), x: 4, y: 6, is_double_sided: true })
+  floor.put(2, Bookcase { ..plain_case(2, [15, 11]), x: 16, y: 6 })
+  floor.set_route([front(1), back(1), front(2)])
+  collection = Collection([
+    Subject { call: "700-799", name: "Art", length: 4, growth: 0.4, height: 14 },
+    Subject { call: "500-599", name: "Science", length: 5, growth: 1, height: 10 },
+    Subject { call: "900-999", name: "History", length: 2, growth: -0.5, height: 9 },
+    Subject { call: "641", name: "Cooking", length: 3, growth: 1.5, height: 11 },
+  ])
+
+  Plan { name: "Branch", year: 2030, limit: 80, collection, floor }
 }

@@ -1,0 +1,27 @@
+// Everything that the librarian enters. This is what's saved, and all the rest follows from it.
+import json { Json }
+import ./collection { Collection, Name }
+import ./floor { Floor, Room }
+import ./shelves { FillLimit }
+import ./spacing { Spacing }
+
+pub type Year = Int where 1900 <= it <= 2999, "Enter a year, such as 2027."
+
+// `year` is when the subjects were measured.
+pub data Plan is Json {
+  name: Name,
+  year: Year,
+  limit: FillLimit = 85,
+  spacing: Spacing = :by_growth,
+  collection: Collection,
+  floor: Floor,
+}
+
+pub fn Plan.empty(year: Year) -> Plan {
+  Plan {
+    name: "New plan",
+    year,
+    collection: Collection(),
+    floor: Floor(Room { width: 52, depth: 26 }),
+  }
+}
