@@ -1,0 +1,79 @@
+// The forecast in a sentence or two.
+import ./forecast { Forecast, Section }
+import ./plan { Plan }
+import ./units { show_feet, show_inches }
+
+pub data Verdict { headline: Text, detail: Text }
+
+pub fn verdict_on(forecast: Forecast) -> Verdict {
+  plan = forecast.plan
+  if plan.floor.bookcases.is_empty() {
+    return Verdict { headline: "An empty room", detail: "Add a bookcase to begin." }
+  }
+
+  if plan.collection.subjects.is_empty() {
+    return Verdict {
+      headline: "Nothing to shelve yet",
+      detail: "Add a subject, with its length and its yearly growth.",
+    }
+  }
+
+  if plan.floor.route.is_empty() {
+    return Verdict {
+      headline: "The books have no route to follow",
+      detail: "Draw the order in which readers walk the bookcases.",
+    }
+  }
+
+  year = forecast.first_year() else return Verdict {
+    headline: "Nothing runs out of room",
+    detail: "Every subject fits, and none is growing.",
+  }
+
+  first = forecast.sections.filter(section => section.runs_out == year)
+  if year == plan.year { return shortage(forecast, first[0]) }
+
+  who = match first {
+    [only] => "{only.subject.name} runs"
+    [one, other] => "{one.subject.name} and {other.subject.name} run"
+    else => "{first.size} sections run"
+  }
+
+  Verdict { headline: "{who} out of room first, in {year}", detail: spacing_advice(plan, year) }
+}
+
+fn shortage(forecast: Forecast, first: Section) -> Verdict {
+  overflow = forecast.shelving_after(0).overflow.sum()
+  subject = first.subject
+  too_low = forecast.shelves.count(shelf => shelf.opening < subject.height)
+  needs = "{subject.name} needs {show_inches(subject.height)} openings"
+  detail = if too_low == forecast.shelves.size {
+    "{needs}, and the route has none."
+  } else if too_low > 0 {
+    "{needs}, and too few come at its place on the route."
+  } else {
+    "Add a bookcase to the route, or raise the fill limit."
+  }
+
+  Verdict {
+    headline: "{show_feet(overflow)} of books have no shelf in {forecast.plan.year}",
+    detail,
+  }
+}
+
+// Compares the plan, whose first section runs out in `year`, with the other way of spacing it.
+fn spacing_advice(plan: Plan, year: Int) -> Text {
+  is_by_growth = plan.spacing == :by_growth
+  other = Forecast(Plan { ..plan, spacing: if is_by_growth { :evenly } else { :by_growth } })
+  gap = ((other.first_year() else year) - year).abs()
+  if gap == 0 {
+    return "That's so whether the spare room is shared by growth or evenly."
+  }
+
+  years = gap.with_noun("year", "years")
+  if is_by_growth {
+    "That's {years} later than if the spare room were shared evenly."
+  } else {
+    "Sharing the spare room by growth would put that off by {years}."
+  }
+}

@@ -1,0 +1,37 @@
+import ./collection { Collection, Subject }
+import ./fixtures { small_plan, subject }
+
+fn said_of(plan: Plan) -> Text {
+  verdict = verdict_on(Forecast(plan))
+  "{verdict.headline}. {verdict.detail}"
+}
+
+fn holding(subjects: [Subject]) -> Plan {
+  Plan { ..small_plan(), collection: Collection(subjects) }
+}
+
+test "the verdict names who runs out first, and what the spacing is worth" {
+  // By growth, the second subject has 11 shelves, or 26.4 feet. Evenly, it has 6, or 14.4 feet.
+  plan = holding([subject("1", 2), subject("2", 2, growth: 2)])
+  expect said_of(plan)
+    == "Class 2 runs out of room first, in 2043. That's 6 years later than if the spare room were shared evenly."
+  expect said_of(Plan { ..plan, spacing: :evenly })
+    == "Class 2 runs out of room first, in 2037. Sharing the spare room by growth would put that off by 6 years."
+}
+
+test "sections that run out together are named or counted" {
+  alike = ["1", "2", "3"].map(call => subject(call, 2, growth: 2))
+  expect said_of(holding(alike[..2]))
+    .starts_with("Class 1 and Class 2 run out of room first, in 2037. That's so whether")
+  expect said_of(holding(alike)).starts_with("3 sections run out of room first, in 2034.")
+  expect said_of(holding([subject("1", 2)])).starts_with("Nothing runs out of room.")
+}
+
+test "a shortage today comes with its cause" {
+  expect said_of(holding([subject("1", 30)]))
+    == "1.2 ft of books have no shelf in 2030. Add a bookcase to the route, or raise the fill limit."
+  expect said_of(holding([subject("1", 5, height: 16)]))
+    .ends_with("needs 16 in openings, and the route has none.")
+  expect said_of(holding([subject("1", 5, height: 15)]))
+    .ends_with("too few come at its place on the route.")
+}

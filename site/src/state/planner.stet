@@ -1,0 +1,61 @@
+// The plan that's open. It's saved in the browser at each change, and every change can be undone.
+import locale
+import storage
+import extra/undo
+import ../rules/forecast { Forecast }
+import ../rules/plan { Plan, Year }
+import ../rules/sample
+
+pub var this_year: Year = Year.of(locale.local_date(Clock.now())?.year else 0) else 2027
+
+var history = undo.History<Plan>.new(max_steps: 200)
+
+// A change that's being shown in the middle of a gesture, and hasn't been saved.
+var draft: Plan? = none
+
+live saved = storage.slot("plan", sample.plan(@this_year), on.outside_change: forget_history())
+
+pub live current = @draft else @saved.value
+pub live outlook = Forecast(@current)
+pub live can_undo = @history.can_undo()
+pub live can_redo = @history.can_redo()
+pub live is_unreadable = @saved.is_unreadable
+
+// Makes a change as one step. If it fails, the plan stays as it was.
+pub fn change<E>(make_change: fn(edit Plan) fails E) fails E {
+  var changed = latest()
+  @history.change(edit changed, make_change)
+  @saved.set(changed)
+}
+
+// Shows a change without making it, in place of any that was being shown.
+pub fn preview(make_change: fn(edit Plan)) {
+  var changed = @saved.value
+  make_change(edit changed)
+  @draft = changed
+}
+
+pub fn end_preview() { @draft = none }
+
+pub fn step_back() {
+  var changed = latest()
+  if @history.undo(edit changed) { @saved.set(changed) }
+}
+
+pub fn step_forward() {
+  var changed = latest()
+  if @history.redo(edit changed) { @saved.set(changed) }
+}
+
+// A tab that was asleep may not have heard of another tab's changes.
+fn latest() -> Plan {
+  end_preview()
+  @saved.read_again()
+  @saved.value
+}
+
+// Undo would otherwise erase what another tab has done.
+fn forget_history() {
+  end_preview()
+  @history.clear()
+}

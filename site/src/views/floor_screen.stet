@@ -1,0 +1,17 @@
+// The main screen: the verdict, the floor plan, and the shelves as readers see them.
+import ../rules/verdict { verdict_on }
+import ../state/planner
+import ./sections { Sections }
+import ./year_bar { YearBar }
+
+pub view FloorScreen() {
+  live said = verdict_on(planner.outlook)
+
+  <hgroup class="screen-title"><h2>{@said.headline}</h2><p>{@said.detail}</p></hgroup>
+  <div class="workspace">
+    <div class="drawings">
+      <YearBar/>
+    </div>
+    <aside><Sections/></aside>
+  </div>
+}

@@ -1,0 +1,66 @@
+// Each section's years of room, as a chart, and the two settings that they depend on.
+import ../rules/forecast { Section }
+import ../rules/spacing { Spacing }
+import ../state/planner
+import ../state/timeline
+import ./colors { cloth }
+
+pub view Sections() {
+  <section class="panel sections" aria-label="Sections">
+    <h3>"When each section runs out"</h3>
+    if planner.outlook.sections.is_empty() { <p class="muted">"There are no subjects yet."</p> }
+    <ol>
+      for section in planner.outlook.sections { <li><SectionRow section={section}/></li> }
+    </ol>
+    <Settings/>
+  </section>
+}
+
+view SectionRow(section: Section) {
+  live years_of_room = section.runs_out.map(year => year - planner.current.year) else timeline.last
+
+  <div class="section" class.is-out={section.has_run_out(timeline.year)}>
+    <span class="call">{section.subject.call}</span>
+    <span class="name">{section.subject.name}</span>
+    <span class="track">
+      <span
+        class="bar"
+        style.width="{percent_of_timeline(@years_of_room)}%"
+        style.background-color={cloth(section.index)}
+      ></span>
+      <span class="spent" style.width="{percent_of_timeline(timeline.years_on)}%"></span>
+    </span>
+    <span class="runs-out">{section.runs_out.map(year => "{year}") else "Never"}</span>
+  </div>
+}
+
+fn percent_of_timeline(years: Int) -> Int { min(years, timeline.last) * 100 / timeline.last }
+
+view Settings() {
+  <div class="settings">
+    <label for="limit">"Fill limit"</label>
+    <div class="limit">
+      <input
+        id="limit"
+        type="range"
+        min="10"
+        max="100"
+        value={planner.current.limit}
+        on.input={planner.preview(plan => plan.limit = value)}
+        on.change={planner.change(plan => plan.limit = value)}
+      />
+      <output for="limit">"{planner.current.limit}%"</output>
+    </div>
+    <span id="spacing">"Spare room"</span>
+    <div class="segmented" role="group" aria-labelledby="spacing">
+      for choice in Spacing.all {
+        <button
+          aria-pressed={planner.current.spacing == choice}
+          on.click={planner.change(plan => plan.spacing = choice)}
+        >
+          {choice.label}
+        </button>
+      }
+    </div>
+  </div>
+}
