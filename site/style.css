@@ -11,8 +11,8 @@
   --backboard: light-dark(#f1e7d3, #2b251e);
 }
 
-body { background: var(--paper) }
-h1, h2, h3 { margin: 0; letter-spacing: 0 }
+html, body { background: var(--paper) }
+h1, h2, h3 { margin: 0; font-family: var(--font-heading); letter-spacing: 0 }
 h3 { font-size: 1.15rem }
 
 .app { max-width: 100rem; margin-inline: auto; padding: 0 1.25rem 2rem; outline: none }
@@ -44,6 +44,10 @@ h3 { font-size: 1.15rem }
   background: var(--card);
   box-shadow: 0 1px 3px #3a2a1012;
 }
+
+.key { display: flex; flex-wrap: wrap; gap: 0.2rem 0.8rem; margin: 0; padding: 0; font-size: 0.8rem; color: var(--muted-foreground) }
+.key li { display: flex; align-items: center; gap: 0.3rem; margin: 0 }
+.swatch { display: inline-block; flex: none; width: 0.75rem; height: 0.75rem; border-radius: 2px }
 
 @media (width < 44rem) {
   .app { padding-inline: 0.6rem }

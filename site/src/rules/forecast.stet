@@ -22,6 +22,8 @@ pub data Section {
 
 pub fn Section.has_run_out(self, year: Int) -> Bool { @runs_out is some(last) and last <= year }
 
+pub fn Section.year_text(self) -> Text { @runs_out.map(year => "{year}") else "Never" }
+
 pub type Forecast {
   pub readonly plan: Plan,
   pub readonly shelves: List<Shelf>,

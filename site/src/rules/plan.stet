@@ -22,6 +22,6 @@ pub fn Plan.empty(year: Year) -> Plan {
     name: "New plan",
     year,
     collection: Collection(),
-    floor: Floor(Room { width: 52, depth: 26 }),
+    floor: Floor(Room { width: 54, depth: 24 }),
   }
 }

@@ -1,4 +1,5 @@
 // The year that the page is showing, and what's on the shelves then.
+import ../rules/stops { stops_of }
 import ./planner
 
 pub const last = 30
@@ -10,6 +11,7 @@ pub var is_playing = false
 
 pub live year = planner.current.year + @years_on
 pub live shelving = planner.outlook.shelving_after(@years_on)
+pub live route_stops = stops_of(planner.outlook, @shelving)
 
 pub fn go_to(years: YearsOn) {
   @is_playing = false

@@ -1,3 +1,7 @@
+// What color the books are drawn in.
+import ../state/planner
+import ../state/timeline
+
 // The colors of book cloth, in an order that keeps neighboring subjects easy to tell apart.
 const cloths: [Literal] = [
   "#3a7ca5", "#d9a036", "#7d5ba6", "#3f9177", "#d9805f", "#52619e",
@@ -5,3 +9,35 @@ const cloths: [Literal] = [
 ]
 
 pub fn cloth(subject: Size) -> Literal { cloths[subject % cloths.size] }
+
+// How soon a section runs out, counting from the year that's showing.
+pub table Urgency | label: Str    | color: Literal {
+  out             | "Out of room" | "#c62f22"
+  soon            | "1–5"         | "#e8752a"
+  decade          | "6–10"        | "#e9b23c"
+  later           | "11–20"       | "#8dbba4"
+  distant         | "Over 20"     | "#44809e"
+}
+
+table urgency(years_left: Int?) -> Urgency {
+  some(..=0)    => :out
+  some(1..=5)   => :soon
+  some(6..=10)  => :decade
+  some(11..=20) => :later
+  else          => :distant
+}
+
+pub table Coloring | label: Str {
+  subjects         | "By subject"
+  years_left       | "Years left"
+}
+
+pub var coloring = Coloring.subjects
+
+// The color of each subject's books. Those that have run out of room are red in either coloring.
+pub live of_books = planner.outlook.sections.map(section => {
+  level = urgency(section.runs_out.map(year => year - timeline.year))
+  if @coloring == :years_left or level == :out { level.color } else { cloth(section.index) }
+})
+
+pub fn color_by(choice: Coloring) { @coloring = choice }

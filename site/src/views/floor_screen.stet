@@ -1,6 +1,7 @@
 // The main screen: the verdict, the floor plan, and the shelves as readers see them.
 import ../rules/verdict { verdict_on }
 import ../state/planner
+import ./floor_panel { FloorPanel }
 import ./sections { Sections }
 import ./year_bar { YearBar }
 
@@ -11,6 +12,7 @@ pub view FloorScreen() {
   <div class="workspace">
     <div class="drawings">
       <YearBar/>
+      <FloorPanel/>
     </div>
     <aside><Sections/></aside>
   </div>

@@ -30,7 +30,7 @@ view SectionRow(section: Section) {
       ></span>
       <span class="spent" style.width="{percent_of_timeline(timeline.years_on)}%"></span>
     </span>
-    <span class="runs-out">{section.runs_out.map(year => "{year}") else "Never"}</span>
+    <span class="runs-out">{section.year_text()}</span>
   </div>
 }
 

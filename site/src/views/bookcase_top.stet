@@ -1,0 +1,74 @@
+// A bookcase from above, with each bay's books drawn as long as the bay is full.
+import ../rules/bookcase { Bookcase, Direction }
+import ../rules/floor { Face }
+import ../rules/frontage { frontage_of }
+import ../rules/stops { Stop }
+import ../state/timeline
+import ./colors
+
+// A face is drawn as if it looked south, and then turned by this many degrees.
+pub table degrees(facing: Direction) -> Int {
+  :south => 0
+  :west  => 90
+  :north => 180
+  :east  => 270
+}
+
+pub view BookcaseTop(number: Int, standing: Bookcase, ...g) {
+  live area = standing.area()
+
+  <g class="bookcase" id="bookcase-{number}" aria-label="Bookcase {number}" ...>
+    <rect
+      class="carcass"
+      x={@area.left}
+      y={@area.top}
+      width={@area.right - @area.left}
+      height={@area.bottom - @area.top}
+      rx="0.12"
+    />
+    for side in standing.sides() {
+      <FaceTop face={Face { number, side }} standing={standing}/>
+    }
+    <g
+      class="plate"
+      transform="translate({F64(@area.left + @area.right) / 2.0} {F64(@area.top + @area.bottom) / 2.0})"
+    >
+      <circle r="0.6"/>
+      <text y="0.23">"{number}"</text>
+    </g>
+  </g>
+}
+
+view FaceTop(face: Face, standing: Bookcase) {
+  live edge = frontage_of(standing, face.side)
+  live bay_length = F64(@edge.length) / F64(standing.bays)
+  live visit = timeline.route_stops.first_where(stop => stop.face == face)
+
+  <g
+    class="face"
+    class.off-route={@visit is none}
+    transform="translate({@edge.corner.x} {@edge.corner.y}) rotate({degrees(@edge.facing)})"
+  >
+    <rect class="boards" y="-0.9" width={@edge.length} height="0.8"/>
+    if @visit is some(stop) { <BookTops stop={stop}/> }
+    for bay in 0..=standing.bays {
+      <rect class="upright" x={F64(bay) * @bay_length - 0.06} y="-0.95" width="0.12" height="0.9"/>
+    }
+  </g>
+}
+
+// Each shelf has an equal slice of the face's length.
+view BookTops(stop: Stop) {
+  live slice = F64(stop.bookcase.length()) / F64(stop.slots.size)
+
+  for stretch in stop.stretches() key stretch.from {
+    x = F64(stretch.from) * @slice
+    width = F64(stretch.to - stretch.from) * @slice
+    filled = width * F64(stretch.length.units) / F64(stretch.room.units)
+    <g fill={colors.of_books.get(stretch.subject)}>
+      <rect class="room" x={x} y="-0.9" width={width} height="0.8"/>
+      <rect class="books" x={x} y="-0.9" width={filled} height="0.8"/>
+      <rect class="texture" x={x} y="-0.9" width={filled} height="0.8" fill="url(#book-tops)"/>
+    </g>
+  }
+}

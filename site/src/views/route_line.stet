@@ -1,0 +1,64 @@
+// The walking route on the floor plan, and the signs along it where each subject begins.
+import ../rules/call_number { first_of }
+import ../rules/floor { Floor }
+import ../rules/frontage { Point, frontage_of }
+import ../rules/forecast { Section }
+import ../rules/walk { corners, legs_of }
+import ../state/planner
+import ./bookcase_top { degrees }
+import ./colors
+
+pub view RouteLine(floor: Floor) {
+  live legs = legs_of(floor)
+
+  <g class="route">
+    for leg in @legs key leg.face {
+      standing = floor.bookcases.get(leg.face.number) else continue
+      edge = frontage_of(standing, leg.face.side)
+      <g class="leg" class.is-blocked={leg.is_blocked}>
+        <polyline points={corners(leg.points).map(it => "{it.x},{it.y}").join(" ")}/>
+        <path
+          d="M-.3 -.32L.35 0L-.3 .32Z"
+          transform="translate({edge.corner.x} {edge.corner.y}) rotate({degrees(edge.facing)}) translate({F64(edge.length) / 2.0} 1)"
+        />
+      </g>
+    }
+    if @legs.first() is some(first) {
+      <circle cx={first.points[0].x} cy={first.points[0].y} r="0.32"/>
+    }
+  </g>
+}
+
+pub view Signposts(floor: Floor) {
+  for (section, point) in signposts(floor, planner.outlook.sections) key section.index {
+    words = match colors.coloring {
+      :subjects => first_of(section.subject.call)
+      :years_left => section.year_text()
+    }
+    <Sign point={point} words={words} color={colors.of_books.get(section.index)}/>
+  }
+}
+
+// Where each section begins, leaving out any whose sign would cover an earlier one.
+fn signposts(floor: Floor, sections: [Section]) -> List<(Section, Point)> {
+  var posts = List<(Section, Point)>()
+  for section in sections {
+    shelf = section.usable.first() else continue
+    face = floor.route[shelf.stop]
+    lane = frontage_of(floor.bookcase_of(face), face.side).lane()
+    point = lane[min(shelf.bay * shelf.width / 12, lane.size - 1)]
+    is_clear = posts.all(((_, other)) => other.y != point.y or (other.x - point.x).abs() >= 2)
+    if is_clear { posts.push((section, point)) }
+  }
+
+  posts
+}
+
+view Sign(point: Point, words: Str, color: Literal?) {
+  live width = 0.6 + 0.4 * F64(words.char_count())
+
+  <g class="sign" transform="translate({point.x} {point.y})">
+    <rect x={-@width / 2.0} y="-0.52" width={@width} height="1.04" rx="0.52" stroke={color}/>
+    <text y="0.23">{words}</text>
+  </g>
+}
