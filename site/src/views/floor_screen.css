@@ -5,5 +5,6 @@ aside { position: sticky; top: 0.5rem; display: grid; grid-template: minmax(0, 1
 @media (width < 62rem) {
   .workspace { display: flex; flex-direction: column; align-items: stretch }
   .drawings { display: contents }
+  .last { order: 1 }
   aside { position: static; max-height: none }
 }

@@ -1,6 +1,7 @@
 // The main screen: the verdict, the floor plan, and the shelves as readers see them.
 import ../rules/verdict { verdict_on }
 import ../state/planner
+import ./elevations { Elevations }
 import ./floor_panel { FloorPanel }
 import ./sections { Sections }
 import ./year_bar { YearBar }
@@ -13,6 +14,7 @@ pub view FloorScreen() {
     <div class="drawings">
       <YearBar/>
       <FloorPanel/>
+      <div class="last"><Elevations/></div>
     </div>
     <aside><Sections/></aside>
   </div>

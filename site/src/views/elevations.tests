@@ -1,0 +1,38 @@
+import test_tabs { BrowserTab, css }
+import ../steps { open_small_plan }
+
+with test_tabs
+
+// An attribute of part of a shelf in 2A, where Art has the first and the third.
+fn drawn(tab: BrowserTab, shelf: Int, part: Str, name: Str) -> Text {
+  tab.attribute(css("#face-2-front .shelf:nth-of-type({shelf}) {part}"), name) else "none"
+}
+
+test "the faces are drawn in walking order, with what they hold" {
+  expect open_small_plan().texts(css("figcaption"))
+    == ["1A Science", "1B Cooking", "2A Art, History"]
+}
+
+test "books and shelves are drawn to scale" {
+  tab = open_small_plan()
+  expect drawn(tab, 1, ".books", "width") == "24" and drawn(tab, 1, ".books", "height") == "14"
+  expect drawn(tab, 1, ".opening", "width") == "28.8"
+    and drawn(tab, 1, ".opening", "height") == "15"
+  expect drawn(tab, 4, "", "transform") == "translate(40 17)"
+  expect drawn(tab, 1, "", "data-tip") == "Art: 2 ft of 2.4 ft, 15 in opening"
+}
+
+test "a shelf that's too low is hatched, and says why" {
+  tab = open_small_plan()
+  expect tab.count(css(".shelf .skipped")) == 1 and tab.count(css(".shelf .books")) == 11
+  expect drawn(tab, 2, "", "data-tip") == "11 in opening, too low for Art at 14 in"
+}
+
+test "books stop at the limit, and the rest are listed as overflow" {
+  tab = open_small_plan()
+  expect tab.count(css(".overflow")) == 0
+  tab.type("Year", "5")
+  expect drawn(tab, 1, ".books", "width") == "28.8"
+  expect drawn(tab, 4, "", "data-tip") == "History: 0 ft of 2.4 ft, 11 in opening"
+  expect tab.texts(css(".overflow li")) == ["Science 0.4 ft", "Cooking 0.9 ft", "Art 1.2 ft"]
+}
