@@ -34,6 +34,12 @@ h3 { font-size: 1.15rem }
 .masthead p { margin: 0; overflow: hidden; font-size: 0.8rem; text-overflow: ellipsis; white-space: nowrap }
 .plan-buttons { justify-content: end }
 
+.top-bar [role="tablist"] { align-self: end; width: auto; margin-bottom: -0.5rem; border: 0; box-shadow: none }
+main > [role="tabpanel"] { display: block; margin: 0; padding: 0 }
+
+.screen-header { display: flex; flex-wrap: wrap; align-items: center; justify-content: space-between; gap: 0 1rem }
+.screen-header > .row { --gap: 0.4rem; margin-block: 0.5rem }
+.screen-header button:not(.primary) { border: 1px solid var(--border); background: var(--card) }
 .screen-title { display: flex; flex-wrap: wrap; align-items: baseline; gap: 0.1rem 1rem; margin-block: 0.9rem 0.75rem }
 .screen-title h2 { font-size: 1.75rem; line-height: 1.15; overflow-wrap: anywhere }
 .screen-title p { margin: 0 }
@@ -45,6 +51,11 @@ h3 { font-size: 1.15rem }
   box-shadow: 0 1px 3px #3a2a1012;
 }
 
+.panel-header { display: flex; align-items: center; justify-content: space-between; gap: 0.5rem }
+
+.fields { display: grid; grid-auto-columns: minmax(0, 1fr); grid-auto-flow: column; align-items: start; gap: 0.75rem }
+.apart { margin-inline-end: auto }
+
 .key { display: flex; flex-wrap: wrap; gap: 0.2rem 0.8rem; margin: 0; padding: 0; font-size: 0.8rem; color: var(--muted-foreground) }
 .key li { display: flex; align-items: center; gap: 0.3rem; margin: 0 }
 .swatch { display: inline-block; flex: none; width: 0.75rem; height: 0.75rem; border-radius: 2px }
@@ -52,6 +63,7 @@ h3 { font-size: 1.15rem }
 @media (width < 44rem) {
   .app { padding-inline: 0.6rem }
   .plan-buttons { flex: none }
+  .top-bar [role="tablist"] { order: 1; width: 100% }
   .screen-title h2 { font-size: 1.4rem }
 }
 

@@ -1,12 +1,22 @@
 import icons { Icon }
 import site
 import widgets/shortcuts { Command }
+import widgets/tabs
 import widgets/toasts
 import widgets/tooltips
 import ./state/planner
 import ./views/floor_screen { FloorScreen }
+import ./views/subject_dialog { SubjectDialog }
+import ./views/subjects_screen { SubjectsScreen }
 
 const config = site.Config { base: "./" }
+
+table Screen | label: Str {
+  floor      | "Floor plan"
+  subjects   | "Subjects"
+}
+
+var screen = Screen.floor
 
 type Shortcut = undo | redo
 
@@ -37,8 +47,14 @@ view Page() {
           "The plan that was saved in this browser couldn't be read, so this is the sample."
         </p>
       }
-      <FloorScreen/>
+      <tabs.Panel id="screens">
+        match @screen {
+          :floor => <FloorScreen/>
+          :subjects => <SubjectsScreen/>
+        }
+      </tabs.Panel>
     </main>
+    <SubjectDialog/>
     <toasts.ToastList/>
     <tooltips.Tooltips/>
   </div>
@@ -50,6 +66,15 @@ view TopBar() {
       <Icon name={icons.library_big}/>
       <hgroup><h1>"Shelving With Room to Grow"</h1><p>{planner.current.name}</p></hgroup>
     </div>
+    <tabs.Tabs
+      id="screens"
+      aria-label="Screens"
+      items={Screen.all}
+      selected={@screen}
+      on.select={@screen = value}
+    >
+      view label(item) { {item.label} }
+    </tabs.Tabs>
     <div class="plan-buttons">
       <button
         class="ghost icon"

@@ -46,18 +46,19 @@ pub fn Collection.new(subjects: [Subject] = []) -> Collection {
 
 pub fn Collection.add(edit self, added: [Subject]) { self = Collection(@subjects + added) }
 
-pub fn Collection.replace(edit self, index: Size, subject: Subject) {
-  require index < @subjects.size
-
+// Adds a subject, in place of `replacing` if that's here.
+pub fn Collection.put(edit self, subject: Subject, replacing: Subject? = none) {
   var subjects = copy @subjects
-  subjects[index] = subject
+  match subjects.find_where(other => replacing == other) {
+    some(index) => subjects[index] = subject
+    none => subjects.push(subject)
+  }
+
   self = Collection(subjects)
 }
 
-pub fn Collection.remove(edit self, index: Size) {
-  require index < @subjects.size
-
-  @subjects.remove(index)
+pub fn Collection.remove(edit self, subject: Subject) {
+  if @subjects.find(subject) is some(index) { @subjects.remove(index) }
 }
 
 pub fn Collection.length_after(self, years: Years) -> Feet {

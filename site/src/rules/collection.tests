@@ -8,9 +8,9 @@ test "subjects stay in call number order as they're added, changed and removed" 
   var collection = Collection([named("700", "Art"), named("92", "Lives")])
   collection.add([named("500", "Science"), named("700", "Folios")])
   expect names(collection) == ["Lives", "Science", "Art", "Folios"]
-  collection.replace(0, named("920", "Lives"))
+  collection.put(named("920", "Lives"), replacing: named("92", "Lives"))
   expect names(collection) == ["Science", "Art", "Folios", "Lives"]
-  collection.remove(1)
+  collection.remove(named("700", "Art"))
   expect names(collection) == ["Science", "Folios", "Lives"]
 }
 

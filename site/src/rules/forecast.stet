@@ -22,7 +22,7 @@ pub data Section {
 
 pub fn Section.has_run_out(self, year: Int) -> Bool { @runs_out is some(last) and last <= year }
 
-pub fn Section.year_text(self) -> Text { @runs_out.map(year => "{year}") else "Never" }
+pub fn year_or_never(runs_out: Int?) -> Text { runs_out.map(year => "{year}") else "Never" }
 
 pub type Forecast {
   pub readonly plan: Plan,

@@ -1,4 +1,5 @@
 // What color the books are drawn in.
+import ../rules/collection { Subject }
 import ../state/planner
 import ../state/timeline
 
@@ -32,12 +33,20 @@ pub table Coloring | label: Str {
   years_left       | "Years left"
 }
 
+const faded: Literal = "#a9a091"
+
 pub var coloring = Coloring.subjects
+
+// While the pointer is on one subject in the list, the others fade.
+var picked_out: Subject? = none
+live is_picking = @picked_out is some(subject) and planner.current.collection.subjects.has(subject)
 
 // The color of each subject's books. Those that have run out of room are red in either coloring.
 pub live of_books = planner.outlook.sections.map(section => {
+  if @is_picking and @picked_out != section.subject { return faded }
   level = urgency(section.runs_out.map(year => year - timeline.year))
   if @coloring == :years_left or level == :out { level.color } else { cloth(section.index) }
 })
 
 pub fn color_by(choice: Coloring) { @coloring = choice }
+pub fn pick_out(subject: Subject?) { @picked_out = subject }

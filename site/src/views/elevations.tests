@@ -36,3 +36,12 @@ test "books stop at the limit, and the rest are listed as overflow" {
   expect drawn(tab, 4, "", "data-tip") == "History: 0 ft of 2.4 ft, 11 in opening"
   expect tab.texts(css(".overflow li")) == ["Science 0.4 ft", "Cooking 0.9 ft", "Art 1.2 ft"]
 }
+
+test "pointing at a section picks out its shelves" {
+  tab = open_small_plan()
+  tab.hover(css(".section", showing: "History"))
+  expect drawn(tab, 1, ".books", "fill") == "#a9a091"
+    and drawn(tab, 4, ".books", "fill") == "#3f9177"
+  tab.hover(css("h2"))
+  expect drawn(tab, 1, ".books", "fill") == "#7d5ba6"
+}

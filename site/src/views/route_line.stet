@@ -2,7 +2,7 @@
 import ../rules/call_number { first_of }
 import ../rules/floor { Floor }
 import ../rules/frontage { Point, frontage_of }
-import ../rules/forecast { Section }
+import ../rules/forecast { Section, year_or_never }
 import ../rules/walk { corners, legs_of }
 import ../state/planner
 import ./bookcase_top { degrees }
@@ -33,7 +33,7 @@ pub view Signposts(floor: Floor) {
   for (section, point) in signposts(floor, planner.outlook.sections) key section.index {
     words = match colors.coloring {
       :subjects => first_of(section.subject.call)
-      :years_left => section.year_text()
+      :years_left => year_or_never(section.runs_out)
     }
     <Sign point={point} words={words} color={colors.of_books.get(section.index)}/>
   }

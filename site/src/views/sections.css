@@ -15,6 +15,7 @@ li { margin: 0 }
   text-align: start;
 }
 
+.section:hover { background: var(--accent) }
 .call, .name { overflow: hidden; text-overflow: ellipsis; white-space: nowrap }
 .call { font-size: 0.75rem; color: var(--muted-foreground) }
 .runs-out { font-weight: 600; font-variant-numeric: tabular-nums; text-align: end }

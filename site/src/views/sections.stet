@@ -1,13 +1,25 @@
 // Each section's years of room, as a chart, and the two settings that they depend on.
-import ../rules/forecast { Section }
+import icons { Icon }
+import ../rules/forecast { Section, year_or_never }
 import ../rules/spacing { Spacing }
 import ../state/planner
 import ../state/timeline
 import ./colors { cloth }
+import ./subject_dialog { add_subject, edit_subject }
 
 pub view Sections() {
   <section class="panel sections" aria-label="Sections">
-    <h3>"When each section runs out"</h3>
+    <header class="panel-header">
+      <h3>"When each section runs out"</h3>
+      <button
+        class="ghost icon small"
+        aria-label="Add subject"
+        data-tip="Add subject"
+        on.click={add_subject()}
+      >
+        <Icon name={icons.plus}/>
+      </button>
+    </header>
     if planner.outlook.sections.is_empty() { <p class="muted">"There are no subjects yet."</p> }
     <ol>
       for section in planner.outlook.sections { <li><SectionRow section={section}/></li> }
@@ -19,7 +31,13 @@ pub view Sections() {
 view SectionRow(section: Section) {
   live years_of_room = section.runs_out.map(year => year - planner.current.year) else timeline.last
 
-  <div class="section" class.is-out={section.has_run_out(timeline.year)}>
+  <button
+    class="plain section"
+    class.is-out={section.has_run_out(timeline.year)}
+    on.click={edit_subject(section.subject)}
+    on.pointerenter={colors.pick_out(section.subject)}
+    on.pointerleave={colors.pick_out(none)}
+  >
     <span class="call">{section.subject.call}</span>
     <span class="name">{section.subject.name}</span>
     <span class="track">
@@ -30,8 +48,8 @@ view SectionRow(section: Section) {
       ></span>
       <span class="spent" style.width="{percent_of_timeline(timeline.years_on)}%"></span>
     </span>
-    <span class="runs-out">{section.year_text()}</span>
-  </div>
+    <span class="runs-out">{year_or_never(section.runs_out)}</span>
+  </button>
 }
 
 fn percent_of_timeline(years: Int) -> Int { min(years, timeline.last) * 100 / timeline.last }

@@ -1,0 +1,106 @@
+// The form for adding a subject, or changing one.
+import widgets/dialog
+import widgets/toasts
+import ../rules/call_number { CallNumber }
+import ../rules/collection { Growth, Length, Name, Subject }
+import ../rules/units { Height }
+import ../state/planner
+
+// A browser takes spaces for an answer to a required field, unless it has this pattern.
+const not_blank = `.*\S.*`
+
+// A subject that's being changed is known by what it was, since its place in the list can move.
+data Editing { original: Subject? }
+
+var editing: Editing? = none
+
+pub fn add_subject() { @editing = Editing { original: none } }
+pub fn edit_subject(subject: Subject) { @editing = Editing { original: subject } }
+
+pub view SubjectDialog() {
+  if @editing is some(open) { <SubjectForm original={open.original}/> }
+}
+
+view SubjectForm(original: Subject?) {
+  var call: CallNumber? = original?.call
+  var name: Name? = original?.name
+  var length: Length? = original?.length
+  var growth: Growth? = original?.growth
+  var height: Height? = original?.height else 10
+  live title = if original is none { "New subject" } else { "Change subject" }
+
+  fn entered() -> Subject? {
+    Subject {
+      call: try CallNumber.of((try @call).trim()),
+      name: try Name.of((try @name).trim()),
+      length: try @length,
+      growth: try @growth,
+      height: try @height,
+    }
+  }
+
+  <dialog.Dialog aria-label={@title} on.close={@editing = none}>
+    <form on.submit={save(original, entered() else return)}>
+      <h2>{@title}</h2>
+      <div class="fields">
+        <label>
+          "Call numbers"
+          <input id="subject-call" required pattern={not_blank} autofocus value={edit @call}/>
+          <small>"Such as 500-599 or QA76"</small>
+        </label>
+        <label>
+          "Name" <input id="subject-name" required pattern={not_blank} value={edit @name}/>
+        </label>
+      </div>
+      <div class="fields">
+        <label>
+          "Length"
+          <input
+            id="subject-length"
+            required
+            pattern={not_blank}
+            inputmode="decimal"
+            value={edit @length}
+          />
+          <small>"Feet in {planner.current.year}"</small>
+        </label>
+        <label>
+          "Growth"
+          <input id="subject-growth" required pattern={not_blank} value={edit @growth}/>
+          <small>"Feet a year, less discards"</small>
+        </label>
+        <label>
+          "Tallest book"
+          <input
+            id="subject-height"
+            required
+            pattern={not_blank}
+            inputmode="decimal"
+            value={edit @height}
+          />
+          <small>"Inches"</small>
+        </label>
+      </div>
+      <footer>
+        if original is some(subject) {
+          <button type="button" class="ghost danger apart" on.click={remove(subject)}>
+            "Remove"
+          </button>
+        }
+        <button type="button" on.click={@editing = none}>"Cancel"</button>
+        <button class="primary">"Save"</button>
+      </footer>
+    </form>
+  </dialog.Dialog>
+}
+
+fn save(original: Subject?, subject: Subject) {
+  planner.change(plan => plan.collection.put(subject, replacing: original))
+  @editing = none
+}
+
+fn remove(subject: Subject) {
+  planner.change(plan => plan.collection.remove(subject))
+  toasts.show("{subject.name} was removed. Undo brings it back.")
+  @editing = none
+}

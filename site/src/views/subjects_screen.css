@@ -1,0 +1,4 @@
+.subject { display: inline-flex; align-items: center; gap: 0.5rem; font-weight: 600; text-align: start }
+.subject :global(svg) { width: 0.8rem; height: 0.8rem; color: var(--muted-foreground) }
+.is-first { color: var(--alarm) }
+.schedule { padding: 0.5rem 1.25rem }

@@ -1,0 +1,90 @@
+// The collection as a table: what was entered for each subject, and what follows from it.
+import icons { Icon }
+import extra/data_table { column }
+import ../rules/forecast { year_or_never }
+import ../rules/schedule { Row, rows_of }
+import ../rules/units { Feet, show_feet, show_inches }
+import ../state/planner
+import ./colors { cloth }
+import ./subject_dialog { add_subject, edit_subject }
+
+pub view SubjectsScreen() {
+  live subjects = planner.current.collection.subjects
+  live length = planner.current.collection.length_after(0)
+
+  <header class="screen-header">
+    <hgroup class="screen-title">
+      <h2>"{show_feet(@length)} of books in {planner.current.year}"</h2>
+      <p>
+        "{@subjects.size.with_noun("subject", "subjects")}, {signed(@subjects.sum(it => it.growth))} a year, on shelves filled to {planner.current.limit}% at most"
+      </p>
+    </hgroup>
+    <div class="row no-print">
+      <button on.click={Window.print()}><Icon name={icons.printer}/>"Print"</button>
+      <button class="primary" on.click={add_subject()}>
+        <Icon name={icons.plus}/>"Add subject"
+      </button>
+    </div>
+  </header>
+  <div class="panel schedule"><Schedule/></div>
+}
+
+view Schedule() {
+  live columns = [
+    column("name", "Subject", width: 230, cell_class: "wrap"),
+    column("place", "Call numbers", width: 130),
+    column("length", "Length"),
+    column("growth", "A year"),
+    column("height", "Tallest"),
+    column("location", "Where", sortable: false),
+    column("shelves", "Shelves"),
+    column("skipped", "Too low"),
+    column("room", "Room"),
+    column("runs_out", "Runs out"),
+  ]
+  live rows = data_table.table(
+    rows_of(planner.outlook),
+    row => "{row.place}",
+    @columns,
+    default_sort: "place",
+    is_paged: false,
+  )
+
+  <data_table.Table
+    class="in-pane"
+    table={@rows}
+    label="Subjects"
+    empty="There are no subjects yet."
+  >
+    view cell(row, field) { <Cell row={row} field={field}/> }
+  </data_table.Table>
+}
+
+view Cell(row: Row, field: Str) {
+  match field {
+    "name" => <button
+      class="plain subject"
+      aria-label="Change {row.name}"
+      on.click={edit_subject(planner.current.collection.subjects[row.place])}
+    >
+      <span class="swatch" style.background-color={cloth(row.place)}></span>
+      {row.name}
+      <Icon name={icons.pencil} class="no-print"/>
+    </button>
+    "place" => "{row.call}"
+    "length" => "{show_feet(row.length)}"
+    "growth" => "{signed(row.growth)}"
+    "height" => "{show_inches(row.height)}"
+    "location" => "{row.location}"
+    "shelves" => "{row.shelves}"
+    "skipped" => "{row.skipped}"
+    "room" => "{show_feet(row.room)}"
+    else => <b class.is-first={row.runs_out is some(year) and planner.outlook.first_year() == year}>
+      {year_or_never(row.runs_out)}
+    </b>
+  }
+}
+
+fn signed(growth: Feet) -> Text {
+  if growth > 0 { "+{show_feet(growth)}" } else { show_feet(growth) }
+}

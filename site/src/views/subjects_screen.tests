@@ -1,0 +1,85 @@
+import test_tabs { BrowserTab, css, open_tab, role }
+import ../steps { open_small_plan, run_out_years, totals }
+
+with test_tabs
+
+fn open_subjects() -> BrowserTab {
+  tab = open_small_plan()
+  tab.click(role(:tab, "Subjects"))
+  tab
+}
+
+fn names(tab: BrowserTab) -> List<Text> { tab.texts(css("button.subject")) }
+
+fn begin_poetry(tab: BrowserTab) {
+  tab.click("Add subject")
+  for (field, text) in [("call", "92"), ("name", " Poetry "), ("length", "1.25"), ("growth", "0")] {
+    tab.type(css("#subject-{field}"), text)
+  }
+}
+
+test "the table has each subject's figures" {
+  tab = open_subjects()
+  expect tab.texts(css(".screen-title"))
+    == ["14 ft of books in 2030 4 subjects, +2.4 ft a year, on shelves filled to 80% at most"]
+  expect tab.texts(css("tr:has(.subject)")) == [
+    "Science 500-599 5 ft +1 ft 10 in 1A 4 0 9.6 ft 2035",
+    "Cooking 641 3 ft +1.5 ft 11 in 1B 4 0 9.6 ft 2035",
+    "Art 700-799 4 ft +0.4 ft 14 in 2A 2 1 4.8 ft 2033",
+    "History 900-999 2 ft -0.5 ft 9 in 2A 1 0 2.4 ft Never",
+  ]
+  expect tab.texts(css(".is-first")) == ["2033"]
+}
+
+test "a row that has been sorted elsewhere still opens its own subject" {
+  tab = open_subjects()
+  tab.click(role(:button, "Runs out"))
+  expect names(tab) == ["Art", "Science", "Cooking", "History"]
+  tab.click("Change Art")
+  expect tab.value(css("#subject-call")) == "700-799"
+}
+
+test "a new subject is filed by its call number, and moves when that's changed" {
+  tab = open_subjects()
+  begin_poetry(tab)
+  tab.click("Save")
+  expect names(tab) == ["Poetry", "Science", "Cooking", "Art", "History"]
+  tab.click("Change Poetry")
+  tab.type(css("#subject-call"), "811")
+  tab.press("enter")
+  expect names(tab) == ["Science", "Cooking", "Art", "Poetry", "History"]
+}
+
+test "a form with a missing or impossible entry isn't saved, and is forgotten when it's canceled" {
+  tab = open_subjects()
+  begin_poetry(tab)
+  (field, text) =
+    each(("name", " "), ("length", ""), ("length", "-1"), ("growth", "lots"), ("height", "0"))
+  tab.type(css("#subject-{field}"), text)
+  tab.click("Save")
+  expect tab.count(css("input:invalid")) == 1
+  tab.click("Cancel")
+  expect names(tab).size == 4 and tab.is_disabled("Undo")
+  tab.click("Add subject")
+  expect tab.value(css("#subject-call")) == ""
+}
+
+test "a subject can be removed from beside the floor plan, and brought back" {
+  tab = open_small_plan()
+  tab.click(css(".section", showing: "Science"))
+  tab.click("Remove")
+  expect totals(tab) == ["9 ft", "0 ft", "9 ft"] and run_out_years(tab) == ["2041", "2033", "Never"]
+  tab.click("Undo")
+  expect totals(tab) == ["14 ft", "0 ft", "14 ft"]
+}
+
+test "a form changes its own subject, even if another tab has moved it in the list" {
+  tab = open_subjects()
+  tab.click("Change Art")
+  other = open_tab("/")
+  begin_poetry(other)
+  other.click("Save")
+  tab.type("Name", "Painting")
+  tab.click("Save")
+  expect names(tab) == ["Poetry", "Science", "Cooking", "Painting", "History"]
+}
