@@ -4,6 +4,7 @@ import widgets/shortcuts { Command }
 import widgets/tabs
 import widgets/toasts
 import widgets/tooltips
+import ./state/furniture
 import ./state/planner
 import ./views/floor_screen { FloorScreen }
 import ./views/subject_dialog { SubjectDialog }
@@ -18,18 +19,21 @@ table Screen | label: Str {
 
 var screen = Screen.floor
 
-type Shortcut = undo | redo
+type Shortcut = undo | redo | escape
 
 const commands = [
   Command { id: Shortcut.undo, label: "Undo", keys: "mod+z" },
   Command { id: Shortcut.redo, label: "Redo", keys: "mod+shift+z" },
   Command { id: Shortcut.redo, label: "Redo", keys: "mod+y" },
+  Command { id: Shortcut.escape, label: "Let go", keys: "escape" },
 ]
 
 fn run(shortcut: Shortcut) {
+  furniture.cancel_drag()
   match shortcut {
     :undo => planner.step_back()
     :redo => planner.step_forward()
+    :escape => furniture.select(none)
   }
 }
 

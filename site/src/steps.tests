@@ -17,3 +17,5 @@ pub fn open_small_plan() -> BrowserTab { open_plan(small_plan()) }
 pub fn totals(tab: BrowserTab) -> List<Text> { tab.texts(css(".totals dd")) }
 
 pub fn run_out_years(tab: BrowserTab) -> List<Text> { tab.texts(css(".section .runs-out")) }
+
+pub fn floor() -> Text { css("#floor") }

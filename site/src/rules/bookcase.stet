@@ -81,3 +81,16 @@ pub fn Bookcase.area(self) -> Area {
 
   Area { left: @x, top: @y, right: @x + across, bottom: @y + down }
 }
+
+pub fn Bookcase.set_opening(edit self, level: Size, opening: Height) {
+  if level < @openings.size { @openings[level] = opening }
+}
+
+// The new shelf goes at the bottom, and is like the one above it.
+pub fn Bookcase.add_shelf(edit self) {
+  if @openings.size < max_shelves { @openings.push(@openings[@openings.size - 1]) }
+}
+
+pub fn Bookcase.remove_shelf(edit self) {
+  if @openings.size > 1 { @openings.pop() }
+}

@@ -15,7 +15,7 @@ pub data Face is Json { number: Int, side: Side }
 
 pub fn Face.name(self) -> Text { "{@number}{@side.letter}" }
 
-pub type Refusal = outside_room | in_the_way(number: Int)
+pub type Refusal = outside_room | in_the_way(number: Int) | no_space
 
 pub type Floor {
   pub readonly room: Room,

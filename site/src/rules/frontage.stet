@@ -10,6 +10,9 @@ pub fn Point.moved(self, direction: Direction, feet: Int) -> Point {
 // The distance by way of the aisles, which run square to the walls.
 pub fn Point.distance_to(self, other: Point) -> Int { (@x - other.x).abs() + (@y - other.y).abs() }
 
+// A place that needn't be on a whole foot, such as the pointer's.
+pub data Spot { x: F64, y: F64 }
+
 // The front edge of a face. `corner` is the end at the reader's left.
 pub data Frontage { corner: Point, facing: Direction, length: Int }
 

@@ -14,18 +14,27 @@ pub table degrees(facing: Direction) -> Int {
   :east  => 270
 }
 
-pub view BookcaseTop(number: Int, standing: Bookcase, ...g) {
+pub view BookcaseTop(number: Int, standing: Bookcase, is_refused: Bool = false, ...g) {
   live area = standing.area()
+  live width = F64(@area.right - @area.left)
+  live height = F64(@area.bottom - @area.top)
 
-  <g class="bookcase" id="bookcase-{number}" aria-label="Bookcase {number}" ...>
+  <g
+    class="bookcase"
+    class.is-refused={is_refused}
+    id="bookcase-{number}"
+    aria-label="Bookcase {number}"
+    ...
+  >
     <rect
-      class="carcass"
-      x={@area.left}
-      y={@area.top}
-      width={@area.right - @area.left}
-      height={@area.bottom - @area.top}
-      rx="0.12"
+      class="halo"
+      x={F64(@area.left) - 0.35}
+      y={F64(@area.top) - 0.35}
+      width={@width + 0.7}
+      height={@height + 0.7}
+      rx="0.4"
     />
+    <rect class="carcass" x={@area.left} y={@area.top} width={@width} height={@height} rx="0.12"/>
     for side in standing.sides() {
       <FaceTop face={Face { number, side }} standing={standing}/>
     }

@@ -1,4 +1,4 @@
-svg { display: block; width: 100%; background: var(--card); user-select: none }
+svg { display: block; width: 100%; margin-inline: auto; background: var(--card); user-select: none }
 .walls { fill: light-dark(#fbf7ee, #201d19); stroke: light-dark(#4a443b, #8a8174); stroke-width: 0.3 }
 .grout { fill: none; stroke: light-dark(#e9e0cd, #302b24); stroke-width: 0.07 }
 .book-gaps { stroke: #0004; stroke-width: 0.035 }

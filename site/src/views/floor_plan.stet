@@ -1,17 +1,26 @@
 // The room from above. One unit of the drawing is a foot.
 import extra/zoomable { Zoomable }
+import ../state/furniture
 import ../state/planner
-import ./bookcase_top { BookcaseTop }
+import ./movable_bookcase { MovableBookcase }
+import ./pointing { margin }
 import ./route_line { RouteLine, Signposts }
+
+// A deep room is drawn narrower, so that it takes no more than this much of the window's height.
+const tallest_percent = 64
 
 pub view FloorPlan() {
   live floor = planner.current.floor
   live room = @floor.room
+  live width = @room.width + 2 * margin
+  live depth = @room.depth + 2 * margin
 
   <Zoomable label="Floor plan" class="frame">
     <svg
       id="floor"
-      viewBox="-1 -1 {@room.width + 2} {@room.depth + 2}"
+      viewBox="{-margin} {-margin} {@width} {@depth}"
+      style.max-width="{tallest_percent * @width / @depth}vh"
+      on.pointerdown={furniture.select(none)}
       role="group"
       aria-label="The room"
     >
@@ -33,7 +42,7 @@ pub view FloorPlan() {
       <rect width={@room.width} height={@room.depth} fill="url(#tiles)"/>
       <RouteLine floor={@floor}/>
       for number, standing in @floor.bookcases key number {
-        <BookcaseTop number={number} standing={standing}/>
+        <MovableBookcase number={number} standing={standing}/>
       }
       <Signposts floor={@floor}/>
     </svg>

@@ -1,6 +1,8 @@
 // The main screen: the verdict, the floor plan, and the shelves as readers see them.
 import ../rules/verdict { verdict_on }
+import ../state/furniture
 import ../state/planner
+import ./bookcase_editor { BookcaseEditor }
 import ./elevations { Elevations }
 import ./floor_panel { FloorPanel }
 import ./sections { Sections }
@@ -16,6 +18,11 @@ pub view FloorScreen() {
       <FloorPanel/>
       <div class="last"><Elevations/></div>
     </div>
-    <aside><Sections/></aside>
+    <aside>
+      if furniture.selected is some((number, standing)) {
+        <BookcaseEditor key={number} number={number} standing={standing}/>
+      }
+      <Sections/>
+    </aside>
   </div>
 }

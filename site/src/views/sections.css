@@ -1,4 +1,4 @@
-.sections { display: flex; flex-direction: column; gap: 0.6rem; padding: 1rem }
+.sections { display: flex; flex-direction: column; gap: 0.6rem; min-height: 16rem; padding: 1rem }
 ol { margin: 0 -0.4rem; padding: 0; list-style: none; overflow-y: auto }
 li { margin: 0 }
 

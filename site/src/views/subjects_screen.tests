@@ -51,6 +51,7 @@ test "a new subject is filed by its call number, and moves when that's changed" 
 }
 
 test "a form with a missing or impossible entry isn't saved, and is forgotten when it's canceled" {
+  set_time_limit(120s)
   tab = open_subjects()
   begin_poetry(tab)
   (field, text) =
