@@ -5,6 +5,7 @@ import widgets/tabs
 import widgets/toasts
 import widgets/tooltips
 import ./state/furniture
+import ./state/pen
 import ./state/planner
 import ./views/floor_screen { FloorScreen }
 import ./views/subject_dialog { SubjectDialog }
@@ -30,6 +31,7 @@ const commands = [
 
 fn run(shortcut: Shortcut) {
   furniture.cancel_drag()
+  pen.cancel_stroke()
   match shortcut {
     :undo => planner.step_back()
     :redo => planner.step_forward()

@@ -5,6 +5,7 @@ import extra/undo
 import ../rules/forecast { Forecast }
 import ../rules/plan { Plan, Year }
 import ../rules/sample
+import ../rules/walk { legs_of }
 
 pub var this_year: Year = Year.of(locale.local_date(Clock.now())?.year else 0) else 2027
 
@@ -16,7 +17,9 @@ var draft: Plan? = none
 live saved = storage.slot("plan", sample.plan(@this_year), on.outside_change: forget_history())
 
 pub live current = @draft else @saved.value
-pub live outlook = Forecast(@current)
+pub live saved_outlook = Forecast(@saved.value)
+pub live outlook = if @draft is some(shown) { Forecast(shown) } else { @saved_outlook }
+pub live legs = legs_of(@current.floor)
 pub live can_undo = @history.can_undo()
 pub live can_redo = @history.can_redo()
 pub live is_unreadable = @saved.is_unreadable

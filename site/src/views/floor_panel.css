@@ -5,3 +5,14 @@
 footer { justify-content: space-between; min-height: 2.6rem; padding: 0 8rem 0.5rem 0.9rem; font-size: 0.8rem; color: var(--muted-foreground) }
 footer p { margin: 0 }
 .model { display: grid; padding-block: 0.2rem; text-align: start }
+
+.notice {
+  display: flex;
+  align-items: center;
+  justify-content: space-between;
+  gap: 1rem;
+  padding: 0.5rem 0.9rem;
+  border-top: 1px solid var(--border);
+  background: light-dark(#fdf2d5, #352c17);
+  font-size: 0.85rem;
+}

@@ -2,13 +2,18 @@
 import icons { Icon }
 import widgets/menus
 import ../rules/arranging { Model, bookcase_for }
+import ../rules/floor { Face }
+import ../rules/routing { left_out, work_in }
 import ../state/furniture
+import ../state/pen
+import ../state/planner
 import ./colors { Coloring, Urgency }
 import ./floor_plan { FloorPlan }
 
 pub view FloorPanel() {
   <section class="panel floor-panel" aria-label="Floor">
     <div class="toolbar">
+      <Tools/>
       <AddBookcase/>
       <div class="segmented" role="group" aria-label="Color by">
         for choice in Coloring.all {
@@ -20,17 +25,40 @@ pub view FloorPanel() {
     </div>
     <FloorPlan/>
     <footer>
-      <p>"Drag a bookcase to move it, or click one to change its shelves."</p>
+      <p>
+        if pen.is_in_hand {
+          "Drag through the sides in walking order, or click one to add it or leave it out."
+        } else {
+          "Drag a bookcase to move it, or click one to change its shelves."
+        }
+      </p>
       <ColorKey/>
     </footer>
+    <Notices/>
   </section>
+}
+
+view Tools() {
+  <div class="segmented" role="group" aria-label="Tool">
+    <button aria-pressed={not pen.is_in_hand} on.click={pen.take_up(false)}>
+      <Icon name={icons.move}/>"Arrange"
+    </button>
+    <button aria-pressed={pen.is_in_hand} on.click={pen.take_up(true)}>
+      <Icon name={icons.footprints}/>"Draw route"
+    </button>
+  </div>
+}
+
+fn add(model: Model) {
+  pen.take_up(false)
+  furniture.add(bookcase_for(model))
 }
 
 view AddBookcase() {
   <menus.Menu>
     view label() { <Icon name={icons.plus}/> "Add bookcase" }
     for model in Model.all {
-      <menus.MenuItem on.click={furniture.add(bookcase_for(model))}>
+      <menus.MenuItem on.click={add(model)}>
         <span class="model">{model.label} <small class="muted">{model.hint}</small></span>
       </menus.MenuItem>
     }
@@ -45,4 +73,31 @@ view ColorKey() {
       }
     }
   </ul>
+}
+
+view Notices() {
+  live missed = left_out(planner.current.floor)
+  live blocked = planner.legs.filter(leg => leg.is_blocked).map(leg => leg.face)
+
+  if not @missed.is_empty() {
+    <div class="notice">
+      <span>"The route misses {listed(@missed)}, so no books go there."</span>
+      <button class="small primary" on.click={planner.change(plan => work_in(edit plan.floor))}>
+        "Add to the route"
+      </button>
+    </div>
+  }
+  if not @blocked.is_empty() {
+    <div class="notice">
+      "Readers can't get to {listed(@blocked)}. Leave a gap of two feet or more."
+    </div>
+  }
+}
+
+fn listed(faces: [Face]) -> Text {
+  names = faces.map(face => face.name())
+  match names.size {
+    0..=2 => names.join(" and ")
+    else => "{names[..2].join(", ")} and {names.size - 2} more"
+  }
 }

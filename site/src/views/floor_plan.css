@@ -5,3 +5,6 @@ svg { display: block; width: 100%; margin-inline: auto; background: var(--card);
 
 /* The zoom buttons sit under the room, in the panel's footer, so that they cover no bookcase. */
 .frame { margin-bottom: -2.6rem; padding-bottom: 2.6rem }
+
+.tracing-paper { fill: transparent; cursor: crosshair }
+.ink { fill: none; stroke: var(--primary-text); stroke-width: 0.3; stroke-linecap: round; stroke-linejoin: round; opacity: 0.7 }

@@ -1,10 +1,13 @@
 // The room from above. One unit of the drawing is a foot.
 import extra/zoomable { Zoomable }
+import ../rules/floor { Floor, Room }
 import ../state/furniture
+import ../state/pen
 import ../state/planner
+import ./bookcase_top { BookcaseTop }
 import ./movable_bookcase { MovableBookcase }
-import ./pointing { margin }
-import ./route_line { RouteLine, Signposts }
+import ./pointing { margin, spot_of }
+import ./route_line { FaceNames, RouteLine, Signposts }
 
 // A deep room is drawn narrower, so that it takes no more than this much of the window's height.
 const tallest_percent = 64
@@ -24,27 +27,57 @@ pub view FloorPlan() {
       role="group"
       aria-label="The room"
     >
-      <defs>
-        <pattern id="tiles" width="1" height="1" patternUnits="userSpaceOnUse">
-          <path class="grout" d="M1 0V1H0"/>
-        </pattern>
-        <pattern id="book-tops" width="0.9" height="1" patternUnits="userSpaceOnUse">
-          <path class="book-gaps" d="M.2 0V1M.36 0V1M.64 0V1M.86 0V1"/>
-        </pattern>
-      </defs>
-      <rect
-        class="walls"
-        x="-0.15"
-        y="-0.15"
-        width={F64(@room.width) + 0.3}
-        height={F64(@room.depth) + 0.3}
-      />
-      <rect width={@room.width} height={@room.depth} fill="url(#tiles)"/>
+      <Ground room={@room}/>
       <RouteLine floor={@floor}/>
-      for number, standing in @floor.bookcases key number {
-        <MovableBookcase number={number} standing={standing}/>
-      }
-      <Signposts floor={@floor}/>
+      if pen.is_in_hand { <Drawing floor={@floor}/> } else { <Arranging floor={@floor}/> }
     </svg>
   </Zoomable>
+}
+
+view Ground(room: Room) {
+  <defs>
+    <pattern id="tiles" width="1" height="1" patternUnits="userSpaceOnUse">
+      <path class="grout" d="M1 0V1H0"/>
+    </pattern>
+    <pattern id="book-tops" width="0.9" height="1" patternUnits="userSpaceOnUse">
+      <path class="book-gaps" d="M.2 0V1M.36 0V1M.64 0V1M.86 0V1"/>
+    </pattern>
+  </defs>
+  <rect
+    class="walls"
+    x="-0.15"
+    y="-0.15"
+    width={F64(room.width) + 0.3}
+    height={F64(room.depth) + 0.3}
+  />
+  <rect width={room.width} height={room.depth} fill="url(#tiles)"/>
+}
+
+view Arranging(floor: Floor) {
+  for number, standing in floor.bookcases key number {
+    <MovableBookcase number={number} standing={standing}/>
+  }
+  <Signposts floor={floor}/>
+}
+
+view Drawing(floor: Floor) {
+  for number, standing in floor.bookcases key number {
+    <BookcaseTop number={number} standing={standing}/>
+  }
+  <FaceNames floor={floor}/>
+  <polyline class="ink" points={pen.trail.map(spot => "{spot.x},{spot.y}").join(" ")}/>
+  <rect
+    class="tracing-paper"
+    width={floor.room.width}
+    height={floor.room.depth}
+    on.pointerdown={
+      event.stop_propagation()
+      if event.button == 0 { pen.begin_stroke(event.id, spot_of(event)) }
+    }
+    on.pointermove={pen.continue_stroke(event.id, spot_of(event))}
+    on.pointerup={pen.end_stroke(event.id)}
+    on.pointercancel={pen.cancel_stroke()}
+    on.touchmove.prevent={}
+    on.dblclick={event.stop_propagation()}
+  />
 }

@@ -1,15 +1,18 @@
 // The main screen: the verdict, the floor plan, and the shelves as readers see them.
 import ../rules/verdict { verdict_on }
 import ../state/furniture
+import ../state/pen
 import ../state/planner
 import ./bookcase_editor { BookcaseEditor }
 import ./elevations { Elevations }
 import ./floor_panel { FloorPanel }
+import ./route_editor { RouteEditor }
 import ./sections { Sections }
 import ./year_bar { YearBar }
 
 pub view FloorScreen() {
-  live said = verdict_on(planner.outlook)
+  // The words wait for a gesture to end, since a longer headline would move the floor under it.
+  live said = verdict_on(planner.saved_outlook)
 
   <hgroup class="screen-title"><h2>{@said.headline}</h2><p>{@said.detail}</p></hgroup>
   <div class="workspace">
@@ -22,6 +25,7 @@ pub view FloorScreen() {
       if furniture.selected is some((number, standing)) {
         <BookcaseEditor key={number} number={number} standing={standing}/>
       }
+      if pen.is_in_hand { <RouteEditor/> }
       <Sections/>
     </aside>
   </div>

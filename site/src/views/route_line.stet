@@ -3,16 +3,14 @@ import ../rules/call_number { first_of }
 import ../rules/floor { Floor }
 import ../rules/frontage { Point, frontage_of }
 import ../rules/forecast { Section, year_or_never }
-import ../rules/walk { corners, legs_of }
+import ../rules/walk { corners }
 import ../state/planner
 import ./bookcase_top { degrees }
 import ./colors
 
 pub view RouteLine(floor: Floor) {
-  live legs = legs_of(floor)
-
   <g class="route">
-    for leg in @legs key leg.face {
+    for leg in planner.legs key leg.face {
       standing = floor.bookcases.get(leg.face.number) else continue
       edge = frontage_of(standing, leg.face.side)
       <g class="leg" class.is-blocked={leg.is_blocked}>
@@ -23,7 +21,7 @@ pub view RouteLine(floor: Floor) {
         />
       </g>
     }
-    if @legs.first() is some(first) {
+    if planner.legs.first() is some(first) {
       <circle cx={first.points[0].x} cy={first.points[0].y} r="0.32"/>
     }
   </g>
@@ -36,6 +34,14 @@ pub view Signposts(floor: Floor) {
       :years_left => year_or_never(section.runs_out)
     }
     <Sign point={point} words={words} color={colors.of_books.get(section.index)}/>
+  }
+}
+
+pub view FaceNames(floor: Floor) {
+  for face in floor.faces() key face {
+    standing = floor.bookcases.get(face.number) else continue
+    color: Literal = if floor.route.has(face) { "#3f9177" } else { "#a9a091" }
+    <Sign point={frontage_of(standing, face.side).lane()[0]} words={face.name()} color={color}/>
   }
 }
 
