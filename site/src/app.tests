@@ -5,7 +5,7 @@ with test_tabs
 
 test "a first visit shows the sample, measured this year" {
   tab = open_tab("/")
-  expect tab.texts(css("h2")) == ["Art runs out of room first, in 2037"]
+  expect tab.texts(css("h2")) == ["Art will run out of room first, in 2037"]
   expect tab.texts(css(".year")) == ["2027"] and totals(tab) == ["795 ft", "0 ft", "795 ft"]
 }
 

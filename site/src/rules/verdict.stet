@@ -34,12 +34,15 @@ pub fn verdict_on(forecast: Forecast) -> Verdict {
   if year == plan.year { return shortage(forecast, first[0]) }
 
   who = match first {
-    [only] => "{only.subject.name} runs"
-    [one, other] => "{one.subject.name} and {other.subject.name} run"
-    else => "{first.size} sections run"
+    [only] => "{only.subject.name}"
+    [one, other] => "{one.subject.name} and {other.subject.name}"
+    else => "{first.size} sections"
   }
 
-  Verdict { headline: "{who} out of room first, in {year}", detail: spacing_advice(plan, year) }
+  Verdict {
+    headline: "{who} will run out of room first, in {year}",
+    detail: spacing_advice(plan, year),
+  }
 }
 
 fn shortage(forecast: Forecast, first: Section) -> Verdict {

@@ -14,16 +14,16 @@ test "the verdict names who runs out first, and what the spacing is worth" {
   // By growth, the second subject has 11 shelves, or 26.4 feet. Evenly, it has 6, or 14.4 feet.
   plan = holding([subject("1", 2), subject("2", 2, growth: 2)])
   expect said_of(plan)
-    == "Class 2 runs out of room first, in 2043. That's 6 years later than if the spare room were shared evenly."
+    == "Class 2 will run out of room first, in 2043. That's 6 years later than if the spare room were shared evenly."
   expect said_of(Plan { ..plan, spacing: :evenly })
-    == "Class 2 runs out of room first, in 2037. Sharing the spare room by growth would put that off by 6 years."
+    == "Class 2 will run out of room first, in 2037. Sharing the spare room by growth would put that off by 6 years."
 }
 
 test "sections that run out together are named or counted" {
   alike = ["1", "2", "3"].map(call => subject(call, 2, growth: 2))
   expect said_of(holding(alike[..2]))
-    .starts_with("Class 1 and Class 2 run out of room first, in 2037. That's so whether")
-  expect said_of(holding(alike)).starts_with("3 sections run out of room first, in 2034.")
+    .starts_with("Class 1 and Class 2 will run out of room first, in 2037. That's so whether")
+  expect said_of(holding(alike)).starts_with("3 sections will run out of room first, in 2034.")
   expect said_of(holding([subject("1", 2)])).starts_with("Nothing runs out of room.")
 }
 

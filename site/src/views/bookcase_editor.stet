@@ -59,7 +59,27 @@ pub view BookcaseEditor(number: Int, standing: Bookcase) {
 
 view OpeningFields(standing: Bookcase) {
   <div role="group" aria-labelledby="openings">
-    <p id="openings">"Shelf openings in inches, from the top"</p>
+    <div class="shelf-count">
+      <p id="openings">"Shelf openings in inches, from the top"</p>
+      <button
+        class="small icon"
+        aria-label="Add a shelf"
+        data-tip="Add a shelf"
+        disabled={standing.openings.size == max_shelves}
+        on.click={furniture.alter(it => it.add_shelf())}
+      >
+        <Icon name={icons.plus}/>
+      </button>
+      <button
+        class="small icon"
+        aria-label="Remove the bottom shelf"
+        data-tip="Remove the bottom shelf"
+        disabled={standing.openings.size == 1}
+        on.click={furniture.alter(it => it.remove_shelf())}
+      >
+        <Icon name={icons.minus}/>
+      </button>
+    </div>
     <div class="openings">
       for level, opening in standing.openings key level {
         <input
@@ -69,22 +89,6 @@ view OpeningFields(standing: Bookcase) {
           on.change={furniture.alter(it => it.set_opening(level, value))}
         />
       }
-      <button
-        aria-label="Add a shelf"
-        data-tip="Add a shelf"
-        disabled={standing.openings.size == max_shelves}
-        on.click={furniture.alter(it => it.add_shelf())}
-      >
-        <Icon name={icons.plus}/>
-      </button>
-      <button
-        aria-label="Remove the bottom shelf"
-        data-tip="Remove the bottom shelf"
-        disabled={standing.openings.size == 1}
-        on.click={furniture.alter(it => it.remove_shelf())}
-      >
-        <Icon name={icons.minus}/>
-      </button>
     </div>
   </div>
 }

@@ -16,7 +16,8 @@ pub table Urgency | label: Str    | color: Literal {
   out             | "Out of room" | "#c62f22"
   soon            | "1–5"         | "#e8752a"
   decade          | "6–10"        | "#e9b23c"
-  later           | "11–20"       | "#8dbba4"
+  midway          | "11–15"       | "#b3bd5a"
+  later           | "16–20"       | "#62ab97"
   distant         | "Over 20"     | "#44809e"
 }
 
@@ -24,7 +25,8 @@ table urgency(years_left: Int?) -> Urgency {
   some(..=0)    => :out
   some(1..=5)   => :soon
   some(6..=10)  => :decade
-  some(11..=20) => :later
+  some(11..=15) => :midway
+  some(16..=20) => :later
   else          => :distant
 }
 

@@ -4,7 +4,7 @@ import ../rules/forecast { Section, year_or_never }
 import ../rules/spacing { Spacing }
 import ../state/planner
 import ../state/timeline
-import ./colors { cloth }
+import ./colors
 import ./subject_dialog { add_subject, edit_subject }
 
 pub view Sections() {
@@ -44,7 +44,7 @@ view SectionRow(section: Section) {
       <span
         class="bar"
         style.width="{percent_of_timeline(@years_of_room)}%"
-        style.background-color={cloth(section.index)}
+        style.background-color={colors.of_books[section.index]}
       ></span>
       <span class="spent" style.width="{percent_of_timeline(timeline.years_on)}%"></span>
     </span>
