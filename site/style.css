@@ -58,7 +58,7 @@ main > [role="tabpanel"] { display: block; margin: 0; padding: 0 }
 
 .key { display: flex; flex-wrap: wrap; gap: 0.2rem 0.8rem; margin: 0; padding: 0; font-size: 0.8rem; color: var(--muted-foreground) }
 .key li { display: flex; align-items: center; gap: 0.3rem; margin: 0 }
-.swatch { display: inline-block; flex: none; width: 0.75rem; height: 0.75rem; border-radius: 2px }
+.swatch { display: inline-block; flex: none; width: 0.75rem; height: 0.75rem; border-radius: 2px; print-color-adjust: exact }
 
 @media (width < 44rem) {
   .app { padding-inline: 0.6rem }
@@ -69,4 +69,11 @@ main > [role="tabpanel"] { display: block; margin: 0; padding: 0 }
 
 @media (prefers-reduced-motion: reduce) {
   * { transition: none !important; animation: none !important }
+}
+
+@media print {
+  html, body { background: none }
+  .app { padding: 0 }
+  .no-print { display: none !important }
+  .panel { border: 0; box-shadow: none }
 }

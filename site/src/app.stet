@@ -8,6 +8,7 @@ import ./state/furniture
 import ./state/pen
 import ./state/planner
 import ./views/floor_screen { FloorScreen }
+import ./views/labels_screen { LabelsScreen }
 import ./views/subject_dialog { SubjectDialog }
 import ./views/subjects_screen { SubjectsScreen }
 
@@ -16,6 +17,7 @@ const config = site.Config { base: "./" }
 table Screen | label: Str {
   floor      | "Floor plan"
   subjects   | "Subjects"
+  labels     | "End labels"
 }
 
 var screen = Screen.floor
@@ -57,6 +59,7 @@ view Page() {
         match @screen {
           :floor => <FloorScreen/>
           :subjects => <SubjectsScreen/>
+          :labels => <LabelsScreen/>
         }
       </tabs.Panel>
     </main>

@@ -21,7 +21,12 @@ pub fn first_of(call: Str) -> Text { call.replace("–", "-").cut('-').0.trim() 
 pub fn last_of(call: Str) -> Text {
   hyphenated = call.replace("–", "-")
   last = (hyphenated.cut('-').1 else "").trim()
-  if last.is_empty() { first_of(call) } else { last }
+  first = first_of(call)
+  if last.is_empty() { return first }
+
+  // QA1-75 is short for QA1-QA75.
+  letters = first[..(first.find_in(digits) else 0)]
+  if last[0].is_digit() { "{letters}{last}" } else { last }
 }
 
 pub fn filing_key(call: Str) -> FilingKey {

@@ -28,6 +28,7 @@ test "a range has two ends" {
   expect (first_of("500 - 599"), last_of("500 - 599")) == ("500", "599")
   expect (first_of("A–D"), last_of("A–D")) == ("A", "D")
   expect (last_of("QA76"), last_of("500-")) == ("QA76", "500")
+  expect last_of("QA1-75") == "QA75"
 }
 
 test "a call number has to begin with something" {

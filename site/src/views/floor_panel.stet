@@ -12,7 +12,7 @@ import ./floor_plan { FloorPlan }
 
 pub view FloorPanel() {
   <section class="panel floor-panel" aria-label="Floor">
-    <div class="toolbar">
+    <div class="toolbar no-print">
       <Tools/>
       <AddBookcase/>
       <div class="segmented" role="group" aria-label="Color by">

@@ -50,12 +50,7 @@ view Schedule() {
     is_paged: false,
   )
 
-  <data_table.Table
-    class="in-pane"
-    table={@rows}
-    label="Subjects"
-    empty="There are no subjects yet."
-  >
+  <data_table.Table table={@rows} label="Subjects" empty="There are no subjects yet.">
     view cell(row, field) { <Cell row={row} field={field}/> }
   </data_table.Table>
 }

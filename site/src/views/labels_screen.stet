@@ -1,0 +1,54 @@
+// The end labels, laid out to be printed and cut apart.
+import icons { Icon }
+import ../rules/labels { Label, labels_of }
+import ../state/planner
+import ./colors { cloth }
+
+var shows_years = true
+
+pub view LabelsScreen() {
+  live cards = labels_of(planner.outlook)
+
+  <header class="screen-header no-print">
+    <hgroup class="screen-title">
+      <h2>{@cards.size.with_noun("end label", "end labels")}</h2>
+      <p>"One for each side of a bookcase that has a subject, in walking order"</p>
+    </hgroup>
+    <div class="row">
+      <label>
+        <input type="checkbox" role="switch" checked={edit @shows_years}/>"Show the years"
+      </label>
+      <button class="primary" disabled={@cards.is_empty()} on.click={Window.print()}>
+        <Icon name={icons.printer}/>"Print labels"
+      </button>
+    </div>
+  </header>
+  if @cards.is_empty() {
+    <p class="empty panel">
+      "Labels appear here once there are subjects, and a route for them to follow."
+    </p>
+  }
+  <div class="sheet">
+    for label in @cards { <EndLabel label={label}/> }
+  </div>
+}
+
+view EndLabel(label: Label) {
+  <article class="end-label light" aria-label="Label for {label.face.name()}">
+    <header><b>{label.face.name()}</b><span>{planner.current.name}</span></header>
+    <h3>{label.range}</h3>
+    <ul>
+      for entry in label.entries key entry.section.index {
+        <li>
+          <span class="swatch" style.background-color={cloth(entry.section.index)}></span>
+          <span class="subject">
+            {entry.section.subject.name} " " <small>{entry.directions()}</small>
+          </span>
+          if @shows_years and entry.section.runs_out is some(year) {
+            <small>"runs out {year}"</small>
+          }
+        </li>
+      }
+    </ul>
+  </article>
+}

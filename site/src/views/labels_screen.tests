@@ -1,0 +1,41 @@
+import test_tabs { css, open_tab }
+import ../steps { open_small_plan }
+
+with test_tabs
+
+test "each label has its call numbers, its subjects and their years" {
+  tab = open_small_plan()
+  tab.click("Evenly")
+  tab.click("End labels")
+  expect tab.texts(css(".end-label b")) == ["1A", "1B", "2A"]
+  expect tab.texts(css(".end-label h3")) == ["500 – 599", "500 – 641", "700 – 999"]
+  expect tab.texts(css(".end-label li")) == [
+    "Science on to 1B runs out 2038",
+    "Science from 1A runs out 2038",
+    "Cooking runs out 2033",
+    "Art runs out 2033",
+    "History",
+  ]
+  tab.click("Show the years")
+  expect tab.texts(css(".end-label li"))[0] == "Science on to 1B"
+}
+
+test "a printout has the labels or the table, and none of the controls" {
+  tab = open_small_plan()
+  for (screen, printed, count) in [("End labels", ".end-label", 3), ("Subjects", "td b", 4)] {
+    tab.click(screen)
+    expect tab.is_visible(css(".top-bar")) and tab.is_visible(css("button.primary"))
+    tab.set_printing(true)
+    expect not tab.is_visible(css(".top-bar")) and not tab.is_visible(css("button.primary"))
+    expect tab.texts(css(printed)).size == count
+    tab.set_printing(false)
+  }
+}
+
+test "the table's years are inside the margins of an upright sheet" {
+  tab = open_tab("/")
+  tab.resize(700, 950)
+  tab.click("Subjects")
+  tab.set_printing(true)
+  expect tab.bounding_boxes(css("td b")).all(box => box.x + box.width <= 700.0)
+}
