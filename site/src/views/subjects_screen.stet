@@ -1,14 +1,18 @@
 // The collection as a table: what was entered for each subject, and what follows from it.
+import browser
 import icons { Icon }
 import extra/data_table { column }
 import ../rules/forecast { year_or_never }
 import ../rules/schedule { Row, rows_of }
+import ../rules/spreadsheet { write_forecast }
 import ../rules/units { Feet, show_feet, show_inches }
 import ../state/planner
 import ./colors { cloth }
+import ./paste_dialog { PasteDialog }
 import ./subject_dialog { add_subject, edit_subject }
 
 pub view SubjectsScreen() {
+  var is_pasting = false
   live subjects = planner.current.collection.subjects
   live length = planner.current.collection.length_after(0)
 
@@ -20,6 +24,10 @@ pub view SubjectsScreen() {
       </p>
     </hgroup>
     <div class="row no-print">
+      <button on.click={@is_pasting = true}>
+        <Icon name={icons.clipboard_paste}/>"Paste rows"
+      </button>
+      <button on.click={download()}><Icon name={icons.download}/>"Download CSV"</button>
       <button on.click={Window.print()}><Icon name={icons.printer}/>"Print"</button>
       <button class="primary" on.click={add_subject()}>
         <Icon name={icons.plus}/>"Add subject"
@@ -27,6 +35,11 @@ pub view SubjectsScreen() {
     </div>
   </header>
   <div class="panel schedule"><Schedule/></div>
+  if @is_pasting { <PasteDialog on.close={@is_pasting = false}/> }
+}
+
+fn download() {
+  Files.download(File([write_forecast(rows_of(planner.outlook))], "{planner.current.name}.csv"))
 }
 
 view Schedule() {

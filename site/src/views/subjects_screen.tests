@@ -1,3 +1,4 @@
+import csv
 import test_tabs { BrowserTab, css, open_tab, role }
 import ../steps { open_small_plan, run_out_years, totals }
 
@@ -83,4 +84,29 @@ test "a form changes its own subject, even if another tab has moved it in the li
   tab.type("Name", "Painting")
   tab.click("Save")
   expect names(tab) == ["Poetry", "Science", "Cooking", "Painting", "History"]
+}
+
+test "pasted rows are added or replace the rest, but only once they can all be read" {
+  tab = open_subjects()
+  tab.click("Paste rows")
+  tab.type(css("textarea"), "811, Poetry, 2, x, 9")
+  expect tab.is_visible("Line 1: “x” isn't a growth in feet, such as 2.75.")
+    and tab.is_disabled("Shelve them")
+  tab.type(css("textarea"), "811, Poetry, 2, 1, 9")
+  expect tab.is_visible("1 subject, 2 ft in all.")
+  tab.click("Shelve them")
+  expect names(tab) == ["Science", "Cooking", "Art", "Poetry", "History"]
+
+  tab.click("Paste rows")
+  tab.type(css("textarea"), "K, Law, 2, 1, 9")
+  tab.click("Replace the subjects that are there")
+  tab.click("Shelve them")
+  expect names(tab) == ["Law"]
+}
+
+test "the table can be downloaded" {
+  tab = open_subjects()
+  tab.click("Download CSV")
+  art = csv.rows(tab.downloads()[0].text(), ',')[3]
+  expect art.join(" ") == "'700-799 Art 4.00 0.40 14.0 2A 2 1 4.80 2033"
 }

@@ -1,0 +1,83 @@
+// Subjects that come from a spreadsheet, and the forecast that goes back to one.
+import csv
+import ./call_number { CallNumber }
+import ./collection { Growth, Length, Name, Subject }
+import ./forecast { year_or_never }
+import ./schedule { Row }
+import ./units { Feet, Height, Inches }
+
+pub data Unreadable { line: Int, problem: Text }
+
+const headings: List<Text> = [
+  "Call numbers", "Subject", "Feet", "Feet a year", "Tallest in inches",
+  "Where", "Shelves", "Too low", "Room in feet", "Runs out",
+]
+
+// Reads rows that have the first five of those columns, with tabs or commas between them.
+pub fn read_subjects(text: Str) -> List<Subject> {
+  var reader = csv.reader(text, if text.has('\t') { '\t' } else { ',' })
+  var subjects = List<Subject>(), is_first = true
+  while next_row(edit reader) {
+    cells = reader.row.map(cell => "{csv.unescape_formula(cell).trim()}")
+    if cells.all(cell => cell.is_empty()) { continue }
+    if not (is_first and is_heading(cells)) { subjects.push(subject_of(cells, reader.line)) }
+    is_first = false
+  }
+
+  subjects
+}
+
+fn next_row(edit reader: csv.Reader) -> Bool {
+  reader.next() catch e {
+    fail Unreadable { line: e.line, problem: "a quotation mark or a line break is out of place" }
+  }
+}
+
+// A row of headings has words where its three numbers would be.
+fn is_heading(cells: [Text]) -> Bool {
+  cells.size >= 5 and cells[2..5].all(cell => cell.bytes.first() is some('a'..='z' | 'A'..='Z'))
+}
+
+fn subject_of(cells: [Text], line: Int) -> Subject {
+  [call, name, length, growth, height, ..] = cells
+    else fail Unreadable { line, problem: "it needs five columns" }
+  Subject {
+    call: CallNumber.of(call) else fail Unreadable { line, problem: "it has no call number" },
+    name: Name.of(name) else fail Unreadable { line, problem: "it has no name" },
+    length: read_length(length)
+      else fail bad_number(line, length, "a length in feet, such as 120.25"),
+    growth: read_growth(growth)
+      else fail bad_number(line, growth, "a growth in feet, such as 2.75"),
+    height: read_height(height)
+      else fail bad_number(line, height, "a height in inches, such as 11.5"),
+  }
+}
+
+fn bad_number(line: Int, cell: Str, wanted: Str) -> Unreadable {
+  Unreadable { line, problem: "“{cell}” isn't {wanted}" }
+}
+
+fn read_length(cell: Str) -> Length? { Length.of(try read_feet(cell)) }
+fn read_growth(cell: Str) -> Growth? { Growth.of(try read_feet(cell)) }
+fn read_height(cell: Str) -> Height? { Height.of(try Inches.read(cell)) }
+
+// Commas may only mark thousands, so that 1,5 isn't taken for 15.
+fn read_feet(cell: Str) -> Feet? {
+  plain = cell.replace(",", "")
+  length = try Feet.read(plain)
+  if plain == cell or plain.with_commas() == cell { length } else { none }
+}
+
+pub fn write_forecast(rows: [Row]) -> Text {
+  var sheet = csv.Writer.for_people(',', [:words, :words])
+  sheet.write_row(headings)
+  for row in rows {
+    sheet.write_row([
+      row.call, row.name, "{row.length}", "{row.growth}", "{row.height}",
+      row.location, "{row.shelves}", "{row.skipped}", "{row.room}", year_or_never(row.runs_out),
+    ])
+  }
+
+  // Excel needs this mark to read the file as UTF-8.
+  "\u{feff}{sheet.take_text()}"
+}
