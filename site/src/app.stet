@@ -9,6 +9,7 @@ import ./state/pen
 import ./state/planner
 import ./views/floor_screen { FloorScreen }
 import ./views/labels_screen { LabelsScreen }
+import ./views/plan_menu { PlanMenu }
 import ./views/subject_dialog { SubjectDialog }
 import ./views/subjects_screen { SubjectsScreen }
 
@@ -103,6 +104,7 @@ view TopBar() {
       >
         <Icon name={icons.redo_2}/>
       </button>
+      <PlanMenu/>
     </div>
   </header>
 }

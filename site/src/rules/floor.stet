@@ -17,6 +17,14 @@ pub fn Face.name(self) -> Text { "{@number}{@side.letter}" }
 
 pub type Refusal = outside_room | in_the_way(number: Int) | no_space
 
+pub fn Refusal.explanation(self) -> Text {
+  match self {
+    :outside_room => "That would go through a wall."
+    :in_the_way(number) => "Bookcase {number} is in the way."
+    :no_space => "There's no space on the floor for that bookcase."
+  }
+}
+
 pub type Floor {
   pub readonly room: Room,
   pub readonly bookcases: Map<Int, Bookcase>,

@@ -2,7 +2,6 @@
 import widgets/toasts
 import ../rules/arranging
 import ../rules/bookcase { Bookcase }
-import ../rules/floor { Floor, Refusal }
 import ../rules/frontage { Spot }
 import ./planner
 
@@ -37,7 +36,7 @@ pub fn select(number: Int?) {
 pub fn add(wanted: Bookcase) {
   var number: Int? = none
   planner.change(plan => number = arranging.add(edit plan.floor, wanted)) catch reason {
-    return explain(reason)
+    return toasts.show(reason.explanation())
   }
 
   select(number)
@@ -51,7 +50,7 @@ pub fn alter(make_change: fn(edit Bookcase)) {
     make_change(edit standing)
     plan.floor.put(number, standing)
   }) catch reason {
-    explain(reason)
+    toasts.show(reason.explanation())
   }
 }
 
@@ -94,11 +93,3 @@ pub fn end_drag(pointer: Int) {
 pub fn cancel_drag() { @drag = none }
 
 fn whole_feet(distance: F64) -> Int { distance.round().to_int_clamped(-1_000, 1_000) }
-
-fn explain(reason: Refusal) {
-  toasts.show(match reason {
-    :outside_room => "That would go through a wall."
-    :in_the_way(number) => "Bookcase {number} is in the way."
-    :no_space => "There's no space on the floor for that bookcase."
-  })
-}

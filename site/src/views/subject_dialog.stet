@@ -7,7 +7,7 @@ import ../rules/units { Height }
 import ../state/planner
 
 // A browser takes spaces for an answer to a required field, unless it has this pattern.
-const not_blank = `.*\S.*`
+pub const not_blank = `.*\S.*`
 
 // A subject that's being changed is known by what it was, since its place in the list can move.
 data Editing { original: Subject? }

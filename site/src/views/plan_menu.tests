@@ -1,0 +1,68 @@
+import test_tabs { BrowserTab, css, role }
+import ../steps { floor, open_small_plan, run_out_years, totals }
+
+with test_tabs
+
+fn choose(tab: BrowserTab, choice: Str) {
+  tab.click("Plan")
+  tab.click(choice)
+}
+
+fn open_as_file(tab: BrowserTab, contents: [u8]) {
+  tab.add_file("plan.json", "application/json", contents)
+  tab.click("Plan")
+  tab.type(css("input[type=file]"), "plan.json")
+}
+
+test "the page leads from an empty plan to a forecast" {
+  tab = open_small_plan()
+  choose(tab, "Start an empty plan")
+  expect tab.is_visible("An empty room") and totals(tab) == ["0 ft", "0 ft", "0 ft"]
+  for screen in ["Subjects", "End labels", "Floor plan"] { tab.click(role(:tab, screen)) }
+
+  tab.click("Add bookcase")
+  tab.click(css("[role=menuitem]", showing: "Wall case"))
+  expect tab.is_visible("Nothing to shelve yet")
+  tab.click("Add subject")
+  for (field, text) in [("call", "K"), ("name", "Law"), ("length", "50"), ("growth", "2")] {
+    tab.type(css("#subject-{field}"), text)
+  }
+
+  tab.click("Save")
+  tab.click("Add to the route")
+
+  // The case's 28 shelves hold 71.4 feet, which is passed in the eleventh year.
+  expect tab.is_visible("Law will run out of room first, in 2038")
+}
+
+test "a plan that's saved to a file opens as it was" {
+  tab = open_small_plan()
+  choose(tab, "Save to a file")
+  choose(tab, "Open the sample")
+  expect run_out_years(tab).size == 14
+  open_as_file(tab, tab.downloads()[0].body)
+  expect run_out_years(tab) == ["2035", "2035", "2033", "Never"]
+  tab.click("Undo")
+  expect run_out_years(tab).size == 14
+}
+
+test "a file that isn't a plan changes nothing" {
+  tab = open_small_plan()
+  open_as_file(tab, `{"name": "Shopping"}`)
+  expect tab.is_visible("That file isn't a shelving plan, so nothing was changed.")
+    and tab.is_disabled("Undo")
+}
+
+test "the room can shrink as far as its bookcases, and the years count from the measuring" {
+  tab = open_small_plan()
+  choose(tab, "Name, year and room size")
+  tab.type("Measured in", "2020")
+  tab.type("Width, ft", "21")
+  tab.click("Save")
+  expect tab.is_visible("The room can't be that small. Bookcase 2 is in the way.")
+  expect run_out_years(tab)[0] == "2035"
+  tab.type("Width, ft", "22")
+  tab.click("Save")
+  expect tab.attribute(floor(), "viewBox") == "-1 -1 24 22"
+  expect run_out_years(tab) == ["2025", "2025", "2023", "Never"]
+}
