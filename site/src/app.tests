@@ -1,5 +1,6 @@
 import test_tabs { css, open_blank_tab, open_tab, role, wait }
-import ./steps { open_small_plan, run_out_years, totals }
+import ./rules/fixtures { large_plan }
+import ./steps { open_plan, open_small_plan, run_out_years, totals }
 
 with test_tabs
 
@@ -69,4 +70,26 @@ test "a saved plan that can't be read is reported" {
   tab.store(:local, "plan", "[1, 2")
   tab.visit("/")
   expect tab.has_text(role(:alert), "couldn't be read")
+}
+
+test "a whole floor of a central library can be planned" {
+  set_time_limit(120s)
+  tab = open_plan(large_plan())
+  for years in 1..=5 { tab.type("Year", "{years}") }
+  for key in ["down", "up"] { tab.press_in(css("#bookcase-40"), key) }
+  expect totals(tab) == ["15,980 ft", "0 ft", "15,980 ft"]
+}
+
+test "no screen is wider than a phone" {
+  tab = open_tab("/")
+  tab.resize(360, 740)
+  for name in ["Floor plan", "Subjects", "End labels"] {
+    tab.click(role(:tab, name))
+    expect not tab.overflows_horizontally(css("html"))
+  }
+}
+
+test "nothing that's done at random breaks the page" {
+  set_time_limit(240s)
+  open_small_plan().run_random_steps(150)
 }

@@ -54,7 +54,7 @@ fn first_place(floor: Floor, wanted: Bookcase, aisle: Int) -> Bookcase? {
 }
 
 // The bookcase moved by some feet, or as far as the walls allow.
-pub fn moved(standing: Bookcase, dx: Int, dy: Int, room: Room) -> Bookcase {
+pub fn moved(take standing: Bookcase, dx: Int, dy: Int, room: Room) -> Bookcase {
   area = standing.area()
   Bookcase {
     ..standing,
@@ -64,12 +64,12 @@ pub fn moved(standing: Bookcase, dx: Int, dy: Int, room: Room) -> Bookcase {
 }
 
 // The bookcase turned a quarter of the way round its middle, and moved clear of the walls.
-pub fn turned(standing: Bookcase, room: Room) -> Bookcase {
+pub fn turned(take standing: Bookcase, room: Room) -> Bookcase {
   area = standing.area()
   shift = ((area.right - area.left) - (area.bottom - area.top)) / 2
   moved(Bookcase { ..standing, facing: clockwise(standing.facing) }, shift, -shift, room)
 }
 
-pub fn flipped(standing: Bookcase) -> Bookcase {
+pub fn flipped(take standing: Bookcase) -> Bookcase {
   Bookcase { ..standing, facing: opposite(standing.facing) }
 }

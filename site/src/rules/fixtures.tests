@@ -5,7 +5,7 @@ import ./collection { Collection, Growth, Length, Subject }
 import ./floor { Face, Floor, Room }
 import ./plan { Plan }
 import ./shelves { Shelf }
-import ./units { Height }
+import ./units { Feet, Height }
 
 pub fn front(number: Int) -> Face { Face { number, side: :front } }
 pub fn back(number: Int) -> Face { Face { number, side: :back } }
@@ -52,4 +52,33 @@ pub fn small_plan() -> Plan {
   ])
 
   Plan { name: "Branch", year: 2030, limit: 80, collection, floor }
+}
+
+// A whole floor of a central library: 80 ranges with 8,960 shelves, and 100 subjects.
+pub fn large_plan() -> Plan {
+  var floor = Floor(Room { width: 126, depth: 116 })
+  for i in 0..80 {
+    opening: Height = if i % 10 == 5 { 15 } else { 11 }
+    (x, y) = (4 + i % 20 * 6, 4 + i / 20 * 28)
+    floor.put(i + 1, Bookcase {
+      x,
+      y,
+      facing: :west,
+      is_double_sided: true,
+      bays: 8,
+      openings: [opening; 7],
+    })
+  }
+
+  floor.set_route(floor.faces())
+  subjects = List.filled_by(
+    100,
+    i => subject(
+      (i * 10).zero_pad(3),
+      140,
+      growth: Feet.units(100 * (i % 9)),
+      height: if i % 25 == 7 { 14 } else { 10 },
+    ),
+  )
+  Plan { name: "Central", year: 2027, collection: Collection(subjects), floor }
 }

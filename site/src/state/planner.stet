@@ -19,7 +19,8 @@ live saved = storage.slot("plan", sample.plan(@this_year), on.outside_change: fo
 pub live current = @draft else @saved.value
 pub live saved_outlook = Forecast(@saved.value)
 pub live outlook = if @draft is some(shown) { Forecast(shown) } else { @saved_outlook }
-pub live legs = legs_of(@current.floor)
+live floor = @current.floor
+pub live legs = legs_of(@floor)
 pub live can_undo = @history.can_undo()
 pub live can_redo = @history.can_redo()
 pub live is_unreadable = @saved.is_unreadable

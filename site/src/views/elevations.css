@@ -5,6 +5,10 @@ header { display: flex; flex-wrap: wrap; align-items: center; justify-content: s
 .faces { display: flex; flex-wrap: wrap; align-items: end; gap: 0.25rem 0.9rem }
 figure { max-width: 100%; margin: 0 }
 figure svg { display: block; width: 100% }
+
+/* A large floor has thousands of shelves, so only the drawings that are in view are laid out. */
+.drawing { content-visibility: auto }
+
 figcaption { height: 2.5em; margin-top: 0.25rem; overflow: hidden; font-size: 0.78rem; line-height: 1.25; color: var(--muted-foreground) }
 figcaption b { color: var(--foreground) }
 
@@ -16,7 +20,6 @@ figcaption b { color: var(--foreground) }
 .hatching { stroke: var(--wood); stroke-width: 0.35 }
 .swatch { outline: 1px solid var(--border) }
 .too-low { background: repeating-linear-gradient(135deg, var(--wood) 0 1px, var(--backboard) 1px 4px) }
-.books, .texture { transition: width 0.3s, fill 0.3s }
 .shelf:hover { opacity: 0.8 }
 
 .overflow, .overflow ul, .overflow strong { display: flex; flex-wrap: wrap; align-items: center; gap: 0.2rem 0.9rem; margin: 0; padding: 0 }

@@ -83,14 +83,20 @@ view Elevation(stop: Stop) {
     id="face-{stop.face.number}-{stop.face.side.name}"
     style.width="{F64(@width) * pixels_per_inch}px"
   >
-    <svg viewBox="0 0 {@width} {@height}" role="img" aria-label="The shelves of {stop.face.name()}">
-      <rect class="frame" width={@width} height={@height} rx="1"/>
-      for i, slot in stop.slots key i {
-        x = upright + slot.shelf.bay * (slot.shelf.width + upright)
-        y = depth_of(@standing.openings[..slot.shelf.level])
-        <ShelfFront slot={slot} transform="translate({x} {y})"/>
-      }
-    </svg>
+    <div class="drawing" style.aspect-ratio="{@width} / {@height}">
+      <svg
+        viewBox="0 0 {@width} {@height}"
+        role="img"
+        aria-label="The shelves of {stop.face.name()}"
+      >
+        <rect class="frame" width={@width} height={@height} rx="1"/>
+        for i, slot in stop.slots key i {
+          x = upright + slot.shelf.bay * (slot.shelf.width + upright)
+          y = depth_of(@standing.openings[..slot.shelf.level])
+          <ShelfFront slot={slot} transform="translate({x} {y})"/>
+        }
+      </svg>
+    </div>
     <figcaption>
       <b>{stop.face.name()}</b> " " {if @names.is_empty() { "Spare" } else { @names.join(", ") }}
     </figcaption>
