@@ -56,6 +56,11 @@ view Page() {
           "The plan that was saved in this browser couldn't be read, so this is the sample."
         </p>
       }
+      if planner.is_unsaved {
+        <p class="alert warning no-print" role="alert">
+          "This browser couldn't keep the plan, so save it to a file before you leave."
+        </p>
+      }
       <tabs.Panel id="screens">
         match @screen {
           :floor => <FloorScreen/>

@@ -1,5 +1,7 @@
+import json
 import test_tabs { css, open_blank_tab, open_tab, role, wait }
-import ./rules/fixtures { large_plan }
+import ./rules/fixtures { large_plan, small_plan }
+import ./rules/plan { Plan }
 import ./steps { open_plan, open_small_plan, run_out_years, totals }
 
 with test_tabs
@@ -92,4 +94,21 @@ test "no screen is wider than a phone" {
 test "nothing that's done at random breaks the page" {
   set_time_limit(240s)
   open_small_plan().run_random_steps(150)
+}
+
+test "a tab that slept through another's change doesn't undo over it" {
+  tab = open_small_plan()
+  tab.click("Evenly")
+  tab.store(:local, "plan", json.encode(Plan { ..small_plan(), limit: 55 }), is_heard: false)
+  tab.click("Undo")
+  expect tab.value("Fill limit") == "55"
+}
+
+test "the plan can still be changed when the browser's storage is full" {
+  tab = open_small_plan()
+  tab.set_storage_full(true)
+  tab.click("Evenly")
+  tab.type("Fill limit", "100")
+  expect tab.attribute("Evenly", "aria-pressed") == "true" and tab.value("Fill limit") == "100"
+  expect tab.has_text(role(:alert), "save it to a file")
 }

@@ -14,7 +14,7 @@ var history = undo.History<Plan>.new(max_steps: 200)
 // A change that's being shown in the middle of a gesture, and hasn't been saved.
 var draft: Plan? = none
 
-live saved = storage.slot("plan", sample.plan(@this_year), on.outside_change: forget_history())
+live saved = storage.slot("plan", sample.plan(@this_year), shows_notice: false, on.outside_change: forget_history())
 
 pub live current = @draft else @saved.value
 pub live saved_outlook = Forecast(@saved.value)
@@ -23,6 +23,7 @@ live floor = @current.floor
 pub live legs = legs_of(@floor)
 pub live can_undo = @history.can_undo()
 pub live can_redo = @history.can_redo()
+pub live is_unsaved = @saved.has_failed
 pub live is_unreadable = @saved.is_unreadable
 
 // Makes a change as one step. If it fails, the plan stays as it was.
