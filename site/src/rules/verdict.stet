@@ -49,10 +49,12 @@ fn shortage(forecast: Forecast, first: Section) -> Verdict {
   overflow = forecast.shelving_after(0).overflow.sum()
   subject = first.subject
   too_low = forecast.shelves.count(shelf => shelf.opening < subject.height)
+  capacity = forecast.shelves.sum(shelf => shelf.capacity(forecast.plan.limit))
+  is_long_enough = capacity >= forecast.plan.collection.length_after(0)
   needs = "{subject.name} needs {show_inches(subject.height)} openings"
   detail = if too_low == forecast.shelves.size {
     "{needs}, and the route has none."
-  } else if too_low > 0 {
+  } else if too_low > 0 and is_long_enough {
     "{needs}, and too few come at its place on the route."
   } else {
     "Add a bookcase to the route, or raise the fill limit."

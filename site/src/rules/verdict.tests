@@ -35,3 +35,7 @@ test "a shortage today comes with its cause" {
   expect said_of(holding([subject("1", 5, height: 15)]))
     .ends_with("too few come at its place on the route.")
 }
+
+test "low shelves aren't blamed when there are too few shelves of any height" {
+  expect said_of(holding([subject("1", 30, height: 15)])).ends_with("or raise the fill limit.")
+}
