@@ -48,8 +48,9 @@ pub fn Collection.add(edit self, added: [Subject]) { self = Collection(@subjects
 
 // Adds a subject, in place of `replacing` if that's here.
 pub fn Collection.put(edit self, subject: Subject, replacing: Subject? = none) {
+  place = if replacing is some(original) { @place_of(original) } else { none }
   var subjects = copy @subjects
-  match subjects.find_where(other => replacing == other) {
+  match place {
     some(index) => subjects[index] = subject
     none => subjects.push(subject)
   }
@@ -58,7 +59,13 @@ pub fn Collection.put(edit self, subject: Subject, replacing: Subject? = none) {
 }
 
 pub fn Collection.remove(edit self, subject: Subject) {
-  if @subjects.find(subject) is some(index) { @subjects.remove(index) }
+  if @place_of(subject) is some(index) { @subjects.remove(index) }
+}
+
+// Another tab may have changed a subject's figures since its form was opened here.
+fn Collection.place_of(self, subject: Subject) -> Size? {
+  if @subjects.find(subject) is some(index) { return index }
+  @subjects.find_where(other => other.call == subject.call and other.name == subject.name)
 }
 
 pub fn Collection.length_after(self, years: Years) -> Feet {

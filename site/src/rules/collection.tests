@@ -26,3 +26,13 @@ test "a saved collection that's out of order is put back in order" {
   expect names(json.decode<Collection>(saved.replace(`"100"`, `"300"`)))
     == ["Religion", "Philosophy"]
 }
+
+test "a subject that's changed from two forms isn't counted twice" {
+  art = named("700", "Art")
+  var collection = Collection([art])
+  collection.put(Subject { ..art, length: 20 }, replacing: art)
+  collection.put(Subject { ..art, length: 30 }, replacing: art)
+  expect collection.length_after(0) == 30
+  collection.remove(art)
+  expect collection.subjects.is_empty()
+}
