@@ -1,6 +1,7 @@
 // The room from above. One unit of the drawing is a foot.
-import extra/zoomable { Zoomable }
+import extra/zoomable { Zoom, Zoomable }
 import ../rules/floor { Floor, Room }
+import ../rules/routing { face_at }
 import ../state/furniture
 import ../state/pen
 import ../state/planner
@@ -13,12 +14,13 @@ import ./route_line { FaceNames, RouteLine, Signposts }
 const tallest_percent = 64
 
 pub view FloorPlan() {
+  var zoom = Zoom.new()
   live floor = planner.current.floor
   live room = @floor.room
   live width = @room.width + 2 * margin
   live depth = @room.depth + 2 * margin
 
-  <Zoomable label="Floor plan" class="frame">
+  <Zoomable label="Floor plan" class="frame" zoom={edit @zoom}>
     <svg
       id="floor"
       viewBox="{-margin} {-margin} {@width} {@depth}"
@@ -29,7 +31,7 @@ pub view FloorPlan() {
     >
       <Ground room={@room}/>
       <RouteLine floor={@floor}/>
-      if pen.is_in_hand { <Drawing floor={@floor}/> } else { <Arranging floor={@floor}/> }
+      if pen.is_in_hand { <Drawing floor={@floor} is_zoomed={@zoom.scale > 1.0}/> } else { <Arranging floor={@floor}/> }
     </svg>
   </Zoomable>
 }
@@ -60,7 +62,7 @@ view Arranging(floor: Floor) {
   <Signposts floor={floor}/>
 }
 
-view Drawing(floor: Floor) {
+view Drawing(floor: Floor, is_zoomed: Bool) {
   for number, standing in floor.bookcases key number {
     <BookcaseTop number={number} standing={standing}/>
   }
@@ -71,6 +73,8 @@ view Drawing(floor: Floor) {
     width={floor.room.width}
     height={floor.room.depth}
     on.pointerdown={
+      // While the plan is zoomed in, a press on the bare floor pans it.
+      if is_zoomed and face_at(floor, spot_of(event)) is none { return }
       event.stop_propagation()
       if event.button == 0 { pen.begin_stroke(event.id, spot_of(event)) }
     }

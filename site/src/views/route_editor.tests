@@ -1,4 +1,4 @@
-import test_tabs { BrowserTab, css }
+import test_tabs { BrowserTab, css, wait }
 import ../steps { floor, open_small_plan, totals }
 
 with test_tabs
@@ -84,4 +84,18 @@ test "a face that's pushed against a wall is pointed out" {
   expect tab.count(css(".notice")) == 0
   tab.press("up")
   expect tab.texts(css(".notice")) == ["Readers can't get to 1B. Leave a gap of two feet or more."]
+}
+
+test "while the plan is zoomed in, the bare floor pans it and a face begins a stroke" {
+  tab = open_route()
+  tab.click("Zoom in")
+  wait(1s)
+  before = tab.bounding_box(floor()).x
+  draw(tab, [(14.0, 12.0), (16.0, 12.0)])
+  tab.pointer_up()
+  wait(1s)
+  expect tab.bounding_box(floor()).x > before + 20.0
+  draw(tab, [(17.0, 7.5), (9.0, 8.5)])
+  tab.pointer_up()
+  expect stops(tab) == ["1B", "2A", "1A"]
 }
