@@ -101,7 +101,8 @@ pub fn Forecast.shelving_after(self, years: Years) -> Shelving {
   }
 
   claim every i, subject in subjects {
-    shelved(result.loads, i) + result.overflow[i].units == subject.length_after(years).units
+    result.overflow[i] >= 0
+      and shelved(result.loads, i) + result.overflow[i].units == subject.length_after(years).units
   }
 
   pour.pour(@plan.collection.subjects, years, @shelves, @plan.limit, @counts)

@@ -1,4 +1,10 @@
+import ./bookcase { BayWidth, Bookcase }
+import ./collection { Collection }
 import ./fixtures { small_plan, subject }
+import ./floor { Floor, Room }
+import ./shelves { FillLimit }
+import ./spacing { Spacing }
+import ./units { Height, Inches }
 
 test "each section has its shelves, its room and its year" {
   forecast = Forecast(small_plan())
@@ -27,4 +33,62 @@ test "with no route, everything overflows at once" {
   forecast = Forecast(plan)
   expect forecast.shelving_after(0) == Shelving { loads: [], overflow: [5, 3, 4, 2] }
   expect forecast.first_year() == 2030 and forecast.location(forecast.sections[0]) == "No shelves"
+}
+
+// The numbers are small, so that generated subjects sometimes fit and sometimes don't.
+type DrawnCase { bays: u8, bay_width: BayWidth, openings: [u8; 3], is_double_sided: Bool }
+type DrawnSubject { call: u8, length: u8, growth: i8, height: u8 }
+
+type DrawnPlan {
+  cases: List<DrawnCase>,
+  subjects: List<DrawnSubject>,
+  limit: FillLimit,
+  spacing: Spacing,
+}
+
+fn height_from(byte: u8) -> Height { Inches.units(100 + 20 * Int(byte % 3)) }
+
+fn plan_from(drawn: DrawnPlan) -> Plan {
+  var floor = Floor(Room { width: 20, depth: 200 })
+  for i, it in drawn.cases[..min(drawn.cases.size, 100)] {
+    floor.put(i, Bookcase {
+      y: 2 * i,
+      bays: 1 + it.bays % 4,
+      bay_width: it.bay_width,
+      openings: it.openings.map(height_from),
+      is_double_sided: it.is_double_sided,
+    })
+  }
+
+  floor.set_route(floor.faces())
+  subjects = drawn.subjects.map(
+    it => subject(
+      "{it.call}",
+      Feet.units(7 * Int(it.length)),
+      growth: Feet.units(it.growth),
+      height: height_from(it.height),
+    )
+  )
+  Plan {
+    name: "Drawn",
+    year: 2000,
+    limit: drawn.limit,
+    spacing: drawn.spacing,
+    collection: Collection(subjects),
+    floor,
+  }
+}
+
+test "every shelf is counted, and a section's year is the first in which it overflows" (
+  drawn: DrawnPlan,
+) {
+  forecast = Forecast(plan_from(drawn))
+  cases = forecast.plan.floor.bookcases.values()
+  expect forecast.shelves.size == cases.sum(it => it.bays * 3 * it.sides().size)
+
+  poured = List.filled_by(30, years => forecast.shelving_after(years))
+  for section in forecast.sections {
+    first = poured.find_where(shelving => shelving.overflow[section.index] > 0) else 30
+    expect min(section.runs_out else 2030, 2030) == 2000 + first
+  }
 }
