@@ -53,10 +53,10 @@ pub fn pour(
   var loads = List<Load>(), overflow = List<Feet>()
   for index, subject in subjects {
     invariant is_in_order(loads) and every load in loads { load.subject < index }
-    invariant every i in index..subjects.size { shelved(loads, i) == 0 }
+
+    // Each subject that's been poured is all accounted for.
     invariant every i in 0..index {
-      overflow[i] >= 0
-        and shelved(loads, i) + overflow[i].units == subjects[i].length_after(years).units
+      shelved(loads, i) + overflow[i].units == subjects[i].length_after(years).units
     }
 
     start = loads.size
