@@ -39,12 +39,16 @@ pub Side is Json
 
 pub data Area { left: Int, top: Int, right: Int, bottom: Int }
 
-spec fn Area.has_square(self, x: Int, y: Int) -> Bool { @left <= x < @right and @top <= y < @bottom }
+spec fn Area.has_square(self, x: Int, y: Int) -> Bool {
+  @left <= x < @right and @top <= y < @bottom
+}
 
 // Areas that only touch don't overlap.
 pub fn Area.overlaps(self, other: Area) -> Bool {
   // No square foot is in two areas that are said to be apart.
-  claim result or every x: Int { every y: Int { not (@has_square(x, y) and other.has_square(x, y)) } }
+  claim result or every x: Int {
+    every y: Int { not (@has_square(x, y) and other.has_square(x, y)) }
+  }
 
   @left < other.right and other.left < @right and @top < other.bottom and other.top < @bottom
 }

@@ -14,7 +14,12 @@ var history = undo.History<Plan>.new(max_steps: 200)
 // A change that's being shown in the middle of a gesture, and hasn't been saved.
 var draft: Plan? = none
 
-live saved = storage.slot("plan", sample.plan(@this_year), shows_notice: false, on.outside_change: forget_history())
+live saved = storage.slot(
+  "plan",
+  sample.plan(@this_year),
+  shows_notice: false,
+  on.outside_change: forget_history(),
+)
 
 pub live current = @draft else @saved.value
 pub live saved_outlook = Forecast(@saved.value)

@@ -31,7 +31,11 @@ pub view FloorPlan() {
     >
       <Ground room={@room}/>
       <RouteLine floor={@floor}/>
-      if pen.is_in_hand { <Drawing floor={@floor} is_zoomed={@zoom.scale > 1.0}/> } else { <Arranging floor={@floor}/> }
+      if pen.is_in_hand {
+        <Drawing floor={@floor} is_zoomed={@zoom.scale > 1.0}/>
+      } else {
+        <Arranging floor={@floor}/>
+      }
     </svg>
   </Zoomable>
 }

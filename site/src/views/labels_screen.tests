@@ -1,4 +1,4 @@
-import test_tabs { css, open_tab }
+import test_tabs { css }
 import ../steps { open_small_plan }
 
 with test_tabs
@@ -30,12 +30,4 @@ test "a printout has the labels or the table, and none of the controls" {
     expect tab.texts(css(printed)).size == count
     tab.set_printing(false)
   }
-}
-
-test "the table's years are inside the margins of an upright sheet" {
-  tab = open_tab("/")
-  tab.resize(700, 950)
-  tab.click("Subjects")
-  tab.set_printing(true)
-  expect tab.bounding_boxes(css("td b")).all(box => box.x + box.width <= 700.0)
 }

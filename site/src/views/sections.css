@@ -35,6 +35,7 @@ li { margin: 0 }
   grid-template-columns: auto 1fr;
   align-items: center;
   gap: 0.5rem 1rem;
+  margin-top: auto;
   padding-top: 0.75rem;
   border-top: 1px solid var(--border);
 }

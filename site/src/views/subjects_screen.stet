@@ -44,16 +44,16 @@ fn download() {
 
 view Schedule() {
   live columns = [
-    column("name", "Subject", width: 230, cell_class: "wrap"),
-    column("place", "Call numbers", width: 130),
-    column("length", "Length"),
-    column("growth", "A year"),
-    column("height", "Tallest"),
-    column("location", "Where", sortable: false),
-    column("shelves", "Shelves"),
-    column("skipped", "Too low"),
-    column("room", "Room"),
-    column("runs_out", "Runs out"),
+    column("name", "Subject", width: 200, cell_class: "wrap"),
+    column("place", "Call numbers", width: 125),
+    column("runs_out", "Runs out", width: 100),
+    column("length", "Length", width: 100),
+    column("growth", "A year", width: 90),
+    column("height", "Tallest", width: 85),
+    column("location", "Where", sortable: false, width: 150),
+    column("shelves", "Shelves", width: 90),
+    column("skipped", "Too low", width: 90),
+    column("room", "Room", width: 105),
   ]
   live rows = data_table.table(
     rows_of(planner.outlook),

@@ -24,10 +24,10 @@ test "the table has each subject's figures" {
   expect tab.texts(css(".screen-title"))
     == ["14 ft of books in 2030 4 subjects, +2.4 ft a year, on shelves filled to 80% at most"]
   expect tab.texts(css("tr:has(.subject)")) == [
-    "Science 500-599 5 ft +1 ft 10 in 1A 4 0 9.6 ft 2035",
-    "Cooking 641 3 ft +1.5 ft 11 in 1B 4 0 9.6 ft 2035",
-    "Art 700-799 4 ft +0.4 ft 14 in 2A 2 1 4.8 ft 2033",
-    "History 900-999 2 ft -0.5 ft 9 in 2A 1 0 2.4 ft Never",
+    "Science 500-599 2035 5 ft +1 ft 10 in 1A 4 0 9.6 ft",
+    "Cooking 641 2035 3 ft +1.5 ft 11 in 1B 4 0 9.6 ft",
+    "Art 700-799 2033 4 ft +0.4 ft 14 in 2A 2 1 4.8 ft",
+    "History 900-999 Never 2 ft -0.5 ft 9 in 2A 1 0 2.4 ft",
   ]
   expect tab.texts(css(".is-first")) == ["2033"]
 }
@@ -109,4 +109,13 @@ test "the table can be downloaded" {
   tab.click("Download CSV")
   art = csv.rows(tab.downloads()[0].text(), ',')[3]
   expect art.join(" ") == "'700-799 Art 4.00 0.40 14.0 2A 2 1 4.80 2033"
+}
+
+test "no column is cut off on a laptop or on an upright sheet" {
+  tab = open_tab("/")
+  tab.click("Subjects")
+  expect tab.bounding_boxes(css("th")).all(box => box.x + box.width <= 1260.0)
+  tab.resize(700, 950)
+  tab.set_printing(true)
+  expect tab.bounding_boxes(css("th, td")).all(box => box.x + box.width <= 700.5)
 }
