@@ -3,10 +3,10 @@ import ./bookcase { Area, Bookcase, clockwise, opposite }
 import ./floor { Floor, Refusal, Room }
 
 pub table Model  | label: Str       | hint: Str {
-  range          | "Range"          | "Two sides, 11 in shelves"
-  wall_case      | "Wall case"      | "One side, 11 in shelves"
-  oversize_range | "Oversize range" | "Two sides, 15 in shelves"
-  folio_case     | "Folio case"     | "One side, 20 in shelves"
+  range          | "Range"          | "Two sides, 11-inch shelves"
+  wall_case      | "Wall case"      | "One side, 11-inch shelves"
+  oversize_range | "Oversize range" | "Two sides, 15-inch shelves"
+  folio_case     | "Folio case"     | "One side, 20-inch shelves"
 }
 
 pub table bookcase_for(model: Model) -> Bookcase {

@@ -11,5 +11,9 @@ pub fn show_feet(length: Feet) -> Text {
 
 pub fn show_inches(height: Inches) -> Text { "{height.text().without_trailing_zeros()} in" }
 
+pub fn show_opening(height: Inches) -> Text {
+  "{height.text().without_trailing_zeros()}-inch opening"
+}
+
 expect show_feet(1200) == "1,200 ft" and show_feet(2.50) == "2.5 ft" and show_feet(0) == "0 ft"
 expect show_inches(10) == "10 in" and show_inches(11.5) == "11.5 in"

@@ -1,7 +1,7 @@
 // The forecast in a sentence or two.
 import ./forecast { Forecast, Section }
 import ./plan { Plan }
-import ./units { show_feet, show_inches }
+import ./units { show_feet, show_opening }
 
 pub data Verdict { headline: Text, detail: Text }
 
@@ -51,7 +51,7 @@ fn shortage(forecast: Forecast, first: Section) -> Verdict {
   too_low = forecast.shelves.count(shelf => shelf.opening < subject.height)
   capacity = forecast.shelves.sum(shelf => shelf.capacity(forecast.plan.limit))
   is_long_enough = capacity >= forecast.plan.collection.length_after(0)
-  needs = "{subject.name} needs {show_inches(subject.height)} openings"
+  needs = "{subject.name} will need {show_opening(subject.height)}s"
   detail = if too_low == forecast.shelves.size {
     "{needs}, and the route has none."
   } else if too_low > 0 and is_long_enough {

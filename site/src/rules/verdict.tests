@@ -31,7 +31,7 @@ test "a shortage today comes with its cause" {
   expect said_of(holding([subject("1", 30)]))
     == "1.2 ft of books have no shelf in 2030. Add a bookcase to the route, or raise the fill limit."
   expect said_of(holding([subject("1", 5, height: 16)]))
-    .ends_with("needs 16 in openings, and the route has none.")
+    .ends_with("will need 16-inch openings, and the route has none.")
   expect said_of(holding([subject("1", 5, height: 15)]))
     .ends_with("too few come at its place on the route.")
 }

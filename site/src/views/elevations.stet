@@ -3,7 +3,7 @@ import icons { Icon }
 import ../rules/collection { Subject }
 import ../rules/pour { Load }
 import ../rules/stops { Slot, Stop }
-import ../rules/units { Feet, Inches, show_feet, show_inches }
+import ../rules/units { Feet, Inches, show_feet, show_inches, show_opening }
 import ../state/planner
 import ../state/timeline
 import ./colors
@@ -136,7 +136,7 @@ view Books(load: Load, opening: F64, shift: Int) {
 }
 
 fn describe(slot: Slot, all: [Subject]) -> Text {
-  opening = "{show_inches(slot.shelf.opening)} opening"
+  opening = show_opening(slot.shelf.opening)
   match slot.use {
     :spare => "Spare, {opening}"
     :skipped(i) => "{opening}, too low for {all[i].name} at {show_inches(all[i].height)}"

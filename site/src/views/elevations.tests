@@ -19,13 +19,13 @@ test "books and shelves are drawn to scale" {
   expect drawn(tab, 1, ".opening", "width") == "28.8"
     and drawn(tab, 1, ".opening", "height") == "15"
   expect drawn(tab, 4, "", "transform") == "translate(40 17)"
-  expect drawn(tab, 1, "", "data-tip") == "Art: 2 ft of 2.4 ft, 15 in opening"
+  expect drawn(tab, 1, "", "data-tip") == "Art: 2 ft of 2.4 ft, 15-inch opening"
 }
 
 test "a shelf that's too low is hatched, and says why" {
   tab = open_small_plan()
   expect tab.count(css(".shelf .skipped")) == 1 and tab.count(css(".shelf .books")) == 11
-  expect drawn(tab, 2, "", "data-tip") == "11 in opening, too low for Art at 14 in"
+  expect drawn(tab, 2, "", "data-tip") == "11-inch opening, too low for Art at 14 in"
 }
 
 test "books stop at the limit, and the rest are listed as overflow" {
@@ -33,7 +33,7 @@ test "books stop at the limit, and the rest are listed as overflow" {
   expect tab.count(css(".overflow")) == 0
   tab.type("Year", "5")
   expect drawn(tab, 1, ".books", "width") == "28.8"
-  expect drawn(tab, 4, "", "data-tip") == "History: 0 ft of 2.4 ft, 11 in opening"
+  expect drawn(tab, 4, "", "data-tip") == "History: 0 ft of 2.4 ft, 11-inch opening"
   expect tab.texts(css(".overflow li")) == ["Science 0.4 ft", "Cooking 0.9 ft", "Art 1.2 ft"]
 }
 

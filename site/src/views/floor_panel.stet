@@ -28,6 +28,8 @@ pub view FloorPanel() {
       <p>
         if pen.is_in_hand {
           "Drag through the sides in walking order, or click one to add it or leave it out."
+        } else if furniture.selected is not none {
+          "Once it's clicked, the arrow keys move a bookcase, T turns it and F flips it."
         } else {
           "Drag a bookcase to move it, or click one to change its shelves."
         }
@@ -67,6 +69,7 @@ view AddBookcase() {
 
 view ColorKey() {
   <ul class="key">
+    <li>"{planner.current.floor.room.width} × {planner.current.floor.room.depth} ft"</li>
     for level in Urgency.all {
       if colors.coloring == :years_left or level == :out {
         <li><span class="swatch" style.background-color={level.color}></span>{level.label}</li>

@@ -63,6 +63,6 @@ test "the room can shrink as far as its bookcases, and the years count from the 
   expect run_out_years(tab)[0] == "2035"
   tab.type("Width, ft", "22")
   tab.click("Save")
-  expect tab.attribute(floor(), "viewBox") == "-1 -1 24 22"
+  expect tab.attribute(floor(), "viewBox") == "-1 -1 24 22" and tab.is_visible("22 × 20 ft")
   expect run_out_years(tab) == ["2025", "2025", "2023", "Never"]
 }
