@@ -26,6 +26,7 @@ test "the totals and the sections that have run out follow the year" {
   tab.type("Year", "3")
   expect tab.texts(css(".year")) == ["2033"] and totals(tab) == ["20.8 ft", "0.4 ft", "21.2 ft"]
   expect tab.texts(css(".section.is-out .name")) == ["Art"]
+  expect (tab.attribute(css("li:first-child .spent"), "style") else "").contains("width: 10%")
 }
 
 test "the years play to the end, start over, and stop when the slider is moved" {

@@ -92,3 +92,8 @@ test "every shelf is counted, and a section's year is the first in which it over
     expect min(section.runs_out else 2030, 2030) == 2000 + first
   }
 }
+
+test "a section that goes on to another face is found by both ends" {
+  forecast = Forecast(Plan { ..small_plan(), spacing: :evenly })
+  expect forecast.location(forecast.sections[0]) == "1A to 1B"
+}

@@ -1,5 +1,8 @@
 import test_tabs { BrowserTab, css }
-import ../steps { open_small_plan }
+import ../rules/collection { Collection }
+import ../rules/fixtures { small_plan, subject }
+import ../rules/plan { Plan }
+import ../steps { open_plan, open_small_plan }
 
 with test_tabs
 
@@ -44,4 +47,11 @@ test "pointing at a section picks out its shelves" {
     and drawn(tab, 4, ".books", "fill") == "#3f9177"
   tab.hover(css("h2"))
   expect drawn(tab, 1, ".books", "fill") == "#7d5ba6"
+}
+
+test "shelves that nobody needs are shown as spare" {
+  tab = open_plan(Plan { ..small_plan(), collection: Collection([subject("1", 10)]) })
+  expect tab.texts(css("figcaption")) == ["1A Class 1", "1B Class 1", "2A Spare"]
+  expect tab.count(css(".shelf .books")) == 5 and tab.count(css(".shelf .skipped")) == 0
+  expect drawn(tab, 1, "", "data-tip") == "Spare, 15-inch opening"
 }

@@ -108,3 +108,23 @@ test "a new bookcase stands clear of the others, and is selected" {
   tab.click("Copy")
   expect outline(tab, 4) == "3 15 9 2"
 }
+
+test "a face is drawn from the reader's left, whichever way it's flipped and turned" {
+  tab = open_small_plan()
+  tab.focus(css("#bookcase-2"))
+  for (button, placing) in [
+    ("Flip", "translate(22 6) rotate(180)"),
+    ("Turn", "translate(19 10) rotate(270)"),
+    ("Flip", "translate(18 4) rotate(90)"),
+  ] {
+    tab.click(button)
+    expect tab.attribute(css("#bookcase-2 .face"), "transform") == placing
+  }
+}
+
+test "a bookcase that loses its back loses those shelves" {
+  tab = open_small_plan()
+  tab.focus(css("#bookcase-1"))
+  tab.click("Two sides")
+  expect tab.texts(css("figcaption b")) == ["1A", "2A"] and outline(tab, 1) == "4 6 6 1"
+}
