@@ -54,6 +54,14 @@ pub fn small_plan() -> Plan {
   Plan { name: "Branch", year: 2030, limit: 80, collection, floor }
 }
 
+// One wall case, whose 28 shelves hold 2.55 feet each.
+pub fn wall_case_plan(subjects: [Subject]) -> Plan {
+  var plan = Plan { ..Plan.empty(2027), collection: Collection(subjects) }
+  plan.floor.put(1, plain_case(4, [11; 7]))
+  plan.floor.set_route([front(1)])
+  plan
+}
+
 // A whole floor of a central library: 80 ranges with 8,960 shelves, and 100 subjects.
 pub fn large_plan() -> Plan {
   var floor = Floor(Room { width: 126, depth: 116 })

@@ -1,5 +1,6 @@
 import test_tabs { css }
-import ../steps { open_small_plan }
+import ../rules/fixtures { subject, wall_case_plan }
+import ../steps { open_plan, open_small_plan }
 
 with test_tabs
 
@@ -18,6 +19,14 @@ test "each label has its call numbers, its subjects and their years" {
   ]
   tab.click("Show the years")
   expect tab.texts(css(".end-label li"))[0] == "Science on to 1B"
+}
+
+test "a shortened range is in full on its label, and as it was typed in the table" {
+  tab = open_plan(wall_case_plan([subject("B A-Z", 5), subject("FIC A-D", 5)]))
+  tab.click("End labels")
+  expect tab.texts(css(".end-label h3")) == ["B A – FIC D"]
+  tab.click("Subjects")
+  expect tab.is_visible("B A-Z") and tab.is_visible("FIC A-D")
 }
 
 test "a printout has the labels or the table, and none of the controls" {
