@@ -40,3 +40,57 @@ test "a label sends readers past a face that the subject skips" {
   expect labels.map(it => "{it.face.name()}: {it.entries[0].directions()}")
     == ["1A: on to 1B", "1B: from 1A"]
 }
+
+// The tests below choose each range by its two ends, and only then type it as a librarian might.
+// So they know the right label without reading or comparing any call number.
+
+// In shelf order. A range's end may leave out what's before its bar, if the start has the same.
+const shelf_list: List<Text> = [
+  "|92", "|600", "641|", "641|.5", "641|.59", "641.6 |A", "641.6 |Smi", "|699", "|920",
+  "920 |A", "920 |L", "920 |Z", "920|.5", "|999",
+  "|A", "B |A", "B |L", "B |Z", "BF|1", "BF|990", "|D",
+  "FIC |A", "FIC |d", "FIC |É", "FIC |Mc", "FIC |Z", "FIC |Я", "J FIC |A", "J FIC |Z",
+  "PR|6000", "PR6050.|A", "PR6050.|Z", "PR|6076",
+  "QA|9", "QA|75", "QA76.73|.C15", "QA76.73|.P98", "QA77 |.A1", "QA77 |.Z9", "QA|939", "|QB",
+  "REF |000", "REF 030|.1", "REF 030|.9", "REF 920 |A", "REF 920 |Z", "REF |999", "|Z",
+]
+
+data Span { from: Int, to: Int, is_shortened: Bool }
+
+fn in_full(place: Int) -> Text { shelf_list[place].replace("|", "") }
+
+fn typed(span: Span, dash: Str) -> CallNumber {
+  if span.from == span.to { return in_full(span.from) }
+  (stem, some(tail)) = shelf_list[span.to].cut('|') else panic("a call number has no bar")
+  is_short = span.is_shortened and stem == shelf_list[span.from].cut('|').0
+  "{in_full(span.from)}{dash}{if is_short { "" } else { stem }}{tail}"
+}
+
+fn expect_exact_label(spans: [Span], dash: Str) {
+  from = spans.map(it => it.from).min() else panic("there's no subject")
+  to = spans.map(it => it.to).max() else panic("there's no subject")
+  expect label_for(spans.map(span => typed(span, dash)))
+    == if from == to { in_full(from) } else { "{in_full(from)} – {in_full(to)}" }
+}
+
+test "one subject's label has both its ends in full, however its range is typed" {
+  (dash, is_shortened) = (each("-", "–", " - "), each(true, false))
+  for from in 0..shelf_list.size {
+    for to in from..shelf_list.size { expect_exact_label([Span { from, to, is_shortened }], dash) }
+  }
+}
+
+// The ranges are short, so that many of them can be shortened.
+type DrawnSpan { from: u8, reach: u8, is_shortened: Bool }
+type DrawnSpans = List<DrawnSpan> where 1 <= it.size <= 8
+
+test "a label takes in the whole range of every subject on it, and reaches no further" (
+  drawn: DrawnSpans,
+) {
+  spans = drawn.map(it => {
+    from = Int(it.from) % shelf_list.size
+    Span { from, to: min(from + it.reach % 5, shelf_list.size - 1), is_shortened: it.is_shortened }
+  })
+
+  expect_exact_label(spans, "-")
+}
