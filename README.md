@@ -28,6 +28,18 @@ it on the route, and see how long Art lasts.
 The plan is kept in the browser, and changes can be undone until the page is reloaded or another tab
 changes it. The Plan menu sizes the room, saves and opens files, and starts afresh.
 
+### Writing a range
+
+A subject has one call number, or a range such as 500-599. A range's end may be shortened in three
+ways. **Write any other end in full,** since it's read as it's written, as in A-D, QA76-QB and
+FIC A-FIC D.
+
+| An end that | Is read like this | So | Ends at |
+|-|-|-|-|
+| is only letters | It replaces the letters that finish the start, if a space or a dot sets them off | 920 A-Z, FIC A-D, PR6050.A-Z | 920 Z, FIC D, PR6050.Z |
+| begins with a dot | It replaces the start from its last dot on, or is added to a start that has none | 641.5-.59, 641-.59 | 641.59 |
+| begins with a digit | It keeps the start's leading letters | QA1-75, REF 000-999 | QA75, REF 999 |
+
 ## The rules
 
 These are proved for every plan, in every year that the page shows. A proof covers a calculation
@@ -65,7 +77,8 @@ only tested.
 - If today's books don't all fit, the end of the collection overflows. But tall books overflow
   instead, where skipping ahead for them would leave more feet of other books unshelved.
 - A label gives the whole range of each subject on its side, since lengths can't tell which call
-  number falls at the end of a bookcase. It names the sides where the subject continues.
+  number falls at the end of a bookcase. It names the sides where the subject continues. It runs from
+  the first call number of its first subject to the latest at which any of them ends, both in full.
 
 ## The code
 

@@ -1,6 +1,7 @@
 // Call numbers, and the order in which they stand on the shelves. Dewey numbers such as 641.5,
 // Library of Congress classes such as QA76 and local ones such as FIC A all go by one rule.
 import text_search
+import unicode
 
 // Where a subject begins, as in "500", or its whole range, as in "500-599".
 pub type CallNumber = Text
@@ -17,16 +18,32 @@ const digits = ascii_set("0123456789")
 // The call number that a range begins with.
 pub fn first_of(call: Str) -> Text { call.replace("–", "-").cut('-').0.trim() }
 
-// The call number that a range ends with. One that isn't a range ends where it begins.
+// The call number that a range ends with, in full. One that isn't a range ends where it begins.
 pub fn last_of(call: Str) -> Text {
   hyphenated = call.replace("–", "-")
   last = (hyphenated.cut('-').1 else "").trim()
   first = first_of(call)
-  if last.is_empty() { return first }
+  if last.is_empty() { first } else { "{left_out(first, last)}{last}" }
+}
 
-  // QA1-75 is short for QA1-QA75.
-  letters = first[..(first.find_in(digits) else 0)]
-  if last[0].is_digit() { "{letters}{last}" } else { last }
+// The part of a range's start that its end doesn't repeat.
+fn left_out(first: Str, last: Str) -> Text {
+  // QA1-75 ends at QA75.
+  if last[0].is_digit() { return first.cut_in(digits).0 }
+
+  // 641.5-.59 and 641-.59 end at 641.59.
+  if last[0] == '.' { return first.cut_last('.').0 }
+
+  // 920 A-Z ends at 920 Z, and PR6050.A-Z at PR6050.Z. But A-D ends at D.
+  (stem, letters) = unicode.split_suffix_where(first, is_letter_or_accent)
+  is_set_off = stem.char_list().last() is some(gap) and (gap == '.' or gap.is_space())
+  replaces_letters = not letters.is_empty() and last.char_list().all(is_letter_or_accent)
+  if is_set_off and replaces_letters { stem } else { "" }
+}
+
+// Pasted text may have É as an E and then an accent.
+fn is_letter_or_accent(c: Char) -> Bool {
+  unicode.is_letter(c) or unicode.mark_category(c) is not none
 }
 
 pub fn filing_key(call: Str) -> FilingKey {

@@ -31,6 +31,35 @@ test "a range has two ends" {
   expect last_of("QA1-75") == "QA75"
 }
 
+test "an end of letters replaces the letters that a space or a dot sets off" {
+  expect ["920 A-Z", "J FIC Aa-Dz", "PR6050.A-Z", "PR6050 .A-Z"].map(call => last_of(call))
+    == ["920 Z", "J FIC Dz", "PR6050.Z", "PR6050 .Z"]
+  expect last_of("FIC\u{a0}E\u{301}-O\u{308}") == "FIC\u{a0}O\u{308}"
+}
+
+test "an end that begins with a dot goes at the start's last dot, or after the start" {
+  expect ["641.5-.59", "641-.59", "QA76.73.C15-.P98"].map(call => last_of(call))
+    == ["641.59", "641.59", "QA76.73.P98"]
+}
+
+test "an end that begins with a digit keeps the start's leading letters" {
+  expect ["REF 000-999", "PR6050.A-6076", "920 A-929", "QA-75"].map(call => last_of(call))
+    == ["REF 999", "PR6076", "929", "QA75"]
+}
+
+test "any other end is read as it's written" {
+  (start, end) = each(
+    ("QA76", "QB"),
+    ("FIC A", "FIC D"),
+    ("FIC", "REF"),
+    ("920A", "Z"),
+    ("920.", "Z"),
+    ("PR6050.A1", "Z"),
+    ("PR6050.A", "Z9"),
+  )
+  expect last_of("{start}-{end}") == end
+}
+
 test "a call number has to begin with something" {
   expect CallNumber.of(each("", "  ", "-599")) is none
 }

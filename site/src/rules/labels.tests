@@ -1,3 +1,4 @@
+import unicode
 import ./call_number { CallNumber }
 import ./collection { Collection }
 import ./fixtures { back, front, small_plan, subject, wall_case_plan }
@@ -57,12 +58,24 @@ const shelf_list: List<Text> = [
 
 data Span { from: Int, to: Int, is_shortened: Bool }
 
+fn halves(place: Int) -> (Text, Text) {
+  (stem, tail) = shelf_list[place].cut('|')
+  (stem, tail else panic("a call number has no bar"))
+}
+
 fn in_full(place: Int) -> Text { shelf_list[place].replace("|", "") }
+
+// There's no way to type a range from 920 A to the class D, since 920 A-D ends at 920 D.
+fn can_be_typed(span: Span) -> Bool {
+  (stem, tail) = halves(span.from)
+  starts_at_name = not stem.is_empty() and tail.char_list().all(unicode.is_letter)
+  not (starts_at_name and in_full(span.to).char_list().all(unicode.is_letter))
+}
 
 fn typed(span: Span, dash: Str) -> CallNumber {
   if span.from == span.to { return in_full(span.from) }
-  (stem, some(tail)) = shelf_list[span.to].cut('|') else panic("a call number has no bar")
-  is_short = span.is_shortened and stem == shelf_list[span.from].cut('|').0
+  (stem, tail) = halves(span.to)
+  is_short = span.is_shortened and stem == halves(span.from).0
   "{in_full(span.from)}{dash}{if is_short { "" } else { stem }}{tail}"
 }
 
@@ -76,7 +89,10 @@ fn expect_exact_label(spans: [Span], dash: Str) {
 test "one subject's label has both its ends in full, however its range is typed" {
   (dash, is_shortened) = (each("-", "–", " - "), each(true, false))
   for from in 0..shelf_list.size {
-    for to in from..shelf_list.size { expect_exact_label([Span { from, to, is_shortened }], dash) }
+    for to in from..shelf_list.size {
+      span = Span { from, to, is_shortened }
+      if can_be_typed(span) { expect_exact_label([span], dash) }
+    }
   }
 }
 
@@ -92,5 +108,5 @@ test "a label takes in the whole range of every subject on it, and reaches no fu
     Span { from, to: min(from + it.reach % 5, shelf_list.size - 1), is_shortened: it.is_shortened }
   })
 
-  expect_exact_label(spans, "-")
+  if spans.any(can_be_typed) { expect_exact_label(spans.filter(can_be_typed), "-") }
 }
