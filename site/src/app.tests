@@ -59,6 +59,25 @@ test "even spacing gives the long subject the room that the fast one needed" {
   expect run_out_years(tab) == ["2038", "2033", "2033", "Never"]
 }
 
+test "a few subjects on a large floor are told that even spacing lasts longer" {
+  tab = open_tab("/")
+  tab.click("Subjects")
+  tab.click("Paste rows")
+  tab.type(css("textarea"), "340-349, Law, 300, 2, 10\n500-599, Science, 200, 3, 10")
+  tab.click("Replace the subjects that are there")
+  tab.click("Shelve them")
+  tab.click(role(:tab, "Floor plan"))
+  expect tab.texts(css(".screen-title > *")) == [
+    "Science will run out of room first, in 2128",
+    "That's 9 years sooner than if the spare room were shared evenly, since sharing by growth stops at a century of room.",
+  ]
+  tab.click("Evenly")
+  expect tab.texts(css(".screen-title > *")) == [
+    "Science will run out of room first, in 2137",
+    "Sharing the spare room by growth would make that 9 years sooner, since it stops at a century of room.",
+  ]
+}
+
 test "two tabs keep each other's changes, and neither can undo the other's" {
   first = open_small_plan()
   second = open_tab("/")

@@ -1,5 +1,6 @@
 import ./collection { Collection, Subject }
-import ./fixtures { small_plan, subject }
+import ./fixtures { small_plan, subject, wall_case_plan }
+import ./sample
 
 fn said_of(plan: Plan) -> Text {
   verdict = verdict_on(Forecast(plan))
@@ -17,6 +18,21 @@ test "the verdict names who runs out first, and what the spacing is worth" {
     == "Class 2 will run out of room first, in 2043. That's 6 years later than if the spare room were shared evenly."
   expect said_of(Plan { ..plan, spacing: :evenly })
     == "Class 2 will run out of room first, in 2037. Sharing the spare room by growth would put that off by 6 years."
+}
+
+test "sharing by growth is said to run out sooner, where its century falls short" {
+  plan = wall_case_plan([subject("340", 20, growth: 0.25)])
+  expect said_of(plan)
+    == "Class 340 will run out of room first, in 2131. That's 102 years sooner than if the spare room were shared evenly, since sharing by growth stops at a century of room."
+  expect said_of(Plan { ..plan, spacing: :evenly })
+    == "Class 340 will run out of room first, in 2233. Sharing the spare room by growth would make that 102 years sooner, since it stops at a century of room."
+  expect said_of(wall_case_plan([subject("340", 20, growth: 0.5)]))
+    == "Class 340 will run out of room first, in 2130. That's so whether the spare room is shared by growth or evenly."
+}
+
+test "the sample is said to last longer by growth" {
+  expect said_of(sample.plan(2027))
+    == "Art will run out of room first, in 2037. That's 3 years later than if the spare room were shared evenly."
 }
 
 test "sections that run out together are named or counted" {
