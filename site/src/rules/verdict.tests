@@ -1,6 +1,8 @@
 import ./collection { Collection, Subject }
 import ./fixtures { small_plan, subject, wall_case_plan }
 import ./sample
+import ./spacing { Spacing }
+import ./units { Feet }
 
 fn said_of(plan: Plan) -> Text {
   verdict = verdict_on(Forecast(plan))
@@ -54,4 +56,52 @@ test "a shortage today comes with its cause" {
 
 test "low shelves aren't blamed when there are too few shelves of any height" {
   expect said_of(holding([subject("1", 30, height: 15)])).ends_with("or raise the fill limit.")
+}
+
+// The test below reads the verdict as a librarian would, and then switches the spacing.
+
+fn headline_year(verdict: Verdict) -> Int? {
+  (try verdict.headline.cut_text("will run out of room first, in ").1).to_int()
+}
+
+// The year that the advice leads its reader to expect from the other spacing.
+fn promised_year(verdict: Verdict, spacing: Spacing) -> Int? {
+  year = try headline_year(verdict)
+  words = verdict.detail.replace(",", "").words().list()
+  gap = words.filter_map(word => word.to_int()).first()
+  match (spacing, words) {
+    (_, ["That's", "so", ..]) => year
+    (:by_growth, ["That's", _, _, "later", ..]) => year - try gap
+    (:by_growth, ["That's", _, _, "sooner", ..]) => year + try gap
+    (:evenly, ["Sharing", ..]) if words.has("off") => year + try gap
+    (:evenly, ["Sharing", ..]) if words.has("sooner") => year - try gap
+    else => none
+  }
+}
+
+// Growth is often slow, so that many of these plans last for more than a century.
+type DrawnSubject { length: u8, growth: i8, is_slow: Bool, is_tall: Bool }
+type DrawnSubjects = List<DrawnSubject> where 1 <= it.size <= 4
+
+test "what's said of the other spacing is what switching to it shows" (drawn: DrawnSubjects) {
+  plan = holding(
+    drawn.map(
+      it => subject(
+        "1",
+        Feet.units(2 * Int(it.length)),
+        growth: Feet.units(if it.is_slow { it.growth % 8 } else { it.growth }),
+        height: if it.is_tall { 14 } else { 10 },
+      )
+    )
+  )
+  for (spacing, other) in [(Spacing.by_growth, Spacing.evenly), (:evenly, :by_growth)] {
+    said = verdict_on(Forecast(Plan { ..plan, spacing }))
+    seen = verdict_on(Forecast(Plan { ..plan, spacing: other }))
+    expect promised_year(said, spacing) == headline_year(seen)
+
+    // The century is blamed only if both ways last that long.
+    if said.detail.contains("century") {
+      expect [said, seen].all(it => headline_year(it) is some(year) and year > plan.year + 100)
+    }
+  }
 }
