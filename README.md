@@ -59,10 +59,14 @@ that finishes, and that each one does is only tested.
 Those rules would also hold if every book were left in a box. **Choosing how many shelves each
 subject gets is only tested,** by examples and against every possible division of up to 14 shelves
 among three subjects. In those tests, no division puts off the first overflow longer than spacing
-by growth does.
+by growth does, **up to a century.** Spacing by growth stops at a century of room, so past that,
+even spacing can last longer, and the page says so when it does.
 
-The drawings, the totals on the screen, the labels, the walking line, the files and the controls are
-only tested.
+The drawings, the totals on the screen, the labels, the advice on spacing, the walking line, the
+files and the controls are only tested. Those tests try these two rules on generated plans:
+
+- A label's range takes in the whole range of every subject on it, and reaches no further.
+- The year that the advice gives for the other spacing is the one that you see on switching to it.
 
 ## Where the brief was silent
 

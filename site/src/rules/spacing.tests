@@ -92,7 +92,7 @@ fn years_lasted(subjects: [Subject], shelves: [Shelf], division: [Size]) -> Int 
   100
 }
 
-test "no other division puts off the first overflow for longer" (
+test "no other division puts off the first overflow for longer, up to a century" (
   drawn: [SmallSubject; 3],
   row: SmallRow,
 ) {

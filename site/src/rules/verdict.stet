@@ -70,15 +70,19 @@ fn shortage(forecast: Forecast, first: Section) -> Verdict {
 fn spacing_advice(plan: Plan, year: Int) -> Text {
   is_by_growth = plan.spacing == :by_growth
   other = Forecast(Plan { ..plan, spacing: if is_by_growth { :evenly } else { :by_growth } })
-  gap = ((other.first_year() else year) - year).abs()
-  if gap == 0 {
+  other_year = other.first_year() else panic("a growing subject runs out however it's spaced")
+  gained_by_growth = if is_by_growth { year - other_year } else { other_year - year }
+  if gained_by_growth == 0 {
     return "That's so whether the spare room is shared by growth or evenly."
   }
 
-  years = gap.with_noun("year", "years")
-  if is_by_growth {
-    "That's {years} later than if the spare room were shared evenly."
-  } else {
-    "Sharing the spare room by growth would put that off by {years}."
+  years = gained_by_growth.abs().with_noun("year", "years")
+  match plan.spacing {
+    :by_growth if gained_by_growth > 0 =>
+      "That's {years} later than if the spare room were shared evenly."
+    :by_growth => "That's {years} sooner than if the spare room were shared evenly, since sharing by growth stops at a century of room."
+    :evenly if gained_by_growth > 0 =>
+      "Sharing the spare room by growth would put that off by {years}."
+    :evenly => "Sharing the spare room by growth would make that {years} sooner, since it stops at a century of room."
   }
 }
