@@ -10,6 +10,15 @@ been tried only in Chromium.
     stet prove          # proves the claims
     stet release        # writes the site to site/dist
 
+## Open questions
+
+- **Should the advice say when the other spacing changes who runs out first?** "That's so whether
+  the spare room is shared by growth or evenly" speaks only of the year. Put subjects of 27 and 25
+  feet on one wall case, each growing a foot a year. Both ways give the same year, but each names a
+  different subject.
+- **Should a range that ends before it starts be refused?** 930-99 is accepted and read as it's
+  written, so on its own it's labeled "930 – 99", and after 900-919 the label stops at 919.
+
 ## Using it
 
 The first visit opens a sample library. Press play to watch it fill. Then add an oversize range, put
