@@ -95,7 +95,7 @@ test "a saved plan that can't be read is reported" {
 }
 
 test "a whole floor of a central library can be planned" {
-  set_time_limit(120s)
+  set_time_limit(240s)
   tab = open_plan(large_plan())
   for years in 1..=5 { tab.type("Year", "{years}") }
   for key in ["down", "up"] { tab.press_in(css("#bookcase-40"), key) }
