@@ -21,8 +21,19 @@ pub data Subject is Json {
   height: Height,
 }
 
+// A subject's length in hundredths of a foot, worked out a year at a time. Each year adds its
+// growth, but no more can be discarded than is there.
+pub spec fn year_by_year(subject: Subject, years: Int) -> Int {
+  if years <= 0 { return subject.length.units }
+  max(0, year_by_year(subject, years - 1) + subject.growth.units)
+}
+
 // A subject that's being weeded shrinks to nothing, and stays there.
-pub fn Subject.length_after(self, years: Years) -> Feet { max(0, @length + @growth * years) }
+pub fn Subject.length_after(self, years: Years) -> Feet {
+  claim result.units == year_by_year(self, years)
+
+  max(0, @length + @growth * years)
+}
 
 pub type Collection { pub readonly subjects: List<Subject> }
   claim every later in 0..@subjects.size {
@@ -69,5 +80,7 @@ fn Collection.place_of(self, subject: Subject) -> Size? {
 }
 
 pub fn Collection.length_after(self, years: Years) -> Feet {
+  claim result.units == @subjects.sum(subject => subject.length_after(years).units)
+
   @subjects.sum(subject => subject.length_after(years))
 }

@@ -105,6 +105,10 @@ pub fn Forecast.shelving_after(self, years: Years) -> Shelving {
       and shelved(result.loads, i) + result.overflow[i].units == subject.length_after(years).units
   }
 
+  // So the three totals on the screen add up too.
+  claim result.loads.sum(load => load.length.units) + result.overflow.sum(it => it.units)
+    == subjects.sum(subject => subject.length_after(years).units)
+
   pour.pour(@plan.collection.subjects, years, @shelves, @plan.limit, @counts)
 }
 

@@ -45,6 +45,9 @@ pub fn pour(
       and shelved(result.loads, i) + result.overflow[i].units == subject.length_after(years).units
   }
 
+  claim result.loads.sum(load => load.length.units) + result.overflow.sum(it => it.units)
+    == subjects.sum(subject => subject.length_after(years).units)
+
   claim every i, load in result.loads {
     load.subject < subjects.size
       and fits(load.length, subjects[load.subject].height, shelves[i], limit)
