@@ -32,6 +32,9 @@ pub type Forecast {
 }
   claim @counts.size == @plan.collection.subjects.size
   claim every shelf in @shelves { is_on(shelf, @plan.floor) }
+  claim every shelf: Shelf {
+    if is_on(shelf, @plan.floor) { @shelves.has(shelf) }
+  }
   claim every later in 0..@shelves.size {
     every earlier in 0..later { comes_before(@shelves[earlier], @shelves[later]) }
   }

@@ -36,6 +36,19 @@ pub spec fn is_on(shelf: Shelf, floor: Floor) -> Bool {
     and standing.openings.get(shelf.level) == shelf.opening
 }
 
+// The list has just the route's shelves that come before this place, in order.
+spec fn lists_up_to(shelves: [Shelf], floor: Floor, stop: Int, bay: Int, level: Int) -> Bool {
+  (every it in shelves {
+    is_on(it, floor) and (it.stop, it.bay, it.level) < (stop, bay, level)
+  })
+    and (every it: Shelf {
+      if is_on(it, floor) and (it.stop, it.bay, it.level) < (stop, bay, level) { shelves.has(it) }
+    })
+    and every later in 0..shelves.size {
+      every earlier in 0..later { comes_before(shelves[earlier], shelves[later]) }
+    }
+}
+
 // Readers go down each bay, and then on to the bay at its right.
 pub fn along_route(floor: Floor) -> List<Shelf> {
   claim every shelf in result { is_on(shelf, floor) }
@@ -43,11 +56,22 @@ pub fn along_route(floor: Floor) -> List<Shelf> {
     every earlier in 0..later { comes_before(result[earlier], result[later]) }
   }
 
+  // None is missed.
+  claim every shelf: Shelf {
+    if is_on(shelf, floor) { result.has(shelf) }
+  }
+
   var shelves = List<Shelf>()
   for stop, face in floor.route {
+    invariant lists_up_to(shelves, floor, stop, 0, 0)
+
     standing = floor.bookcase_of(face)
     for bay in 0..standing.bays {
+      invariant lists_up_to(shelves, floor, stop, bay, 0)
+
       for level, opening in standing.openings {
+        invariant lists_up_to(shelves, floor, stop, bay, level)
+
         shelves.push(Shelf { stop, bay, level, width: standing.bay_width, opening })
       }
     }
