@@ -3,8 +3,8 @@ import ./call_number { filing_key }
 import ./collection { Subject, Years }
 import ./floor { Face }
 import ./plan { Plan }
-import ./pour { Shelving, fits, shelved }
-import ./shelves { Shelf, along_route, comes_before, is_on }
+import ./pour { Shelving, fits, offered, shelved, start_of }
+import ./shelves { Shelf, along_route, comes_before, is_on, room_on }
 import ./spacing { shelf_counts }
 import ./units { Feet }
 
@@ -24,6 +24,27 @@ pub fn Section.has_run_out(self, year: Int) -> Bool { @runs_out is some(last) an
 
 pub fn year_or_never(runs_out: Int?) -> Text { runs_out.map(year => "{year}") else "Never" }
 
+// The section's figures are those of the plan's subject at `index`, on this run of shelves.
+spec fn Section.describes(self, plan: Plan, index: Int, run: [Shelf]) -> Bool {
+  @index == index
+    and plan.collection.subjects.get(index) == @subject
+    and @usable == run.filter(shelf => @subject.height <= shelf.opening)
+    and @usable.size + @skipped == run.size
+    and @room.units == room_on(run, @subject.height, plan.limit)
+    and is_first_overflow(@runs_out, plan.year, @subject, @room)
+}
+
+// `first` is the first year, from `today` on, in which the subject is longer than its room.
+spec fn is_first_overflow(first: Int?, today: Int, subject: Subject, room: Feet) -> Bool {
+  (if first is some(year) { year >= today }) and every years: Years {
+    if subject.length_after(years) > room {
+      first is some(year) and year <= today + years
+    } else {
+      not (first is some(year) and year == today + years)
+    }
+  }
+}
+
 pub type Forecast {
   pub readonly plan: Plan,
   pub readonly shelves: List<Shelf>,
@@ -38,6 +59,8 @@ pub type Forecast {
   claim every later in 0..@shelves.size {
     every earlier in 0..later { comes_before(@shelves[earlier], @shelves[later]) }
   }
+  claim @sections.size == @counts.size
+  claim every i, section in @sections { section.describes(@plan, i, offered(@shelves, @counts, i)) }
 
 pub fn Forecast.new(plan: Plan) -> Forecast {
   claim identical(result.plan, plan)
@@ -48,8 +71,17 @@ pub fn Forecast.new(plan: Plan) -> Forecast {
 }
 
 fn sections_of(plan: Plan, shelves: [Shelf], counts: [Size]) -> List<Section> {
+  require counts.size == plan.collection.subjects.size
+  claim result.size == counts.size
+  claim every i, section in result { section.describes(plan, i, offered(shelves, counts, i)) }
+
   var sections = List<Section>(), start = 0
   for index, subject in plan.collection.subjects {
+    invariant start == start_of(counts, index)
+    invariant every i, section in sections {
+      section.describes(plan, i, offered(shelves, counts, i))
+    }
+
     usable = shelves[start..start + counts[index]].filter(shelf => subject.height <= shelf.opening)
     room = usable.sum(shelf => shelf.capacity(plan.limit))
     runs_out = years_until_overflow(subject, room).map(years => plan.year + years)
@@ -80,6 +112,8 @@ fn years_until_overflow(subject: Subject, room: Feet) -> Int? {
   claim every years: Years {
     if result == years { subject.length_after(years) > room }
   }
+
+  claim if result is some(first) { first >= 0 }
 
   if subject.length > room { return 0 }
   if subject.growth <= 0 { return none }
@@ -112,11 +146,53 @@ pub fn Forecast.shelving_after(self, years: Years) -> Shelving {
   claim result.loads.sum(load => load.length.units) + result.overflow.sum(it => it.units)
     == subjects.sum(subject => subject.length_after(years).units)
 
+  // The room that's shown for a section is what the shelves really take before it overflows.
+  claim every i, section in @sections {
+    result.overflow[i].units == max(0, subjects[i].length_after(years).units - section.room.units)
+  }
+
   pour.pour(@plan.collection.subjects, years, @shelves, @plan.limit, @counts)
 }
 
+// A section's year is the first in which the filled shelves leave some of its subject over.
+pub proof fn runs_out_at_first_overflow(forecast: Forecast, index: Size, years: Years) {
+  require index < forecast.sections.size
+
+  spec section = forecast.sections[index]
+  spec year = forecast.plan.year + years
+  spec overflow = forecast.shelving_after(years).overflow[index]
+  claim section.index == index and section.subject == forecast.plan.collection.subjects[index]
+  claim match section.runs_out {
+    none => overflow == 0
+    some(first) => first >= forecast.plan.year
+      and (if year < first { overflow == 0 })
+      and (if year == first { overflow > 0 })
+  }
+
+  // So books are never in a box while their section is shown as having room.
+  claim if overflow > 0 { section.has_run_out(year) }
+}
+
 // The first year in which any section runs out.
-pub fn Forecast.first_year(self) -> Int? { @sections.filter_map(section => section.runs_out).min() }
+pub fn Forecast.first_year(self) -> Int? {
+  claim every section in @sections {
+    if section.runs_out is some(year) { result is some(first) and first <= year }
+  }
+
+  claim result is none or any section in @sections { section.runs_out == result }
+
+  @sections.filter_map(section => section.runs_out).min()
+}
+
+// That year, which is the headline's, is the first in which any book has no shelf.
+pub proof fn first_year_is_first_overflow(forecast: Forecast, years: Years) {
+  spec year = forecast.plan.year + years
+  spec overflows = any length in forecast.shelving_after(years).overflow { length > 0 }
+  claim match forecast.first_year() {
+    none => not overflows
+    some(first) => first >= forecast.plan.year and if year <= first { overflows == (year == first) }
+  }
+}
 
 pub fn Forecast.face_of(self, shelf: Shelf) -> Face { @plan.floor.route[shelf.stop] }
 

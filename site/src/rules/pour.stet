@@ -1,7 +1,7 @@
 // Pours the subjects onto the shelves. The page's three rules are claimed here, and they hold
 // however many shelves each subject is offered, so the search in spacing.stet needs no proof.
 import ./collection { Subject, Years }
-import ./shelves { FillLimit, Shelf }
+import ./shelves { FillLimit, Shelf, room_on }
 import ./units { Feet, Height }
 
 // What's on one shelf. `subject` is a place in the list of subjects. A shelf that's too low for
@@ -29,6 +29,26 @@ pub spec fn fits(length: Feet, height: Height, shelf: Shelf, limit: Int) -> Bool
   (length == 0 or height <= shelf.opening) and 0 <= length.units * 12 <= shelf.width * limit
 }
 
+// Where a subject's section begins, if each one has the next `counts[i]` shelves.
+pub spec fn start_of(counts: [Size], index: Int) -> Int {
+  require 0 <= index <= counts.size
+
+  counts[..index].sum()
+}
+
+// The shelves of that section, as far as there are any.
+pub spec fn offered(shelves: [Shelf], counts: [Size], index: Int) -> [Shelf] {
+  require 0 <= index < counts.size
+
+  shelves[
+    min(start_of(counts, index), shelves.size)..min(start_of(counts, index + 1), shelves.size)
+  ]
+}
+
+pub spec fn shortfall(subject: Subject, years: Years, shelves: [Shelf], limit: FillLimit) -> Int {
+  max(0, subject.length_after(years).units - room_on(shelves, subject.height, limit))
+}
+
 // Gives each subject the next `counts[i]` shelves, for the length that it has after `years`.
 pub fn pour(
   subjects: [Subject],
@@ -53,6 +73,11 @@ pub fn pour(
       and fits(load.length, subjects[load.subject].height, shelves[i], limit)
   }
 
+  // A subject overflows by just what its own shelves have no room for.
+  claim every i, subject in subjects {
+    result.overflow[i].units == shortfall(subject, years, offered(shelves, counts, i), limit)
+  }
+
   var loads = List<Load>(), overflow = List<Feet>()
   for index, subject in subjects {
     invariant is_in_order(loads) and every load in loads { load.subject < index }
@@ -60,6 +85,11 @@ pub fn pour(
     // Each subject that's been poured is all accounted for.
     invariant every i in 0..index {
       shelved(loads, i) + overflow[i].units == subjects[i].length_after(years).units
+    }
+
+    invariant loads.size == min(start_of(counts, index), shelves.size)
+    invariant every i in 0..index {
+      overflow[i].units == shortfall(subjects[i], years, offered(shelves, counts, i), limit)
     }
 
     start = loads.size

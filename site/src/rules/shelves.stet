@@ -20,7 +20,14 @@ pub fn Shelf.capacity(self, limit: FillLimit) -> Feet {
 
 // The same for books of a given height, which is nothing if they're too tall for it.
 pub fn Shelf.room_for(self, height: Height, limit: FillLimit) -> Feet {
+  claim if height > @opening { result == 0 } else { result.units == @width * limit / 12 }
+
   if height <= @opening { @capacity(limit) } else { 0 }
+}
+
+// The room that some shelves have for such books, in hundredths of a foot.
+pub spec fn room_on(shelves: [Shelf], height: Height, limit: FillLimit) -> Int {
+  shelves.sum(shelf => shelf.room_for(height, limit).units)
 }
 
 pub spec fn comes_before(a: Shelf, b: Shelf) -> Bool {
