@@ -1,9 +1,10 @@
 // What follows from a plan: each subject's section of the shelves, and when it runs out of room.
 import ./call_number { filing_key }
 import ./collection { Subject, Years }
+import ./division { can_hold, division_of, shelves_everything }
 import ./floor { Face }
 import ./plan { Plan }
-import ./pour { Shelving, fits, offered, shelved, start_of }
+import ./pour { Load, Shelving, fits, offered, shelved, start_of }
 import ./shelves { Shelf, along_route, comes_before, is_on, room_on }
 import ./spacing { shelf_counts }
 import ./units { Feet }
@@ -61,6 +62,9 @@ pub type Forecast {
   }
   claim @sections.size == @counts.size
   claim every i, section in @sections { section.describes(@plan, i, offered(@shelves, @counts, i)) }
+  claim if can_hold(@plan.collection.subjects, 0, @shelves, @plan.limit) {
+    every section in @sections { section.subject.length <= section.room }
+  }
 
 pub fn Forecast.new(plan: Plan) -> Forecast {
   claim identical(result.plan, plan)
@@ -152,6 +156,16 @@ pub fn Forecast.shelving_after(self, years: Years) -> Shelving {
   }
 
   pour.pour(@plan.collection.subjects, years, @shelves, @plan.limit, @counts)
+}
+
+// No book is left in a box today, if there's any way at all to shelve them by the rules.
+pub proof fn shelves_everything_if_it_can(forecast: Forecast, other_way: [Load]) {
+  spec plan = forecast.plan
+  claim if shelves_everything(other_way, plan.collection.subjects, forecast.shelves, plan.limit) {
+    every length in forecast.shelving_after(0).overflow { length == 0 }
+  } by {
+    division_of(other_way, plan.collection.subjects, forecast.shelves, plan.limit)
+  }
 }
 
 // A section's year is the first in which the filled shelves leave some of its subject over.

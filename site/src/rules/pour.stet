@@ -1,5 +1,5 @@
 // Pours the subjects onto the shelves. The page's three rules are claimed here, and they hold
-// however many shelves each subject is offered, so the search in spacing.stet needs no proof.
+// however many shelves each subject is offered, so they don't depend on the search in spacing.stet.
 import ./collection { Subject, Years }
 import ./shelves { FillLimit, Shelf, room_on }
 import ./units { Feet, Height }

@@ -1,8 +1,12 @@
 // Decides how many shelves each subject gets. First it finds room for today's books, and then it
 // shares out what's left. Lengths here are in hundredths of a foot.
 import json { Json }
-import ./collection { Subject }
-import ./shelves { FillLimit, Shelf }
+import ./collection { Subject, Years }
+import ./division { Division, can_hold }
+import ./pour { offered, shortfall, start_of }
+import ./shelves { FillLimit, Shelf, room_on }
+
+part proofs/spacing
 
 // Spare room is shared in proportion to each subject's growth, or else to its length, which leaves
 // all the shelves about equally full.
@@ -21,6 +25,10 @@ const last_step = 100 * steps_per_weight
 // One subject in the search. `room_before[i]` is the room for its books on the first `i` shelves,
 // and `promised` is the room that has been found for it so far.
 type Request { room_before: List<Int>, length: Int, weight: Int, promised: Int = 0 }
+  claim @room_before.size > 0 and @length >= 0 and @weight >= 0
+  claim every later in 0..@room_before.size {
+    every earlier in 0..=later { 0 <= @room_before[earlier] <= @room_before[later] }
+  }
 
 // The number of shelves in each subject's section, including any that it skips.
 pub fn shelf_counts(
@@ -30,14 +38,36 @@ pub fn shelf_counts(
   spacing: Spacing,
 ) -> List<Size> {
   claim result.size == subjects.size
+  claim result.sum() <= shelves.size
+
+  // Everything is shelved today, if there's any way to do it.
+  claim if can_hold(subjects, 0, shelves, limit) {
+    every i, subject in subjects {
+      shortfall(subject, 0, offered(shelves, result, i), limit) == 0
+    }
+  }
 
   var requests = subjects.map(subject => request_for(subject, shelves, limit, spacing))
+  proof possible_if_held(requests, subjects, 0, shelves, limit, i => requests.get(i)?.length else 0)
   promise_room_for_today(edit requests)
   promise_room_to_grow(edit requests)
+  counts = counts_for(requests)
+  proof promises_are_kept(requests, subjects, shelves, limit, counts)
+  counts
+}
+
+// Gives each subject the fewest shelves that have the room it was promised.
+fn counts_for(requests: [Request]) -> List<Size> {
+  proved require can_keep_promises(requests)
+  claim never panics
+  claim keeps_promises(result, requests)
 
   var counts = List<Size>(), start = 0
-  for i in 0..subjects.size {
-    end = requests[i].end_for(start, requests[i].promised)
+  for i, request in requests {
+    invariant start == counts.sum() and keeps_promises(counts, requests[..i])
+    invariant is_earliest(start, i, requests, at => requests.get(at)?.promised else 0)
+
+    end = request.end_for(start, request.promised)
     counts.push(end - start)
     start = end
   }
@@ -46,6 +76,8 @@ pub fn shelf_counts(
 }
 
 fn request_for(subject: Subject, shelves: [Shelf], limit: FillLimit, spacing: Spacing) -> Request {
+  claim result.is_for(subject, shelves, limit)
+
   var room_before: List<Int> = [0], total = 0
   for shelf in shelves {
     total += shelf.room_for(subject.height, limit).units
@@ -69,6 +101,8 @@ fn Request.skips(self, shelf: Int) -> Bool { @room_before[shelf + 1] == @room_be
 // Where the shortest section from `start` that has this much room ends.
 fn Request.end_for(self, start: Int, room: Int) -> Int {
   require room <= @room_from(start)
+  claim @has_room(start, result, room)
+  claim every end in start..result { not @has_room(start, end, room) }
 
   start + @room_before[start..].partition_point(total => total - @room_before[start] < room)
 }
@@ -76,42 +110,107 @@ fn Request.end_for(self, start: Int, room: Int) -> Int {
 // Whether every subject can have the room that's wanted for it. Ending each section as early as
 // possible leaves the most for the others, so no other arrangement needs to be tried.
 fn can_have(requests: [Request], wanted: fn(Size) -> Int) -> Bool {
+  claim result == is_possible(requests, wanted)
+
   var start = 0
+  spec var cuts: List<Int> = [0]
   for i, request in requests {
+    invariant gives(Division { cuts }, requests[..i], wanted) and cuts[i] == start
+    invariant is_earliest(start, i, requests, wanted)
+
     room = wanted(i)
     if room > request.room_from(start) { return false }
     start = request.end_for(start, room)
+    spec cuts += [start]
   }
+
+  prove gives(Division { cuts }, requests, wanted)
 
   true
 }
 
 // Whether one subject can have this much room, while the others keep what they were promised.
 fn can_promise(requests: [Request], index: Size, room: Int) -> Bool {
+  claim result == can_raise(requests, index, room)
+
   can_have(requests, i => if i == index { room } else { requests[i].promised })
 }
 
+fn promise(edit requests: List<Request>, index: Size, room: Int) {
+  require index < requests.size
+  proved require can_keep_promises(requests)
+  proved require room == requests[index].promised or can_raise(requests, index, room)
+  claim are_alike(requests, old requests) and can_keep_promises(requests)
+  claim every i, request in requests {
+    request.promised == if i == index { room } else { (old requests)[i].promised }
+  }
+
+  requests[index].promised = room
+}
+
 fn promise_room_for_today(edit requests: List<Request>) {
+  spec asked = old requests
+  spec all_fit = all_fit_from(asked, 0)
+  claim are_alike(requests, asked) and can_keep_promises(requests)
+  claim if all_fit {
+    every request in requests { request.promised == request.length }
+  }
+
   var start = 0
+  spec var cuts: List<Int> = [0]
   for i in 0..requests.size {
+    invariant are_alike(requests, asked)
+    invariant cuts.size == i + 1 and cuts[0] == 0 and cuts[i] == start
+    invariant every done in 0..i {
+      requests[done].has_room(cuts[done], cuts[done + 1], requests[done].promised)
+    }
+
+    invariant if all_fit {
+      all_fit_from(requests[i..], start)
+        and every done in 0..i { requests[done].promised == requests[done].length }
+    }
+
+    proof rest_still_fit(requests[i..], start)
     requests[i].promised = length_worth_shelving(requests[i], requests[i + 1..], start)
     start = requests[i].end_for(start, requests[i].promised)
+    spec cuts += [start]
   }
+
+  prove gives(Division { cuts }, requests, i => requests.get(i)?.promised else 0)
 
   // A subject may have given way for more shelves than the later ones took in the end.
   for i in 0..requests.size {
-    requests[i].promised =
-      largest(requests[i].promised, requests[i].length, room => can_promise(requests, i, room))
+    invariant are_alike(requests, asked) and can_keep_promises(requests)
+    invariant if all_fit {
+      every request in requests { request.promised == request.length }
+    }
+
+    most = largest(requests[i].promised, requests[i].length, room => can_promise(requests, i, room))
+    promise(edit requests, i, most)
   }
 }
 
 // Tall books that skip far ahead can push all the later subjects off the end of the route. So at
 // each run of low shelves, a subject stops if that leaves less of the whole collection unshelved.
 fn length_worth_shelving(request: Request, later: [Request], start: Int) -> Int {
+  claim 0 <= result <= min(request.length, request.room_from(start))
+
+  // It never stops short if there's room for everything.
+  claim if request.length <= request.room_from(start)
+      and all_fit_from(later, request.end_for(start, request.length)) {
+    result == request.length
+  }
+
   var best = min(request.length, request.room_from(start))
   end = request.end_for(start, best)
   var most_shelved = best + shelved_tightly(later, end)
+  spec unstopped = best
+  spec shelves_the_rest = all_fit_from(later, end)
   for stop in reverse start..end {
+    invariant if shelves_the_rest {
+      best == unstopped and most_shelved == best + later.sum(it => it.length)
+    }
+
     begins_low_run = request.skips(stop) and (stop == start or not request.skips(stop - 1))
     if not begins_low_run { continue }
     length = request.room_before[stop] - request.room_before[start]
@@ -124,8 +223,20 @@ fn length_worth_shelving(request: Request, later: [Request], start: Int) -> Int 
 
 // The length that's shelved from `from` on, if each subject takes just what it can use today.
 fn shelved_tightly(requests: [Request], from: Int) -> Int {
+  require from >= 0
+  spec all = requests.sum(request => request.length)
+  claim result <= all and if all_fit_from(requests, from) { result == all }
+
   var start = from, total = 0
-  for request in requests {
+  for i, request in requests {
+    spec so_far = requests[..i].sum(it => it.length)
+
+    invariant total <= so_far and start >= 0
+    invariant if all_fit_from(requests, from) {
+      total == so_far and all_fit_from(requests[i..], start)
+    }
+
+    proof rest_still_fit(requests[i..], start)
     length = min(request.length, request.room_from(start))
     start = request.end_for(start, length)
     total += length
@@ -137,31 +248,56 @@ fn shelved_tightly(requests: [Request], from: Int) -> Int {
 // Raises the subjects' room together, as far as it will go. Those that are hemmed in then drop out,
 // as tall books are when the tall shelves are used up, and the rest go on.
 fn promise_room_to_grow(edit requests: List<Request>) {
+  proved require can_keep_promises(requests)
+  claim are_alike(requests, old requests) and can_keep_promises(requests)
+  claim every i, request in requests { request.promised >= (old requests)[i].promised }
+
   today = requests.map(request => request.promised)
   var is_rising = requests.map(request => request.weight > 0)
   var step = 0
   while is_rising.has(true) and step < last_step {
+    invariant are_alike(requests, old requests) and can_keep_promises(requests)
+    invariant are_within(requests, today, step)
+
     reached = largest(step, last_step - 1, tried => can_have(requests, i => {
       if is_rising[i] { today[i] + requests[i].spare_at(tried) } else { requests[i].promised }
     }))
 
     // They can all have the step that was reached, but only some can have the next.
     step = reached + 1
-    for offered in reached..=step {
-      for i in 0..requests.size {
-        room = today[i] + requests[i].spare_at(offered)
-        is_rising[i] = is_rising[i] and can_promise(requests, i, room)
-        if is_rising[i] { requests[i].promised = room }
-      }
-    }
+    offer(edit requests, edit is_rising, today, reached)
+    offer(edit requests, edit is_rising, today, step)
   }
 }
 
-fn Request.spare_at(self, step: Int) -> Int { (@weight * step).ceil_div(steps_per_weight) }
+// Raises each subject that's still rising to this step, or else it drops out.
+fn offer(edit requests: List<Request>, edit is_rising: List<Bool>, today: [Int], step: Int) {
+  proved require can_keep_promises(requests) and are_within(requests, today, step)
+  claim are_alike(requests, old requests) and can_keep_promises(requests)
+  claim are_within(requests, today, step)
+
+  for i in 0..requests.size {
+    invariant are_alike(requests, old requests) and can_keep_promises(requests)
+    invariant are_within(requests, today, step)
+
+    room = today[i] + requests[i].spare_at(step)
+    is_rising[i] = is_rising[i] and can_promise(requests, i, room)
+    if is_rising[i] { promise(edit requests, i, room) }
+  }
+}
+
+fn Request.spare_at(self, step: Int) -> Int {
+  claim result == spare(@weight, step)
+
+  (@weight * step).ceil_div(steps_per_weight)
+}
 
 // The largest number up to `most` that works, where `least` is known to, and no number works if a
 // smaller one doesn't.
 fn largest(least: Int, most: Int, works: fn(Int) -> Bool) -> Int {
+  claim least <= result <= max(least, most)
+  claim result == least or works(result)
+
   var low = least, high = most
   while low < high {
     middle = (low + high + 1) / 2

@@ -1,3 +1,4 @@
+import random
 import ./fixtures { shelves_of, subject }
 import ./units { Feet, Height, Inches }
 
@@ -36,6 +37,32 @@ test "books that fit nowhere take no shelves" {
   expect counts([subject("1", 5, growth: 1, height: 30), subject("2", 3)], [12, 12]) == [0, 1]
   expect counts([subject("1", 5, growth: 1)], []) == [0]
   expect counts([], [12]).is_empty()
+}
+
+test "a collection that's cut to fill hundreds of shelves exactly is all shelved" (
+  seed: u32,
+  limit: FillLimit,
+  spacing: Spacing,
+) {
+  var draw = random.new(seed)
+  var subjects = List<Subject>(), shelves = List<Shelf>()
+  for _ in 0..40 {
+    run = List.filled_by(1 + draw.below(20), bay => Shelf {
+      stop: 0,
+      bay,
+      level: 0,
+      width: 12 + draw.below(49),
+      opening: Inches.units(100 + 20 * draw.below(3)),
+    })
+
+    height = run[run.size - 1].opening
+    length = run.sum(it => it.room_for(height, limit))
+    subjects.push(subject("1", length, growth: Feet.units(draw.below(300) - 100), height: height))
+    shelves.extend(run)
+  }
+
+  found = shelf_counts(subjects, shelves, limit, spacing)
+  expect pour.pour(subjects, 0, shelves, limit, found).overflow.sum() == 0
 }
 
 // The tests below compare the search with trying every way to divide a few shelves among three

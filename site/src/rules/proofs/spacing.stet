@@ -1,0 +1,168 @@
+// The terms and lemmas for the proof of the search.
+part of spacing
+
+spec fn Request.is_for(self, subject: Subject, shelves: [Shelf], limit: FillLimit) -> Bool {
+  @length == subject.length.units
+    and @room_before.size == shelves.size + 1
+    and every i, room in @room_before { room == room_on(shelves[..i], subject.height, limit) }
+}
+
+spec fn are_for(
+  requests: [Request],
+  subjects: [Subject],
+  shelves: [Shelf],
+  limit: FillLimit,
+) -> Bool {
+  requests.size == subjects.size
+    and every i, request in requests { request.is_for(subjects[i], shelves, limit) }
+}
+
+proof fn room_between(
+  request: Request,
+  subject: Subject,
+  shelves: [Shelf],
+  limit: FillLimit,
+  start: Int,
+  end: Int,
+) {
+  require request.is_for(subject, shelves, limit) and 0 <= start <= end <= shelves.size
+  claim request.room_before[end] - request.room_before[start]
+    == room_on(shelves[start..end], subject.height, limit)
+}
+
+// The shelves from `start` up to `end` have this much room for the subject.
+spec fn Request.has_room(self, start: Int, end: Int, room: Int) -> Bool {
+  0 <= start <= end < @room_before.size and room <= @room_before[end] - @room_before[start]
+}
+
+spec fn gives(division: Division, requests: [Request], wanted: fn(Size) -> Int) -> Bool {
+  division.cuts.size == requests.size + 1
+    and division.cuts[0] >= 0
+    and every i, request in requests {
+      request.has_room(division.cuts[i], division.cuts[i + 1], wanted(i))
+    }
+}
+
+spec fn is_possible(requests: [Request], wanted: fn(Size) -> Int) -> Bool {
+  any division: Division { gives(division, requests, wanted) }
+}
+
+spec fn can_keep_promises(requests: [Request]) -> Bool {
+  is_possible(requests, i => requests.get(i)?.promised else 0)
+}
+
+spec fn can_raise(requests: [Request], index: Int, room: Int) -> Bool {
+  is_possible(requests, i => if i == index { room } else { requests.get(i)?.promised else 0 })
+}
+
+// No division that gives what's wanted has the section at `index` begin before `start`.
+spec fn is_earliest(start: Int, index: Int, requests: [Request], wanted: fn(Size) -> Int) -> Bool {
+  require 0 <= index <= requests.size
+
+  every division: Division {
+    if gives(division, requests, wanted) { start <= division.cuts[index] }
+  }
+}
+
+spec fn keeps_promises(counts: [Size], requests: [Request]) -> Bool {
+  counts.size == requests.size and every i, request in requests {
+    request.has_room(start_of(counts, i), start_of(counts, i + 1), request.promised)
+  }
+}
+
+// The next two lemmas go from the shelves themselves to the requests' running totals, and back.
+proof fn possible_if_held(
+  requests: [Request],
+  subjects: [Subject],
+  years: Years,
+  shelves: [Shelf],
+  limit: FillLimit,
+  wanted: fn(Size) -> Int,
+) {
+  require are_for(requests, subjects, shelves, limit)
+  require every i, subject in subjects {
+    wanted(i) <= max(subject.length, subject.length_after(years)).units
+  }
+
+  claim if can_hold(subjects, years, shelves, limit) { is_possible(requests, wanted) }
+
+  prove every division: Division {
+    if division.holds(subjects, years, shelves, limit) { gives(division, requests, wanted) }
+  } by {
+    prove every i, request in requests {
+      request.has_room(division.cuts[i], division.cuts[i + 1], wanted(i))
+    } by {
+      room_between(request, subjects[i], shelves, limit, division.cuts[i], division.cuts[i + 1])
+    }
+  }
+}
+
+proof fn promises_are_kept(
+  requests: [Request],
+  subjects: [Subject],
+  shelves: [Shelf],
+  limit: FillLimit,
+  counts: [Size],
+) {
+  require are_for(requests, subjects, shelves, limit) and keeps_promises(counts, requests)
+  claim every i, subject in subjects {
+    requests[i].promised <= room_on(offered(shelves, counts, i), subject.height, limit)
+  } by {
+    room_between(requests[i], subject, shelves, limit, start_of(counts, i), start_of(counts, i + 1))
+  }
+}
+
+// Nothing but the promises has changed.
+spec fn are_alike(requests: [Request], others: [Request]) -> Bool {
+  requests.size == others.size and every i, request in requests {
+    identical(request.room_before, others[i].room_before)
+      and request.length == others[i].length
+      and request.weight == others[i].weight
+  }
+}
+
+// Today's books all fit on the shelves from `start` on.
+spec fn all_fit_from(requests: [Request], start: Int) -> Bool {
+  any division: Division {
+    gives(division, requests, i => requests.get(i)?.length else 0) and start <= division.cuts[0]
+  }
+}
+
+// If they do, they still do once the first subject has taken the shortest section that holds it.
+proof fn rest_still_fit(requests: [Request], start: Int) {
+  require requests.size > 0 and start >= 0
+
+  spec first = requests[0]
+  claim if all_fit_from(requests, start) {
+    start < first.room_before.size
+      and first.length <= first.room_from(start)
+      and all_fit_from(requests[1..], first.end_for(start, first.length))
+  }
+
+  prove every division: Division {
+    if gives(division, requests, i => requests.get(i)?.length else 0) {
+      gives(
+        Division { cuts: division.cuts[1..] },
+        requests[1..],
+        i => requests[1..].get(i)?.length else 0,
+      )
+    }
+  }
+}
+
+spec fn spare(weight: Int, step: Int) -> Int {
+  opaque
+  (weight * step).ceil_div(steps_per_weight)
+}
+
+proof fn spare_rises(weight: Int, step: Int, later: Int) {
+  about spare(weight, step), spare(weight, later)
+  claim if weight >= 0 and 0 <= step <= later { 0 <= spare(weight, step) <= spare(weight, later) }
+}
+
+// Each subject has been promised its room for today, and no more than its share at this step.
+spec fn are_within(requests: [Request], today: [Int], step: Int) -> Bool {
+  today.size == requests.size and every i, request in requests {
+    today[i] <= request.promised <= today[i] + spare(request.weight, step)
+  }
+}
