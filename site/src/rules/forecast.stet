@@ -1,7 +1,7 @@
 // What follows from a plan: each subject's section of the shelves, and when it runs out of room.
 import ./call_number { filing_key }
 import ./collection { Subject, Years }
-import ./division { can_hold, division_of, shelves_everything }
+import ./division { Division, can_hold, division_of, shelves_everything }
 import ./floor { Face }
 import ./plan { Plan }
 import ./pour { Load, Shelving, fits, offered, shelved, start_of }
@@ -64,6 +64,12 @@ pub type Forecast {
   claim every i, section in @sections { section.describes(@plan, i, offered(@shelves, @counts, i)) }
   claim if can_hold(@plan.collection.subjects, 0, @shelves, @plan.limit) {
     every section in @sections { section.subject.length <= section.room }
+  }
+  claim every years in 0..=100 {
+    if @plan.spacing == :by_growth
+        and can_hold(@plan.collection.subjects, years, @shelves, @plan.limit) {
+      every section in @sections { section.subject.length_after(years) <= section.room }
+    }
   }
 
 pub fn Forecast.new(plan: Plan) -> Forecast {
@@ -165,6 +171,18 @@ pub proof fn shelves_everything_if_it_can(forecast: Forecast, other_way: [Load])
     every length in forecast.shelving_after(0).overflow { length == 0 }
   } by {
     division_of(other_way, plan.collection.subjects, forecast.shelves, plan.limit)
+  }
+}
+
+// No division of the shelves puts off the first overflow for longer than spacing by growth does, up
+// to a century.
+pub proof fn by_growth_lasts_longest(forecast: Forecast, other: Division, years: Years) {
+  spec plan = forecast.plan
+
+  require plan.spacing == :by_growth and years <= 100
+
+  claim if other.holds(plan.collection.subjects, years, forecast.shelves, plan.limit) {
+    every length in forecast.shelving_after(years).overflow { length == 0 }
   }
 }
 

@@ -22,10 +22,15 @@ pub Spacing is Json
 const steps_per_weight = 1_000
 const last_step = 100 * steps_per_weight
 
+type Step = Int where 0 <= it <= last_step
+
+// No subject's length or growth is over a million feet.
+type Amount = Int where 0 <= it <= 100_000_000
+
 // One subject in the search. `room_before[i]` is the room for its books on the first `i` shelves,
 // and `promised` is the room that has been found for it so far.
-type Request { room_before: List<Int>, length: Int, weight: Int, promised: Int = 0 }
-  claim @room_before.size > 0 and @length >= 0 and @weight >= 0
+type Request { room_before: List<Int>, length: Amount, weight: Amount, promised: Int = 0 }
+  claim @room_before.size > 0
   claim every later in 0..@room_before.size {
     every earlier in 0..=later { 0 <= @room_before[earlier] <= @room_before[later] }
   }
@@ -47,9 +52,19 @@ pub fn shelf_counts(
     }
   }
 
+  // By growth, nothing overflows in a year that any other division would reach, up to a century.
+  claim every years in 0..=100 {
+    if spacing == :by_growth and can_hold(subjects, years, shelves, limit) {
+      every i, subject in subjects {
+        shortfall(subject, years, offered(shelves, result, i), limit) == 0
+      }
+    }
+  }
+
   var requests = subjects.map(subject => request_for(subject, shelves, limit, spacing))
-  proof possible_if_held(requests, subjects, 0, shelves, limit, i => requests.get(i)?.length else 0)
+  proof possible_if_held(requests, subjects, 0, shelves, limit, lengths(requests))
   promise_room_for_today(edit requests)
+  proof years_are_steps(requests, subjects, shelves, limit)
   promise_room_to_grow(edit requests)
   counts = counts_for(requests)
   proof promises_are_kept(requests, subjects, shelves, limit, counts)
@@ -65,7 +80,7 @@ fn counts_for(requests: [Request]) -> List<Size> {
   var counts = List<Size>(), start = 0
   for i, request in requests {
     invariant start == counts.sum() and keeps_promises(counts, requests[..i])
-    invariant is_earliest(start, i, requests, at => requests.get(at)?.promised else 0)
+    invariant is_earliest(start, i, requests, promises(requests))
 
     end = request.end_for(start, request.promised)
     counts.push(end - start)
@@ -77,6 +92,7 @@ fn counts_for(requests: [Request]) -> List<Size> {
 
 fn request_for(subject: Subject, shelves: [Shelf], limit: FillLimit, spacing: Spacing) -> Request {
   claim result.is_for(subject, shelves, limit)
+  claim if spacing == :by_growth { result.weight == max(0, subject.growth.units) }
 
   var room_before: List<Int> = [0], total = 0
   for shelf in shelves {
@@ -109,16 +125,17 @@ fn Request.end_for(self, start: Int, room: Int) -> Int {
 
 // Whether every subject can have the room that's wanted for it. Ending each section as early as
 // possible leaves the most for the others, so no other arrangement needs to be tried.
-fn can_have(requests: [Request], wanted: fn(Size) -> Int) -> Bool {
+fn can_have(requests: [Request], wanted: [Int]) -> Bool {
+  require wanted.size == requests.size
   claim result == is_possible(requests, wanted)
 
   var start = 0
   spec var cuts: List<Int> = [0]
   for i, request in requests {
-    invariant gives(Division { cuts }, requests[..i], wanted) and cuts[i] == start
+    invariant gives(Division { cuts }, requests[..i], wanted[..i]) and cuts[i] == start
     invariant is_earliest(start, i, requests, wanted)
 
-    room = wanted(i)
+    room = wanted[i]
     if room > request.room_from(start) { return false }
     start = request.end_for(start, room)
     spec cuts += [start]
@@ -131,9 +148,12 @@ fn can_have(requests: [Request], wanted: fn(Size) -> Int) -> Bool {
 
 // Whether one subject can have this much room, while the others keep what they were promised.
 fn can_promise(requests: [Request], index: Size, room: Int) -> Bool {
+  require index < requests.size
   claim result == can_raise(requests, index, room)
 
-  can_have(requests, i => if i == index { room } else { requests[i].promised })
+  var wanted = requests.map(request => request.promised)
+  wanted[index] = room
+  can_have(requests, wanted)
 }
 
 fn promise(edit requests: List<Request>, index: Size, room: Int) {
@@ -152,6 +172,7 @@ fn promise_room_for_today(edit requests: List<Request>) {
   spec asked = old requests
   spec all_fit = all_fit_from(asked, 0)
   claim are_alike(requests, asked) and can_keep_promises(requests)
+  claim is_for_today(requests, promises(requests))
   claim if all_fit {
     every request in requests { request.promised == request.length }
   }
@@ -176,7 +197,7 @@ fn promise_room_for_today(edit requests: List<Request>) {
     spec cuts += [start]
   }
 
-  prove gives(Division { cuts }, requests, i => requests.get(i)?.promised else 0)
+  prove gives(Division { cuts }, requests, promises(requests))
 
   // A subject may have given way for more shelves than the later ones took in the end.
   for i in 0..requests.size {
@@ -248,9 +269,16 @@ fn shelved_tightly(requests: [Request], from: Int) -> Int {
 // Raises the subjects' room together, as far as it will go. Those that are hemmed in then drop out,
 // as tall books are when the tall shelves are used up, and the rest go on.
 fn promise_room_to_grow(edit requests: List<Request>) {
-  proved require can_keep_promises(requests)
+  proved require can_keep_promises(requests) and is_for_today(requests, promises(requests))
   claim are_alike(requests, old requests) and can_keep_promises(requests)
   claim every i, request in requests { request.promised >= (old requests)[i].promised }
+
+  // They all get at least as far as they could go together.
+  claim every goal in 0..=last_step {
+    if can_reach(old requests, promises(old requests), goal) {
+      have_reached(requests, promises(old requests), goal)
+    }
+  }
 
   today = requests.map(request => request.promised)
   var is_rising = requests.map(request => request.weight > 0)
@@ -258,10 +286,14 @@ fn promise_room_to_grow(edit requests: List<Request>) {
   while is_rising.has(true) and step < last_step {
     invariant are_alike(requests, old requests) and can_keep_promises(requests)
     invariant are_within(requests, today, step)
+    invariant every goal in 0..=last_step {
+      if can_reach(old requests, today, goal) {
+        have_reached(requests, today, min(goal, step))
+          and (goal < step or all_rise(requests, is_rising))
+      }
+    }
 
-    reached = largest(step, last_step - 1, tried => can_have(requests, i => {
-      if is_rising[i] { today[i] + requests[i].spare_at(tried) } else { requests[i].promised }
-    }))
+    reached = largest(step, last_step - 1, tried => can_rise(requests, is_rising, today, tried))
 
     // They can all have the step that was reached, but only some can have the next.
     step = reached + 1
@@ -270,23 +302,46 @@ fn promise_room_to_grow(edit requests: List<Request>) {
   }
 }
 
+// Whether the subjects that are still rising can all have this step.
+fn can_rise(requests: [Request], is_rising: [Bool], today: [Int], step: Step) -> Bool {
+  claim if result and all_rise(requests, is_rising) and are_within(requests, today, last_step) {
+    can_reach(requests, today, step)
+  }
+
+  can_have(requests, List.filled_by(requests.size, i => {
+    if is_rising[i] { today[i] + requests[i].spare_at(step) } else { requests[i].promised }
+  }))
+}
+
 // Raises each subject that's still rising to this step, or else it drops out.
-fn offer(edit requests: List<Request>, edit is_rising: List<Bool>, today: [Int], step: Int) {
+fn offer(edit requests: List<Request>, edit is_rising: List<Bool>, today: [Int], step: Step) {
   proved require can_keep_promises(requests) and are_within(requests, today, step)
   claim are_alike(requests, old requests) and can_keep_promises(requests)
   claim are_within(requests, today, step)
+  claim every i, request in requests { request.promised >= (old requests)[i].promised }
+
+  // Nobody drops out at a step that they can all have.
+  spec is_open_to_all =
+    can_reach(old requests, today, step) and all_rise(old requests, old is_rising)
+  claim if is_open_to_all {
+    have_reached(requests, today, step) and all_rise(requests, is_rising)
+  }
 
   for i in 0..requests.size {
     invariant are_alike(requests, old requests) and can_keep_promises(requests)
     invariant are_within(requests, today, step)
+    invariant if is_open_to_all {
+      have_reached(requests[..i], today[..i], step) and all_rise(requests, is_rising)
+    }
 
     room = today[i] + requests[i].spare_at(step)
+    prove if can_reach(requests, today, step) { can_raise(requests, i, room) }
     is_rising[i] = is_rising[i] and can_promise(requests, i, room)
     if is_rising[i] { promise(edit requests, i, room) }
   }
 }
 
-fn Request.spare_at(self, step: Int) -> Int {
+fn Request.spare_at(self, step: Step) -> Int {
   claim result == spare(@weight, step)
 
   (@weight * step).ceil_div(steps_per_weight)

@@ -35,28 +35,32 @@ spec fn Request.has_room(self, start: Int, end: Int, room: Int) -> Bool {
   0 <= start <= end < @room_before.size and room <= @room_before[end] - @room_before[start]
 }
 
-spec fn gives(division: Division, requests: [Request], wanted: fn(Size) -> Int) -> Bool {
+spec fn lengths(requests: [Request]) -> [Int] { requests.map(request => Int(request.length)) }
+
+spec fn promises(requests: [Request]) -> [Int] { requests.map(request => request.promised) }
+
+// The division gives each subject the room that's wanted for it.
+spec fn gives(division: Division, requests: [Request], wanted: [Int]) -> Bool {
   division.cuts.size == requests.size + 1
     and division.cuts[0] >= 0
+    and wanted.size == requests.size
     and every i, request in requests {
-      request.has_room(division.cuts[i], division.cuts[i + 1], wanted(i))
+      request.has_room(division.cuts[i], division.cuts[i + 1], wanted[i])
     }
 }
 
-spec fn is_possible(requests: [Request], wanted: fn(Size) -> Int) -> Bool {
+spec fn is_possible(requests: [Request], wanted: [Int]) -> Bool {
   any division: Division { gives(division, requests, wanted) }
 }
 
-spec fn can_keep_promises(requests: [Request]) -> Bool {
-  is_possible(requests, i => requests.get(i)?.promised else 0)
-}
+spec fn can_keep_promises(requests: [Request]) -> Bool { is_possible(requests, promises(requests)) }
 
 spec fn can_raise(requests: [Request], index: Int, room: Int) -> Bool {
-  is_possible(requests, i => if i == index { room } else { requests.get(i)?.promised else 0 })
+  0 <= index < requests.size and is_possible(requests, promises(requests).with_item_at(index, room))
 }
 
 // No division that gives what's wanted has the section at `index` begin before `start`.
-spec fn is_earliest(start: Int, index: Int, requests: [Request], wanted: fn(Size) -> Int) -> Bool {
+spec fn is_earliest(start: Int, index: Int, requests: [Request], wanted: [Int]) -> Bool {
   require 0 <= index <= requests.size
 
   every division: Division {
@@ -77,11 +81,11 @@ proof fn possible_if_held(
   years: Years,
   shelves: [Shelf],
   limit: FillLimit,
-  wanted: fn(Size) -> Int,
+  wanted: [Int],
 ) {
-  require are_for(requests, subjects, shelves, limit)
+  require are_for(requests, subjects, shelves, limit) and wanted.size == subjects.size
   require every i, subject in subjects {
-    wanted(i) <= max(subject.length, subject.length_after(years)).units
+    wanted[i] <= max(subject.length, subject.length_after(years)).units
   }
 
   claim if can_hold(subjects, years, shelves, limit) { is_possible(requests, wanted) }
@@ -90,7 +94,7 @@ proof fn possible_if_held(
     if division.holds(subjects, years, shelves, limit) { gives(division, requests, wanted) }
   } by {
     prove every i, request in requests {
-      request.has_room(division.cuts[i], division.cuts[i + 1], wanted(i))
+      request.has_room(division.cuts[i], division.cuts[i + 1], wanted[i])
     } by {
       room_between(request, subjects[i], shelves, limit, division.cuts[i], division.cuts[i + 1])
     }
@@ -105,6 +109,12 @@ proof fn promises_are_kept(
   counts: [Size],
 ) {
   require are_for(requests, subjects, shelves, limit) and keeps_promises(counts, requests)
+  claim counts.sum() <= shelves.size by {
+    prove if counts.size > 0 {
+      start_of(counts, counts.size) < requests[counts.size - 1].room_before.size
+    }
+  }
+
   claim every i, subject in subjects {
     requests[i].promised <= room_on(offered(shelves, counts, i), subject.height, limit)
   } by {
@@ -124,7 +134,7 @@ spec fn are_alike(requests: [Request], others: [Request]) -> Bool {
 // Today's books all fit on the shelves from `start` on.
 spec fn all_fit_from(requests: [Request], start: Int) -> Bool {
   any division: Division {
-    gives(division, requests, i => requests.get(i)?.length else 0) and start <= division.cuts[0]
+    gives(division, requests, lengths(requests)) and start <= division.cuts[0]
   }
 }
 
@@ -140,18 +150,18 @@ proof fn rest_still_fit(requests: [Request], start: Int) {
   }
 
   prove every division: Division {
-    if gives(division, requests, i => requests.get(i)?.length else 0) {
-      gives(
-        Division { cuts: division.cuts[1..] },
-        requests[1..],
-        i => requests[1..].get(i)?.length else 0,
-      )
+    if gives(division, requests, lengths(requests)) {
+      gives(Division { cuts: division.cuts[1..] }, requests[1..], lengths(requests[1..]))
     }
   }
 }
 
 spec fn spare(weight: Int, step: Int) -> Int {
   opaque
+
+  claim if weight == 0 or step == 0 { result == 0 }
+  claim if weight >= 0 and 0 <= step <= last_step { 0 <= result <= 100 * weight }
+
   (weight * step).ceil_div(steps_per_weight)
 }
 
@@ -160,9 +170,91 @@ proof fn spare_rises(weight: Int, step: Int, later: Int) {
   claim if weight >= 0 and 0 <= step <= later { 0 <= spare(weight, step) <= spare(weight, later) }
 }
 
+spec fn is_for_today(requests: [Request], rooms: [Int]) -> Bool {
+  rooms.size == requests.size and every i, request in requests { 0 <= rooms[i] <= request.length }
+}
+
 // Each subject has been promised its room for today, and no more than its share at this step.
 spec fn are_within(requests: [Request], today: [Int], step: Int) -> Bool {
-  today.size == requests.size and every i, request in requests {
+  is_for_today(requests, today) and every i, request in requests {
     today[i] <= request.promised <= today[i] + spare(request.weight, step)
+  }
+}
+
+// The room that each subject would have at this step.
+spec fn shares(requests: [Request], today: [Int], step: Int) -> [Int] {
+  require today.size == requests.size
+
+  range_list(0, requests.size).map(i => today[i] + spare(requests[i].weight, step))
+}
+
+spec fn can_reach(requests: [Request], today: [Int], step: Int) -> Bool {
+  opaque
+
+  today.size == requests.size and is_possible(requests, shares(requests, today, step))
+}
+
+spec fn have_reached(requests: [Request], today: [Int], step: Int) -> Bool {
+  today.size == requests.size
+    and every i, request in requests { request.promised >= today[i] + spare(request.weight, step) }
+}
+
+spec fn all_rise(requests: [Request], is_rising: [Bool]) -> Bool {
+  is_rising.size == requests.size
+    and every i, request in requests { is_rising[i] == (request.weight > 0) }
+}
+
+proof fn can_reach_less(
+  requests: [Request],
+  others: [Request],
+  today: [Int],
+  step: Int,
+  less: Int,
+) {
+  about can_reach(requests, today, step), can_reach(others, today, less)
+  claim if are_alike(requests, others) and 0 <= less <= step and can_reach(requests, today, step) {
+    can_reach(others, today, less)
+  }
+}
+
+// By growth, and once today's books all have room, a thousand steps are a year.
+proof fn years_are_steps(
+  requests: [Request],
+  subjects: [Subject],
+  shelves: [Shelf],
+  limit: FillLimit,
+) {
+  require are_for(requests, subjects, shelves, limit)
+
+  spec applies = every i, request in requests {
+    request.promised == request.length and request.weight == max(0, subjects[i].growth.units)
+  }
+
+  claim every years in 0..=100 {
+    if can_hold(subjects, years, shelves, limit) { can_hold(subjects, 0, shelves, limit) }
+  }
+
+  claim every years in 0..=100 {
+    if applies and can_hold(subjects, years, shelves, limit) {
+      can_reach(requests, promises(requests), years * steps_per_weight)
+        and every i, request in requests {
+          subjects[i].length_after(years).units
+            <= request.promised + spare(request.weight, years * steps_per_weight)
+        }
+    }
+  } by {
+    prove every i, request in requests {
+      request.promised + spare(request.weight, years * steps_per_weight)
+        == max(subjects[i].length, subjects[i].length_after(years)).units
+    }
+
+    possible_if_held(
+      requests,
+      subjects,
+      years,
+      shelves,
+      limit,
+      shares(requests, promises(requests), years * steps_per_weight),
+    )
   }
 }
