@@ -4,7 +4,7 @@ import ./collection { Subject, Years }
 import ./division { Division, can_hold, division_of, shelves_everything }
 import ./floor { Face }
 import ./plan { Plan }
-import ./pour { Load, Shelving, fits, offered, shelved, start_of }
+import ./pour { Load, Shelving, fits, load_is_in_section, offered, shelved, start_of }
 import ./shelves { Shelf, along_route, comes_before, is_on, room_on }
 import ./spacing { shelf_counts }
 import ./units { Feet }
@@ -159,6 +159,18 @@ pub fn Forecast.shelving_after(self, years: Years) -> Shelving {
   // The room that's shown for a section is what the shelves really take before it overflows.
   claim every i, section in @sections {
     result.overflow[i].units == max(0, subjects[i].length_after(years).units - section.room.units)
+  }
+
+  // A section lists just the shelves that are filled with its subject.
+  claim every i, section in @sections {
+    every at, shelf in @shelves {
+      section.usable.has(shelf)
+        == (result.loads.get(at) is some(load)
+          and load.subject == i
+          and subjects[i].height <= shelf.opening)
+    }
+  } by {
+    load_is_in_section(result.loads, @shelves, @counts, at, i)
   }
 
   pour.pour(@plan.collection.subjects, years, @shelves, @plan.limit, @counts)

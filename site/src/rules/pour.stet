@@ -45,6 +45,37 @@ pub spec fn offered(shelves: [Shelf], counts: [Size], index: Int) -> [Shelf] {
   ]
 }
 
+pub spec fn keeps_to(loads: [Load], counts: [Size]) -> Bool {
+  every at, load in loads {
+    load.subject < counts.size
+      and start_of(counts, load.subject) <= at < start_of(counts, load.subject + 1)
+  }
+}
+
+// A shelf has a subject's load just if it's in that subject's section.
+pub proof fn load_is_in_section(
+  loads: [Load],
+  shelves: [Shelf],
+  counts: [Size],
+  at: Int,
+  index: Int,
+) {
+  require loads.size == min(counts.sum(), shelves.size) and keeps_to(loads, counts)
+  require 0 <= at < shelves.size and 0 <= index < counts.size
+  require every other, shelf in shelves { other == at or shelf != shelves[at] }
+  claim offered(shelves, counts, index).has(shelves[at])
+    == (at < loads.size and loads[at].subject == index)
+
+  prove every later in 0..=counts.size {
+    every earlier in 0..=later { start_of(counts, earlier) <= start_of(counts, later) }
+  }
+
+  prove start_of(counts, counts.size) == counts.sum()
+  prove offered(shelves, counts, index).has(shelves[at])
+    == (start_of(counts, index) <= at < start_of(counts, index + 1))
+}
+
+// How much of a subject these shelves have no room for, in hundredths of a foot.
 pub spec fn shortfall(subject: Subject, years: Years, shelves: [Shelf], limit: FillLimit) -> Int {
   max(0, subject.length_after(years).units - room_on(shelves, subject.height, limit))
 }
@@ -78,6 +109,9 @@ pub fn pour(
     result.overflow[i].units == shortfall(subject, years, offered(shelves, counts, i), limit)
   }
 
+  // Each section's shelves have its subject, and no other.
+  claim result.loads.size == min(counts.sum(), shelves.size) and keeps_to(result.loads, counts)
+
   var loads = List<Load>(), overflow = List<Feet>()
   for index, subject in subjects {
     invariant is_in_order(loads) and every load in loads { load.subject < index }
@@ -87,7 +121,7 @@ pub fn pour(
       shelved(loads, i) + overflow[i].units == subjects[i].length_after(years).units
     }
 
-    invariant loads.size == min(start_of(counts, index), shelves.size)
+    invariant loads.size == min(start_of(counts, index), shelves.size) and keeps_to(loads, counts)
     invariant every i in 0..index {
       overflow[i].units == shortfall(subjects[i], years, offered(shelves, counts, i), limit)
     }
