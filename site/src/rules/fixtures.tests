@@ -1,11 +1,12 @@
 // Short ways to write what the tests need.
+import random
 import ./bookcase { Bays, Bookcase, Openings }
 import ./call_number { CallNumber }
 import ./collection { Collection, Growth, Length, Subject }
 import ./floor { Face, Floor, Room }
 import ./plan { Plan }
 import ./shelves { Shelf }
-import ./units { Feet, Height }
+import ./units { Feet, Height, Inches }
 
 pub fn front(number: Int) -> Face { Face { number, side: :front } }
 pub fn back(number: Int) -> Face { Face { number, side: :back } }
@@ -60,6 +61,42 @@ pub fn wall_case_plan(subjects: [Subject]) -> Plan {
   plan.floor.put(1, plain_case(4, [11; 7]))
   plan.floor.set_route([front(1)])
   plan
+}
+
+// Five unlike bookcases, walked in any order and with one side left out, and six subjects that
+// nearly fill them.
+pub fn scrambled_plan(seed: u32) -> Plan {
+  var draw = random.new(seed)
+  var floor = Floor(Room { width: 20, depth: 30 })
+  for i in 0..5 {
+    floor.put(i + 1, Bookcase {
+      x: 3,
+      y: 3 + 5 * i,
+      is_double_sided: draw.below(2) == 0,
+      bays: 1 + draw.below(3),
+      bay_width: 24 + draw.below(25),
+      openings: List.filled_by(2 + draw.below(3), _ => Inches.units(100 + 20 * draw.below(3))),
+    })
+  }
+
+  var faces = floor.faces()
+  draw.shuffle(edit faces)
+  floor.set_route(faces[1..])
+  subjects = [500, 100, 600, 300, 200, 400].map(call => subject(
+    "{call}",
+    Feet.units(draw.below(2500)),
+    growth: Feet.units(draw.below(150) - 30),
+    height: Inches.units(80 + 20 * draw.below(4)),
+  ))
+
+  Plan {
+    name: "Scrambled",
+    year: 2030,
+    limit: 60 + draw.below(41),
+    spacing: if draw.below(2) == 0 { :by_growth } else { :evenly },
+    collection: Collection(subjects),
+    floor,
+  }
 }
 
 // A whole floor of a central library: 80 ranges with 8,960 shelves, and 100 subjects.
