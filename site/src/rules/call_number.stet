@@ -3,6 +3,8 @@
 import text_search
 import unicode
 
+part proofs/call_number
+
 // Where a subject begins, as in "500", or its whole range, as in "500-599".
 pub type CallNumber = Text
   where not first_of(it).is_empty(), "Enter a call number, such as 500, 500-599 or QA76."
@@ -14,6 +16,7 @@ pub type FilingKey { letters: Text, whole: (Int, Text), fraction: Text, cutter: 
 pub FilingKey is Ordered
 
 const digits = ascii_set("0123456789")
+const zeros = ascii_set("0")
 
 // The call number that a range begins with.
 pub fn first_of(call: Str) -> Text { call.replace("–", "-").cut('-').0.trim() }
@@ -46,22 +49,94 @@ fn is_letter_or_accent(c: Char) -> Bool {
   unicode.is_letter(c) or unicode.mark_category(c) is not none
 }
 
-pub fn filing_key(call: Str) -> FilingKey {
-  text = text_search.fold(first_of(call))
+// A call number's parts as they're written. qa76.73.c15 has "qa", "76", "73" and ".c15".
+pub spec data Parts { letters: List<u8>, whole: List<u8>, fraction: List<u8>, rest: List<u8> }
+
+// The text is these parts, and neither of the numbers goes on into the rest.
+pub spec fn Parts.spell(self, text: [u8]) -> Bool {
+  point: [u8] = if @fraction.is_empty() { [] } else { ['.'] }
+  text == @letters + @whole + point + @fraction + @rest
+    and (every c in @letters { not '0' <= c <= '9' })
+    and @whole.size > 0
+    and are_digits(@whole)
+    and are_digits(@fraction)
+    and not is_digit_at(@rest, 0)
+    and not (@fraction.is_empty() and @rest.first() == '.' and is_digit_at(@rest, 1))
+}
+
+// Call numbers that are filed under the same letters go by the value of their numbers, however many
+// digits those have. Only if the values are equal does the cutter count.
+// - How the letters and the cutter are tidied, and where a range's start ends, are only tested.
+pub proof fn numbers_go_by_value(first: Str, second: Str, a: Parts, b: Parts) {
+  require a.spell(text_search.fold(first_of(first))) and b.spell(text_search.fold(first_of(second)))
+
+  spec places = max(a.fraction.size, b.fraction.size)
+  spec x = filing_key(first)
+  spec y = filing_key(second)
+  claim if x.letters == y.letters {
+    (x < y)
+      == if a.value(places) == b.value(places) {
+        x.cutter < y.cutter
+      } else {
+        a.value(places) < b.value(places)
+      }
+  }
+
+  keys_go_by_value(x, y, a, b)
+}
+
+// The number's whole part, and its decimals to this many places.
+pub spec fn Parts.value(self, places: Int) -> (Int, Int) {
+  (value_of_digits(@whole, 10), value_of_digits(padded(@fraction, places), 10))
+}
+
+pub fn filing_key(call: Str) -> FilingKey { key_of(text_search.fold(first_of(call))) }
+
+fn key_of(text: Str) -> FilingKey {
+  claim every parts: Parts {
+    if parts.spell(text) { result.has_number_of(parts) }
+  }
+
   number_start = text.find_in(digits) else text.size
   (whole, after_whole) = leading_digits(text[number_start..])
   (fraction, cutter) = leading_digits(after_whole.strip_prefix(".") else after_whole)
-  significant = whole[whole.skip(0, ascii_set("0"))..]
+  significant = whole[whole.skip(0, zeros)..]
+  proof leading_zeros_add_nothing(whole, whole.skip(0, zeros))
+  prove every parts: Parts {
+    if parts.spell(text) {
+      whole.bytes == parts.whole and fraction.bytes == parts.fraction
+    }
+  } by {
+    places_in(text, parts)
+    prove number_start == parts.letters.size
+    prove whole.bytes == parts.whole
+  }
 
   FilingKey {
     letters: text[..number_start].words().list().join(" "),
     whole: (significant.size, significant),
-    fraction,
-    cutter: cutter.replace(".", " ").words().list().join(" "),
+    fraction: fraction.trim_end_chars(zeros),
+    cutter: spaced(cutter),
   }
 }
 
+// The cutters with one space between them, so that C15K47 is filed as C15 K47 is, before C153.
+fn spaced(cutters: Str) -> Text {
+  var text = "", follows_digit = false
+  for c in cutters.chars {
+    if follows_digit and unicode.is_letter(c) { text.push(' ') }
+    text.push_char(if c == '.' { ' ' } else { c })
+    follows_digit = c.is_digit()
+  }
+
+  text.words().list().join(" ")
+}
+
 fn leading_digits(text: Str) -> (Str, Str) {
+  claim text.bytes == result.0.bytes + result.1.bytes
+    and are_digits(result.0)
+    and not is_digit_at(result.1, 0)
+
   end = text.skip(0, digits)
   (text[..end], text[end..])
 }

@@ -67,3 +67,47 @@ test "a call number has to begin with something" {
 test "any text is filed where its range begins" (text: Text) {
   expect filing_key(text) == filing_key(first_of(text))
 }
+
+test "a second cutter needs no space before it" {
+  expect is_rising(["QA76.73.C15", "QA76.73.C15K47", "QA76.73.C153", "QA76.73.C153S77"])
+}
+
+test "zeros that a spreadsheet adds after the point don't change the place" {
+  expect is_rising(["920.00", "920 A", "920.50", "920.5 A"])
+}
+
+// The test below chooses each call number by its parts, and only then writes it out. So it knows
+// the right order without reading any text.
+
+// Ways to write one call number. A cutter is a letter and a decimal, so B37 comes before B4.
+fn spellings(letters: Str, whole: Int, decimals: Str, cutters: [Text]) -> List<Text> {
+  fraction = if decimals.is_empty() { "" } else { ".{decimals}" }
+  dot = if cutters.is_empty() { "" } else { "." }
+  [
+    "{letters}{whole}{fraction} {cutters.join(" ")}",
+    "{letters}{whole}{fraction}{dot}{cutters.join("")}",
+    "{letters} {whole.zero_pad(3)}{fraction} {dot}{cutters.join(" .")}",
+    " {letters}  {whole}{fraction}{cutters.join("  ")} ".lower_ascii(),
+    "{letters}{whole}.{decimals}00 {cutters.join(" ")}-ZZ",
+  ]
+}
+
+test "call numbers go by their letters, number, decimals and cutters, however they're written" {
+  var previous: FilingKey? = none
+  for letters in ["", "B", "BF", "J FIC", "JA", "Q", "QA", "REF", "REF Q", "REF QA", "Z"] {
+    for whole in [0, 1, 2, 9, 10, 19, 76, 100, 101, 999, 1000, 6050] {
+      for decimals in ["", "001", "01", "09", "1", "101", "15", "5", "59", "6", "999"] {
+        for cutters in [
+          "", "A", "A1", "A1 B2", "A1 B25", "A1 B3", "A1 Z9", "A15", "A15 A1", "A2", "AB", "B37",
+          "B4",
+        ] {
+          parts = cutters.words().list().map(it => "{it}")
+          keys = spellings(letters, whole, decimals, parts).map(call => filing_key(call))
+          for key in keys { expect key == keys[0] }
+          if previous is some(before) { expect before < keys[0] }
+          previous = keys[0]
+        }
+      }
+    }
+  }
+}

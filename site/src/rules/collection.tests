@@ -27,6 +27,17 @@ test "a saved collection that's out of order is put back in order" {
     == ["Religion", "Philosophy"]
 }
 
+test "a collection that was saved while second cutters were misfiled is read whole, and mended" {
+  figures = `"length":"10.00","growth":"1.50","height":"10.0"`
+  saved = `[{"call":"QA76.C153","name":"C++",`
+    + figures
+    + `},{"call":"QA76.C15K47","name":"C",`
+    + figures
+    + `}]`
+  expect json.decode<Collection>(saved).subjects
+    == [named("QA76.C15K47", "C"), named("QA76.C153", "C++")]
+}
+
 test "a subject that's changed from two forms isn't counted twice" {
   art = named("700", "Art")
   var collection = Collection([art])

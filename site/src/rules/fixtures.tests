@@ -82,12 +82,14 @@ pub fn scrambled_plan(seed: u32) -> Plan {
   var faces = floor.faces()
   draw.shuffle(edit faces)
   floor.set_route(faces[1..])
-  subjects = [500, 100, 600, 300, 200, 400].map(call => subject(
-    "{call}",
-    Feet.units(draw.below(2500)),
-    growth: Feet.units(draw.below(150) - 30),
-    height: Inches.units(80 + 20 * draw.below(4)),
-  ))
+  subjects = [500, 100, 600, 300, 200, 400].map(
+    call => subject(
+      "{call}",
+      Feet.units(draw.below(2500)),
+      growth: Feet.units(draw.below(150) - 30),
+      height: Inches.units(80 + 20 * draw.below(4)),
+    )
+  )
 
   Plan {
     name: "Scrambled",
