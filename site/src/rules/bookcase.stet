@@ -39,7 +39,7 @@ pub Side is Json
 
 pub data Area { left: Int, top: Int, right: Int, bottom: Int }
 
-spec fn Area.has_square(self, x: Int, y: Int) -> Bool {
+pub spec fn Area.has_square(self, x: Int, y: Int) -> Bool {
   @left <= x < @right and @top <= y < @bottom
 }
 
@@ -82,6 +82,14 @@ pub fn Bookcase.depth(self) -> Int {
 }
 
 pub fn Bookcase.area(self) -> Area {
+  // The area takes in every bay and both sides, with less than a foot to spare.
+  spec wide = result.right - result.left
+  spec deep = result.bottom - result.top
+  spec long = if @facing.dx == 0 { wide } else { deep }
+  spec short = if @facing.dx == 0 { deep } else { wide }
+  claim result.left == @x and result.top == @y and short == if @is_double_sided { 2 } else { 1 }
+  claim 12 * (long - 1) < @bays * @bay_width <= 12 * long
+
   (across, down) = if @facing is :north | :south {
     (@length(), @depth())
   } else {

@@ -55,10 +55,25 @@ pub fn Collection.new(subjects: [Subject] = []) -> Collection {
   Collection { subjects: subjects.sorted_by(subject => filing_key(subject.call)) }
 }
 
-pub fn Collection.add(edit self, added: [Subject]) { self = Collection(@subjects + added) }
+pub fn Collection.add(edit self, added: [Subject]) {
+  claim is_permutation(@subjects, old @subjects + added)
+
+  self = Collection(@subjects + added)
+}
+
+spec fn is_same_subject(a: Subject, b: Subject) -> Bool { a.call == b.call and a.name == b.name }
 
 // Adds a subject, in place of `replacing` if that's here.
 pub fn Collection.put(edit self, subject: Subject, replacing: Subject? = none) {
+  spec before = old @subjects
+  claim if replacing is some(original) and before.any(it => is_same_subject(it, original)) {
+    any i, it in before {
+      is_same_subject(it, original) and is_permutation(@subjects, before.with_item_at(i, subject))
+    }
+  } else {
+    is_permutation(@subjects, before + [subject])
+  }
+
   place = if replacing is some(original) { @place_of(original) } else { none }
   var subjects = copy @subjects
   match place {
@@ -70,6 +85,15 @@ pub fn Collection.put(edit self, subject: Subject, replacing: Subject? = none) {
 }
 
 pub fn Collection.remove(edit self, subject: Subject) {
+  spec before = old @subjects
+  claim if before.any(it => is_same_subject(it, subject)) {
+    any i, it in before {
+      is_same_subject(it, subject) and @subjects == before.without(i)
+    }
+  } else {
+    @subjects == before
+  }
+
   if @place_of(subject) is some(index) { @subjects.remove(index) }
 }
 

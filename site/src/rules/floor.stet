@@ -7,6 +7,12 @@ pub type RoomFeet = Int where 10 <= it <= max_room_feet, "Enter from 10 to 200 f
 pub data Room is Json { width: RoomFeet, depth: RoomFeet }
 
 pub fn Room.holds(self, area: Area) -> Bool {
+  claim every x: Int {
+    every y: Int {
+      if result and area.has_square(x, y) { 0 <= x < @width and 0 <= y < @depth }
+    }
+  }
+
   area.left >= 0 and area.top >= 0 and area.right <= @width and area.bottom <= @depth
 }
 
