@@ -74,6 +74,8 @@ pub type Forecast {
 
 pub fn Forecast.new(plan: Plan) -> Forecast {
   claim identical(result.plan, plan)
+  claim never panics
+  claim terminates
 
   shelves = along_route(plan.floor)
   counts = shelf_counts(plan.collection.subjects, shelves, plan.limit, plan.spacing)
@@ -82,6 +84,8 @@ pub fn Forecast.new(plan: Plan) -> Forecast {
 
 fn sections_of(plan: Plan, shelves: [Shelf], counts: [Size]) -> List<Section> {
   require counts.size == plan.collection.subjects.size
+  proved require counts.sum() <= shelves.size <= 1 << 48
+  claim never panics
   claim result.size == counts.size
   claim every i, section in result { section.describes(plan, i, offered(shelves, counts, i)) }
 
@@ -134,6 +138,8 @@ fn years_until_overflow(subject: Subject, room: Feet) -> Int? {
 // of `pour`, in the plan's own terms.
 pub fn Forecast.shelving_after(self, years: Years) -> Shelving {
   spec subjects = @plan.collection.subjects
+  claim never panics
+  claim terminates
   claim result.loads.size <= @shelves.size and result.overflow.size == subjects.size
   claim every i, load in result.loads {
     load.subject < subjects.size

@@ -34,6 +34,12 @@ type Request { room_before: List<Int>, length: Amount, weight: Amount, promised:
   claim every later in 0..@room_before.size {
     every earlier in 0..=later { 0 <= @room_before[earlier] <= @room_before[later] }
   }
+  // No shelf holds more than five feet, so no total here can overflow.
+  claim every later in 0..@room_before.size {
+    every earlier in 0..=later {
+      @room_before[later] - @room_before[earlier] <= 500 * (later - earlier)
+    }
+  }
 
 // The number of shelves in each subject's section, including any that it skips.
 pub fn shelf_counts(
@@ -42,6 +48,8 @@ pub fn shelf_counts(
   limit: FillLimit,
   spacing: Spacing,
 ) -> List<Size> {
+  claim never panics
+  claim terminates
   claim result.size == subjects.size
   claim result.sum() <= shelves.size
 
@@ -134,6 +142,9 @@ fn can_have(requests: [Request], wanted: [Int]) -> Bool {
   for i, request in requests {
     invariant gives(Division { cuts }, requests[..i], wanted[..i]) and cuts[i] == start
     invariant is_earliest(start, i, requests, wanted)
+    invariant if share_shelves(requests) {
+      every it in requests { 0 <= start < it.room_before.size }
+    }
 
     room = wanted[i]
     if room > request.room_from(start) { return false }
@@ -148,7 +159,6 @@ fn can_have(requests: [Request], wanted: [Int]) -> Bool {
 
 // Whether one subject can have this much room, while the others keep what they were promised.
 fn can_promise(requests: [Request], index: Size, room: Int) -> Bool {
-  require index < requests.size
   claim result == can_raise(requests, index, room)
 
   var wanted = requests.map(request => request.promised)
@@ -169,6 +179,8 @@ fn promise(edit requests: List<Request>, index: Size, room: Int) {
 }
 
 fn promise_room_for_today(edit requests: List<Request>) {
+  proved require share_shelves(requests)
+  claim never panics
   spec asked = old requests
   spec all_fit = all_fit_from(asked, 0)
   claim are_alike(requests, asked) and can_keep_promises(requests)
@@ -182,6 +194,7 @@ fn promise_room_for_today(edit requests: List<Request>) {
   for i in 0..requests.size {
     invariant are_alike(requests, asked)
     invariant cuts.size == i + 1 and cuts[0] == 0 and cuts[i] == start
+    invariant every request in requests { 0 <= start < request.room_before.size }
     invariant every done in 0..i {
       requests[done].has_room(cuts[done], cuts[done + 1], requests[done].promised)
     }
@@ -202,18 +215,34 @@ fn promise_room_for_today(edit requests: List<Request>) {
   // A subject may have given way for more shelves than the later ones took in the end.
   for i in 0..requests.size {
     invariant are_alike(requests, asked) and can_keep_promises(requests)
+    invariant is_for_today(requests, promises(requests))
     invariant if all_fit {
       every request in requests { request.promised == request.length }
     }
 
-    most = largest(requests[i].promised, requests[i].length, room => can_promise(requests, i, room))
-    promise(edit requests, i, most)
+    promise(edit requests, i, most_for_today(requests, i))
   }
+}
+
+// As much of one subject's length as can be promised, while the others keep what they have.
+fn most_for_today(requests: [Request], index: Size) -> Int {
+  require index < requests.size
+  spec asker = requests[index]
+  proved require share_shelves(requests) and 0 <= asker.promised <= asker.length
+  claim never panics
+  claim asker.promised <= result <= asker.length
+  claim result == asker.promised or can_raise(requests, index, result)
+
+  request = requests[index]
+  largest(request.promised, request.length, room => can_promise(requests, index, room))
 }
 
 // Tall books that skip far ahead can push all the later subjects off the end of the route. So at
 // each run of low shelves, a subject stops if that leaves less of the whole collection unshelved.
 fn length_worth_shelving(request: Request, later: [Request], start: Int) -> Int {
+  proved require 0 <= start < request.room_before.size
+  proved require every other in later { other.room_before.size == request.room_before.size }
+  claim never panics
   claim 0 <= result <= min(request.length, request.room_from(start))
 
   // It never stops short if there's room for everything.
@@ -245,6 +274,10 @@ fn length_worth_shelving(request: Request, later: [Request], start: Int) -> Int 
 // The length that's shelved from `from` on, if each subject takes just what it can use today.
 fn shelved_tightly(requests: [Request], from: Int) -> Int {
   require from >= 0
+  proved require share_shelves(requests)
+    and every request in requests { from < request.room_before.size }
+  claim never panics
+  claim 0 <= result <= 500 << 48
   spec all = requests.sum(request => request.length)
   claim result <= all and if all_fit_from(requests, from) { result == all }
 
@@ -252,7 +285,8 @@ fn shelved_tightly(requests: [Request], from: Int) -> Int {
   for i, request in requests {
     spec so_far = requests[..i].sum(it => it.length)
 
-    invariant total <= so_far and start >= 0
+    invariant 0 <= total <= min(so_far, 500 * (start - from)) and total <= 500 << 48
+    invariant every it in requests { start < it.room_before.size }
     invariant if all_fit_from(requests, from) {
       total == so_far and all_fit_from(requests[i..], start)
     }
@@ -270,6 +304,7 @@ fn shelved_tightly(requests: [Request], from: Int) -> Int {
 // as tall books are when the tall shelves are used up, and the rest go on.
 fn promise_room_to_grow(edit requests: List<Request>) {
   proved require can_keep_promises(requests) and is_for_today(requests, promises(requests))
+  claim never panics
   claim are_alike(requests, old requests) and can_keep_promises(requests)
   claim every i, request in requests { request.promised >= (old requests)[i].promised }
 
@@ -316,6 +351,9 @@ fn can_rise(requests: [Request], is_rising: [Bool], today: [Int], step: Step) ->
 // Raises each subject that's still rising to this step, or else it drops out.
 fn offer(edit requests: List<Request>, edit is_rising: List<Bool>, today: [Int], step: Step) {
   proved require can_keep_promises(requests) and are_within(requests, today, step)
+  proved require is_rising.size == requests.size
+  claim never panics
+  claim is_rising.size == requests.size
   claim are_alike(requests, old requests) and can_keep_promises(requests)
   claim are_within(requests, today, step)
   claim every i, request in requests { request.promised >= (old requests)[i].promised }
@@ -349,11 +387,11 @@ fn Request.spare_at(self, step: Step) -> Int {
 
 // The largest number up to `most` that works, where `least` is known to, and no number works if a
 // smaller one doesn't.
-fn largest(least: Int, most: Int, works: fn(Int) -> Bool) -> Int {
+fn largest(least: Amount, most: Amount, works: fn(Int) -> Bool) -> Int {
   claim least <= result <= max(least, most)
   claim result == least or works(result)
 
-  var low = least, high = most
+  var low: Int = least, high: Int = most
   while low < high {
     middle = (low + high + 1) / 2
     if works(middle) { low = middle } else { high = middle - 1 }

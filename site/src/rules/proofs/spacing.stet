@@ -53,7 +53,13 @@ spec fn is_possible(requests: [Request], wanted: [Int]) -> Bool {
   any division: Division { gives(division, requests, wanted) }
 }
 
-spec fn can_keep_promises(requests: [Request]) -> Bool { is_possible(requests, promises(requests)) }
+spec fn share_shelves(requests: [Request]) -> Bool {
+  every request in requests { request.room_before.size == requests[0].room_before.size }
+}
+
+spec fn can_keep_promises(requests: [Request]) -> Bool {
+  share_shelves(requests) and is_possible(requests, promises(requests))
+}
 
 spec fn can_raise(requests: [Request], index: Int, room: Int) -> Bool {
   0 <= index < requests.size and is_possible(requests, promises(requests).with_item_at(index, room))
