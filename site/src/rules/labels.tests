@@ -1,7 +1,8 @@
 import unicode
+import ./bookcase { Bookcase }
 import ./call_number { CallNumber }
 import ./collection { Collection }
-import ./fixtures { back, front, small_plan, subject, wall_case_plan }
+import ./fixtures { back, front, plain_case, small_plan, subject, wall_case_plan }
 
 // The range on the label of a wall case that has these subjects.
 fn label_for(calls: [CallNumber]) -> Text {
@@ -40,6 +41,17 @@ test "a label sends readers past a face that the subject skips" {
   labels = labels_of(Forecast(plan))
   expect labels.map(it => "{it.face.name()}: {it.entries[0].directions()}")
     == ["1A: on to 1B", "1B: from 1A"]
+}
+
+test "a label sends readers to the nearest sides of a long subject, and not to its ends" {
+  var plan = wall_case_plan([subject("800", 340)])
+  for number in 2..=5 {
+    plan.floor.put(number, Bookcase { ..plain_case(4, [11; 7]), y: 4 * number })
+  }
+
+  plan.floor.set_route([2, 5, 1, 4, 3].map(front))
+  expect labels_of(Forecast(plan)).map(it => it.entries[0].directions())
+    == ["on to 5A", "from 2A, on to 1A", "from 5A, on to 4A", "from 1A, on to 3A", "from 4A"]
 }
 
 // The tests below choose each range by its two ends, and only then type it as a librarian might.
