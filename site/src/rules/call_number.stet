@@ -108,8 +108,6 @@ fn key_of(text: Str) -> FilingKey {
     }
   } by {
     places_in(text, parts)
-    prove number_start == parts.letters.size
-    prove whole.bytes == parts.whole
   }
 
   FilingKey {

@@ -77,7 +77,6 @@ proof fn is_named(labels: [Label], forecast: Forecast, section: Section, stop: S
 
   spec stops = range_list(0, route.size).filter(it => is_used(forecast, it))
   prove range_list(0, route.size)[stop] == stop
-  prove stops.has(stop)
   if stops.find(stop) is some(i) {
     prove labels[i].entries.map(entry => entry.section).has(section)
   }

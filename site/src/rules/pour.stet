@@ -66,11 +66,7 @@ pub proof fn load_is_in_section(
   claim offered(shelves, counts, index).has(shelves[at])
     == (at < loads.size and loads[at].subject == index)
 
-  prove every later in 0..=counts.size {
-    every earlier in 0..=later { start_of(counts, earlier) <= start_of(counts, later) }
-  }
-
-  prove start_of(counts, counts.size) == counts.sum()
+  // No shelf is listed twice, so its place decides which section has it.
   prove offered(shelves, counts, index).has(shelves[at])
     == (start_of(counts, index) <= at < start_of(counts, index + 1))
 }

@@ -74,6 +74,7 @@ pub fn along_route(floor: Floor) -> List<Shelf> {
 
     standing = floor.bookcase_of(face)
     for bay in 0..standing.bays {
+      // The bays to the left of this one are done.
       invariant lists_up_to(shelves, floor, stop, bay, 0)
 
       for level, opening in standing.openings {

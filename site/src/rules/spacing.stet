@@ -192,9 +192,9 @@ fn promise_room_for_today(edit requests: List<Request>) {
   var start = 0
   spec var cuts: List<Int> = [0]
   for i in 0..requests.size {
-    invariant are_alike(requests, asked)
     invariant cuts.size == i + 1 and cuts[0] == 0 and cuts[i] == start
-    invariant every request in requests { 0 <= start < request.room_before.size }
+
+    // The sections so far are a division that keeps the promises so far.
     invariant every done in 0..i {
       requests[done].has_room(cuts[done], cuts[done + 1], requests[done].promised)
     }
@@ -214,11 +214,7 @@ fn promise_room_for_today(edit requests: List<Request>) {
 
   // A subject may have given way for more shelves than the later ones took in the end.
   for i in 0..requests.size {
-    invariant are_alike(requests, asked) and can_keep_promises(requests)
     invariant is_for_today(requests, promises(requests))
-    invariant if all_fit {
-      every request in requests { request.promised == request.length }
-    }
 
     promise(edit requests, i, most_for_today(requests, i))
   }
@@ -286,7 +282,6 @@ fn shelved_tightly(requests: [Request], from: Int) -> Int {
     spec so_far = requests[..i].sum(it => it.length)
 
     invariant 0 <= total <= min(so_far, 500 * (start - from)) and total <= 500 << 48
-    invariant every it in requests { start < it.room_before.size }
     invariant if all_fit_from(requests, from) {
       total == so_far and all_fit_from(requests[i..], start)
     }

@@ -93,7 +93,6 @@ proof fn has_slot(stop: Stop, forecast: Forecast, loads: [Load], at: Size) {
   require stop.shows(forecast, loads, forecast.shelves[at].stop, forecast.shelves.size)
   claim any slot in stop.slots { slot.shows(forecast, loads, at) }
 
-  prove stop.slots.map(slot => slot.shelf).has(forecast.shelves[at])
   prove every other, shelf in forecast.shelves { other == at or shelf != forecast.shelves[at] }
 }
 

@@ -74,12 +74,8 @@ proof fn trimming_keeps_order(x: [u8], y: [u8], a: [u8], b: [u8]) {
   claim if a.less(b) { x.less(y) }
   claim if a == b { x == y }
 
-  less_past(a, b, 0)
-  less_past(x, y, 0)
   if a.size > 0 and a[0] == b[0] {
     trimming_keeps_order(x[min(1, x.size)..], y[min(1, y.size)..], a[1..], b[1..])
-    less_past(a, b, 1)
-    if x.size > 0 and y.size > 0 { less_past(x, y, 1) }
   }
 }
 

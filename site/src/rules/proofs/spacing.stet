@@ -17,19 +17,6 @@ spec fn are_for(
     and every i, request in requests { request.is_for(subjects[i], shelves, limit) }
 }
 
-proof fn room_between(
-  request: Request,
-  subject: Subject,
-  shelves: [Shelf],
-  limit: FillLimit,
-  start: Int,
-  end: Int,
-) {
-  require request.is_for(subject, shelves, limit) and 0 <= start <= end <= shelves.size
-  claim request.room_before[end] - request.room_before[start]
-    == room_on(shelves[start..end], subject.height, limit)
-}
-
 // The shelves from `start` up to `end` have this much room for the subject.
 spec fn Request.has_room(self, start: Int, end: Int, room: Int) -> Bool {
   0 <= start <= end < @room_before.size and room <= @room_before[end] - @room_before[start]
@@ -95,16 +82,6 @@ proof fn possible_if_held(
   }
 
   claim if can_hold(subjects, years, shelves, limit) { is_possible(requests, wanted) }
-
-  prove every division: Division {
-    if division.holds(subjects, years, shelves, limit) { gives(division, requests, wanted) }
-  } by {
-    prove every i, request in requests {
-      request.has_room(division.cuts[i], division.cuts[i + 1], wanted[i])
-    } by {
-      room_between(request, subjects[i], shelves, limit, division.cuts[i], division.cuts[i + 1])
-    }
-  }
 }
 
 proof fn promises_are_kept(
@@ -123,8 +100,6 @@ proof fn promises_are_kept(
 
   claim every i, subject in subjects {
     requests[i].promised <= room_on(offered(shelves, counts, i), subject.height, limit)
-  } by {
-    room_between(requests[i], subject, shelves, limit, start_of(counts, i), start_of(counts, i + 1))
   }
 }
 
