@@ -50,6 +50,13 @@ pub fn Area.overlaps(self, other: Area) -> Bool {
     every y: Int { not (@has_square(x, y) and other.has_square(x, y)) }
   }
 
+  // And those that are said to overlap do share one, unless either has none.
+  spec west = max(@left, other.left)
+  spec north = max(@top, other.top)
+  claim if result and @has_square(@left, @top) and other.has_square(other.left, other.top) {
+    @has_square(west, north) and other.has_square(west, north)
+  }
+
   @left < other.right and other.left < @right and @top < other.bottom and other.top < @bottom
 }
 

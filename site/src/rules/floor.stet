@@ -6,12 +6,18 @@ pub type RoomFeet = Int where 10 <= it <= max_room_feet, "Enter from 10 to 200 f
 
 pub data Room is Json { width: RoomFeet, depth: RoomFeet }
 
+spec fn Room.has_square(self, x: Int, y: Int) -> Bool { 0 <= x < @width and 0 <= y < @depth }
+
 pub fn Room.holds(self, area: Area) -> Bool {
   claim every x: Int {
     every y: Int {
-      if result and area.has_square(x, y) { 0 <= x < @width and 0 <= y < @depth }
+      if result and area.has_square(x, y) { @has_square(x, y) }
     }
   }
+
+  // An area is only refused if its first or its last square foot is past a wall.
+  claim result
+    or not (@has_square(area.left, area.top) and @has_square(area.right - 1, area.bottom - 1))
 
   area.left >= 0 and area.top >= 0 and area.right <= @width and area.bottom <= @depth
 }
