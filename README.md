@@ -18,6 +18,10 @@ been tried only in Chromium.
   different subject.
 - **Should a range that ends before it starts be refused?** 930-99 is accepted and read as it's
   written, so on its own it's labeled "930 – 99", and after 900-919 the label stops at 919.
+- **Should a section that's weeded back into its room stop showing as out of room?** One that
+  overflows today has run out today, and it stays red even once none of its books are in boxes.
+- **Should volume numbers and Dewey's prime marks be understood?** All that follows the class number
+  is filed as cutters are, so v.10 comes before v.2, and 641.5/945 before 641.51.
 
 ## Using it
 
@@ -49,33 +53,49 @@ FIC A-FIC D.
 | begins with a dot | It replaces the start from its last dot on, or is added to a start that has none | 641.5-.59, 641-.59 | 641.59 |
 | begins with a digit | It keeps the start's leading letters | QA1-75, REF 000-999 | QA75, REF 999 |
 
+Call numbers are filed by their letters, then their number, and then their cutters, which are read
+as decimals. Case and extra zeros don't count, so 020.50 is 20.5, and C15K47 is C15 K47.
+
 ## The rules
 
-These are proved for every plan, in every year that the page shows. A proof covers a calculation
-that finishes, and that each one does is only tested.
+These are proved for every plan, as far as a thousand years ahead.
 
-- **Subjects stay in call number order** along the route. How a call number is read, so that QA9
-  comes before QA76, is only tested.
+- **Subjects stay in call number order** along the route. Call numbers that are filed under the same
+  letters go by the value of their numbers, so QA9 comes before QA76, and 641.59 before 641.6.
 - **Each subject's shelved length plus its overflow is exactly its length,** to a hundredth of a
-  foot. Working out that length from its growth is only tested.
+  foot, and so is the whole collection's. That length is what adding its growth a year at a time
+  gives, stopping at nothing.
 - **No shelf has books that are taller than its opening, or is filled past the limit.**
-- Every shelf that's used belongs to a bookcase on the route, and none is used twice. That none is
-  missed is only tested.
+- **A section's year is the first in which the filled shelves leave some of its subject over.** If
+  it has no year, they never do. The year that the headline is given is the first in which any book
+  has no shelf.
+- **Everything is shelved today whenever it can be,** by any way of keeping the first three rules
+  that has one subject to a shelf. Subjects that have the same call number aren't tried in another
+  order.
+- **No division of the shelves puts off the first overflow for longer than spacing by growth does,
+  up to a century.** It stops at a century of room, so past that, even spacing can last longer.
+- **A side that holds any of a subject's books names it on its label.** A label names just the
+  subjects that have a shelf on its side, in order, though such a shelf may be empty.
+- The drawings are given every shelf on the route, on its own side, with just the books that were
+  poured onto it. Each bay's totals, and the subjects in each side's caption, agree with those.
+- The shelves that are counted are just those on the route. None is missed, or counted twice.
+- Adding, changing or removing a subject leaves all the others as they were.
 - Bookcases stay inside the room, and no two share any floor.
-- Given a section's room, its year is the first in which its books don't fit, as far as a thousand
-  years ahead. That this room agrees with the shelves that are filled is only tested.
 
-Those rules would also hold if every book were left in a box. **Choosing how many shelves each
-subject gets is only tested,** by examples and against every possible division of up to 14 shelves
-among three subjects. In those tests, no division puts off the first overflow longer than spacing
-by growth does, **up to a century.** Spacing by growth stops at a century of room, so past that,
-even spacing can last longer, and the page says so when it does.
+Working out the sections and filling the shelves are proved to finish without a panic, if memory
+lasts. The other proofs cover a calculation that finishes, and that it does is only tested.
 
-The drawings, the totals on the screen, the labels, the advice on spacing, the walking line, the
-files and the controls are only tested. Those tests try these two rules on generated plans:
+### What's only tested
 
-- A label's range takes in the whole range of every subject on it, and reaches no further.
-- The year that the advice gives for the other spacing is the one that you see on switching to it.
+| What | How |
+|-|-|
+| Reading a call number's letters and cutters, and finding where a range begins | Examples, and 18,876 call numbers whose order is known from their parts, each written five ways |
+| Who overflows when today's books don't all fit | Examples, and every division of up to 14 shelves among three subjects: none leaves less of one subject over without leaving more of another |
+| How the spare room is shared, beyond putting off the first overflow, and that books are spread evenly | Examples |
+| A label's range takes in the whole range of every subject on it, and reaches no further | Generated plans |
+| The year that the advice gives for the other spacing is the one that you see on switching to it | Generated plans |
+| The screen shows what it's given | On four scrambled plans, the first three rules, the totals, the years and the labels' names are read back from the page. Scale and color have examples |
+| The headline's words, a label's directions, the table, the walking line, the files and the controls | Mostly examples |
 
 ## Where the brief was silent
 
@@ -96,8 +116,9 @@ files and the controls are only tested. Those tests try these two rules on gener
 ## The code
 
 site/src/rules has the rules, with no vars or views: start at pour.stet, spacing.stet and
-forecast.stet. site/src/state has what the page remembers, and site/src/views draws it. In the code,
-one side of a bookcase is a *face*.
+forecast.stet, which has most of the claims above. The longer lemmas are in site/src/rules/proofs.
+site/src/state has what the page remembers, and site/src/views draws it. In the code, one side of a
+bookcase is a *face*.
 
 The page uses Stet's look, data table, sortable list, zoomable frame, undo history, file button,
 icons, dialogs, menus, tabs, toasts, tooltips and shortcuts. It leaves three parts that might fit:
