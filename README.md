@@ -54,7 +54,7 @@ FIC A-FIC D.
 | begins with a digit | It keeps the start's leading letters | QA1-75, REF 000-999 | QA75, REF 999 |
 
 Call numbers are filed by their letters, then their number, and then their cutters, which are read
-as decimals. Case and extra zeros don't count, so 020.50 is 20.5, and C15K47 is C15 K47.
+as decimals. Case doesn't count, 020.50 is filed as 20.5, and C15K47 as C15 K47.
 
 ## The rules
 
