@@ -33,6 +33,11 @@ test "a few tall books don't push a long subject off the route" {
   expect counts([subject("1", 5, height: 14), subject("2", 9)], [14, 12, 12, 12, 14]) == [1, 3]
 }
 
+test "nor do two tall subjects, though either would still skip ahead if only the other stopped" {
+  subjects = [subject("1", 3, height: 14), subject("2", 3, height: 14), subject("3", 12)]
+  expect counts(subjects, [12, 12, 12, 12, 14, 14]) == [0, 0, 4]
+}
+
 test "books that fit nowhere take no shelves" {
   expect counts([subject("1", 5, growth: 1, height: 30), subject("2", 3)], [12, 12]) == [0, 1]
   expect counts([subject("1", 5, growth: 1)], []) == [0]
