@@ -145,3 +145,27 @@ test "no subject's overflow today could be less, unless another's were more" (
     expect other == found or any i in 0..3 { other[i] > found[i] }
   }
 }
+
+// A subject is only cut short by the end of the route, or by a shelf that's too low for it.
+fn stops_for_cause(subjects: [Subject], shelves: [Shelf], division: [Size]) -> Bool {
+  left_over = overflows(subjects, shelves, division, 0)
+  every i, it in subjects {
+    left_over[i] == 0 or (shelves.get(division[..=i].sum())?.opening else 0) < it.height
+  }
+}
+
+test "no way of stopping tall books at low shelves leaves fewer feet in boxes today" (
+  drawn: [SmallSubject; 3],
+  spacing: Spacing,
+) {
+  subjects = small_subjects(drawn)
+  for tall_ones in 0..64 {
+    shelves = shelves_of(List.filled_by(6, i => if tall_ones & (1 << i) == 0 { 10 } else { 14 }))
+    found = overflows(subjects, shelves, shelf_counts(subjects, shelves, 100, spacing), 0)
+    for division in every_division(shelves.size) {
+      if stops_for_cause(subjects, shelves, division) {
+        expect found.sum() <= overflows(subjects, shelves, division, 0).sum()
+      }
+    }
+  }
+}
