@@ -90,7 +90,7 @@ lasts. The other proofs cover a calculation that finishes, and that it does is o
 | What | How |
 |-|-|
 | Reading a call number's letters and cutters, and finding where a range begins | Examples, and 18,876 call numbers whose order is known from their parts, each written five ways |
-| Who overflows when today's books don't all fit | Examples, and every division of up to 14 shelves among three subjects: none leaves less of one subject over without leaving more of another |
+| Who overflows when today's books don't all fit | Examples, and every division of up to 14 shelves among three subjects: none leaves less of one subject over without leaving more of another. On six shelves, no other way of stopping tall books at low shelves leaves fewer feet over |
 | How the spare room is shared, beyond putting off the first overflow, and that books are spread evenly | Examples |
 | A label's range takes in the whole range of every subject on it, and reaches no further | Generated plans |
 | The year that the advice gives for the other spacing is the one that you see on switching to it | Generated plans |

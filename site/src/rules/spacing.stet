@@ -182,35 +182,18 @@ fn promise_room_for_today(edit requests: List<Request>) {
   proved require share_shelves(requests)
   claim never panics
   spec asked = old requests
-  spec all_fit = all_fit_from(asked, 0)
   claim are_alike(requests, asked) and can_keep_promises(requests)
   claim is_for_today(requests, promises(requests))
-  claim if all_fit {
+  claim if is_possible(asked, lengths(asked)) {
     every request in requests { request.promised == request.length }
   }
 
-  var start = 0
-  spec var cuts: List<Int> = [0]
-  for i in 0..requests.size {
-    invariant cuts.size == i + 1 and cuts[0] == 0 and cuts[i] == start
-
-    // The sections so far are a division that keeps the promises so far.
-    invariant every done in 0..i {
-      requests[done].has_room(cuts[done], cuts[done + 1], requests[done].promised)
-    }
-
-    invariant if all_fit {
-      all_fit_from(requests[i..], start)
-        and every done in 0..i { requests[done].promised == requests[done].length }
-    }
-
-    proof rest_still_fit(requests[i..], start)
-    requests[i].promised = length_worth_shelving(requests[i], requests[i + 1..], start)
-    start = requests[i].end_for(start, requests[i].promised)
-    spec cuts += [start]
+  var wanted = requests.map(request => Int(request.length))
+  if not can_have(requests, wanted) { wanted = lengths_worth_shelving(requests) }
+  for i in 0..requests.size { requests[i].promised = wanted[i] }
+  prove every division: Division {
+    if gives(division, asked, wanted) { gives(division, requests, promises(requests)) }
   }
-
-  prove gives(Division { cuts }, requests, promises(requests))
 
   // A subject may have given way for more shelves than the later ones took in the end.
   for i in 0..requests.size {
@@ -233,66 +216,88 @@ fn most_for_today(requests: [Request], index: Size) -> Int {
   largest(request.promised, request.length, room => can_promise(requests, index, room))
 }
 
-// Tall books that skip far ahead can push all the later subjects off the end of the route. So at
-// each run of low shelves, a subject stops if that leaves less of the whole collection unshelved.
-fn length_worth_shelving(request: Request, later: [Request], start: Int) -> Int {
-  proved require 0 <= start < request.room_before.size
-  proved require every other in later { other.room_before.size == request.room_before.size }
-  claim never panics
-  claim 0 <= result <= min(request.length, request.room_from(start))
+// What a subject takes if its section begins at some shelf, and the most that can then be shelved
+// of it and all the later subjects.
+type Choice { length: Amount, shelved: Int }
 
-  // It never stops short if there's room for everything.
-  claim if request.length <= request.room_from(start)
-      and all_fit_from(later, request.end_for(start, request.length)) {
-    result == request.length
+// Shelves from `start` up to `end` that are all too low for a subject.
+type LowRun { start: Size, end: Size }
+
+// Tall books that skip far ahead can push all the later subjects off the end of the route. So a
+// subject stops at a run of low shelves if that leaves less of the whole collection unshelved. That
+// depends on where the later ones stop, so the choices are worked out from the last subject back.
+fn lengths_worth_shelving(requests: [Request]) -> List<Int> {
+  proved require requests.size > 0 and share_shelves(requests)
+  claim never panics
+  claim is_for_today(requests, result) and is_possible(requests, result)
+
+  places = requests[0].room_before.size
+  var later = List.filled(places, Choice { length: 0, shelved: 0 })
+  var last_first = List<List<Int>>()
+  for i, request in reverse requests {
+    invariant are_bounded(later, places)
+    invariant last_first.size == requests.size - i
+    invariant every j, row in last_first { requests[requests.size - 1 - j].can_take(row) }
+
+    runs = request.low_runs()
+    later = List.filled_by(places, start => request.best_choice(start, runs, later))
+    last_first.push(later.map(choice => Int(choice.length)))
   }
 
-  var best = min(request.length, request.room_from(start))
-  end = request.end_for(start, best)
-  var most_shelved = best + shelved_tightly(later, end)
-  spec unstopped = best
-  spec shelves_the_rest = all_fit_from(later, end)
-  for stop in reverse start..end {
-    invariant if shelves_the_rest {
-      best == unstopped and most_shelved == best + later.sum(it => it.length)
-    }
+  var lengths = List<Int>(), start = 0
+  spec var cuts: List<Int> = [0]
+  for i, request in requests {
+    invariant gives(Division { cuts }, requests[..i], lengths) and cuts[i] == start
+    invariant 0 <= start < places and is_for_today(requests[..i], lengths)
 
-    begins_low_run = request.skips(stop) and (stop == start or not request.skips(stop - 1))
-    if not begins_low_run { continue }
-    length = request.room_before[stop] - request.room_before[start]
-    shelved = length + shelved_tightly(later, stop)
-    if shelved > most_shelved { (best, most_shelved) = (length, shelved) }
+    length = last_first[requests.size - 1 - i][start]
+    lengths.push(length)
+    start = request.end_for(start, length)
+    spec cuts += [start]
+  }
+
+  prove gives(Division { cuts }, requests, lengths)
+
+  lengths
+}
+
+// `later` has the next subject's best choice at each shelf. In a tie, this one takes the most.
+fn Request.best_choice(self, start: Int, runs: [LowRun], later: [Choice]) -> Choice {
+  proved require 0 <= start < @room_before.size and are_bounded(later, @room_before.size)
+  claim never panics
+  claim result.length <= min(@length, @room_from(start))
+  claim 0 <= result.shelved <= 500 * (@room_before.size - start)
+
+  most = min(@length, @room_from(start))
+  end = @end_for(start, most)
+  var best = Choice { length: most, shelved: most + later[end].shelved }
+  for run in reverse runs[..runs.partition_point(run => run.start < end)] {
+    invariant best.length <= most and 0 <= best.shelved <= 500 * (@room_before.size - start)
+
+    stop = max(start, run.start)
+    if run.end <= start or stop >= end { break }
+    length = @room_before[stop] - @room_before[start]
+    shelved = length + later[stop].shelved
+    if shelved > best.shelved { best = Choice { length, shelved } }
   }
 
   best
 }
 
-// The length that's shelved from `from` on, if each subject takes just what it can use today.
-fn shelved_tightly(requests: [Request], from: Int) -> Int {
-  require from >= 0
-  proved require share_shelves(requests)
-    and every request in requests { from < request.room_before.size }
+fn Request.low_runs(self) -> List<LowRun> {
   claim never panics
-  claim 0 <= result <= 500 << 48
-  spec all = requests.sum(request => request.length)
-  claim result <= all and if all_fit_from(requests, from) { result == all }
 
-  var start = from, total = 0
-  for i, request in requests {
-    spec so_far = requests[..i].sum(it => it.length)
-
-    invariant 0 <= total <= min(so_far, 500 * (start - from)) and total <= 500 << 48
-    invariant if all_fit_from(requests, from) {
-      total == so_far and all_fit_from(requests[i..], start)
+  var runs = List<LowRun>()
+  for shelf in 0..@room_before.size - 1 {
+    if not @skips(shelf) { continue }
+    if edit runs.last() is some(run) and run.end == shelf {
+      run.end = shelf + 1
+    } else {
+      runs.push(LowRun { start: shelf, end: shelf + 1 })
     }
-
-    proof rest_still_fit(requests[i..], start)
-    length = min(request.length, request.room_from(start))
-    start = request.end_for(start, length)
-    total += length
   }
 
-  total
+  runs
 }
 
 // Raises the subjects' room together, as far as it will go. Those that are hemmed in then drop out,

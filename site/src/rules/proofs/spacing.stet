@@ -112,29 +112,16 @@ spec fn are_alike(requests: [Request], others: [Request]) -> Bool {
   }
 }
 
-// Today's books all fit on the shelves from `start` on.
-spec fn all_fit_from(requests: [Request], start: Int) -> Bool {
-  any division: Division {
-    gives(division, requests, lengths(requests)) and start <= division.cuts[0]
-  }
+// There's a choice for each place, and none shelves more than five feet a shelf.
+spec fn are_bounded(choices: [Choice], places: Int) -> Bool {
+  choices.size == places
+    and every start, choice in choices { 0 <= choice.shelved <= 500 * (places - start) }
 }
 
-// If they do, they still do once the first subject has taken the shortest section that holds it.
-proof fn rest_still_fit(requests: [Request], start: Int) {
-  require requests.size > 0 and start >= 0
-
-  spec first = requests[0]
-  claim if all_fit_from(requests, start) {
-    start < first.room_before.size
-      and first.length <= first.room_from(start)
-      and all_fit_from(requests[1..], first.end_for(start, first.length))
-  }
-
-  prove every division: Division {
-    if gives(division, requests, lengths(requests)) {
-      gives(Division { cuts: division.cuts[1..] }, requests[1..], lengths(requests[1..]))
-    }
-  }
+// Wherever its section begins, the subject has that length, and the shelves have room for it.
+spec fn Request.can_take(self, lengths: [Int]) -> Bool {
+  lengths.size == @room_before.size
+    and every start, length in lengths { 0 <= length <= min(@length, @room_from(start)) }
 }
 
 spec fn spare(weight: Int, step: Int) -> Int {
