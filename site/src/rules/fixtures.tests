@@ -129,3 +129,14 @@ pub fn large_plan() -> Plan {
   )
   Plan { name: "Central", year: 2027, collection: Collection(subjects), floor }
 }
+
+// The same floor, with about as many books divided among this many subjects of unlike sizes.
+pub fn finely_divided_plan(count: Int) -> Plan {
+  var draw = random.new(1)
+  subjects = List.filled_by(count, i => subject(
+    "{i}",
+    Feet.units(draw.below(2_800_000 / count)),
+    growth: Feet.units(draw.below(80_000 / count)),
+  ))
+  Plan { ..large_plan(), collection: Collection(subjects) }
+}

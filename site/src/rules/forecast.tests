@@ -1,6 +1,6 @@
 import ./bookcase { BayWidth, Bookcase }
 import ./collection { Collection }
-import ./fixtures { small_plan, subject }
+import ./fixtures { finely_divided_plan, small_plan, subject }
 import ./floor { Floor, Room }
 import ./shelves { FillLimit }
 import ./spacing { Spacing }
@@ -96,4 +96,9 @@ test "every shelf is counted, and a section's year is the first in which it over
 test "a section that goes on to another face is found by both ends" {
   forecast = Forecast(Plan { ..small_plan(), spacing: :evenly })
   expect forecast.location(forecast.sections[0]) == "1A to 1B"
+}
+
+test "Dewey's thousand sections are forecast in seconds" {
+  set_time_limit(60s)
+  expect Forecast(finely_divided_plan(1000)).shelving_after(0).overflow.sum() == 0
 }
