@@ -169,3 +169,29 @@ test "no way of stopping tall books at low shelves leaves fewer feet in boxes to
     }
   }
 }
+
+// The proofs say that the search ends, but not how soon. Each of these takes it a different way.
+test "a thousand subjects are spaced in seconds, whether or not they're tall and whether or not they fit" {
+  set_time_limit(60s)
+  (spacing, tall_percent, most_feet) = each(
+    (Spacing.evenly, 0, 30),
+    (:evenly, 10, 15),
+    (:by_growth, 10, 15),
+    (:by_growth, 25, 30),
+    (:by_growth, 0, 90),
+  )
+  var draw = random.new(1)
+  subjects = List.filled_by(
+    1000,
+    _ => subject(
+      "1",
+      Feet.units(draw.below(100 * most_feet)),
+      growth: Feet.units(draw.below(100) - 10),
+      height: if draw.below(100) < tall_percent { 14 } else { 10 },
+    ),
+  )
+  shelves = shelves_of(List.filled_by(9000, i => if i % 7 == 6 { 15 } else { 11 }))
+  found = shelf_counts(subjects, shelves, 85, spacing)
+  expect (pour.pour(subjects, 0, shelves, 85, found).overflow.sum() == 0)
+    == (most_feet == 15 or (most_feet == 30 and tall_percent == 0))
+}
