@@ -79,20 +79,35 @@ pub fn shelf_counts(
   counts
 }
 
-// Gives each subject the fewest shelves that have the room it was promised.
+// Gives each subject the fewest shelves that have the room it was promised. Subject `i` has those
+// from `result[i]` up to `result[i + 1]`.
+fn cuts_for(requests: [Request]) -> List<Int> {
+  proved require can_keep_promises(requests)
+  claim never panics
+  claim gives(Division { cuts: result }, requests, promises(requests)) and result[0] == 0
+
+  var cuts: List<Int> = [0]
+  for i, request in requests {
+    invariant gives(Division { cuts }, requests[..i], promises(requests[..i])) and cuts[0] == 0
+    invariant is_earliest(cuts[i], i, requests, promises(requests))
+
+    cuts.push(request.end_for(cuts[i], request.promised))
+  }
+
+  cuts
+}
+
 fn counts_for(requests: [Request]) -> List<Size> {
   proved require can_keep_promises(requests)
   claim never panics
   claim keeps_promises(result, requests)
 
-  var counts = List<Size>(), start = 0
-  for i, request in requests {
-    invariant start == counts.sum() and keeps_promises(counts, requests[..i])
-    invariant is_earliest(start, i, requests, promises(requests))
+  cuts = cuts_for(requests)
+  var counts = List<Size>()
+  for i in 0..requests.size {
+    invariant cuts[i] == counts.sum() and keeps_promises(counts, requests[..i])
 
-    end = request.end_for(start, request.promised)
-    counts.push(end - start)
-    start = end
+    counts.push(cuts[i + 1] - cuts[i])
   }
 
   counts
@@ -116,9 +131,11 @@ fn request_for(subject: Subject, shelves: [Shelf], limit: FillLimit, spacing: Sp
   Request { room_before, length: subject.length.units, weight }
 }
 
-fn Request.room_from(self, start: Int) -> Int {
-  @room_before[@room_before.size - 1] - @room_before[start]
+fn Request.room_between(self, start: Int, end: Int) -> Int {
+  @room_before[end] - @room_before[start]
 }
+
+fn Request.room_from(self, start: Int) -> Int { @room_between(start, @room_before.size - 1) }
 
 fn Request.skips(self, shelf: Int) -> Bool { @room_before[shelf + 1] == @room_before[shelf] }
 
@@ -276,7 +293,7 @@ fn Request.best_choice(self, start: Int, runs: [LowRun], later: [Choice]) -> Cho
 
     stop = max(start, run.start)
     if run.end <= start or stop >= end { break }
-    length = @room_before[stop] - @room_before[start]
+    length = @room_between(start, stop)
     shelved = length + later[stop].shelved
     if shelved > best.shelved { best = Choice { length, shelved } }
   }
@@ -365,17 +382,29 @@ fn offer(edit requests: List<Request>, edit is_rising: List<Bool>, today: [Int],
     have_reached(requests, today, step) and all_rise(requests, is_rising)
   }
 
+  var cuts = cuts_for(requests)
   for i in 0..requests.size {
     invariant are_alike(requests, old requests) and can_keep_promises(requests)
+    invariant gives(Division { cuts }, requests, promises(requests))
     invariant are_within(requests, today, step)
     invariant if is_open_to_all {
       have_reached(requests[..i], today[..i], step) and all_rise(requests, is_rising)
     }
 
+    if not is_rising[i] { continue }
     room = today[i] + requests[i].spare_at(step)
     prove if can_reach(requests, today, step) { can_raise(requests, i, room) }
-    is_rising[i] = is_rising[i] and can_promise(requests, i, room)
-    if is_rising[i] { promise(edit requests, i, room) }
+
+    // Most steps fit on the shelves that a subject has already, and so need no search.
+    if room <= requests[i].room_between(cuts[i], cuts[i + 1]) {
+      prove gives(Division { cuts }, requests, promises(requests).with_item_at(i, room))
+      promise(edit requests, i, room)
+    } else if can_promise(requests, i, room) {
+      promise(edit requests, i, room)
+      cuts = cuts_for(requests)
+    } else {
+      is_rising[i] = false
+    }
   }
 }
 
