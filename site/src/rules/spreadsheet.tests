@@ -26,6 +26,23 @@ test "a bad row is refused by its line, even if it's the first" {
   expect read_subjects("J\tPolitics\t1\t1\t9\n\n{row}") fails Unreadable { line: 3, .. }
 }
 
+test "a comma in a number isn't taken for the end of its column" {
+  row = each("500-599, Science, 1,200, 2.6, 11", "500-599, Science, 64,5, 2, 11")
+  expect read_subjects(row) fails Unreadable { line: 1, .. }
+}
+
+test "a first row whose figures are still to come isn't dropped as headings" {
+  expect read_subjects("500\tScience\tTBD\tTBD\tTBD\n600\tTechnology\t1\t1\t10") fails Unreadable {
+    line: 1,
+    ..,
+  }
+}
+
+test "a name may have an inch mark, and quotes may come after a space" {
+  expect read_subjects("780\t12\" records\t5\t1\t13")[0].name == "12\" records"
+  expect read_subjects(`500-599, Science, "1,200", 2.6, 11`)[0].length == 1200
+}
+
 test "the forecast's sheet reads back as the same subjects" {
   var plan = sample.plan(2027)
   plan.collection.put(Subject {
