@@ -55,3 +55,45 @@ test "the forecast's sheet reads back as the same subjects" {
 
   expect read_subjects(write_forecast(rows_of(Forecast(plan)))) == plan.collection.subjects
 }
+
+// The test below chooses the subjects, and only then types them as a librarian might.
+
+type DrawnRow { kind: u8, length: u32, growth: i32, height: u8, is_measured: Bool }
+type DrawnRows = List<DrawnRow> where 1 <= it.size <= 3
+
+const names: List<Text> = ["Law", "Law, general", "Europe, 1900, 45", "12\" records"]
+
+fn subject_from(drawn: DrawnRow) -> Subject {
+  Subject {
+    call: if drawn.kind % 2 == 0 { "K" } else { "340-349" },
+    name: names[Int(drawn.kind / 2) % names.size],
+    length: Feet.units(100 * Int(drawn.length % 5000)),
+    growth: Feet.units(25 * Int(drawn.growth % 8000)),
+    height: Inches.units(80 + Int(drawn.height)),
+  }
+}
+
+fn typed(drawn: DrawnRow, separator: Str, is_quoted: Bool) -> Text {
+  it = subject_from(drawn)
+  figures = ["{it.length}".with_commas(), "{it.growth}".with_commas(), "{it.height}"]
+  cells: List<Text> = ["{it.call}", "{it.name}"]
+    + figures.map(figure => if drawn.is_measured { figure } else { "TBD" })
+  cells.map(cell => if is_quoted and cell.has(',') { "\"{cell}\"" } else { cell }).join(separator)
+}
+
+test "a paste gives just the subjects that were meant, and is refused only if it's unclear" (
+  drawn: DrawnRows,
+  is_quoted: Bool,
+  has_headings: Bool,
+) {
+  separator = each("\t", ",", ", ")
+  rows = drawn.map(it => typed(it, separator, is_quoted))
+  top = if has_headings { headings[..5].join(separator) } else { "" }
+  text = "{top}\n{rows.join("\n")}"
+  has_loose_comma = not is_quoted and drawn.any(it => typed(it, "\t", false).has(','))
+  if drawn.all(it => it.is_measured) and (separator == "\t" or not has_loose_comma) {
+    expect read_subjects(text) == drawn.map(subject_from)
+  } else {
+    expect read_subjects(text) fails Unreadable { .. }
+  }
+}
