@@ -29,7 +29,8 @@ The first visit opens a sample library. Press play to watch it fill. Then add an
 it on the route, and see how long Art lasts.
 
 1. **Enter the subjects,** each with its call numbers, its length, its yearly growth and its tallest
-   book. You can also paste them from a spreadsheet.
+   book. You can also paste them from a spreadsheet. If commas part the columns, put quotes around a
+   name or number that has one, and give any column after the fifth a heading.
 2. **Place the bookcases.** Drag one to move it, or click it to change its bays and shelves. While
    it has the focus, the arrow keys move it, T turns it, F flips it and Delete removes it.
 3. **Draw the route** by dragging through the bookcases' sides in walking order. A stroke that begins

@@ -13,18 +13,40 @@ const headings: List<Text> = [
   "Where", "Shelves", "Too low", "Room in feet", "Runs out",
 ]
 
+const columns_read = 5
+
+// A spreadsheet copies 12" records as it is, and people type a space after a comma.
+const leniency = csv.Leniency { quotes: :allow_stray, trim_around_quotes: true }
+
 // Reads rows that have the first five of those columns, with tabs or commas between them.
 pub fn read_subjects(text: Str) -> List<Subject> {
-  var reader = csv.reader(text, if text.has('\t') { '\t' } else { ',' })
-  var subjects = List<Subject>(), is_first = true
+  separator: csv.Separator = if text.has('\t') { '\t' } else { ',' }
+  repaired = csv.repair(text, separator, leniency)
+  var reader = csv.reader(repaired, separator)
+  var subjects = List<Subject>(), is_first = true, columns = columns_read
   while next_row(edit reader) {
     cells = reader.row.map(cell => "{csv.unescape_formula(cell).trim()}")
     if cells.all(cell => cell.is_empty()) { continue }
-    if not (is_first and is_heading(cells)) { subjects.push(subject_of(cells, reader.line)) }
+    if is_first and is_heading(cells) {
+      columns = cells.size
+    } else if separator == ',' and may_have_split_cell(cells, columns) {
+      fail Unreadable {
+        line: reader.line,
+        problem: "it has {cells.size} columns and not {columns}. Put quotes around any name or number that has a comma",
+      }
+    } else {
+      subjects.push(subject_of(cells, reader.line))
+    }
+
     is_first = false
   }
 
   subjects
+}
+
+// A column that no heading accounts for is the only sign that 1,200 was read as 1 and 200.
+fn may_have_split_cell(cells: [Text], columns: Int) -> Bool {
+  cells.size != columns and cells[min(columns_read, cells.size)..].any(cell => not cell.is_empty())
 }
 
 fn next_row(edit reader: csv.Reader) -> Bool {
@@ -33,9 +55,14 @@ fn next_row(edit reader: csv.Reader) -> Bool {
   }
 }
 
-// A row of headings has words where its three numbers would be.
+// A row of headings has no digit where its call number would be, and three different words for its
+// figures. So a subject whose figures are "TBD" isn't taken for one.
 fn is_heading(cells: [Text]) -> Bool {
-  cells.size >= 5 and cells[2..5].all(cell => cell.bytes.first() is some('a'..='z' | 'A'..='Z'))
+  [call, _, length, growth, height, ..] = cells else return false
+  figures = Set.of(["{length}", "{growth}", "{height}"])
+  not call.bytes.any(c => c.is_digit())
+    and figures.size == 3
+    and figures.all(cell => cell.bytes.first() is some('a'..='z' | 'A'..='Z'))
 }
 
 fn subject_of(cells: [Text], line: Int) -> Subject {
