@@ -133,10 +133,13 @@ pub fn large_plan() -> Plan {
 // The same floor, with about as many books divided among this many subjects of unlike sizes.
 pub fn finely_divided_plan(count: Int) -> Plan {
   var draw = random.new(1)
-  subjects = List.filled_by(count, i => subject(
-    "{i}",
-    Feet.units(draw.below(2_800_000 / count)),
-    growth: Feet.units(draw.below(80_000 / count)),
-  ))
+  subjects = List.filled_by(
+    count,
+    i => subject(
+      "{i}",
+      Feet.units(draw.below(2_800_000 / count)),
+      growth: Feet.units(draw.below(80_000 / count)),
+    ),
+  )
   Plan { ..large_plan(), collection: Collection(subjects) }
 }

@@ -1,4 +1,4 @@
-import test_tabs { BrowserTab, css, role }
+import test_tabs { BrowserTab, css, open_tab, role }
 import ../steps { floor, open_small_plan, run_out_years, totals }
 
 with test_tabs
@@ -65,4 +65,17 @@ test "the room can shrink as far as its bookcases, and the years count from the 
   tab.click("Save")
   expect tab.attribute(floor(), "viewBox") == "-1 -1 24 22" and tab.is_visible("22 × 20 ft")
   expect run_out_years(tab) == ["2025", "2025", "2023", "Never"]
+}
+
+test "the room's form doesn't put back a year that another tab has changed" {
+  tab = open_small_plan()
+  choose(tab, "Name, year and room size")
+  other = open_tab("/")
+  choose(other, "Name, year and room size")
+  other.type("Measured in", "2020")
+  other.click("Save")
+  tab.type("Width, ft", "40")
+  tab.click("Save")
+  expect run_out_years(other) == ["2025", "2025", "2023", "Never"]
+  expect tab.has_text(css("dialog [role=alert]"), "Another tab")
 }

@@ -86,6 +86,22 @@ test "a form changes its own subject, even if another tab has moved it in the li
   expect names(tab) == ["Poetry", "Science", "Cooking", "Painting", "History"]
 }
 
+test "a form doesn't count its subject twice, or undo a new length, after another tab's change" {
+  set_time_limit(120s)
+  tab = open_small_plan()
+  tab.click(css(".section", showing: "Art"))
+  other = open_tab("/")
+  other.click(css(".section", showing: "Art"))
+  other.type("Name", each("Art", "Painting"))
+  other.type(css("#subject-length"), "4.5")
+  other.click("Save")
+  tab.type(css("#subject-growth"), "1")
+  tab.click("Save")
+  expect totals(other) == ["14.5 ft", "0 ft", "14.5 ft"]
+  expect tab.has_text(css("dialog [role=alert]"), "Another tab")
+  expect tab.value(css("#subject-growth")) == "1"
+}
+
 test "pasted rows are added or replace the rest, but only once they can all be read" {
   tab = open_subjects()
   tab.click("Paste rows")
