@@ -74,6 +74,10 @@ pub fn Collection.put(edit self, subject: Subject, replacing: Subject? = none) {
     is_permutation(@subjects, before + [subject])
   }
 
+  // A form never overwrites figures that it didn't show, or counts its subject twice.
+  claim every it in before { it == replacing or @subjects.has(it) }
+  claim if replacing is not none { @subjects.size == before.size }
+
   place = if replacing is some(original) { @place_of(original) } else { none }
   var subjects = copy @subjects
   match place {
@@ -93,6 +97,8 @@ pub fn Collection.remove(edit self, subject: Subject) {
   } else {
     @subjects == before
   }
+
+  claim every it in before { it == subject or @subjects.has(it) }
 
   if @place_of(subject) is some(index) { @subjects.remove(index) }
 }
