@@ -40,7 +40,8 @@ it on the route, and see how long Art lasts.
 5. **Print** the end labels, and the table of subjects with their years.
 
 The plan is kept in the browser, and changes can be undone until the page is reloaded or another tab
-changes it. The Plan menu sizes the room, saves and opens files, and starts afresh.
+changes it. A form can't be saved once another tab has changed what it shows. The Plan menu sizes the
+room, saves and opens files, and starts afresh.
 
 ### Writing a range
 

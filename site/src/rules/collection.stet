@@ -61,14 +61,18 @@ pub fn Collection.add(edit self, added: [Subject]) {
   self = Collection(@subjects + added)
 }
 
-spec fn is_same_subject(a: Subject, b: Subject) -> Bool { a.call == b.call and a.name == b.name }
+// What a form was opened on is no longer there, since another tab has changed it.
+pub data Outdated {}
 
-// Adds a subject, in place of `replacing` if that's here.
+// Adds a subject, or puts it in place of `replacing`.
 pub fn Collection.put(edit self, subject: Subject, replacing: Subject? = none) {
   spec before = old @subjects
-  claim if replacing is some(original) and before.any(it => is_same_subject(it, original)) {
+  claim fails == (replacing is some(original) and not before.has(original))
+  claim if fails {
+    @subjects == before
+  } else if replacing is some(original) {
     any i, it in before {
-      is_same_subject(it, original) and is_permutation(@subjects, before.with_item_at(i, subject))
+      it == original and is_permutation(@subjects, before.with_item_at(i, subject))
     }
   } else {
     is_permutation(@subjects, before + [subject])
@@ -78,10 +82,9 @@ pub fn Collection.put(edit self, subject: Subject, replacing: Subject? = none) {
   claim every it in before { it == replacing or @subjects.has(it) }
   claim if replacing is not none { @subjects.size == before.size }
 
-  place = if replacing is some(original) { @place_of(original) } else { none }
   var subjects = copy @subjects
-  match place {
-    some(index) => subjects[index] = subject
+  match replacing {
+    some(original) => subjects[@subjects.find(original) else fail Outdated {}] = subject
     none => subjects.push(subject)
   }
 
@@ -90,23 +93,16 @@ pub fn Collection.put(edit self, subject: Subject, replacing: Subject? = none) {
 
 pub fn Collection.remove(edit self, subject: Subject) {
   spec before = old @subjects
-  claim if before.any(it => is_same_subject(it, subject)) {
-    any i, it in before {
-      is_same_subject(it, subject) and @subjects == before.without(i)
-    }
-  } else {
+  claim fails == not before.has(subject)
+  claim if fails {
     @subjects == before
+  } else {
+    any i, it in before { it == subject and @subjects == before.without(i) }
   }
 
   claim every it in before { it == subject or @subjects.has(it) }
 
-  if @place_of(subject) is some(index) { @subjects.remove(index) }
-}
-
-// Another tab may have changed a subject's figures since its form was opened here.
-fn Collection.place_of(self, subject: Subject) -> Size? {
-  if @subjects.find(subject) is some(index) { return index }
-  @subjects.find_where(other => other.call == subject.call and other.name == subject.name)
+  @subjects.remove(@subjects.find(subject) else fail Outdated {})
 }
 
 pub fn Collection.length_after(self, years: Years) -> Feet {

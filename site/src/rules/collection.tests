@@ -42,8 +42,9 @@ test "a subject that's changed from two forms isn't counted twice" {
   art = named("700", "Art")
   var collection = Collection([art])
   collection.put(Subject { ..art, length: 20 }, replacing: art)
-  collection.put(Subject { ..art, length: 30 }, replacing: art)
-  expect collection.length_after(0) == 30
-  collection.remove(art)
+  expect collection.put(Subject { ..art, length: 30 }, replacing: art) fails Outdated {}
+  expect collection.remove(art) fails Outdated {}
+  expect collection.length_after(0) == 20
+  collection.remove(Subject { ..art, length: 20 })
   expect collection.subjects.is_empty()
 }

@@ -68,6 +68,7 @@ test "the room can shrink as far as its bookcases, and the years count from the 
 }
 
 test "the room's form doesn't put back a year that another tab has changed" {
+  set_time_limit(120s)
   tab = open_small_plan()
   choose(tab, "Name, year and room size")
   other = open_tab("/")

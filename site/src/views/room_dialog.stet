@@ -1,12 +1,15 @@
 // The form for the plan's name, its year and the size of its room.
 import widgets/dialog
-import ../rules/collection { Name }
-import ../rules/floor { Room, RoomFeet }
-import ../rules/plan { Year }
+import ../rules/collection { Name, Outdated }
+import ../rules/floor { Refusal, Room, RoomFeet }
+import ../rules/plan { Plan, Year }
 import ../state/planner
-import ./subject_dialog { not_blank }
+import ./subject_dialog { not_blank, outdated }
+
+fn fields_of(plan: Plan) -> (Name, Year, Room) { (plan.name, plan.year, plan.floor.room) }
 
 pub view RoomDialog(on.close) {
+  var original = fields_of(planner.current)
   var name: Name? = planner.current.name
   var year: Year? = planner.current.year
   var width: RoomFeet? = planner.current.floor.room.width
@@ -17,11 +20,16 @@ pub view RoomDialog(on.close) {
     room = Room { width: @width else return, depth: @depth else return }
     (new_name, new_year) = (@name else return, @year else return)
     planner.change(plan => {
+      if fields_of(plan) != @original { fail Outdated {} }
       plan.floor.resize(room)
       plan.name = new_name
       plan.year = new_year
-    }) catch reason {
-      @problem = reason.explanation()
+    }) catch e {
+      @problem = match e {
+        Outdated(_) => outdated
+        Refusal(reason) => "The room can't be that small. {reason.explanation()}"
+      }
+
       return
     }
 
@@ -38,7 +46,7 @@ pub view RoomDialog(on.close) {
         <label>"Depth, ft" <input required type="number" value={edit @depth}/></label>
       </div>
       if not @problem.is_empty() {
-        <p class="alert danger" role="alert">"The room can't be that small. {@problem}"</p>
+        <p class="alert danger" role="alert">{@problem}</p>
       }
       <footer>
         <button type="button" on.click={on.close()}>"Cancel"</button>

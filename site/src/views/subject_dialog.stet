@@ -9,6 +9,9 @@ import ../state/planner
 // A browser takes spaces for an answer to a required field, unless it has this pattern.
 pub const not_blank = `.*\S.*`
 
+pub const outdated =
+  "Another tab has changed this since the form was opened. Cancel, and open it again."
+
 // A subject that's being changed is known by what it was, since its place in the list can move.
 data Editing { original: Subject? }
 
@@ -27,6 +30,7 @@ view SubjectForm(original: Subject?) {
   var length: Length? = original?.length
   var growth: Growth? = original?.growth
   var height: Height? = original?.height else 10
+  var problem = ""
   live title = if original is none { "New subject" } else { "Change subject" }
 
   fn entered() -> Subject? {
@@ -39,8 +43,28 @@ view SubjectForm(original: Subject?) {
     }
   }
 
+  fn save() {
+    subject = entered() else return
+    planner.change(plan => plan.collection.put(subject, replacing: original)) catch _ {
+      @problem = outdated
+      return
+    }
+
+    @editing = none
+  }
+
+  fn remove(subject: Subject) {
+    planner.change(plan => plan.collection.remove(subject)) catch _ {
+      @problem = outdated
+      return
+    }
+
+    toasts.show("{subject.name} was removed. Undo brings it back.")
+    @editing = none
+  }
+
   <dialog.Dialog aria-label={@title} on.close={@editing = none}>
-    <form on.submit={save(original, entered() else return)}>
+    <form on.submit={save()}>
       <h2>{@title}</h2>
       <div class="fields">
         <label>
@@ -81,6 +105,7 @@ view SubjectForm(original: Subject?) {
           <small>"Inches"</small>
         </label>
       </div>
+      if not @problem.is_empty() { <p class="alert danger" role="alert">{@problem}</p> }
       <footer>
         if original is some(subject) {
           <button type="button" class="ghost danger apart" on.click={remove(subject)}>
@@ -92,15 +117,4 @@ view SubjectForm(original: Subject?) {
       </footer>
     </form>
   </dialog.Dialog>
-}
-
-fn save(original: Subject?, subject: Subject) {
-  planner.change(plan => plan.collection.put(subject, replacing: original))
-  @editing = none
-}
-
-fn remove(subject: Subject) {
-  planner.change(plan => plan.collection.remove(subject))
-  toasts.show("{subject.name} was removed. Undo brings it back.")
-  @editing = none
 }

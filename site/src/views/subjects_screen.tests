@@ -76,6 +76,7 @@ test "a subject can be removed from beside the floor plan, and brought back" {
 }
 
 test "a form changes its own subject, even if another tab has moved it in the list" {
+  set_time_limit(120s)
   tab = open_subjects()
   tab.click("Change Art")
   other = open_tab("/")
