@@ -72,6 +72,12 @@ test "the keys move, turn and remove a bookcase" {
   expect tab.count(css(".bookcase")) == 1 and totals(tab) == ["10 ft", "4 ft", "14 ft"]
 }
 
+test "the keys alone can change the shelves of a bookcase that isn't the last" {
+  tab = open_small_plan()
+  tab.press_in(css("#bookcase-1"), each("enter", "space"))
+  expect tab.is_focused("Bays") and tab.texts(css(".editor h3")) == ["Bookcase 1"]
+}
+
 test "raising a shelf lets the tall books use it" {
   tab = open_small_plan()
   tab.focus(css("#bookcase-2"))
