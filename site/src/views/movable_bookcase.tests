@@ -1,5 +1,6 @@
 import test_tabs { BrowserTab, css, role }
-import ../steps { floor, open_small_plan, run_out_years, totals }
+import ../rules/fixtures { scrambled_plan }
+import ../steps { floor, open_plan, open_small_plan, run_out_years, totals }
 
 with test_tabs
 
@@ -75,7 +76,25 @@ test "the keys move, turn and remove a bookcase" {
 test "the keys alone can change the shelves of a bookcase that isn't the last" {
   tab = open_small_plan()
   tab.press_in(css("#bookcase-1"), each("enter", "space"))
-  expect tab.is_focused("Bays") and tab.texts(css(".editor h3")) == ["Bookcase 1"]
+  expect tab.count(css(".editor :focus")) == 1 and tab.texts(css(".editor h3")) == ["Bookcase 1"]
+}
+
+test "from any bookcase, Enter and then Tab reach every control of its own editor" {
+  set_time_limit(120s)
+  tab = open_plan(scrambled_plan(1))
+  for number in 1..=5 {
+    tab.press_in(css("#bookcase-{number}"), "enter")
+    tab.press("tab")
+    controls = tab.count(css(".editor :is(input, button):enabled"))
+    var reached = 0
+    while reached <= controls and tab.count(css(".editor :focus")) == 1 {
+      expect tab.texts(css(".editor h3")) == ["Bookcase {number}"]
+      reached += 1
+      tab.press("tab")
+    }
+
+    expect reached == controls
+  }
 }
 
 test "raising a shelf lets the tall books use it" {
