@@ -32,7 +32,8 @@ it on the route, and see how long Art lasts.
    book. You can also paste them from a spreadsheet. If commas part the columns, put quotes around a
    name or number that has one, and give any column after the fifth a heading.
 2. **Place the bookcases.** Drag one to move it, or click it to change its bays and shelves. While
-   it has the focus, the arrow keys move it, T turns it, F flips it and Delete removes it.
+   it has the focus, the arrow keys move it, T turns it, F flips it, Enter goes to its measurements
+   and Delete removes it.
 3. **Draw the route** by dragging through the bookcases' sides in walking order. A stroke that begins
    on a side that's on the route changes what comes next. A click adds a side, or leaves it out.
 4. **Read the forecast.** Slide through thirty years, color the floor by the years left, and try

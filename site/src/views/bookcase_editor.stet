@@ -6,7 +6,7 @@ import ../state/furniture
 pub view BookcaseEditor(number: Int, standing: Bookcase) {
   <section class="panel editor" aria-label="Selected bookcase">
     <header class="panel-header">
-      <h3>"Bookcase {number}"</h3>
+      <h3 id="bookcase-editor" tabindex="-1">"Bookcase {number}"</h3>
       <button class="ghost icon small" aria-label="Close" on.click={furniture.select(none)}>
         <Icon name={icons.x}/>
       </button>

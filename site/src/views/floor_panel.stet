@@ -29,7 +29,7 @@ pub view FloorPanel() {
         if pen.is_in_hand {
           "Drag through the sides in walking order, or click one to add it or leave it out."
         } else if furniture.selected is not none {
-          "Once it's clicked, the arrow keys move a bookcase, T turns it and F flips it."
+          "The arrow keys move it, T turns it, F flips it and Enter goes to its shelves."
         } else {
           "Drag a bookcase to move it, or click one to change its shelves."
         }

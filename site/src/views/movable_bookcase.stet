@@ -6,7 +6,7 @@ import ../state/planner
 import ./bookcase_top { BookcaseTop }
 import ./pointing { spot_of }
 
-type Order = nudge(Direction) | turn | flip | remove
+type Order = nudge(Direction) | turn | flip | measure | remove
 
 const commands = [
   Command { id: Order.nudge(:north), label: "Move north", keys: "up" },
@@ -15,6 +15,8 @@ const commands = [
   Command { id: Order.nudge(:west), label: "Move west", keys: "left" },
   Command { id: Order.turn, label: "Turn", keys: "t" },
   Command { id: Order.flip, label: "Flip", keys: "f" },
+  Command { id: Order.measure, label: "Change its shelves", keys: "enter" },
+  Command { id: Order.measure, label: "Change its shelves", keys: "space" },
   Command { id: Order.remove, label: "Remove", keys: "delete" },
   Command { id: Order.remove, label: "Remove", keys: "backspace" },
 ]
@@ -24,6 +26,8 @@ fn carry_out(order: Order) {
     :nudge(direction) => furniture.move(direction.dx, direction.dy)
     :turn => furniture.turn()
     :flip => furniture.flip()
+    // Tab can't get there, since it selects each bookcase that it passes.
+    :measure => Window.focus("bookcase-editor")
     :remove => furniture.remove()
   }
 }
