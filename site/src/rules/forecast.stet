@@ -219,8 +219,8 @@ pub proof fn runs_out_at_first_overflow(forecast: Forecast, index: Size, years: 
       and (if year == first { overflow > 0 })
   }
 
-  // So books are never in a box while their section is shown as having room.
-  claim if overflow > 0 { section.has_run_out(year) }
+  // A section is shown as out of room just while some of its books are in a box.
+  claim section.has_run_out(year) == (overflow > 0)
 }
 
 // The first year in which any section runs out.
