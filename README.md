@@ -18,8 +18,6 @@ been tried only in Chromium.
   different subject.
 - **Should a range that ends before it starts be refused?** 930-99 is accepted and read as it's
   written, so on its own it's labeled "930 – 99", and after 900-919 the label stops at 919.
-- **Should a section that's weeded back into its room stop showing as out of room?** One that
-  overflows today has run out today, and it stays red even once none of its books are in boxes.
 - **Should volume numbers and Dewey's prime marks be understood?** All that follows the class number
   is filed as cutters are, so v.10 comes before v.2, and 641.5/945 before 641.51.
 
@@ -106,6 +104,7 @@ lasts. The other proofs cover a calculation that finishes, and that it does is o
   evenly along it. Readers go down each bay, and then on to the bay at its right.
 - Sections stay put as the years pass, so what outgrows one is overflow even if its neighbor has room.
 - Growth is the same number of feet each year. It may be negative, for a subject that's being weeded.
+  If that one overflows today, its year is this year, but it's only red until its books fit again.
 - A subject's tallest book decides which shelves all of it can use, and may be just as tall as the
   opening. For clearance, add it to the height. Enter oversize books as a subject of their own.
 - Spacing by growth gives the growing subjects about the same years of room, as far as the tall

@@ -21,7 +21,8 @@ pub data Section {
   runs_out: Int?,
 }
 
-pub fn Section.has_run_out(self, year: Int) -> Bool { @runs_out is some(last) and last <= year }
+// A subject that's being weeded may be out of room today, and fit again later.
+pub fn Section.is_out_of_room(self, years: Years) -> Bool { @subject.length_after(years) > @room }
 
 pub fn year_or_never(runs_out: Int?) -> Text { runs_out.map(year => "{year}") else "Never" }
 
@@ -220,7 +221,7 @@ pub proof fn runs_out_at_first_overflow(forecast: Forecast, index: Size, years: 
   }
 
   // A section is shown as out of room just while some of its books are in a box.
-  claim section.has_run_out(year) == (overflow > 0)
+  claim section.is_out_of_room(years) == (overflow > 0)
 }
 
 // The first year in which any section runs out.

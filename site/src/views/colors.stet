@@ -21,13 +21,13 @@ pub table Urgency | label: Str    | color: Literal {
   distant         | "Over 20"     | "#44809e"
 }
 
-table urgency(years_left: Int?) -> Urgency {
-  some(..=0)    => :out
-  some(1..=5)   => :soon
-  some(6..=10)  => :decade
-  some(11..=15) => :midway
-  some(16..=20) => :later
-  else          => :distant
+table urgency(is_out_of_room: Bool, years_left: Int?) -> Urgency {
+  true | _ => :out
+  _ | some(1..=5)   => :soon
+  _ | some(6..=10)  => :decade
+  _ | some(11..=15) => :midway
+  _ | some(16..=20) => :later
+  _ | _          => :distant
 }
 
 pub table Coloring | label: Str {
@@ -43,10 +43,11 @@ pub var coloring = Coloring.subjects
 var picked_out: Subject? = none
 live is_picking = @picked_out is some(subject) and planner.current.collection.subjects.has(subject)
 
-// The color of each subject's books. Those that have run out of room are red in either coloring.
+// The color of each subject's books. Those that are out of room are red in either coloring.
 pub live of_books = planner.outlook.sections.map(section => {
   if @is_picking and @picked_out != section.subject { return faded }
-  level = urgency(section.runs_out.map(year => year - timeline.year))
+  years_left = section.runs_out.map(year => year - timeline.year)
+  level = urgency(section.is_out_of_room(timeline.years_on), years_left)
   if @coloring == :years_left or level == :out { level.color } else { cloth(section.index) }
 })
 

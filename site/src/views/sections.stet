@@ -33,7 +33,7 @@ view SectionRow(section: Section) {
 
   <button
     class="plain section"
-    class.is-out={section.has_run_out(timeline.year)}
+    class.is-out={section.is_out_of_room(timeline.years_on)}
     on.click={edit_subject(section.subject)}
     on.pointerenter={colors.pick_out(section.subject)}
     on.pointerleave={colors.pick_out(none)}
