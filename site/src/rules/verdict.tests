@@ -32,6 +32,13 @@ test "sharing by growth is said to run out sooner, where its century falls short
     == "Class 340 will run out of room first, in 2130. That's so whether the spare room is shared by growth or evenly."
 }
 
+test "the other spacing isn't said to make no difference, when it changes who runs out" {
+  plan = wall_case_plan([subject("1", 27, growth: 1), subject("2", 25, growth: 1)])
+  expect said_of(plan).starts_with("Class 1 will run out of room first, in 2036.")
+  expect said_of(Plan { ..plan, spacing: :evenly })
+    == "Class 2 will run out of room first, in 2036. The year is the same whether the spare room is shared by growth or evenly."
+}
+
 test "the sample is said to last longer by growth" {
   expect said_of(sample.plan(2027))
     == "Art will run out of room first, in 2037. That's 3 years later than if the spare room were shared evenly."

@@ -22,12 +22,12 @@ pub table Urgency | label: Str    | color: Literal {
 }
 
 table urgency(is_out_of_room: Bool, years_left: Int?) -> Urgency {
-  true | _ => :out
-  _ | some(1..=5)   => :soon
-  _ | some(6..=10)  => :decade
-  _ | some(11..=15) => :midway
-  _ | some(16..=20) => :later
-  _ | _          => :distant
+  true | _             => :out
+  _    | some(1..=5)   => :soon
+  _    | some(6..=10)  => :decade
+  _    | some(11..=15) => :midway
+  _    | some(16..=20) => :later
+  _    | _             => :distant
 }
 
 pub table Coloring | label: Str {
