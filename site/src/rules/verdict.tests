@@ -77,7 +77,7 @@ fn promised_year(verdict: Verdict, spacing: Spacing) -> Int? {
   words = verdict.detail.replace(",", "").words().list()
   gap = words.filter_map(word => word.to_int()).first()
   match (spacing, words) {
-    (_, ["That's", "so", ..]) => year
+    (_, ["That's", "so", ..] | ["The", "year", "is", "the", "same", ..]) => year
     (:by_growth, ["That's", _, _, "later", ..]) => year - try gap
     (:by_growth, ["That's", _, _, "sooner", ..]) => year + try gap
     (:evenly, ["Sharing", ..]) if words.has("off") => year + try gap
@@ -94,7 +94,7 @@ test "what's said of the other spacing is what switching to it shows" (drawn: Dr
   plan = holding(
     drawn.map(
       it => subject(
-        "1",
+        "{it.length}",
         Feet.units(2 * Int(it.length)),
         growth: Feet.units(if it.is_slow { it.growth % 8 } else { it.growth }),
         height: if it.is_tall { 14 } else { 10 },
@@ -105,6 +105,8 @@ test "what's said of the other spacing is what switching to it shows" (drawn: Dr
     said = verdict_on(Forecast(Plan { ..plan, spacing }))
     seen = verdict_on(Forecast(Plan { ..plan, spacing: other }))
     expect promised_year(said, spacing) == headline_year(seen)
+
+    if said.detail.starts_with("That's so") { expect said.headline == seen.headline }
 
     // The century is blamed only if both ways last that long.
     if said.detail.contains("century") {
