@@ -12,10 +12,6 @@ been tried only in Chromium.
 
 ## Open questions
 
-- **Should the advice say when the other spacing changes who runs out first?** "That's so whether
-  the spare room is shared by growth or evenly" speaks only of the year. Put subjects of 27 and 25
-  feet on one wall case, each growing a foot a year. Both ways give the same year, but each names a
-  different subject.
 - **Should a range that ends before it starts be refused?** 930-99 is accepted and read as it's
   written, so on its own it's labeled "930 – 99", and after 900-919 the label stops at 919.
 - **Should volume numbers and Dewey's prime marks be understood?** All that follows the class number

@@ -30,7 +30,7 @@ pub fn verdict_on(forecast: Forecast) -> Verdict {
     detail: "Every subject fits, and none is growing.",
   }
 
-  first = forecast.sections.filter(section => section.runs_out == year)
+  first = running_out(forecast, year)
   if year == plan.year { return shortage(forecast, first[0]) }
 
   who = match first {
@@ -41,8 +41,12 @@ pub fn verdict_on(forecast: Forecast) -> Verdict {
 
   Verdict {
     headline: "{who} will run out of room first, in {year}",
-    detail: spacing_advice(plan, year),
+    detail: spacing_advice(forecast, year),
   }
+}
+
+fn running_out(forecast: Forecast, year: Int) -> List<Section> {
+  forecast.sections.filter(section => section.runs_out == year)
 }
 
 fn shortage(forecast: Forecast, first: Section) -> Verdict {
@@ -67,13 +71,17 @@ fn shortage(forecast: Forecast, first: Section) -> Verdict {
 }
 
 // Compares the plan, whose first section runs out in `year`, with the other way of spacing it.
-fn spacing_advice(plan: Plan, year: Int) -> Text {
+fn spacing_advice(forecast: Forecast, year: Int) -> Text {
+  plan = forecast.plan
   is_by_growth = plan.spacing == :by_growth
   other = Forecast(Plan { ..plan, spacing: if is_by_growth { :evenly } else { :by_growth } })
   other_year = other.first_year() else panic("a growing subject runs out however it's spaced")
   gained_by_growth = if is_by_growth { year - other_year } else { other_year - year }
   if gained_by_growth == 0 {
-    return "That's so whether the spare room is shared by growth or evenly."
+    are_same_subjects = running_out(forecast, year).map(it => it.index)
+      == running_out(other, year).map(it => it.index)
+    same = if are_same_subjects { "That's so" } else { "The year is the same" }
+    return "{same} whether the spare room is shared by growth or evenly."
   }
 
   years = gained_by_growth.abs().with_noun("year", "years")
