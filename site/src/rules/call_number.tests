@@ -76,6 +76,19 @@ test "zeros that a spreadsheet adds after the point don't change the place" {
   expect is_rising(["920.00", "920 A", "920.50", "920.5 A"])
 }
 
+test "Dewey's prime marks don't change the place, but a slash in a whole number isn't one" {
+  expect is_rising(["641.51", "641.5'2", "641.5/945", "641/.6", "641.7"])
+  expect is_rising(["ANNUAL 1990/91", "ANNUAL 1991"])
+}
+
+test "a dot after the letters doesn't change the place" {
+  expect is_rising(["REF 100", "Ref. 500", "REF 600"])
+}
+
+test "a range may be written with an em dash" {
+  expect (first_of("500—599"), last_of("500—599")) == ("500", "599")
+}
+
 // The test below chooses each call number by its parts, and only then writes it out. So it knows
 // the right order without reading any text.
 
