@@ -92,6 +92,12 @@ test "a range may be written with an em dash" {
 // The test below chooses each call number by its parts, and only then writes it out. So it knows
 // the right order without reading any text.
 
+// The decimals with a prime mark at every place that may have one.
+fn primed(decimals: Str, mark: Str) -> Text {
+  if decimals.is_empty() { return "" }
+  "{mark}.{decimals.char_list().map(c => "{c}").join(mark)}"
+}
+
 // Ways to write one call number. A cutter is a letter and a decimal, so B37 comes before B4.
 fn spellings(letters: Str, whole: Int, decimals: Str, cutters: [Text]) -> List<Text> {
   fraction = if decimals.is_empty() { "" } else { ".{decimals}" }
@@ -102,6 +108,9 @@ fn spellings(letters: Str, whole: Int, decimals: Str, cutters: [Text]) -> List<T
     "{letters} {whole.zero_pad(3)}{fraction} {dot}{cutters.join(" .")}",
     " {letters}  {whole}{fraction}{cutters.join("  ")} ".lower_ascii(),
     "{letters}{whole}.{decimals}00 {cutters.join(" ")}-ZZ",
+    "{letters.replace(" ", ". ")}{if letters.is_empty() { "" } else { "." }} {whole}{fraction} {cutters.join(" ")}—ZZ",
+    "{letters}{whole}{primed(decimals, "/")} {cutters.join(" ")}−ZZ",
+    "{letters}{whole}{primed(decimals, ["'", "’", "′"][whole % 3])} {cutters.join(" ")}",
   ]
 }
 

@@ -99,7 +99,9 @@ fn expect_exact_label(spans: [Span], dash: Str) {
 }
 
 test "one subject's label has both its ends in full, however its range is typed" {
-  (dash, is_shortened) = (each("-", "–", " - "), each(true, false))
+  set_time_limit(120s)
+  (dash, is_shortened) =
+    (each("-", "–", " - ", "—", "−", "\u{2010}", "\u{2011}", "\u{2012}"), each(true, false))
   for from in 0..shelf_list.size {
     for to in from..shelf_list.size {
       span = Span { from, to, is_shortened }
