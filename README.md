@@ -14,8 +14,8 @@ been tried only in Chromium.
 
 - **Should a range that ends before it starts be refused?** 930-99 is accepted and read as it's
   written, so on its own it's labeled "930 – 99", and after 900-919 the label stops at 919.
-- **Should volume numbers and Dewey's prime marks be understood?** All that follows the class number
-  is filed as cutters are, so v.10 comes before v.2, and 641.5/945 before 641.51.
+- **Should volume numbers be understood?** All that follows the class number is filed as cutters
+  are, so KF105 v.10 comes before KF105 v.2. Until then, write v.02.
 
 ## Using it
 
@@ -51,7 +51,8 @@ FIC A-FIC D.
 | begins with a digit | It keeps the start's leading letters | QA1-75, REF 000-999 | QA75, REF 999 |
 
 Call numbers are filed by their letters, then their number, and then their cutters, which are read
-as decimals. Case doesn't count, 020.50 is filed as 20.5, and C15K47 as C15 K47.
+as decimals. Case doesn't count, 020.50 is filed as 20.5, 641.5/945 as 641.5945, Ref. as REF, and
+C15K47 as C15 K47. Any dash makes a range.
 
 ## The rules
 
@@ -86,7 +87,7 @@ lasts. The other proofs cover a calculation that finishes, and that it does is o
 
 | What | How |
 |-|-|
-| Reading a call number's letters and cutters, and finding where a range begins | Examples, and 18,876 call numbers whose order is known from their parts, each written five ways |
+| Reading a call number's letters and cutters, and finding where a range begins | Examples, and 18,876 call numbers whose order is known from their parts, each written eight ways |
 | Who overflows when today's books don't all fit | Examples, and every division of up to 14 shelves among three subjects: none leaves less of one subject over without leaving more of another. On six shelves, no other way of stopping tall books at low shelves leaves fewer feet over |
 | How the spare room is shared, beyond putting off the first overflow, and that books are spread evenly | Examples |
 | A label's range takes in the whole range of every subject on it, and reaches no further | Generated plans |

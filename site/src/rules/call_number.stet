@@ -5,9 +5,11 @@ import unicode
 
 part proofs/call_number
 
-// Where a subject begins, as in "500", or its whole range, as in "500-599".
+// Where a subject begins, as in "500", or its whole range, as in "500-599". Saved plans are held to
+// this, so it can't be made stricter.
 pub type CallNumber = Text
-  where not first_of(it).is_empty(), "Enter a call number, such as 500, 500-599 or QA76."
+  where not it.replace("–", "-").cut('-').0.trim().is_empty(),
+    "Enter a call number, such as 500, 500-599 or QA76."
 
 // What a call number is filed by, with the part that counts most first. `whole` is the count of its
 // digits and then the digits, so that QA9 comes before QA76 however long the number is. The digits
@@ -18,13 +20,23 @@ pub FilingKey is Ordered
 const digits = ascii_set("0123456789")
 const zeros = ascii_set("0")
 
+// Word processors turn a hyphen into any of several dashes, or a minus sign.
+fn hyphenated(call: Str) -> Text {
+  var text = ""
+  for c in call.chars {
+    text.push_char(if c is '\u{2010}'..='\u{2015}' | '−' { '-' } else { c })
+  }
+
+  text
+}
+
 // The call number that a range begins with.
-pub fn first_of(call: Str) -> Text { call.replace("–", "-").cut('-').0.trim() }
+pub fn first_of(call: Str) -> Text { hyphenated(call).cut('-').0.trim() }
 
 // The call number that a range ends with, in full. One that isn't a range ends where it begins.
 pub fn last_of(call: Str) -> Text {
-  hyphenated = call.replace("–", "-")
-  last = (hyphenated.cut('-').1 else "").trim()
+  range = hyphenated(call)
+  last = (range.cut('-').1 else "").trim()
   first = first_of(call)
   if last.is_empty() { first } else { "{left_out(first, last)}{last}" }
 }
@@ -66,9 +78,9 @@ pub spec fn Parts.spell(self, text: [u8]) -> Bool {
 
 // Call numbers that are filed under the same letters go by the value of their numbers, however many
 // digits those have. Only if the values are equal does the cutter count.
-// - How the letters and the cutter are tidied, and where a range's start ends, are only tested.
+// - How the text is tidied, and where a range's start ends, are only tested.
 pub proof fn numbers_go_by_value(first: Str, second: Str, a: Parts, b: Parts) {
-  require a.spell(text_search.fold(first_of(first))) and b.spell(text_search.fold(first_of(second)))
+  require a.spell(tidied(first)) and b.spell(tidied(second))
 
   spec places = max(a.fraction.size, b.fraction.size)
   spec x = filing_key(first)
@@ -90,7 +102,26 @@ pub spec fn Parts.value(self, places: Int) -> (Int, Int) {
   (value_of_digits(@whole, 10), value_of_digits(padded(@fraction, places), 10))
 }
 
-pub fn filing_key(call: Str) -> FilingKey { key_of(text_search.fold(first_of(call))) }
+pub fn filing_key(call: Str) -> FilingKey { key_of(tidied(call)) }
+
+fn tidied(call: Str) -> Text { without_primes(text_search.fold(first_of(call))) }
+
+// Dewey's prime marks show where a number may be shortened, as in 641.5/945 or 641'.5. They only
+// come at the point or after it, so 1990/91 keeps its slash.
+fn without_primes(text: Str) -> Text {
+  (letters, from_number) = unicode.split_prefix_where(text, c => not c.is_digit())
+  (number, rest) =
+    unicode.split_prefix_where(from_number, c => c.is_digit() or c == '.' or is_prime_mark(c))
+  (whole, some(decimals)) = number.cut('.') else return text
+  var plain = "{letters}{unicode.trim_where(whole, is_prime_mark)}."
+  for c in decimals.chars {
+    if not is_prime_mark(c) { plain.push_char(c) }
+  }
+
+  plain + rest
+}
+
+fn is_prime_mark(c: Char) -> Bool { c is '/' | '\'' | '’' | '′' }
 
 fn key_of(text: Str) -> FilingKey {
   claim every parts: Parts {
@@ -111,17 +142,18 @@ fn key_of(text: Str) -> FilingKey {
   }
 
   FilingKey {
-    letters: text[..number_start].words().list().join(" "),
+    letters: spaced(text[..number_start]),
     whole: (significant.size, significant),
     fraction: fraction.trim_end_chars(zeros),
     cutter: spaced(cutter),
   }
 }
 
-// The cutters with one space between them, so that C15K47 is filed as C15 K47 is, before C153.
-fn spaced(cutters: Str) -> Text {
+// Words or cutters with one space between them and no dots, so that Ref. is filed as REF is, and
+// C15K47 as C15 K47 is, before C153.
+fn spaced(words: Str) -> Text {
   var text = "", follows_digit = false
-  for c in cutters.chars {
+  for c in words.chars {
     if follows_digit and unicode.is_letter(c) { text.push(' ') }
     text.push_char(if c == '.' { ' ' } else { c })
     follows_digit = c.is_digit()

@@ -38,6 +38,12 @@ test "a collection that was saved while second cutters were misfiled is read who
     == [named("QA76.C15K47", "C"), named("QA76.C153", "C++")]
 }
 
+test "so is one that was saved with prime marks, dotted letters or a dash for a call number" {
+  saved = ["641.5/945", "641.51", "REF 600", "Ref. 500", "—"].map(call => named(call, "Old"))
+  expect json.decode<Collection>(json.encode(saved)).subjects.map(it => "{it.call}")
+    == ["—", "641.51", "641.5/945", "Ref. 500", "REF 600"]
+}
+
 test "a subject that's changed from two forms isn't counted twice" {
   art = named("700", "Art")
   var collection = Collection([art])
