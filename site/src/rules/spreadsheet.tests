@@ -38,6 +38,14 @@ test "a first row whose figures are still to come isn't dropped as headings" {
   }
 }
 
+test "a call number that would be misfiled or mislabeled is refused" {
+  call = each("930-99", "SCI-FI", "REF-500", "J-500-599", "500-599, 610-619", "—")
+  expect read_subjects("900-919\tHistory\t1\t1\t9\n{call}\tMore\t1\t1\t9") fails Unreadable {
+    line: 2,
+    ..,
+  }
+}
+
 test "a name may have an inch mark, and quotes may come after a space" {
   expect read_subjects("780\t12\" records\t5\t1\t13")[0].name == "12\" records"
   expect read_subjects(`500-599, Science, "1,200", 2.6, 11`)[0].length == 1200

@@ -29,6 +29,13 @@ test "a shortened range is in full on its label, and as it was typed in the tabl
   expect tab.is_visible("B A-Z") and tab.is_visible("FIC A-D")
 }
 
+test "a saved plan's backward range is pointed out before its label is printed" {
+  (call, warnings) = each(("930-99", 1), ("930-999", 0))
+  tab = open_plan(wall_case_plan([subject("900-919", 5), subject(call, 5)]))
+  tab.click("End labels")
+  expect tab.texts(css(".alert")).count(text => text.contains(call)) == warnings
+}
+
 test "a printout has the labels or the table, and none of the controls" {
   tab = open_small_plan()
   for (screen, printed, count) in [("End labels", ".end-label", 3), ("Subjects", "td b", 4)] {

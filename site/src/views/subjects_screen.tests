@@ -66,6 +66,19 @@ test "a form with a missing or impossible entry isn't saved, and is forgotten wh
   expect tab.value(css("#subject-call")) == ""
 }
 
+test "a range that ends before it begins isn't saved until it's mended" {
+  tab = open_subjects()
+  begin_poetry(tab)
+  tab.type(css("#subject-call"), "930-99")
+  tab.click("Save")
+  expect tab.texts(css("dialog [role=alert]")) == [
+    "“930-99” reads as a range that ends before it begins. Write 930-99 as 930-999, and SCI-FI as SCI FI.",
+  ]
+  tab.type(css("#subject-call"), "930-999")
+  tab.click("Save")
+  expect names(tab) == ["Science", "Cooking", "Art", "History", "Poetry"]
+}
+
 test "a subject can be removed from beside the floor plan, and brought back" {
   tab = open_small_plan()
   tab.click(css(".section", showing: "Science"))
