@@ -3,6 +3,7 @@ import ./bookcase { Bookcase }
 import ./call_number { CallNumber }
 import ./collection { Collection }
 import ./fixtures { back, front, plain_case, small_plan, subject, wall_case_plan }
+import ./spreadsheet { Unreadable, read_subjects }
 
 // The range on the label of a wall case that has these subjects.
 fn label_for(calls: [CallNumber]) -> Text {
@@ -106,6 +107,24 @@ test "one subject's label has both its ends in full, however its range is typed"
     for to in from..shelf_list.size {
       span = Span { from, to, is_shortened }
       if can_be_typed(span) { expect_exact_label([span], dash) }
+    }
+  }
+}
+
+test "every range in order is accepted, and none is whose label would stop short of its start" {
+  set_time_limit(120s)
+  is_shortened = each(true, false)
+  for from in 0..shelf_list.size {
+    for to in 0..shelf_list.size {
+      span = Span { from, to, is_shortened }
+      call = typed(span, "-")
+      _ = read_subjects("{call}\tSubject\t5\t1\t10") catch _ {
+        expect to < from or not can_be_typed(span)
+        continue
+      }
+
+      end = label_for(["0", call]).cut_text(" – ").1 else panic("the label has one end")
+      expect filing_key(end) >= filing_key(in_full(from))
     }
   }
 }
