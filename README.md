@@ -12,8 +12,6 @@ been tried only in Chromium.
 
 ## Open questions
 
-- **Should a range that ends before it starts be refused?** 930-99 is accepted and read as it's
-  written, so on its own it's labeled "930 – 99", and after 900-919 the label stops at 919.
 - **Should volume numbers be understood?** All that follows the class number is filed as cutters
   are, so KF105 v.10 comes before KF105 v.2. Until then, write v.02.
 
@@ -49,6 +47,10 @@ FIC A-FIC D.
 | is only letters | It replaces the letters that finish the start, if a space or a dot sets them off | 920 A-Z, FIC A-D, PR6050.A-Z | 920 Z, FIC D, PR6050.Z |
 | begins with a dot | It replaces the start from its last dot on, or is added to a start that has none | 641.5-.59, 641-.59 | 641.59 |
 | begins with a digit | It keeps the start's leading letters | QA1-75, REF 000-999 | QA75, REF 999 |
+
+The form and the paste refuse a range that ends before it begins, such as 930-99, a second dash, and
+a prefix that's joined on by one, such as REF-500. If a saved plan has one, the labels' screen says
+so. CD-ROM can't be told from a range, so write it with a space.
 
 Call numbers are filed by their letters, then their number, and then their cutters, which are read
 as decimals. Case doesn't count, 020.50 is filed as 20.5, 641.5/945 as 641.5945, Ref. as REF, and

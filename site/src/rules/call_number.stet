@@ -6,7 +6,7 @@ import unicode
 part proofs/call_number
 
 // Where a subject begins, as in "500", or its whole range, as in "500-599". Saved plans are held to
-// this, so it can't be made stricter.
+// this, so it can't be made stricter. What's entered is checked by `fault_in` too.
 pub type CallNumber = Text
   where not it.replace("–", "-").cut('-').0.trim().is_empty(),
     "Enter a call number, such as 500, 500-599 or QA76."
@@ -39,6 +39,25 @@ pub fn last_of(call: Str) -> Text {
   last = (range.cut('-').1 else "").trim()
   first = first_of(call)
   if last.is_empty() { first } else { "{left_out(first, last)}{last}" }
+}
+
+// Why this would be misfiled or mislabeled, as a sentence with no final stop. It's none if it's
+// fine.
+pub fn fault_in(call: Str) -> Text? {
+  range = hyphenated(call)
+  end = (try range.cut('-').1).trim()
+  start = first_of(call)
+  fault = if start.is_empty() or end.has('-') {
+    "has a dash that isn't between the two ends of one range"
+  } else if start.find_in(digits) is none and end.bytes.first() is some('0'..='9') {
+    "could be one call number or a range. Write REF-500 as REF 500, or give both ends a number"
+  } else if filing_key(last_of(call)) < filing_key(start) {
+    "reads as a range that ends before it begins. Write 930-99 as 930-999, and SCI-FI as SCI FI"
+  } else {
+    return none
+  }
+
+  "“{call}” {fault}"
 }
 
 // The part of a range's start that its end doesn't repeat.

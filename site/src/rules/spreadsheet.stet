@@ -1,6 +1,6 @@
 // Subjects that come from a spreadsheet, and the forecast that goes back to one.
 import csv
-import ./call_number { CallNumber }
+import ./call_number { CallNumber, fault_in }
 import ./collection { Growth, Length, Name, Subject }
 import ./forecast { year_or_never }
 import ./schedule { Row }
@@ -68,6 +68,7 @@ fn is_heading(cells: [Text]) -> Bool {
 fn subject_of(cells: [Text], line: Int) -> Subject {
   [call, name, length, growth, height, ..] = cells
     else fail Unreadable { line, problem: "it needs five columns" }
+  if fault_in(call) is some(problem) { fail Unreadable { line, problem } }
   Subject {
     call: CallNumber.of(call) else fail Unreadable { line, problem: "it has no call number" },
     name: Name.of(name) else fail Unreadable { line, problem: "it has no name" },

@@ -1,5 +1,6 @@
 // The end labels, laid out to be printed and cut apart.
 import icons { Icon }
+import ../rules/call_number { fault_in }
 import ../rules/labels { Label, labels_of }
 import ../state/planner
 import ./colors { cloth }
@@ -8,6 +9,9 @@ var shows_years = true
 
 pub view LabelsScreen() {
   live cards = labels_of(planner.outlook)
+
+  // A file, or a plan that was saved earlier, may have a call number that the form would refuse.
+  live faults = planner.current.collection.subjects.filter_map(subject => fault_in(subject.call))
 
   <header class="screen-header no-print">
     <hgroup class="screen-title">
@@ -23,6 +27,9 @@ pub view LabelsScreen() {
       </button>
     </div>
   </header>
+  for i, fault in @faults key i {
+    <p class="alert warning no-print">"Change this subject before you print. {fault}."</p>
+  }
   if @cards.is_empty() {
     <p class="empty panel">
       "Labels appear here once there are subjects, and a route for them to follow."

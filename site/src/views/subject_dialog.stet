@@ -1,7 +1,7 @@
 // The form for adding a subject, or changing one.
 import widgets/dialog
 import widgets/toasts
-import ../rules/call_number { CallNumber }
+import ../rules/call_number { CallNumber, fault_in }
 import ../rules/collection { Growth, Length, Name, Subject }
 import ../rules/units { Height }
 import ../state/planner
@@ -45,6 +45,11 @@ view SubjectForm(original: Subject?) {
 
   fn save() {
     subject = entered() else return
+    if fault_in(subject.call) is some(fault) {
+      @problem = "{fault}."
+      return
+    }
+
     planner.change(plan => plan.collection.put(subject, replacing: original)) catch _ {
       @problem = outdated
       return
