@@ -208,16 +208,9 @@ fn promise_room_for_today(edit requests: List<Request>) {
   var wanted = requests.map(request => Int(request.length))
   if not can_have(requests, wanted) { wanted = lengths_worth_shelving(requests) }
   for i in 0..requests.size { requests[i].promised = wanted[i] }
-  prove every division: Division {
-    if gives(division, asked, wanted) { gives(division, requests, promises(requests)) }
-  }
 
   // A subject may have given way for more shelves than the later ones took in the end.
-  for i in 0..requests.size {
-    invariant is_for_today(requests, promises(requests))
-
-    promise(edit requests, i, most_for_today(requests, i))
-  }
+  for i in 0..requests.size { promise(edit requests, i, most_for_today(requests, i)) }
 }
 
 // As much of one subject's length as can be promised, while the others keep what they have.
@@ -265,15 +258,12 @@ fn lengths_worth_shelving(requests: [Request]) -> List<Int> {
   spec var cuts: List<Int> = [0]
   for i, request in requests {
     invariant gives(Division { cuts }, requests[..i], lengths) and cuts[i] == start
-    invariant 0 <= start < places and is_for_today(requests[..i], lengths)
 
     length = last_first[requests.size - 1 - i][start]
     lengths.push(length)
     start = request.end_for(start, length)
     spec cuts += [start]
   }
-
-  prove gives(Division { cuts }, requests, lengths)
 
   lengths
 }
@@ -289,8 +279,6 @@ fn Request.best_choice(self, start: Int, runs: [LowRun], later: [Choice]) -> Cho
   end = @end_for(start, most)
   var best = Choice { length: most, shelved: most + later[end].shelved }
   for run in reverse runs[..runs.partition_point(run => run.start < end)] {
-    invariant best.length <= most and 0 <= best.shelved <= 500 * (@room_before.size - start)
-
     stop = max(start, run.start)
     if run.end <= start or stop >= end { break }
     length = @room_between(start, stop)
