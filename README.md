@@ -14,6 +14,17 @@ been tried only in Chromium.
 
 - **Should volume numbers be understood?** All that follows the class number is filed as cutters
   are, so KF105 v.10 comes before KF105 v.2. Until then, write v.02.
+- **Should an end such as PR or 641 stand for its whole class?** It's taken as one call number. So a
+  side that has PR and PR2750-3112 is labeled "PR – PR3112", though PR goes on to PR9680. Until then,
+  write PR1-9680.
+- **Should a plan that's replaced be kept somewhere?** After "Start an empty plan", "Open the sample"
+  or "Open a file", only Undo has the plan before it, so a reload loses that for good. The page could
+  ask first, or keep one earlier plan.
+- **Should even spacing give room to a subject that has no books yet?** It shares by length, so such
+  a subject gets no shelves and runs out the next year, even on an empty floor.
+- **Should the keys reach each shelf's figures?** Only a pointer can show one shelf's length and
+  opening, or pick out a subject's shelves in the drawings. The table has each subject's place and
+  room.
 
 ## Using it
 
@@ -32,9 +43,12 @@ it on the route, and see how long Art lasts.
    another fill limit. Under the floor plan, every shelf is drawn from the front.
 5. **Print** the end labels, and the table of subjects with their years.
 
-The plan is kept in the browser, and changes can be undone until the page is reloaded or another tab
-changes it. A form can't be saved once another tab has changed what it shows. The Plan menu sizes the
-room, saves and opens files, and starts afresh.
+The plan is kept in the browser, and the last 200 changes can be undone until the page is reloaded or
+another tab changes it. A form can't be saved once another tab has changed what it shows. The Plan
+menu sizes the room, saves and opens files, and starts afresh.
+
+On a floor of 9,000 shelves, a change takes about half a second with 100 subjects, two seconds with
+500, and seven with 1,000.
 
 ### Writing a range
 
@@ -62,24 +76,27 @@ These are proved for every plan, as far as a thousand years ahead.
 
 - **Subjects stay in call number order** along the route. Call numbers that are filed under the same
   letters go by the value of their numbers, so QA9 comes before QA76, and 641.59 before 641.6.
+  Reading a call number as it was typed is only tested.
 - **Each subject's shelved length plus its overflow is exactly its length,** to a hundredth of a
   foot, and so is the whole collection's. That length is what adding its growth a year at a time
-  gives, stopping at nothing.
+  gives, and is never less than zero.
 - **No shelf has books that are taller than its opening, or is filled past the limit.**
 - **A section's year is the first in which the filled shelves leave some of its subject over.** If
   it has no year, they never do. The year that the headline is given is the first in which any book
-  has no shelf.
+  has no shelf. A section counts as out of room in just the years when it has books in boxes.
 - **Everything is shelved today whenever it can be,** by any way of keeping the first three rules
   that has one subject to a shelf. Subjects that have the same call number aren't tried in another
   order.
 - **No division of the shelves puts off the first overflow for longer than spacing by growth does,
   up to a century.** It stops at a century of room, so past that, even spacing can last longer.
 - **A side that holds any of a subject's books names it on its label.** A label names just the
-  subjects that have a shelf on its side, in order, though such a shelf may be empty.
+  subjects that have a shelf on its side, in order, though such a shelf may be empty. The call
+  numbers on a label are only tested.
 - The drawings are given every shelf on the route, on its own side, with just the books that were
   poured onto it. Each bay's totals, and the subjects in each side's caption, agree with those.
 - The shelves that are counted are just those on the route. None is missed, or counted twice.
-- Adding, changing or removing a subject leaves all the others as they were.
+- Adding, changing or removing a subject leaves all the others as they were. A change or a removal is
+  refused just when the subject is no longer as its form showed it.
 - Bookcases stay inside the room, and no two share any floor.
 
 Working out the sections and filling the shelves are proved to finish without a panic, if memory
@@ -89,11 +106,13 @@ lasts. The other proofs cover a calculation that finishes, and that it does is o
 
 | What | How |
 |-|-|
-| Reading a call number's letters and cutters, and finding where a range begins | Examples, and 18,876 call numbers whose order is known from their parts, each written eight ways |
+| Reading a call number's letters, prime marks and cutters, and finding where a range begins | Examples, and 18,876 call numbers whose order is known from their parts, each written eight ways |
 | Who overflows when today's books don't all fit | Examples, and every division of up to 14 shelves among three subjects: none leaves less of one subject over without leaving more of another. On six shelves, no other way of stopping tall books at low shelves leaves fewer feet over |
 | How the spare room is shared, beyond putting off the first overflow, and that books are spread evenly | Examples |
-| A label's range takes in the whole range of every subject on it, and reaches no further | Generated plans |
-| The year that the advice gives for the other spacing is the one that you see on switching to it | Generated plans |
+| A label's range takes in both ends of every subject's range, and reaches no further | Generated plans, and every pair of 48 call numbers as a range |
+| A paste gives the subjects that were meant, or is refused | Examples, and generated rows with tabs or commas |
+| The forecast takes seconds | Six plans of a thousand subjects |
+| The year that the advice gives for the other spacing is the one that you see on switching to it, and so is who runs out if it says that's the same | Generated plans |
 | The screen shows what it's given | On four scrambled plans, the first three rules, the totals, the years and the labels' names are read back from the page. Scale and color have examples |
 | The headline's words, a label's directions, the table, the walking line, the files and the controls | Mostly examples |
 
@@ -109,7 +128,8 @@ lasts. The other proofs cover a calculation that finishes, and that it does is o
 - Spacing by growth gives the growing subjects about the same years of room, as far as the tall
   shelves allow. It stops at a century's worth, and leaves any other shelves spare.
 - If today's books don't all fit, the end of the collection overflows. But tall books overflow
-  instead, where skipping ahead for them would leave more feet of other books unshelved.
+  instead, where skipping ahead for them would leave more feet of other books unshelved. That isn't
+  always the fewest feet in boxes, since boxing the last few books of a subject could free a shelf.
 - A label gives the whole range of each subject on its side, since lengths can't tell which call
   number falls at the end of a bookcase. It names the sides where the subject continues. It runs from
   the first call number of its first subject to the latest at which any of them ends, both in full.
