@@ -10,22 +10,6 @@ been tried only in Chromium.
     stet prove          # proves the claims
     stet release        # writes the site to site/dist
 
-## Open questions
-
-- **Should volume numbers be understood?** All that follows the class number is filed as cutters
-  are, so KF105 v.10 comes before KF105 v.2. Until then, write v.02.
-- **Should an end such as PR or 641 stand for its whole class?** It's taken as one call number. So a
-  side that has PR and PR2750-3112 is labeled "PR – PR3112", though PR goes on to PR9680. Until then,
-  write PR1-9680.
-- **Should a plan that's replaced be kept somewhere?** After "Start an empty plan", "Open the sample"
-  or "Open a file", only Undo has the plan before it, so a reload loses that for good. The page could
-  ask first, or keep one earlier plan.
-- **Should even spacing give room to a subject that has no books yet?** It shares by length, so such
-  a subject gets no shelves and runs out the next year, even on an empty floor.
-- **Should the keys reach each shelf's figures?** Only a pointer can show one shelf's length and
-  opening, or pick out a subject's shelves in the drawings. The table has each subject's place and
-  room.
-
 ## Using it
 
 The first visit opens a sample library. Press play to watch it fill. Then add an oversize range, put
@@ -69,6 +53,16 @@ so. CD-ROM can't be told from a range, so write it with a space.
 Call numbers are filed by their letters, then their number, and then their cutters, which are read
 as decimals. Case doesn't count, 020.50 is filed as 20.5, 641.5/945 as 641.5945, Ref. as REF, and
 C15K47 as C15 K47. Any dash makes a range.
+
+### Limits
+
+- **Volume numbers aren't understood,** since subjects are ranges and not single books. All that
+  follows the class number is filed as cutters are, so KF105 v.10 comes before KF105 v.2. Write v.02
+  instead.
+- **An end such as PR or 641 is one call number,** and not its whole class. So a side that has PR and
+  PR2750-3112 is labeled "PR – PR3112". Write the class as a range instead, such as PR1-9680.
+- **Only a pointer can show one shelf's figures.** By the keys, read each subject's place and room in
+  the table of subjects instead, and press Enter on a bookcase for its bays' width and its openings.
 
 ## The rules
 
