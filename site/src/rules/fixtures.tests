@@ -63,6 +63,15 @@ pub fn wall_case_plan(subjects: [Subject]) -> Plan {
   plan
 }
 
+// Both subjects run out in 2038.
+pub fn third_floor(law: Length = 20) -> Plan {
+  subjects = [
+    Subject { call: "100", name: "Philosophy", length: 30, growth: 1, height: 10 },
+    Subject { call: "340", name: "Law", length: law, growth: 1, height: 10 },
+  ]
+  Plan { ..wall_case_plan(subjects), name: "Third floor" }
+}
+
 // Five unlike bookcases, walked in any order and with one side left out, and six subjects that
 // nearly fill them.
 pub fn scrambled_plan(seed: u32) -> Plan {

@@ -1,5 +1,7 @@
+import json
 import test_tabs { BrowserTab, css, open_tab, role }
-import ../steps { floor, open_small_plan, run_out_years, totals }
+import ../rules/fixtures { third_floor }
+import ../steps { floor, open_plan, open_small_plan, run_out_years, totals }
 
 with test_tabs
 
@@ -13,6 +15,11 @@ fn open_as_file(tab: BrowserTab, contents: [u8]) {
   tab.click("Plan")
   tab.type(css("input[type=file]"), "plan.json")
 }
+
+fn open_name(tab: BrowserTab) -> Text { tab.texts(css(".masthead p"))[0] }
+
+// What the page is asking, if anything.
+fn question(tab: BrowserTab) -> Text? { tab.texts(css("dialog h2")).first() }
 
 test "the page leads from an empty plan to a forecast" {
   tab = open_small_plan()
@@ -79,4 +86,53 @@ test "the room's form doesn't put back a year that another tab has changed" {
   tab.click("Save")
   expect run_out_years(other) == ["2025", "2025", "2023", "Never"]
   expect tab.has_text(css("dialog [role=alert]"), "Another tab")
+}
+
+test "a plan stays if the question is canceled, and Undo brings it back if it goes" {
+  tab = open_plan(third_floor())
+  choose(tab, "Open the sample")
+  expect question(tab) == "Replace “Third floor”?"
+  tab.press("escape")
+  expect question(tab) is none
+  tab.reload()
+  expect open_name(tab) == "Third floor" and run_out_years(tab) == ["2038", "2038"]
+
+  choose(tab, "Start an empty plan")
+  tab.click("Go on without saving")
+  expect tab.downloads().is_empty() and tab.is_visible("An empty room")
+  tab.click("Undo")
+  expect open_name(tab) == "Third floor" and run_out_years(tab) == ["2038", "2038"]
+}
+
+test "the file has a change that another tab made while the question showed" {
+  tab = open_plan(third_floor())
+  choose(tab, "Open the sample")
+  other = open_tab("/")
+  other.click(css(".section", showing: "Law"))
+  other.type(css("#subject-length"), "25")
+  other.click("Save")
+  tab.click("Save to a file and go on")
+  tab.reload()
+  expect open_name(tab) == "Central Library, nonfiction"
+  expect tab.downloads().map(file => file.name) == ["Third floor.json"]
+
+  open_as_file(tab, tab.downloads()[0].body)
+  expect question(tab) is none and open_name(tab) == "Third floor"
+  expect tab.stored(:local, "plan") == json.encode(third_floor(law: 25))
+}
+
+test "the sample is only asked about once it's changed, and never for a file that isn't a plan" {
+  tab = open_tab("/")
+  choose(tab, "Start an empty plan")
+  expect question(tab) is none and open_name(tab) == "New plan"
+  choose(tab, "Open the sample")
+  expect question(tab) is none and run_out_years(tab).size == 14
+
+  tab.type("Fill limit", "90")
+  choose(tab, "Start an empty plan")
+  expect question(tab) == "Replace “Central Library, nonfiction”?"
+  tab.click("Cancel")
+  open_as_file(tab, `{"name": "Shopping"}`)
+  expect tab.is_visible("That file isn't a shelving plan, so nothing was changed.")
+  expect question(tab) is none and tab.value("Fill limit") == "90"
 }
