@@ -1,6 +1,7 @@
 import json
 import test_tabs { BrowserTab, css, open_tab, role }
-import ../rules/fixtures { third_floor }
+import ../rules/collection { Collection }
+import ../rules/fixtures { small_plan, subject, third_floor, wall_case_plan }
 import ../steps { floor, open_plan, open_small_plan, run_out_years, totals }
 
 with test_tabs
@@ -135,4 +136,121 @@ test "the sample is only asked about once it's changed, and never for a file tha
   open_as_file(tab, `{"name": "Shopping"}`)
   expect tab.is_visible("That file isn't a shelving plan, so nothing was changed.")
   expect question(tab) is none and tab.value("Fill limit") == "90"
+}
+
+// Each way to replace the open plan, and the plan that it opens.
+fn replacements() -> List<(Text, Plan)> {
+  [
+    ("Start an empty plan", Plan.empty(2027)),
+    ("Open the sample", sample.plan(2027)),
+    ("Open a file", small_plan()),
+  ]
+}
+
+fn begin_replacing(tab: BrowserTab, way: Str, opened: Plan) {
+  if way == "Open a file" { open_as_file(tab, json.encode(opened)) } else { choose(tab, way) }
+}
+
+fn kept(tab: BrowserTab) -> Plan? { json.try_decode<Plan>(try tab.stored(:local, "plan")) }
+
+// The least work of each kind: one change to any part of the sample, one subject or one bookcase.
+fn barely_worked_on() -> List<Plan> {
+  start = sample.plan(2027)
+  var (fewer_bookcases, shorter_route, wider_room) = (start, start, start)
+  fewer_bookcases.floor.remove(12)
+  shorter_route.floor.skip(start.floor.route[0])
+  var room = copy start.floor.room
+  room.width += 1
+  wider_room.floor.resize(room)
+  [
+    Plan { ..start, name: "Mine" },
+    Plan { ..start, year: 2026 },
+    Plan { ..start, limit: 86 },
+    Plan { ..start, spacing: :evenly },
+    Plan { ..start, collection: Collection(start.collection.subjects[1..]) },
+    fewer_bookcases,
+    shorter_route,
+    wider_room,
+    Plan { ..Plan.empty(2027), collection: Collection([subject("1", 0)]) },
+    wall_case_plan([]),
+  ]
+}
+
+test "however little work a plan has, and whatever would replace it, it goes only as I say" {
+  set_time_limit(240s)
+  mine = barely_worked_on()[each(0..10)]
+  tab = open_plan(mine)
+  for saved_before, (way, opened) in replacements() {
+    for answer in ["Cancel", "Go on without saving", "Save to a file and go on"] {
+      begin_replacing(tab, way, opened)
+      expect question(tab) == "Replace “{mine.name}”?" and kept(tab) == mine
+      tab.click(answer)
+      if answer != "Cancel" {
+        expect kept(tab) == opened
+        tab.click("Undo")
+      }
+
+      expect question(tab) is none and kept(tab) == mine
+    }
+
+    expect tab.downloads().size == saved_before + 1
+    expect json.try_decode<Plan>(tab.downloads()[saved_before].text()) == mine
+  }
+}
+
+test "nothing is asked when nothing would be lost" {
+  set_time_limit(120s)
+  (way, opened) = replacements()[each(0..3)]
+  tab = open_tab("/")
+  bare = Plan { ..Plan.empty(2020), name: "Annex", limit: 70 }
+  for before in [sample.plan(2027), Plan.empty(2027), bare, opened] {
+    tab.store(:local, "plan", json.encode(before))
+    begin_replacing(tab, way, opened)
+    expect question(tab) is none and kept(tab) == opened and tab.downloads().is_empty()
+  }
+}
+
+test "a tab that slept through another's work asks about it, and saves it" {
+  (way, opened) = replacements()[each(0..3)]
+  tab = open_tab("/")
+  tab.store(:local, "plan", json.encode(third_floor()), is_heard: false)
+  begin_replacing(tab, way, opened)
+  expect question(tab) == "Replace “Third floor”?"
+  tab.store(:local, "plan", json.encode(third_floor(law: 25)), is_heard: false)
+  tab.click("Save to a file and go on")
+  expect tab.downloads()[0].text() == json.encode(third_floor(law: 25)) and kept(tab) == opened
+  tab.click("Undo")
+  expect kept(tab) == third_floor(law: 25)
+
+  tab.store(:local, "plan", json.encode(third_floor(law: 26)), is_heard: false)
+  choose(tab, "Save to a file")
+  expect tab.downloads()[1].text() == json.encode(third_floor(law: 26))
+}
+
+test "the question follows a plan that another tab renames" {
+  tab = open_plan(third_floor())
+  choose(tab, "Open the sample")
+  tab.store(:local, "plan", json.encode(Plan { ..third_floor(), name: "Annex" }))
+  expect question(tab) == "Replace “Annex”?"
+}
+
+test "work that the browser couldn't keep is asked about, and saved" {
+  tab = open_tab("/")
+  tab.set_storage_full(true)
+  tab.click("Evenly")
+  choose(tab, "Start an empty plan")
+  tab.click("Save to a file and go on")
+  expect tab.downloads()[0].text() == json.encode(Plan { ..sample.plan(2027), spacing: :evenly })
+}
+
+test "canceling leaves the year, the selected bookcase and Redo as they were" {
+  tab = open_plan(third_floor())
+  tab.click("Evenly")
+  tab.click("Undo")
+  tab.type("Year", "5")
+  tab.click(css("#bookcase-1"))
+  before = tab.screen()
+  choose(tab, "Open the sample")
+  if each(true, false) { tab.press("escape") } else { tab.click("Cancel") }
+  expect tab.screen() == before and tab.is_focused("Plan")
 }
