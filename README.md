@@ -31,6 +31,13 @@ The plan is kept in the browser, and the last 200 changes can be undone until th
 another tab changes it. A form can't be saved once another tab has changed what it shows. The Plan
 menu sizes the room, saves and opens files, and starts afresh.
 
+Before "Start an empty plan", "Open the sample" or "Open a file" replaces your plan, the page names
+it and asks: save it to a file and go on, go on without saving, or cancel, as Escape does. The file
+has the plan as it stands when you answer, with any change from another tab. Nothing is asked if the
+plan is the unchanged sample, has neither subjects nor bookcases, or is the same as the one being
+opened. A sample that's measured in another year counts as changed, even if it was only left over
+from that year.
+
 On a floor of 9,000 shelves, a change takes about half a second with 100 subjects, two seconds with
 500, and seven with 1,000.
 
@@ -107,6 +114,7 @@ lasts. The other proofs cover a calculation that finishes, and that it does is o
 | A paste gives the subjects that were meant, or is refused | Examples, and generated rows with tabs or commas |
 | The forecast takes seconds | Six plans of a thousand subjects |
 | The year that the advice gives for the other spacing is the one that you see on switching to it, and so is who runs out if it says that's the same | Generated plans |
+| A plan that's been worked on is never replaced without your say | Ten plans that each have one change, replaced in all three ways with all three answers. Examples with a second tab, and with full storage |
 | The screen shows what it's given | On four scrambled plans, the first three rules, the totals, the years and the labels' names are read back from the page. Scale and color have examples |
 | The headline's words, a label's directions, the table, the walking line, the files and the controls | Mostly examples |
 

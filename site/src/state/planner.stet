@@ -58,7 +58,7 @@ pub fn step_forward() {
 }
 
 // A tab that was asleep may not have heard of another tab's changes.
-fn latest() -> Plan {
+pub fn latest() -> Plan {
   end_preview()
   @saved.read_again()
   @saved.value

@@ -3,6 +3,7 @@ import browser
 import icons { Icon }
 import json
 import uploads
+import widgets/dialog
 import widgets/menus
 import widgets/toasts
 import ../rules/plan { Plan }
@@ -11,6 +12,9 @@ import ../state/pen
 import ../state/planner
 import ../state/timeline
 import ./room_dialog { RoomDialog }
+
+// The plan that will be opened, if the librarian agrees to let the present one go.
+var waiting: Plan? = none
 
 pub view PlanMenu() {
   var is_measuring = false
@@ -38,20 +42,53 @@ pub view PlanMenu() {
       >
         <Icon name={icons.folder_open}/>"Open a file"
       </uploads.FileButton>
-      <button class="ghost" on.click={open(Plan.empty(planner.this_year))}>
+      <button class="ghost" on.click={ask_to_open(Plan.empty(planner.this_year))}>
         <Icon name={icons.square_dashed}/>"Start an empty plan"
       </button>
-      <button class="ghost" on.click={open(sample.plan(planner.this_year))}>
+      <button class="ghost" on.click={ask_to_open(sample.plan(planner.this_year))}>
         <Icon name={icons.library_big}/>"Open the sample"
       </button>
     </div>
   </menus.Popover>
   if @is_measuring { <RoomDialog on.close={@is_measuring = false}/> }
+  if @waiting is some(opened) {
+    <ReplaceDialog opened={opened} on.close={@waiting = none}/>
+  }
+}
+
+view ReplaceDialog(opened: Plan, on.close) {
+  live title = "Replace “{planner.current.name}”?"
+
+  fn go_on() {
+    open(opened)
+    on.close()
+  }
+
+  <dialog.AlertDialog class="question" aria-label={@title} on.close={on.close()}>
+    <h2>{@title}</h2>
+    <p>
+      "You're opening “{opened.name}”, and this browser keeps only one plan. Undo can bring yours back, but not after a reload."
+    </p>
+    <footer>
+      <button autofocus on.click={on.close()}>"Cancel"</button>
+      <button on.click={go_on()}>"Go on without saving"</button>
+      <button
+        class="primary"
+        on.click={
+          save_file()
+          go_on()
+        }
+      >
+        "Save to a file and go on"
+      </button>
+    </footer>
+  </dialog.AlertDialog>
 }
 
 fn save_file() {
   menus.close_popover()
-  Files.download(File([json.encode(planner.current)], "{planner.current.name}.json"))
+  plan = planner.latest()
+  Files.download(File([json.encode(plan)], "{plan.name}.json"))
 }
 
 action open_file(file: File) {
@@ -59,16 +96,26 @@ action open_file(file: File) {
 
   text = await Files.read_text(file)
   match json.try_decode<Plan>(text else "") {
-    some(opened) => open(opened)
+    some(opened) => ask_to_open(opened)
     none => toasts.show("That file isn't a shelving plan, so nothing was changed.", kind: :error)
   }
 }
 
-fn open(opened: Plan) {
+fn ask_to_open(opened: Plan) {
   menus.close_popover()
+  plan = planner.latest()
+  if plan != opened and is_worked_on(plan) { @waiting = opened } else { open(opened) }
+}
+
+fn is_worked_on(plan: Plan) -> Bool {
+  is_bare = plan.collection.subjects.is_empty() and plan.floor.bookcases.is_empty()
+  not is_bare and plan != sample.plan(planner.this_year)
+}
+
+fn open(opened: Plan) {
   pen.take_up(false)
   timeline.go_to(0)
-  if opened == planner.current { return toasts.show("That plan is open already.") }
+  if opened == planner.latest() { return toasts.show("That plan is open already.") }
 
   planner.change(plan => plan = opened)
   toasts.show("“{opened.name}” is open. Undo brings back the plan before it.")

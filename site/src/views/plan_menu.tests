@@ -25,6 +25,7 @@ fn question(tab: BrowserTab) -> Text? { tab.texts(css("dialog h2")).first() }
 test "the page leads from an empty plan to a forecast" {
   tab = open_small_plan()
   choose(tab, "Start an empty plan")
+  tab.click("Go on without saving")
   expect tab.is_visible("An empty room") and totals(tab) == ["0 ft", "0 ft", "0 ft"]
   for screen in ["Subjects", "End labels", "Floor plan"] { tab.click(role(:tab, screen)) }
 
@@ -47,6 +48,7 @@ test "a plan that's saved to a file opens as it was" {
   tab = open_small_plan()
   choose(tab, "Save to a file")
   choose(tab, "Open the sample")
+  tab.click("Go on without saving")
   expect run_out_years(tab).size == 14
   open_as_file(tab, tab.downloads()[0].body)
   expect run_out_years(tab) == ["2035", "2035", "2033", "Never"]
