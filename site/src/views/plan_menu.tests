@@ -1,5 +1,5 @@
 import json
-import test_tabs { BrowserTab, css, open_tab, role }
+import test_tabs { BrowserTab, css, open_blank_tab, open_tab, role }
 import ../rules/collection { Collection }
 import ../rules/fixtures { small_plan, subject, third_floor, wall_case_plan }
 import ../steps { floor, open_plan, open_small_plan, run_out_years, totals }
@@ -255,4 +255,25 @@ test "canceling leaves the year, the selected bookcase and Redo as they were" {
   choose(tab, "Open the sample")
   if each(true, false) { tab.press("escape") } else { tab.click("Cancel") }
   expect tab.screen() == before and tab.is_focused("Plan")
+}
+
+fn open_unreadable(text: Str) -> BrowserTab {
+  tab = open_blank_tab()
+  tab.store(:local, "plan", text)
+  tab.visit("/")
+  tab
+}
+
+test "a plan that can't be read is saved from the warning, and later from the menu" {
+  tab = open_unreadable("[1, 2")
+  tab.click("Save it to a file")
+  tab.click("Evenly")
+  tab.reload()
+  choose(tab, "Save the unreadable plan")
+  expect tab.downloads().map(file => file.text()) == ["[1, 2", "[1, 2"]
+
+  elsewhere = open_tab("/", browser: "another")
+  elsewhere.click("Plan")
+  expect elsewhere.is_visible("Save to a file")
+    and not elsewhere.is_visible("Save the unreadable plan")
 }
