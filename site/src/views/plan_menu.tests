@@ -277,3 +277,59 @@ test "a plan that can't be read is saved from the warning, and later from the me
   expect elsewhere.is_visible("Save to a file")
     and not elsewhere.is_visible("Save the unreadable plan")
 }
+
+// Takes each of the menu's choices for a plan that can't be read, and gives what they saved.
+fn saved_from_menu(tab: BrowserTab) -> List<Text> {
+  before = tab.downloads().size
+  tab.click("Plan")
+  offers = tab.texts(css(".choices button", showing: "unreadable"))
+  tab.press("escape")
+  for offer in offers { choose(tab, offer) }
+  tab.downloads()[before..].map(file => file.text())
+}
+
+test "whatever can't be read stays within reach, exactly as it was, whatever is done next" {
+  set_time_limit(120s)
+  whole = json.encode(third_floor())
+  text: Text = each(
+    "",
+    "\u{feff} \{\"name\": \"Étage 3 📚\",\r\n\t\\u0041\u{0} \n",
+    whole.first_bytes(whole.size - 1),
+    whole.replace("2027", "1066"),
+  )
+  tab = open_unreadable(text)
+  tab.click("Save it to a file")
+  expect tab.downloads()[0].body == text.bytes and saved_from_menu(tab) == [text]
+
+  tab.set_storage_full(true)
+  tab.click("Evenly")
+  expect saved_from_menu(tab) == [text]
+  tab.set_storage_full(false)
+  tab.reload()
+  choose(tab, "Start an empty plan")
+  expect saved_from_menu(tab) == [text]
+  tab.click("Undo")
+  expect saved_from_menu(open_tab("/")) == [text]
+}
+
+test "each plan that couldn't be read is offered once, oldest first, and the warning has the present one" {
+  set_time_limit(120s)
+  tab = open_plan(third_floor())
+  expect saved_from_menu(tab).is_empty()
+  texts = List.filled_by(11, i => "[{i}")
+  for text in texts {
+    tab.store(:local, "plan", text)
+    tab.click("Save it to a file")
+    tab.click("Evenly")
+  }
+
+  expect tab.downloads().map(file => file.text()) == texts and saved_from_menu(tab) == texts
+
+  tab.store(:local, "plan", texts[0])
+  tab.click("Save it to a file")
+  expect tab.downloads().last()?.text() == texts[0]
+  expect saved_from_menu(tab) == texts[1..] + [texts[0]]
+
+  for key in tab.stored_keys(:local) { tab.store(:local, key, none, is_heard: false) }
+  expect saved_from_menu(tab).is_empty()
+}
