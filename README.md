@@ -38,6 +38,10 @@ plan is the unchanged sample, has neither subjects nor bookcases, or is the same
 opened. A sample that's measured in another year counts as changed, even if it was only left over
 from that year.
 
+If the plan in the browser can't be read, the page says so and shows the sample. The warning saves
+that text to a file, exactly as it was kept, and so does the Plan menu for as long as the browser has
+it. If the browser has several, the menu numbers them, with the latest last.
+
 On a floor of 9,000 shelves, a change takes about half a second with 100 subjects, two seconds with
 500, and seven with 1,000.
 
@@ -115,6 +119,7 @@ lasts. The other proofs cover a calculation that finishes, and that it does is o
 | The forecast takes seconds | Six plans of a thousand subjects |
 | The year that the advice gives for the other spacing is the one that you see on switching to it, and so is who runs out if it says that's the same | Generated plans |
 | A plan that's been worked on is never replaced without your say | Ten plans that each have one change, replaced in all three ways with all three answers. Examples with a second tab, and with full storage |
+| A plan that can't be read can be saved as it was | Five texts, through changes, reloads and full storage, and eleven that are kept at once |
 | The screen shows what it's given | On four scrambled plans, the first three rules, the totals, the years and the labels' names are read back from the page. Scale and color have examples |
 | The headline's words, a label's directions, the table, the walking line, the files and the controls | Mostly examples |
 

@@ -9,7 +9,7 @@ import ./state/pen
 import ./state/planner
 import ./views/floor_screen { FloorScreen }
 import ./views/labels_screen { LabelsScreen }
-import ./views/plan_menu { PlanMenu }
+import ./views/plan_menu { PlanMenu, save_unreadable }
 import ./views/subject_dialog { SubjectDialog }
 import ./views/subjects_screen { SubjectsScreen }
 
@@ -54,6 +54,12 @@ view Page() {
       if planner.is_unreadable {
         <p class="alert warning" role="alert">
           "The plan that was saved in this browser couldn't be read, so this is the sample."
+          <button
+            class="link no-print"
+            on.click={if planner.unreadable_texts().last() is some(text) { save_unreadable(text) }}
+          >
+            "Save the unreadable text"
+          </button>
         </p>
       }
       if planner.is_unsaved {

@@ -1,4 +1,5 @@
 // The plan that's open. It's saved in the browser at each change, and every change can be undone.
+import json
 import locale
 import storage
 import extra/undo
@@ -6,6 +7,8 @@ import ../rules/forecast { Forecast }
 import ../rules/plan { Plan, Year }
 import ../rules/sample
 import ../rules/walk { legs_of }
+
+const slot_key = "plan"
 
 pub var this_year: Year = Year.of(locale.local_date(Clock.now())?.year else 0) else 2027
 
@@ -15,7 +18,7 @@ var history = undo.History<Plan>.new(max_steps: 200)
 var draft: Plan? = none
 
 live saved = storage.slot(
-  "plan",
+  slot_key,
   sample.plan(@this_year),
   shows_notice: false,
   on.outside_change: forget_history(),
@@ -62,6 +65,19 @@ pub fn latest() -> Plan {
   end_preview()
   @saved.read_again()
   @saved.value
+}
+
+// Every saved plan that couldn't be read and that the browser still has, with the latest last. One
+// stays in the slot until the next save, which moves it to "plan.unread", "plan.unread.2" and so
+// on.
+pub fn unreadable_texts() -> List<Text> {
+  keys = Storage.keys(:local).filter(key => key.starts_with("{slot_key}.unread"))
+  set_aside = keys.sorted_by(key => (key.size, key[..])).filter_map(key => Storage.get(:local, key))
+  if Storage.get(:local, slot_key) is some(text) and json.try_decode<Plan>(text) is none {
+    return set_aside.filter(other => other != text) + [text]
+  }
+
+  set_aside
 }
 
 // Undo would otherwise erase what another tab has done.

@@ -34,6 +34,7 @@ pub view PlanMenu() {
       <button class="ghost" on.click={save_file()}>
         <Icon name={icons.download}/>"Save to a file"
       </button>
+      <UnreadableChoices/>
       <uploads.FileButton
         class="ghost"
         accept=".json"
@@ -53,6 +54,18 @@ pub view PlanMenu() {
   if @is_measuring { <RoomDialog on.close={@is_measuring = false}/> }
   if @waiting is some(opened) {
     <ReplaceDialog opened={opened} on.close={@waiting = none}/>
+  }
+}
+
+// This is drawn afresh each time that the menu opens.
+view UnreadableChoices() {
+  var texts = planner.unreadable_texts()
+
+  for i, text in @texts key i {
+    <button class="ghost" on.click={save_unreadable(text)}>
+      <Icon name={icons.file_warning}/>
+      if @texts.size == 1 { "Save the unreadable plan" } else { "Save unreadable plan {i + 1}" }
+    </button>
   }
 }
 
@@ -89,6 +102,11 @@ fn save_file() {
   menus.close_popover()
   plan = planner.latest()
   Files.download(File([json.encode(plan)], "{plan.name}.json"))
+}
+
+pub fn save_unreadable(text: Str) {
+  menus.close_popover()
+  Files.download(File([text], "Unreadable plan.json"))
 }
 
 action open_file(file: File) {

@@ -1,5 +1,5 @@
 import json
-import test_tabs { BrowserTab, css, open_blank_tab, open_tab, role }
+import test_tabs { BrowserTab, css, open_blank_tab, open_tab, role, wait }
 import ../rules/collection { Collection }
 import ../rules/fixtures { small_plan, subject, third_floor, wall_case_plan }
 import ../steps { floor, open_plan, open_small_plan, run_out_years, totals }
@@ -266,7 +266,7 @@ fn open_unreadable(text: Str) -> BrowserTab {
 
 test "a plan that can't be read is saved from the warning, and later from the menu" {
   tab = open_unreadable("[1, 2")
-  tab.click("Save it to a file")
+  tab.click("Save the unreadable text")
   tab.click("Evenly")
   tab.reload()
   choose(tab, "Save the unreadable plan")
@@ -278,14 +278,20 @@ test "a plan that can't be read is saved from the warning, and later from the me
     and not elsewhere.is_visible("Save the unreadable plan")
 }
 
+// A browser begins only ten downloads in 1.2 seconds, and the rest wait.
+fn downloaded(tab: BrowserTab) -> List<Text> {
+  wait(2s)
+  tab.downloads().map(file => file.text())
+}
+
 // Takes each of the menu's choices for a plan that can't be read, and gives what they saved.
 fn saved_from_menu(tab: BrowserTab) -> List<Text> {
-  before = tab.downloads().size
+  before = downloaded(tab).size
   tab.click("Plan")
   offers = tab.texts(css(".choices button", showing: "unreadable"))
   tab.press("escape")
   for offer in offers { choose(tab, offer) }
-  tab.downloads()[before..].map(file => file.text())
+  downloaded(tab)[before..]
 }
 
 test "whatever can't be read stays within reach, exactly as it was, whatever is done next" {
@@ -298,7 +304,7 @@ test "whatever can't be read stays within reach, exactly as it was, whatever is 
     whole.replace("2027", "1066"),
   )
   tab = open_unreadable(text)
-  tab.click("Save it to a file")
+  tab.click("Save the unreadable text")
   expect tab.downloads()[0].body == text.bytes and saved_from_menu(tab) == [text]
 
   tab.set_storage_full(true)
@@ -317,17 +323,17 @@ test "each plan that couldn't be read is offered once, oldest first, and the war
   tab = open_plan(third_floor())
   expect saved_from_menu(tab).is_empty()
   texts = List.filled_by(11, i => "[{i}")
-  for text in texts {
+  for i, text in texts {
     tab.store(:local, "plan", text)
-    tab.click("Save it to a file")
-    tab.click("Evenly")
+    tab.click("Save the unreadable text")
+    tab.click(if i % 2 == 0 { "Evenly" } else { "By growth" })
   }
 
-  expect tab.downloads().map(file => file.text()) == texts and saved_from_menu(tab) == texts
+  expect downloaded(tab) == texts and saved_from_menu(tab) == texts
 
   tab.store(:local, "plan", texts[0])
-  tab.click("Save it to a file")
-  expect tab.downloads().last()?.text() == texts[0]
+  tab.click("Save the unreadable text")
+  expect downloaded(tab).last() == texts[0]
   expect saved_from_menu(tab) == texts[1..] + [texts[0]]
 
   for key in tab.stored_keys(:local) { tab.store(:local, key, none, is_heard: false) }
