@@ -1,6 +1,6 @@
 import ./bookcase { BayWidth, Bookcase }
-import ./collection { Collection }
-import ./fixtures { finely_divided_plan, small_plan, subject }
+import ./collection { Collection, Growth, Length }
+import ./fixtures { finely_divided_plan, small_plan, subject, wall_case_plan }
 import ./floor { Floor, Room }
 import ./shelves { FillLimit }
 import ./spacing { Spacing }
@@ -33,6 +33,26 @@ test "with no route, everything overflows at once" {
   forecast = Forecast(plan)
   expect forecast.shelving_after(0) == Shelving { loads: [], overflow: [5, 3, 4, 2] }
   expect forecast.first_year() == 2030 and forecast.location(forecast.sections[0]) == "No shelves"
+}
+
+// The shelves and the year of Philosophy, and then of Comics, which has no books yet.
+fn with_comics(spacing: Spacing, philosophy: Length, growth: Growth = 1) -> List<(Int, Text)> {
+  plan =
+    wall_case_plan([subject("100", philosophy, growth: 1), subject("741.5", 0, growth: growth)])
+  Forecast(Plan { ..plan, spacing }).sections
+    .map(it => (it.usable.size, year_or_never(it.runs_out)))
+}
+
+test "even spacing gives one shelf to a growing subject that has no books yet" {
+  expect with_comics(:evenly, 30) == [(27, "2066"), (1, "2030")]
+  expect with_comics(:by_growth, 30) == [(20, "2049"), (8, "2048")]
+  expect with_comics(:evenly, 30, growth: 0) == [(28, "2069"), (0, "Never")]
+}
+
+test "that shelf comes before anyone's room to grow, but after today's books" {
+  expect with_comics(:evenly, 68.85) == [(27, "2028"), (1, "2030")]
+  expect with_comics(:evenly, 68.86) == [(28, "2030"), (0, "2028")]
+  expect with_comics(:evenly, 70) == [(28, "2029"), (0, "2028")]
 }
 
 // The numbers are small, so that generated subjects sometimes fit and sometimes don't.

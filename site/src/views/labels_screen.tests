@@ -1,6 +1,6 @@
 import test_tabs { css }
 import ../rules/fixtures { subject, wall_case_plan }
-import ../steps { open_plan, open_small_plan }
+import ../steps { open_plan, open_small_plan, run_out_years }
 
 with test_tabs
 
@@ -46,4 +46,12 @@ test "a printout has the labels or the table, and none of the controls" {
     expect tab.texts(css(printed)).size == count
     tab.set_printing(false)
   }
+}
+
+test "a subject that has no books yet is on the label when the spacing is even" {
+  tab = open_plan(wall_case_plan([subject("100", 30, growth: 1), subject("741.5", 0, growth: 1)]))
+  tab.click("Evenly")
+  expect run_out_years(tab) == ["2066", "2030"]
+  tab.click("End labels")
+  expect tab.texts(css(".end-label h3")) == ["100 – 741.5"]
 }
