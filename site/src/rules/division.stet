@@ -1,7 +1,7 @@
 // Every way in which the shelves could be divided. Only claims use this, to say that the page finds
 // one that works whenever there is one.
 import ./collection { Subject, Years }
-import ./pour { Load, fits, is_in_order, shelved }
+import ./pour { Load, fits, is_in_order, offered, shelved }
 import ./shelves { FillLimit, Shelf, room_on }
 import ./units { Height }
 
@@ -30,6 +30,79 @@ pub spec fn can_hold(
   limit: FillLimit,
 ) -> Bool {
   any division: Division { division.holds(subjects, years, shelves, limit) }
+}
+
+// The room that one subject has, if each has the next `counts[i]` shelves.
+pub spec fn room_of(
+  index: Int,
+  counts: [Size],
+  subjects: [Subject],
+  shelves: [Shelf],
+  limit: FillLimit,
+) -> Int {
+  require 0 <= index < counts.size == subjects.size
+
+  room_on(offered(shelves, counts, index), subjects[index].height, limit)
+}
+
+// The room that one subject's part has.
+pub spec fn Division.room_of(
+  self,
+  index: Int,
+  subjects: [Subject],
+  shelves: [Shelf],
+  limit: FillLimit,
+) -> Int {
+  require 0 <= index < subjects.size and @divides(subjects, shelves)
+
+  room_on(shelves[@cuts[index]..@cuts[index + 1]], subjects[index].height, limit)
+}
+
+pub spec fn Division.divides(self, subjects: [Subject], shelves: [Shelf]) -> Bool {
+  @cuts.size == subjects.size + 1
+    and @cuts[0] >= 0
+    and every i in 0..subjects.size { 0 <= @cuts[i] <= @cuts[i + 1] <= shelves.size }
+}
+
+// The division leaves no more of any subject's present books in boxes than `counts` does.
+pub spec fn Division.boxes_no_more(
+  self,
+  counts: [Size],
+  subjects: [Subject],
+  shelves: [Shelf],
+  limit: FillLimit,
+) -> Bool {
+  counts.size == subjects.size and @divides(subjects, shelves) and every i, subject in subjects {
+    min(subject.length.units, room_of(i, counts, subjects, shelves, limit))
+      <= @room_of(i, subjects, shelves, limit)
+  }
+}
+
+// The library is just starting this subject.
+pub spec fn is_new(subject: Subject) -> Bool { subject.length == 0 and subject.growth > 0 }
+
+// A new subject only goes without a shelf if giving it one would put more of someone's books in
+// boxes, or leave an earlier new subject without its own.
+pub spec fn gives_first_shelves(
+  counts: [Size],
+  subjects: [Subject],
+  shelves: [Shelf],
+  limit: FillLimit,
+) -> Bool {
+  counts.size == subjects.size and every other: Division {
+    every i, subject in subjects {
+      if is_new(subject)
+          and room_of(i, counts, subjects, shelves, limit) == 0
+          and other.boxes_no_more(counts, subjects, shelves, limit)
+          and other.room_of(i, subjects, shelves, limit) > 0 {
+        any earlier in 0..i {
+          is_new(subjects[earlier])
+            and room_of(earlier, counts, subjects, shelves, limit) > 0
+            and other.room_of(earlier, subjects, shelves, limit) == 0
+        }
+      }
+    }
+  }
 }
 
 // These loads have all of today's books, and keep the page's three rules.

@@ -1,7 +1,7 @@
 // What follows from a plan: each subject's section of the shelves, and when it runs out of room.
 import ./call_number { filing_key }
 import ./collection { Subject, Years }
-import ./division { Division, can_hold, division_of, shelves_everything }
+import ./division { Division, can_hold, division_of, gives_first_shelves, shelves_everything }
 import ./floor { Face }
 import ./plan { Plan }
 import ./pour { Load, Shelving, fits, load_is_in_section, offered, shelved, start_of }
@@ -71,6 +71,9 @@ pub type Forecast {
         and can_hold(@plan.collection.subjects, years, @shelves, @plan.limit) {
       every section in @sections { section.subject.length_after(years) <= section.room }
     }
+  }
+  claim if @plan.spacing == :evenly {
+    gives_first_shelves(@counts, @plan.collection.subjects, @shelves, @plan.limit)
   }
 
 pub fn Forecast.new(plan: Plan) -> Forecast {

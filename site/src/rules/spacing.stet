@@ -2,7 +2,7 @@
 // shares out what's left. Lengths here are in hundredths of a foot.
 import json { Json }
 import ./collection { Subject, Years }
-import ./division { Division, can_hold }
+import ./division { Division, can_hold, gives_first_shelves }
 import ./pour { offered, shortfall, start_of }
 import ./shelves { FillLimit, Shelf, room_on }
 
@@ -68,6 +68,8 @@ pub fn shelf_counts(
       }
     }
   }
+
+  claim if spacing == :evenly { gives_first_shelves(result, subjects, shelves, limit) }
 
   var requests = subjects.map(subject => request_for(subject, shelves, limit, spacing))
   proof possible_if_held(requests, subjects, 0, shelves, limit, lengths(requests))

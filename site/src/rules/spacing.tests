@@ -170,6 +170,46 @@ test "no way of stopping tall books at low shelves leaves fewer feet in boxes to
   }
 }
 
+fn usable_counts(subjects: [Subject], shelves: [Shelf], division: [Size]) -> List<Int> {
+  List.filled_by(subjects.size, i => {
+    start = division[..i].sum()
+    shelves[start..start + division[i]].count(it => subjects[i].height <= it.opening)
+  })
+}
+
+test "evenly, each new subject in turn gets one shelf, just if that boxes no more of anyone's books" (
+  drawn: [SmallSubject; 3],
+  row: SmallRow,
+  emptied: [Bool; 3],
+) {
+  subjects = small_subjects(List.filled_by(3, i => SmallSubject {
+    ..drawn[i],
+    length: if emptied[i] { 0 } else { drawn[i].length },
+  }))
+
+  // What would be in boxes if no subject were growing, and so none were owed a first shelf.
+  standing_still = subjects.map(it => Subject { ..it, growth: 0 })
+  for size in 0..=row.size {
+    shelves = small_shelves(row[..size])
+    boxed = overflows(subjects, shelves, shelf_counts(standing_still, shelves, 100, :evenly), 0)
+    found = shelf_counts(subjects, shelves, 100, :evenly)
+    expect overflows(subjects, shelves, found, 0) == boxed
+
+    var choices = every_division(size).filter(division => {
+      other = overflows(subjects, shelves, division, 0)
+      every i in 0..3 { other[i] <= boxed[i] }
+    })
+
+    for i, it in subjects {
+      if it.length > 0 { continue }
+      with_shelf = choices.filter(division => usable_counts(subjects, shelves, division)[i] > 0)
+      is_owed = it.growth > 0 and not with_shelf.is_empty()
+      expect usable_counts(subjects, shelves, found)[i] == if is_owed { 1 } else { 0 }
+      if is_owed { choices = with_shelf }
+    }
+  }
+}
+
 // The proofs say that the search ends, but not how soon. Each of these takes it a different way.
 test "a thousand subjects are spaced in seconds, whether or not they're tall and whether or not they fit" {
   set_time_limit(60s)
