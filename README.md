@@ -94,6 +94,9 @@ These are proved for every plan, as far as a thousand years ahead.
   order.
 - **No division of the shelves puts off the first overflow for longer than spacing by growth does,
   up to a century.** It stops at a century of room, so past that, even spacing can last longer.
+- **Even spacing gives a shelf that's tall enough to each growing subject that has no books yet,**
+  unless every way of doing that would put more of some subject's present books in boxes, or take
+  the shelf of an earlier such subject.
 - **A side that holds any of a subject's books names it on its label.** A label names just the
   subjects that have a shelf on its side, in order, though such a shelf may be empty. The call
   numbers on a label are only tested.
@@ -113,6 +116,7 @@ lasts. The other proofs cover a calculation that finishes, and that it does is o
 |-|-|
 | Reading a call number's letters, prime marks and cutters, and finding where a range begins | Examples, and 18,876 call numbers whose order is known from their parts, each written eight ways |
 | Who overflows when today's books don't all fit | Examples, and every division of up to 14 shelves among three subjects: none leaves less of one subject over without leaving more of another. On six shelves, no other way of stopping tall books at low shelves leaves fewer feet over |
+| A new subject gets just one shelf, the earliest come first, and each subject has the same feet in boxes as it would otherwise | Examples, and every division of up to 14 shelves among three subjects |
 | How the spare room is shared, beyond putting off the first overflow, and that books are spread evenly | Examples |
 | A label's range takes in both ends of every subject's range, and reaches no further | Generated plans, and every pair of 48 call numbers as a range |
 | A paste gives the subjects that were meant, or is refused | Examples, and generated rows with tabs or commas |
@@ -134,6 +138,8 @@ lasts. The other proofs cover a calculation that finishes, and that it does is o
   opening. For clearance, add it to the height. Enter oversize books as a subject of their own.
 - Spacing by growth gives the growing subjects about the same years of room, as far as the tall
   shelves allow. It stops at a century's worth, and leaves any other shelves spare.
+- Even spacing shares the spare room by length. Before that, a growing subject of no length gets just
+  one shelf, with the earlier call numbers first. One that isn't growing gets none.
 - If today's books don't all fit, the end of the collection overflows. But tall books overflow
   instead, where skipping ahead for them would leave more feet of other books unshelved. That isn't
   always the fewest feet in boxes, since boxing the last few books of a subject could free a shelf.

@@ -1,8 +1,9 @@
-// Decides how many shelves each subject gets. First it finds room for today's books, and then it
-// shares out what's left. Lengths here are in hundredths of a foot.
+// Decides how many shelves each subject gets. First it finds room for today's books, then a shelf
+// for each new subject if the spacing is even, and then it shares out what's left. Lengths here are
+// in hundredths of a foot.
 import json { Json }
 import ./collection { Subject, Years }
-import ./division { Division, can_hold, gives_first_shelves }
+import ./division { Division, can_hold, gives_first_shelves, is_new, room_of }
 import ./pour { offered, shortfall, start_of }
 import ./shelves { FillLimit, Shelf, room_on }
 
@@ -74,10 +75,17 @@ pub fn shelf_counts(
   var requests = subjects.map(subject => request_for(subject, shelves, limit, spacing))
   proof possible_if_held(requests, subjects, 0, shelves, limit, lengths(requests))
   promise_room_for_today(edit requests)
+  spec today = promises(requests)
+  if spacing == :evenly { promise_first_shelves(edit requests, subjects) }
+  spec before_growth = requests
   proof years_are_steps(requests, subjects, shelves, limit)
   promise_room_to_grow(edit requests)
   counts = counts_for(requests)
   proof promises_are_kept(requests, subjects, shelves, limit, counts)
+  proof if spacing == :evenly {
+    first_shelves_are_given(before_growth, today, subjects, shelves, limit, counts)
+  }
+
   counts
 }
 
@@ -307,10 +315,31 @@ fn Request.low_runs(self) -> List<LowRun> {
   runs
 }
 
+// A share by length is nothing to a subject that has no books yet. So each one that's growing is
+// promised the least room there is, which takes one shelf that's tall enough.
+fn promise_first_shelves(edit requests: List<Request>, subjects: [Subject]) {
+  spec today = promises(old requests)
+  proved require can_keep_promises(requests) and is_for_today(requests, promises(requests))
+  proved require subjects.size == requests.size
+  proved require every i, request in requests { request.length == subjects[i].length.units }
+  claim never panics
+  claim are_alike(requests, old requests) and can_keep_promises(requests)
+  claim have_first_shelves(requests, today, subjects, subjects.size)
+
+  for i, subject in subjects {
+    invariant are_alike(requests, old requests) and can_keep_promises(requests)
+    invariant have_first_shelves(requests, today, subjects, i)
+
+    if subject.length == 0 and subject.growth > 0 and can_promise(requests, i, 1) {
+      promise(edit requests, i, 1)
+    }
+  }
+}
+
 // Raises the subjects' room together, as far as it will go. Those that are hemmed in then drop out,
 // as tall books are when the tall shelves are used up, and the rest go on.
 fn promise_room_to_grow(edit requests: List<Request>) {
-  proved require can_keep_promises(requests) and is_for_today(requests, promises(requests))
+  proved require can_keep_promises(requests) and are_within(requests, promises(requests), 0)
   claim never panics
   claim are_alike(requests, old requests) and can_keep_promises(requests)
   claim every i, request in requests { request.promised >= (old requests)[i].promised }

@@ -142,10 +142,97 @@ spec fn is_for_today(requests: [Request], rooms: [Int]) -> Bool {
   rooms.size == requests.size and every i, request in requests { 0 <= rooms[i] <= request.length }
 }
 
-// Each subject has been promised its room for today, and no more than its share at this step.
+// Of the first `count` subjects, each new one has been promised a shelf, unless it's crowded out.
+// All the others have just their room for today.
+spec fn have_first_shelves(
+  requests: [Request],
+  today: [Int],
+  subjects: [Subject],
+  count: Int,
+) -> Bool {
+  is_for_today(requests, today)
+    and subjects.size == requests.size
+    and every i, request in requests {
+      if i < count and is_new(subjects[i]) {
+        request.promised == 1 or (request.promised == 0 and is_crowded_out(requests, today, i))
+      } else {
+        request.promised == today[i]
+      }
+    }
+}
+
+// Any division that has today's room for all, and a shelf for this subject, breaks a promise to an
+// earlier one.
+spec fn is_crowded_out(requests: [Request], today: [Int], index: Int) -> Bool {
+  require 0 <= index < requests.size
+
+  every division: Division {
+    if gives(division, requests, today)
+        and requests[index].has_room(division.cuts[index], division.cuts[index + 1], 1) {
+      any i in 0..index {
+        not requests[i].has_room(division.cuts[i], division.cuts[i + 1], requests[i].promised)
+      }
+    }
+  }
+}
+
+proof fn first_shelves_are_given(
+  requests: [Request],
+  today: [Int],
+  subjects: [Subject],
+  shelves: [Shelf],
+  limit: FillLimit,
+  counts: [Size],
+) {
+  require are_for(requests, subjects, shelves, limit) and counts.size == subjects.size
+  require have_first_shelves(requests, today, subjects, subjects.size)
+  require every i, request in requests {
+    request.promised <= room_of(i, counts, subjects, shelves, limit)
+  }
+
+  claim gives_first_shelves(counts, subjects, shelves, limit)
+
+  prove every other: Division {
+    if other.boxes_no_more(counts, subjects, shelves, limit) {
+      gives(other, requests, today) and agree_on_room(requests, other, subjects, shelves, limit)
+    }
+  } by {
+    rooms_agree(requests, other, subjects, shelves, limit)
+  }
+}
+
+spec fn agree_on_room(
+  requests: [Request],
+  other: Division,
+  subjects: [Subject],
+  shelves: [Shelf],
+  limit: FillLimit,
+) -> Bool {
+  are_for(requests, subjects, shelves, limit)
+    and other.divides(subjects, shelves)
+    and every i, request in requests {
+      request.room_before[other.cuts[i + 1]] - request.room_before[other.cuts[i]]
+        == other.room_of(i, subjects, shelves, limit)
+    }
+}
+
+proof fn rooms_agree(
+  requests: [Request],
+  other: Division,
+  subjects: [Subject],
+  shelves: [Shelf],
+  limit: FillLimit,
+) {
+  require are_for(requests, subjects, shelves, limit) and other.divides(subjects, shelves)
+  claim agree_on_room(requests, other, subjects, shelves, limit)
+}
+
+// Each subject has been promised its room for today, and no more than its share at this step. A
+// first shelf counts as room for today.
 spec fn are_within(requests: [Request], today: [Int], step: Int) -> Bool {
-  is_for_today(requests, today) and every i, request in requests {
-    today[i] <= request.promised <= today[i] + spare(request.weight, step)
+  today.size == requests.size and every i, request in requests {
+    0 <= today[i] <= max(1, request.length)
+      and today[i] <= request.promised <= today[i] + spare(request.weight, step)
   }
 }
 
