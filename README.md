@@ -97,6 +97,9 @@ These are proved for every plan, as far as a thousand years ahead.
 - **Even spacing gives a shelf that's tall enough to each growing subject that has no books yet,**
   unless every way of doing that would put more of some subject's present books in boxes, or take
   the shelf of an earlier such subject.
+- **No book is in a box today for the sake of such a shelf, or of room to grow.** Even when the books
+  don't all fit, no division of the shelves leaves less of one subject over without leaving more of
+  another. That a first shelf never changes which subject overflows is only tested.
 - **A side that holds any of a subject's books names it on its label.** A label names just the
   subjects that have a shelf on its side, in order, though such a shelf may be empty. The call
   numbers on a label are only tested.
@@ -115,7 +118,7 @@ lasts. The other proofs cover a calculation that finishes, and that it does is o
 | What | How |
 |-|-|
 | Reading a call number's letters, prime marks and cutters, and finding where a range begins | Examples, and 18,876 call numbers whose order is known from their parts, each written eight ways |
-| Who overflows when today's books don't all fit | Examples, and every division of up to 14 shelves among three subjects: none leaves less of one subject over without leaving more of another. On six shelves, no other way of stopping tall books at low shelves leaves fewer feet over |
+| Who overflows when today's books don't all fit | Examples. For three subjects on six shelves, no other way of stopping tall books at low shelves leaves fewer feet over |
 | A new subject gets just one shelf, the earliest come first, and each subject has the same feet in boxes as it would otherwise | Examples, and every division of up to 14 shelves among three subjects |
 | How the spare room is shared, beyond putting off the first overflow, and that books are spread evenly | Examples |
 | A label's range takes in both ends of every subject's range, and reaches no further | Generated plans, and every pair of 48 call numbers as a range |

@@ -78,6 +78,24 @@ pub spec fn Division.boxes_no_more(
   }
 }
 
+// No division leaves less of one subject in boxes today, unless it leaves more of another. So no
+// book is in a box for the sake of a first shelf, or of room to grow.
+pub spec fn boxes_no_book_needlessly(
+  counts: [Size],
+  subjects: [Subject],
+  shelves: [Shelf],
+  limit: FillLimit,
+) -> Bool {
+  counts.size == subjects.size and every other: Division {
+    every i, subject in subjects {
+      if other.boxes_no_more(counts, subjects, shelves, limit) {
+        min(subject.length.units, other.room_of(i, subjects, shelves, limit))
+          <= room_of(i, counts, subjects, shelves, limit)
+      }
+    }
+  }
+}
+
 // The library is just starting this subject.
 pub spec fn is_new(subject: Subject) -> Bool { subject.length == 0 and subject.growth > 0 }
 

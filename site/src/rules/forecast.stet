@@ -1,7 +1,10 @@
 // What follows from a plan: each subject's section of the shelves, and when it runs out of room.
 import ./call_number { filing_key }
 import ./collection { Subject, Years }
-import ./division { Division, can_hold, division_of, gives_first_shelves, shelves_everything }
+import ./division {
+  Division, boxes_no_book_needlessly, can_hold, division_of, gives_first_shelves,
+  shelves_everything,
+}
 import ./floor { Face }
 import ./plan { Plan }
 import ./pour { Load, Shelving, fits, load_is_in_section, offered, shelved, start_of }
@@ -75,6 +78,7 @@ pub type Forecast {
   claim if @plan.spacing == :evenly {
     gives_first_shelves(@counts, @plan.collection.subjects, @shelves, @plan.limit)
   }
+  claim boxes_no_book_needlessly(@counts, @plan.collection.subjects, @shelves, @plan.limit)
 
 pub fn Forecast.new(plan: Plan) -> Forecast {
   claim identical(result.plan, plan)

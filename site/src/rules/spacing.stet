@@ -3,7 +3,9 @@
 // in hundredths of a foot.
 import json { Json }
 import ./collection { Subject, Years }
-import ./division { Division, can_hold, gives_first_shelves, is_new, room_of }
+import ./division {
+  Division, boxes_no_book_needlessly, can_hold, gives_first_shelves, is_new, room_of,
+}
 import ./pour { offered, shortfall, start_of }
 import ./shelves { FillLimit, Shelf, room_on }
 
@@ -71,19 +73,21 @@ pub fn shelf_counts(
   }
 
   claim if spacing == :evenly { gives_first_shelves(result, subjects, shelves, limit) }
+  claim boxes_no_book_needlessly(result, subjects, shelves, limit)
 
   var requests = subjects.map(subject => request_for(subject, shelves, limit, spacing))
   proof possible_if_held(requests, subjects, 0, shelves, limit, lengths(requests))
   promise_room_for_today(edit requests)
-  spec today = promises(requests)
+  spec for_today = requests
   if spacing == :evenly { promise_first_shelves(edit requests, subjects) }
   spec before_growth = requests
   proof years_are_steps(requests, subjects, shelves, limit)
   promise_room_to_grow(edit requests)
   counts = counts_for(requests)
   proof promises_are_kept(requests, subjects, shelves, limit, counts)
+  proof boxes_are_needed(for_today, subjects, shelves, limit, counts)
   proof if spacing == :evenly {
-    first_shelves_are_given(before_growth, today, subjects, shelves, limit, counts)
+    first_shelves_are_given(before_growth, promises(for_today), subjects, shelves, limit, counts)
   }
 
   counts
@@ -210,7 +214,7 @@ fn promise_room_for_today(edit requests: List<Request>) {
   claim never panics
   spec asked = old requests
   claim are_alike(requests, asked) and can_keep_promises(requests)
-  claim is_for_today(requests, promises(requests))
+  claim is_for_today(requests, promises(requests)) and have_all_they_can(requests, requests.size)
   claim if is_possible(asked, lengths(asked)) {
     every request in requests { request.promised == request.length }
   }
@@ -220,7 +224,11 @@ fn promise_room_for_today(edit requests: List<Request>) {
   for i in 0..requests.size { requests[i].promised = wanted[i] }
 
   // A subject may have given way for more shelves than the later ones took in the end.
-  for i in 0..requests.size { promise(edit requests, i, most_for_today(requests, i)) }
+  for i in 0..requests.size {
+    invariant have_all_they_can(requests, i)
+
+    promise(edit requests, i, most_for_today(requests, i))
+  }
 }
 
 // As much of one subject's length as can be promised, while the others keep what they have.
@@ -231,6 +239,7 @@ fn most_for_today(requests: [Request], index: Size) -> Int {
   claim never panics
   claim asker.promised <= result <= asker.length
   claim result == asker.promised or can_raise(requests, index, result)
+  claim result == asker.length or not can_raise(requests, index, result + 1)
 
   request = requests[index]
   largest(request.promised, request.length, room => can_promise(requests, index, room))
@@ -438,6 +447,7 @@ fn Request.spare_at(self, step: Step) -> Int {
 fn largest(least: Amount, most: Amount, works: fn(Int) -> Bool) -> Int {
   claim least <= result <= max(least, most)
   claim result == least or works(result)
+  claim result >= most or not works(result + 1)
 
   var low: Int = least, high: Int = most
   while low < high {

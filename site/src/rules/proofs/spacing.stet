@@ -142,6 +142,44 @@ spec fn is_for_today(requests: [Request], rooms: [Int]) -> Bool {
   rooms.size == requests.size and every i, request in requests { 0 <= rooms[i] <= request.length }
 }
 
+// None of the first `count` subjects could have more of its books shelved, while the promises hold.
+spec fn have_all_they_can(requests: [Request], count: Int) -> Bool {
+  every other: Division {
+    every i, request in requests {
+      if i < count
+          and request.promised < request.length
+          and gives(other, requests, promises(requests)) {
+        not request.has_room(other.cuts[i], other.cuts[i + 1], request.promised + 1)
+      }
+    }
+  }
+}
+
+proof fn boxes_are_needed(
+  requests: [Request],
+  subjects: [Subject],
+  shelves: [Shelf],
+  limit: FillLimit,
+  counts: [Size],
+) {
+  require are_for(requests, subjects, shelves, limit) and counts.size == subjects.size
+  require is_for_today(requests, promises(requests)) and have_all_they_can(requests, requests.size)
+  require every i, request in requests {
+    request.promised <= room_of(i, counts, subjects, shelves, limit)
+  }
+
+  claim boxes_no_book_needlessly(counts, subjects, shelves, limit)
+
+  prove every other: Division {
+    if other.boxes_no_more(counts, subjects, shelves, limit) {
+      gives(other, requests, promises(requests))
+        and agree_on_room(requests, other, subjects, shelves, limit)
+    }
+  } by {
+    rooms_agree(requests, other, subjects, shelves, limit)
+  }
+}
+
 // Of the first `count` subjects, each new one has been promised a shelf, unless it's crowded out.
 // All the others have just their room for today.
 spec fn have_first_shelves(
