@@ -1,6 +1,7 @@
-import test_tabs { BrowserTab, css }
-import ../rules/fixtures { third_floor }
-import ../steps { open_plan }
+import json
+import test_tabs { BrowserTab, css, role }
+import ../rules/fixtures { small_plan, third_floor, wall_case_plan }
+import ../steps { open_plan, open_small_plan }
 
 with test_tabs
 
@@ -28,4 +29,71 @@ test "tabbing to a subject fades the others, and a click leaves nothing faded" {
   tab.click("Cancel")
   tab.hover(css("h2"))
   expect tab.is_focused(row("Law")) and in_color(tab, 2) == [0, 1]
+}
+
+test "the keys pick out each subject in either direction, wherever the pointer is resting" {
+  set_time_limit(120s)
+  tab = open_small_plan()
+  resting: Int? = each(none, some(0), some(2))
+  if resting is some(i) { tab.hover(row(small_plan().collection.subjects[i].name)) }
+  before = in_color(tab, 4)
+  expect before == if resting is some(i) { [i] } else { [0, 1, 2, 3] }
+
+  tab.focus("Add subject")
+  for (key, order) in [("tab", [0, 1, 2, 3]), ("shift+tab", [3, 2, 1, 0])] {
+    for i in order {
+      tab.press(key)
+      expect in_color(tab, 4) == [i]
+    }
+
+    tab.press(key)
+    expect in_color(tab, 4) == before
+  }
+}
+
+test "the focused subject is picked out again when the pointer or its form lets go" {
+  tab = open_plan(third_floor())
+  tab.press_in("Add subject", "tab")
+  tab.hover(row("Law"))
+  expect in_color(tab, 2) == [1]
+  tab.hover(css("h2"))
+  expect in_color(tab, 2) == [0]
+
+  tab.press("enter")
+  expect in_color(tab, 2) == [0, 1]
+  tab.type(css("#subject-length"), "25")
+  tab.press("enter")
+  expect tab.is_focused(row("Philosophy")) and in_color(tab, 2) == [0]
+  tab.press("ctrl+z")
+  expect tab.is_disabled("Undo") and in_color(tab, 2) == [0]
+}
+
+test "nothing stays faded once the focused row has gone" {
+  tab = open_plan(third_floor())
+  tab.press_in("Add subject", "tab")
+  expect in_color(tab, 2) == [0]
+  if each(true, false) {
+    for plan in [wall_case_plan([]), third_floor()] { tab.store(:local, "plan", json.encode(plan)) }
+  } else {
+    for screen in ["Subjects", "Floor plan"] { tab.click(role(:tab, screen)) }
+  }
+
+  expect in_color(tab, 2) == [0, 1]
+}
+
+test "the focus that a mouse or a finger leaves on a subject never fades the others" {
+  set_time_limit(120s)
+  tab = open_plan(third_floor())
+  is_finger = each(false, true)
+  for answer in ["Cancel", "Save"] {
+    for target in [row("Law"), answer] {
+      if is_finger { tab.tap(target) } else { tab.click(target) }
+    }
+
+    if not is_finger { tab.hover(css("h2")) }
+    expect tab.is_focused(row("Law")) and in_color(tab, 2) == [0, 1]
+    tab.hide()
+    tab.show()
+    expect in_color(tab, 2) == [0, 1]
+  }
 }
