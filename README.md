@@ -24,7 +24,8 @@ it on the route, and see how long Art lasts.
 3. **Draw the route** by dragging through the bookcases' sides in walking order. A stroke that begins
    on a side that's on the route changes what comes next. A click adds a side, or leaves it out.
 4. **Read the forecast.** Slide through thirty years, color the floor by the years left, and try
-   another fill limit. Under the floor plan, every shelf is drawn from the front.
+   another fill limit. Under the floor plan, every shelf is drawn from the front. Point at a subject
+   in the list, or tab to it, and the others fade. If you do both, the one you reached last counts.
 5. **Print** the end labels, and the table of subjects with their years.
 
 The plan is kept in the browser, and the last 200 changes can be undone until the page is reloaded or

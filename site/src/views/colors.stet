@@ -39,8 +39,18 @@ const faded: Literal = "#a9a091"
 
 pub var coloring = Coloring.subjects
 
-// While the pointer is on one subject in the list, the others fade.
-var picked_out: Subject? = none
+// While the pointer or the keys are on one subject in the list, the others fade. If they're on two,
+// the keys count until the pointer moves, since they may have scrolled the list under it.
+var pointed_at: Subject? = none
+var focused: Subject? = none
+var has_pointer_moved = false
+
+live picked_out = if @has_pointer_moved {
+  @pointed_at else @focused
+} else {
+  @focused else @pointed_at
+}
+
 live is_picking = @picked_out is some(subject) and planner.current.collection.subjects.has(subject)
 
 // The color of each subject's books. Those that are out of room are red in either coloring.
@@ -52,4 +62,10 @@ pub live of_books = planner.outlook.sections.map(section => {
 })
 
 pub fn color_by(choice: Coloring) { @coloring = choice }
-pub fn pick_out(subject: Subject?) { @picked_out = subject }
+pub fn point_at(subject: Subject?) { @pointed_at = subject }
+pub fn note_pointer_move() { @has_pointer_moved = true }
+
+pub fn focus_on(subject: Subject?) {
+  @focused = subject
+  @has_pointer_moved = false
+}

@@ -29,14 +29,28 @@ pub view Sections() {
 }
 
 view SectionRow(section: Section) {
+  var is_reached_by_keys = false
   live years_of_room = section.runs_out.map(year => year - planner.current.year) else timeline.last
+
+  // A row that has the focus may be given another subject, or be removed with no blur.
+  task pick_out_by_keys {
+    run while @is_reached_by_keys
+    restart on section.subject
+
+    colors.focus_on(section.subject)
+    on_exit(() => colors.focus_on(none))
+    await sleep(forever)
+  }
 
   <button
     class="plain section"
     class.is-out={section.is_out_of_room(timeline.years_on)}
     on.click={edit_subject(section.subject)}
-    on.pointerenter={colors.pick_out(section.subject)}
-    on.pointerleave={colors.pick_out(none)}
+    on.pointerenter={colors.point_at(section.subject)}
+    on.pointermove={colors.note_pointer_move()}
+    on.pointerleave={colors.point_at(none)}
+    on.focus={@is_reached_by_keys = is_focus_from_keys()}
+    on.blur={@is_reached_by_keys = false}
   >
     <span class="call">{section.subject.call}</span>
     <span class="name">{section.subject.name}</span>
@@ -51,6 +65,9 @@ view SectionRow(section: Section) {
     <span class="runs-out">{year_or_never(section.runs_out)}</span>
   </button>
 }
+
+// A click gives a row the focus too, and so does closing its form, but then no ring is drawn.
+fn is_focus_from_keys() -> Bool { not Window.find(":focus-visible", "").is_empty() }
 
 fn percent_of_timeline(years: Int) -> Int { min(years, timeline.last) * 100 / timeline.last }
 

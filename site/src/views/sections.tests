@@ -1,6 +1,6 @@
 import json
-import test_tabs { BrowserTab, css, role }
-import ../rules/fixtures { small_plan, third_floor, wall_case_plan }
+import test_tabs { BrowserTab, css, role, wait }
+import ../rules/fixtures { small_plan, subject, third_floor, wall_case_plan }
 import ../steps { open_plan, open_small_plan }
 
 with test_tabs
@@ -49,6 +49,22 @@ test "the keys pick out each subject in either direction, wherever the pointer i
     tab.press(key)
     expect in_color(tab, 4) == before
   }
+}
+
+test "a row that the keys scroll under a resting pointer isn't picked out instead" {
+  set_time_limit(120s)
+  tab = open_plan(wall_case_plan(List.filled_by(12, i => subject("{100 + i}", 1))))
+  tab.resize(1280, 400)
+  tab.hover(row("Class 101"))
+  top = tab.bounding_box(row("Class 101")).y
+  tab.focus("Add subject")
+  for i in 0..12 {
+    tab.press("tab")
+    wait(200ms)
+    expect in_color(tab, 12) == [i]
+  }
+
+  expect tab.bounding_box(row("Class 101")).y < top
 }
 
 test "the focused subject is picked out again when the pointer or its form lets go" {
