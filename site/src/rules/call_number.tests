@@ -133,3 +133,22 @@ test "call numbers go by their letters, number, decimals and cutters, however th
     }
   }
 }
+
+type Digit = Int where 0 <= it <= 9
+type BelowNine = Digit where it < 9
+
+test "the last digit of a long number counts before its cutter, with or without prime marks" (
+  drawn: List<Digit>,
+  last: BelowNine,
+) {
+  for zeros_first in [0, 6, 20, 400] {
+    shared = "0".repeat(zeros_first) + drawn.map(digit => "{digit}").join("")
+    (less, more) = ("{shared}{last}", "{shared}{last + 1}")
+    expect is_rising(["QA1{less}.9 B", "QA1{more}.1 A", "QA1{less}0 A"])
+    for a in [".{less}", primed(less, "/"), ".{shared}′{last}"] {
+      for b in [".{more}", primed(more, "’"), ".{shared}'{last + 1}"] {
+        expect is_rising(["641{a} B", "641{b} A"])
+      }
+    }
+  }
+}

@@ -14,6 +14,15 @@ test "subjects stay in call number order as they're added, changed and removed" 
   expect names(collection) == ["Science", "Folios", "Lives"]
 }
 
+test "long numbers, with prime marks or without, are filed by their value" {
+  calls: List<CallNumber> = [
+    "641.51", "641.5/945", "641.5945632 B", "641.5945639 A", "641.59456/4 A", "641.6",
+  ]
+  var collection = Collection()
+  for call in reverse calls { collection.put(named(call, "Cooking")) }
+  expect collection.subjects.map(it => it.call) == calls
+}
+
 test "a subject grows by the same length each year, and can't shrink below nothing" {
   weeded = Subject { ..named("030", "Encyclopedias"), growth: -4 }
   collection = Collection([named("500", "Science"), weeded])
