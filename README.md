@@ -81,8 +81,9 @@ C15K47 as C15 K47. Any dash makes a range.
 These are proved for every plan, as far as a thousand years ahead.
 
 - **Subjects stay in call number order** along the route. Call numbers that are filed under the same
-  letters go by the value of their numbers, so QA9 comes before QA76, and 641.59 before 641.6.
-  Reading a call number as it was typed is only tested.
+  letters go by the value of their numbers as they're written, however long, so QA9 comes before
+  QA76, and 641.59 before 641.6. Taking the prime marks out of one that has them is only tested, and
+  so are finding where a range begins and ignoring case.
 - **Each subject's shelved length plus its overflow is exactly its length,** to a hundredth of a
   foot, and so is the whole collection's. That length is what adding its growth a year at a time
   gives, and is never less than zero.
@@ -118,7 +119,7 @@ lasts. The other proofs cover a calculation that finishes, and that it does is o
 
 | What | How |
 |-|-|
-| Reading a call number's letters, prime marks and cutters, and finding where a range begins | Examples, and 18,876 call numbers whose order is known from their parts, each written eight ways |
+| Reading a call number's letters, prime marks and cutters, and finding where a range begins | Examples, and 18,876 call numbers whose order is known from their parts, each written eight ways. Generated numbers of over 400 digits, with prime marks and without |
 | Who overflows when today's books don't all fit | Examples. For three subjects on six shelves, no other way of stopping tall books at low shelves leaves fewer feet over |
 | A new subject gets just one shelf, the earliest come first, and each subject has the same feet in boxes as it would otherwise | Examples, and every division of up to 14 shelves among three subjects |
 | How the spare room is shared, beyond putting off the first overflow, and that books are spread evenly | Examples |

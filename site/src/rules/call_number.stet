@@ -95,11 +95,19 @@ pub spec fn Parts.spell(self, text: [u8]) -> Bool {
     and not (@fraction.is_empty() and @rest.first() == '.' and is_digit_at(@rest, 1))
 }
 
+// These are the parts of a call number as it's written, or of a range's start. Only if it has prime
+// marks are they the parts of what's left without those.
+pub spec fn Parts.are_of(self, call: Str) -> Bool {
+  written = text_search.fold(first_of(call))
+  if has_prime_marks(written) { @spell(without_primes(written)) } else { @spell(written) }
+}
+
 // Call numbers that are filed under the same letters go by the value of their numbers, however many
 // digits those have. Only if the values are equal does the cutter count.
-// - How the text is tidied, and where a range's start ends, are only tested.
+// - Taking out prime marks, how the letters and the cutter are tidied, and where a range's start
+//   ends, are only tested.
 pub proof fn numbers_go_by_value(first: Str, second: Str, a: Parts, b: Parts) {
-  require a.spell(tidied(first)) and b.spell(tidied(second))
+  require a.are_of(first) and b.are_of(second)
 
   spec places = max(a.fraction.size, b.fraction.size)
   spec x = filing_key(first)
@@ -128,12 +136,34 @@ fn tidied(call: Str) -> Text { without_primes(text_search.fold(first_of(call))) 
 // Dewey's prime marks show where a number may be shortened, as in 641.5/945 or 641'.5. They only
 // come at the point or after it, so 1990/91 keeps its slash.
 fn without_primes(text: Str) -> Text {
+  claim has_prime_marks(text) or result == text
+
   (letters, from_number) = unicode.split_prefix_where(text, c => not c.is_digit())
   (number, rest) =
     unicode.split_prefix_where(from_number, c => c.is_digit() or c == '.' or is_prime_mark(c))
   (whole, some(decimals)) = number.cut('.') else return text
+  prove every c in letters.bytes { not '0' <= c <= '9' }
+  prove is_digit_at(from_number, 0)
+  prove every c in number.bytes { is_number_byte(c) }
+  prove text.bytes == letters.bytes + whole.bytes + ['.'] + decimals.bytes + rest.bytes
+  prove text.bytes.find_where(c => '0' <= c <= '9') == letters.size
+  prove is_digit_at(whole, 0)
+  spec point = letters.size + whole.size
+  prove has_prime_marks(text)
+      or (mark_size(whole, whole.size - 1) == 0 and mark_size(whole, whole.size - 3) != 3) by {
+    prove if mark_size(whole, whole.size - 1) > 0 { is_prime_mark_of(text, point - 1) }
+    prove if mark_size(whole, whole.size - 3) == 3 { is_prime_mark_of(text, point - 3) }
+  }
+
+  prove every i in 0..decimals.size {
+    if mark_size(decimals, i) > 0 { is_prime_mark_of(text, point + 1 + i) }
+  }
+
   var plain = "{letters}{unicode.trim_where(whole, is_prime_mark)}."
+  prove has_prime_marks(text) or plain.bytes == letters.bytes + whole.bytes + ['.']
   for c in decimals.chars {
+    invariant has_prime_marks(text) or plain.bytes + _rest.bytes + rest.bytes == text.bytes
+
     if not is_prime_mark(c) { plain.push_char(c) }
   }
 

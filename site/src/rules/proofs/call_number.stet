@@ -9,6 +9,34 @@ pub spec fn is_digit_at(text: [u8], at: Int) -> Bool {
   0 <= at < text.size and '0' <= text[at] <= '9'
 }
 
+// The text's first number has a prime mark, just before its point or somewhere after. So 641'.5 and
+// 641.5/945 have one, but 1990/91 and 641.5 O'BRIEN don't.
+pub spec fn has_prime_marks(text: [u8]) -> Bool {
+  any at in 0..text.size { is_prime_mark_of(text, at) }
+}
+
+pub spec fn is_prime_mark_of(text: [u8], at: Int) -> Bool {
+  start = text.find_where(c => '0' <= c <= '9') else text.size
+  start <= at < text.size
+    and mark_size(text, at) > 0
+    and (every i in start..at { is_number_byte(text[i]) })
+    and (text[start..at].has('.') or text.get(at + mark_size(text, at)) == '.')
+}
+
+// A digit, a point or a byte of a prime mark. In UTF-8, ’ is e2 80 99, and ′ is e2 80 b2.
+pub spec fn is_number_byte(c: u8) -> Bool {
+  c is '0'..='9' | '.' | '/' | '\'' | 0xe2 | 0x80 | 0x99 | 0xb2
+}
+
+// How many bytes the mark that begins here has, which is 0 if there's none.
+pub spec fn mark_size(text: [u8], at: Int) -> Int {
+  if not 0 <= at < text.size { return 0 }
+  if text[at] is '/' | '\'' { return 1 }
+  is_wide =
+    at + 2 < text.size and text[at] == 0xe2 and text[at + 1] == 0x80 and text[at + 2] is 0x99 | 0xb2
+  if is_wide { 3 } else { 0 }
+}
+
 pub spec fn padded(fraction: [u8], places: Int) -> [u8] {
   fraction + repeated_byte('0', max(0, places - fraction.size))
 }
@@ -112,4 +140,10 @@ pub proof fn has_parts() {
     fraction: "73".bytes,
     rest: ".c15".bytes,
   }.spell("qa76.73.c15")
+}
+
+// Nor is the exception for prime marks any wider than it sounds.
+pub proof fn marks_are_rare(text: [u8]) {
+  claim if not (text.has('/') or text.has('\'') or text.has(0xe2)) { not has_prime_marks(text) }
+  claim not has_prime_marks("1990/91") and not has_prime_marks("641.5 o'brien")
 }
