@@ -170,13 +170,12 @@ proof fn boxes_are_needed(
 
   claim boxes_no_book_needlessly(counts, subjects, shelves, limit)
 
+  // A division that boxes no more would keep all of today's promises.
   prove every other: Division {
     if other.boxes_no_more(counts, subjects, shelves, limit) {
       gives(other, requests, promises(requests))
         and agree_on_room(requests, other, subjects, shelves, limit)
     }
-  } by {
-    rooms_agree(requests, other, subjects, shelves, limit)
   }
 }
 
@@ -230,15 +229,15 @@ proof fn first_shelves_are_given(
 
   claim gives_first_shelves(counts, subjects, shelves, limit)
 
+  // A division that boxes no more would keep all of today's promises.
   prove every other: Division {
     if other.boxes_no_more(counts, subjects, shelves, limit) {
       gives(other, requests, today) and agree_on_room(requests, other, subjects, shelves, limit)
     }
-  } by {
-    rooms_agree(requests, other, subjects, shelves, limit)
   }
 }
 
+// The requests' running totals give each part the room that its shelves have.
 spec fn agree_on_room(
   requests: [Request],
   other: Division,
@@ -252,17 +251,6 @@ spec fn agree_on_room(
       request.room_before[other.cuts[i + 1]] - request.room_before[other.cuts[i]]
         == other.room_of(i, subjects, shelves, limit)
     }
-}
-
-proof fn rooms_agree(
-  requests: [Request],
-  other: Division,
-  subjects: [Subject],
-  shelves: [Shelf],
-  limit: FillLimit,
-) {
-  require are_for(requests, subjects, shelves, limit) and other.divides(subjects, shelves)
-  claim agree_on_room(requests, other, subjects, shelves, limit)
 }
 
 // Each subject has been promised its room for today, and no more than its share at this step. A
