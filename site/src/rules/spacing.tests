@@ -235,3 +235,11 @@ test "a thousand subjects are spaced in seconds, whether or not they're tall and
   expect (pour.pour(subjects, 0, shelves, 85, found).overflow.sum() == 0)
     == (most_feet == 15 or (most_feet == 30 and tall_percent == 0))
 }
+
+test "a thousand subjects, half of them new, are spaced in seconds, and the earliest get the shelves" {
+  set_time_limit(60s)
+  spare = each(0, 123, 500)
+  subjects = List.filled_by(1000, i => subject("1", if i % 2 == 0 { 0 } else { 51 }, growth: 1))
+  expect counts(subjects, List.filled(8500 + spare, 11), spacing: :evenly)
+    == List.filled_by(1000, i => if i % 2 == 1 { 17 } else if i / 2 < spare { 1 } else { 0 })
+}
