@@ -125,7 +125,7 @@ lasts. The other proofs cover a calculation that finishes, and that it does is o
 | How the spare room is shared, beyond putting off the first overflow, and that books are spread evenly | Examples |
 | A label's range takes in both ends of every subject's range, and reaches no further | Generated plans, and every pair of 48 call numbers as a range |
 | A paste gives the subjects that were meant, or is refused | Examples, and generated rows with tabs or commas |
-| The forecast takes seconds | Six plans of a thousand subjects |
+| The forecast takes seconds | Nine plans of a thousand subjects |
 | The year that the advice gives for the other spacing is the one that you see on switching to it, and so is who runs out if it says that's the same | Generated plans |
 | A plan that's been worked on is never replaced without your say | Ten plans that each have one change, replaced in all three ways with all three answers. Examples with a second tab, and with full storage |
 | A plan that can't be read can be saved as it was | Five texts, through changes, reloads and full storage, and eleven that are kept at once |
