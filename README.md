@@ -12,8 +12,8 @@ been tried only in Chromium.
 
 ## Using it
 
-The first visit opens a sample library. Press play to watch it fill. Then add an oversize range, put
-it on the route, and see how long Art lasts.
+The first visit opens a sample library. Press play to watch it fill. Then enter Art's tall books as
+oversize, put 8B on the oversize route, and see how long Art lasts.
 
 1. **Enter the subjects,** each with its call numbers, its length, its yearly growth and its tallest
    book. You can also paste them from a spreadsheet. If commas part the columns, put quotes around a
@@ -45,6 +45,29 @@ it. If the browser has several, the menu numbers them, with the latest last.
 
 On a floor of 9,000 shelves, a change takes about half a second with 100 subjects, two seconds with
 500, and seven with 1,000.
+
+### Oversize books
+
+A subject's few tall books can be shelved apart, in a second run of call numbers.
+
+- **Figures.** Give their length, growth and tallest book in the subject's form: all three, or none.
+  They're in addition to its regular figures.
+- **Two routes.** Draw the oversize route as you do the main one. A side is on one route at most, so
+  putting it on one takes it off the other, and one Undo restores both. "Start over" clears only the
+  route that you're drawing. A side that's on neither is reported as missed, and that notice adds it
+  to the main route.
+- **Shelving.** Each route keeps every rule below, under the plan's one fill limit and spacing. Books
+  never cross over, even to an empty shelf that's tall enough. What doesn't fit is overflow.
+- **The forecast.** They're a section of their own, such as "Oversize Art", which is listed after the
+  regular sections, has its subject's color, and runs out by itself. A subject that has oversize
+  figures, and 0 for both its regular length and growth, is listed only as oversize. The totals, the
+  headline and the advice take in both routes, and the advice says which is short.
+- **Labels.** Oversize labels come last, say "Oversize", and go by the oversize route alone. A regular
+  label says where each of its subjects' oversize books begin, if they have a shelf.
+- **Spreadsheets.** A paste reads the columns headed "Oversize feet", "Oversize feet a year" and
+  "Oversize tallest in inches", anywhere after the fifth, in any order or case. Three blank cells mean
+  none, and a row that has only some is refused. If any subject has oversize figures, the CSV adds
+  those columns, and then the oversize section's place and year. It keeps one row to a subject.
 
 ### Writing a range
 
@@ -139,8 +162,8 @@ lasts. The other proofs cover a calculation that finishes, and that it does is o
 - Sections stay put as the years pass, so what outgrows one is overflow even if its neighbor has room.
 - Growth is the same number of feet each year. It may be negative, for a subject that's being weeded.
   If that one overflows today, its year is this year, but it's only red until its books fit again.
-- A subject's tallest book decides which shelves all of it can use, and may be just as tall as the
-  opening. For clearance, add it to the height. Enter oversize books as a subject of their own.
+- A section's tallest book decides which shelves all of it can use, and may be just as tall as the
+  opening. For clearance, add it to the height.
 - Spacing by growth gives the growing subjects about the same years of room, as far as the tall
   shelves allow. It stops at a century's worth, and leaves any other shelves spare.
 - Even spacing shares the spare room by length. Before that, a growing subject of no length gets just
