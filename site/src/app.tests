@@ -87,6 +87,44 @@ test "two tabs keep each other's changes, and neither can undo the other's" {
   expect second.attribute("Evenly", "aria-pressed") == "true"
 }
 
+// The small plan, as it was saved before there were oversize books.
+const saved_earlier = `{"name":"Branch","year":2030,"limit":80,"spacing":"by_growth","collection":[`
+  + `{"call":"500-599","name":"Science","length":5.00,"growth":1.00,"height":10.0},`
+  + `{"call":"641","name":"Cooking","length":3.00,"growth":1.50,"height":11.0},`
+  + `{"call":"700-799","name":"Art","length":4.00,"growth":0.40,"height":14.0},`
+  + `{"call":"900-999","name":"History","length":2.00,"growth":-0.50,"height":9.0}],`
+  + `"floor":{"room":{"width":30,"depth":20},"bookcases":[`
+  + `[1,{"x":4,"y":6,"facing":"south","is_double_sided":true,"bays":2,"bay_width":36,"openings":[11.0,11.0]}],`
+  + `[2,{"x":16,"y":6,"facing":"south","is_double_sided":false,"bays":2,"bay_width":36,"openings":[15.0,11.0]}]],`
+  + `"route":[{"number":1,"side":"front"},{"number":1,"side":"back"},{"number":2,"side":"front"}]}}`
+
+test "a plan from before there were oversize books has the same answers, labels and CSV" {
+  tab = open_blank_tab()
+  tab.store(:local, "plan", saved_earlier)
+  tab.visit("/")
+  expect tab.texts(css(".screen-title > *")) == [
+    "Art will run out of room first, in 2033",
+    "The year is the same whether the spare room is shared by growth or evenly.",
+  ]
+  expect totals(tab) == ["14 ft", "0 ft", "14 ft"]
+  tab.click("End labels")
+  expect tab.texts(css(".end-label")) == [
+    "1A Branch 500 – 599 Science runs out 2035",
+    "1B Branch 641 Cooking runs out 2035",
+    "2A Branch 700 – 999 Art runs out 2033 History",
+  ]
+  tab.click("Subjects")
+  tab.click("Download CSV")
+  expect tab.downloads()[0].text().split_text("\r\n").list() == [
+    "\u{feff}Call numbers,Subject,Feet,Feet a year,Tallest in inches,Where,Shelves,Too low,Room in feet,Runs out",
+    `"'500-599","Science","5.00","1.00","10.0","1A","4","0","9.60","2035"`,
+    `641,Cooking,3.00,1.50,11.0,1B,4,0,9.60,2035`,
+    `"'700-799","Art","4.00","0.40","14.0","2A","2","1","4.80","2033"`,
+    `"'900-999","History","2.00","-0.50","9.0","2A","1","0","2.40","Never"`,
+    "",
+  ]
+}
+
 test "a saved plan that can't be read is reported" {
   tab = open_blank_tab()
   tab.store(:local, "plan", "[1, 2")
