@@ -12,7 +12,23 @@ pub type Growth = Feet where -100_000 <= it <= 100_000, "Enter from -100,000 to 
 // A number of years after the collection was measured.
 pub type Years = Int where 0 <= it <= 1_000
 
-// `height` is that of the subject's tallest books.
+// All that the shelving needs to know of a subject. `height` is that of its tallest books.
+pub data Figures { length: Length, growth: Growth, height: Height }
+
+// The books' length in hundredths of a foot, worked out a year at a time. Each year adds their
+// growth, but no more can be discarded than is there.
+pub spec fn year_by_year(figures: Figures, years: Int) -> Int {
+  if years <= 0 { return figures.length.units }
+  max(0, year_by_year(figures, years - 1) + figures.growth.units)
+}
+
+// A subject that's being weeded shrinks to nothing, and stays there.
+pub fn Figures.length_after(self, years: Years) -> Feet {
+  claim result.units == year_by_year(self, years)
+
+  max(0, @length + @growth * years)
+}
+
 pub data Subject is Json {
   call: CallNumber,
   name: Name,
@@ -21,18 +37,8 @@ pub data Subject is Json {
   height: Height,
 }
 
-// A subject's length in hundredths of a foot, worked out a year at a time. Each year adds its
-// growth, but no more can be discarded than is there.
-pub spec fn year_by_year(subject: Subject, years: Int) -> Int {
-  if years <= 0 { return subject.length.units }
-  max(0, year_by_year(subject, years - 1) + subject.growth.units)
-}
-
-// A subject that's being weeded shrinks to nothing, and stays there.
-pub fn Subject.length_after(self, years: Years) -> Feet {
-  claim result.units == year_by_year(self, years)
-
-  max(0, @length + @growth * years)
+pub fn Subject.figures(self) -> Figures {
+  Figures { length: @length, growth: @growth, height: @height }
 }
 
 pub type Collection { pub readonly subjects: List<Subject> }
@@ -105,8 +111,10 @@ pub fn Collection.remove(edit self, subject: Subject) {
   @subjects.remove(@subjects.find(subject) else fail Outdated {})
 }
 
-pub fn Collection.length_after(self, years: Years) -> Feet {
-  claim result.units == @subjects.sum(subject => subject.length_after(years).units)
+pub fn Collection.figures(self) -> List<Figures> { @subjects.map(subject => subject.figures()) }
 
-  @subjects.sum(subject => subject.length_after(years))
+pub fn Collection.length_after(self, years: Years) -> Feet {
+  claim result.units == @subjects.sum(subject => subject.figures().length_after(years).units)
+
+  @subjects.sum(subject => subject.figures().length_after(years))
 }

@@ -1,6 +1,6 @@
 // Every way in which the shelves could be divided. Only claims use this, to say that the page finds
 // one that works whenever there is one.
-import ./collection { Subject, Years }
+import ./collection { Figures, Years }
 import ./pour { Load, fits, is_in_order, offered, shelved }
 import ./shelves { FillLimit, Shelf, room_on }
 import ./units { Height }
@@ -11,7 +11,7 @@ pub spec data Division { cuts: List<Int> }
 // Each subject's part has room for all of its books, both today and after `years`.
 pub spec fn Division.holds(
   self,
-  subjects: [Subject],
+  subjects: [Figures],
   years: Years,
   shelves: [Shelf],
   limit: FillLimit,
@@ -24,7 +24,7 @@ pub spec fn Division.holds(
 }
 
 pub spec fn can_hold(
-  subjects: [Subject],
+  subjects: [Figures],
   years: Years,
   shelves: [Shelf],
   limit: FillLimit,
@@ -36,7 +36,7 @@ pub spec fn can_hold(
 pub spec fn room_of(
   index: Int,
   counts: [Size],
-  subjects: [Subject],
+  subjects: [Figures],
   shelves: [Shelf],
   limit: FillLimit,
 ) -> Int {
@@ -49,7 +49,7 @@ pub spec fn room_of(
 pub spec fn Division.room_of(
   self,
   index: Int,
-  subjects: [Subject],
+  subjects: [Figures],
   shelves: [Shelf],
   limit: FillLimit,
 ) -> Int {
@@ -58,7 +58,7 @@ pub spec fn Division.room_of(
   room_on(shelves[@cuts[index]..@cuts[index + 1]], subjects[index].height, limit)
 }
 
-pub spec fn Division.divides(self, subjects: [Subject], shelves: [Shelf]) -> Bool {
+pub spec fn Division.divides(self, subjects: [Figures], shelves: [Shelf]) -> Bool {
   @cuts.size == subjects.size + 1
     and @cuts[0] >= 0
     and every i in 0..subjects.size { 0 <= @cuts[i] <= @cuts[i + 1] <= shelves.size }
@@ -68,7 +68,7 @@ pub spec fn Division.divides(self, subjects: [Subject], shelves: [Shelf]) -> Boo
 pub spec fn Division.boxes_no_more(
   self,
   counts: [Size],
-  subjects: [Subject],
+  subjects: [Figures],
   shelves: [Shelf],
   limit: FillLimit,
 ) -> Bool {
@@ -82,7 +82,7 @@ pub spec fn Division.boxes_no_more(
 // book is in a box for the sake of a first shelf, or of room to grow.
 pub spec fn boxes_no_book_needlessly(
   counts: [Size],
-  subjects: [Subject],
+  subjects: [Figures],
   shelves: [Shelf],
   limit: FillLimit,
 ) -> Bool {
@@ -97,13 +97,13 @@ pub spec fn boxes_no_book_needlessly(
 }
 
 // The library is just starting this subject.
-pub spec fn is_new(subject: Subject) -> Bool { subject.length == 0 and subject.growth > 0 }
+pub spec fn is_new(subject: Figures) -> Bool { subject.length == 0 and subject.growth > 0 }
 
 // A new subject only goes without a shelf if giving it one would put more of someone's books in
 // boxes, or leave an earlier new subject without its own.
 pub spec fn gives_first_shelves(
   counts: [Size],
-  subjects: [Subject],
+  subjects: [Figures],
   shelves: [Shelf],
   limit: FillLimit,
 ) -> Bool {
@@ -126,7 +126,7 @@ pub spec fn gives_first_shelves(
 // These loads have all of today's books, and keep the page's three rules.
 pub spec fn shelves_everything(
   loads: [Load],
-  subjects: [Subject],
+  subjects: [Figures],
   shelves: [Shelf],
   limit: FillLimit,
 ) -> Bool {
@@ -140,7 +140,7 @@ pub spec fn shelves_everything(
 }
 
 // However the books might be shelved by those rules, a division holds them too.
-pub proof fn division_of(loads: [Load], subjects: [Subject], shelves: [Shelf], limit: FillLimit) {
+pub proof fn division_of(loads: [Load], subjects: [Figures], shelves: [Shelf], limit: FillLimit) {
   require shelves_everything(loads, subjects, shelves, limit)
   claim can_hold(subjects, 0, shelves, limit)
 

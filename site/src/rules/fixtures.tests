@@ -2,7 +2,7 @@
 import random
 import ./bookcase { Bays, Bookcase, Openings }
 import ./call_number { CallNumber }
-import ./collection { Collection, Growth, Length, Subject }
+import ./collection { Collection, Figures, Growth, Length, Subject }
 import ./floor { Face, Floor, Room }
 import ./plan { Plan }
 import ./shelves { Shelf }
@@ -21,6 +21,10 @@ pub fn subject(
   height: Height = 10,
 ) -> Subject {
   Subject { call, name: "Class {call}", length, growth, height }
+}
+
+pub fn figures(length: Length, growth: Growth = 0, height: Height = 10) -> Figures {
+  Figures { length, growth, height }
 }
 
 // A row of three-foot shelves that have these openings.

@@ -1,6 +1,6 @@
 // What follows from a plan: each subject's section of the shelves, and when it runs out of room.
 import ./call_number { filing_key }
-import ./collection { Subject, Years }
+import ./collection { Figures, Subject, Years }
 import ./division {
   Division, boxes_no_book_needlessly, can_hold, division_of, gives_first_shelves,
   shelves_everything,
@@ -18,6 +18,7 @@ import ./units { Feet }
 pub data Section {
   key index: Size,
   subject: Subject,
+  figures: Figures,
   usable: List<Shelf>,
   skipped: Int,
   room: Feet,
@@ -25,7 +26,7 @@ pub data Section {
 }
 
 // A subject that's being weeded may be out of room today, and fit again later.
-pub fn Section.is_out_of_room(self, years: Years) -> Bool { @subject.length_after(years) > @room }
+pub fn Section.is_out_of_room(self, years: Years) -> Bool { @figures.length_after(years) > @room }
 
 pub fn year_or_never(runs_out: Int?) -> Text { runs_out.map(year => "{year}") else "Never" }
 
@@ -33,14 +34,15 @@ pub fn year_or_never(runs_out: Int?) -> Text { runs_out.map(year => "{year}") el
 spec fn Section.describes(self, plan: Plan, index: Int, run: [Shelf]) -> Bool {
   @index == index
     and plan.collection.subjects.get(index) == @subject
-    and @usable == run.filter(shelf => @subject.height <= shelf.opening)
+    and @figures == @subject.figures()
+    and @usable == run.filter(shelf => @figures.height <= shelf.opening)
     and @usable.size + @skipped == run.size
-    and @room.units == room_on(run, @subject.height, plan.limit)
-    and is_first_overflow(@runs_out, plan.year, @subject, @room)
+    and @room.units == room_on(run, @figures.height, plan.limit)
+    and is_first_overflow(@runs_out, plan.year, @figures, @room)
 }
 
 // `first` is the first year, from `today` on, in which the subject is longer than its room.
-spec fn is_first_overflow(first: Int?, today: Int, subject: Subject, room: Feet) -> Bool {
+spec fn is_first_overflow(first: Int?, today: Int, subject: Figures, room: Feet) -> Bool {
   (if first is some(year) { year >= today }) and every years: Years {
     if subject.length_after(years) > room {
       first is some(year) and year <= today + years
@@ -52,11 +54,13 @@ spec fn is_first_overflow(first: Int?, today: Int, subject: Subject, room: Feet)
 
 pub type Forecast {
   pub readonly plan: Plan,
+  pub readonly figures: List<Figures>,
   pub readonly shelves: List<Shelf>,
   pub readonly sections: List<Section>,
   counts: List<Size>,
 }
-  claim @counts.size == @plan.collection.subjects.size
+  claim @counts.size == @plan.collection.subjects.size and @figures.size == @counts.size
+  claim every i, subject in @plan.collection.subjects { @figures[i] == subject.figures() }
   claim every shelf in @shelves { is_on(shelf, @plan.floor) }
   claim every shelf: Shelf {
     if is_on(shelf, @plan.floor) { @shelves.has(shelf) }
@@ -66,28 +70,28 @@ pub type Forecast {
   }
   claim @sections.size == @counts.size
   claim every i, section in @sections { section.describes(@plan, i, offered(@shelves, @counts, i)) }
-  claim if can_hold(@plan.collection.subjects, 0, @shelves, @plan.limit) {
-    every section in @sections { section.subject.length <= section.room }
+  claim if can_hold(@figures, 0, @shelves, @plan.limit) {
+    every section in @sections { section.figures.length <= section.room }
   }
   claim every years in 0..=100 {
-    if @plan.spacing == :by_growth
-        and can_hold(@plan.collection.subjects, years, @shelves, @plan.limit) {
-      every section in @sections { section.subject.length_after(years) <= section.room }
+    if @plan.spacing == :by_growth and can_hold(@figures, years, @shelves, @plan.limit) {
+      every section in @sections { section.figures.length_after(years) <= section.room }
     }
   }
   claim if @plan.spacing == :evenly {
-    gives_first_shelves(@counts, @plan.collection.subjects, @shelves, @plan.limit)
+    gives_first_shelves(@counts, @figures, @shelves, @plan.limit)
   }
-  claim boxes_no_book_needlessly(@counts, @plan.collection.subjects, @shelves, @plan.limit)
+  claim boxes_no_book_needlessly(@counts, @figures, @shelves, @plan.limit)
 
 pub fn Forecast.new(plan: Plan) -> Forecast {
   claim identical(result.plan, plan)
   claim never panics
   claim terminates
 
+  figures = plan.collection.figures()
   shelves = along_route(plan.floor)
-  counts = shelf_counts(plan.collection.subjects, shelves, plan.limit, plan.spacing)
-  Forecast { plan, shelves, sections: sections_of(plan, shelves, counts), counts }
+  counts = shelf_counts(figures, shelves, plan.limit, plan.spacing)
+  Forecast { plan, figures, shelves, sections: sections_of(plan, shelves, counts), counts }
 }
 
 fn sections_of(plan: Plan, shelves: [Shelf], counts: [Size]) -> List<Section> {
@@ -104,12 +108,14 @@ fn sections_of(plan: Plan, shelves: [Shelf], counts: [Size]) -> List<Section> {
       section.describes(plan, i, offered(shelves, counts, i))
     }
 
-    usable = shelves[start..start + counts[index]].filter(shelf => subject.height <= shelf.opening)
+    figures = subject.figures()
+    usable = shelves[start..start + counts[index]].filter(shelf => figures.height <= shelf.opening)
     room = usable.sum(shelf => shelf.capacity(plan.limit))
-    runs_out = years_until_overflow(subject, room).map(years => plan.year + years)
+    runs_out = years_until_overflow(figures, room).map(years => plan.year + years)
     sections.push(Section {
       index,
       subject,
+      figures,
       usable,
       skipped: counts[index] - usable.size,
       room,
@@ -123,7 +129,7 @@ fn sections_of(plan: Plan, shelves: [Shelf], counts: [Size]) -> List<Section> {
 }
 
 // Returns none if the subject always fits.
-fn years_until_overflow(subject: Subject, room: Feet) -> Int? {
+fn years_until_overflow(subject: Figures, room: Feet) -> Int? {
   require room >= 0
 
   // Nobody is told that there's room in a year when there isn't, and the alarm is never false.
@@ -151,7 +157,7 @@ pub fn Forecast.shelving_after(self, years: Years) -> Shelving {
   claim result.loads.size <= @shelves.size and result.overflow.size == subjects.size
   claim every i, load in result.loads {
     load.subject < subjects.size
-      and fits(load.length, subjects[load.subject].height, @shelves[i], @plan.limit)
+      and fits(load.length, @figures[load.subject].height, @shelves[i], @plan.limit)
   }
 
   claim every later in 0..result.loads.size {
@@ -161,18 +167,18 @@ pub fn Forecast.shelving_after(self, years: Years) -> Shelving {
     }
   }
 
-  claim every i, subject in subjects {
+  claim every i, subject in @figures {
     result.overflow[i] >= 0
       and shelved(result.loads, i) + result.overflow[i].units == subject.length_after(years).units
   }
 
   // So the three totals on the screen add up too.
   claim result.loads.sum(load => load.length.units) + result.overflow.sum(it => it.units)
-    == subjects.sum(subject => subject.length_after(years).units)
+    == @figures.sum(subject => subject.length_after(years).units)
 
   // The room that's shown for a section is what the shelves really take before it overflows.
   claim every i, section in @sections {
-    result.overflow[i].units == max(0, subjects[i].length_after(years).units - section.room.units)
+    result.overflow[i].units == max(0, @figures[i].length_after(years).units - section.room.units)
   }
 
   // A section lists just the shelves that are filled with its subject.
@@ -181,22 +187,22 @@ pub fn Forecast.shelving_after(self, years: Years) -> Shelving {
       section.usable.has(shelf)
         == (result.loads.get(at) is some(load)
           and load.subject == i
-          and subjects[i].height <= shelf.opening)
+          and @figures[i].height <= shelf.opening)
     }
   } by {
     load_is_in_section(result.loads, @shelves, @counts, at, i)
   }
 
-  pour.pour(@plan.collection.subjects, years, @shelves, @plan.limit, @counts)
+  pour.pour(@figures, years, @shelves, @plan.limit, @counts)
 }
 
 // No book is left in a box today, if there's any way at all to shelve them by the rules.
 pub proof fn shelves_everything_if_it_can(forecast: Forecast, other_way: [Load]) {
   spec plan = forecast.plan
-  claim if shelves_everything(other_way, plan.collection.subjects, forecast.shelves, plan.limit) {
+  claim if shelves_everything(other_way, forecast.figures, forecast.shelves, plan.limit) {
     every length in forecast.shelving_after(0).overflow { length == 0 }
   } by {
-    division_of(other_way, plan.collection.subjects, forecast.shelves, plan.limit)
+    division_of(other_way, forecast.figures, forecast.shelves, plan.limit)
   }
 }
 
@@ -207,7 +213,7 @@ pub proof fn by_growth_lasts_longest(forecast: Forecast, other: Division, years:
 
   require plan.spacing == :by_growth and years <= 100
 
-  claim if other.holds(plan.collection.subjects, years, forecast.shelves, plan.limit) {
+  claim if other.holds(forecast.figures, years, forecast.shelves, plan.limit) {
     every length in forecast.shelving_after(years).overflow { length == 0 }
   }
 }

@@ -1,6 +1,6 @@
 import ./bookcase { BayWidth, Bookcase }
 import ./collection { Collection, Growth, Length }
-import ./fixtures { finely_divided_plan, small_plan, subject, wall_case_plan }
+import ./fixtures { figures, finely_divided_plan, small_plan, subject, wall_case_plan }
 import ./floor { Floor, Room }
 import ./shelves { FillLimit }
 import ./spacing { Spacing }
@@ -24,7 +24,7 @@ test "a section that's exactly full hasn't run out until the year after" {
 }
 
 test "a subject that's too long today has run out, even if it's shrinking" {
-  expect years_until_overflow(subject("1", 5, growth: -1), 4) == 0
+  expect years_until_overflow(figures(5, growth: -1), 4) == 0
 }
 
 test "with no route, everything overflows at once" {

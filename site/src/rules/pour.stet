@@ -1,6 +1,6 @@
 // Pours the subjects onto the shelves. The page's three rules are claimed here, and they hold
 // however many shelves each subject is offered, so they don't depend on the search in spacing.stet.
-import ./collection { Subject, Years }
+import ./collection { Figures, Years }
 import ./shelves { FillLimit, Shelf, room_on }
 import ./units { Feet, Height }
 
@@ -72,13 +72,13 @@ pub proof fn load_is_in_section(
 }
 
 // How much of a subject these shelves have no room for, in hundredths of a foot.
-pub spec fn shortfall(subject: Subject, years: Years, shelves: [Shelf], limit: FillLimit) -> Int {
+pub spec fn shortfall(subject: Figures, years: Years, shelves: [Shelf], limit: FillLimit) -> Int {
   max(0, subject.length_after(years).units - room_on(shelves, subject.height, limit))
 }
 
 // Gives each subject the next `counts[i]` shelves, for the length that it has after `years`.
 pub fn pour(
-  subjects: [Subject],
+  subjects: [Figures],
   years: Years,
   shelves: [Shelf],
   limit: FillLimit,

@@ -25,9 +25,9 @@ pub fn rows_of(forecast: Forecast) -> List<Row> {
     place: section.index,
     call: section.subject.call,
     name: section.subject.name,
-    length: section.subject.length,
-    growth: section.subject.growth,
-    height: section.subject.height,
+    length: section.figures.length,
+    growth: section.figures.growth,
+    height: section.figures.height,
     location: forecast.location(section),
     shelves: section.usable.size,
     skipped: section.skipped,

@@ -2,7 +2,7 @@
 // for each new subject if the spacing is even, and then it shares out what's left. Lengths here are
 // in hundredths of a foot.
 import json { Json }
-import ./collection { Subject, Years }
+import ./collection { Figures, Years }
 import ./division {
   Division, boxes_no_book_needlessly, can_hold, gives_first_shelves, is_new, room_of,
 }
@@ -46,7 +46,7 @@ type Request { room_before: List<Int>, length: Amount, weight: Amount, promised:
 
 // The number of shelves in each subject's section, including any that it skips.
 pub fn shelf_counts(
-  subjects: [Subject],
+  subjects: [Figures],
   shelves: [Shelf],
   limit: FillLimit,
   spacing: Spacing,
@@ -93,7 +93,7 @@ pub fn shelf_counts(
   counts
 }
 
-// Gives each subject the fewest shelves that have the room it was promised. Subject `i` has those
+// Gives each subject the fewest shelves that have the room it was promised. Figures `i` has those
 // from `result[i]` up to `result[i + 1]`.
 fn cuts_for(requests: [Request]) -> List<Int> {
   proved require can_keep_promises(requests)
@@ -127,7 +127,7 @@ fn counts_for(requests: [Request]) -> List<Size> {
   counts
 }
 
-fn request_for(subject: Subject, shelves: [Shelf], limit: FillLimit, spacing: Spacing) -> Request {
+fn request_for(subject: Figures, shelves: [Shelf], limit: FillLimit, spacing: Spacing) -> Request {
   claim result.is_for(subject, shelves, limit)
   claim if spacing == :by_growth { result.weight == max(0, subject.growth.units) }
 
@@ -326,7 +326,7 @@ fn Request.low_runs(self) -> List<LowRun> {
 
 // A share by length is nothing to a subject that has no books yet. So each one that's growing is
 // promised the least room there is, which takes one shelf that's tall enough.
-fn promise_first_shelves(edit requests: List<Request>, subjects: [Subject]) {
+fn promise_first_shelves(edit requests: List<Request>, subjects: [Figures]) {
   spec today = promises(old requests)
   proved require can_keep_promises(requests) and is_for_today(requests, promises(requests))
   proved require subjects.size == requests.size

@@ -1,46 +1,42 @@
 import random
-import ./fixtures { shelves_of, subject }
+import ./fixtures { figures, shelves_of }
 import ./units { Feet, Height, Inches }
 
-fn counts(subjects: [Subject], openings: [Height], spacing: Spacing = :by_growth) -> List<Size> {
+fn counts(subjects: [Figures], openings: [Height], spacing: Spacing = :by_growth) -> List<Size> {
   shelf_counts(subjects, shelves_of(openings), 100, spacing)
 }
 
 test "the subject that grows three times as fast gets three times the spare shelves" {
-  subjects = [subject("1", 6, growth: 1), subject("2", 6, growth: 3), subject("3", 6, growth: -1)]
+  subjects = [figures(6, growth: 1), figures(6, growth: 3), figures(6, growth: -1)]
   expect counts(subjects, [12; 18]) == [5, 11, 2]
   expect counts(subjects, [12; 18], spacing: :evenly) == [6, 6, 6]
 }
 
 test "when tall books are hemmed in, the other subjects still share the rest" {
-  subjects = [
-    subject("1", 3, growth: 3, height: 14),
-    subject("2", 3, growth: 1),
-    subject("3", 3, growth: 2),
-  ]
+  subjects = [figures(3, growth: 3, height: 14), figures(3, growth: 1), figures(3, growth: 2)]
   expect counts(subjects, [14, 14, 12, 12, 12, 12, 12, 12, 12, 12]) == [2, 3, 5]
 }
 
 test "nobody is given more than a century of room" {
-  expect counts([subject("1", 3, growth: 0.06)], [12; 10]) == [3]
+  expect counts([figures(3, growth: 0.06)], [12; 10]) == [3]
 }
 
 test "when there are too few shelves, it's the end of the collection that overflows" {
-  expect counts([subject("1", 4), subject("2", 4), subject("3", 4)], [12; 3]) == [2, 1, 0]
+  expect counts([figures(4), figures(4), figures(4)], [12; 3]) == [2, 1, 0]
 }
 
 test "a few tall books don't push a long subject off the route" {
-  expect counts([subject("1", 5, height: 14), subject("2", 9)], [14, 12, 12, 12, 14]) == [1, 3]
+  expect counts([figures(5, height: 14), figures(9)], [14, 12, 12, 12, 14]) == [1, 3]
 }
 
 test "nor do two tall subjects, though either would still skip ahead if only the other stopped" {
-  subjects = [subject("1", 3, height: 14), subject("2", 3, height: 14), subject("3", 12)]
+  subjects = [figures(3, height: 14), figures(3, height: 14), figures(12)]
   expect counts(subjects, [12, 12, 12, 12, 14, 14]) == [0, 0, 4]
 }
 
 test "books that fit nowhere take no shelves" {
-  expect counts([subject("1", 5, growth: 1, height: 30), subject("2", 3)], [12, 12]) == [0, 1]
-  expect counts([subject("1", 5, growth: 1)], []) == [0]
+  expect counts([figures(5, growth: 1, height: 30), figures(3)], [12, 12]) == [0, 1]
+  expect counts([figures(5, growth: 1)], []) == [0]
   expect counts([], [12]).is_empty()
 }
 
@@ -50,7 +46,7 @@ test "a collection that's cut to fill hundreds of shelves exactly is all shelved
   spacing: Spacing,
 ) {
   var draw = random.new(seed)
-  var subjects = List<Subject>(), shelves = List<Shelf>()
+  var subjects = List<Figures>(), shelves = List<Shelf>()
   for _ in 0..40 {
     run = List.filled_by(1 + draw.below(20), bay => Shelf {
       stop: 0,
@@ -62,7 +58,7 @@ test "a collection that's cut to fill hundreds of shelves exactly is all shelved
 
     height = run[run.size - 1].opening
     length = run.sum(it => it.room_for(height, limit))
-    subjects.push(subject("1", length, growth: Feet.units(draw.below(300) - 100), height: height))
+    subjects.push(figures(length, growth: Feet.units(draw.below(300) - 100), height: height))
     shelves.extend(run)
   }
 
@@ -78,10 +74,9 @@ type SmallSubject { length: Few, growth: Few, is_tall: Bool }
 type SmallShelf { extra_feet: Few, is_tall: Bool }
 type SmallRow = List<SmallShelf> where it.size <= 14
 
-fn small_subjects(drawn: [SmallSubject]) -> List<Subject> {
+fn small_subjects(drawn: [SmallSubject]) -> List<Figures> {
   drawn.map(
-    it => subject(
-      "1",
+    it => figures(
       Feet.units(it.length * 170),
       growth: Feet.units(it.growth * 30),
       height: if it.is_tall { 14 } else { 10 },
@@ -108,7 +103,7 @@ fn every_division(total: Size) -> List<List<Size>> {
   divisions
 }
 
-fn overflows(subjects: [Subject], shelves: [Shelf], division: [Size], years: Int) -> List<Feet> {
+fn overflows(subjects: [Figures], shelves: [Shelf], division: [Size], years: Int) -> List<Feet> {
   List.filled_by(subjects.size, i => {
     start = division[..i].sum()
     room = shelves[start..start + division[i]].sum(it => it.room_for(subjects[i].height, 100))
@@ -116,7 +111,7 @@ fn overflows(subjects: [Subject], shelves: [Shelf], division: [Size], years: Int
   })
 }
 
-fn years_lasted(subjects: [Subject], shelves: [Shelf], division: [Size]) -> Int {
+fn years_lasted(subjects: [Figures], shelves: [Shelf], division: [Size]) -> Int {
   for years in 0..100 {
     if overflows(subjects, shelves, division, years).any(length => length > 0) { return years }
   }
@@ -147,7 +142,7 @@ test "no subject's overflow today could be less, unless another's were more" (
 }
 
 // A subject is only cut short by the end of the route, or by a shelf that's too low for it.
-fn stops_for_cause(subjects: [Subject], shelves: [Shelf], division: [Size]) -> Bool {
+fn stops_for_cause(subjects: [Figures], shelves: [Shelf], division: [Size]) -> Bool {
   left_over = overflows(subjects, shelves, division, 0)
   every i, it in subjects {
     left_over[i] == 0 or (shelves.get(division[..=i].sum())?.opening else 0) < it.height
@@ -170,7 +165,7 @@ test "no way of stopping tall books at low shelves leaves fewer feet in boxes to
   }
 }
 
-fn usable_counts(subjects: [Subject], shelves: [Shelf], division: [Size]) -> List<Int> {
+fn usable_counts(subjects: [Figures], shelves: [Shelf], division: [Size]) -> List<Int> {
   List.filled_by(subjects.size, i => {
     start = division[..i].sum()
     shelves[start..start + division[i]].count(it => subjects[i].height <= it.opening)
@@ -188,7 +183,7 @@ test "evenly, each new subject in turn gets one shelf, just if that boxes no mor
   }))
 
   // What would be in boxes if no subject were growing, and so none were owed a first shelf.
-  standing_still = subjects.map(it => Subject { ..it, growth: 0 })
+  standing_still = subjects.map(it => Figures { ..it, growth: 0 })
   for size in 0..=row.size {
     shelves = small_shelves(row[..size])
     boxed = overflows(subjects, shelves, shelf_counts(standing_still, shelves, 100, :evenly), 0)
@@ -223,8 +218,7 @@ test "a thousand subjects are spaced in seconds, whether or not they're tall and
   var draw = random.new(1)
   subjects = List.filled_by(
     1000,
-    _ => subject(
-      "1",
+    _ => figures(
       Feet.units(draw.below(100 * most_feet)),
       growth: Feet.units(draw.below(100) - 10),
       height: if draw.below(100) < tall_percent { 14 } else { 10 },
@@ -239,7 +233,7 @@ test "a thousand subjects are spaced in seconds, whether or not they're tall and
 test "a thousand subjects, half of them new, are spaced in seconds, and the earliest get the shelves" {
   set_time_limit(60s)
   spare = each(0, 123, 500)
-  subjects = List.filled_by(1000, i => subject("1", if i % 2 == 0 { 0 } else { 51 }, growth: 1))
+  subjects = List.filled_by(1000, i => figures(if i % 2 == 0 { 0 } else { 51 }, growth: 1))
   expect counts(subjects, List.filled(8500 + spare, 11), spacing: :evenly)
     == List.filled_by(1000, i => if i % 2 == 1 { 17 } else if i / 2 < spare { 1 } else { 0 })
 }

@@ -19,7 +19,7 @@ pub data Stretch { subject: Size, bay: Size, from: Size, to: Int, length: Feet =
 
 // The slot is the route's shelf at `at`, with what was poured onto that shelf.
 spec fn Slot.shows(self, forecast: Forecast, loads: [Load], at: Int) -> Bool {
-  subjects = forecast.plan.collection.subjects
+  subjects = forecast.figures
   forecast.shelves.get(at) == @shelf
     and @capacity == @shelf.capacity(forecast.plan.limit)
     and match @use {
@@ -61,8 +61,7 @@ pub fn stops_of(forecast: Forecast, shelving: Shelving) -> List<Stop> {
 
     use: Use = match shelving.loads.get(i) {
       none => :spare
-      some(load) if plan.collection.subjects[load.subject].height > shelf.opening =>
-        :skipped(load.subject)
+      some(load) if forecast.figures[load.subject].height > shelf.opening => :skipped(load.subject)
       some(load) => :books(load)
     }
 

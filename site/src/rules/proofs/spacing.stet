@@ -1,7 +1,7 @@
 // The terms and lemmas for the proof of the search.
 part of spacing
 
-spec fn Request.is_for(self, subject: Subject, shelves: [Shelf], limit: FillLimit) -> Bool {
+spec fn Request.is_for(self, subject: Figures, shelves: [Shelf], limit: FillLimit) -> Bool {
   @length == subject.length.units
     and @room_before.size == shelves.size + 1
     and every i, room in @room_before { room == room_on(shelves[..i], subject.height, limit) }
@@ -9,7 +9,7 @@ spec fn Request.is_for(self, subject: Subject, shelves: [Shelf], limit: FillLimi
 
 spec fn are_for(
   requests: [Request],
-  subjects: [Subject],
+  subjects: [Figures],
   shelves: [Shelf],
   limit: FillLimit,
 ) -> Bool {
@@ -70,7 +70,7 @@ spec fn keeps_promises(counts: [Size], requests: [Request]) -> Bool {
 // The next two lemmas go from the shelves themselves to the requests' running totals, and back.
 proof fn possible_if_held(
   requests: [Request],
-  subjects: [Subject],
+  subjects: [Figures],
   years: Years,
   shelves: [Shelf],
   limit: FillLimit,
@@ -86,7 +86,7 @@ proof fn possible_if_held(
 
 proof fn promises_are_kept(
   requests: [Request],
-  subjects: [Subject],
+  subjects: [Figures],
   shelves: [Shelf],
   limit: FillLimit,
   counts: [Size],
@@ -157,7 +157,7 @@ spec fn have_all_they_can(requests: [Request], count: Int) -> Bool {
 
 proof fn boxes_are_needed(
   requests: [Request],
-  subjects: [Subject],
+  subjects: [Figures],
   shelves: [Shelf],
   limit: FillLimit,
   counts: [Size],
@@ -184,7 +184,7 @@ proof fn boxes_are_needed(
 spec fn have_first_shelves(
   requests: [Request],
   today: [Int],
-  subjects: [Subject],
+  subjects: [Figures],
   count: Int,
 ) -> Bool {
   is_for_today(requests, today)
@@ -216,7 +216,7 @@ spec fn is_crowded_out(requests: [Request], today: [Int], index: Int) -> Bool {
 proof fn first_shelves_are_given(
   requests: [Request],
   today: [Int],
-  subjects: [Subject],
+  subjects: [Figures],
   shelves: [Shelf],
   limit: FillLimit,
   counts: [Size],
@@ -241,7 +241,7 @@ proof fn first_shelves_are_given(
 spec fn agree_on_room(
   requests: [Request],
   other: Division,
-  subjects: [Subject],
+  subjects: [Figures],
   shelves: [Shelf],
   limit: FillLimit,
 ) -> Bool {
@@ -301,7 +301,7 @@ proof fn can_reach_less(
 // By growth, and once today's books all have room, a thousand steps are a year.
 proof fn years_are_steps(
   requests: [Request],
-  subjects: [Subject],
+  subjects: [Figures],
   shelves: [Shelf],
   limit: FillLimit,
 ) {
