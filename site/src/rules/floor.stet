@@ -1,6 +1,7 @@
-// The room, the bookcases in it, and the order in which readers walk past them.
+// The room, the bookcases in it, and the two routes by which readers walk past them.
 import json { Json }
 import ./bookcase { Area, Bookcase, Side, max_room_feet }
+import ./kind { Kind, other_than }
 
 pub type RoomFeet = Int where 10 <= it <= max_room_feet, "Enter from 10 to 200 feet."
 
@@ -37,10 +38,12 @@ pub fn Refusal.explanation(self) -> Text {
   }
 }
 
+// `route` is the main route, which the regular books follow.
 pub type Floor {
   pub readonly room: Room,
   pub readonly bookcases: Map<Int, Bookcase>,
   pub readonly route: List<Face>,
+  pub readonly oversize_route: List<Face> = [],
 }
   claim every _, standing in @bookcases { @room.holds(standing.area()) }
   // allow(slow-guard): A room has space for only so many bookcases.
@@ -53,6 +56,13 @@ pub type Floor {
   claim every later in 0..@route.size {
     every earlier in 0..later { @route[earlier] != @route[later] }
   }
+  // So does the oversize route, and no face is on both.
+  // allow(slow-guard): The routes have at most two faces for each bookcase.
+  claim every face in @oversize_route { is_among(face, @bookcases) and not @route.has(face) }
+  // allow(slow-guard): The route has at most two faces for each bookcase.
+  claim every later in 0..@oversize_route.size {
+    every earlier in 0..later { @oversize_route[earlier] != @oversize_route[later] }
+  }
 
 pub Floor is Json
 
@@ -62,7 +72,21 @@ fn is_among(face: Face, bookcases: Map<Int, Bookcase>) -> Bool {
 
 pub fn Floor.new(room: Room) -> Floor { Floor { room, bookcases: Map(), route: [] } }
 
-// Every face, whether or not the route passes it.
+pub fn Floor.route_for(self, kind: Kind) -> read List<Face> {
+  match kind {
+    :regular => @route
+    :oversize => @oversize_route
+  }
+}
+
+// The kind of books whose route passes this face, if either does.
+pub fn Floor.kind_at(self, face: Face) -> Kind? {
+  claim every kind: Kind { (result == kind) == @route_for(kind).has(face) }
+
+  Kind.all.first_where(kind => @route_for(kind).has(face))
+}
+
+// Every face, whether or not a route passes it.
 pub fn Floor.faces(self) -> List<Face> {
   var faces = List<Face>()
   for number, standing in @bookcases {
@@ -92,7 +116,7 @@ pub fn Floor.refusal(self, number: Int, proposed: Bookcase) -> Refusal? {
   none
 }
 
-// Adds, moves or changes a bookcase. If it loses its back, so does the route.
+// Adds, moves or changes a bookcase. If it loses its back, so do the routes.
 pub fn Floor.put(edit self, number: Int, proposed: Bookcase) {
   claim succeeds == (old @refusal(number, proposed) is none)
   claim if fails { identical(self, old self) } else { @bookcases.get(number) == proposed }
@@ -116,20 +140,47 @@ pub fn Floor.resize(edit self, room: Room) {
   @room = room
 }
 
-// Makes this face the route's last stop, unless it's a stop already.
-pub fn Floor.visit(edit self, face: Face) {
-  if is_among(face, @bookcases) and not @route.has(face) { @route.push(face) }
+// Makes this face a route's last stop, unless it's a stop already. It leaves the other route.
+pub fn Floor.visit(edit self, face: Face, kind: Kind) {
+  spec other = other_than(kind)
+  claim identical(@bookcases, old @bookcases) and @room == old @room
+  claim if is_among(face, @bookcases) and not (old self).route_for(kind).has(face) {
+    @route_for(kind) == (old self).route_for(kind) + [face]
+      and @route_for(other) == (old self).route_for(other).filter(it => it != face)
+  } else {
+    identical(self, old self)
+  }
+
+  if not is_among(face, @bookcases) or @route_for(kind).has(face) { return }
+  @skip(face)
+  match kind {
+    :regular => @route.push(face)
+    :oversize => @oversize_route.push(face)
+  }
 }
 
-// Takes this face off the route.
+// Takes this face off whichever route it's on.
 pub fn Floor.skip(edit self, face: Face) {
-  claim not @route.has(face)
+  claim not @route.has(face) and not @oversize_route.has(face)
+  claim @route == (old @route).filter(it => it != face)
+  claim @oversize_route == (old @oversize_route).filter(it => it != face)
   claim identical(@bookcases, old @bookcases) and @room == old @room
 
-  if @route.find(face) is some(stop) { @route.remove(stop) }
+  @route.retain(it => it != face)
+  @oversize_route.retain(it => it != face)
 }
 
-pub fn Floor.set_route(edit self, faces: [Face]) {
-  @route.clear()
-  for face in faces { @visit(face) }
+// The other route loses these faces, and no others.
+pub fn Floor.set_route(edit self, faces: [Face], kind: Kind = :regular) {
+  spec other = other_than(kind)
+  claim every face: Face {
+    @route_for(other).has(face) == ((old self).route_for(other).has(face) and not faces.has(face))
+  }
+
+  match kind {
+    :regular => @route.clear()
+    :oversize => @oversize_route.clear()
+  }
+
+  for face in faces { @visit(face, kind) }
 }

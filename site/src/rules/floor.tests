@@ -42,6 +42,37 @@ test "the route loses a face that's taken away, and keeps the others in order" {
   expect floor.route == [front(1)]
 }
 
+test "putting a face on one route takes it off the other" {
+  var floor = two_cases()
+  floor.visit(front(2), :oversize)
+  expect floor.route == [back(1), front(1)] and floor.oversize_route == [front(2)]
+  floor.set_route([front(1), front(3), front(2), front(1)], kind: :oversize)
+  expect floor.route == [back(1)] and floor.oversize_route == [front(1), front(2)]
+  floor.visit(front(1), :regular)
+  expect floor.route == [back(1), front(1)] and floor.oversize_route == [front(2)]
+  floor.set_route([])
+  expect floor.route.is_empty() and floor.oversize_route == [front(2)]
+}
+
+test "the oversize route loses a face that's taken away too" {
+  var floor = two_cases()
+  floor.set_route(copy floor.route, kind: :oversize)
+  floor.put(1, plain_case(2, [12]))
+  expect floor.oversize_route == [front(2), front(1)]
+  floor.remove(2)
+  expect floor.oversize_route == [front(1)]
+}
+
+test "a saved oversize route isn't read if it shares, repeats or invents a face" {
+  var floor = two_cases()
+  floor.visit(front(2), :oversize)
+  saved = json.encode(floor)
+  expect json.try_decode<Floor>(saved) == floor
+  faults: [[Face]] = [[front(1)], [front(2), front(2)], [back(2)]]
+  faces = faults[each(0..3)]
+  expect json.try_decode<Floor>(saved.replace(json.encode([front(2)]), json.encode(faces))) is none
+}
+
 test "a saved floor that breaks a rule isn't read" {
   saved = json.encode(two_cases())
   expect json.try_decode<Floor>(saved) == two_cases()

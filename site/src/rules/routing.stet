@@ -46,11 +46,12 @@ pub fn redrawn(route: [Face], drawn: [Face]) -> List<Face> {
   before + drawn + after
 }
 
+// The faces that are on neither route.
 pub fn left_out(floor: Floor) -> List<Face> {
-  floor.faces().filter(face => not floor.route.has(face))
+  floor.faces().filter(face => floor.kind_at(face) is none)
 }
 
-// Puts the faces that have been left out on the route, where they lengthen the walk least. A
+// Puts the faces that have been left out on the main route, where they lengthen the walk least. A
 // bookcase's two sides go in together, since walking one alone strands the reader at its far end.
 pub fn work_in(edit floor: Floor) {
   for face in left_out(floor) {

@@ -31,3 +31,12 @@ test "a range that was left out is worked back in between its neighbors" {
   work_in(edit floor)
   expect floor.route == whole.route
 }
+
+test "only a face that's on neither route is left out, and it's worked into the main one" {
+  var floor = small_plan().floor
+  floor.visit(back(1), :oversize)
+  floor.skip(front(1))
+  expect left_out(floor) == [front(1)]
+  work_in(edit floor)
+  expect floor.route == [front(1), front(2)] and floor.oversize_route == [back(1)]
+}

@@ -50,7 +50,7 @@ pub view RouteEditor() {
           <button
             class="small"
             aria-label="Go next to {face.name()}"
-            on.click={planner.change(plan => plan.floor.visit(face))}
+            on.click={planner.change(plan => plan.floor.visit(face, :regular))}
           >
             {face.name()}
           </button>
