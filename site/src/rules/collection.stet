@@ -1,6 +1,7 @@
 // The library's subjects, which are always in call number order.
 import json { Json }
 import ./call_number { CallNumber, filing_key }
+import ./kind { Kind }
 import ./units { Feet, Height }
 
 pub type Name = Text where not it.is_blank(), "Enter a name."
@@ -12,8 +13,8 @@ pub type Growth = Feet where -100_000 <= it <= 100_000, "Enter from -100,000 to 
 // A number of years after the collection was measured.
 pub type Years = Int where 0 <= it <= 1_000
 
-// All that the shelving needs to know of a subject. `height` is that of its tallest books.
-pub data Figures { length: Length, growth: Growth, height: Height }
+// A subject's books of one kind. `height` is that of the tallest.
+pub data Figures is Json { length: Length, growth: Growth, height: Height }
 
 // The books' length in hundredths of a foot, worked out a year at a time. Each year adds their
 // growth, but no more can be discarded than is there.
@@ -29,16 +30,39 @@ pub fn Figures.length_after(self, years: Years) -> Feet {
   max(0, @length + @growth * years)
 }
 
+// The first three figures are those of the regular books, and `oversize` is in addition to them.
 pub data Subject is Json {
   call: CallNumber,
   name: Name,
   length: Length,
   growth: Growth,
   height: Height,
+  oversize: Figures? = none,
 }
 
-pub fn Subject.figures(self) -> Figures {
-  Figures { length: @length, growth: @growth, height: @height }
+// With no length and no growth, the height decides nothing.
+const no_books = Figures { length: 0, growth: 0, height: 1 }
+
+pub fn Subject.figures(self, kind: Kind) -> Figures {
+  match kind {
+    :regular => Figures { length: @length, growth: @growth, height: @height }
+    :oversize => @oversize else no_books
+  }
+}
+
+// Whether the subject is listed among the sections of this kind.
+pub fn Subject.is_listed_as(self, kind: Kind) -> Bool {
+  match kind {
+    :regular => @oversize is none or @length != 0 or @growth != 0
+    :oversize => @oversize is not none
+  }
+}
+
+pub fn Subject.section_name(self, kind: Kind) -> Text {
+  match kind {
+    :regular => @name
+    :oversize => "Oversize {@name}"
+  }
 }
 
 pub type Collection { pub readonly subjects: List<Subject> }
@@ -111,10 +135,18 @@ pub fn Collection.remove(edit self, subject: Subject) {
   @subjects.remove(@subjects.find(subject) else fail Outdated {})
 }
 
-pub fn Collection.figures(self) -> List<Figures> { @subjects.map(subject => subject.figures()) }
+pub fn Collection.figures(self, kind: Kind) -> List<Figures> {
+  @subjects.map(subject => subject.figures(kind))
+}
 
+pub fn Collection.has_oversize(self) -> Bool { @subjects.any(it => it.oversize is not none) }
+
+// The length of all the books, of both kinds.
 pub fn Collection.length_after(self, years: Years) -> Feet {
-  claim result.units == @subjects.sum(subject => subject.figures().length_after(years).units)
+  claim result.units
+    == @subjects.sum(it => it.figures(:regular).length_after(years).units)
+      + @subjects.sum(it => it.figures(:oversize).length_after(years).units)
 
-  @subjects.sum(subject => subject.figures().length_after(years))
+  @subjects.sum(it => it.figures(:regular).length_after(years))
+    + @subjects.sum(it => it.figures(:oversize).length_after(years))
 }

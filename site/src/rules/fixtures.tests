@@ -5,6 +5,7 @@ import ./call_number { CallNumber }
 import ./collection { Collection, Figures, Growth, Length, Subject }
 import ./floor { Face, Floor, Room }
 import ./plan { Plan }
+import ./sample
 import ./shelves { Shelf }
 import ./units { Feet, Height, Inches }
 
@@ -76,6 +77,48 @@ pub fn third_floor(law: Length = 20) -> Plan {
   Plan { ..wall_case_plan(subjects), name: "Third floor" }
 }
 
+// Both subjects have oversize books, whose route is 2A, with six 16-inch shelves of 2.55 feet.
+pub fn art_and_science(
+  science: Figures = figures(3, growth: 0.25, height: 13),
+  art: Figures = figures(6, growth: 1, height: 15),
+) -> Plan {
+  var plan = wall_case_plan([
+    Subject { call: "500", name: "Science", length: 30, growth: 1, height: 10, oversize: science },
+    Subject { call: "700", name: "Art", length: 20, growth: 1, height: 10, oversize: art },
+  ])
+  plan.floor.put(2, Bookcase { ..plain_case(2, [16; 3]), x: 20, y: 6 })
+  plan.floor.visit(front(2), :oversize)
+  Plan { ..plan, name: "Third floor" }
+}
+
+pub const atlases = Subject {
+  ..subject("912", 0),
+  name: "Atlases",
+  oversize: figures(2, height: 16),
+}
+
+// The sample, with the tall books of Science and Art on 8B.
+pub fn split_sample() -> Plan {
+  var plan = sample.plan(2027)
+  (science, art) = (copy plan.collection.subjects[5], copy plan.collection.subjects[8])
+  plan.floor.visit(back(8), :oversize)
+  plan.collection.put(
+    Subject { ..science, length: 62, growth: 2.5, oversize: figures(2, growth: 0.1, height: 13) },
+    replacing: science,
+  )
+  plan.collection.put(
+    Subject {
+      ..art,
+      length: 100,
+      growth: 3,
+      height: 11,
+      oversize: figures(12, growth: 0.4, height: 14.5),
+    },
+    replacing: art,
+  )
+  plan
+}
+
 // Five unlike bookcases, walked in any order and with one side left out, and six subjects that
 // nearly fill them.
 pub fn scrambled_plan(seed: u32) -> Plan {
@@ -112,6 +155,30 @@ pub fn scrambled_plan(seed: u32) -> Plan {
     collection: Collection(subjects),
     floor,
   }
+}
+
+// The same, with two sides on the oversize route. Most subjects have oversize books, and some have
+// no others.
+pub fn scrambled_two_routes(seed: u32) -> Plan {
+  var plan = scrambled_plan(seed), draw = random.new(seed)
+  var faces = plan.floor.faces()
+  draw.shuffle(edit faces)
+  plan.floor.set_route(faces[1..3], kind: :oversize)
+  plan.collection = Collection(plan.collection.subjects.map(it => {
+    oversize = figures(
+      Feet.units(200 * draw.below(4)),
+      growth: Feet.units(20 * draw.below(5) - 20),
+      height: Inches.units(100 + 20 * draw.below(3)),
+    )
+
+    match draw.below(4) {
+      0 => it
+      1 => Subject { ..it, length: 0, growth: 0, oversize }
+      else => Subject { ..it, oversize }
+    }
+  }))
+
+  plan
 }
 
 // A whole floor of a central library: 80 ranges with 8,960 shelves, and 100 subjects.

@@ -72,7 +72,7 @@ fn is_among(face: Face, bookcases: Map<Int, Bookcase>) -> Bool {
 
 pub fn Floor.new(room: Room) -> Floor { Floor { room, bookcases: Map(), route: [] } }
 
-pub fn Floor.route_for(self, kind: Kind) -> read List<Face> {
+pub fn Floor.route_for(self, kind: Kind) -> [Face] {
   match kind {
     :regular => @route
     :oversize => @oversize_route

@@ -1,4 +1,5 @@
-// What follows from a plan: each subject's section of the shelves, and when it runs out of room.
+// What follows from a plan along one of its routes: each subject's section of the shelves, and when
+// it runs out of room.
 import ./call_number { filing_key }
 import ./collection { Figures, Subject, Years }
 import ./division {
@@ -6,17 +7,20 @@ import ./division {
   shelves_everything,
 }
 import ./floor { Face }
+import ./kind { Kind }
 import ./plan { Plan }
 import ./pour { Load, Shelving, fits, load_is_in_section, offered, shelved, start_of }
 import ./shelves { Shelf, along_route, comes_before, is_on, room_on }
 import ./spacing { shelf_counts }
 import ./units { Feet }
 
-// The shelves that are set aside for one subject. `index` is the subject's place in the collection.
-// `usable` lists the shelves that are tall enough, and `skipped` counts the others. `runs_out` is
-// the first year in which the books don't all fit.
+// The shelves that are set aside for one subject's books of one kind, whose `figures` these are.
+// `index` is the subject's place in the collection. `usable` lists the shelves that are tall
+// enough, and `skipped` counts the others. `runs_out` is the first year in which the books don't
+// all fit.
 pub data Section {
-  key index: Size,
+  index: Size,
+  kind: Kind,
   subject: Subject,
   figures: Figures,
   usable: List<Shelf>,
@@ -25,16 +29,22 @@ pub data Section {
   runs_out: Int?,
 }
 
+pub fn Section.name(self) -> Text { @subject.section_name(@kind) }
+
+// No other section on either route has the same.
+pub fn Section.id(self) -> (Kind, Size) { (@kind, @index) }
+
 // A subject that's being weeded may be out of room today, and fit again later.
 pub fn Section.is_out_of_room(self, years: Years) -> Bool { @figures.length_after(years) > @room }
 
 pub fn year_or_never(runs_out: Int?) -> Text { runs_out.map(year => "{year}") else "Never" }
 
 // The section's figures are those of the plan's subject at `index`, on this run of shelves.
-spec fn Section.describes(self, plan: Plan, index: Int, run: [Shelf]) -> Bool {
+spec fn Section.describes(self, plan: Plan, kind: Kind, index: Int, run: [Shelf]) -> Bool {
   @index == index
+    and @kind == kind
     and plan.collection.subjects.get(index) == @subject
-    and @figures == @subject.figures()
+    and @figures == @subject.figures(kind)
     and @usable == run.filter(shelf => @figures.height <= shelf.opening)
     and @usable.size + @skipped == run.size
     and @room.units == room_on(run, @figures.height, plan.limit)
@@ -52,24 +62,29 @@ spec fn is_first_overflow(first: Int?, today: Int, subject: Figures, room: Feet)
   }
 }
 
+// Every subject has its figures and its section here, at its place in the collection, even if it
+// has no books of this kind.
 pub type Forecast {
   pub readonly plan: Plan,
+  pub readonly kind: Kind,
   pub readonly figures: List<Figures>,
   pub readonly shelves: List<Shelf>,
   pub readonly sections: List<Section>,
   counts: List<Size>,
 }
   claim @counts.size == @plan.collection.subjects.size and @figures.size == @counts.size
-  claim every i, subject in @plan.collection.subjects { @figures[i] == subject.figures() }
-  claim every shelf in @shelves { is_on(shelf, @plan.floor) }
+  claim every i, subject in @plan.collection.subjects { @figures[i] == subject.figures(@kind) }
+  claim every shelf in @shelves { is_on(shelf, @plan.floor, @kind) }
   claim every shelf: Shelf {
-    if is_on(shelf, @plan.floor) { @shelves.has(shelf) }
+    if is_on(shelf, @plan.floor, @kind) { @shelves.has(shelf) }
   }
   claim every later in 0..@shelves.size {
     every earlier in 0..later { comes_before(@shelves[earlier], @shelves[later]) }
   }
   claim @sections.size == @counts.size
-  claim every i, section in @sections { section.describes(@plan, i, offered(@shelves, @counts, i)) }
+  claim every i, section in @sections {
+    section.describes(@plan, @kind, i, offered(@shelves, @counts, i))
+  }
   claim if can_hold(@figures, 0, @shelves, @plan.limit) {
     every section in @sections { section.figures.length <= section.room }
   }
@@ -83,37 +98,47 @@ pub type Forecast {
   }
   claim boxes_no_book_needlessly(@counts, @figures, @shelves, @plan.limit)
 
-pub fn Forecast.new(plan: Plan) -> Forecast {
-  claim identical(result.plan, plan)
+pub fn Forecast.new(plan: Plan, kind: Kind = :regular) -> Forecast {
+  claim identical(result.plan, plan) and result.kind == kind
   claim never panics
   claim terminates
 
-  figures = plan.collection.figures()
-  shelves = along_route(plan.floor)
+  figures = plan.collection.figures(kind)
+  shelves = along_route(plan.floor, kind)
   counts = shelf_counts(figures, shelves, plan.limit, plan.spacing)
-  Forecast { plan, figures, shelves, sections: sections_of(plan, shelves, counts), counts }
+  Forecast {
+    plan,
+    kind,
+    figures,
+    shelves,
+    sections: sections_of(plan, kind, shelves, counts),
+    counts,
+  }
 }
 
-fn sections_of(plan: Plan, shelves: [Shelf], counts: [Size]) -> List<Section> {
+fn sections_of(plan: Plan, kind: Kind, shelves: [Shelf], counts: [Size]) -> List<Section> {
   require counts.size == plan.collection.subjects.size
   proved require counts.sum() <= shelves.size <= 1 << 48
   claim never panics
   claim result.size == counts.size
-  claim every i, section in result { section.describes(plan, i, offered(shelves, counts, i)) }
+  claim every i, section in result {
+    section.describes(plan, kind, i, offered(shelves, counts, i))
+  }
 
   var sections = List<Section>(), start = 0
   for index, subject in plan.collection.subjects {
     invariant start == start_of(counts, index)
     invariant every i, section in sections {
-      section.describes(plan, i, offered(shelves, counts, i))
+      section.describes(plan, kind, i, offered(shelves, counts, i))
     }
 
-    figures = subject.figures()
+    figures = subject.figures(kind)
     usable = shelves[start..start + counts[index]].filter(shelf => figures.height <= shelf.opening)
     room = usable.sum(shelf => shelf.capacity(plan.limit))
     runs_out = years_until_overflow(figures, room).map(years => plan.year + years)
     sections.push(Section {
       index,
+      kind,
       subject,
       figures,
       usable,
@@ -258,7 +283,13 @@ pub proof fn first_year_is_first_overflow(forecast: Forecast, years: Years) {
   }
 }
 
-pub fn Forecast.face_of(self, shelf: Shelf) -> Face { @plan.floor.route[shelf.stop] }
+pub fn Forecast.listed_sections(self) -> List<Section> {
+  @sections.filter(section => section.subject.is_listed_as(@kind))
+}
+
+pub fn Forecast.route(self) -> [Face] { @plan.floor.route_for(@kind) }
+
+pub fn Forecast.face_of(self, shelf: Shelf) -> Face { @route()[shelf.stop] }
 
 // The faces where a section begins and ends, as in "3A to 4B".
 pub fn Forecast.location(self, section: Section) -> Text {

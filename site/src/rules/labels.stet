@@ -15,7 +15,7 @@ spec fn is_at(section: Section, stop: Int) -> Bool {
 
 // The label is for this stop's face, and names just the sections that have a shelf there.
 spec fn Label.is_for(self, forecast: Forecast, stop: Int) -> Bool {
-  forecast.plan.floor.route.get(stop) == @face
+  forecast.route().get(stop) == @face
     and @entries.map(entry => entry.section)
       == forecast.sections.filter(section => is_at(section, stop))
 }
@@ -32,10 +32,10 @@ spec fn is_used(forecast: Forecast, stop: Int) -> Bool {
 
 // In walking order. A face that has no subject has no label.
 pub fn labels_of(forecast: Forecast) -> List<Label> {
-  claim are_labels_before(result, forecast, forecast.plan.floor.route.size)
+  claim are_labels_before(result, forecast, forecast.route().size)
 
   var labels = List<Label>()
-  for stop, face in forecast.plan.floor.route {
+  for stop, face in forecast.route() {
     invariant are_labels_before(labels, forecast, stop)
 
     entries = entries_at(forecast, stop)
@@ -50,10 +50,9 @@ pub fn labels_of(forecast: Forecast) -> List<Label> {
 pub proof fn labels_name_the_books(forecast: Forecast, years: Years, at: Size) {
   claim if forecast.shelving_after(years).loads.get(at) is some(load) and load.length > 0 {
     any label in labels_of(forecast) {
-      label.face == forecast.plan.floor.route[forecast.shelves[at].stop]
-        and any entry in label.entries {
-          entry.section.subject == forecast.plan.collection.subjects[load.subject]
-        }
+      label.face == forecast.route()[forecast.shelves[at].stop] and any entry in label.entries {
+        entry.section.subject == forecast.plan.collection.subjects[load.subject]
+      }
     }
   }
 
@@ -66,7 +65,7 @@ pub proof fn labels_name_the_books(forecast: Forecast, years: Years, at: Size) {
 }
 
 proof fn is_named(labels: [Label], forecast: Forecast, section: Section, stop: Size) {
-  spec route = forecast.plan.floor.route
+  spec route = forecast.route()
 
   require are_labels_before(labels, forecast, route.size)
   require stop < route.size and forecast.sections.has(section) and is_at(section, stop)

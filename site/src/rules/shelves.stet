@@ -1,6 +1,7 @@
-// A floor's shelves, in the order that a reader meets them.
+// A route's shelves, in the order that a reader meets them.
 import ./bookcase { BayWidth }
 import ./floor { Floor }
+import ./kind { Kind }
 import ./units { Feet, Height }
 
 // The percentage of a shelf's width that books may take.
@@ -35,21 +36,30 @@ pub spec fn comes_before(a: Shelf, b: Shelf) -> Bool {
 }
 
 // The shelf is one of those that the route passes, and has its bookcase's real measurements.
-pub spec fn is_on(shelf: Shelf, floor: Floor) -> Bool {
-  shelf.stop < floor.route.size
-    and floor.bookcases.get(floor.route[shelf.stop].number) is some(standing)
+pub spec fn is_on(shelf: Shelf, floor: Floor, kind: Kind) -> Bool {
+  shelf.stop < floor.route_for(kind).size
+    and floor.bookcases.get(floor.route_for(kind)[shelf.stop].number) is some(standing)
     and shelf.bay < standing.bays
     and shelf.width == standing.bay_width
     and standing.openings.get(shelf.level) == shelf.opening
 }
 
 // The list has just the route's shelves that come before this place, in order.
-spec fn lists_up_to(shelves: [Shelf], floor: Floor, stop: Int, bay: Int, level: Int) -> Bool {
+spec fn lists_up_to(
+  shelves: [Shelf],
+  floor: Floor,
+  kind: Kind,
+  stop: Int,
+  bay: Int,
+  level: Int,
+) -> Bool {
   (every it in shelves {
-    is_on(it, floor) and (it.stop, it.bay, it.level) < (stop, bay, level)
+    is_on(it, floor, kind) and (it.stop, it.bay, it.level) < (stop, bay, level)
   })
     and (every it: Shelf {
-      if is_on(it, floor) and (it.stop, it.bay, it.level) < (stop, bay, level) { shelves.has(it) }
+      if is_on(it, floor, kind) and (it.stop, it.bay, it.level) < (stop, bay, level) {
+        shelves.has(it)
+      }
     })
     and every later in 0..shelves.size {
       every earlier in 0..later { comes_before(shelves[earlier], shelves[later]) }
@@ -57,28 +67,28 @@ spec fn lists_up_to(shelves: [Shelf], floor: Floor, stop: Int, bay: Int, level: 
 }
 
 // Readers go down each bay, and then on to the bay at its right.
-pub fn along_route(floor: Floor) -> List<Shelf> {
-  claim every shelf in result { is_on(shelf, floor) }
+pub fn along_route(floor: Floor, kind: Kind) -> List<Shelf> {
+  claim every shelf in result { is_on(shelf, floor, kind) }
   claim every later in 0..result.size {
     every earlier in 0..later { comes_before(result[earlier], result[later]) }
   }
 
   // None is missed.
   claim every shelf: Shelf {
-    if is_on(shelf, floor) { result.has(shelf) }
+    if is_on(shelf, floor, kind) { result.has(shelf) }
   }
 
   var shelves = List<Shelf>()
-  for stop, face in floor.route {
-    invariant lists_up_to(shelves, floor, stop, 0, 0)
+  for stop, face in floor.route_for(kind) {
+    invariant lists_up_to(shelves, floor, kind, stop, 0, 0)
 
     standing = floor.bookcase_of(face)
     for bay in 0..standing.bays {
       // The bays to the left of this one are done.
-      invariant lists_up_to(shelves, floor, stop, bay, 0)
+      invariant lists_up_to(shelves, floor, kind, stop, bay, 0)
 
       for level, opening in standing.openings {
-        invariant lists_up_to(shelves, floor, stop, bay, level)
+        invariant lists_up_to(shelves, floor, kind, stop, bay, level)
 
         shelves.push(Shelf { stop, bay, level, width: standing.bay_width, opening })
       }

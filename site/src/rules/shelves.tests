@@ -7,7 +7,8 @@ test "shelves go by the route, then from left to right, and then from the top do
   floor.put(1, Bookcase { ..plain_case(2, [10, 14]), is_double_sided: true })
   floor.put(2, Bookcase { ..plain_case(1, [18]), x: 10, bay_width: 30 })
   floor.set_route([front(2), back(1)])
-  expect along_route(floor).map(it => "{it.stop} {it.bay} {it.level}: {it.width} by {it.opening}")
+  expect along_route(floor, :regular)
+      .map(it => "{it.stop} {it.bay} {it.level}: {it.width} by {it.opening}")
     == [
       "0 0 0: 30 by 18.0",
       "1 0 0: 36 by 10.0",

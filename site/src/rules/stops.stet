@@ -38,7 +38,7 @@ spec fn Slot.shows(self, forecast: Forecast, loads: [Load], at: Int) -> Bool {
 spec fn Stop.shows(self, forecast: Forecast, loads: [Load], place: Int, count: Int) -> Bool {
   require 0 <= count <= forecast.shelves.size
 
-  forecast.plan.floor.route.get(place) == @face
+  forecast.route().get(place) == @face
     and forecast.plan.floor.bookcases.get(@face.number) == @bookcase
     and @slots.map(slot => slot.shelf)
       == forecast.shelves[..count].filter(shelf => shelf.stop == place)
@@ -48,14 +48,14 @@ spec fn Stop.shows(self, forecast: Forecast, loads: [Load], place: Int, count: I
 }
 
 pub fn stops_of(forecast: Forecast, shelving: Shelving) -> List<Stop> {
-  claim result.size == forecast.plan.floor.route.size
+  claim result.size == forecast.route().size
   claim every place, stop in result {
     stop.shows(forecast, shelving.loads, place, forecast.shelves.size)
   }
 
   plan = forecast.plan
   var stops =
-    plan.floor.route.map(face => Stop { face, bookcase: plan.floor.bookcase_of(face), slots: [] })
+    forecast.route().map(face => Stop { face, bookcase: plan.floor.bookcase_of(face), slots: [] })
   for i, shelf in forecast.shelves {
     invariant every place, stop in stops { stop.shows(forecast, shelving.loads, place, i) }
 

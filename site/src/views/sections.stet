@@ -22,7 +22,9 @@ pub view Sections() {
     </header>
     if planner.outlook.sections.is_empty() { <p class="muted">"There are no subjects yet."</p> }
     <ol>
-      for section in planner.outlook.sections { <li><SectionRow section={section}/></li> }
+      for section in planner.outlook.sections key section.id() {
+        <li><SectionRow section={section}/></li>
+      }
     </ol>
     <Settings/>
   </section>
