@@ -2,6 +2,7 @@
 import json { Json }
 import ./collection { Collection, Name }
 import ./floor { Floor, Room }
+import ./kind { Kind }
 import ./shelves { FillLimit }
 import ./spacing { Spacing }
 
@@ -24,4 +25,13 @@ pub fn Plan.empty(year: Year) -> Plan {
     collection: Collection(),
     floor: Floor(Room { width: 54, depth: 24 }),
   }
+}
+
+pub fn Plan.has_oversize(self) -> Bool {
+  @collection.has_oversize() or not @floor.oversize_route.is_empty()
+}
+
+// A plan that has nothing oversize has just "the route".
+pub fn Plan.route_name(self, kind: Kind) -> Str {
+  if kind == :regular and not @has_oversize() { "route" } else { kind.route_name }
 }

@@ -3,6 +3,7 @@ import ./bookcase { Bookcase }
 import ./collection { Years }
 import ./floor { Face }
 import ./forecast { Forecast }
+import ./kind { Kind }
 import ./pour { Load, Shelving }
 import ./shelves { Shelf }
 import ./units { Feet }
@@ -11,7 +12,7 @@ pub type Use = spare | skipped(subject: Size) | books(Load)
 
 pub data Slot { shelf: Shelf, capacity: Feet, use: Use }
 
-pub data Stop { key face: Face, bookcase: Bookcase, slots: List<Slot> }
+pub data Stop { key face: Face, kind: Kind, bookcase: Bookcase, slots: List<Slot> }
 
 // What one subject has in one bay. `from` and `to` count the face's shelves, and `room` is that of
 // the shelves between them that are tall enough.
@@ -39,6 +40,7 @@ spec fn Stop.shows(self, forecast: Forecast, loads: [Load], place: Int, count: I
   require 0 <= count <= forecast.shelves.size
 
   forecast.route().get(place) == @face
+    and @kind == forecast.kind
     and forecast.plan.floor.bookcases.get(@face.number) == @bookcase
     and @slots.map(slot => slot.shelf)
       == forecast.shelves[..count].filter(shelf => shelf.stop == place)
@@ -54,8 +56,13 @@ pub fn stops_of(forecast: Forecast, shelving: Shelving) -> List<Stop> {
   }
 
   plan = forecast.plan
-  var stops =
-    forecast.route().map(face => Stop { face, bookcase: plan.floor.bookcase_of(face), slots: [] })
+  var stops = forecast.route().map(face => Stop {
+    face,
+    kind: forecast.kind,
+    bookcase: plan.floor.bookcase_of(face),
+    slots: [],
+  })
+
   for i, shelf in forecast.shelves {
     invariant every place, stop in stops { stop.shows(forecast, shelving.loads, place, i) }
 

@@ -3,7 +3,7 @@ import json
 import locale
 import storage
 import extra/undo
-import ../rules/forecast { Forecast }
+import ../rules/outlook { Outlook }
 import ../rules/plan { Plan, Year }
 import ../rules/sample
 import ../rules/walk { legs_of }
@@ -25,8 +25,8 @@ live saved = storage.slot(
 )
 
 pub live current = @draft else @saved.value
-pub live saved_outlook = Forecast(@saved.value)
-pub live outlook = if @draft is some(shown) { Forecast(shown) } else { @saved_outlook }
+pub live saved_outlook = Outlook(@saved.value)
+pub live outlook = if @draft is some(shown) { Outlook(shown) } else { @saved_outlook }
 live floor = @current.floor
 pub live legs = legs_of(@floor)
 pub live can_undo = @history.can_undo()

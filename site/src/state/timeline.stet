@@ -1,4 +1,5 @@
 // The year that the page is showing, and what's on the shelves then.
+import ../rules/kind { both }
 import ../rules/stops { stops_of }
 import ./planner
 
@@ -11,7 +12,7 @@ pub var is_playing = false
 
 pub live year = planner.current.year + @years_on
 pub live shelving = planner.outlook.shelving_after(@years_on)
-pub live route_stops = stops_of(planner.outlook, @shelving)
+pub live route_stops = both(kind => stops_of(planner.outlook.of(kind), @shelving.of(kind)))
 
 pub fn go_to(years: YearsOn) {
   @is_playing = false

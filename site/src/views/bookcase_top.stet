@@ -51,7 +51,8 @@ pub view BookcaseTop(number: Int, standing: Bookcase, is_refused: Bool = false, 
 view FaceTop(face: Face, standing: Bookcase) {
   live edge = frontage_of(standing, face.side)
   live bay_length = F64(@edge.length) / F64(standing.bays)
-  live visit = timeline.route_stops.first_where(stop => stop.face == face)
+  live visit = timeline.route_stops.regular.first_where(stop => stop.face == face)
+    else timeline.route_stops.oversize.first_where(stop => stop.face == face)
 
   <g
     class="face"
@@ -74,7 +75,7 @@ view BookTops(stop: Stop) {
     x = F64(stretch.from) * @slice
     width = F64(stretch.to - stretch.from) * @slice
     filled = width * F64(stretch.length.units) / F64(stretch.room.units)
-    <g fill={colors.of_books.get(stretch.subject)}>
+    <g fill={colors.of_books.of(stop.kind).get(stretch.subject)}>
       <rect class="room" x={x} y="-0.9" width={width} height="0.8"/>
       <rect class="books" x={x} y="-0.9" width={filled} height="0.8"/>
       <rect class="texture" x={x} y="-0.9" width={filled} height="0.8" fill="url(#book-tops)"/>

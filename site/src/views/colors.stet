@@ -1,5 +1,7 @@
 // What color the books are drawn in.
 import ../rules/collection { Subject }
+import ../rules/forecast { Section }
+import ../rules/kind { both }
 import ../state/planner
 import ../state/timeline
 
@@ -53,13 +55,16 @@ live picked_out = if @has_pointer_moved {
 
 live is_picking = @picked_out is some(subject) and planner.current.collection.subjects.has(subject)
 
-// The color of each subject's books. Those that are out of room are red in either coloring.
-pub live of_books = planner.outlook.sections.map(section => {
+// The color of each subject's books of each kind.
+pub live of_books = both(kind => planner.outlook.of(kind).sections.map(it => color_of(it)))
+
+// A section that's out of room is red in either coloring.
+fn color_of(section: Section) -> Literal {
   if @is_picking and @picked_out != section.subject { return faded }
   years_left = section.runs_out.map(year => year - timeline.year)
   level = urgency(section.is_out_of_room(timeline.years_on), years_left)
   if @coloring == :years_left or level == :out { level.color } else { cloth(section.index) }
-})
+}
 
 pub fn color_by(choice: Coloring) { @coloring = choice }
 pub fn point_at(subject: Subject?) { @pointed_at = subject }

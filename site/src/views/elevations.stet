@@ -1,6 +1,8 @@
-// Every face on the route from the front, shelf by shelf. One unit of a drawing is an inch.
+// Every face on the routes from the front, shelf by shelf. One unit of a drawing is an inch.
 import icons { Icon }
 import ../rules/collection { Subject }
+import ../rules/kind { Kind }
+import ../rules/outlook { overflow_in }
 import ../rules/pour { Load }
 import ../rules/stops { Slot, Stop }
 import ../rules/units { Feet, Inches, show_feet, show_inches, show_opening }
@@ -36,13 +38,23 @@ pub view Elevations() {
     </header>
     <Patterns/>
     <Overflow/>
-    if timeline.route_stops.is_empty() {
-      <p class="muted">"Bookcases appear here once the route passes them."</p>
+    <Faces kind={:regular}/>
+    if planner.current.has_oversize() {
+      <h3>"The oversize shelves"</h3>
+      <Faces kind={:oversize}/>
     }
-    <div class="faces">
-      for stop in timeline.route_stops { <Elevation stop={stop}/> }
-    </div>
   </section>
+}
+
+view Faces(kind: Kind) {
+  if timeline.route_stops.of(kind).is_empty() {
+    <p class="muted">
+      "Bookcases appear here once the {planner.current.route_name(kind)} passes them."
+    </p>
+  }
+  <div class="faces">
+    for stop in timeline.route_stops.of(kind) { <Elevation stop={stop}/> }
+  </div>
 }
 
 view Patterns() {
@@ -61,13 +73,17 @@ view Patterns() {
 }
 
 view Overflow() {
-  if timeline.shelving.overflow.sum() == 0 { return }
+  if overflow_in(timeline.shelving) == 0 { return }
 
   <div class="overflow">
     <strong><Icon name={icons.package_open}/>"In boxes in {timeline.year}"</strong>
     <ul>
-      for i, length in timeline.shelving.overflow key i {
-        if length > 0 { <li>"{@subjects[i].name} " <b>{show_feet(length)}</b></li> }
+      for kind in Kind.all {
+        for i, length in timeline.shelving.of(kind).overflow key i {
+          if length > 0 {
+            <li>"{@subjects[i].section_name(kind)} " <b>{show_feet(length)}</b></li>
+          }
+        }
       }
     </ul>
   </div>
@@ -93,7 +109,7 @@ view Elevation(stop: Stop) {
         for i, slot in stop.slots key i {
           x = upright + slot.shelf.bay * (slot.shelf.width + upright)
           y = depth_of(@standing.openings[..slot.shelf.level])
-          <ShelfFront slot={slot} transform="translate({x} {y})"/>
+          <ShelfFront slot={slot} kind={stop.kind} transform="translate({x} {y})"/>
         }
       </svg>
     </div>
@@ -103,25 +119,30 @@ view Elevation(stop: Stop) {
   </figure>
 }
 
-view ShelfFront(slot: Slot, ...g) {
+view ShelfFront(slot: Slot, kind: Kind, ...g) {
   live opening = drawn_height(slot.shelf.opening)
 
-  <g class="shelf" data-tip={describe(slot, @subjects)} ...>
+  <g class="shelf" data-tip={describe(slot, kind, @subjects)} ...>
     <rect class="past-limit" width={slot.shelf.width} height={@opening}/>
     <rect class="opening" width={drawn_length(slot.capacity)} height={@opening}/>
     if slot.use is :skipped(_) {
       <rect class="skipped" width={slot.shelf.width} height={@opening} fill="url(#hatching)"/>
     }
     if slot.use is :books(load) {
-      <Books load={load} opening={@opening} shift={slot.shelf.bay * 5 + slot.shelf.level * 9}/>
+      <Books
+        load={load}
+        kind={kind}
+        opening={@opening}
+        shift={slot.shelf.bay * 5 + slot.shelf.level * 9}
+      />
     }
   </g>
 }
 
 // `shift` slides the pattern along, so that the shelves don't all look alike.
-view Books(load: Load, opening: F64, shift: Int) {
+view Books(load: Load, kind: Kind, opening: F64, shift: Int) {
   live width = drawn_length(load.length)
-  live height = drawn_height(@subjects[load.subject].height)
+  live height = drawn_height(@subjects[load.subject].figures(kind).height)
 
   <g transform="translate({-shift} {opening - @height})">
     <rect
@@ -129,19 +150,18 @@ view Books(load: Load, opening: F64, shift: Int) {
       x={shift}
       width={@width}
       height={@height}
-      fill={colors.of_books[load.subject]}
+      fill={colors.of_books.of(kind)[load.subject]}
     />
     <rect class="texture" x={shift} width={@width} height={@height} fill="url(#spines)"/>
   </g>
 }
 
-fn describe(slot: Slot, all: [Subject]) -> Text {
+fn describe(slot: Slot, kind: Kind, all: [Subject]) -> Text {
   opening = show_opening(slot.shelf.opening)
   match slot.use {
     :spare => "Spare, {opening}"
-    :skipped(i) => "{opening}, too low for {all[i].name} at {show_inches(all[i].height)}"
-    :books(load) =>
-      "{all[load.subject].name}: {show_feet(load.length)} of {show_feet(slot.capacity)}, {opening}"
+    :skipped(i) => "{opening}, too low for {all[i].section_name(kind)} at {show_inches(all[i].figures(kind).height)}"
+    :books(load) => "{all[load.subject].section_name(kind)}: {show_feet(load.length)} of {show_feet(slot.capacity)}, {opening}"
   }
 }
 

@@ -1,6 +1,6 @@
 import test_tabs { BrowserTab, css }
 import ../rules/collection { Collection }
-import ../rules/fixtures { small_plan, subject, wall_case_plan }
+import ../rules/fixtures { art_and_science, figures, small_plan, subject, wall_case_plan }
 import ../rules/plan { Plan }
 import ../steps { open_plan, open_small_plan }
 
@@ -67,4 +67,37 @@ test "a subject that's weeded back into its room is no longer shown as out of it
 
   tab.click("Years left")
   expect tab.attribute(css(".shelf:first-of-type .books"), "fill") == "#44809e"
+}
+
+test "the oversize shelves have their own heading, and their books have their own height" {
+  tab = open_plan(art_and_science())
+  expect tab.texts(css(".elevations :is(h3, figcaption)")) == [
+    "The shelves, as readers pass them",
+    "1A Science, Art",
+    "The oversize shelves",
+    "2A Science, Art",
+  ]
+  expect drawn(tab, 1, ".books", "height") == "13" and drawn(tab, 3, ".books", "height") == "15"
+  expect drawn(tab, 3, "", "data-tip") == "Oversize Art: 1.5 ft of 2.55 ft, 16-inch opening"
+  tab.type("Year", "10")
+  expect tab.texts(css(".overflow li")) == ["Oversize Science 0.4 ft", "Oversize Art 5.8 ft"]
+}
+
+test "an oversize shelf that's too low is skipped, and says for which books" {
+  var plan = art_and_science(art: figures(2, height: 17))
+  var standing = copy plan.floor.bookcase_of(plan.floor.oversize_route[0])
+  standing.openings = [16, 16, 17]
+  plan.floor.put(2, standing)
+  plan.collection = Collection(plan.collection.subjects[1..])
+  expect drawn(open_plan(plan), 1, "", "data-tip")
+    == "16-inch opening, too low for Oversize Art at 17 in"
+}
+
+test "the oversize heading is there only if the plan has oversize books or a route for them" {
+  expect not open_small_plan().is_visible("The oversize shelves")
+  var plan = art_and_science()
+  plan.floor.remove(2)
+  tab = open_plan(plan)
+  expect tab.is_visible("The oversize shelves")
+  expect tab.is_visible("Bookcases appear here once the oversize route passes them.")
 }

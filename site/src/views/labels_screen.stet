@@ -8,7 +8,7 @@ import ./colors { cloth }
 var shows_years = true
 
 pub view LabelsScreen() {
-  live cards = labels_of(planner.outlook)
+  live cards = labels_of(planner.outlook.of(:regular))
 
   // A file, or a plan that was saved earlier, may have a call number that the form would refuse.
   live faults = planner.current.collection.subjects.filter_map(subject => fault_in(subject.call))

@@ -28,12 +28,12 @@ pub view RouteLine(floor: Floor) {
 }
 
 pub view Signposts(floor: Floor) {
-  for (section, point) in signposts(floor, planner.outlook.sections) key section.index {
+  for (section, point) in signposts(floor, planner.outlook.sections()) key section.id() {
     words = match colors.coloring {
       :subjects => first_of(section.subject.call)
       :years_left => year_or_never(section.runs_out)
     }
-    <Sign point={point} words={words} color={colors.of_books.get(section.index)}/>
+    <Sign point={point} words={words} color={colors.of_books.of(section.kind).get(section.index)}/>
   }
 }
 
@@ -50,7 +50,7 @@ fn signposts(floor: Floor, sections: [Section]) -> List<(Section, Point)> {
   var posts = List<(Section, Point)>()
   for section in sections {
     shelf = section.usable.first() else continue
-    face = floor.route[shelf.stop]
+    face = floor.route_for(section.kind)[shelf.stop]
     lane = frontage_of(floor.bookcase_of(face), face.side).lane()
     point = lane[min(shelf.bay * shelf.width / 12, lane.size - 1)]
     is_clear = posts.all(((_, other)) => other.y != point.y or (other.x - point.x).abs() >= 2)

@@ -8,6 +8,8 @@ import ./colors
 import ./subject_dialog { add_subject, edit_subject }
 
 pub view Sections() {
+  live sections = planner.outlook.sections()
+
   <section class="panel sections" aria-label="Sections">
     <header class="panel-header">
       <h3>"When each section runs out"</h3>
@@ -20,9 +22,9 @@ pub view Sections() {
         <Icon name={icons.plus}/>
       </button>
     </header>
-    if planner.outlook.sections.is_empty() { <p class="muted">"There are no subjects yet."</p> }
+    if @sections.is_empty() { <p class="muted">"There are no subjects yet."</p> }
     <ol>
-      for section in planner.outlook.sections key section.id() {
+      for section in @sections key section.id() {
         <li><SectionRow section={section}/></li>
       }
     </ol>
@@ -55,12 +57,12 @@ view SectionRow(section: Section) {
     on.blur={@is_reached_by_keys = false}
   >
     <span class="call">{section.subject.call}</span>
-    <span class="name">{section.subject.name}</span>
+    <span class="name">{section.name()}</span>
     <span class="track">
       <span
         class="bar"
         style.width="{percent_of_timeline(@years_of_room)}%"
-        style.background-color={colors.of_books[section.index]}
+        style.background-color={colors.of_books.of(section.kind)[section.index]}
       ></span>
       <span class="spent" style.width="{percent_of_timeline(timeline.years_on)}%"></span>
     </span>

@@ -1,7 +1,7 @@
 import json
 import test_tabs { BrowserTab, css, role, wait }
-import ../rules/fixtures { small_plan, subject, third_floor, wall_case_plan }
-import ../steps { open_plan, open_small_plan }
+import ../rules/fixtures { art_and_science, small_plan, subject, third_floor, wall_case_plan }
+import ../steps { open_plan, open_small_plan, run_out_years, totals }
 
 with test_tabs
 
@@ -112,4 +112,47 @@ test "the focus that a mouse or a finger leaves on a subject never fades the oth
     tab.show()
     expect in_color(tab, 2) == [0, 1]
   }
+}
+
+test "oversize sections follow the regular ones, and count in the totals" {
+  tab = open_plan(art_and_science())
+  expect tab.texts(css(".section .name")) == ["Science", "Art", "Oversize Science", "Oversize Art"]
+  expect run_out_years(tab) == ["2038", "2038", "2036", "2032"]
+  expect totals(tab) == ["59 ft", "0 ft", "59 ft"]
+  tab.type("Year", "10")
+  expect totals(tab) == ["85.3 ft", "6.2 ft", "91.5 ft"]
+  expect tab.texts(css(".section.is-out .name")) == ["Oversize Science", "Oversize Art"]
+}
+
+// The colors of Science, Art, Oversize Science and Oversize Art. The floor plan and the shelves
+// have to agree.
+fn four_colors(tab: BrowserTab) -> List<Text> {
+  places = [(1, "first"), (1, "last"), (2, "first"), (2, "last")]
+  List.filled_by(4, i => {
+    (number, end) = places[i]
+    color = tab.attribute(css("#face-{number}-front .shelf:{end}-of-type .books"), "fill") else ""
+    expect tab.attribute(css("#bookcase-{number} .face > g:{end}-of-type"), "fill") == color
+    color
+  })
+}
+
+test "a subject's two sections share its color and are picked out together, but turn red apart" {
+  set_time_limit(120s)
+  (science, art, faded, red) = ("#3a7ca5", "#d9a036", "#a9a091", "#c62f22")
+  tab = open_plan(art_and_science())
+  expect four_colors(tab) == [science, art, science, art]
+
+  tab.focus("Add subject")
+  for _ in 0..2 {
+    tab.press("tab")
+    expect four_colors(tab) == [science, faded, science, faded]
+    tab.press("tab")
+    expect four_colors(tab) == [faded, art, faded, art]
+  }
+
+  tab.type("Year", "5")
+  tab.focus("Year")
+  expect four_colors(tab) == [science, art, science, red]
+  tab.hover(row("Oversize Art"))
+  expect four_colors(tab) == [faded, art, faded, red]
 }

@@ -39,7 +39,7 @@ pub view SubjectsScreen() {
 }
 
 fn download() {
-  Files.download(File([write_forecast(rows_of(planner.outlook))], "{planner.current.name}.csv"))
+  Files.download(File([write_forecast(rows_of(planner.outlook.of(:regular)))], "{planner.current.name}.csv"))
 }
 
 view Schedule() {
@@ -56,7 +56,7 @@ view Schedule() {
     column("room", "Room", width: 105),
   ]
   live rows = data_table.table(
-    rows_of(planner.outlook),
+    rows_of(planner.outlook.of(:regular)),
     row => "{row.place}",
     @columns,
     default_sort: "place",

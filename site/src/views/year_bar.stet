@@ -1,12 +1,13 @@
 // The year that's showing, and the collection's totals in that year.
 import icons { Icon }
+import ../rules/outlook { overflow_in, shelved_in }
 import ../rules/units { show_feet }
 import ../state/planner
 import ../state/timeline
 
 pub view YearBar() {
-  live shelved = timeline.shelving.loads.sum(load => load.length)
-  live overflow = timeline.shelving.overflow.sum()
+  live shelved = shelved_in(timeline.shelving)
+  live overflow = overflow_in(timeline.shelving)
 
   <div class="year-bar panel">
     <button
