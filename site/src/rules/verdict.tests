@@ -1,11 +1,13 @@
 import ./collection { Collection, Subject }
-import ./fixtures { small_plan, subject, wall_case_plan }
+import ./fixtures {
+  art_and_science, atlases, figures, front, small_plan, split_sample, subject, wall_case_plan,
+}
 import ./sample
 import ./spacing { Spacing }
 import ./units { Feet }
 
 fn said_of(plan: Plan) -> Text {
-  verdict = verdict_on(Forecast(plan))
+  verdict = verdict_on(Outlook(plan))
   "{verdict.headline}. {verdict.detail}"
 }
 
@@ -65,7 +67,86 @@ test "low shelves aren't blamed when there are too few shelves of any height" {
   expect said_of(holding([subject("1", 30, height: 15)])).ends_with("or raise the fill limit.")
 }
 
-// The test below reads the verdict as a librarian would, and then switches the spacing.
+test "the verdict takes in both routes" {
+  expect said_of(art_and_science())
+    == "Oversize Art will run out of room first, in 2032. That's so whether the spare room is shared by growth or evenly."
+  expect said_of(split_sample()).starts_with("Atlases will run out of room first, in 2039.")
+
+  // Evenly, regular Art runs out in 2036, and these oversize books never do.
+  expect said_of(art_and_science(science: figures(3), art: figures(6)))
+    == "Science and Art will run out of room first, in 2038. That's 2 years later than if the spare room were shared evenly."
+
+  // By growth, Oversize Science has 5 shelves, or 12.75 feet. Evenly, it has 3, or 7.65 feet.
+  expect said_of(art_and_science(science: figures(2, growth: 2), art: figures(2)))
+    == "Oversize Science will run out of room first, in 2033. That's 3 years later than if the spare room were shared evenly."
+}
+
+test "a subject's two sections aren't taken for each other when the spacing changes who runs out" {
+  // By growth, regular Science runs out in 2038. Evenly, it's Oversize Science, on three shelves.
+  var plan = art_and_science()
+  plan.collection = Collection([
+    Subject { ..subject("500", 66, growth: 0.5), oversize: figures(2.2, growth: 0.5) },
+    Subject { ..atlases, oversize: figures(2.2) },
+  ])
+  expect said_of(plan)
+    == "Class 500 will run out of room first, in 2038. The year is the same whether the spare room is shared by growth or evenly."
+}
+
+test "advice about books in boxes says which route is short" {
+  expect said_of(art_and_science(art: figures(6, growth: 1, height: 17)))
+    == "6 ft of books have no shelf in 2027. Oversize Art will need 17-inch openings, and the oversize route has none."
+  expect said_of(art_and_science(art: figures(11)))
+    == "0.8 ft of books have no shelf in 2027. Add a bookcase to the oversize route, or raise the fill limit."
+
+  var plan = art_and_science()
+  plan.collection.put(subject("900", 21))
+  expect said_of(plan)
+    == "0.6 ft of books have no shelf in 2027. Add a bookcase to the main route, or raise the fill limit."
+  plan.collection.put(Subject { ..atlases, oversize: figures(2, height: 20) })
+  expect said_of(plan)
+    == "2.6 ft of books have no shelf in 2027. Add a bookcase to the main route, or raise the fill limit. Oversize Atlases will need 20-inch openings, and the oversize route has none."
+}
+
+test "whether a route is long enough goes by its own books" {
+  var plan = holding([Subject { ..subject("1", 10), oversize: figures(5, height: 15) }])
+  plan.floor.visit(front(2), :oversize)
+  expect said_of(plan)
+    == "0.2 ft of books have no shelf in 2030. Oversize Class 1 will need 15-inch openings, and too few come at its place on the oversize route."
+}
+
+test "books that have no route are told to draw one" {
+  draw_main = "Draw a main route for the regular books."
+  draw_oversize = "Draw an oversize route for the oversize books."
+  var plan = art_and_science()
+  plan.floor.visit(front(2), :regular)
+  expect said_of(plan) == "9 ft of books have no shelf in 2027. {draw_oversize}"
+  plan.floor.set_route([front(2)], kind: :oversize)
+  plan.floor.set_route([])
+  expect said_of(plan) == "50 ft of books have no shelf in 2027. {draw_main}"
+  plan.floor.set_route([], kind: :oversize)
+  expect said_of(plan) == "The books have no route to follow. {draw_main} {draw_oversize}"
+  plan.collection = Collection([atlases])
+  expect said_of(plan) == "The books have no route to follow. {draw_oversize}"
+  plan.collection = Collection([subject("1", 5)])
+  expect said_of(plan)
+    == "The books have no route to follow. Draw the order in which readers walk the bookcases."
+}
+
+test "so are oversize books that are still to be bought" {
+  new = Subject { ..atlases, oversize: figures(0, growth: 1) }
+  expect said_of(wall_case_plan([subject("1", 5), new]))
+    == "Oversize Atlases will run out of room first, in 2028. Draw an oversize route for the oversize books."
+  expect said_of(wall_case_plan([subject("1", 72), new]))
+    .ends_with("or raise the fill limit. Draw an oversize route for the oversize books.")
+}
+
+test "a plan that has only oversize books needs no main route" {
+  var plan = Plan { ..art_and_science(), collection: Collection([atlases]) }
+  plan.floor.set_route([])
+  expect said_of(plan).starts_with("Nothing runs out of room.")
+}
+
+// The tests below read the verdict as a librarian would, and then switch the spacing.
 
 fn headline_year(verdict: Verdict) -> Int? {
   (try verdict.headline.cut_text("will run out of room first, in ").1).to_int()
@@ -90,20 +171,32 @@ fn promised_year(verdict: Verdict, spacing: Spacing) -> Int? {
 type DrawnSubject { length: u8, growth: i8, is_slow: Bool, is_tall: Bool }
 type DrawnSubjects = List<DrawnSubject> where 1 <= it.size <= 4
 
-test "what's said of the other spacing is what switching to it shows" (drawn: DrawnSubjects) {
-  plan = holding(
-    drawn.map(
-      it => subject(
-        "{it.length}",
-        Feet.units(2 * Int(it.length)),
-        growth: Feet.units(if it.is_slow { it.growth % 8 } else { it.growth }),
-        height: if it.is_tall { 14 } else { 10 },
-      )
-    )
+fn subject_from(drawn: DrawnSubject) -> Subject {
+  subject(
+    "{drawn.length}",
+    Feet.units(2 * Int(drawn.length)),
+    growth: Feet.units(if drawn.is_slow { drawn.growth % 8 } else { drawn.growth }),
+    height: if drawn.is_tall { 14 } else { 10 },
   )
+}
+
+test "what's said of the other spacing is what switching to it shows" (drawn: DrawnSubjects) {
+  expect_true_advice(holding(drawn.map(subject_from)))
+}
+
+test "and that's so with two routes" (regular: DrawnSubjects, oversize: DrawnSubjects) {
+  var subjects = regular.map(it => Subject { ..subject_from(it), height: 10 })
+  for i in 0..min(regular.size, oversize.size) {
+    subjects[i].oversize = subject_from(oversize[i]).figures(:regular)
+  }
+
+  expect_true_advice(Plan { ..art_and_science(), collection: Collection(subjects) })
+}
+
+fn expect_true_advice(plan: Plan) {
   for (spacing, other) in [(Spacing.by_growth, Spacing.evenly), (:evenly, :by_growth)] {
-    said = verdict_on(Forecast(Plan { ..plan, spacing }))
-    seen = verdict_on(Forecast(Plan { ..plan, spacing: other }))
+    said = verdict_on(Outlook(Plan { ..plan, spacing }))
+    seen = verdict_on(Outlook(Plan { ..plan, spacing: other }))
     expect promised_year(said, spacing) == headline_year(seen)
 
     if said.detail.starts_with("That's so") { expect said.headline == seen.headline }

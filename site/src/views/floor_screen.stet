@@ -12,7 +12,7 @@ import ./year_bar { YearBar }
 
 pub view FloorScreen() {
   // The words wait for a gesture to end, since a longer headline would move the floor under it.
-  live said = verdict_on(planner.saved_outlook.of(:regular))
+  live said = verdict_on(planner.saved_outlook)
 
   <hgroup class="screen-title"><h2>{@said.headline}</h2><p>{@said.detail}</p></hgroup>
   <div class="workspace">
