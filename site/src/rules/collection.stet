@@ -141,6 +141,10 @@ pub fn Collection.figures(self, kind: Kind) -> List<Figures> {
 
 pub fn Collection.has_oversize(self) -> Bool { @subjects.any(it => it.oversize is not none) }
 
+pub fn Collection.growth(self) -> Feet {
+  @subjects.sum(it => it.figures(:regular).growth + it.figures(:oversize).growth)
+}
+
 // The length of all the books, of both kinds.
 pub fn Collection.length_after(self, years: Years) -> Feet {
   claim result.units

@@ -1,11 +1,13 @@
-// The forecast as a table, with a row for each subject.
+// The forecast as a table, with a row for each section.
 import fields
-import ./forecast { Forecast }
+import ./outlook { Outlook }
 import ./units { Feet, Inches }
 
-// `place` is the subject's place in call number order.
+// `place` is the row's place in call number order, with the oversize sections last. `subject` is
+// its subject's place in the collection.
 pub data Row {
-  place: Size,
+  place: Int,
+  subject: Size,
   call: Text,
   name: Text,
   length: Feet,
@@ -20,15 +22,17 @@ pub data Row {
 
 pub Row is fields.Fields { writes_null = true }
 
-pub fn rows_of(forecast: Forecast) -> List<Row> {
-  forecast.sections.map(section => Row {
-    place: section.index,
+pub fn rows_of(outlook: Outlook) -> List<Row> {
+  count = outlook.plan().collection.subjects.size
+  outlook.sections().map(section => Row {
+    place: Int(section.kind) * count + section.index,
+    subject: section.index,
     call: section.subject.call,
-    name: section.subject.name,
+    name: section.name(),
     length: section.figures.length,
     growth: section.figures.growth,
     height: section.figures.height,
-    location: forecast.location(section),
+    location: outlook.of(section.kind).location(section),
     shelves: section.usable.size,
     skipped: section.skipped,
     room: section.room,

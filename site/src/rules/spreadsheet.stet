@@ -3,7 +3,7 @@ import csv
 import ./call_number { CallNumber, fault_in }
 import ./collection { Growth, Length, Name, Subject }
 import ./forecast { year_or_never }
-import ./schedule { Row }
+import ./outlook { Outlook }
 import ./units { Feet, Height, Inches }
 
 pub data Unreadable { line: Int, problem: Text }
@@ -14,6 +14,12 @@ const headings: List<Text> = [
 ]
 
 const columns_read = 5
+
+const oversize_headings: List<Text> = [
+  "Oversize feet",
+  "Oversize feet a year",
+  "Oversize tallest in inches",
+]
 
 // A spreadsheet copies 12" records as it is, and people type a space after a comma.
 const leniency = csv.Leniency { quotes: :allow_stray, trim_around_quotes: true }
@@ -96,14 +102,31 @@ fn read_feet(cell: Str) -> Feet? {
   if plain == cell or plain.with_commas() == cell { length } else { none }
 }
 
-pub fn write_forecast(rows: [Row]) -> Text {
+// There's one row for each subject, even if it has two sections, so that the sheet reads back.
+pub fn write_forecast(outlook: Outlook) -> Text {
+  has_oversize = outlook.plan().collection.has_oversize()
+  (regular, oversize) = (outlook.of(:regular), outlook.of(:oversize))
+  more_headings = oversize_headings + ["Oversize where", "Oversize runs out"]
   var sheet = csv.Writer.for_people(',', [:words, :words])
-  sheet.write_row(headings)
-  for row in rows {
-    sheet.write_row([
-      row.call, row.name, "{row.length}", "{row.growth}", "{row.height}",
-      row.location, "{row.shelves}", "{row.skipped}", "{row.room}", year_or_never(row.runs_out),
-    ])
+  sheet.write_row(if has_oversize { headings + more_headings } else { headings })
+  for section in regular.sections {
+    subject = section.subject
+    var row: List<Text> = [
+      subject.call, subject.name, "{subject.length}", "{subject.growth}", "{subject.height}",
+      regular.location(section), "{section.usable.size}", "{section.skipped}", "{section.room}",
+      year_or_never(section.runs_out),
+    ]
+    if subject.oversize is some(tall) {
+      apart = oversize.sections[section.index]
+      row += [
+        "{tall.length}", "{tall.growth}", "{tall.height}",
+        oversize.location(apart), year_or_never(apart.runs_out),
+      ]
+    } else if has_oversize {
+      row.grow_by(more_headings.size, "")
+    }
+
+    sheet.write_row(row)
   }
 
   // Excel needs this mark to read the file as UTF-8.

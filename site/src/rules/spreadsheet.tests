@@ -1,6 +1,5 @@
-import ./forecast { Forecast }
+import ./fixtures { art_and_science, atlases, subject }
 import ./sample
-import ./schedule { rows_of }
 
 test "rows are read with tabs or commas, and with or without headings" {
   law = Subject { call: "K", name: "Law, general", length: 1200.5, growth: -2, height: 11 }
@@ -61,7 +60,27 @@ test "the forecast's sheet reads back as the same subjects" {
     height: 9,
   })
 
-  expect read_subjects(write_forecast(rows_of(Forecast(plan)))) == plan.collection.subjects
+  expect read_subjects(write_forecast(Outlook(plan))) == plan.collection.subjects
+}
+
+test "oversize books add five columns, and each subject keeps to one row" {
+  var plan = art_and_science()
+  plan.collection.add([subject("100", 0), atlases])
+  rows = csv.rows(write_forecast(Outlook(plan)), ',')
+  expect rows[0][10..].join("|")
+    == "Oversize feet|Oversize feet a year|Oversize tallest in inches|Oversize where|Oversize runs out"
+  expect rows[1..].map(row => row.join("|")) == [
+    "100|Class 100|0.00|0.00|10.0|No shelves|0|0|0.00|Never|||||",
+    "500|Science|30.00|1.00|10.0|1A|16|0|40.80|2038|3.00|0.25|13.0|2A|2036",
+    "700|Art|20.00|1.00|10.0|1A|12|0|30.60|2038|6.00|1.00|15.0|2A|2029",
+    "912|Atlases|0.00|0.00|10.0|No shelves|0|0|0.00|Never|2.00|0.00|16.0|2A|Never",
+  ]
+}
+
+test "an oversize route that has no books adds no columns" {
+  var plan = sample.plan(2027)
+  plan.floor.visit(copy plan.floor.route[0], :oversize)
+  expect csv.rows(write_forecast(Outlook(plan)), ',').all(row => row.size == 10)
 }
 
 // The test below chooses the subjects, and only then types them as a librarian might.

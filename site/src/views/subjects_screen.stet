@@ -20,7 +20,7 @@ pub view SubjectsScreen() {
     <hgroup class="screen-title">
       <h2>"{show_feet(@length)} of books in {planner.current.year}"</h2>
       <p>
-        "{@subjects.size.with_noun("subject", "subjects")}, {signed(@subjects.sum(it => it.growth))} a year, on shelves filled to {planner.current.limit}% at most"
+        "{@subjects.size.with_noun("subject", "subjects")}, {signed(planner.current.collection.growth())} a year, on shelves filled to {planner.current.limit}% at most"
       </p>
     </hgroup>
     <div class="row no-print">
@@ -39,7 +39,7 @@ pub view SubjectsScreen() {
 }
 
 fn download() {
-  Files.download(File([write_forecast(rows_of(planner.outlook.of(:regular)))], "{planner.current.name}.csv"))
+  Files.download(File([write_forecast(planner.outlook)], "{planner.current.name}.csv"))
 }
 
 view Schedule() {
@@ -56,7 +56,7 @@ view Schedule() {
     column("room", "Room", width: 105),
   ]
   live rows = data_table.table(
-    rows_of(planner.outlook.of(:regular)),
+    rows_of(planner.outlook),
     row => "{row.place}",
     @columns,
     default_sort: "place",
@@ -73,9 +73,9 @@ view Cell(row: Row, field: Str) {
     "name" => <button
       class="plain subject"
       aria-label="Change {row.name}"
-      on.click={edit_subject(planner.current.collection.subjects[row.place])}
+      on.click={edit_subject(planner.current.collection.subjects[row.subject])}
     >
-      <span class="swatch" style.background-color={cloth(row.place)}></span>
+      <span class="swatch" style.background-color={cloth(row.subject)}></span>
       {row.name}
       <Icon name={icons.pencil} class="no-print"/>
     </button>

@@ -1,6 +1,7 @@
 import csv
 import test_tabs { BrowserTab, css, open_tab, role }
-import ../steps { open_small_plan, run_out_years, totals }
+import ../rules/fixtures { art_and_science, atlases }
+import ../steps { open_plan, open_small_plan, run_out_years, totals }
 
 with test_tabs
 
@@ -30,6 +31,27 @@ test "the table has each subject's figures" {
     "History 900-999 Never 2 ft -0.5 ft 9 in 2A 1 0 2.4 ft",
   ]
   expect tab.texts(css(".is-first")) == ["2033"]
+}
+
+test "the table has a row for each oversize section, after the regular ones" {
+  var plan = art_and_science()
+  plan.collection.put(atlases)
+  tab = open_plan(plan)
+  tab.click(role(:tab, "Subjects"))
+  expect tab.texts(css(".screen-title"))
+    == ["61 ft of books in 2027 3 subjects, +3.25 ft a year, on shelves filled to 85% at most"]
+  expect tab.texts(css("tr:has(.subject)")) == [
+    "Science 500 2038 30 ft +1 ft 10 in 1A 16 0 40.8 ft",
+    "Art 700 2038 20 ft +1 ft 10 in 1A 12 0 30.6 ft",
+    "Oversize Science 500 2036 3 ft +0.25 ft 13 in 2A 2 0 5.1 ft",
+    "Oversize Art 700 2029 6 ft +1 ft 15 in 2A 3 0 7.65 ft",
+    "Oversize Atlases 912 Never 2 ft 0 ft 16 in 2A 1 0 2.55 ft",
+  ]
+  expect tab.texts(css(".is-first")) == ["2029"]
+  expect tab.attribute(css("[aria-label='Change Oversize Art'] .swatch"), "style")
+    == tab.attribute(css("[aria-label='Change Art'] .swatch"), "style")
+  tab.click("Change Oversize Art")
+  expect tab.value("Name") == "Art" and tab.value(css("#subject-length")) == "20.00"
 }
 
 test "a row that has been sorted elsewhere still opens its own subject" {
