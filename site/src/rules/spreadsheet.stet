@@ -1,7 +1,7 @@
 // Subjects that come from a spreadsheet, and the forecast that goes back to one.
 import csv
 import ./call_number { CallNumber, fault_in }
-import ./collection { Growth, Length, Name, Subject }
+import ./collection { Figures, Growth, Length, Name, Subject }
 import ./forecast { year_or_never }
 import ./outlook { Outlook }
 import ./units { Feet, Height, Inches }
@@ -15,6 +15,7 @@ const headings: List<Text> = [
 
 const columns_read = 5
 
+// These are read too, wherever they come after those.
 const oversize_headings: List<Text> = [
   "Oversize feet",
   "Oversize feet a year",
@@ -24,24 +25,26 @@ const oversize_headings: List<Text> = [
 // A spreadsheet copies 12" records as it is, and people type a space after a comma.
 const leniency = csv.Leniency { quotes: :allow_stray, trim_around_quotes: true }
 
-// Reads rows that have the first five of those columns, with tabs or commas between them.
+// Reads rows that have the first five columns and any oversize ones, with tabs or commas between.
 pub fn read_subjects(text: Str) -> List<Subject> {
   separator: csv.Separator = if text.has('\t') { '\t' } else { ',' }
   repaired = csv.repair(text, separator, leniency)
   var reader = csv.reader(repaired, separator)
   var subjects = List<Subject>(), is_first = true, columns = columns_read
+  var oversize_columns = List<Int?>()
   while next_row(edit reader) {
     cells = reader.row.map(cell => "{csv.unescape_formula(cell).trim()}")
     if cells.all(cell => cell.is_empty()) { continue }
     if is_first and is_heading(cells) {
       columns = cells.size
+      oversize_columns = oversize_headings.map(it => column_headed(it, cells, reader.line))
     } else if separator == ',' and may_have_split_cell(cells, columns) {
       fail Unreadable {
         line: reader.line,
         problem: "it has {cells.size} columns and not {columns}. Put quotes around any name or number that has a comma",
       }
     } else {
-      subjects.push(subject_of(cells, reader.line))
+      subjects.push(subject_of(cells, oversize_columns, reader.line))
     }
 
     is_first = false
@@ -71,13 +74,45 @@ fn is_heading(cells: [Text]) -> Bool {
     and figures.all(cell => cell.bytes.first() is some('a'..='z' | 'A'..='Z'))
 }
 
-fn subject_of(cells: [Text], line: Int) -> Subject {
+fn column_headed(heading: Str, cells: [Text], line: Int) -> Int? {
+  later = cells[columns_read..]
+  if later.count(cell => cell.equals_no_case_ascii(heading)) > 1 {
+    fail Unreadable { line, problem: "more than one column is headed “{heading}”" }
+  }
+
+  columns_read + try later.find_where(cell => cell.equals_no_case_ascii(heading))
+}
+
+fn subject_of(cells: [Text], oversize_columns: [Int?], line: Int) -> Subject {
   [call, name, length, growth, height, ..] = cells
     else fail Unreadable { line, problem: "it needs five columns" }
   if fault_in(call) is some(problem) { fail Unreadable { line, problem } }
+  call_number = CallNumber.of(call) else fail Unreadable { line, problem: "it has no call number" }
+  title = Name.of(name) else fail Unreadable { line, problem: "it has no name" }
+  regular = figures_of(length, growth, height, line)
   Subject {
-    call: CallNumber.of(call) else fail Unreadable { line, problem: "it has no call number" },
-    name: Name.of(name) else fail Unreadable { line, problem: "it has no name" },
+    call: call_number,
+    name: title,
+    length: regular.length,
+    growth: regular.growth,
+    height: regular.height,
+    oversize: oversize_in(cells, oversize_columns, line),
+  }
+}
+
+// A cell counts as blank if its column has no heading, or if the row stops short of it.
+fn oversize_in(cells: [Text], columns: [Int?], line: Int) -> Figures? {
+  given =
+    columns.filter_map(column => copy cells.get(try column)).filter(cell => not cell.is_empty())
+  match given {
+    [] => none
+    [length, growth, height] => figures_of(length, growth, height, line)
+    else => fail Unreadable { line, problem: "it needs all three oversize figures, or none" }
+  }
+}
+
+fn figures_of(length: Str, growth: Str, height: Str, line: Int) -> Figures {
+  Figures {
     length: read_length(length)
       else fail bad_number(line, length, "a length in feet, such as 120.25"),
     growth: read_growth(growth)

@@ -1,4 +1,7 @@
-import ./fixtures { art_and_science, atlases, subject }
+import random
+import ./collection { Collection }
+import ./fixtures { art_and_science, atlases, figures, subject }
+import ./plan { Plan }
 import ./sample
 
 test "rows are read with tabs or commas, and with or without headings" {
@@ -81,6 +84,90 @@ test "an oversize route that has no books adds no columns" {
   var plan = sample.plan(2027)
   plan.floor.visit(copy plan.floor.route[0], :oversize)
   expect csv.rows(write_forecast(Outlook(plan)), ',').all(row => row.size == 10)
+}
+
+const law_and_music = """
+  Call,Subject,Feet,Growth,Tallest,oversize tallest in inches,Oversize feet,Oversize feet a year
+  340,Law,20,1,10,,,
+  780,Music,8,0.5,11,14,1.5,0.1
+  """
+
+test "oversize figures are found by their headings, and three blank cells mean none" {
+  expect read_subjects(law_and_music) == [
+    Subject { call: "340", name: "Law", length: 20, growth: 1, height: 10 },
+    Subject {
+      call: "780",
+      name: "Music",
+      length: 8,
+      growth: 0.5,
+      height: 11,
+      oversize: figures(1.5, growth: 0.1, height: 14),
+    },
+  ]
+  expect read_subjects(law_and_music.replace("10,,,", "10")) == read_subjects(law_and_music)
+}
+
+test "a row that has only some oversize figures, or impossible ones, is refused by its line" {
+  cells = each(
+    ",1.5,0.1",
+    "14,,0.1",
+    "14,1.5,",
+    "14,,",
+    ",,0",
+    "14,1.5",
+    "61,1.5,0.1",
+    "14,-1,0.1",
+    "14,1.5,x",
+  )
+  text = law_and_music.replace("14,1.5,0.1", cells)
+  expect read_subjects(text) fails Unreadable { line: 3, .. }
+  expect read_subjects(text.replace(",", "\t")) fails Unreadable { line: 3, .. }
+}
+
+test "oversize figures aren't dropped or guessed at when a heading is misspelled or repeated" {
+  expect read_subjects(law_and_music.replace("in inches", "in cm")) fails Unreadable { line: 3, .. }
+  expect read_subjects(law_and_music.replace(" a year", "")) fails Unreadable { line: 1, .. }
+}
+
+test "the first five columns are the regular figures, and later ones need a heading to be read" {
+  top = each("", "Call\tName\tOversize feet\tOversize feet a year\tOversize tallest in inches")
+  expect read_subjects("{top}\n1\tClass 1\t5\t0\t10\t2\t1\t14") == [subject("1", 5)]
+}
+
+test "the oversize columns may be in any order or case, among any others" (
+  seed: u32,
+  tall: Figures,
+  is_shouted: Bool,
+) {
+  var columns: List<(Text, Text)> = [
+    ("Oversize feet", "{tall.length}"),
+    ("Oversize feet a year", "{tall.growth}"),
+    ("Oversize tallest in inches", "{tall.height}"),
+    ("Oversize runs out", "2040"),
+    ("", "7"),
+  ]
+  var draw = random.new(seed)
+  draw.shuffle(edit columns)
+  top = headings[..5] + columns.map(it => if is_shouted { it.0.upper_ascii() } else { it.0 })
+  separator = each("\t", ",", ", ")
+  row = ["1", "Class 1", "5", "0", "10"].map(it => "{it}") + columns.map(it => it.1)
+  expect read_subjects("{top.join(separator)}\n{row.join(separator)}")
+    == [Subject { ..subject("1", 5), oversize: tall }]
+}
+
+test "a sheet with oversize books reads back as the same subjects" (
+  drawn: [(Figures, Figures?); 3],
+) {
+  subjects = List.filled_by(3, i => {
+    (regular, oversize) = drawn[i]
+    Subject {
+      ..subject("{i}00-{i}99", regular.length, growth: regular.growth, height: regular.height),
+      oversize,
+    }
+  })
+
+  plan = Plan { ..art_and_science(), collection: Collection(subjects + [atlases]) }
+  expect read_subjects(write_forecast(Outlook(plan))) == plan.collection.subjects
 }
 
 // The test below chooses the subjects, and only then types them as a librarian might.

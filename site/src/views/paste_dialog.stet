@@ -13,7 +13,7 @@ fn reading_of(text: Str) -> Reading {
     return Reading { report: "Line {e.line}: {e.problem}.", is_faulty: true }
   }
 
-  length = subjects.sum(subject => subject.length)
+  length = subjects.sum(it => it.length + it.figures(:oversize).length)
   Reading {
     report: "{subjects.size.with_noun("subject", "subjects")}, {show_feet(length)} in all.",
     subjects,
@@ -48,6 +48,9 @@ pub view PasteDialog(on.close) {
         ></textarea>
         <small>
           "Five columns: call numbers, name, feet, feet a year, and the tallest book in inches."
+        </small>
+        <small>
+          "For oversize books, add columns headed “Oversize feet”, “Oversize feet a year” and “Oversize tallest in inches”."
         </small>
       </label>
       <p role="status" class.danger={@reading.is_faulty}>{@reading.report}</p>

@@ -1,6 +1,8 @@
 import csv
+import json
 import test_tabs { BrowserTab, css, open_tab, role }
 import ../rules/fixtures { art_and_science, atlases }
+import ../rules/plan { Plan }
 import ../steps { open_plan, open_small_plan, run_out_years, totals }
 
 with test_tabs
@@ -161,6 +163,26 @@ test "the table can be downloaded" {
   tab.click("Download CSV")
   art = csv.rows(tab.downloads()[0].text(), ',')[3]
   expect art.join(" ") == "'700-799 Art 4.00 0.40 14.0 2A 2 1 4.80 2033"
+}
+
+test "a downloaded CSV can be pasted into an empty plan, unless an oversize figure is missing" {
+  set_time_limit(120s)
+  tab = open_plan(art_and_science())
+  tab.click(role(:tab, "Subjects"))
+  tab.click("Download CSV")
+  sheet = tab.downloads()[0].text()
+  expect csv.rows(sheet, ',').size == 3
+
+  tab.store(:local, "plan", json.encode(Plan.empty(2027)))
+  tab.click("Paste rows")
+  tab.type(css("textarea"), sheet.replace("15.0", ""))
+  expect tab.is_visible("Line 3: it needs all three oversize figures, or none.")
+  expect tab.is_disabled("Shelve them")
+  tab.type(css("textarea"), sheet)
+  expect tab.is_visible("2 subjects, 59 ft in all.")
+  tab.click("Shelve them")
+  expect tab.stored(:local, "plan")
+    == json.encode(Plan { ..Plan.empty(2027), collection: art_and_science().collection })
 }
 
 test "no column is cut off on a laptop or on an upright sheet" {
