@@ -2,7 +2,7 @@
 import widgets/dialog
 import widgets/toasts
 import ../rules/call_number { CallNumber, fault_in }
-import ../rules/collection { Growth, Length, Name, Subject }
+import ../rules/collection { Figures, Growth, Length, Name, Subject }
 import ../rules/units { Height }
 import ../state/planner
 
@@ -30,6 +30,9 @@ view SubjectForm(original: Subject?) {
   var length: Length? = original?.length
   var growth: Growth? = original?.growth
   var height: Height? = original?.height else 10
+  var oversize_length: Length? = original?.oversize?.length
+  var oversize_growth: Growth? = original?.oversize?.growth
+  var oversize_height: Height? = original?.oversize?.height
   var problem = ""
   live title = if original is none { "New subject" } else { "Change subject" }
 
@@ -40,6 +43,15 @@ view SubjectForm(original: Subject?) {
       length: try @length,
       growth: try @growth,
       height: try @height,
+      oversize: entered_oversize(),
+    }
+  }
+
+  fn entered_oversize() -> Figures? {
+    Figures {
+      length: try @oversize_length,
+      growth: try @oversize_growth,
+      height: try @oversize_height,
     }
   }
 
@@ -47,6 +59,12 @@ view SubjectForm(original: Subject?) {
     subject = entered() else return
     if fault_in(subject.call) is some(fault) {
       @problem = "{fault}."
+      return
+    }
+
+    is_blank = @oversize_length is none and @oversize_growth is none and @oversize_height is none
+    if subject.oversize is none and not is_blank {
+      @problem = "Enter all three oversize figures, or leave all three blank."
       return
     }
 
@@ -110,6 +128,27 @@ view SubjectForm(original: Subject?) {
           <small>"Inches"</small>
         </label>
       </div>
+      <fieldset>
+        <legend>"Oversize books"</legend>
+        <p class="muted">"These are in addition to the books above. Enter all three, or none."</p>
+        <div class="fields">
+          <label>
+            "Oversize length"
+            <input id="oversize-length" inputmode="decimal" value={edit @oversize_length}/>
+            <small>"Feet in {planner.current.year}"</small>
+          </label>
+          <label>
+            "Oversize growth"
+            <input id="oversize-growth" value={edit @oversize_growth}/>
+            <small>"Feet a year, less discards"</small>
+          </label>
+          <label>
+            "Oversize height"
+            <input id="oversize-height" inputmode="decimal" value={edit @oversize_height}/>
+            <small>"Tallest, in inches"</small>
+          </label>
+        </div>
+      </fieldset>
       if not @problem.is_empty() { <p class="alert danger" role="alert">{@problem}</p> }
       <footer>
         if original is some(subject) {
