@@ -1,6 +1,7 @@
-// Drawing the route.
-import ../rules/floor { Face }
+// Drawing the routes.
+import ../rules/floor { Face, Floor }
 import ../rules/frontage { Spot }
+import ../rules/kind { Kind }
 import ../rules/routing { faces_crossed, redrawn }
 import ./furniture
 import ./planner
@@ -8,22 +9,23 @@ import ./planner
 // A press that stays within this many feet is a click.
 const click_feet = 0.5
 
-data Stroke { pointer: Int, trail: List<Spot>, faces: List<Face> = [] }
+data Stroke { pointer: Int, kind: Kind, trail: List<Spot>, faces: List<Face> = [] }
 
-pub var is_in_hand = false
+// Whose route the pen draws, while it's in hand.
+pub var drawing: Kind? = none
 var stroke: Stroke? = none
 
 pub live trail = @stroke?.trail else []
 
-pub fn take_up(is_taken: Bool) {
+pub fn take_up(kind: Kind?) {
   cancel_stroke()
   furniture.select(none)
-  @is_in_hand = is_taken
+  @drawing = kind
 }
 
 pub fn begin_stroke(pointer: Int, at: Spot) {
   cancel_stroke()
-  @stroke = Stroke { pointer, trail: [at] }
+  @stroke = Stroke { pointer, kind: @drawing else return, trail: [at] }
   continue_stroke(pointer, at)
 }
 
@@ -35,9 +37,7 @@ pub fn continue_stroke(pointer: Int, to: Spot) {
   met = faces_crossed(planner.current.floor, from, to).filter(face => not drawn.faces.has(face))
   drawn.trail.push(to)
   drawn.faces.extend(met)
-  if not met.is_empty() {
-    planner.preview(plan => plan.floor.set_route(redrawn(plan.floor.route, drawn.faces)))
-  }
+  if not met.is_empty() { planner.preview(plan => drawn.apply(edit plan.floor)) }
 
   @stroke = drawn
 }
@@ -48,10 +48,10 @@ pub fn end_stroke(pointer: Int) {
 
   @stroke = none
   planner.change(plan => {
-    if drawn.is_click() and drawn.faces.first() is some(face) and plan.floor.route.has(face) {
+    if drawn.is_click() and drawn.faces.first() is some(face) and plan.floor.kind_at(face) == drawn.kind {
       plan.floor.skip(face)
     } else {
-      plan.floor.set_route(redrawn(plan.floor.route, drawn.faces))
+      drawn.apply(edit plan.floor)
     }
   })
 }
@@ -59,6 +59,10 @@ pub fn end_stroke(pointer: Int) {
 pub fn cancel_stroke() {
   @stroke = none
   planner.end_preview()
+}
+
+fn Stroke.apply(self, edit floor: Floor) {
+  floor.set_route(redrawn(floor.route_for(@kind), @faces), kind: @kind)
 }
 
 fn Stroke.is_click(self) -> Bool {

@@ -26,8 +26,8 @@ pub view FloorPanel() {
     <FloorPlan/>
     <footer>
       <p>
-        if pen.is_in_hand {
-          "Drag through the sides in walking order, or click one to add it or leave it out."
+        if pen.drawing is some(kind) {
+          "Drag through the sides of the {kind.route_name} in order, or click one to add it or leave it out."
         } else if furniture.selected is not none {
           "The arrow keys move it, T turns it, F flips it and Enter goes to its shelves."
         } else {
@@ -42,17 +42,20 @@ pub view FloorPanel() {
 
 view Tools() {
   <div class="segmented" role="group" aria-label="Tool">
-    <button aria-pressed={not pen.is_in_hand} on.click={pen.take_up(false)}>
+    <button aria-pressed={pen.drawing is none} on.click={pen.take_up(none)}>
       <Icon name={icons.move}/>"Arrange"
     </button>
-    <button aria-pressed={pen.is_in_hand} on.click={pen.take_up(true)}>
+    <button aria-pressed={pen.drawing == :regular} on.click={pen.take_up(:regular)}>
       <Icon name={icons.footprints}/>"Draw route"
+    </button>
+    <button aria-pressed={pen.drawing == :oversize} on.click={pen.take_up(:oversize)}>
+      <Icon name={icons.book_image}/>"Draw oversize route"
     </button>
   </div>
 }
 
 fn add(model: Model) {
-  pen.take_up(false)
+  pen.take_up(none)
   furniture.add(bookcase_for(model))
 }
 
@@ -81,12 +84,15 @@ view ColorKey() {
 view Notices() {
   live missed = left_out(planner.current.floor)
   live blocked = planner.legs.filter(leg => leg.is_blocked).map(leg => leg.face)
+  live has_two_routes = planner.current.has_oversize() or pen.drawing == :oversize
 
   if not @missed.is_empty() {
     <div class="notice">
-      <span>"The route misses {listed(@missed)}, so no books go there."</span>
+      <span>
+        "{if @has_two_routes { "Both routes miss" } else { "The route misses" }} {listed(@missed)}, so no books go there."
+      </span>
       <button class="small primary" on.click={planner.change(plan => work_in(edit plan.floor))}>
-        "Add to the route"
+        if @has_two_routes { "Add to the main route" } else { "Add to the route" }
       </button>
     </div>
   }

@@ -31,7 +31,7 @@ pub view FloorPlan() {
     >
       <Ground room={@room}/>
       <RouteLine floor={@floor}/>
-      if pen.is_in_hand {
+      if pen.drawing is not none {
         <Drawing floor={@floor} is_zoomed={@zoom.scale > 1.0}/>
       } else {
         <Arranging floor={@floor}/>

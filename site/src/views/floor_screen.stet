@@ -25,7 +25,7 @@ pub view FloorScreen() {
       if furniture.selected is some((number, standing)) {
         <BookcaseEditor key={number} number={number} standing={standing}/>
       }
-      if pen.is_in_hand { <RouteEditor/> }
+      if pen.drawing is some(kind) { <RouteEditor key={kind} kind={kind}/> }
       <Sections/>
     </aside>
   </div>

@@ -131,7 +131,7 @@ fn is_worked_on(plan: Plan) -> Bool {
 }
 
 fn open(opened: Plan) {
-  pen.take_up(false)
+  pen.take_up(none)
   timeline.go_to(0)
   if opened == planner.latest() { return toasts.show("That plan is open already.") }
 

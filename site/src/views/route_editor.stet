@@ -1,36 +1,39 @@
-// The route as a list, which can be put in order by dragging or by the keys.
+// One route as a list, which can be put in order by dragging or by the keys.
 import icons { Icon }
 import extra/sortable { Sortable }
 import ../rules/floor { Face }
+import ../rules/kind { Kind, other_than }
 import ../rules/routing { left_out }
 import ../state/planner
 
-pub view RouteEditor() {
+pub view RouteEditor(kind: Kind) {
   live floor = planner.current.floor
+  live route = @floor.route_for(kind).list()
   live missing = left_out(@floor)
+  live other = other_than(kind)
 
   <section class="panel editor" aria-label="Route">
     <header class="panel-header">
-      <h3>"Walking order"</h3>
+      <h3>"Walking the {kind.route_name}"</h3>
       <button
         class="small ghost"
-        disabled={@floor.route.is_empty()}
-        on.click={planner.change(plan => plan.floor.set_route([]))}
+        disabled={@route.is_empty()}
+        on.click={planner.change(plan => plan.floor.set_route([], kind: kind))}
       >
         "Start over"
       </button>
     </header>
-    if @floor.route.is_empty() {
+    if @route.is_empty() {
       <p class="muted">"Draw through the bookcases in the order that readers pass them."</p>
     }
     <Sortable
       class="stops"
-      items={@floor.route}
+      items={@route}
       id={face => face}
       name={face => face.name()}
       label="Stops"
       flow={:across}
-      on.move={reorder(value)}
+      on.move={reorder(value, kind)}
     >
       view row(face) {
         <b class="stop">{face.name()}</b>
@@ -50,7 +53,21 @@ pub view RouteEditor() {
           <button
             class="small"
             aria-label="Go next to {face.name()}"
-            on.click={planner.change(plan => plan.floor.visit(face, :regular))}
+            on.click={planner.change(plan => plan.floor.visit(face, kind))}
+          >
+            {face.name()}
+          </button>
+        }
+      </div>
+    }
+    if not @floor.route_for(@other).is_empty() {
+      <div class="missing">
+        <span class="muted">"Take from the {@other.route_name}"</span>
+        for face in @floor.route_for(@other) key face {
+          <button
+            class="small"
+            aria-label="Take {face.name()} from the {@other.route_name}"
+            on.click={planner.change(plan => plan.floor.visit(face, kind))}
           >
             {face.name()}
           </button>
@@ -60,10 +77,10 @@ pub view RouteEditor() {
   </section>
 }
 
-fn reorder(move: sortable.Move<Face>) {
+fn reorder(move: sortable.Move<Face>, kind: Kind) {
   planner.change(plan => {
-    var route = copy plan.floor.route
+    var route = plan.floor.route_for(kind).list()
     move.apply(edit route, face => face)
-    plan.floor.set_route(route)
+    plan.floor.set_route(route, kind: kind)
   })
 }

@@ -1,5 +1,6 @@
-import test_tabs { BrowserTab, css, wait }
-import ../steps { floor, open_small_plan, totals }
+import test_tabs { BrowserTab, css, open_tab, wait }
+import ../rules/fixtures { art_and_science }
+import ../steps { floor, open_plan, open_small_plan, run_out_years, totals }
 
 with test_tabs
 
@@ -98,4 +99,105 @@ test "while the plan is zoomed in, the bare floor pans it and a face begins a st
   draw(tab, [(17.0, 7.5), (9.0, 8.5)])
   tab.pointer_up()
   expect stops(tab) == ["1B", "2A", "1A"]
+}
+
+// The main route's stops, and then the oversize route's, as the shelves are drawn.
+fn routes(tab: BrowserTab) -> List<Text> {
+  [0, 1].map(i => tab.texts(css(".faces:nth-child({i + 1} of .faces) figcaption b")).join(" "))
+}
+
+test "the page says which route is being drawn, and lists just that one" {
+  tab = open_plan(art_and_science())
+  for (tool, name, stop) in [
+    ("Draw route", "main", "1A"),
+    ("Draw oversize route", "oversize", "2A"),
+  ] {
+    tab.click(tool)
+    expect tab.texts(css("[aria-label=Tool] [aria-pressed=true]")) == [tool]
+    expect tab.is_visible("Walking the {name} route") and stops(tab) == [stop]
+    expect tab.has_text(css(".floor-panel footer p"), "the {name} route")
+  }
+}
+
+test "a stroke takes its sides from the other route, and one Undo restores both" {
+  set_time_limit(120s)
+  tab = open_small_plan()
+  tab.click("Draw oversize route")
+  draw(tab, [(7.0, 2.0), (7.0, 11.0)])
+  expect routes(tab) == ["2A", "1B 1A"]
+  tab.press("escape")
+  tab.pointer_up()
+  expect routes(tab) == ["1A 1B 2A", ""] and tab.is_disabled("Undo")
+
+  draw(tab, [(7.0, 2.0), (7.0, 11.0)])
+  tab.pointer_up()
+  tab.click("Draw route")
+  draw(tab, [(19.0, 7.5), (7.0, 8.5)])
+  tab.pointer_up()
+  expect routes(tab) == ["2A 1A", "1B"]
+  tab.click("Undo")
+  expect routes(tab) == ["2A", "1B 1A"]
+  tab.click("Undo")
+  expect routes(tab) == ["1A 1B 2A", ""]
+}
+
+test "a click brings a side over from the other route, and a second leaves it on neither" {
+  tab = open_small_plan()
+  tab.click("Draw oversize route")
+  draw(tab, [(19.0, 6.5)])
+  tab.pointer_up()
+  expect routes(tab) == ["1A 1B", "2A"] and tab.count(css(".notice")) == 0
+  draw(tab, [(19.0, 6.5)])
+  tab.pointer_up()
+  expect tab.is_visible("Both routes miss 2A, so no books go there.")
+  tab.click("Add to the main route")
+  expect routes(tab) == ["1A 1B 2A", ""]
+}
+
+test "the oversize route can be made without a pointer, and other tabs see it" {
+  set_time_limit(120s)
+  tab = open_route()
+  other = open_tab("/")
+  tab.click("Leave out 1B")
+  tab.click("Draw oversize route")
+  tab.click("Take 2A from the main route")
+  tab.click("Go next to 1B")
+  expect routes(tab) == ["1A", "2A 1B"]
+  tab.press_in(css(".stops li:first-child button:not(.drop)"), "space")
+  tab.press("right")
+  tab.press("space")
+  expect routes(tab) == ["1A", "1B 2A"] and routes(other) == ["1A", "1B 2A"]
+  tab.click("Leave out 1B")
+  expect routes(tab) == ["1A", "2A"]
+}
+
+test "starting over clears only the route that's being drawn" {
+  (tool, main, oversize) = each(("Draw route", "", "2A"), ("Draw oversize route", "1A", ""))
+  tab = open_plan(art_and_science())
+  tab.click(tool)
+  tab.click("Start over")
+  expect routes(tab) == [main, oversize] and tab.is_disabled("Start over")
+}
+
+test "oversize books that lose their side to the main route, or with its bookcase, go into boxes" {
+  set_time_limit(120s)
+  tab = open_plan(art_and_science())
+  unrouted: List<Text> = [
+    "9 ft of books have no shelf in 2027",
+    "Draw an oversize route for the oversize books.",
+  ]
+  tab.click("Draw route")
+  tab.click("Take 2A from the oversize route")
+  expect routes(tab) == ["1A 2A", ""] and tab.texts(css(".screen-title > *")) == unrouted
+  expect run_out_years(tab) == ["2046", "2046", "2027", "2027"]
+  tab.click("Undo")
+  expect routes(tab) == ["1A", "2A"] and run_out_years(tab) == ["2038", "2038", "2036", "2032"]
+
+  tab.click("Arrange")
+  tab.press_in(css("#bookcase-2"), "delete")
+  expect tab.texts(css(".screen-title > *")) == unrouted
+  expect run_out_years(tab) == ["2038", "2038", "2027", "2027"]
+  tab.click("Undo")
+  tab.reload()
+  expect routes(tab) == ["1A", "2A"] and run_out_years(tab) == ["2038", "2038", "2036", "2032"]
 }
