@@ -7,6 +7,7 @@
   --radius: 0.5rem;
   --paper: light-dark(#f5f0e6, #171512);
   --alarm: light-dark(#bf2a1d, #ff8070);
+  --oversize: light-dark(#8a3580, #dd9ad3);
   --wood: light-dark(#5c4330, #97785a);
   --backboard: light-dark(#f1e7d3, #2b251e);
 }

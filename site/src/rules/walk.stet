@@ -1,13 +1,14 @@
-// The line that a reader walks to follow the route, going round whatever is in the way.
+// The line that a reader walks to follow a route, going round whatever is in the way.
 import ./bookcase { Direction }
 import ./floor { Face, Floor }
 import ./frontage { Point, frontage_of }
+import ./kind { Kind }
 
 // The way to one stop, and then along it, a foot at a time. If the face is obstructed, or there's
 // no way to it from the stop before, `is_blocked` is true and the line has a gap.
 pub data Leg { face: Face, points: List<Point>, is_blocked: Bool }
 
-// The costs keep the line straight, and off the lanes where it's drawn already.
+// The costs keep the line straight, and off the lanes where either route is drawn already.
 const turn_cost = 2
 
 table Ground | cost: Int {
@@ -22,16 +23,18 @@ type Grid { columns: Int, rows: Int, ground: List<Ground> }
 
 type Step { to: Point, heading: Direction, cost: Int, estimate: Int }
 
-pub fn legs_of(floor: Floor) -> List<Leg> {
-  frontages = floor.route.map(face => frontage_of(floor.bookcase_of(face), face.side))
+pub fn legs_of(floor: Floor, kind: Kind = :regular) -> List<Leg> {
   var grid = grid_of(floor)
-  for point in frontages.flat_map(it => it.lane()) {
-    if grid.at(point) == :open { grid.ground[grid.index_of(point)] = :lane }
+  for face in floor.route + floor.oversize_route {
+    for point in frontage_of(floor.bookcase_of(face), face.side).lane() {
+      if grid.at(point) == :open { grid.ground[grid.index_of(point)] = :lane }
+    }
   }
 
   var legs = List<Leg>()
   var last: (Point, Direction)? = none
-  for stop, edge in frontages {
+  for face in floor.route_for(kind) {
+    edge = frontage_of(floor.bookcase_of(face), face.side)
     lane = edge.lane()
     is_clear = lane.all(point => grid.at(point) != :solid)
     var approach: List<Point>? = none
@@ -41,11 +44,7 @@ pub fn legs_of(floor: Floor) -> List<Leg> {
       last = (lane[lane.size - 1], edge.heading())
     }
 
-    legs.push(Leg {
-      face: floor.route[stop],
-      points: (approach else []) + lane,
-      is_blocked: approach is none,
-    })
+    legs.push(Leg { face, points: (approach else []) + lane, is_blocked: approach is none })
   }
 
   legs

@@ -11,6 +11,14 @@ test "a reader goes from left to right along a face, and round the end to its ba
   expect not legs.any(leg => leg.is_blocked)
 }
 
+test "each route has its own line" {
+  var floor = small_plan().floor
+  floor.set_route([front(2), front(1)], kind: :oversize)
+  expect legs_of(floor).map(drawn) == ["9,5 5,5"]
+  expect legs_of(floor, kind: :oversize).map(leg => leg.face) == [front(2), front(1)]
+  expect drawn(legs_of(floor, kind: :oversize)[0]) == "17,8 21,8"
+}
+
 test "a face that's turned to the wall is blocked, and the walk goes on without it" {
   var floor = small_plan().floor
   floor.put(1, Bookcase { ..floor.bookcase_of(front(1)), y: 0 })

@@ -3,6 +3,7 @@ import json
 import locale
 import storage
 import extra/undo
+import ../rules/kind { both }
 import ../rules/outlook { Outlook }
 import ../rules/plan { Plan, Year }
 import ../rules/sample
@@ -28,7 +29,7 @@ pub live current = @draft else @saved.value
 pub live saved_outlook = Outlook(@saved.value)
 pub live outlook = if @draft is some(shown) { Outlook(shown) } else { @saved_outlook }
 live floor = @current.floor
-pub live legs = legs_of(@floor)
+pub live legs = both(kind => legs_of(@floor, kind: kind))
 pub live can_undo = @history.can_undo()
 pub live can_redo = @history.can_redo()
 pub live is_unsaved = @saved.has_failed

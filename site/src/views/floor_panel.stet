@@ -41,7 +41,7 @@ pub view FloorPanel() {
 }
 
 view Tools() {
-  <div class="segmented" role="group" aria-label="Tool">
+  <div class="segmented tools" role="group" aria-label="Tool">
     <button aria-pressed={pen.drawing is none} on.click={pen.take_up(none)}>
       <Icon name={icons.move}/>"Arrange"
     </button>
@@ -73,6 +73,10 @@ view AddBookcase() {
 view ColorKey() {
   <ul class="key">
     <li>"{planner.current.floor.room.width} × {planner.current.floor.room.depth} ft"</li>
+    if planner.current.has_oversize() {
+      <li><span class="line"></span>"Main route"</li>
+      <li><span class="line is-oversize"></span>"Oversize route"</li>
+    }
     for level in Urgency.all {
       if colors.coloring == :years_left or level == :out {
         <li><span class="swatch" style.background-color={level.color}></span>{level.label}</li>
@@ -83,7 +87,8 @@ view ColorKey() {
 
 view Notices() {
   live missed = left_out(planner.current.floor)
-  live blocked = planner.legs.filter(leg => leg.is_blocked).map(leg => leg.face)
+  live legs = planner.legs.regular + planner.legs.oversize
+  live blocked = @legs.filter(leg => leg.is_blocked).map(leg => leg.face)
   live has_two_routes = planner.current.has_oversize() or pen.drawing == :oversize
 
   if not @missed.is_empty() {

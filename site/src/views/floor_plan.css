@@ -8,3 +8,4 @@ svg { display: block; width: 100%; margin-inline: auto; background: var(--card);
 
 .tracing-paper { fill: transparent; cursor: crosshair }
 .ink { fill: none; stroke: var(--primary-text); stroke-width: 0.3; stroke-linecap: round; stroke-linejoin: round; opacity: 0.7 }
+.ink.is-oversize { stroke: var(--oversize) }

@@ -1,6 +1,7 @@
 // The room from above. One unit of the drawing is a foot.
 import extra/zoomable { Zoom, Zoomable }
 import ../rules/floor { Floor, Room }
+import ../rules/kind { Kind }
 import ../rules/routing { face_at }
 import ../state/furniture
 import ../state/pen
@@ -30,7 +31,7 @@ pub view FloorPlan() {
       aria-label="The room"
     >
       <Ground room={@room}/>
-      <RouteLine floor={@floor}/>
+      for kind in Kind.all { <RouteLine floor={@floor} kind={kind}/> }
       if pen.drawing is not none {
         <Drawing floor={@floor} is_zoomed={@zoom.scale > 1.0}/>
       } else {
@@ -71,7 +72,11 @@ view Drawing(floor: Floor, is_zoomed: Bool) {
     <BookcaseTop number={number} standing={standing}/>
   }
   <FaceNames floor={floor}/>
-  <polyline class="ink" points={pen.trail.map(spot => "{spot.x},{spot.y}").join(" ")}/>
+  <polyline
+    class="ink"
+    class.is-oversize={pen.drawing == :oversize}
+    points={pen.trail.map(spot => "{spot.x},{spot.y}").join(" ")}
+  />
   <rect
     class="tracing-paper"
     width={floor.room.width}

@@ -1,5 +1,6 @@
 import test_tabs { BrowserTab, css }
-import ../steps { open_small_plan }
+import ../rules/fixtures { art_and_science, figures }
+import ../steps { open_plan, open_small_plan }
 
 with test_tabs
 
@@ -36,4 +37,36 @@ test "the plan can be colored by the years that are left" {
   expect art_attribute(tab, "", "fill") == "#e9b23c"
   tab.type("Year", "1")
   expect art_attribute(tab, "", "fill") == "#e8752a"
+}
+
+test "the oversize route has its own line and square signs, and the key names both routes" {
+  expect not open_small_plan().is_visible("Oversize route")
+  tab = open_plan(art_and_science(science: figures(7)))
+  expect tab.is_visible("Main route") and tab.is_visible("Oversize route")
+  expect tab.attribute(css(".route:not(.is-oversize) polyline"), "points") == "1,2 11,2"
+  expect tab.attribute(css(".route.is-oversize polyline"), "points") == "21,8 25,8"
+  expect tab.texts(css(".sign")) == ["500", "700", "500", "700"]
+  expect tab.texts(css(".sign:has([rx='0'])")) == ["500", "700"]
+  expect tab.attribute(css(".sign:has([rx='0'])", text: "700"), "transform") == "translate(24 8)"
+  tab.click("Draw route")
+  expect tab.texts(css(".sign")) == ["1A", "2A"] and tab.texts(css(".sign:has([rx='0'])")) == ["2A"]
+}
+
+test "an oversize side that readers can't get to is pointed out" {
+  var plan = art_and_science()
+  var standing = copy plan.floor.bookcase_of(plan.floor.oversize_route[0])
+  standing.y = 23
+  plan.floor.put(2, standing)
+  expect open_plan(plan).texts(css(".notice"))
+    == ["Readers can't get to 2A. Leave a gap of two feet or more."]
+}
+
+test "the three tools fit on a phone" {
+  tab = open_small_plan()
+  tab.resize(each(320, 360, 450), 740)
+  panel = tab.bounding_box(css(".floor-panel"))
+  for tool in ["Arrange", "Draw route", "Draw oversize route"] {
+    box = tab.bounding_box(tool)
+    expect box.x + box.width <= panel.x + panel.width and box.height < 50.0
+  }
 }

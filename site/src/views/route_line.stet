@@ -1,16 +1,18 @@
-// The walking route on the floor plan, and the signs along it where each subject begins.
+// The walking routes on the floor plan, and the signs along them where each subject begins. The
+// main route is dotted, with round signs, and the oversize route is solid, with square ones.
 import ../rules/call_number { first_of }
 import ../rules/floor { Floor }
 import ../rules/frontage { Point, frontage_of }
 import ../rules/forecast { Section, year_or_never }
+import ../rules/kind { Kind }
 import ../rules/walk { corners }
 import ../state/planner
 import ./bookcase_top { degrees }
 import ./colors
 
-pub view RouteLine(floor: Floor) {
-  <g class="route">
-    for leg in planner.legs key leg.face {
+pub view RouteLine(floor: Floor, kind: Kind) {
+  <g class="route" class.is-oversize={kind == :oversize}>
+    for leg in planner.legs.of(kind) key leg.face {
       standing = floor.bookcases.get(leg.face.number) else continue
       edge = frontage_of(standing, leg.face.side)
       <g class="leg" class.is-blocked={leg.is_blocked}>
@@ -21,7 +23,7 @@ pub view RouteLine(floor: Floor) {
         />
       </g>
     }
-    if planner.legs.first() is some(first) {
+    if planner.legs.of(kind).first() is some(first) {
       <circle cx={first.points[0].x} cy={first.points[0].y} r="0.32"/>
     }
   </g>
@@ -33,15 +35,20 @@ pub view Signposts(floor: Floor) {
       :subjects => first_of(section.subject.call)
       :years_left => year_or_never(section.runs_out)
     }
-    <Sign point={point} words={words} color={colors.of_books.of(section.kind).get(section.index)}/>
+    <Sign point={point} kind={section.kind} words={words} color={colors.of_books.of(section.kind).get(section.index)}/>
   }
 }
 
 pub view FaceNames(floor: Floor) {
   for face in floor.faces() key face {
     standing = floor.bookcases.get(face.number) else continue
-    color: Literal = if floor.route.has(face) { "#3f9177" } else { "#a9a091" }
-    <Sign point={frontage_of(standing, face.side).lane()[0]} words={face.name()} color={color}/>
+    kind = floor.kind_at(face)
+    color: Literal = match kind {
+      some(:regular) => "#3f9177"
+      some(:oversize) => "#a8559c"
+      none => "#a9a091"
+    }
+    <Sign point={frontage_of(standing, face.side).lane()[0]} kind={kind} words={face.name()} color={color}/>
   }
 }
 
@@ -60,11 +67,12 @@ fn signposts(floor: Floor, sections: [Section]) -> List<(Section, Point)> {
   posts
 }
 
-view Sign(point: Point, words: Str, color: Literal?) {
+view Sign(point: Point, kind: Kind?, words: Str, color: Literal?) {
   live width = 0.6 + 0.4 * F64(words.char_count())
+  live corner = if kind == :oversize { 0.0 } else { 0.52 }
 
   <g class="sign" transform="translate({point.x} {point.y})">
-    <rect x={-@width / 2.0} y="-0.52" width={@width} height="1.04" rx="0.52" stroke={color}/>
+    <rect x={-@width / 2.0} y="-0.52" width={@width} height="1.04" rx={@corner} stroke={color}/>
     <text y="0.23">{words}</text>
   </g>
 }
