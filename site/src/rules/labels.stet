@@ -3,11 +3,13 @@ import ./call_number { filing_key, first_of, last_of }
 import ./collection { Years }
 import ./floor { Face }
 import ./forecast { Forecast, Section }
+import ./kind { Kind }
+import ./outlook { Outlook }
 
 // One section on a label, with the nearest faces before and after this one that also have it.
 pub data Entry { section: Section, comes_from: Face?, goes_on_to: Face? }
 
-pub data Label { key face: Face, range: Text, entries: List<Entry> }
+pub data Label { key face: Face, kind: Kind, range: Text, entries: List<Entry> }
 
 spec fn is_at(section: Section, stop: Int) -> Bool {
   any shelf in section.usable { shelf.stop == stop }
@@ -16,6 +18,7 @@ spec fn is_at(section: Section, stop: Int) -> Bool {
 // The label is for this stop's face, and names just the sections that have a shelf there.
 spec fn Label.is_for(self, forecast: Forecast, stop: Int) -> Bool {
   forecast.route().get(stop) == @face
+    and @kind == forecast.kind
     and @entries.map(entry => entry.section)
       == forecast.sections.filter(section => is_at(section, stop))
 }
@@ -30,6 +33,11 @@ spec fn is_used(forecast: Forecast, stop: Int) -> Bool {
   any section in forecast.sections { is_at(section, stop) }
 }
 
+// The oversize route's labels follow the main route's.
+pub fn all_labels(outlook: Outlook) -> List<Label> {
+  labels_of(outlook.of(:regular)) + labels_of(outlook.of(:oversize))
+}
+
 // In walking order. A face that has no subject has no label.
 pub fn labels_of(forecast: Forecast) -> List<Label> {
   claim are_labels_before(result, forecast, forecast.route().size)
@@ -40,7 +48,7 @@ pub fn labels_of(forecast: Forecast) -> List<Label> {
 
     entries = entries_at(forecast, stop)
     range = range_of(entries.map(entry => "{entry.section.subject.call}")) else continue
-    labels.push(Label { face, range, entries })
+    labels.push(Label { face, kind: forecast.kind, range, entries })
   }
 
   labels
@@ -122,4 +130,12 @@ pub fn Entry.directions(self) -> Text {
     (none, some(after)) => "on to {after.name()}"
     (none, none) => ""
   }
+}
+
+// The face where the subject's oversize books begin, if this is a regular label's entry and they
+// have a shelf.
+pub fn Entry.oversize_at(self, outlook: Outlook) -> Face? {
+  if @section.kind == :oversize { return none }
+  oversize = outlook.of(:oversize)
+  oversize.face_of(try oversize.sections[@section.index].usable.first())
 }

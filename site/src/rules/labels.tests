@@ -2,7 +2,12 @@ import unicode
 import ./bookcase { Bookcase }
 import ./call_number { CallNumber }
 import ./collection { Collection }
-import ./fixtures { back, front, plain_case, small_plan, subject, wall_case_plan }
+import ./fixtures {
+  art_and_science, atlases, back, figures, front, plain_case, small_plan, split_sample, subject,
+  wall_case_plan,
+}
+import ./plan { Plan }
+import ./sample
 import ./spreadsheet { Unreadable, read_subjects }
 
 // The range on the label of a wall case that has these subjects.
@@ -53,6 +58,59 @@ test "a label sends readers to the nearest sides of a long subject, and not to i
   plan.floor.set_route([2, 5, 1, 4, 3].map(front))
   expect labels_of(Forecast(plan)).map(it => it.entries[0].directions())
     == ["on to 5A", "from 2A, on to 1A", "from 5A, on to 4A", "from 1A, on to 3A", "from 4A"]
+}
+
+fn printed(plan: Plan) -> List<Text> {
+  outlook = Outlook(plan)
+  all_labels(outlook).map(label => {
+    lines = label.entries.map(entry => {
+      at = entry.oversize_at(outlook).map(face => " at {face.name()}") else ""
+      "{"{entry.section.subject.name} {entry.directions()}".trim()}{at}"
+    })
+
+    "{label.face.name()} {label.kind.name} {label.range}: {lines.join("; ")}"
+  })
+}
+
+test "oversize labels come last, and a regular one says where oversize books begin" {
+  var plan = art_and_science()
+  expect printed(plan)
+    == ["1A regular 500 – 700: Science at 2A; Art at 2A", "2A oversize 500 – 700: Science; Art"]
+  plan.collection.put(atlases)
+  expect printed(plan) == [
+    "1A regular 500 – 700: Science at 2A; Art at 2A",
+    "2A oversize 500 – 912: Science; Art; Atlases",
+  ]
+}
+
+test "nothing is said of oversize books that have no shelf" {
+  expect printed(art_and_science(art: figures(6, growth: 1, height: 17)))
+    == ["1A regular 500 – 700: Science at 2A; Art", "2A oversize 500: Science"]
+}
+
+test "oversize books begin at their first shelf that's tall enough, and go on by their own route" {
+  var plan = art_and_science(science: figures(2, height: 13), art: figures(16, height: 15))
+  plan.floor.put(3, Bookcase { ..plain_case(1, [13, 13]), x: 20, y: 12, is_double_sided: true })
+  plan.floor.put(4, Bookcase { ..plain_case(1, [15]), x: 30, y: 12 })
+  plan.floor.set_route([front(3), front(4), back(3), front(2)], kind: :oversize)
+  expect printed(plan) == [
+    "1A regular 500 – 700: Science at 3A; Art at 4A",
+    "3A oversize 500: Science",
+    "4A oversize 700: Art on to 2A",
+    "2A oversize 700: Art from 4A",
+  ]
+}
+
+test "every regular label that names a subject says where its oversize books are" {
+  expect printed(sample.plan(2027)).size == 19
+  outlook = Outlook(split_sample())
+  expect printed(split_sample()).last() == "8B oversize 500 – 779: Science; Art"
+  entries = labels_of(outlook.of(:regular)).flat_map(label => label.entries)
+  expect entries.count(it => it.section.subject.name == "Art") > 1
+  for entry in entries {
+    expect entry.oversize_at(outlook)
+      == if entry.section.subject.name is "Science" | "Art" { some(back(8)) } else { none }
+  }
 }
 
 // The tests below choose each range by its two ends, and only then type it as a librarian might.

@@ -1,14 +1,14 @@
 // The end labels, laid out to be printed and cut apart.
 import icons { Icon }
 import ../rules/call_number { fault_in }
-import ../rules/labels { Label, labels_of }
+import ../rules/labels { Label, all_labels }
 import ../state/planner
 import ./colors { cloth }
 
 var shows_years = true
 
 pub view LabelsScreen() {
-  live cards = labels_of(planner.outlook.of(:regular))
+  live cards = all_labels(planner.outlook)
 
   // A file, or a plan that was saved earlier, may have a call number that the form would refuse.
   live faults = planner.current.collection.subjects.filter_map(subject => fault_in(subject.call))
@@ -43,6 +43,7 @@ pub view LabelsScreen() {
 view EndLabel(label: Label) {
   <article class="end-label light" aria-label="Label for {label.face.name()}">
     <header><b>{label.face.name()}</b><span>{planner.current.name}</span></header>
+    if label.kind == :oversize { <p class="oversize">"Oversize"</p> }
     <h3>{label.range}</h3>
     <ul>
       for entry in label.entries key entry.section.index {
@@ -50,6 +51,9 @@ view EndLabel(label: Label) {
           <span class="swatch" style.background-color={cloth(entry.section.index)}></span>
           <span class="subject">
             {entry.section.subject.name} " " <small>{entry.directions()}</small>
+            if entry.oversize_at(planner.outlook) is some(face) {
+              " " <small class="apart-at">"oversize at {face.name()}"</small>
+            }
           </span>
           if @shows_years and entry.section.runs_out is some(year) {
             <small>"runs out {year}"</small>

@@ -1,5 +1,5 @@
 import test_tabs { css }
-import ../rules/fixtures { subject, wall_case_plan }
+import ../rules/fixtures { art_and_science, figures, subject, wall_case_plan }
 import ../steps { open_plan, open_small_plan, run_out_years }
 
 with test_tabs
@@ -54,4 +54,25 @@ test "a subject that has no books yet is on the label when the spacing is even" 
   expect run_out_years(tab) == ["2066", "2030"]
   tab.click("End labels")
   expect tab.texts(css(".end-label h3")) == ["100 – 741.5"]
+}
+
+test "an oversize label says so in large type, and has its own sections' years" {
+  tab = open_plan(art_and_science())
+  tab.click("End labels")
+  tab.set_printing(true)
+  expect tab.texts(css(".end-label")) == [
+    "1A Third floor 500 – 700 Science oversize at 2A runs out 2038 Art oversize at 2A runs out 2038",
+    "2A Third floor Oversize 500 – 700 Science runs out 2036 Art runs out 2032",
+  ]
+  expect tab.bounding_box(css(".end-label .oversize")).height > 30.0
+}
+
+test "a label doesn't send readers to oversize books that are in boxes" {
+  tab = open_plan(art_and_science(art: figures(6, growth: 1, height: 17)))
+  tab.click("End labels")
+  tab.click("Show the years")
+  expect tab.texts(css(".end-label")) == [
+    "1A Third floor 500 – 700 Science oversize at 2A Art",
+    "2A Third floor Oversize 500 Science",
+  ]
 }
