@@ -1,6 +1,6 @@
 import json
 import test_tabs { css, open_blank_tab, open_tab, role, wait }
-import ./rules/fixtures { large_plan, small_plan }
+import ./rules/fixtures { art_and_science, large_plan, small_plan, with_oversize }
 import ./rules/plan { Plan }
 import ./steps { open_plan, open_small_plan, run_out_years, totals }
 
@@ -140,6 +140,14 @@ test "a whole floor of a central library can be planned" {
   expect totals(tab) == ["15,980 ft", "0 ft", "15,980 ft"]
 }
 
+test "a whole floor can be planned when every subject has oversize books" {
+  set_time_limit(240s)
+  tab = open_plan(with_oversize(large_plan()))
+  tab.type("Year", "5")
+  tab.press_in(css("#bookcase-46"), "down")
+  expect totals(tab) == ["16,779 ft", "0 ft", "16,779 ft"] and tab.count(css(".section")) == 200
+}
+
 test "no screen is wider than a phone" {
   tab = open_tab("/")
   tab.resize(360, 740)
@@ -152,6 +160,13 @@ test "no screen is wider than a phone" {
 test "nothing that's done at random breaks the page" {
   set_time_limit(240s)
   open_small_plan().run_random_steps(150)
+}
+
+test "nothing that's done at random breaks a plan that has two routes" {
+  set_time_limit(240s)
+  tab = open_plan(art_and_science())
+  tab.click("Draw oversize route")
+  tab.run_random_steps(150)
 }
 
 test "a tab that slept through another's change doesn't undo over it" {

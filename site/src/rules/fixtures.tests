@@ -223,3 +223,22 @@ pub fn finely_divided_plan(count: Int) -> Plan {
   )
   Plan { ..large_plan(), collection: Collection(subjects) }
 }
+
+// The plan with its 15-inch ranges on the oversize route, and a twentieth more of every subject as
+// oversize books.
+pub fn with_oversize(take plan: Plan) -> Plan {
+  var split = plan
+  tall = plan.floor.route.filter(face => plan.floor.bookcase_of(face).openings[0] == 15)
+  split.floor.set_route(tall, kind: :oversize)
+  split.collection = Collection(plan.collection.subjects.map(it => Subject {
+    ..it,
+    height: 10,
+    oversize: figures(
+      Feet.units(it.length.units / 20),
+      growth: Feet.units(it.growth.units / 20),
+      height: 14,
+    ),
+  }))
+
+  split
+}

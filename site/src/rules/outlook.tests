@@ -1,5 +1,8 @@
 import ./collection { Collection, Figures, Subject }
-import ./fixtures { art_and_science, atlases, figures, front, scrambled_two_routes, split_sample }
+import ./fixtures {
+  art_and_science, atlases, figures, finely_divided_plan, front, with_oversize,
+  scrambled_two_routes, split_sample,
+}
 import ./forecast { year_or_never }
 
 // Each section's name, shelves and year.
@@ -66,6 +69,16 @@ test "the sample lasts longer once its tall books are shelved apart" {
   plan = split_sample()
   expect totals(plan, 0) == (795, 0, 795) and Outlook(plan).first_year() == 2039
   expect listed(plan)[14..] == ["Oversize Science 2 2059", "Oversize Art 10 2061"]
+}
+
+test "a thousand subjects that all have oversize books are forecast in seconds" {
+  set_time_limit(60s)
+  outlook = Outlook(with_oversize(finely_divided_plan(1000)))
+  shelving = outlook.shelving_after(0)
+  expect outlook.sections().size == 2000 and shelving.regular.overflow.sum() == 0
+
+  // Each section begins on a fresh shelf, and the oversize route has only 896.
+  expect shelving.oversize.loads.size == 896 and shelving.oversize.overflow[..800].sum() == 0
 }
 
 // The tests below compare each route with a plan that has only that route and its books.

@@ -132,7 +132,7 @@ test "books that have no route are told to draw one" {
     == "The books have no route to follow. Draw the order in which readers walk the bookcases."
 }
 
-test "so are oversize books that are still to be bought" {
+test "oversize books that are still to be bought need a route too" {
   new = Subject { ..atlases, oversize: figures(0, growth: 1) }
   expect said_of(wall_case_plan([subject("1", 5), new]))
     == "Oversize Atlases will run out of room first, in 2028. Draw an oversize route for the oversize books."
@@ -184,7 +184,7 @@ test "what's said of the other spacing is what switching to it shows" (drawn: Dr
   expect_true_advice(holding(drawn.map(subject_from)))
 }
 
-test "and that's so with two routes" (regular: DrawnSubjects, oversize: DrawnSubjects) {
+test "the other spacing is told of truly when there are two routes too" (regular: DrawnSubjects, oversize: DrawnSubjects) {
   var subjects = regular.map(it => Subject { ..subject_from(it), height: 10 })
   for i in 0..min(regular.size, oversize.size) {
     subjects[i].oversize = subject_from(oversize[i]).figures(:regular)

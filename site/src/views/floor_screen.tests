@@ -1,8 +1,8 @@
 // No claim says what a view draws. So these tests read the rules back from the screen, using only
 // what was entered, and none of the forecast's code.
 import test_tabs { BrowserTab, css, role }
-import ../rules/collection { Subject }
-import ../rules/fixtures { scrambled_plan }
+import ../rules/collection { Figures }
+import ../rules/fixtures { figures, scrambled_plan, scrambled_two_routes }
 import ../rules/floor { Face }
 import ../rules/plan { Plan }
 import ../rules/units { Feet, Height }
@@ -10,12 +10,42 @@ import ../steps { open_plan, run_out_years, totals }
 
 with test_tabs
 
-// Today, the first plan lacks tall shelves, the next two fit, and the last lacks shelves of any
-// kind.
-const seeds: [u32] = [1, 3, 4, 7]
+// Today, the first plan lacks tall shelves, the next two fit, and the fourth lacks shelves of any
+// kind. The last two have two routes, which are both short in one and both fit in the other.
+fn plans() -> List<Plan> {
+  [
+    scrambled_plan(1), scrambled_plan(3), scrambled_plan(4), scrambled_plan(7),
+    scrambled_two_routes(3), scrambled_two_routes(4),
+  ]
+}
 
-// A shelf that's drawn as one subject's, with its bookcase's measurements.
-data Seen { face: Face, width: Int, opening: Height, subject: Subject, length: Feet }
+// What was entered for one section.
+data Entered { name: Text, call: Text, is_oversize: Bool, figures: Figures }
+
+// In the order that they should be listed.
+fn entered_in(plan: Plan) -> List<Entered> {
+  var regular = List<Entered>(), oversize = List<Entered>()
+  for it in plan.collection.subjects {
+    if it.oversize is some(tall) {
+      oversize.push(Entered {
+        name: "Oversize {it.name}",
+        call: it.call,
+        is_oversize: true,
+        figures: tall,
+      })
+
+      if it.length == 0 and it.growth == 0 { continue }
+    }
+
+    own = figures(it.length, growth: it.growth, height: it.height)
+    regular.push(Entered { name: it.name, call: it.call, is_oversize: false, figures: own })
+  }
+
+  regular + oversize
+}
+
+// A shelf that's drawn as one section's, with its bookcase's measurements.
+data Seen { face: Face, width: Int, opening: Height, section: Entered, length: Feet }
 
 fn feet(shown: Str) -> Feet {
   Feet.read(shown.cut_text(" ft").0) else panic("that isn't a length")
@@ -23,7 +53,7 @@ fn feet(shown: Str) -> Feet {
 
 fn read_shelves(tab: BrowserTab, plan: Plan) -> List<Seen> {
   var seen = List<Seen>()
-  for face in plan.floor.route {
+  for face in plan.floor.route + plan.floor.oversize_route {
     standing = plan.floor.bookcase_of(face)
     shelves = "#face-{face.number}-{face.side.name} .shelf"
     count = standing.bays * standing.openings.size
@@ -31,14 +61,14 @@ fn read_shelves(tab: BrowserTab, plan: Plan) -> List<Seen> {
     for i in 0..count {
       tip = tab.attribute(css("{shelves}:nth-of-type({i + 1})"), "data-tip")
         else panic("it has no tip")
-      (name, some(figures)) = tip.cut_text(": ") else continue
+      (name, some(amounts)) = tip.cut_text(": ") else continue
       seen.push(Seen {
         face,
         width: standing.bay_width,
         opening: standing.openings[i % standing.openings.size],
-        subject: plan.collection.subjects.first_where(it => it.name == name)
-          else panic("there's no such subject"),
-        length: feet(figures),
+        section: entered_in(plan).first_where(it => it.name == name)
+          else panic("there's no such section"),
+        length: feet(amounts),
       })
     }
   }
@@ -48,27 +78,28 @@ fn read_shelves(tab: BrowserTab, plan: Plan) -> List<Seen> {
 
 fn read_boxes(tab: BrowserTab, plan: Plan) -> List<Feet> {
   lines = tab.texts(css(".overflow li"))
-  plan.collection.subjects.map(
-    it => lines.sum(line => feet(line.strip_prefix("{it.name} ") else "0 ft"))
-  )
+  entered_in(plan).map(it => lines.sum(line => feet(line.strip_prefix("{it.name} ") else "0 ft")))
 }
 
 test "the shelves on the screen keep the three rules" {
   set_time_limit(240s)
-  plan = scrambled_plan(seeds[each(0..seeds.size)])
+  plan = plans()[each(0..6)]
   tab = open_plan(plan)
-  expect tab.texts(css("figcaption b")) == plan.floor.route.map(face => face.name())
+  expect tab.texts(css("figcaption b"))
+    == (plan.floor.route + plan.floor.oversize_route).map(face => face.name())
   for years in [0, 7, 30] {
     tab.type("Year", "{years}")
     (seen, boxed) = (read_shelves(tab, plan), read_boxes(tab, plan))
-    calls = seen.map(it => "{it.subject.call}")
+    expect seen.all(it => it.section.is_oversize == plan.floor.oversize_route.has(it.face))
+    calls = seen.map(it => (it.section.is_oversize, it.section.call))
     expect calls == calls.sorted()
     expect seen.all(
-      it => it.subject.height <= it.opening and it.length.units * 12 <= it.width * plan.limit
+      it => it.section.figures.height <= it.opening
+        and it.length.units * 12 <= it.width * plan.limit
     )
-    for i, subject in plan.collection.subjects {
-      expect seen.filter(it => it.subject == subject).sum(it => it.length) + boxed[i]
-        == max(0, subject.length + subject.growth * years)
+    for i, section in entered_in(plan) {
+      expect seen.filter(it => it.section == section).sum(it => it.length) + boxed[i]
+        == max(0, section.figures.length + section.figures.growth * years)
     }
 
     shelved = seen.sum(it => it.length)
@@ -78,8 +109,9 @@ test "the shelves on the screen keep the three rules" {
 
 test "each year on the screen is the first in which the slider shows books in boxes" {
   set_time_limit(240s)
-  plan = scrambled_plan(seeds[each(0..seeds.size)])
+  plan = plans()[each(0..6)]
   tab = open_plan(plan)
+  expect tab.texts(css(".section .name")) == entered_in(plan).map(it => it.name)
   boxes = List.filled_by(31, years => {
     tab.type("Year", "{years}")
     read_boxes(tab, plan)
@@ -96,15 +128,20 @@ test "each year on the screen is the first in which the slider shows books in bo
 
 test "each printed label names just the subjects that are drawn on its side" {
   set_time_limit(240s)
-  plan = scrambled_plan(seeds[each(0..seeds.size)])
+  plan = plans()[each(0..6)]
   tab = open_plan(plan)
   seen = read_shelves(tab, plan)
   tab.click(role(:tab, "End labels"))
   for face in plan.floor.faces() {
-    drawn = plan.collection.subjects.filter(
-      subject => seen.any(it => it.face == face and it.subject == subject)
-    )
-    lines = tab.texts(css("[aria-label='Label for {face.name()}'] .subject"))
+    drawn =
+      entered_in(plan).filter(section => seen.any(it => it.face == face and it.section == section))
+    label = "[aria-label='Label for {face.name()}']"
+    heading = if tab.count(css("{label} .oversize")) == 1 { "Oversize " } else { "" }
+    lines = tab.texts(css("{label} .subject")).map(line => heading + line)
     expect lines.size == drawn.size and every i, line in lines { line.starts_with(drawn[i].name) }
+    for i, line in lines {
+      first = seen.first_where(it => it.section.name == "Oversize {drawn[i].name}")?.face
+      expect (line.cut_text(" oversize at ").1 else "") == (first?.name() else "")
+    }
   }
 }
