@@ -44,6 +44,12 @@ pub data Subject is Json {
 const no_books = Figures { length: 0, growth: 0, height: 1 }
 
 pub fn Subject.figures(self, kind: Kind) -> Figures {
+  claim if kind == :regular {
+    (result.length, result.growth, result.height) == (@length, @growth, @height)
+  } else {
+    result == @oversize or (@oversize is none and result.length == 0 and result.growth == 0)
+  }
+
   match kind {
     :regular => Figures { length: @length, growth: @growth, height: @height }
     :oversize => @oversize else no_books

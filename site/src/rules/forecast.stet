@@ -49,6 +49,7 @@ spec fn Section.describes(self, plan: Plan, kind: Kind, index: Int, run: [Shelf]
     and @usable.size + @skipped == run.size
     and @room.units == room_on(run, @figures.height, plan.limit)
     and is_first_overflow(@runs_out, plan.year, @figures, @room)
+    and if @figures.length == 0 and @figures.growth == 0 { @runs_out is none }
 }
 
 // `first` is the first year, from `today` on, in which the subject is longer than its room.
@@ -73,7 +74,7 @@ pub type Forecast {
   counts: List<Size>,
 }
   claim @counts.size == @plan.collection.subjects.size and @figures.size == @counts.size
-  claim every i, subject in @plan.collection.subjects { @figures[i] == subject.figures(@kind) }
+  claim @figures == @plan.collection.subjects.map(subject => subject.figures(@kind))
   claim every shelf in @shelves { is_on(shelf, @plan.floor, @kind) }
   claim every shelf: Shelf {
     if is_on(shelf, @plan.floor, @kind) { @shelves.has(shelf) }
@@ -167,6 +168,7 @@ fn years_until_overflow(subject: Figures, room: Feet) -> Int? {
   }
 
   claim if result is some(first) { first >= 0 }
+  claim if subject.length == 0 and subject.growth == 0 { result is none }
 
   if subject.length > room { return 0 }
   if subject.growth <= 0 { return none }
@@ -290,6 +292,18 @@ pub fn Forecast.listed_sections(self) -> List<Section> {
 pub fn Forecast.route(self) -> [Face] { @plan.floor.route_for(@kind) }
 
 pub fn Forecast.face_of(self, shelf: Shelf) -> Face { @route()[shelf.stop] }
+
+// A section's shelves are on its route, in walking order.
+pub proof fn usable_are_in_order(forecast: Forecast, index: Size) {
+  require index < forecast.sections.size
+
+  spec usable = forecast.sections[index].usable
+  claim every shelf in usable { usable[0].stop <= shelf.stop < forecast.route().size }
+
+  prove every later in 0..usable.size {
+    every earlier in 0..later { comes_before(usable[earlier], usable[later]) }
+  }
+}
 
 // The faces where a section begins and ends, as in "3A to 4B".
 pub fn Forecast.location(self, section: Section) -> Text {

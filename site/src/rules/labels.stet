@@ -135,7 +135,20 @@ pub fn Entry.directions(self) -> Text {
 // The face where the subject's oversize books begin, if this is a regular label's entry and they
 // have a shelf.
 pub fn Entry.oversize_at(self, outlook: Outlook) -> Face? {
+  spec shelves = outlook.of(:oversize).sections[@section.index].usable
+
+  require @section.index < outlook.of(:oversize).sections.size
+
+  claim (result is none) == (@section.kind == :oversize or shelves.is_empty())
+  claim if result is some(face) {
+    any first in shelves {
+      outlook.plan().floor.oversize_route.get(first.stop) == face
+        and every shelf in shelves { first.stop <= shelf.stop }
+    }
+  }
+
   if @section.kind == :oversize { return none }
   oversize = outlook.of(:oversize)
+  proof forecast.usable_are_in_order(oversize, @section.index)
   oversize.face_of(try oversize.sections[@section.index].usable.first())
 }

@@ -184,7 +184,10 @@ test "what's said of the other spacing is what switching to it shows" (drawn: Dr
   expect_true_advice(holding(drawn.map(subject_from)))
 }
 
-test "the other spacing is told of truly when there are two routes too" (regular: DrawnSubjects, oversize: DrawnSubjects) {
+test "the other spacing is told of truly when there are two routes too" (
+  regular: DrawnSubjects,
+  oversize: DrawnSubjects,
+) {
   var subjects = regular.map(it => Subject { ..subject_from(it), height: 10 })
   for i in 0..min(regular.size, oversize.size) {
     subjects[i].oversize = subject_from(oversize[i]).figures(:regular)

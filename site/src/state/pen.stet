@@ -48,7 +48,9 @@ pub fn end_stroke(pointer: Int) {
 
   @stroke = none
   planner.change(plan => {
-    if drawn.is_click() and drawn.faces.first() is some(face) and plan.floor.kind_at(face) == drawn.kind {
+    if drawn.is_click()
+        and drawn.faces.first() is some(face)
+        and plan.floor.kind_at(face) == drawn.kind {
       plan.floor.skip(face)
     } else {
       drawn.apply(edit plan.floor)

@@ -35,7 +35,12 @@ pub view Signposts(floor: Floor) {
       :subjects => first_of(section.subject.call)
       :years_left => year_or_never(section.runs_out)
     }
-    <Sign point={point} kind={section.kind} words={words} color={colors.of_books.of(section.kind).get(section.index)}/>
+    <Sign
+      point={point}
+      kind={section.kind}
+      words={words}
+      color={colors.of_books.of(section.kind).get(section.index)}
+    />
   }
 }
 
@@ -48,7 +53,12 @@ pub view FaceNames(floor: Floor) {
       some(:oversize) => "#a8559c"
       none => "#a9a091"
     }
-    <Sign point={frontage_of(standing, face.side).lane()[0]} kind={kind} words={face.name()} color={color}/>
+    <Sign
+      point={frontage_of(standing, face.side).lane()[0]}
+      kind={kind}
+      words={face.name()}
+      color={color}
+    />
   }
 }
 
