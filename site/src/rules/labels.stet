@@ -67,6 +67,8 @@ pub proof fn labels_name_the_books(forecast: Forecast, years: Years, at: Size) {
   if forecast.shelving_after(years).loads.get(at) is some(load) and load.length > 0 {
     spec section = forecast.sections[load.subject]
     spec stop = forecast.shelves[at].stop
+
+    // A shelf that has books is one of its section's own.
     prove section.usable.has(forecast.shelves[at])
     is_named(labels_of(forecast), forecast, section, stop)
   }

@@ -80,6 +80,7 @@ pub fn along_route(floor: Floor, kind: Kind) -> List<Shelf> {
 
   var shelves = List<Shelf>()
   for stop, face in floor.route_for(kind) {
+    // The earlier stops are done.
     invariant lists_up_to(shelves, floor, kind, stop, 0, 0)
 
     standing = floor.bookcase_of(face)
