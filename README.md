@@ -52,22 +52,25 @@ A subject's few tall books can be shelved apart, in a second run of call numbers
 
 - **Figures.** Give their length, growth and tallest book in the subject's form: all three, or none.
   They're in addition to its regular figures.
-- **Two routes.** Draw the oversize route as you do the main one. A side is on one route at most, so
-  putting it on one takes it off the other, and one Undo restores both. "Start over" clears only the
-  route that you're drawing. A side that's on neither is reported as missed, and that notice adds it
-  to the main route.
+- **Two routes.** Choose "Draw oversize route", and draw it as you do the main one. On the floor
+  plan, the main route is dotted and has round signs, and the oversize route is solid and has square
+  ones. A side is on one route at most, so putting it on one takes it off the other, and one Undo
+  restores both. "Start over" clears only the route that you're drawing. A side that's on neither is
+  reported as missed, and that notice adds it to the main route.
 - **Shelving.** Each route keeps every rule below, under the plan's one fill limit and spacing. Books
   never cross over, even to an empty shelf that's tall enough. What doesn't fit is overflow.
 - **The forecast.** They're a section of their own, such as "Oversize Art", which is listed after the
   regular sections, has its subject's color, and runs out by itself. A subject that has oversize
   figures, and 0 for both its regular length and growth, is listed only as oversize. The totals, the
-  headline and the advice take in both routes, and the advice says which is short.
+  headline and the advice take in both routes. The advice says which is short, or both, and says to
+  draw a route for books that have none, even if they're still to be bought.
 - **Labels.** Oversize labels come last, say "Oversize", and go by the oversize route alone. A regular
   label says where each of its subjects' oversize books begin, if they have a shelf.
 - **Spreadsheets.** A paste reads the columns headed "Oversize feet", "Oversize feet a year" and
   "Oversize tallest in inches", anywhere after the fifth, in any order or case. Three blank cells mean
-  none, and a row that has only some is refused. If any subject has oversize figures, the CSV adds
-  those columns, and then the oversize section's place and year. It keeps one row to a subject.
+  none. A row that has only some is refused, and so is one of those headings if it comes twice. If any
+  subject has oversize figures, the CSV adds those columns, and then the oversize section's place and
+  year. It keeps one row to a subject, so pasting it gives the same subjects.
 
 ### Writing a range
 
@@ -103,19 +106,30 @@ C15K47 as C15 K47. Any dash makes a range.
 
 These are proved for every plan, as far as a thousand years ahead.
 
+- **No shelf has both regular and oversize books,** since each kind keeps to its own route, and no
+  side is on both.
+- **Changing the figures of one kind never moves a book of the other,** while the subjects stay in
+  the same order. That saving a form keeps the order of equal call numbers is only tested.
+- **Shelved length plus overflow is exactly the collection,** oversize books included.
+- **The year that the headline is given is the first in which any book of either kind has no shelf.**
+  Every section that ever has books, or that runs out, is among those that the list is given.
+- A regular label is given the first side where each of its subjects has an oversize shelf that's
+  tall enough, or nothing if there's none.
+
+The rest are proved of each route by itself, for its own kind of books.
+
 - **Subjects stay in call number order** along the route. Call numbers that are filed under the same
   letters go by the value of their numbers as they're written, however long, so QA9 comes before
   QA76, and 641.59 before 641.6. Taking the prime marks out of one that has them is only tested, and
   so are finding where a range begins and ignoring case.
 - **Each subject's shelved length plus its overflow is exactly its length,** to a hundredth of a
-  foot, and so is the whole collection's. That length is what adding its growth a year at a time
-  gives, and is never less than zero.
+  foot. That length is what adding its growth a year at a time gives, and is never less than zero.
 - **No shelf has books that are taller than its opening, or is filled past the limit.**
 - **A section's year is the first in which the filled shelves leave some of its subject over.** If
-  it has no year, they never do. The year that the headline is given is the first in which any book
-  has no shelf. A section counts as out of room in just the years when it has books in boxes.
-- **Everything is shelved today whenever it can be,** by any way of keeping the first three rules
-  that has one subject to a shelf. Subjects that have the same call number aren't tried in another
+  it has no year, they never do. A section counts as out of room in just the years when it has books
+  in boxes.
+- **Everything is shelved today whenever it can be,** by any way of keeping the order, the heights
+  and the limit that has one subject to a shelf. Subjects that have the same call number aren't tried in another
   order.
 - **No division of the shelves puts off the first overflow for longer than spacing by growth does,
   up to a century.** It stops at a century of room, so past that, even spacing can last longer.
@@ -131,6 +145,10 @@ These are proved for every plan, as far as a thousand years ahead.
 - The drawings are given every shelf on the route, on its own side, with just the books that were
   poured onto it. Each bay's totals, and the subjects in each side's caption, agree with those.
 - The shelves that are counted are just those on the route. None is missed, or counted twice.
+
+These are proved of changes to a plan.
+
+- A route that's redrawn takes from the other just the sides that it passes.
 - Adding, changing or removing a subject leaves all the others as they were. A change or a removal is
   refused just when the subject is no longer as its form showed it.
 - Bookcases stay inside the room, and no two share any floor.
@@ -148,17 +166,20 @@ lasts. The other proofs cover a calculation that finishes, and that it does is o
 | How the spare room is shared, beyond putting off the first overflow, and that books are spread evenly | Examples |
 | A label's range takes in both ends of every subject's range, and reaches no further | Generated plans, and every pair of 48 call numbers as a range |
 | A paste gives the subjects that were meant, or is refused | Examples, and generated rows with tabs or commas |
-| The forecast takes seconds | Nine plans of a thousand subjects |
-| The year that the advice gives for the other spacing is the one that you see on switching to it, and so is who runs out if it says that's the same | Generated plans |
+| The CSV reads back as the same subjects, and the oversize columns are found in any order | Examples, and generated figures and orders |
+| Each route is shelved just as if it were the only one, and lists just the subjects that it should | Generated plans |
+| Plans from before there were oversize books keep their answers, labels and CSV | One saved plan |
+| The forecast takes seconds | Ten plans of a thousand subjects |
+| The year that the advice gives for the other spacing is the one that you see on switching to it, and so is who runs out if it says that's the same | Generated plans, with one route and with two |
 | A plan that's been worked on is never replaced without your say | Ten plans that each have one change, replaced in all three ways with all three answers. Examples with a second tab, and with full storage |
 | A plan that can't be read can be saved as it was | Five texts, through changes, reloads and full storage, and eleven that are kept at once |
-| The screen shows what it's given | On four scrambled plans, the first three rules, the totals, the years and the labels' names are read back from the page. Scale and color have examples |
+| The screen shows what it's given | On six scrambled plans, two of them with both routes, the order, the lengths, the heights, the limit, the totals, the years and the labels' names are read back from the page. Scale and color have examples |
 | The headline's words, a label's directions, the table, the walking line, the files and the controls | Mostly examples |
 
 ## Where the brief was silent
 
-- A section is one subject's run of shelves. It begins on a fresh shelf, and its books are spread
-  evenly along it. Readers go down each bay, and then on to the bay at its right.
+- A section is one subject's run of shelves on one route. It begins on a fresh shelf, and its books
+  are spread evenly along it. Readers go down each bay, and then on to the bay at its right.
 - Sections stay put as the years pass, so what outgrows one is overflow even if its neighbor has room.
 - Growth is the same number of feet each year. It may be negative, for a subject that's being weeded.
   If that one overflows today, its year is this year, but it's only red until its books fit again.
@@ -178,9 +199,10 @@ lasts. The other proofs cover a calculation that finishes, and that it does is o
 ## The code
 
 site/src/rules has the rules, with no vars or views: start at pour.stet, spacing.stet and
-forecast.stet, which has most of the claims above. The longer lemmas are in site/src/rules/proofs.
-site/src/state has what the page remembers, and site/src/views draws it. In the code, one side of a
-bookcase is a *face*.
+forecast.stet, which has most of the claims above. A forecast is for one route, and outlook.stet puts
+the two together. The longer lemmas are in site/src/rules/proofs. site/src/state has what the page
+remembers, and site/src/views draws it. In the code, one side of a bookcase is a *face*, and books
+are of the regular or the oversize *kind*.
 
 The page uses Stet's look, data table, sortable list, zoomable frame, undo history, file button,
 icons, dialogs, menus, tabs, toasts, tooltips and shortcuts. It leaves three parts that might fit:
