@@ -16,8 +16,9 @@ The first visit opens a sample library. Press play to watch it fill. Then enter 
 oversize, put 8B on the oversize route, and see how long Art lasts.
 
 1. **Enter the subjects,** each with its call numbers, its length, its yearly growth and its tallest
-   book. You can also paste them from a spreadsheet. If commas part the columns, put quotes around a
-   name or number that has one, and give any column after the fifth a heading.
+   book, in inches or centimeters. You can also paste them from a spreadsheet. If commas part the
+   columns, put quotes around a name or number that has one, and give any column after the fifth a
+   heading.
 2. **Place the bookcases.** Drag one to move it, or click it to change its bays and shelves. While
    it has the focus, the arrow keys move it, T turns it, F flips it, Enter goes to its measurements
    and Delete removes it.
@@ -45,6 +46,21 @@ it. If the browser has several, the menu numbers them, with the latest last.
 
 On a floor of 9,000 shelves, a change takes about half a second with 100 subjects, two seconds with
 500, and seven with 1,000.
+
+### Heights in centimeters
+
+Give a tallest book, regular or oversize, in inches or as the catalog has it, such as "23 cm". The
+form and a paste take the same heights.
+
+- **Centimeters** are from 2.6 to 152.4, whole or with one decimal place. The space before "cm" may
+  be left out, case doesn't count, and a period may follow.
+- **A plain number is inches,** from 1 to 60, whatever its column's heading says. One paste may mix
+  the two. Anything else, such as "230 mm" or "23 x 33 cm", is refused.
+- **Centimeters are rounded up** to a tenth of an inch, at 2.54 to the inch, so that no book is given
+  a shelf that's too low. So 28 cm, which is 11.02 inches, becomes 11.1, and skips an 11-inch opening.
+- **Only the inches are kept,** and the table, the advice, the CSV and the form show those. Openings
+  and bay widths are entered in inches alone.
+- A height may have the digits of any script, and a decimal comma if your browser's language has one.
 
 ### Oversize books
 
