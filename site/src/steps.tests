@@ -18,4 +18,7 @@ pub fn totals(tab: BrowserTab) -> List<Text> { tab.texts(css(".totals dd")) }
 
 pub fn run_out_years(tab: BrowserTab) -> List<Text> { tab.texts(css(".section .runs-out")) }
 
+// The tallest books, as the table of subjects has them.
+pub fn heights(tab: BrowserTab) -> List<Text> { tab.texts(css("tr:has(.subject) > :nth-child(6)")) }
+
 pub fn floor() -> Text { css("#floor") }

@@ -4,7 +4,8 @@ import ./call_number { CallNumber, fault_in }
 import ./collection { Figures, Growth, Length, Name, Subject }
 import ./forecast { year_or_never }
 import ./outlook { Outlook }
-import ./units { Feet, Height, Inches }
+import ./tallest { heights_taken, read_height }
+import ./units { Feet }
 
 pub data Unreadable { line: Int, problem: Text }
 
@@ -26,7 +27,8 @@ const oversize_headings: List<Text> = [
 const leniency = csv.Leniency { quotes: :allow_stray, trim_around_quotes: true }
 
 // Reads rows that have the first five columns and any oversize ones, with tabs or commas between.
-pub fn read_subjects(text: Str) -> List<Subject> {
+// `decimal_mark` is for the heights, which are read just as the form reads them.
+pub fn read_subjects(text: Str, decimal_mark: Str = ".") -> List<Subject> {
   separator: csv.Separator = if text.has('\t') { '\t' } else { ',' }
   repaired = csv.repair(text, separator, leniency)
   var reader = csv.reader(repaired, separator)
@@ -44,7 +46,7 @@ pub fn read_subjects(text: Str) -> List<Subject> {
         problem: "it has {cells.size} columns and not {columns}. Put quotes around any name or number that has a comma",
       }
     } else {
-      subjects.push(subject_of(cells, oversize_columns, reader.line))
+      subjects.push(subject_of(cells, oversize_columns, decimal_mark, reader.line))
     }
 
     is_first = false
@@ -83,42 +85,41 @@ fn column_headed(heading: Str, cells: [Text], line: Int) -> Int? {
   columns_read + try later.find_where(cell => cell.equals_no_case_ascii(heading))
 }
 
-fn subject_of(cells: [Text], oversize_columns: [Int?], line: Int) -> Subject {
+fn subject_of(cells: [Text], oversize_columns: [Int?], decimal_mark: Str, line: Int) -> Subject {
   [call, name, length, growth, height, ..] = cells
     else fail Unreadable { line, problem: "it needs five columns" }
   if fault_in(call) is some(problem) { fail Unreadable { line, problem } }
   call_number = CallNumber.of(call) else fail Unreadable { line, problem: "it has no call number" }
   title = Name.of(name) else fail Unreadable { line, problem: "it has no name" }
-  regular = figures_of(length, growth, height, line)
+  regular = figures_of(length, growth, height, decimal_mark, line)
   Subject {
     call: call_number,
     name: title,
     length: regular.length,
     growth: regular.growth,
     height: regular.height,
-    oversize: oversize_in(cells, oversize_columns, line),
+    oversize: oversize_in(cells, oversize_columns, decimal_mark, line),
   }
 }
 
 // A cell counts as blank if its column has no heading, or if the row stops short of it.
-fn oversize_in(cells: [Text], columns: [Int?], line: Int) -> Figures? {
+fn oversize_in(cells: [Text], columns: [Int?], decimal_mark: Str, line: Int) -> Figures? {
   given =
     columns.filter_map(column => copy cells.get(try column)).filter(cell => not cell.is_empty())
   match given {
     [] => none
-    [length, growth, height] => figures_of(length, growth, height, line)
+    [length, growth, height] => figures_of(length, growth, height, decimal_mark, line)
     else => fail Unreadable { line, problem: "it needs all three oversize figures, or none" }
   }
 }
 
-fn figures_of(length: Str, growth: Str, height: Str, line: Int) -> Figures {
+fn figures_of(length: Str, growth: Str, height: Str, decimal_mark: Str, line: Int) -> Figures {
   Figures {
     length: read_length(length)
       else fail bad_number(line, length, "a length in feet, such as 120.25"),
     growth: read_growth(growth)
       else fail bad_number(line, growth, "a growth in feet, such as 2.75"),
-    height: read_height(height)
-      else fail bad_number(line, height, "a height in inches, such as 11.5"),
+    height: read_height(height, decimal_mark) else fail bad_number(line, height, heights_taken),
   }
 }
 
@@ -128,7 +129,6 @@ fn bad_number(line: Int, cell: Str, wanted: Str) -> Unreadable {
 
 fn read_length(cell: Str) -> Length? { Length.of(try read_feet(cell)) }
 fn read_growth(cell: Str) -> Growth? { Growth.of(try read_feet(cell)) }
-fn read_height(cell: Str) -> Height? { Height.of(try Inches.read(cell)) }
 
 // Commas may only mark thousands, so that 1,5 isn't taken for 15.
 fn read_feet(cell: Str) -> Feet? {

@@ -3,6 +3,7 @@ import ./collection { Collection }
 import ./fixtures { art_and_science, atlases, figures, subject }
 import ./plan { Plan }
 import ./sample
+import ./units { Inches }
 
 test "rows are read with tabs or commas, and with or without headings" {
   law = Subject { call: "K", name: "Law, general", length: 1200.5, growth: -2, height: 11 }
@@ -168,6 +169,22 @@ test "a sheet with oversize books reads back as the same subjects" (
 
   plan = Plan { ..art_and_science(), collection: Collection(subjects + [atlases]) }
   expect read_subjects(write_forecast(Outlook(plan))) == plan.collection.subjects
+}
+
+test "a height's unit goes with the figure, and not with its column's heading" {
+  heading = each("Tallest in cm", "cm", "Tallest in inches")
+  text = "Call,Subject,Feet,Growth,{heading}\n340,Law,20,1,23\n780,Music,8,0.5,23 cm"
+  expect read_subjects(text).map(it => "{it.height}") == ["23.0", "9.1"]
+}
+
+test "a first row whose height is in centimeters isn't dropped as headings" {
+  expect read_subjects("K\tLaw\t1\t1\t23 cm")[0].height == 9.1
+  expect read_subjects("K\tLaw\t1\t1\tcm") fails Unreadable { line: 1, .. }
+}
+
+test "a comma in a height isn't taken for the end of its column" {
+  row = each("340,Law,20,1,22,5 cm", "340,Law,20,1,23,cm")
+  expect read_subjects(row, decimal_mark: each(".", ",")) fails Unreadable { line: 1, .. }
 }
 
 // The test below chooses the subjects, and only then types them as a librarian might.

@@ -1,4 +1,5 @@
 // Takes many subjects at once, from rows that were copied out of a spreadsheet.
+import locale
 import widgets/dialog
 import ../rules/collection { Collection, Subject }
 import ../rules/spreadsheet { read_subjects }
@@ -9,7 +10,7 @@ import ../state/planner
 data Reading { subjects: List<Subject> = [], report: Text, is_faulty: Bool = false }
 
 fn reading_of(text: Str) -> Reading {
-  subjects = read_subjects(text) catch e {
+  subjects = read_subjects(text, decimal_mark: locale.decimal_mark()) catch e {
     return Reading { report: "Line {e.line}: {e.problem}.", is_faulty: true }
   }
 
@@ -47,11 +48,12 @@ pub view PasteDialog(on.close) {
           value={edit @text}
         ></textarea>
         <small>
-          "Five columns: call numbers, name, feet, feet a year, and the tallest book in inches."
+          "Five columns: call numbers, name, feet, feet a year, and the tallest book."
         </small>
         <small>
           "For oversize books, add columns headed “Oversize feet”, “Oversize feet a year” and “Oversize tallest in inches”."
         </small>
+        <small>"Give any height in inches, such as 11.5, or in centimeters, such as 23 cm."</small>
       </label>
       <p role="status" class.danger={@reading.is_faulty}>{@reading.report}</p>
       <label>

@@ -3,7 +3,7 @@ import json
 import test_tabs { BrowserTab, css, open_tab, role }
 import ../rules/fixtures { art_and_science, atlases }
 import ../rules/plan { Plan }
-import ../steps { open_plan, open_small_plan, run_out_years, totals }
+import ../steps { heights, open_plan, open_small_plan, run_out_years, totals }
 
 with test_tabs
 
@@ -183,6 +183,47 @@ test "a downloaded CSV can be pasted into an empty plan, unless an oversize figu
   tab.click("Shelve them")
   expect tab.stored(:local, "plan")
     == json.encode(Plan { ..Plan.empty(2027), collection: art_and_science().collection })
+}
+
+const catalog_rows = """
+  Call,Subject,Feet,Growth,Tallest,Oversize feet,Oversize feet a year,Oversize tallest in inches
+  340,Law,20,1,25.4 cm,,,
+  780,Music,8,0.5,22 cm,1.5,0.1,38cm.
+  811,Poetry,6,0.2,9,,,
+  """
+
+fn paste_into_empty_plan(rows: Str, browser: Str) -> BrowserTab {
+  tab = open_tab("/", browser: browser)
+  tab.store(:local, "plan", json.encode(Plan.empty(2027)))
+  tab.click(role(:tab, "Subjects"))
+  tab.click("Paste rows")
+  tab.type(css("textarea"), rows)
+  tab
+}
+
+test "a paste may mix centimeters and inches, and its CSV is in inches and gives the same subjects" {
+  set_time_limit(120s)
+  tab = paste_into_empty_plan(catalog_rows, "first")
+  expect tab.has_text(css("dialog"), "in centimeters, such as 23 cm")
+  tab.click("Shelve them")
+  expect names(tab) == ["Law", "Music", "Poetry", "Oversize Music"]
+  expect heights(tab) == ["10 in", "8.7 in", "9 in", "15 in"]
+  tab.click("Download CSV")
+  sheet = tab.downloads()[0].text()
+  expect csv.rows(sheet, ',')[1..].map(row => "{row[4]}|{row[12]}") == ["10.0|", "8.7|15.0", "9.0|"]
+
+  other = paste_into_empty_plan(sheet, "second")
+  other.click("Shelve them")
+  expect other.stored(:local, "plan") == tab.stored(:local, "plan")
+}
+
+test "a paste that has a height in another unit names its line, and adds nothing" {
+  tab = paste_into_empty_plan(catalog_rows.replace("38cm.", "380 mm"), "first")
+  expect tab.texts(css("dialog [role=status]")) == [
+    "Line 3: “380 mm” isn't a height from 1 to 60 inches or 2.6 to 152.4 cm, to a tenth, such as 11.5 or 23 cm.",
+  ]
+  expect tab.is_disabled("Shelve them")
+  expect tab.stored(:local, "plan") == json.encode(Plan.empty(2027))
 }
 
 test "no column is cut off on a laptop or on an upright sheet" {
