@@ -1,16 +1,16 @@
 // Takes many subjects at once, from rows that were copied out of a spreadsheet.
-import locale
 import widgets/dialog
 import ../rules/collection { Collection, Subject }
 import ../rules/spreadsheet { read_subjects }
 import ../rules/units { show_feet }
+import ../state/language
 import ../state/planner
 
 // `subjects` is empty unless every row could be read.
 data Reading { subjects: List<Subject> = [], report: Text, is_faulty: Bool = false }
 
 fn reading_of(text: Str) -> Reading {
-  subjects = read_subjects(text, decimal_mark: locale.decimal_mark()) catch e {
+  subjects = read_subjects(text, decimal_mark: language.decimal_mark) catch e {
     return Reading { report: "Line {e.line}: {e.problem}.", is_faulty: true }
   }
 

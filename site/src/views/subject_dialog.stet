@@ -1,9 +1,12 @@
 // The form for adding a subject, or changing one.
+import browser
 import widgets/dialog
 import widgets/toasts
 import ../rules/call_number { CallNumber, fault_in }
 import ../rules/collection { Figures, Growth, Length, Name, Subject }
+import ../rules/tallest { heights_taken, read_height }
 import ../rules/units { Height }
+import ../state/language
 import ../state/planner
 
 // A browser takes spaces for an answer to a required field, unless it has this pattern.
@@ -29,10 +32,10 @@ view SubjectForm(original: Subject?) {
   var name: Name? = original?.name
   var length: Length? = original?.length
   var growth: Growth? = original?.growth
-  var height: Height? = original?.height else 10
+  var height = (original?.height else 10).text()
   var oversize_length: Length? = original?.oversize?.length
   var oversize_growth: Growth? = original?.oversize?.growth
-  var oversize_height: Height? = original?.oversize?.height
+  var oversize_height = original?.oversize?.height.text() else ""
   var problem = ""
   live title = if original is none { "New subject" } else { "Change subject" }
 
@@ -42,7 +45,7 @@ view SubjectForm(original: Subject?) {
       name: try Name.of((try @name).trim()),
       length: try @length,
       growth: try @growth,
-      height: try @height,
+      height: try height_in(@height),
       oversize: entered_oversize(),
     }
   }
@@ -51,7 +54,7 @@ view SubjectForm(original: Subject?) {
     Figures {
       length: try @oversize_length,
       growth: try @oversize_growth,
-      height: try @oversize_height,
+      height: try height_in(@oversize_height),
     }
   }
 
@@ -62,7 +65,7 @@ view SubjectForm(original: Subject?) {
       return
     }
 
-    is_blank = @oversize_length is none and @oversize_growth is none and @oversize_height is none
+    is_blank = @oversize_length is none and @oversize_growth is none and @oversize_height.is_blank()
     if subject.oversize is none and not is_blank {
       @problem = "Enter all three oversize figures, or leave all three blank."
       return
@@ -118,14 +121,8 @@ view SubjectForm(original: Subject?) {
         </label>
         <label>
           "Tallest book"
-          <input
-            id="subject-height"
-            required
-            pattern={not_blank}
-            inputmode="decimal"
-            value={edit @height}
-          />
-          <small>"Inches"</small>
+          <HeightField id="subject-height" required text={edit @height}/>
+          <small>"Inches, or centimeters as in 23\u{a0}cm"</small>
         </label>
       </div>
       <fieldset>
@@ -144,8 +141,8 @@ view SubjectForm(original: Subject?) {
           </label>
           <label>
             "Oversize height"
-            <input id="oversize-height" inputmode="decimal" value={edit @oversize_height}/>
-            <small>"Tallest, in inches"</small>
+            <HeightField id="oversize-height" text={edit @oversize_height}/>
+            <small>"Tallest, in inches, or centimeters as in 36\u{a0}cm"</small>
           </label>
         </div>
       </fieldset>
@@ -161,4 +158,17 @@ view SubjectForm(original: Subject?) {
       </footer>
     </form>
   </dialog.Dialog>
+}
+
+fn height_in(text: Str) -> Height? { read_height(text, language.decimal_mark) }
+
+// It has no inputmode, since a phone's keypad for numbers has no letters for the unit.
+view HeightField(edit text: Text, ...input) {
+  <input ... value={edit @text} on.mount={element.on_input(_ => check_height(element))}/>
+}
+
+// The browser then stops the form and says why, as it does for the other figures.
+fn check_height(field: HTMLInputElement) {
+  is_refused = (field.required or not field.value.is_blank()) and height_in(field.value) is none
+  field.set_custom_validity(if is_refused { "Enter {heights_taken}." } else { "" })
 }

@@ -1,7 +1,9 @@
 import json
-import test_tabs { BrowserTab, css, open_tab }
+import test_tabs { BrowserTab, css, open_blank_tab, open_tab, role }
 import ../rules/fixtures { art_and_science, figures }
-import ../steps { open_plan, run_out_years, totals }
+import ../rules/plan { Plan }
+import ../rules/sample
+import ../steps { heights, open_plan, run_out_years, totals }
 
 with test_tabs
 
@@ -90,4 +92,161 @@ test "another tab's oversize figures are shown, and a form that was open can't u
   expect tab.has_text(css("dialog [role=alert]"), "Another tab")
   tab.click("Cancel")
   expect totals(tab) == ["60 ft", "0 ft", "60 ft"]
+}
+
+fn enter_height(tab: BrowserTab, name: Str, height: Str) {
+  tab.click("Change {name}")
+  tab.type(css("#subject-height"), height)
+  tab.click("Save")
+}
+
+fn cell(tab: BrowserTab, name: Str, column: Int) -> Text {
+  tab.texts(css("tr:has([aria-label='Change {name}']) > :nth-child({column})")).join("|")
+}
+
+fn runs_out(tab: BrowserTab, name: Str) -> Text { cell(tab, name, 3) }
+fn tallest(tab: BrowserTab, name: Str) -> Text { cell(tab, name, 6) }
+
+fn open_sample_table() -> BrowserTab {
+  tab = open_plan(sample.plan(2027))
+  tab.click(role(:tab, "Subjects"))
+  tab
+}
+
+fn verdict(tab: BrowserTab) -> List<Text> {
+  tab.click(role(:tab, "Floor plan"))
+  tab.texts(css(".screen-title > *"))
+}
+
+test "a height in centimeters is shown in inches, and one Undo takes it back" {
+  set_time_limit(240s)
+  tab = open_sample_table()
+  for text in ["23 cm", "23cm", "23 CM", "23 cm."] {
+    enter_height(tab, "Literature", text)
+    expect tallest(tab, "Literature") == "9.1 in" and runs_out(tab, "Literature") == "2047"
+    tab.click("Change Literature")
+    expect tab.value(css("#subject-height")) == "9.1"
+    tab.click("Cancel")
+    tab.click("Undo")
+    expect tallest(tab, "Literature") == "9 in"
+  }
+}
+
+test "the advice gives a height in centimeters as inches, and does so after a reload" {
+  set_time_limit(120s)
+  tab = open_sample_table()
+  enter_height(tab, "Science", "33 cm")
+  expect tallest(tab, "Science") == "13 in"
+  said = verdict(tab)
+  expect said[0] == "64 ft of books have no shelf in 2027"
+  expect said[1].starts_with("Science will need 13-inch openings")
+  tab.reload()
+  expect verdict(tab) == said
+}
+
+test "a book that's just as tall as its opening in centimeters fits, and one that's taller doesn't" {
+  set_time_limit(120s)
+  tab = open_sample_table()
+  enter_height(tab, "Atlases", "50.8 cm")
+  expect tallest(tab, "Atlases") == "20 in" and runs_out(tab, "Atlases") == "2039"
+  expect cell(tab, "Atlases", 8) == "9"
+  (text, shown) = each(("50.9 cm", "20.1 in"), ("152.4 cm", "60 in"))
+  enter_height(tab, "Atlases", text)
+  expect tallest(tab, "Atlases") == shown
+  expect verdict(tab)[0] == "17 ft of books have no shelf in 2027"
+}
+
+test "an oversize height may be in centimeters, and saving the form again changes nothing" {
+  set_time_limit(120s)
+  tab = open_sample_table()
+  tab.click("Change Art")
+  enter_oversize(tab, "12", "0.4", "36 cm")
+  expect tallest(tab, "Oversize Art") == "14.2 in" and tallest(tab, "Art") == "14.5 in"
+  saved = tab.stored(:local, "plan")
+  tab.click("Change Art")
+  expect tab.value(css("#oversize-height")) == "14.2"
+  tab.click("Save")
+  expect tab.count(css("dialog")) == 0 and tab.stored(:local, "plan") == saved
+}
+
+test "neither height takes another unit or an impossible figure, until it's mended" {
+  set_time_limit(240s)
+  tab = open_sample_table()
+  tab.click("Change Art")
+  field = each("#subject-height", "#oversize-height")
+  tab.type(css("#oversize-length"), "12")
+  tab.type(css("#oversize-growth"), "0.4")
+  tab.type(css("#oversize-height"), "15")
+  for text in ["153 cm", "2 cm", "-23 cm", "22.86 cm", "230 mm", "23 x 33 cm", "cm"] {
+    tab.type(css(field), text)
+    tab.click("Save")
+    expect tab.count(css("{field}:invalid")) == 1 and tab.value(css(field)) == text
+    expect tab.stored(:local, "plan") == json.encode(sample.plan(2027))
+  }
+
+  tab.type(css("#oversize-growth"), "0.5")
+  expect tab.count(css("{field}:invalid")) == 1
+  tab.type(css(field), "38 cm")
+  tab.click("Save")
+  expect tallest(tab, if field == "#subject-height" { "Art" } else { "Oversize Art" }) == "15 in"
+}
+
+test "a bookcase's opening isn't taken in centimeters" {
+  set_time_limit(120s)
+  tab = open_plan(sample.plan(2027))
+  tab.click(css("#bookcase-1"))
+  tab.type("Opening 1", "33 cm")
+  tab.press("enter")
+  expect tab.stored(:local, "plan") == json.encode(sample.plan(2027))
+  tab.type("Opening 1", "13")
+  tab.press("enter")
+  expect tab.stored(:local, "plan") != json.encode(sample.plan(2027))
+}
+
+test "the heights' hints mention centimeters, and a phone offers letters for the unit" {
+  tab = open_plan(art_and_science())
+  open_row(tab, "Art")
+  for field in ["#subject-height", "#oversize-height"] {
+    expect tab.has_text(css("{field} + small"), "centimeters")
+    expect tab.attribute(css(field), "inputmode") is none
+      and tab.attribute(css(field), "type") is none
+  }
+}
+
+test "the form and a paste read a height alike, with the decimal mark of the browser's language" {
+  set_time_limit(240s)
+  language = each("en", "fr")
+  tab = open_blank_tab()
+  tab.set_language(language)
+  tab.visit("/")
+  tab.store(:local, "plan", json.encode(Plan.empty(2027)))
+  tab.click(role(:tab, "Subjects"))
+  with_comma: Text? = if language == "fr" { "9.5 in" } else { none }
+  cases: List<(Text, Text?)> = [
+    ("28 cm", "11.1 in"),
+    ("\u{a0}23\u{a0}Cm. ", "9.1 in"),
+    ("9.500", "9.5 in"),
+    ("９．５", "9.5 in"),
+    ("9,5", with_comma),
+    ("24,1 cm", with_comma),
+    ("23.00 cm", none),
+  ]
+  top = "Call\tName\tFeet\tGrowth\tTallest\tOversize feet\tOversize feet a year\tOversize tallest in inches"
+  for (text, shown) in cases {
+    tab.click("Add subject")
+    for field in ["call", "name", "length", "growth"] { tab.type(css("#subject-{field}"), "1") }
+    tab.type(css("#subject-height"), text)
+    enter_oversize(tab, "1", "1", text)
+    if shown is none { tab.click("Cancel") }
+    expected: List<Text> = if shown is some(height) { [height, height] } else { [] }
+    expect heights(tab) == expected
+    if shown is not none { tab.click("Undo") }
+
+    tab.click("Paste rows")
+    tab.type(css("textarea"), "{top}\n1\t1\t1\t1\t{text}\t1\t1\t{text}")
+    expect tab.is_disabled("Shelve them") == (shown is none)
+    tab.click(if shown is none { "Cancel" } else { "Shelve them" })
+    expect heights(tab) == expected
+    if shown is not none { tab.click("Undo") }
+  }
 }

@@ -79,8 +79,15 @@ test "a form with a missing or impossible entry isn't saved, and is forgotten wh
   set_time_limit(120s)
   tab = open_subjects()
   begin_poetry(tab)
-  (field, text) =
-    each(("name", " "), ("length", ""), ("length", "-1"), ("growth", "lots"), ("height", "0"))
+  (field, text) = each(
+    ("name", " "),
+    ("length", ""),
+    ("length", "-1"),
+    ("growth", "lots"),
+    ("height", "0"),
+    ("height", ""),
+    ("height", " "),
+  )
   tab.type(css("#subject-{field}"), text)
   tab.click("Save")
   expect tab.count(css("input:invalid")) == 1
