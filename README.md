@@ -169,6 +169,11 @@ These are proved of changes to a plan.
   refused just when the subject is no longer as its form showed it.
 - Bookcases stay inside the room, and no two share any floor.
 
+This is proved of a height in centimeters, once its number has been read.
+
+- **It becomes the first tenth of an inch that isn't below it,** so it counts as fitting just the
+  openings that the book really fits. Reading the number and its unit is only tested.
+
 Working out the sections and filling the shelves are proved to finish without a panic, if memory
 lasts. The other proofs cover a calculation that finishes, and that it does is only tested.
 
@@ -182,6 +187,8 @@ lasts. The other proofs cover a calculation that finishes, and that it does is o
 | How the spare room is shared, beyond putting off the first overflow, and that books are spread evenly | Examples |
 | A label's range takes in both ends of every subject's range, and reaches no further | Generated plans, and every pair of 48 call numbers as a range |
 | A paste gives the subjects that were meant, or is refused | Examples, and generated rows with tabs or commas |
+| A height is read as it's written, or refused, and reads back unchanged from a form or the CSV | Every tenth of a centimeter up to 200, every tenth of an inch from 1 to 60, and examples |
+| The form and a paste read a height alike | They share one reader. Examples go through both, in English and French |
 | The CSV reads back as the same subjects, and the oversize columns are found in any order | Examples, and generated figures and orders |
 | Each route is shelved just as if it were the only one, and lists just the subjects that it should | Generated plans |
 | Plans from before there were oversize books keep their answers, labels and CSV | One saved plan |
