@@ -47,9 +47,7 @@ pub view PasteDialog(on.close) {
           style.max-height="40vh"
           value={edit @text}
         ></textarea>
-        <small>
-          "Five columns: call numbers, name, feet, feet a year, and the tallest book."
-        </small>
+        <small>"Five columns: call numbers, name, feet, feet a year, and the tallest book."</small>
         <small>
           "For oversize books, add columns headed “Oversize feet”, “Oversize feet a year” and “Oversize tallest in inches”."
         </small>
