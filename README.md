@@ -120,6 +120,10 @@ C15K47 as C15 K47. Any dash makes a range.
 
 ## The rules
 
+The proofs begin with the plan as the page holds it, and end with the figures that are worked out
+from it. **Getting your entries into the plan, and showing the figures on the screen, are only
+tested.** REVIEWS.md lists cases where those have gone wrong.
+
 These are proved for every plan, as far as a thousand years ahead.
 
 - **No shelf has both regular and oversize books,** since each kind keeps to its own route, and no
@@ -127,52 +131,53 @@ These are proved for every plan, as far as a thousand years ahead.
 - **Changing the figures of one kind never moves a book of the other,** while the subjects stay in
   the same order. That saving a form keeps the order of equal call numbers is only tested.
 - **Shelved length plus overflow is exactly the collection,** oversize books included.
-- **The year that the headline is given is the first in which any book of either kind has no shelf.**
-  Every section that ever has books, or that runs out, is among those that the list is given.
-- A regular label is given the first side where each of its subjects has an oversize shelf that's
-  tall enough, or nothing if there's none.
+- **The headline's year is the first in which any book of either kind has no shelf.**
+- The list of sections leaves out none that ever has books, or that runs out.
+- A regular label points to the first side that has a shelf for its subject's oversize books, or to
+  nothing if there's none.
 
-The rest are proved of each route by itself, for its own kind of books.
+These are proved of each route by itself, for its own kind of books. Where a rule compares ways of
+dividing the shelves, it means those that keep the subjects' order, the heights and the limit, with
+one subject to a shelf. Subjects that have the same call number aren't tried in another order.
 
-- **Subjects stay in call number order** along the route. Call numbers that are filed under the same
-  letters go by the value of their numbers as they're written, however long, so QA9 comes before
-  QA76, and 641.59 before 641.6. Taking the prime marks out of one that has them is only tested, and
-  so are finding where a range begins and ignoring case.
+- **Subjects stay in call number order** along the route. Of that order, it's proved that call
+  numbers under the same letters go by the value of their numbers, however long. So QA9 comes before
+  QA76, and 641.59 before 641.6. The rest is only tested: letters, cutters, case, prime marks, and
+  where a range begins.
 - **Each subject's shelved length plus its overflow is exactly its length,** to a hundredth of a
   foot. That length is what adding its growth a year at a time gives, and is never less than zero.
 - **No shelf has books that are taller than its opening, or is filled past the limit.**
-- **A section's year is the first in which the filled shelves leave some of its subject over.** If
-  it has no year, they never do. A section counts as out of room in just the years when it has books
-  in boxes.
-- **Everything is shelved today whenever it can be,** by any way of keeping the order, the heights
-  and the limit that has one subject to a shelf. Subjects that have the same call number aren't tried in another
-  order.
-- **No division of the shelves puts off the first overflow for longer than spacing by growth does,
-  up to a century.** It stops at a century of room, so past that, even spacing can last longer.
-- **Even spacing gives a shelf that's tall enough to each growing subject that has no books yet,**
-  unless every way of doing that would put more of some subject's present books in boxes, or take
-  the shelf of an earlier such subject.
-- **No book is in a box today for the sake of such a shelf, or of room to grow.** Even when the books
-  don't all fit, no division of the shelves leaves less of one subject over without leaving more of
-  another. That a first shelf never changes which subject overflows is only tested.
+- **A section's year is the first in which some of its books don't fit on its shelves.** If it has
+  no year, they always fit. It counts as out of room in just the years when it has books in boxes.
+- **Everything is shelved today, if any way of dividing the shelves can do it.**
+- **If today's books don't all fit, no subject could have fewer feet in boxes unless another had
+  more.** The total may not be the least possible. Which subjects overflow is only tested, and so is
+  that a new subject's first shelf never changes that.
+- **No way of dividing the shelves puts off the first overflow for longer than spacing by growth
+  does, up to a century.** Past that, even spacing can last longer.
+- **Even spacing gives a first shelf, that's tall enough, to each growing subject with no books yet.**
+  It goes without only if that would put more of some subject's present books in boxes, or take an
+  earlier subject's first shelf.
 - **A side that holds any of a subject's books names it on its label.** A label names just the
   subjects that have a shelf on its side, in order, though such a shelf may be empty. The call
   numbers on a label are only tested.
-- The drawings are given every shelf on the route, on its own side, with just the books that were
-  poured onto it. Each bay's totals, and the subjects in each side's caption, agree with those.
+- The drawings have every shelf on the route, on its own side, with just the books that were poured
+  onto it. Each bay's totals, and the subjects in each side's caption, agree with those.
 - The shelves that are counted are just those on the route. None is missed, or counted twice.
 
 These are proved of changes to a plan.
 
-- A route that's redrawn takes from the other just the sides that it passes.
+- When a route is redrawn, the other route loses just the sides that were drawn through. That the
+  redrawn route gets those sides, in the order that you drew them, is only tested.
 - Adding, changing or removing a subject leaves all the others as they were. A change or a removal is
-  refused just when the subject is no longer as its form showed it.
-- Bookcases stay inside the room, and no two share any floor.
+  refused as out of date just when the subject is no longer as its form showed it.
+- Bookcases stay inside the room, and no two share any floor. Whether readers can get to them is only
+  tested.
 
 This is proved of a height in centimeters, once its number has been read.
 
-- **It becomes the first tenth of an inch that isn't below it,** so it counts as fitting just the
-  openings that the book really fits. Reading the number and its unit is only tested.
+- **It's rounded up to a tenth of an inch,** so it counts as fitting just the openings that the book
+  really fits.
 
 Working out the sections and filling the shelves are proved to finish without a panic, if memory
 lasts. The other proofs cover a calculation that finishes, and that it does is only tested.
