@@ -95,3 +95,79 @@ These follow README.md or the dialog's hints, but could hurt. Shelves here hold 
    subject is in boxes, and the advice is to add a bookcase or raise the limit, with 28 shelves empty.
 
 Volume numbers and ends such as PR are filed as README.md says, and the owner has settled those.
+
+## 2027-01-08, a second look, at 26f3bb3
+
+I looked where the review above didn't, in the built page in Chromium. Touch was emulated, and I had
+no real phone, printer or spreadsheet. The code hasn't changed, so that review's bugs and questions
+are still open. They aren't repeated here. The year is 2027, and ⇥ is a tab.
+
+**Tried, and found right.** In about 2,300 random steps by mouse and keys, some in the middle of a
+drag, nothing panicked. Every 15 steps the forecast matched a fresh tab's, and Undo and Redo went all
+the way back and forward. I also tried double clicks, a bookcase's fields with entries that are
+refused, the form in eight locales, about 80 sets of call numbers, the largest figures, two tabs,
+blocked storage, files with a byte order mark or a repeated bookcase, and printing in dark mode. With
+300 two-sided bookcases, a change took under a second, and adding them all to the route took two.
+
+### Bugs, worst first
+
+1. **Pinching to zoom changes the saved plan.**
+   - Input: in the sample on a touch screen, choose "Draw oversize route". Put one finger in the
+     aisle between bookcases 4 and 5, and a second between 6 and 7. Spread them until the second has
+     crossed 7.
+   - Right: the floor zooms, as the same pinch does under "Arrange". At the least, nothing changes.
+   - Seen: it doesn't zoom, 7A and 7B go to the oversize route, and "50.8 ft of books have no shelf
+     in 2027". Under "Draw route", pinching inward across 7 swaps 7A and 7B, and the headline stays
+     the same, so it's easy to miss. Under "Arrange", a pinch that begins on bookcases 7 and 8 moves
+     8 by four feet. Undo mends each, until the page is reloaded.
+
+2. **The advice asks for taller openings when those wouldn't help.**
+   - Input: a route of one 36-inch bay, with openings of 8, 11, 11 and 11, and the limit at 85%.
+     Paste `100,Paperbacks,1,0,7`, `200,Religion,3,0,10` and `300,Law,3,0,10`.
+   - Right: it advises more shelves or a higher limit. No shelf is skipped, and with every opening at
+     60 inches, the same 0.45 ft are in boxes.
+   - Seen: "Law will need 10-inch openings, and too few come at its place on the route", while the
+     table has 0 under "Too low" for every subject.
+
+3. **A side that's walled in gets no notice if it's alone on its route.**
+   - Input: three one-sided bookcases of two 36-inch bays, placed in feet from the north-west corner.
+     Facing south are 1 at (0, 0) and 2 at (0, 4). Facing east, 3 is at (6, 0). The main route is 2A,
+     3A, and the oversize route is 1A. Give a subject some oversize books.
+   - Right: "Readers can't get to 1A", since it's shut in on all four sides.
+   - Seen: there's no notice, and the labels send readers to "oversize at 1A". In bug 4 above, the
+     notice named the wrong side. Here there's none at all.
+
+4. **A no-break space (U+00A0) beside a call number gives a wrong label, or a wrong total.** Text
+   that's copied from a web page often has one, and so do a web table's blank cells.
+   - Input: give the call numbers `920 A-Z` with one after them, in the form or a paste. Or paste
+     `⇥Total⇥795⇥31⇥19` into the sample, with one in the first cell.
+   - Right: as with a plain space, the label reads "920 A – 920 Z", and the row is refused for having
+     no call number.
+   - Seen: the label reads "920 A – Z". The row becomes a subject whose call number is blank, and the
+     collection doubles to 1,590 ft. `FIC A-D` with one after it, and `QA1 – 75` with one on each side
+     of the dash, are refused as ending before they begin.
+
+5. **A paste drops the apostrophe from a name such as '90s music.**
+   - Input: paste `781⇥'90s music⇥1⇥1⇥9`.
+   - Right: the name is kept as it's written, as `'Tis` is.
+   - Seen: the subject is "90s music".
+
+### For the owner to decide
+
+1. **Should an open page keep its plan when the browser's data is cleared?** I cleared the site's
+   data through Chromium's debugging protocol, with a plan on the screen. The page turned into the
+   sample within a second, with no message and nothing to undo, so the last copy was gone.
+2. **Should a paste warn of subjects that are there already?** Pasting the sample's own CSV back,
+   without ticking "Replace", says only "14 subjects, 795 ft in all", and leaves 28 subjects and
+   1,590 ft. That's what a librarian would do after editing the sheet.
+3. **Should a paste notice that names come before call numbers,** as they do in the page's own table?
+   Under the headings "Subject" and "Call numbers", `Science⇥500-599⇥64⇥2.6⇥11` is taken with Science
+   as its call number. The subjects are then shelved by name: Art, Computing, Science.
+4. **Should the labels' screen warn of a subject that has no shelf?** Put 500-599, 700-779 and 800-899
+   on one side, with the 700s too tall for it. The label reads "500 – 899", and nothing on that
+   screen says that the 700s are all in boxes.
+5. **Should the advice say that books still to be bought fit no shelf?** For 0 ft of 25-inch maps that
+   grow 2 ft a year, on 11-inch shelves, it says that they run out in 2028 however the room is shared.
+   It never mentions their height.
+6. **Should the table show a whole range on the screen?** In a window 1,400 pixels wide, it cuts
+   `REF 000-REF 999` to "REF 000-RE…", with room to spare. It prints in full.
