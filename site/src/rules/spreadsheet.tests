@@ -228,3 +228,13 @@ test "a paste gives just the subjects that were meant, and is refused only if it
     expect read_subjects(text) fails Unreadable { .. }
   }
 }
+
+test "ditto marks don't swallow the row between them" {
+  rows = each(
+    "500\tScience\t10\t1\t10\tmeasured in May\n510\tMath\t20\t1\t10\t\"\n520\tAstronomy\t30\t1\t10\t\"",
+    "500\tScience\t10\t1\t10\n510\t\"\t20\t1\t10\n520\t\"\t30\t1\t10",
+  )
+  expect read_subjects(rows) fails Unreadable { line: 2, .. }
+  with_commas = "Call,Subject,Feet,Growth,Tallest,Notes\n{rows.replace("\t", ",")}"
+  expect read_subjects(with_commas) fails Unreadable { line: 3, .. }
+}
