@@ -238,3 +238,44 @@ test "ditto marks don't swallow the row between them" {
   with_commas = "Call,Subject,Feet,Growth,Tallest,Notes\n{rows.replace("\t", ",")}"
   expect read_subjects(with_commas) fails Unreadable { line: 3, .. }
 }
+
+// What people write in a name or a note. All but the first few have a mark that could open or close
+// a quoted cell.
+const harmless_words: List<Text> = ["Maps", `12" records`, `"Maps, old"`, `"Chef" books`]
+const marked_words: List<Text> = [`"`, ` " `, `""`, `"""`, `"Big`, `up to 12"`, `"Big, old`, `a,"`]
+
+// Row `n` has figures that no other row or column has, so none can stand in for another.
+fn numbered_row(n: Int, words: [Text], separator: Str) -> Text {
+  "{n}00|{words[0]}|1{n}|2{n}|3{n}|{words[1]}|4{n}|{n}|5{n}|{words[2]}".replace("|", separator)
+}
+
+fn call_and_figures(it: Subject) -> Text {
+  tall = it.figures(:oversize)
+  "{it.call} {it.length} {it.growth} {it.height} {tall.length} {tall.growth} {tall.height}"
+}
+
+test "wherever quotation marks fall, every row keeps its own figures, or the first unclear one is refused" {
+  separator = each("\t", ",", ", ")
+  top = (headings[..5] + ["Notes"] + oversize_headings + ["More notes"]).join(separator)
+  expected = [1, 2, 3].map(n => "{n}00 1{n}.00 2{n}.00 3{n}.0 4{n}.00 {n}.00 5{n}.0")
+  words = harmless_words + marked_words
+  for first in 0..9 {
+    for second in first + 1..9 {
+      for a in words {
+        for b in words {
+          var cells: List<Text> = List.filled(9, "Maps")
+          cells[first] = a
+          cells[second] = b
+          rows = [1, 2, 3].map(n => numbered_row(n, cells[3 * n - 3..], separator))
+          subjects = read_subjects("{top}\n{rows.join("\n")}") catch e {
+            unclear = cells.find_where(cell => marked_words.has(cell))
+            expect unclear is some(at) and 2 + at / 3 <= e.line <= 2 + second / 3
+            continue
+          }
+
+          expect subjects.map(call_and_figures) == expected
+        }
+      }
+    }
+  }
+}
