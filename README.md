@@ -16,9 +16,7 @@ The first visit opens a sample library. Press play to watch it fill. Then enter 
 oversize, put 8B on the oversize route, and see how long Art lasts.
 
 1. **Enter the subjects,** each with its call numbers, its length, its yearly growth and its tallest
-   book, in inches or centimeters. You can also paste them from a spreadsheet. If commas part the
-   columns, put quotes around a name or number that has one, and give any column after the fifth a
-   heading.
+   book, in inches or centimeters. You can also paste them from a spreadsheet.
 2. **Place the bookcases.** Drag one to move it, or click it to change its bays and shelves. While
    it has the focus, the arrow keys move it, T turns it, F flips it, Enter goes to its measurements
    and Delete removes it.
@@ -46,6 +44,21 @@ it. If the browser has several, the menu numbers them, with the latest last.
 
 On a floor of 9,000 shelves, a change takes about half a second with 100 subjects, two seconds with
 500, and seven with 1,000.
+
+### Pasting
+
+A paste gives every row, or is refused with a line's number and adds nothing.
+
+- **The first five columns go by position,** whatever their headings say: call numbers, name, feet,
+  feet a year, and the tallest book.
+- **A paste adds to the subjects that are there,** even to equal ones, unless you tick "Replace".
+- **Each line is one row, and quotation marks never reach past a tab or the end of a line.** A cell
+  that begins with a mark is quoted, and the paste is refused unless it's closed by then. So write
+  out a ditto mark, and take any line break out of a cell. A mark inside a cell, as in `12" records`,
+  is kept.
+- **If commas part the columns,** put quotes around a name or number that has one, and give any
+  column after the fifth a heading. A row with a comma in quotes needs a cell for every heading.
+- **The downloaded CSV pastes back.** It has a space for any tab or line break in a name.
 
 ### Heights in centimeters
 

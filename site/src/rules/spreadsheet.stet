@@ -26,43 +26,58 @@ const oversize_headings: List<Text> = [
 // A spreadsheet copies 12" records as it is, and people type a space after a comma.
 const leniency = csv.Leniency { quotes: :allow_stray, trim_around_quotes: true }
 
+const stray_mark =
+  "a quotation mark is out of place. Write out ditto marks, and keep a row on one line"
+
 // Reads rows that have the first five columns and any oversize ones, with tabs or commas between.
 // `decimal_mark` is for the heights, which are read just as the form reads them.
 pub fn read_subjects(text: Str, decimal_mark: Str = ".") -> List<Subject> {
   separator: csv.Separator = if text.has('\t') { '\t' } else { ',' }
-  repaired = csv.repair(text, separator, leniency)
-  var reader = csv.reader(repaired, separator)
-  var subjects = List<Subject>(), is_first = true, columns = columns_read
+  var subjects = List<Subject>(), columns: Int? = none
   var oversize_columns = List<Int?>()
-  while next_row(edit reader) {
-    cells = reader.row.map(cell => "{csv.unescape_formula(cell).trim()}")
+  for index, written in text.lines() {
+    line = index + 1
+    cells = cells_in(written, separator) else fail Unreadable { line, problem: stray_mark }
     if cells.all(cell => cell.is_empty()) { continue }
-    if is_first and is_heading(cells) {
+    if subjects.is_empty() and columns is none and is_heading(cells) {
       columns = cells.size
-      oversize_columns = oversize_headings.map(it => column_headed(it, cells, reader.line))
-    } else if separator == ',' and may_have_split_cell(cells, columns) {
-      fail Unreadable {
-        line: reader.line,
-        problem: "it has {cells.size} columns and not {columns}. Put quotes around any name or number that has a comma",
-      }
-    } else {
-      subjects.push(subject_of(cells, oversize_columns, decimal_mark, reader.line))
+      oversize_columns = oversize_headings.map(it => column_headed(it, cells, line))
+      continue
     }
 
-    is_first = false
+    if separator == ',' { check_commas(cells, columns else columns_read, line) }
+    subjects.push(subject_of(cells, oversize_columns, decimal_mark, line))
   }
 
   subjects
 }
 
-// A column that no heading accounts for is the only sign that 1,200 was read as 1 and 200.
-fn may_have_split_cell(cells: [Text], columns: Int) -> Bool {
-  cells.size != columns and cells[min(columns_read, cells.size)..].any(cell => not cell.is_empty())
+// Each line is read by itself, and a cell never has a tab, since two ditto marks would otherwise
+// quote all the rows or cells between them.
+fn cells_in(line: Str, separator: csv.Separator) -> List<Text>? {
+  rows = csv.rows(csv.repair(line, separator, leniency), separator) catch _ { return none }
+  match rows {
+    [] => some([])
+    [row] if not row.any(cell => cell.has('\t')) =>
+      row.map(cell => "{csv.unescape_formula(cell).trim()}")
+    else => none
+  }
 }
 
-fn next_row(edit reader: csv.Reader) -> Bool {
-  reader.next() catch e {
-    fail Unreadable { line: e.line, problem: "a quotation mark or a line break is out of place" }
+// The count of columns is the only sign that 1,200 was read as 1 and 200, or that two ditto marks
+// were read as quotes round the cells between them.
+fn check_commas(cells: [Text], columns: Int, line: Int) {
+  if cells.size == columns { return }
+  miscount = "it has {cells.size} columns and not {columns}"
+  if cells.size < columns and cells.any(cell => cell.has(',')) {
+    fail Unreadable { line, problem: "{miscount}, so a quotation mark may be out of place" }
+  }
+
+  if cells[min(columns_read, cells.size)..].any(cell => not cell.is_empty()) {
+    fail Unreadable {
+      line,
+      problem: "{miscount}. Put quotes around any name or number that has a comma",
+    }
   }
 }
 
@@ -147,8 +162,15 @@ pub fn write_forecast(outlook: Outlook) -> Text {
   for section in regular.sections {
     subject = section.subject
     var row: List<Text> = [
-      subject.call, subject.name, "{subject.length}", "{subject.growth}", "{subject.height}",
-      regular.location(section), "{section.usable.size}", "{section.skipped}", "{section.room}",
+      on_one_line(subject.call),
+      on_one_line(subject.name),
+      "{subject.length}",
+      "{subject.growth}",
+      "{subject.height}",
+      regular.location(section),
+      "{section.usable.size}",
+      "{section.skipped}",
+      "{section.room}",
       year_or_never(section.runs_out),
     ]
     if subject.oversize is some(tall) {
@@ -166,4 +188,10 @@ pub fn write_forecast(outlook: Outlook) -> Text {
 
   // Excel needs this mark to read the file as UTF-8.
   "\u{feff}{sheet.take_text()}"
+}
+
+// A name in a saved plan may have a line break or a tab, which the page shows as a space. In a
+// paste, it would end the row or the cell.
+fn on_one_line(cell: Str) -> Text {
+  cell.replace("\r", " ").replace("\n", " ").replace("\t", " ")
 }

@@ -279,3 +279,19 @@ test "wherever quotation marks fall, every row keeps its own figures, or the fir
     }
   }
 }
+
+test "a quoted cell can't go on to a second line" {
+  expect read_subjects("K\tLaw\t1\t1\t9\n\nL\t\"Schools,\nold\"\t1\t1\t9") fails Unreadable {
+    line: 3,
+    ..,
+  }
+}
+
+test "the forecast's sheet reads back whatever marks and breaks its names have" {
+  for name in harmless_words + marked_words + [", etc", "Law,\r\nold", "Law\told", "a\n\"\nb"] {
+    plan = Plan { ..art_and_science(), collection: Collection([Subject { ..atlases, name }; 2]) }
+    subjects = read_subjects(write_forecast(Outlook(plan)))
+    expect subjects.map(call_and_figures) == plan.collection.subjects.map(call_and_figures)
+    expect subjects.all(it => it.name.words().list() == name.words().list())
+  }
+}
