@@ -1,0 +1,32 @@
+import json
+import test_tabs { BrowserTab, css, open_blank_tab, role }
+import ../rules/plan { Plan }
+
+with test_tabs
+
+fn open_dialog() -> BrowserTab {
+  tab = open_blank_tab()
+  tab.store(:local, "plan", json.encode(Plan.empty(2027)))
+  tab.visit("/")
+  tab.click(role(:tab, "Subjects"))
+  tab.click("Paste rows")
+  tab
+}
+
+// What the dialog says of these rows.
+fn report_on(tab: BrowserTab, rows: Str) -> Text {
+  tab.type(css("textarea"), "")
+  tab.paste(css("textarea"), rows)
+  tab.texts(css("dialog [role=status]")).join(" ")
+}
+
+const science = "500\tScience\t10\t1\t10"
+
+test "a first row that's taken for headings is named" {
+  set_time_limit(120s)
+  tab = open_dialog()
+  expect report_on(tab, "FIC\tFiction\tunknown\tTBD\tn/a\n{science}")
+    == "1 subject, 10 ft in all. The row that begins “FIC” was taken for headings."
+  expect report_on(tab, science) == "1 subject, 10 ft in all."
+  expect not tab.has_text(css("dialog"), "heading")
+}
