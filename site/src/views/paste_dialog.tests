@@ -30,3 +30,19 @@ test "a first row that's taken for headings is named" {
   expect report_on(tab, science) == "1 subject, 10 ft in all."
   expect not tab.has_text(css("dialog"), "heading")
 }
+
+test "whatever the first row has, it's counted, or refused, or named as the headings" {
+  set_time_limit(240s)
+  tab = open_dialog()
+  for call in ["Call numbers", "K", "340", ""] {
+    for figures in [
+      "Feet\tGrowth\tTallest", "some\tfew\ttall", "TBD\tTBD\tTBD", "?\t-\tn/a", "5\t1\t9",
+    ] {
+      said = report_on(tab, "\n{call}\tLaw\t{figures}\n{science}")
+      naming = if call.is_empty() { "a blank cell" } else { "“{call}”" }
+      expect said == "2 subjects, 15 ft in all."
+        or said.starts_with("Line 2: ")
+        or (said.contains(naming) and said.contains("headings"))
+    }
+  }
+}
