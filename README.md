@@ -51,6 +51,8 @@ A paste gives every row, or is refused with a line's number and adds nothing.
 
 - **The first five columns go by position,** whatever their headings say: call numbers, name, feet,
   feet a year, and the tallest book.
+- **The first row is taken for headings** if it has no digit in its first cell, and three different
+  words for its figures. The dialog then says so, and quotes that cell.
 - **A paste adds to the subjects that are there,** even to equal ones, unless you tick "Replace".
 - **Each line is one row, and quotation marks never reach past a tab or the end of a line.** A cell
   that begins with a mark is quoted, and the paste is refused unless it's closed by then. So write

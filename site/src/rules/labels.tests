@@ -8,7 +8,7 @@ import ./fixtures {
 }
 import ./plan { Plan }
 import ./sample
-import ./spreadsheet { Unreadable, read_subjects }
+import ./spreadsheet { Unreadable, read_sheet }
 
 // The range on the label of a wall case that has these subjects.
 fn label_for(calls: [CallNumber]) -> Text {
@@ -176,7 +176,7 @@ test "every range in order is accepted, and none is whose label would stop short
     for to in 0..shelf_list.size {
       span = Span { from, to, is_shortened }
       call = typed(span, "-")
-      _ = read_subjects("{call}\tSubject\t5\t1\t10") catch _ {
+      _ = read_sheet("{call}\tSubject\t5\t1\t10") catch _ {
         expect to < from or not can_be_typed(span)
         continue
       }

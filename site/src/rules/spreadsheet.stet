@@ -7,6 +7,9 @@ import ./outlook { Outlook }
 import ./tallest { heights_taken, read_height }
 import ./units { Feet }
 
+// `headings` is the first row if it was taken for those, and is otherwise empty.
+pub data Sheet { headings: List<Text> = [], subjects: List<Subject> = [] }
+
 pub data Unreadable { line: Int, problem: Text }
 
 const headings: List<Text> = [
@@ -31,25 +34,26 @@ const stray_mark =
 
 // Reads rows that have the first five columns and any oversize ones, with tabs or commas between.
 // `decimal_mark` is for the heights, which are read just as the form reads them.
-pub fn read_subjects(text: Str, decimal_mark: Str = ".") -> List<Subject> {
+pub fn read_sheet(text: Str, decimal_mark: Str = ".") -> Sheet {
   separator: csv.Separator = if text.has('\t') { '\t' } else { ',' }
-  var subjects = List<Subject>(), columns: Int? = none
+  var sheet = Sheet {}, columns = columns_read
   var oversize_columns = List<Int?>()
   for index, written in text.lines() {
     line = index + 1
     cells = cells_in(written, separator) else fail Unreadable { line, problem: stray_mark }
     if cells.all(cell => cell.is_empty()) { continue }
-    if subjects.is_empty() and columns is none and is_heading(cells) {
+    if sheet.headings.is_empty() and sheet.subjects.is_empty() and is_heading(cells) {
+      sheet.headings = cells
       columns = cells.size
       oversize_columns = oversize_headings.map(it => column_headed(it, cells, line))
       continue
     }
 
-    if separator == ',' { check_commas(cells, columns else columns_read, line) }
-    subjects.push(subject_of(cells, oversize_columns, decimal_mark, line))
+    if separator == ',' { check_commas(cells, columns, line) }
+    sheet.subjects.push(subject_of(cells, oversize_columns, decimal_mark, line))
   }
 
-  subjects
+  sheet
 }
 
 // Each line is read by itself, and a cell never has a tab, since two ditto marks would otherwise

@@ -5,6 +5,10 @@ import ./plan { Plan }
 import ./sample
 import ./units { Inches }
 
+fn read_subjects(text: Str, decimal_mark: Str = ".") -> List<Subject> {
+  read_sheet(text, decimal_mark: decimal_mark).subjects
+}
+
 test "rows are read with tabs or commas, and with or without headings" {
   law = Subject { call: "K", name: "Law, general", length: 1200.5, growth: -2, height: 11 }
   expect read_subjects("K\tLaw, general\t1,200.5\t-2\t11\n\t\t\n") == [law]

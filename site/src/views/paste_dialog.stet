@@ -1,24 +1,30 @@
 // Takes many subjects at once, from rows that were copied out of a spreadsheet.
 import widgets/dialog
-import ../rules/collection { Collection, Subject }
-import ../rules/spreadsheet { read_subjects }
+import ../rules/collection { Collection }
+import ../rules/spreadsheet { Sheet, read_sheet }
 import ../rules/units { show_feet }
 import ../state/language
 import ../state/planner
 
-// `subjects` is empty unless every row could be read.
-data Reading { subjects: List<Subject> = [], report: Text, is_faulty: Bool = false }
+// `sheet` is empty unless every row could be read.
+data Reading { sheet: Sheet = Sheet {}, report: Text, is_faulty: Bool = false }
 
 fn reading_of(text: Str) -> Reading {
-  subjects = read_subjects(text, decimal_mark: language.decimal_mark) catch e {
+  sheet = read_sheet(text, decimal_mark: language.decimal_mark) catch e {
     return Reading { report: "Line {e.line}: {e.problem}.", is_faulty: true }
   }
 
-  length = subjects.sum(it => it.length + it.figures(:oversize).length)
+  length = sheet.subjects.sum(it => it.length + it.figures(:oversize).length)
   Reading {
-    report: "{subjects.size.with_noun("subject", "subjects")}, {show_feet(length)} in all.",
-    subjects,
+    report: "{sheet.subjects.size.with_noun("subject", "subjects")}, {show_feet(length)} in all.",
+    sheet,
   }
+}
+
+// A subject that has words for its figures can't be told from headings, so the reader has to judge.
+fn headings_note(first_cell: Str) -> Text {
+  beginning = if first_cell.is_empty() { "with a blank cell" } else { "“{first_cell}”" }
+  "The row that begins {beginning} was taken for headings."
 }
 
 pub view PasteDialog(on.close) {
@@ -29,7 +35,7 @@ pub view PasteDialog(on.close) {
   fn take_subjects() {
     planner.change(plan => {
       if @replaces { plan.collection = Collection() }
-      plan.collection.add(@reading.subjects)
+      plan.collection.add(@reading.sheet.subjects)
     })
 
     on.close()
@@ -53,13 +59,16 @@ pub view PasteDialog(on.close) {
         </small>
         <small>"Give any height in inches, such as 11.5, or in centimeters, such as 23 cm."</small>
       </label>
-      <p role="status" class.danger={@reading.is_faulty}>{@reading.report}</p>
+      <p role="status" class.danger={@reading.is_faulty}>
+        <span>{@reading.report}</span>
+        if @reading.sheet.headings.first() is some(cell) { " " <span>{headings_note(cell)}</span> }
+      </p>
       <label>
         <input type="checkbox" checked={edit @replaces}/>"Replace the subjects that are there"
       </label>
       <footer>
         <button type="button" on.click={on.close()}>"Cancel"</button>
-        <button class="primary" disabled={@reading.subjects.is_empty()}>"Shelve them"</button>
+        <button class="primary" disabled={@reading.sheet.subjects.is_empty()}>"Shelve them"</button>
       </footer>
     </form>
   </dialog.Dialog>
