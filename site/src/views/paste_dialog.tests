@@ -46,3 +46,27 @@ test "whatever the first row has, it's counted, or refused, or named as the head
     }
   }
 }
+
+const art = """
+  Call numbers,Subject,Feet,Feet a year,Tallest in inches,Oversize length,Oversize growth,Oversize height
+  700,Art,50,2,11,10,0.5,15
+  """
+
+test "oversize books are read under the form's own words, and refused under others" {
+  set_time_limit(120s)
+  separator = each("\t", ",")
+  tab = open_dialog()
+  expect report_on(tab, art.replace(",", separator)).starts_with("1 subject, 60 ft in all.")
+  tab.click("Shelve them")
+  expect tab.texts(css("tr:has(.subject)"))[1]
+    .starts_with("Oversize Art 700 2027 10 ft +0.5 ft 15 in")
+
+  tab.click("Paste rows")
+  for (last, named) in [
+    ("Oversize tallest in cm", "“Oversize tallest in cm”"),
+    ("Oversize height,Oversize feet", "“Oversize feet”"),
+  ] {
+    said = report_on(tab, art.replace("Oversize height", last).replace(",", separator))
+    expect said.starts_with("Line 1: ") and said.contains(named) and tab.is_disabled("Shelve them")
+  }
+}
