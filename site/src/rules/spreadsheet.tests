@@ -299,3 +299,37 @@ test "the forecast's sheet reads back whatever marks and breaks its names have" 
     expect subjects.all(it => it.name.words().list() == name.words().list())
   }
 }
+
+test "a column that's headed as oversize is read as the figure that it names, or is refused by name" {
+  separator = each("\t", ",")
+
+  // Each heading with its cell. Only the first six, in pairs, name a figure.
+  columns: List<(Text, Text)> = [
+    ("Oversize feet", "10"),
+    ("OVERSIZE LENGTH", "10"),
+    ("Oversize feet a year", "0.5"),
+    ("Oversize growth", "0.5"),
+    ("Oversize tallest in inches", "15"),
+    ("oversize height", "15"),
+    ("Oversize tallest in cm", "38"),
+    ("Oversized feet", "10"),
+    ("oversize", "10"),
+  ]
+  for picks in 0..columns.size.pow(4) {
+    // The fourth column may be left out.
+    drawn = [1, 9, 81, 729].map(place => picks / place % 9)
+    for chosen in [drawn[..3], drawn[..]] {
+      top = headings[..5] + ["Oversize where"] + chosen.map(i => columns[i].0)
+      row = ["1", "Class 1", "5", "0", "10", "2A"].map(it => "{it}") + chosen.map(i => columns[i].1)
+      wrong = chosen.filter(i => i >= 6 or chosen.count(other => other / 2 == i / 2) > 1)
+      subjects = read_subjects("{top.join(separator)}\n{row.join(separator)}") catch e {
+        expect e.line == 1 and wrong.any(i => e.problem.contains("“{columns[i].0}”"))
+        continue
+      }
+
+      expect wrong.is_empty()
+      expect subjects
+        == [Subject { ..subject("1", 5), oversize: figures(10, growth: 0.5, height: 15) }]
+    }
+  }
+}
