@@ -98,10 +98,12 @@ A subject's few tall books can be shelved apart, in a second run of call numbers
 - **Labels.** Oversize labels come last, say "Oversize", and go by the oversize route alone. A regular
   label says where each of its subjects' oversize books begin, if they have a shelf.
 - **Spreadsheets.** A paste reads the columns headed "Oversize feet", "Oversize feet a year" and
-  "Oversize tallest in inches", anywhere after the fifth, in any order or case. Three blank cells mean
-  none. A row that has only some is refused, and so is one of those headings if it comes twice. If any
-  subject has oversize figures, the CSV adds those columns, and then the oversize section's place and
-  year. It keeps one row to a subject, so pasting it gives the same subjects.
+  "Oversize tallest in inches", or the form's "Oversize length", "Oversize growth" and "Oversize
+  height", anywhere after the fifth, in any order or case. Three blank cells mean none. A row that has
+  only some is refused, and so is a figure that has two columns. If any subject has oversize figures,
+  the CSV adds those columns, and then "Oversize where" and "Oversize runs out", which a paste ignores.
+  Any other heading that begins with "Oversize" is refused by name. The CSV keeps one row to a
+  subject, so pasting it gives the same subjects.
 
 ### Writing a range
 

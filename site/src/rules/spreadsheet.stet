@@ -26,6 +26,12 @@ const oversize_headings: List<Text> = [
   "Oversize tallest in inches",
 ]
 
+// The subject's form has these words for the same three figures.
+const oversize_form_words: List<Text> = ["Oversize length", "Oversize growth", "Oversize height"]
+
+// These are written, but not read.
+const oversize_forecast_headings: List<Text> = ["Oversize where", "Oversize runs out"]
+
 // A spreadsheet copies 12" records as it is, and people type a space after a comma.
 const leniency = csv.Leniency { quotes: :allow_stray, trim_around_quotes: true }
 
@@ -45,7 +51,7 @@ pub fn read_sheet(text: Str, decimal_mark: Str = ".") -> Sheet {
     if sheet.headings.is_empty() and sheet.subjects.is_empty() and is_heading(cells) {
       sheet.headings = cells
       columns = cells.size
-      oversize_columns = oversize_headings.map(it => column_headed(it, cells, line))
+      oversize_columns = oversize_columns_of(cells, line)
       continue
     }
 
@@ -95,13 +101,33 @@ fn is_heading(cells: [Text]) -> Bool {
     and figures.all(cell => cell.bytes.first() is some('a'..='z' | 'A'..='Z'))
 }
 
-fn column_headed(heading: Str, cells: [Text], line: Int) -> Int? {
-  later = cells[columns_read..]
-  if later.count(cell => cell.equals_no_case_ascii(heading)) > 1 {
-    fail Unreadable { line, problem: "more than one column is headed “{heading}”" }
+// Where the oversize length, growth and height are. A heading that only looks like one of theirs is
+// refused, since ignoring its column would lose books.
+fn oversize_columns_of(top: [Text], line: Int) -> List<Int?> {
+  known = oversize_headings + oversize_form_words + oversize_forecast_headings
+  for cell in top {
+    if cell.lower_ascii().starts_with("oversize") and not is_one_of(cell, known) {
+      fail Unreadable {
+        line,
+        problem: "“{cell}” isn't a known heading. Use “{oversize_form_words.join("”, “")}”",
+      }
+    }
   }
 
-  columns_read + try later.find_where(cell => cell.equals_no_case_ascii(heading))
+  List.filled_by(3, i => column_headed([oversize_headings[i], oversize_form_words[i]], top, line))
+}
+
+fn column_headed(names: [Text], top: [Text], line: Int) -> Int? {
+  later = top[columns_read..]
+  if later.filter(cell => is_one_of(cell, names)) is [first, second, ..] {
+    fail Unreadable { line, problem: "one figure comes twice, as “{first}” and as “{second}”" }
+  }
+
+  columns_read + try later.find_where(cell => is_one_of(cell, names))
+}
+
+fn is_one_of(cell: Str, names: [Text]) -> Bool {
+  names.any(name => cell.equals_no_case_ascii(name))
 }
 
 fn subject_of(cells: [Text], oversize_columns: [Int?], decimal_mark: Str, line: Int) -> Subject {
@@ -160,7 +186,7 @@ fn read_feet(cell: Str) -> Feet? {
 pub fn write_forecast(outlook: Outlook) -> Text {
   has_oversize = outlook.plan().collection.has_oversize()
   (regular, oversize) = (outlook.of(:regular), outlook.of(:oversize))
-  more_headings = oversize_headings + ["Oversize where", "Oversize runs out"]
+  more_headings = oversize_headings + oversize_forecast_headings
   var sheet = csv.Writer.for_people(',', [:words, :words])
   sheet.write_row(if has_oversize { headings + more_headings } else { headings })
   for section in regular.sections {

@@ -130,7 +130,7 @@ test "a row that has only some oversize figures, or impossible ones, is refused 
 }
 
 test "oversize figures aren't dropped or guessed at when a heading is misspelled or repeated" {
-  expect read_subjects(law_and_music.replace("in inches", "in cm")) fails Unreadable { line: 3, .. }
+  expect read_subjects(law_and_music.replace("in inches", "in cm")) fails Unreadable { line: 1, .. }
   expect read_subjects(law_and_music.replace(" a year", "")) fails Unreadable { line: 1, .. }
 }
 
