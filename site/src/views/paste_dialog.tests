@@ -1,11 +1,13 @@
 import json
 import test_tabs { BrowserTab, css, open_blank_tab, role }
 import ../rules/plan { Plan }
+import ../rules/sample
 
 with test_tabs
 
-fn open_dialog() -> BrowserTab {
+fn open_dialog(language: Str = "en") -> BrowserTab {
   tab = open_blank_tab()
+  tab.set_language(language)
   tab.store(:local, "plan", json.encode(Plan.empty(2027)))
   tab.visit("/")
   tab.click(role(:tab, "Subjects"))
@@ -69,4 +71,27 @@ test "oversize books are read under the form's own words, and refused under othe
     said = report_on(tab, art.replace("Oversize height", last).replace(",", separator))
     expect said.starts_with("Line 1: ") and said.contains(named) and tab.is_disabled("Shelve them")
   }
+}
+
+test "feet that could be read a thousand times wrong are refused, by the browser's language" {
+  set_time_limit(240s)
+  language = each("en", "fr", "de")
+  tab = open_dialog(language: language)
+  expect report_on(tab, "500\tScience\t64\t0,125\t11").starts_with("Line 1: “0,125” ")
+  expect report_on(tab, "500\tScience\t0,500\t1\t11").starts_with("Line 1: “0,500” ")
+  expect report_on(tab, "500\tScience\t64.25\t1\t11") == "1 subject, 64.25 ft in all."
+  for (length, in_english) in [("1,200", "1,200 ft"), ("1.200", "1.2 ft")] {
+    said = report_on(tab, "500\tScience\t{length}\t1\t11")
+    if language == "en" {
+      expect said == "1 subject, {in_english} in all."
+    } else {
+      expect said.starts_with("Line 1: “{length}” ") and tab.is_disabled("Shelve them")
+    }
+  }
+
+  tab.click("Cancel")
+  tab.store(:local, "plan", json.encode(sample.plan(2027)))
+  tab.click("Download CSV")
+  tab.click("Paste rows")
+  expect report_on(tab, tab.downloads()[0].text()).starts_with("14 subjects, 795 ft in all.")
 }
