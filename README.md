@@ -60,7 +60,11 @@ A paste gives every row, or is refused with a line's number and adds nothing.
   is kept.
 - **If commas part the columns,** put quotes around a name or number that has one, and give any
   column after the fifth a heading. A row with a comma in quotes needs a cell for every heading.
-- **The downloaded CSV pastes back.** It has a space for any tab or line break in a name.
+- **Feet have a decimal point,** and may have commas for thousands, unless the first digit is 0, as in
+  0,125. If your browser's language has a decimal comma, three digits after a comma or a period are
+  refused too, so write 1.200 as 1200 or as 1.2.
+- **The downloaded CSV pastes back in any language.** It has a space for any tab or line break in a
+  name.
 
 ### Heights in centimeters
 

@@ -18,6 +18,7 @@ const headings: List<Text> = [
 ]
 
 const columns_read = 5
+const digits = ascii_set("0123456789")
 
 // These are read too, wherever they come after those.
 const oversize_headings: List<Text> = [
@@ -39,7 +40,7 @@ const stray_mark =
   "a quotation mark is out of place. Write out ditto marks, and keep a row on one line"
 
 // Reads rows that have the first five columns and any oversize ones, with tabs or commas between.
-// `decimal_mark` is for the heights, which are read just as the form reads them.
+// `decimal_mark` is that of the browser's language. Heights are read just as the form reads them.
 pub fn read_sheet(text: Str, decimal_mark: Str = ".") -> Sheet {
   separator: csv.Separator = if text.has('\t') { '\t' } else { ',' }
   var sheet = Sheet {}, columns = columns_read
@@ -159,6 +160,12 @@ fn oversize_in(cells: [Text], columns: [Int?], decimal_mark: Str, line: Int) -> 
 }
 
 fn figures_of(length: Str, growth: Str, height: Str, decimal_mark: Str, line: Int) -> Figures {
+  for feet in [length, growth] {
+    if has_unclear_mark(feet, decimal_mark) {
+      fail Unreadable { line, problem: "“{feet}” could be misread. Write feet as in 1200 or 0.25" }
+    }
+  }
+
   Figures {
     length: read_length(length)
       else fail bad_number(line, length, "a length in feet, such as 120.25"),
@@ -166,6 +173,14 @@ fn figures_of(length: Str, growth: Str, height: Str, decimal_mark: Str, line: In
       else fail bad_number(line, growth, "a growth in feet, such as 2.75"),
     height: read_height(height, decimal_mark) else fail bad_number(line, height, heights_taken),
   }
+}
+
+// Whether a mark might be for thousands or for decimals. Nobody writes 125 as 0,125. And where the
+// language has a decimal comma, sheets come in both notations, so 1.200 and 1,200 could be either.
+fn has_unclear_mark(feet: Str, decimal_mark: Str) -> Bool {
+  if feet.has(',') and feet.bytes.first_where(c => c.is_digit()) == '0' { return true }
+  digit_counts = feet.replace(",", ".").split('.').list()[1..].map(part => part.skip(0, digits))
+  decimal_mark == "," and digit_counts.has(3)
 }
 
 fn bad_number(line: Int, cell: Str, wanted: Str) -> Unreadable {
