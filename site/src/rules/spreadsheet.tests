@@ -374,3 +374,10 @@ test "however feet are written, they're read as they were meant, or refused by l
 
   expect feet_read("-0,125", browser_mark).all(feet => feet is none)
 }
+
+test "a row of totals isn't taken for a subject because its first cell has a no-break space" {
+  expect read_subjects("\u{a0}\tTotal\t795\t31\t19") fails Unreadable {
+    line: 1,
+    problem: "it has no call number",
+  }
+}

@@ -1,5 +1,10 @@
-import test_tabs { css }
+import json
+import test_tabs { BrowserTab, css }
+import ../rules/call_number { CallNumber }
+import ../rules/collection { Subject }
 import ../rules/fixtures { art_and_science, figures, subject, wall_case_plan }
+import ../rules/plan { Plan }
+import ../rules/sample
 import ../steps { open_plan, open_small_plan, run_out_years }
 
 with test_tabs
@@ -75,4 +80,52 @@ test "a label doesn't send readers to oversize books that are in boxes" {
     "1A Third floor 500 – 700 Science oversize at 2A Art",
     "2A Third floor Oversize 500 Science",
   ]
+}
+
+// Adds a subject of one foot to the open plan, in one of the three ways that it could get there.
+fn add_math(tab: BrowserTab, plan: Plan, call: CallNumber, way: Str) {
+  tab.click("Subjects")
+  match way {
+    "form" => {
+      tab.click("Add subject")
+      for (field, text) in [("name", "Math"), ("length", "1"), ("growth", "0"), ("height", "9")] {
+        tab.type(css("#subject-{field}"), text)
+      }
+
+      tab.paste(css("#subject-call"), call)
+      tab.click("Save")
+    }
+    "paste" => {
+      tab.click("Paste rows")
+      tab.paste(css("textarea"), "{call}\tMath\t1\t0\t9")
+      tab.click("Shelve them")
+    }
+    else => {
+      // It's saved last, which is where the first of these used to be filed.
+      math = json.encode(Subject { call, name: "Math", length: 1, growth: 0, height: 9 })
+      comma = if plan.collection.subjects.is_empty() { "" } else { "," }
+      tab.store(:local, "plan", json.encode(plan).replace(`],"floor"`, "{comma}{math}],\"floor\""))
+      tab.reload()
+      tab.click("Subjects")
+    }
+  }
+}
+
+test "a zero-width space doesn't move a subject, however it got into the plan" {
+  set_time_limit(240s)
+  tab = open_plan(sample.plan(2027))
+  add_math(tab, sample.plan(2027), "\u{200b}510", each("form", "paste", "saved"))
+  expect tab.texts(css("button.subject"))[5..8].join(" ") == "Science Math Medicine"
+  tab.click("End labels")
+  expect tab.texts(css(".end-label h3")).last() == "913 – 999"
+}
+
+test "a no-break space doesn't change a label, however it got into the plan" {
+  set_time_limit(240s)
+  way = each("form", "paste", "saved")
+  (call, label) = each(("920 A-Z", "920 A – 920 Z"), ("FIC A-D", "FIC A – FIC D"))
+  tab = open_plan(wall_case_plan([]))
+  add_math(tab, wall_case_plan([]), "{call}\u{a0}", way)
+  tab.click("End labels")
+  expect tab.texts(css(".end-label h3")) == [label] and tab.count(css(".alert")) == 0
 }
