@@ -1,3 +1,5 @@
+import ./fixtures { disguises }
+
 fn is_rising(calls: [Str]) -> Bool {
   every i in 1..calls.size { filing_key(calls[i - 1]) < filing_key(calls[i]) }
 }
@@ -149,6 +151,19 @@ test "the last digit of a long number counts before its cutter, with or without 
       for b in [".{more}", primed(more, "’"), ".{shared}'{last + 1}"] {
         expect is_rising(["641{a} B", "641{b} A"])
       }
+    }
+  }
+}
+
+test "call numbers that look the same are filed, labeled and refused alike" {
+  for call in [
+    "510", "641.5/945", "QA76.73.C15K47", "920 A-Z", "FIC A-D", "QA1 - 75", "641.5-.59", "500-",
+    "930-99", "REF-500", "J-500-599", "-599", "",
+  ] {
+    for (written, seen) in disguises(call) {
+      expect filing_key(written) == filing_key(seen)
+      expect (first_of(written), last_of(written)) == (first_of(seen), last_of(seen))
+      expect fault_in(written) == fault_in(seen)
     }
   }
 }

@@ -242,3 +242,27 @@ pub fn with_oversize(take plan: Plan) -> Plan {
 
   split
 }
+
+// Characters that look like a plain space, and then those that look like nothing.
+const odd_spaces: List<Text> = [
+  "\u{a0}", "\u{85}", "\u{1680}", "\u{2002}", "\u{2007}", "\u{2009}", "\u{200a}", "\u{2028}",
+  "\u{202f}", "\u{205f}", "\u{3000}",
+]
+
+const widthless: List<Text> = [
+  "\u{200b}", "\u{200c}", "\u{200d}", "\u{200e}", "\u{200f}", "\u{202a}", "\u{202c}", "\u{2060}",
+  "\u{2066}", "\u{feff}", "\u{ad}", "\u{34f}", "\u{61c}", "\u{180e}", "\u{fe0f}", "\u{fff9}",
+  "\u{e0001}", "\u{1}", "\u{7f}",
+]
+
+// The text with one of those characters at each place in turn, and what that looks like.
+pub fn disguises(text: Str) -> List<(Text, Text)> {
+  var found = List<(Text, Text)>()
+  for at in 0..=text.size {
+    (before, after) = (text[..at], text[at..])
+    for space in odd_spaces { found.push(("{before}{space}{after}", "{before} {after}")) }
+    for nothing in widthless { found.push(("{before}{nothing}{after}", "{text}")) }
+  }
+
+  found
+}

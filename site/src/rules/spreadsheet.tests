@@ -1,6 +1,6 @@
 import random
 import ./collection { Collection }
-import ./fixtures { art_and_science, atlases, figures, subject }
+import ./fixtures { art_and_science, atlases, disguises, figures, subject }
 import ./plan { Plan }
 import ./sample
 import ./units { Inches }
@@ -379,5 +379,33 @@ test "a row of totals isn't taken for a subject because its first cell has a no-
   expect read_subjects("\u{a0}\tTotal\t795\t31\t19") fails Unreadable {
     line: 1,
     problem: "it has no call number",
+  }
+}
+
+// What the librarian is told of a paste.
+fn outcome(text: Str) -> Text {
+  sheet = read_sheet(text) catch e { return "{e.line}: {e.problem}" }
+  rows = sheet.subjects.map(it => "{it.name} {call_and_figures(it)}")
+  (sheet.headings + rows).join("|")
+}
+
+test "a paste goes by how its call numbers, its headings and its blank cells look" {
+  separator = each("\t", ",")
+  top = "Call|Name|Feet|Growth|Tallest|Oversize length|Oversize growth|Oversize height"
+  for (rows, cell) in [
+    ("@|Law|5|1|9", "920 A-Z"),
+    ("@|Law|5|1|9", `"'500-599"`),
+    ("@|Law|5|1|9", "930-99"),
+    ("@|Total|795|31|19", ""),
+    ("K|@|5|1|9", ""),
+    ("K|Law|5|1|9|@\n@|@|@|@|@\n@", ""),
+    ("{top}\nK|Law|5|1|9|@|@|@", ""),
+    ("{top.replace("Feet", "@")}\nK|Law|5|1|9|2|1|15", "Feet"),
+    ("{top.replace("Oversize", "@")}\nK|Law|5|1|9|2|1|15", "Oversize"),
+  ] {
+    text = rows.replace("|", separator)
+    for (written, seen) in disguises(cell) {
+      expect outcome(text.replace("@", written)) == outcome(text.replace("@", seen))
+    }
   }
 }
