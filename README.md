@@ -60,6 +60,7 @@ A paste gives every row, or is refused with a line's number and adds nothing.
   is kept.
 - **If commas part the columns,** put quotes around a name or number that has one, and give any
   column after the fifth a heading. A row with a comma in quotes needs a cell for every heading.
+- **A cell is blank** if it has only spaces of any kind, and characters with no width.
 - **Feet have a decimal point,** and may have commas for thousands, unless the first digit is 0, as in
   0,125. If your browser's language has a decimal comma, three digits after a comma or a period are
   refused too, so write 1.200 as 1200 or as 1.2.
@@ -128,6 +129,10 @@ so. CD-ROM can't be told from a range, so write it with a space.
 Call numbers are filed by their letters, then their number, and then their cutters, which are read
 as decimals. Case doesn't count, 020.50 is filed as 20.5, 641.5/945 as 641.5945, Ref. as REF, and
 C15K47 as C15 K47. Any dash makes a range.
+
+In a call number, any kind of space counts as a plain one, and a character with no width as nothing.
+That goes for a saved plan too. If it has a call number with nothing else, that subject is filed
+first and left out of its label's range, and the labels' screen names it.
 
 ### Limits
 

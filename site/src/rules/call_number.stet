@@ -2,6 +2,7 @@
 // Library of Congress classes such as QA76 and local ones such as FIC A all go by one rule.
 import text_search
 import unicode
+import ./visible { visible }
 
 part proofs/call_number
 
@@ -20,10 +21,11 @@ pub FilingKey is Ordered
 const digits = ascii_set("0123456789")
 const zeros = ascii_set("0")
 
-// Word processors turn a hyphen into any of several dashes, or a minus sign.
+// All that's read from a call number is read from this. Word processors turn a hyphen into any of
+// several dashes, or a minus sign.
 fn hyphenated(call: Str) -> Text {
   var text = ""
-  for c in call.chars {
+  for c in visible(call).chars {
     text.push_char(if c is '\u{2010}'..='\u{2015}' | '−' { '-' } else { c })
   }
 
@@ -57,7 +59,17 @@ pub fn fault_in(call: Str) -> Text? {
     return none
   }
 
-  "“{call}” {fault}"
+  "“{visible(call).trim()}” {fault}"
+}
+
+// Characters that can't be seen never change where a call number is filed, what its label has at
+// either end, or why it's refused.
+pub proof fn goes_by_looks(a: Str, b: Str) {
+  require visible(a) == visible(b)
+
+  claim filing_key(a) == filing_key(b)
+  claim first_of(a) == first_of(b) and last_of(a) == last_of(b)
+  claim fault_in(a) == fault_in(b)
 }
 
 // The part of a range's start that its end doesn't repeat.
@@ -70,7 +82,7 @@ fn left_out(first: Str, last: Str) -> Text {
 
   // 920 A-Z ends at 920 Z, and PR6050.A-Z at PR6050.Z. But A-D ends at D.
   (stem, letters) = unicode.split_suffix_where(first, is_letter_or_accent)
-  is_set_off = stem.char_list().last() is some(gap) and (gap == '.' or gap.is_space())
+  is_set_off = stem.char_list().last() is some(gap) and gap is '.' | ' '
   replaces_letters = not letters.is_empty() and last.char_list().all(is_letter_or_accent)
   if is_set_off and replaces_letters { stem } else { "" }
 }

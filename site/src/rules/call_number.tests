@@ -36,7 +36,7 @@ test "a range has two ends" {
 test "an end of letters replaces the letters that a space or a dot sets off" {
   expect ["920 A-Z", "J FIC Aa-Dz", "PR6050.A-Z", "PR6050 .A-Z"].map(call => last_of(call))
     == ["920 Z", "J FIC Dz", "PR6050.Z", "PR6050 .Z"]
-  expect last_of("FIC\u{a0}E\u{301}-O\u{308}") == "FIC\u{a0}O\u{308}"
+  expect last_of("FIC\u{a0}E\u{301}-O\u{308}") == "FIC O\u{308}"
 }
 
 test "an end that begins with a dot goes at the start's last dot, or after the start" {

@@ -118,7 +118,8 @@ fn entry_at(forecast: Forecast, section: Section, stop: Size) -> Entry? {
 fn range_of(calls: [Text]) -> Text? {
   claim (result is none) == calls.is_empty()
 
-  first = first_of(try calls.first())
+  // A saved plan may have a call number with nothing to see, which is filed first.
+  first = calls.map(call => first_of(call)).first_where(start => not start.is_empty()) else ""
   ends = calls.map(call => last_of(call))
   last = try ends.max_by(end => filing_key(end))
   if first == last { first } else { "{first} – {last}" }

@@ -6,6 +6,7 @@ import ./forecast { year_or_never }
 import ./outlook { Outlook }
 import ./tallest { heights_taken, read_height }
 import ./units { Feet }
+import ./visible { visible }
 
 // `headings` is the first row if it was taken for those, and is otherwise empty.
 pub data Sheet { headings: List<Text> = [], subjects: List<Subject> = [] }
@@ -49,10 +50,10 @@ pub fn read_sheet(text: Str, decimal_mark: Str = ".") -> Sheet {
     line = index + 1
     cells = cells_in(written, separator) else fail Unreadable { line, problem: stray_mark }
     if cells.all(cell => cell.is_empty()) { continue }
-    if sheet.headings.is_empty() and sheet.subjects.is_empty() and is_heading(cells) {
-      sheet.headings = cells
-      columns = cells.size
-      oversize_columns = oversize_columns_of(cells, line)
+    if sheet.headings.is_empty() and sheet.subjects.is_empty() and headings_in(cells) is some(top) {
+      sheet.headings = top
+      columns = top.size
+      oversize_columns = oversize_columns_of(top, line)
       continue
     }
 
@@ -66,13 +67,19 @@ pub fn read_sheet(text: Str, decimal_mark: Str = ".") -> Sheet {
 // Each line is read by itself, and a cell never has a tab, since two ditto marks would otherwise
 // quote all the rows or cells between them.
 fn cells_in(line: Str, separator: csv.Separator) -> List<Text>? {
-  rows = csv.rows(csv.repair(line, separator, leniency), separator) catch _ { return none }
+  // The call number is tidied first, so that nothing unseen hides a quotation mark round it.
+  call = line.cut(separator).0
+  tidied = "{visible(call)}{line[call.size..]}"
+  rows = csv.rows(csv.repair(tidied, separator, leniency), separator) catch _ { return none }
   match rows {
     [] => some([])
-    [row] if not row.any(cell => cell.has('\t')) =>
-      row.map(cell => "{csv.unescape_formula(cell).trim()}")
+    [row] if not row.any(cell => cell.has('\t')) => row.map(cell => contents_of(cell))
     else => none
   }
+}
+
+fn contents_of(cell: Str) -> Text {
+  if visible(cell).is_blank() { "" } else { csv.unescape_formula(cell).trim() }
 }
 
 // The count of columns is the only sign that 1,200 was read as 1 and 200, or that two ditto marks
@@ -94,12 +101,14 @@ fn check_commas(cells: [Text], columns: Int, line: Int) {
 
 // A row of headings has no digit where its call number would be, and three different words for its
 // figures. So a subject whose figures are "TBD" isn't taken for one.
-fn is_heading(cells: [Text]) -> Bool {
-  [call, _, length, growth, height, ..] = cells else return false
+fn headings_in(cells: [Text]) -> List<Text>? {
+  top = cells.map(cell => "{visible(cell).trim()}")
+  [call, _, length, growth, height, ..] = top else return none
   figures = Set.of(["{length}", "{growth}", "{height}"])
-  not call.bytes.any(c => c.is_digit())
+  are_headings = not call.bytes.any(c => c.is_digit())
     and figures.size == 3
     and figures.all(cell => cell.bytes.first() is some('a'..='z' | 'A'..='Z'))
+  if are_headings { top } else { none }
 }
 
 // Where the oversize length, growth and height are. A heading that only looks like one of theirs is
@@ -207,7 +216,7 @@ pub fn write_forecast(outlook: Outlook) -> Text {
   for section in regular.sections {
     subject = section.subject
     var row: List<Text> = [
-      on_one_line(subject.call),
+      visible(subject.call),
       on_one_line(subject.name),
       "{subject.length}",
       "{subject.growth}",

@@ -129,3 +129,12 @@ test "a no-break space doesn't change a label, however it got into the plan" {
   tab.click("End labels")
   expect tab.texts(css(".end-label h3")) == [label] and tab.count(css(".alert")) == 0
 }
+
+test "a saved subject whose call number has nothing to see is named, and isn't on a label's range" {
+  unseen = Subject { ..subject("\u{a0}\u{200b}", 5), name: "Total" }
+  tab = open_plan(wall_case_plan([subject("900-919", 5), unseen]))
+  tab.click("End labels")
+  expect tab.texts(css(".end-label h3")) == ["900 – 919"]
+  expect tab.texts(css(".alert"))
+    == ["Change this subject before you print. “Total” has no call number."]
+}

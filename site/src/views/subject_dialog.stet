@@ -6,6 +6,7 @@ import ../rules/call_number { CallNumber, fault_in }
 import ../rules/collection { Figures, Growth, Length, Name, Subject }
 import ../rules/tallest { heights_taken, read_height }
 import ../rules/units { Height }
+import ../rules/visible { visible }
 import ../state/language
 import ../state/planner
 
@@ -18,6 +19,12 @@ pub const outdated =
 // A subject that's being changed is known by what it was, since its place in the list can move.
 data Editing { original: Subject? }
 
+// The field refuses what only seems to have no call number, just as it refuses what has none.
+type VisibleCall = Text
+  where call_in(it) is not none, "Enter a call number, such as 500, 500-599 or QA76."
+
+fn call_in(text: Str) -> CallNumber? { CallNumber.of(visible(text).trim()) }
+
 var editing: Editing? = none
 
 pub fn add_subject() { @editing = Editing { original: none } }
@@ -28,7 +35,7 @@ pub view SubjectDialog() {
 }
 
 view SubjectForm(original: Subject?) {
-  var call: CallNumber? = original?.call
+  var call = VisibleCall.of(original?.call else "")
   var name: Name? = original?.name
   var length: Length? = original?.length
   var growth: Growth? = original?.growth
@@ -41,7 +48,7 @@ view SubjectForm(original: Subject?) {
 
   fn entered() -> Subject? {
     Subject {
-      call: try CallNumber.of((try @call).trim()),
+      call: try call_in(try @call),
       name: try Name.of((try @name).trim()),
       length: try @length,
       growth: try @growth,

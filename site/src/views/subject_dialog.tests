@@ -250,3 +250,19 @@ test "the form and a paste read a height alike, with the decimal mark of the bro
     if shown is not none { tab.click("Undo") }
   }
 }
+
+test "a call number that only seems to be missing is refused as a missing one is" {
+  set_time_limit(120s)
+  tab = open_sample_table()
+  tab.click("Change Art")
+  for call in [" ", "\u{200b}", "\u{a0}\u{2060}", "-599", "\u{200b}-599"] {
+    tab.type(css("#subject-call"), call)
+    tab.click("Save")
+    expect tab.count(css("#subject-call:invalid")) == 1
+  }
+
+  tab.type(css("#subject-call"), "\u{200b}700–779\u{a0}")
+  tab.click("Save")
+  expect tab.count(css("dialog")) == 0
+    and tab.stored(:local, "plan") == json.encode(sample.plan(2027))
+}
