@@ -11,6 +11,17 @@ pub fn open_plan(opened: Plan) -> BrowserTab {
   tab
 }
 
+pub fn open_on_touch_screen(opened: Plan) -> BrowserTab {
+  tab = open_blank_tab()
+  tab.add_touch_screen()
+  tab.store(:local, "plan", json.encode(opened))
+  tab.visit("/")
+  tab
+}
+
+// The plan that's saved in the browser.
+pub fn kept(tab: BrowserTab) -> Plan? { json.try_decode<Plan>(try tab.stored(:local, "plan")) }
+
 pub fn open_small_plan() -> BrowserTab { open_plan(small_plan()) }
 
 // The shelved length, the overflow and the whole collection.

@@ -2,7 +2,7 @@ import json
 import test_tabs { BrowserTab, css, open_blank_tab, open_tab, role, wait }
 import ../rules/collection { Collection }
 import ../rules/fixtures { small_plan, subject, third_floor, wall_case_plan }
-import ../steps { floor, open_plan, open_small_plan, run_out_years, totals }
+import ../steps { floor, kept, open_plan, open_small_plan, run_out_years, totals }
 
 with test_tabs
 
@@ -152,8 +152,6 @@ fn replacements() -> List<(Text, Plan)> {
 fn begin_replacing(tab: BrowserTab, way: Str, opened: Plan) {
   if way == "Open a file" { open_as_file(tab, json.encode(opened)) } else { choose(tab, way) }
 }
-
-fn kept(tab: BrowserTab) -> Plan? { json.try_decode<Plan>(try tab.stored(:local, "plan")) }
 
 // The least work of each kind: one change to any part of the sample, one subject or one bookcase.
 fn barely_worked_on() -> List<Plan> {

@@ -1,0 +1,42 @@
+import json
+import test_tabs { BrowserTab, css }
+import ../rules/plan { Plan }
+import ../rules/sample
+import ../steps { floor, kept, open_on_touch_screen }
+
+with test_tabs
+
+fn type_for_seventh(field: Str, text: Str) -> BrowserTab {
+  tab = open_on_touch_screen(sample.plan(2027))
+  tab.tap(css("#bookcase-7"))
+  tab.tap(field)
+  tab.type(field, text)
+  tab
+}
+
+fn headline(tab: BrowserTab) -> Text { tab.texts(css("h2"))[0] }
+
+test "an opening is kept when a finger goes on to another bookcase or to the floor" {
+  set_time_limit(120s)
+  tab = type_for_seventh("Opening 2", "9")
+  (x, y) = each((12.0, 10.0), (47.0, 10.0))
+  tab.finger_down(floor(), x, y)
+  tab.finger_up()
+  var expected = sample.plan(2027)
+  var seventh = copy expected.floor.bookcases[7]
+  seventh.set_opening(1, 9)
+  expected.floor.put(7, seventh)
+  expect kept(tab) == expected and headline(tab) == "Art will run out of room first, in 2031"
+  tab.tap("Undo")
+  expect kept(tab) == sample.plan(2027)
+    and headline(tab) == "Art will run out of room first, in 2037"
+}
+
+test "bays go to the bookcase that they were typed for, and not to the one that's tapped next" {
+  set_time_limit(120s)
+  tab = type_for_seventh("Bays", "3")
+  tab.tap(css("#bookcase-3"))
+  expect tab.texts(css(".editor h3")) == ["Bookcase 3"] and tab.value("Bays") == "5"
+  tab.tap(css("#bookcase-7"))
+  expect tab.value("Bays") == "3"
+}
