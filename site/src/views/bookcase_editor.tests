@@ -1,5 +1,6 @@
 import json
-import test_tabs { BrowserTab, css }
+import test_tabs { BrowserTab, css, role }
+import ../rules/fixtures { small_plan }
 import ../rules/plan { Plan }
 import ../rules/sample
 import ../steps { floor, kept, open_on_touch_screen }
@@ -39,4 +40,28 @@ test "bays go to the bookcase that they were typed for, and not to the one that'
   expect tab.texts(css(".editor h3")) == ["Bookcase 3"] and tab.value("Bays") == "5"
   tab.tap(css("#bookcase-7"))
   expect tab.value("Bays") == "3"
+}
+
+test "wherever the next press lands, a finger leaves the same plan as a mouse, with the entry in it" {
+  set_time_limit(240s)
+  (field, text) = each(("Bays", "1"), ("Bay width, in", "30"), ("Opening 2", "9"))
+  tab = open_on_touch_screen(small_plan())
+  for next in [
+    css("#bookcase-1"), css("#bookcase-2"), floor(), "Close", "Copy", "Opening 1", "Draw route",
+    "Year", role(:tab, "Subjects"),
+  ] {
+    var plans = List<Plan?>()
+    for is_by_finger in [false, true] {
+      tab.store(:local, "plan", json.encode(small_plan()))
+      tab.focus(css("#bookcase-2"))
+      tab.type(field, text)
+      if is_by_finger { tab.tap(next) } else { tab.click(next) }
+      plans.push(kept(tab))
+      tab.click(role(:tab, "Floor plan"))
+      tab.click("Arrange")
+    }
+
+    expect plans[1] == plans[0]
+      and plans[1]?.floor.bookcases.get(2) != small_plan().floor.bookcases.get(2)
+  }
 }
