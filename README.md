@@ -19,7 +19,8 @@ oversize, put 8B on the oversize route, and see how long Art lasts.
    book, in inches or centimeters. You can also paste them from a spreadsheet.
 2. **Place the bookcases.** Drag one to move it, or click it to change its bays and shelves. While
    it has the focus, the arrow keys move it, T turns it, F flips it, Enter goes to its measurements
-   and Delete removes it.
+   and Delete removes it. A measurement is taken when you press Enter or leave its field, by the keys,
+   the mouse or a finger.
 3. **Draw the route** by dragging through the bookcases' sides in walking order. A stroke that begins
    on a side that's on the route changes what comes next. A click adds a side, or leaves it out.
 4. **Read the forecast.** Slide through thirty years, color the floor by the years left, and try

@@ -1,10 +1,28 @@
 // The selected bookcase's measurements.
+import browser
 import icons { Icon }
 import ../rules/bookcase { Bookcase, max_shelves }
 import ../state/furniture
 
+// A field's entry is taken as it loses the focus. A finger only moves that as it lifts, when its
+// press may have taken the field away. So this moves it first, before any handler hears the press.
+fn leave_fields_at_press(editor: HTMLElement) {
+  document.on_pointerdown(event => {
+    if event.pointer_type == "mouse" { return }
+    pressed = event.target?.as<HTMLInputElement>()
+    if pressed is some(next) and editor.contains(next) { return }
+    if document.active_element?.as<HTMLInputElement>() is some(field) and editor.contains(field) {
+      field.blur()
+    }
+  }, capture: true)
+}
+
 pub view BookcaseEditor(number: Int, standing: Bookcase) {
-  <section class="panel editor" aria-label="Selected bookcase">
+  <section
+    class="panel editor"
+    aria-label="Selected bookcase"
+    on.mount={leave_fields_at_press(element)}
+  >
     <header class="panel-header">
       <h3 id="bookcase-editor" tabindex="-1">"Bookcase {number}"</h3>
       <button class="ghost icon small" aria-label="Close" on.click={furniture.select(none)}>
