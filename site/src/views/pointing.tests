@@ -1,6 +1,7 @@
-import test_tabs { BrowserTab, css }
+import test_tabs { BrowserTab, css, wait }
+import ../rules/fixtures { small_plan }
 import ../rules/sample
-import ../steps { floor, kept, open_on_touch_screen }
+import ../steps { floor, kept, open_on_touch_screen, run_out_years }
 
 with test_tabs
 
@@ -32,4 +33,55 @@ test "a pinch draws no route and moves no bookcase, and one finger still does af
   tab.finger_move(floor(), 39.5, 8.0)
   tab.finger_up()
   expect kept(tab) != sample.plan(2027) and tab.is_enabled("Undo")
+}
+
+// Something that one finger does to the small plan.
+data Gesture { tool: Text, target: Text, from: (F64, F64), to: (F64, F64) }
+
+fn gestures() -> List<Gesture> {
+  [
+    Gesture { tool: "Arrange", target: floor(), from: (17.0, 6.5), to: (17.0, 10.5) },
+    Gesture { tool: "Draw route", target: floor(), from: (7.0, 8.5), to: (19.0, 7.5) },
+    Gesture { tool: "Draw route", target: floor(), from: (5.0, 7.5), to: (5.0, 7.5) },
+    Gesture { tool: "Draw oversize route", target: floor(), from: (7.0, 2.0), to: (7.0, 11.0) },
+    Gesture { tool: "Draw route", target: css(".stops"), from: (12.0, 12.0), to: (150.0, 12.0) },
+    Gesture { tool: "Arrange", target: "Fill limit", from: (60.0, 8.0), to: (20.0, 8.0) },
+  ]
+}
+
+// The ways in which another finger can share a touch with the one that makes the gesture.
+type Company = alone | was_there | comes_at_once | comes_late | comes_and_goes
+
+fn perform(tab: BrowserTab, gesture: Gesture, company: Company, other: (Text, F64, F64)) {
+  (place, x, y) = other
+  if company == :was_there { tab.finger_down(place, x, y, finger: 2) }
+  tab.finger_down(gesture.target, gesture.from.0, gesture.from.1)
+  if company is :comes_at_once | :comes_and_goes { tab.finger_down(place, x, y, finger: 2) }
+  if company == :comes_and_goes { tab.finger_up(finger: 2) }
+  wait(1s)
+  tab.finger_move(gesture.target, gesture.to.0, gesture.to.1)
+  if company == :comes_late { tab.finger_down(place, x, y, finger: 2) }
+  tab.finger_up()
+  if company is not :alone | :comes_and_goes { tab.finger_up(finger: 2) }
+  wait(1s)
+}
+
+test "whatever one finger can change, a touch that has had two leaves as it was" {
+  set_time_limit(240s)
+  gesture = gestures()[each(0..6)]
+  tab = open_on_touch_screen(small_plan())
+  tab.resize(1280, 1200)
+  tab.tap(gesture.tool)
+  for other in [(floor(), 9.0, 6.5), (floor(), 25.0, 15.0), (css(".year"), 5.0, 5.0)] {
+    for company in Company.all[1..] {
+      perform(tab, gesture, company, other)
+      expect kept(tab) == small_plan() and tab.is_disabled("Undo")
+      expect run_out_years(tab) == ["2035", "2035", "2033", "Never"]
+        and tab.value("Fill limit") == "80"
+    }
+  }
+
+  tab.tap(gesture.tool)
+  perform(tab, gesture, :alone, (floor(), 0.0, 0.0))
+  expect kept(tab) != small_plan()
 }
