@@ -28,6 +28,9 @@ oversize, put 8B on the oversize route, and see how long Art lasts.
    in the list, or tab to it, and the others fade. If you do both, the one you reached last counts.
 5. **Print** the end labels, and the table of subjects with their years.
 
+On a touch screen, a touch changes nothing in the plan once a second finger is down, anywhere on the
+page. Whatever the first was dragging goes back. Under "Arrange", a pinch on the bare floor zooms.
+
 The plan is kept in the browser, and the last 200 changes can be undone until the page is reloaded or
 another tab changes it. A form can't be saved once another tab has changed what it shows. The Plan
 menu sizes the room, saves and opens files, and starts afresh.

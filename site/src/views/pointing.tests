@@ -81,7 +81,10 @@ test "whatever one finger can change, a touch that has had two leaves as it was"
     }
   }
 
-  tab.tap(gesture.tool)
+  // The keys work at once, and so does one finger.
+  tab.press_in("Fill limit", "right")
+  expect kept(tab)?.limit == 81
+  tab.press("ctrl+z")
   perform(tab, gesture, :alone, (floor(), 0.0, 0.0))
-  expect kept(tab) != small_plan()
+  expect kept(tab) != small_plan() and kept(tab)?.limit != 81
 }
