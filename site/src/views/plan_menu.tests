@@ -337,3 +337,16 @@ test "each plan that couldn't be read is offered once, oldest first, and the war
   for key in tab.stored_keys(:local) { tab.store(:local, key, none, is_heard: false) }
   expect saved_from_menu(tab).is_empty()
 }
+
+test "a plan that stays open when its saved text turns unreadable isn't called the sample" {
+  tab = open_plan(third_floor())
+  tab.store(:local, "plan", "garbage")
+  expect open_name(tab) == "Third floor"
+  expect tab.has_text(role(:alert), "can't be read") and not tab.has_text(role(:alert), "sample")
+  tab.click("Save the unreadable text")
+  expect downloaded(tab) == ["garbage"]
+
+  tab.reload()
+  expect open_name(tab) == "Central Library, nonfiction"
+  expect tab.has_text(role(:alert), "couldn't be read, so this is the sample.")
+}
