@@ -350,3 +350,27 @@ test "a plan that stays open when its saved text turns unreadable isn't called t
   expect open_name(tab) == "Central Library, nonfiction"
   expect tab.has_text(role(:alert), "couldn't be read, so this is the sample.")
 }
+
+test "the warning speaks of the sample just when that's on the screen, however it came about" {
+  set_time_limit(240s)
+  tab = open_tab("/")
+  for before in [
+    none, some("[1, 2"), some(json.encode(sample.plan(2027))), some(json.encode(third_floor())),
+  ] {
+    for next in ["nothing", "a change that can't be kept", "a reload"] {
+      tab.store(:local, "plan", before)
+      tab.reload()
+      tab.store(:local, "plan", "garbage")
+      if next == "a reload" { tab.reload() }
+      if next == "a change that can't be kept" {
+        tab.set_storage_full(true)
+        tab.click("Evenly")
+        tab.set_storage_full(false)
+      }
+
+      is_sample = open_name(tab) == "Central Library, nonfiction"
+        and tab.attribute("Evenly", "aria-pressed") == "false"
+      expect tab.has_text(role(:alert), "sample") == is_sample
+    }
+  }
+}
