@@ -42,9 +42,10 @@ plan is the unchanged sample, has neither subjects nor bookcases, or is the same
 opened. A sample that's measured in another year counts as changed, even if it was only left over
 from that year.
 
-If the plan in the browser can't be read, the page says so and shows the sample. The warning saves
-that text to a file, exactly as it was kept, and so does the Plan menu for as long as the browser has
-it. If the browser has several, the menu numbers them, with the latest last.
+If the plan in the browser can't be read, the page says so. A plan that's open stays open, and
+otherwise the page shows the sample. The warning saves that text to a file, exactly as it was kept,
+and so does the Plan menu for as long as the browser has it. If the browser has several, the menu
+numbers them, with the latest last.
 
 On a floor of 9,000 shelves, a change takes about half a second with 100 subjects, two seconds with
 500, and seven with 1,000.

@@ -53,7 +53,11 @@ view Page() {
     <main>
       if planner.is_unreadable {
         <p class="alert warning" role="alert">
-          "The plan that was saved in this browser couldn't be read, so this is the sample."
+          if planner.is_sample {
+            "The plan that was saved in this browser couldn't be read, so this is the sample."
+          } else {
+            "The text that's saved in this browser can't be read. Your plan is still open, so save it to a file before you leave."
+          }
           <button
             class="link no-print"
             on.click={if planner.unreadable_texts().last() is some(text) { save_unreadable(text) }}

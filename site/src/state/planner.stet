@@ -34,6 +34,7 @@ pub live can_undo = @history.can_undo()
 pub live can_redo = @history.can_redo()
 pub live is_unsaved = @saved.has_failed
 pub live is_unreadable = @saved.is_unreadable
+pub live is_sample = @saved.value == sample.plan(@this_year)
 
 // Makes a change as one step. If it fails, the plan stays as it was.
 pub fn change<E>(make_change: fn(edit Plan) fails E) fails E {
