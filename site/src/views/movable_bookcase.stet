@@ -53,7 +53,9 @@ pub view MovableBookcase(number: Int, standing: Bookcase) {
     on.focus={furniture.select(number)}
     on.pointerdown={
       event.stop_propagation()
-      if event.button == 0 and not pinch.is_under_way { furniture.begin_drag(number, event.id, spot_of(event)) }
+      if event.button == 0 and not pinch.is_under_way {
+        furniture.begin_drag(number, event.id, spot_of(event))
+      }
     }
     on.pointermove={furniture.continue_drag(event.id, spot_of(event))}
     on.pointerup={furniture.end_drag(event.id)}
