@@ -70,7 +70,7 @@ A paste gives every row, or is refused with a line's number and adds nothing.
   0,125. If your browser's language has a decimal comma, three digits after a comma or a period are
   refused too, so write 1.200 as 1200 or as 1.2.
 - **The downloaded CSV pastes back in any language.** It has a space for any tab or line break in a
-  name.
+  name. Only a saved plan can have a subject that the form would refuse, and its line is refused too.
 
 ### Heights in centimeters
 

@@ -409,3 +409,21 @@ test "a paste goes by how its call numbers, its headings and its blank cells loo
     }
   }
 }
+
+test "the forecast's sheet reads back in any language, whatever the form has taken" (
+  name: Name,
+  regular: Figures,
+  tall: Figures,
+) {
+  if visible(name).is_blank() { return }
+  entered = Subject {
+    ..subject("1.200", regular.length, growth: regular.growth, height: regular.height),
+    name,
+    oversize: tall,
+  }
+
+  sheet = write_forecast(Outlook(Plan { ..art_and_science(), collection: Collection([entered]) }))
+  [read] = read_subjects(sheet, decimal_mark: each(".", ",")) else panic("there's one row")
+  expect call_and_figures(read) == call_and_figures(entered)
+  expect visible(read.name).trim() == visible(name).trim()
+}

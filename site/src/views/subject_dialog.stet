@@ -19,7 +19,9 @@ pub const outdated =
 // A subject that's being changed is known by what it was, since its place in the list can move.
 data Editing { original: Subject? }
 
-// The field refuses what only seems to have no call number, just as it refuses what has none.
+// These go by what can be seen, as a paste does. A saved plan is held to less.
+type VisibleName = Text where not visible(it).is_blank(), "Enter a name."
+
 type VisibleCall = Text
   where call_in(it) is not none, "Enter a call number, such as 500, 500-599 or QA76."
 
@@ -36,7 +38,7 @@ pub view SubjectDialog() {
 
 view SubjectForm(original: Subject?) {
   var call = VisibleCall.of(original?.call else "")
-  var name: Name? = original?.name
+  var name = VisibleName.of(original?.name else "")
   var length: Length? = original?.length
   var growth: Growth? = original?.growth
   var height = (original?.height else 10).text()

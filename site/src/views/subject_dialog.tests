@@ -266,3 +266,12 @@ test "a call number that only seems to be missing is refused as a missing one is
   expect tab.count(css("dialog")) == 0
     and tab.stored(:local, "plan") == json.encode(sample.plan(2027))
 }
+
+test "a name with nothing to see is refused, since its row in the CSV wouldn't paste back" {
+  set_time_limit(120s)
+  tab = open_sample_table()
+  tab.click("Change Art")
+  tab.type(css("#subject-name"), "\u{200b}")
+  tab.click("Save")
+  expect tab.count(css("#subject-name:invalid")) == 1
+}
