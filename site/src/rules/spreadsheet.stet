@@ -117,10 +117,7 @@ fn oversize_columns_of(top: [Text], line: Int) -> List<Int?> {
   known = oversize_headings + oversize_form_words + oversize_forecast_headings
   for cell in top {
     if cell.lower_ascii().starts_with("oversize") and not is_one_of(cell, known) {
-      fail Unreadable {
-        line,
-        problem: "“{cell}” isn't a known heading. Use “{oversize_form_words.join("”, “")}”",
-      }
+      fail Unreadable { line, problem: "“{cell}” isn't one of the headings for oversize books" }
     }
   }
 
