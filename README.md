@@ -33,7 +33,8 @@ page. Whatever the first was dragging goes back. Under "Arrange", a pinch on the
 
 The plan is kept in the browser, and the last 200 changes can be undone until the page is reloaded or
 another tab changes it. A form can't be saved once another tab has changed what it shows. The Plan
-menu sizes the room, saves and opens files, and starts afresh.
+menu sizes the room, saves and opens files, and starts afresh. **Clearing the browser's data clears
+the plan,** even while it's open, so save it to a file first.
 
 Before "Start an empty plan", "Open the sample" or "Open a file" replaces your plan, the page names
 it and asks: save it to a file and go on, go on without saving, or cancel, as Escape does. The file
@@ -153,7 +154,7 @@ first and left out of its label's range, and the labels' screen names it.
 
 The proofs begin with the plan as the page holds it, and end with the figures that are worked out
 from it. **Getting your entries into the plan, and showing the figures on the screen, are only
-tested.** REVIEWS.md lists cases where those have gone wrong.
+tested.** REVIEWS.md lists cases where those have gone wrong, and says which are still open.
 
 These are proved for every plan, as far as a thousand years ahead.
 
@@ -210,6 +211,12 @@ This is proved of a height in centimeters, once its number has been read.
 - **It's rounded up to a tenth of an inch,** so it counts as fitting just the openings that the book
   really fits.
 
+This is proved of call numbers.
+
+- **Two that are the same but for odd spaces and characters with no width are filed alike,** have the
+  same two ends for a label, and get the same answer when they're checked as a range. Which characters
+  those are, and that a blank call number is refused, are only tested.
+
 Working out the sections and filling the shelves are proved to finish without a panic, if memory
 lasts. The other proofs cover a calculation that finishes, and that it does is only tested.
 
@@ -222,10 +229,14 @@ lasts. The other proofs cover a calculation that finishes, and that it does is o
 | A new subject gets just one shelf, the earliest come first, and each subject has the same feet in boxes as it would otherwise | Examples, and every division of up to 14 shelves among three subjects |
 | How the spare room is shared, beyond putting off the first overflow, and that books are spread evenly | Examples |
 | A label's range takes in both ends of every subject's range, and reaches no further | Generated plans, and every pair of 48 call numbers as a range |
-| A paste gives the subjects that were meant, or is refused | Examples, and generated rows with tabs or commas |
+| A paste gives the subjects that were meant, or is refused | Examples, and generated rows with tabs or commas. Quotation marks in every pair of names and notes of three rows, every three or four of nine oversize headings, and twenty first rows |
+| Pasted feet are read as they were meant, or refused | 72 figures in up to five notations, with either decimal mark. Examples in English, French and German |
+| Characters that can't be seen don't count in a call number, a heading or a blank cell | Thirty of them, at every place in thirteen call numbers and nine pastes. Examples in the form and in saved plans |
+| A finger keeps any measurement that a mouse keeps | Three fields, each left in nine ways. Touch is emulated, here and in the next row |
+| A pinch never changes the plan | Six gestures, each with a second finger in three places and at four moments |
 | A height is read as it's written, or refused, and reads back unchanged from a form or the CSV | Every tenth of a centimeter up to 200, every tenth of an inch from 1 to 60, and examples |
 | The form and a paste read a height alike | They share one reader. Examples go through both, in English and French |
-| The CSV reads back as the same subjects, and the oversize columns are found in any order | Examples, and generated figures and orders |
+| The CSV reads back as the same subjects, and the oversize columns are found in any order | Examples, and generated names, figures and orders |
 | Each route is shelved just as if it were the only one, and lists just the subjects that it should | Generated plans |
 | Plans from before there were oversize books keep their answers, labels and CSV | One saved plan |
 | The forecast takes seconds | Ten plans of a thousand subjects |

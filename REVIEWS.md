@@ -1,5 +1,9 @@
 # Reviews
 
+**Still open** are bugs 4, 6, 7 and 8 of the first review, and bugs 2, 3 and 5 of the second. The
+other bugs have been fixed. A paste now reads or refuses any oversize heading, and the owner has
+settled the other questions as the page behaves.
+
 ## 2027-01-08, at d6cd2bb
 
 I ran the built page in Chromium, by mouse, keys and emulated touch, and in English, French and

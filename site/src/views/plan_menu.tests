@@ -374,3 +374,9 @@ test "the warning speaks of the sample just when that's on the screen, however i
     }
   }
 }
+
+test "clearing the browser's data clears the plan" {
+  tab = open_plan(third_floor())
+  tab.store(:local, "plan", none)
+  expect open_name(tab) == "Central Library, nonfiction" and tab.is_disabled("Undo")
+}
