@@ -1,8 +1,9 @@
-import json
-import test_tabs { css, open_blank_tab, open_tab, role, wait }
+import test_tabs { css, open_tab, role, wait }
 import ./rules/fixtures { art_and_science, large_plan, small_plan, with_oversize }
 import ./rules/plan { Plan }
-import ./steps { open_plan, open_small_plan, run_out_years, totals }
+import ./steps {
+  open_plan, open_saved, open_small_plan, run_out_years, section_names, store_plan, totals, verdict,
+}
 
 with test_tabs
 
@@ -14,7 +15,7 @@ test "a first visit shows the sample, measured this year" {
 
 test "each section shows its year, and a bar that's as long as it lasts" {
   tab = open_small_plan()
-  expect tab.texts(css(".section .name")) == ["Science", "Cooking", "Art", "History"]
+  expect section_names(tab) == ["Science", "Cooking", "Art", "History"]
   expect run_out_years(tab) == ["2035", "2035", "2033", "Never"]
   expect (tab.attribute(css("li:nth-child(3) .bar"), "style") else "").contains("width: 10%")
 }
@@ -67,12 +68,12 @@ test "a few subjects on a large floor are told that even spacing lasts longer" {
   tab.click("Replace the subjects that are there")
   tab.click("Shelve them")
   tab.click(role(:tab, "Floor plan"))
-  expect tab.texts(css(".screen-title > *")) == [
+  expect verdict(tab) == [
     "Science will run out of room first, in 2128",
     "That's 9 years sooner than if the spare room were shared evenly, since sharing by growth stops at a century of room.",
   ]
   tab.click("Evenly")
-  expect tab.texts(css(".screen-title > *")) == [
+  expect verdict(tab) == [
     "Science will run out of room first, in 2137",
     "Sharing the spare room by growth would make that 9 years sooner, since it stops at a century of room.",
   ]
@@ -99,10 +100,8 @@ const saved_earlier = `{"name":"Branch","year":2030,"limit":80,"spacing":"by_gro
   + `"route":[{"number":1,"side":"front"},{"number":1,"side":"back"},{"number":2,"side":"front"}]}}`
 
 test "a plan from before there were oversize books has the same answers, labels and CSV" {
-  tab = open_blank_tab()
-  tab.store(:local, "plan", saved_earlier)
-  tab.visit("/")
-  expect tab.texts(css(".screen-title > *")) == [
+  tab = open_saved(saved_earlier)
+  expect verdict(tab) == [
     "Art will run out of room first, in 2033",
     "The year is the same whether the spare room is shared by growth or evenly.",
   ]
@@ -126,9 +125,7 @@ test "a plan from before there were oversize books has the same answers, labels 
 }
 
 test "a saved plan that can't be read is reported" {
-  tab = open_blank_tab()
-  tab.store(:local, "plan", "[1, 2")
-  tab.visit("/")
+  tab = open_saved("[1, 2")
   expect tab.has_text(role(:alert), "couldn't be read")
 }
 
@@ -172,7 +169,7 @@ test "nothing that's done at random breaks a plan that has two routes" {
 test "a tab that slept through another's change doesn't undo over it" {
   tab = open_small_plan()
   tab.click("Evenly")
-  tab.store(:local, "plan", json.encode(Plan { ..small_plan(), limit: 55 }), is_heard: false)
+  store_plan(tab, Plan { ..small_plan(), limit: 55 }, is_heard: false)
   tab.click("Undo")
   expect tab.value("Fill limit") == "55"
 }

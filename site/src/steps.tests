@@ -1,35 +1,80 @@
 // Steps that the page tests share.
 import json
-import test_tabs { BrowserTab, css, open_blank_tab }
+import test_tabs { BrowserTab, css, open_blank_tab, role }
 import ./rules/fixtures { small_plan }
 import ./rules/plan { Plan }
 
-pub fn open_plan(opened: Plan) -> BrowserTab {
-  tab = open_blank_tab()
-  tab.store(:local, "plan", json.encode(opened))
+// Opens the page in a browser that has this text for its plan. Tabs that name the same `browser`
+// share their storage.
+pub fn open_saved(
+  text: Str,
+  language: Str = "en-US",
+  has_touch: Bool = false,
+  browser: Str = "tab",
+) -> BrowserTab {
+  tab = open_blank_tab(browser: browser)
+  tab.set_language(language)
+  if has_touch { tab.add_touch_screen() }
+  store_text(tab, text)
   tab.visit("/")
   tab
 }
 
-pub fn open_on_touch_screen(opened: Plan) -> BrowserTab {
-  tab = open_blank_tab()
-  tab.add_touch_screen()
-  tab.store(:local, "plan", json.encode(opened))
-  tab.visit("/")
-  tab
+pub fn open_plan(
+  opened: Plan,
+  language: Str = "en-US",
+  has_touch: Bool = false,
+  browser: Str = "tab",
+) -> BrowserTab {
+  open_saved(json.encode(opened), language: language, has_touch: has_touch, browser: browser)
 }
-
-// The plan that's saved in the browser.
-pub fn kept(tab: BrowserTab) -> Plan? { json.try_decode<Plan>(try tab.stored(:local, "plan")) }
 
 pub fn open_small_plan() -> BrowserTab { open_plan(small_plan()) }
+
+// Opens the plan at its table of subjects.
+pub fn open_table(opened: Plan, language: Str = "en-US", browser: Str = "tab") -> BrowserTab {
+  tab = open_plan(opened, language: language, browser: browser)
+  tab.click(role(:tab, "Subjects"))
+  tab
+}
+
+// Saves a plan as another tab would. A tab that's asleep doesn't hear of it.
+pub fn store_plan(tab: BrowserTab, stored: Plan, is_heard: Bool = true) {
+  tab.store(:local, "plan", json.encode(stored), is_heard: is_heard)
+}
+
+pub fn store_text(tab: BrowserTab, text: Str?) { tab.store(:local, "plan", text) }
+
+// The plan that's saved in the browser. Its text has to be just what that plan is written as, since
+// reading it would hide subjects that were saved out of order.
+pub fn kept(tab: BrowserTab) -> Plan? {
+  text = try tab.stored(:local, "plan")
+  found = json.try_decode<Plan>(text) else panic("the saved plan can't be read")
+  expect json.encode(found) == text
+  found
+}
+
+// Chooses from the Plan menu.
+pub fn choose(tab: BrowserTab, choice: Str) {
+  tab.click("Plan")
+  tab.click(choice)
+}
+
+pub fn headline(tab: BrowserTab) -> Text { tab.texts(css("h2"))[0] }
+
+// The headline, and the advice under it.
+pub fn verdict(tab: BrowserTab) -> List<Text> { tab.texts(css(".screen-title > *")) }
 
 // The shelved length, the overflow and the whole collection.
 pub fn totals(tab: BrowserTab) -> List<Text> { tab.texts(css(".totals dd")) }
 
+// The sections' names and years, as the list beside the floor plan has them.
+pub fn section_names(tab: BrowserTab) -> List<Text> { tab.texts(css(".section .name")) }
 pub fn run_out_years(tab: BrowserTab) -> List<Text> { tab.texts(css(".section .runs-out")) }
 
-// The tallest books, as the table of subjects has them.
+// The whole rows, the names and the tallest books, as the table of subjects has them.
+pub fn table_rows(tab: BrowserTab) -> List<Text> { tab.texts(css("tr:has(.subject)")) }
+pub fn names(tab: BrowserTab) -> List<Text> { tab.texts(css("button.subject")) }
 pub fn heights(tab: BrowserTab) -> List<Text> { tab.texts(css("tr:has(.subject) > :nth-child(6)")) }
 
 pub fn floor() -> Text { css("#floor") }

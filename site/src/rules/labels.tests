@@ -8,7 +8,7 @@ import ./fixtures {
 }
 import ./plan { Plan }
 import ./sample
-import ./spreadsheet { Unreadable, read_sheet }
+import ./spreadsheet { read_sheet }
 
 // The range on the label of a wall case that has these subjects.
 fn label_for(calls: [CallNumber]) -> Text {

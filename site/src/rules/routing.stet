@@ -1,6 +1,6 @@
 // Ways to make a route: from a line that's drawn on the floor, or by the shortest detours.
 import ./floor { Face, Floor }
-import ./frontage { Frontage, Point, Spot, frontage_of }
+import ./frontage { Frontage, Spot, frontage_of }
 
 // A line that passes within this many feet in front of a face counts as stopping there. That leaves
 // the middle of a three-foot aisle free, for passing by.

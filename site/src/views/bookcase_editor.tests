@@ -1,21 +1,18 @@
-import json
 import test_tabs { BrowserTab, css, role }
 import ../rules/fixtures { small_plan }
 import ../rules/plan { Plan }
 import ../rules/sample
-import ../steps { floor, kept, open_on_touch_screen }
+import ../steps { floor, headline, kept, open_plan, store_plan }
 
 with test_tabs
 
 fn type_for_seventh(field: Str, text: Str) -> BrowserTab {
-  tab = open_on_touch_screen(sample.plan(2027))
+  tab = open_plan(sample.plan(2027), has_touch: true)
   tab.tap(css("#bookcase-7"))
   tab.tap(field)
   tab.type(field, text)
   tab
 }
-
-fn headline(tab: BrowserTab) -> Text { tab.texts(css("h2"))[0] }
 
 test "an opening is kept when a finger goes on to another bookcase or to the floor" {
   set_time_limit(120s)
@@ -45,14 +42,14 @@ test "bays go to the bookcase that they were typed for, and not to the one that'
 test "wherever the next press lands, a finger leaves the same plan as a mouse, with the entry in it" {
   set_time_limit(240s)
   (field, text) = each(("Bays", "1"), ("Bay width, in", "30"), ("Opening 2", "9"))
-  tab = open_on_touch_screen(small_plan())
+  tab = open_plan(small_plan(), has_touch: true)
   for next in [
     css("#bookcase-1"), css("#bookcase-2"), floor(), "Close", "Copy", "Opening 1", "Draw route",
     "Year", role(:tab, "Subjects"),
   ] {
     var plans = List<Plan?>()
     for is_by_finger in [false, true] {
-      tab.store(:local, "plan", json.encode(small_plan()))
+      store_plan(tab, small_plan())
       tab.focus(css("#bookcase-2"))
       tab.type(field, text)
       if is_by_finger { tab.tap(next) } else { tab.click(next) }

@@ -6,7 +6,7 @@ import ../rules/fixtures { figures, scrambled_plan, scrambled_two_routes }
 import ../rules/floor { Face }
 import ../rules/plan { Plan }
 import ../rules/units { Feet, Height }
-import ../steps { open_plan, run_out_years, totals }
+import ../steps { headline, open_plan, run_out_years, section_names, totals }
 
 with test_tabs
 
@@ -111,7 +111,7 @@ test "each year on the screen is the first in which the slider shows books in bo
   set_time_limit(240s)
   plan = plans()[each(0..6)]
   tab = open_plan(plan)
-  expect tab.texts(css(".section .name")) == entered_in(plan).map(it => it.name)
+  expect section_names(tab) == entered_in(plan).map(it => it.name)
   boxes = List.filled_by(31, years => {
     tab.type("Year", "{years}")
     read_boxes(tab, plan)
@@ -123,7 +123,7 @@ test "each year on the screen is the first in which the slider shows books in bo
   }
 
   soonest = boxes.find_where(boxed => boxed.sum() > 0) else panic("nothing overflowed")
-  expect tab.texts(css("h2"))[0].ends_with(" in {2030 + soonest}")
+  expect headline(tab).ends_with(" in {2030 + soonest}")
 }
 
 test "each printed label names just the subjects that are drawn on its side" {

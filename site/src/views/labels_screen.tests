@@ -5,7 +5,7 @@ import ../rules/collection { Subject }
 import ../rules/fixtures { art_and_science, figures, subject, wall_case_plan }
 import ../rules/plan { Plan }
 import ../rules/sample
-import ../steps { open_plan, open_small_plan, run_out_years }
+import ../steps { names, open_plan, open_small_plan, run_out_years, store_text }
 
 with test_tabs
 
@@ -104,7 +104,7 @@ fn add_math(tab: BrowserTab, plan: Plan, call: CallNumber, way: Str) {
       // It's saved last, which is where the first of these used to be filed.
       math = json.encode(Subject { call, name: "Math", length: 1, growth: 0, height: 9 })
       comma = if plan.collection.subjects.is_empty() { "" } else { "," }
-      tab.store(:local, "plan", json.encode(plan).replace(`],"floor"`, "{comma}{math}],\"floor\""))
+      store_text(tab, json.encode(plan).replace(`],"floor"`, "{comma}{math}],\"floor\""))
       tab.reload()
       tab.click("Subjects")
     }
@@ -115,7 +115,7 @@ test "a zero-width space doesn't move a subject, however it got into the plan" {
   set_time_limit(240s)
   tab = open_plan(sample.plan(2027))
   add_math(tab, sample.plan(2027), "\u{200b}510", each("form", "paste", "saved"))
-  expect tab.texts(css("button.subject"))[5..8].join(" ") == "Science Math Medicine"
+  expect names(tab)[5..8].join(" ") == "Science Math Medicine"
   tab.click("End labels")
   expect tab.texts(css(".end-label h3")).last() == "913 – 999"
 }

@@ -1,16 +1,12 @@
-import json
-import test_tabs { BrowserTab, css, open_blank_tab, role }
+import test_tabs { BrowserTab, css, role }
 import ../rules/plan { Plan }
 import ../rules/sample
+import ../steps { open_table, store_plan, table_rows }
 
 with test_tabs
 
 fn open_dialog(language: Str = "en") -> BrowserTab {
-  tab = open_blank_tab()
-  tab.set_language(language)
-  tab.store(:local, "plan", json.encode(Plan.empty(2027)))
-  tab.visit("/")
-  tab.click(role(:tab, "Subjects"))
+  tab = open_table(Plan.empty(2027), language: language)
   tab.click("Paste rows")
   tab
 }
@@ -60,8 +56,7 @@ test "oversize books are read under the form's own words, and refused under othe
   tab = open_dialog()
   expect report_on(tab, art.replace(",", separator)).starts_with("1 subject, 60 ft in all.")
   tab.click("Shelve them")
-  expect tab.texts(css("tr:has(.subject)"))[1]
-    .starts_with("Oversize Art 700 2027 10 ft +0.5 ft 15 in")
+  expect table_rows(tab)[1].starts_with("Oversize Art 700 2027 10 ft +0.5 ft 15 in")
 
   tab.click("Paste rows")
   for (last, named) in [
@@ -90,7 +85,7 @@ test "feet that could be read a thousand times wrong are refused, by the browser
   }
 
   tab.click("Cancel")
-  tab.store(:local, "plan", json.encode(sample.plan(2027)))
+  store_plan(tab, sample.plan(2027))
   tab.click("Download CSV")
   tab.click("Paste rows")
   expect report_on(tab, tab.downloads()[0].text()).starts_with("14 subjects, 795 ft in all.")

@@ -1,15 +1,13 @@
 import json
-import test_tabs { BrowserTab, css, open_blank_tab, open_tab, role, wait }
+import test_tabs { BrowserTab, css, open_tab, role, wait }
 import ../rules/collection { Collection }
 import ../rules/fixtures { small_plan, subject, third_floor, wall_case_plan }
-import ../steps { floor, kept, open_plan, open_small_plan, run_out_years, totals }
+import ../steps {
+  choose, floor, kept, open_plan, open_saved, open_small_plan, run_out_years, store_plan,
+  store_text, totals,
+}
 
 with test_tabs
-
-fn choose(tab: BrowserTab, choice: Str) {
-  tab.click("Plan")
-  tab.click(choice)
-}
 
 fn open_as_file(tab: BrowserTab, contents: [u8]) {
   tab.add_file("plan.json", "application/json", contents)
@@ -121,7 +119,7 @@ test "the file has a change that another tab made while the question showed" {
 
   open_as_file(tab, tab.downloads()[0].body)
   expect question(tab) is none and open_name(tab) == "Third floor"
-  expect tab.stored(:local, "plan") == json.encode(third_floor(law: 25))
+  expect kept(tab) == third_floor(law: 25)
 }
 
 test "the sample is only asked about once it's changed, and never for a file that isn't a plan" {
@@ -204,7 +202,7 @@ test "nothing is asked when nothing would be lost" {
   tab = open_tab("/")
   bare = Plan { ..Plan.empty(2020), name: "Annex", limit: 70 }
   for before in [sample.plan(2027), Plan.empty(2027), bare, opened] {
-    tab.store(:local, "plan", json.encode(before))
+    store_plan(tab, before)
     begin_replacing(tab, way, opened)
     expect question(tab) is none and kept(tab) == opened and tab.downloads().is_empty()
   }
@@ -213,16 +211,16 @@ test "nothing is asked when nothing would be lost" {
 test "a tab that slept through another's work asks about it, and saves it" {
   (way, opened) = replacements()[each(0..3)]
   tab = open_tab("/")
-  tab.store(:local, "plan", json.encode(third_floor()), is_heard: false)
+  store_plan(tab, third_floor(), is_heard: false)
   begin_replacing(tab, way, opened)
   expect question(tab) == "Replace “Third floor”?"
-  tab.store(:local, "plan", json.encode(third_floor(law: 25)), is_heard: false)
+  store_plan(tab, third_floor(law: 25), is_heard: false)
   tab.click("Save to a file and go on")
   expect tab.downloads()[0].text() == json.encode(third_floor(law: 25)) and kept(tab) == opened
   tab.click("Undo")
   expect kept(tab) == third_floor(law: 25)
 
-  tab.store(:local, "plan", json.encode(third_floor(law: 26)), is_heard: false)
+  store_plan(tab, third_floor(law: 26), is_heard: false)
   choose(tab, "Save to a file")
   expect tab.downloads()[1].text() == json.encode(third_floor(law: 26))
 }
@@ -230,7 +228,7 @@ test "a tab that slept through another's work asks about it, and saves it" {
 test "the question follows a plan that another tab renames" {
   tab = open_plan(third_floor())
   choose(tab, "Open the sample")
-  tab.store(:local, "plan", json.encode(Plan { ..third_floor(), name: "Annex" }))
+  store_plan(tab, Plan { ..third_floor(), name: "Annex" })
   expect question(tab) == "Replace “Annex”?"
 }
 
@@ -255,15 +253,8 @@ test "canceling leaves the year, the selected bookcase and Redo as they were" {
   expect tab.screen() == before and tab.is_focused("Plan")
 }
 
-fn open_unreadable(text: Str) -> BrowserTab {
-  tab = open_blank_tab()
-  tab.store(:local, "plan", text)
-  tab.visit("/")
-  tab
-}
-
 test "a plan that can't be read is saved from the warning, and later from the menu" {
-  tab = open_unreadable("[1, 2")
+  tab = open_saved("[1, 2")
   tab.click("Save the unreadable text")
   tab.click("Evenly")
   tab.reload()
@@ -301,7 +292,7 @@ test "whatever can't be read stays within reach, exactly as it was, whatever is 
     whole.first_bytes(whole.size - 1),
     whole.replace("2027", "1066"),
   )
-  tab = open_unreadable(text)
+  tab = open_saved(text)
   tab.click("Save the unreadable text")
   expect tab.downloads()[0].body == text.bytes and saved_from_menu(tab) == [text]
 
@@ -322,14 +313,14 @@ test "each plan that couldn't be read is offered once, oldest first, and the war
   expect saved_from_menu(tab).is_empty()
   texts = List.filled_by(11, i => "[{i}")
   for i, text in texts {
-    tab.store(:local, "plan", text)
+    store_text(tab, text)
     tab.click("Save the unreadable text")
     tab.click(if i % 2 == 0 { "Evenly" } else { "By growth" })
   }
 
   expect downloaded(tab) == texts and saved_from_menu(tab) == texts
 
-  tab.store(:local, "plan", texts[0])
+  store_text(tab, texts[0])
   tab.click("Save the unreadable text")
   expect downloaded(tab).last() == texts[0]
   expect saved_from_menu(tab) == texts[1..] + [texts[0]]
@@ -340,7 +331,7 @@ test "each plan that couldn't be read is offered once, oldest first, and the war
 
 test "a plan that stays open when its saved text turns unreadable isn't called the sample" {
   tab = open_plan(third_floor())
-  tab.store(:local, "plan", "garbage")
+  store_text(tab, "garbage")
   expect open_name(tab) == "Third floor"
   expect tab.has_text(role(:alert), "can't be read") and not tab.has_text(role(:alert), "sample")
   tab.click("Save the unreadable text")
@@ -358,9 +349,9 @@ test "the warning speaks of the sample just when that's on the screen, however i
     none, some("[1, 2"), some(json.encode(sample.plan(2027))), some(json.encode(third_floor())),
   ] {
     for next in ["nothing", "a change that can't be kept", "a reload"] {
-      tab.store(:local, "plan", before)
+      store_text(tab, before)
       tab.reload()
-      tab.store(:local, "plan", "garbage")
+      store_text(tab, "garbage")
       if next == "a reload" { tab.reload() }
       if next == "a change that can't be kept" {
         tab.set_storage_full(true)
@@ -377,6 +368,6 @@ test "the warning speaks of the sample just when that's on the screen, however i
 
 test "clearing the browser's data clears the plan" {
   tab = open_plan(third_floor())
-  tab.store(:local, "plan", none)
+  store_text(tab, none)
   expect open_name(tab) == "Central Library, nonfiction" and tab.is_disabled("Undo")
 }

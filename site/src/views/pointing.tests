@@ -1,7 +1,7 @@
 import test_tabs { BrowserTab, css, wait }
 import ../rules/fixtures { small_plan }
 import ../rules/sample
-import ../steps { floor, kept, open_on_touch_screen, run_out_years }
+import ../steps { floor, kept, open_plan, run_out_years }
 
 with test_tabs
 
@@ -19,7 +19,7 @@ test "a pinch draws no route and moves no bookcase, and one finger still does af
     ("Draw route", (21.0, 27.0), (39.0, 33.0)),
     ("Arrange", (36.0, 32.0), (42.0, 46.0)),
   )
-  tab = open_on_touch_screen(sample.plan(2027))
+  tab = open_plan(sample.plan(2027), has_touch: true)
   tab.tap(tool)
   tab.finger_down(floor(), first.0, 8.0)
   tab.finger_down(floor(), second.0, 8.0, finger: 2)
@@ -69,7 +69,7 @@ fn perform(tab: BrowserTab, gesture: Gesture, company: Company, other: (Text, F6
 test "whatever one finger can change, a touch that has had two leaves as it was" {
   set_time_limit(240s)
   gesture = gestures()[each(0..6)]
-  tab = open_on_touch_screen(small_plan())
+  tab = open_plan(small_plan(), has_touch: true)
   tab.resize(1280, 1200)
   tab.tap(gesture.tool)
   for other in [(floor(), 9.0, 6.5), (floor(), 25.0, 15.0), (css(".year"), 5.0, 5.0)] {

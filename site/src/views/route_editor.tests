@@ -1,6 +1,6 @@
 import test_tabs { BrowserTab, css, open_tab, wait }
 import ../rules/fixtures { art_and_science }
-import ../steps { floor, open_plan, open_small_plan, run_out_years, totals }
+import ../steps { floor, open_plan, open_small_plan, run_out_years, totals, verdict }
 
 with test_tabs
 
@@ -188,14 +188,14 @@ test "oversize books that lose their side to the main route, or with its bookcas
   ]
   tab.click("Draw route")
   tab.click("Take 2A from the oversize route")
-  expect routes(tab) == ["1A 2A", ""] and tab.texts(css(".screen-title > *")) == unrouted
+  expect routes(tab) == ["1A 2A", ""] and verdict(tab) == unrouted
   expect run_out_years(tab) == ["2046", "2046", "2027", "2027"]
   tab.click("Undo")
   expect routes(tab) == ["1A", "2A"] and run_out_years(tab) == ["2038", "2038", "2036", "2032"]
 
   tab.click("Arrange")
   tab.press_in(css("#bookcase-2"), "delete")
-  expect tab.texts(css(".screen-title > *")) == unrouted
+  expect verdict(tab) == unrouted
   expect run_out_years(tab) == ["2038", "2038", "2027", "2027"]
   tab.click("Undo")
   tab.reload()

@@ -1,7 +1,6 @@
-import json
 import test_tabs { BrowserTab, css, role, wait }
 import ../rules/fixtures { art_and_science, small_plan, subject, third_floor, wall_case_plan }
-import ../steps { open_plan, open_small_plan, run_out_years, totals }
+import ../steps { open_plan, open_small_plan, run_out_years, section_names, store_plan, totals }
 
 with test_tabs
 
@@ -89,7 +88,7 @@ test "nothing stays faded once the focused row has gone" {
   tab.press_in("Add subject", "tab")
   expect in_color(tab, 2) == [0]
   if each(true, false) {
-    for plan in [wall_case_plan([]), third_floor()] { tab.store(:local, "plan", json.encode(plan)) }
+    for plan in [wall_case_plan([]), third_floor()] { store_plan(tab, plan) }
   } else {
     for screen in ["Subjects", "Floor plan"] { tab.click(role(:tab, screen)) }
   }
@@ -116,7 +115,7 @@ test "the focus that a mouse or a finger leaves on a subject never fades the oth
 
 test "oversize sections follow the regular ones, and count in the totals" {
   tab = open_plan(art_and_science())
-  expect tab.texts(css(".section .name")) == ["Science", "Art", "Oversize Science", "Oversize Art"]
+  expect section_names(tab) == ["Science", "Art", "Oversize Science", "Oversize Art"]
   expect run_out_years(tab) == ["2038", "2038", "2036", "2032"]
   expect totals(tab) == ["59 ft", "0 ft", "59 ft"]
   tab.type("Year", "10")

@@ -1,9 +1,10 @@
-import json
-import test_tabs { BrowserTab, css, open_blank_tab, open_tab, role }
+import test_tabs { BrowserTab, css, open_tab, role }
 import ../rules/fixtures { art_and_science, figures }
 import ../rules/plan { Plan }
 import ../rules/sample
-import ../steps { heights, open_plan, run_out_years, totals }
+import ../steps {
+  headline, heights, kept, open_plan, open_table, run_out_years, section_names, totals, verdict,
+}
 
 with test_tabs
 
@@ -16,8 +17,6 @@ fn enter_oversize(tab: BrowserTab, length: Str, growth: Str, height: Str) {
   tab.click("Save")
 }
 
-fn listed(tab: BrowserTab) -> List<Text> { tab.texts(css(".section .name")) }
-
 test "either of a subject's rows opens its one form, which keeps the figures that aren't changed" {
   set_time_limit(120s)
   tab = open_plan(art_and_science())
@@ -26,9 +25,8 @@ test "either of a subject's rows opens its one form, which keeps the figures tha
   expect fields.map(id => tab.value(css("#{id}"))) == ["20.00", "6.00", "1.00", "15.0"]
   tab.type(css("#oversize-height"), "17")
   tab.click("Save")
-  expect tab.stored(:local, "plan")
-    == json.encode(art_and_science(art: figures(6, growth: 1, height: 17)))
-  expect tab.texts(css(".screen-title > *")) == [
+  expect kept(tab) == art_and_science(art: figures(6, growth: 1, height: 17))
+  expect verdict(tab) == [
     "6 ft of books have no shelf in 2027",
     "Oversize Art will need 17-inch openings, and the oversize route has none.",
   ]
@@ -51,7 +49,8 @@ test "a subject that has only oversize books isn't saved until it has all three 
   }
 
   enter_oversize(tab, "2", "0", "16")
-  expect listed(tab) == ["Science", "Art", "Oversize Science", "Oversize Art", "Oversize Atlases"]
+  expect section_names(tab)
+    == ["Science", "Art", "Oversize Science", "Oversize Art", "Oversize Atlases"]
   expect run_out_years(tab) == ["2038", "2038", "2036", "2029", "Never"]
 }
 
@@ -64,7 +63,7 @@ test "oversize figures that are past the limits aren't saved, or taken for blank
   ] {
     enter_oversize(tab, length, growth, height)
     expect tab.count(css("input:invalid")) > 0
-    expect tab.stored(:local, "plan") == json.encode(art_and_science())
+    expect kept(tab) == art_and_science()
   }
 }
 
@@ -73,7 +72,7 @@ test "blanking the oversize figures removes their section, which Undo brings bac
   tab = open_plan(art_and_science())
   open_row(tab, "Oversize Art")
   enter_oversize(tab, "", "", "")
-  expect listed(tab) == ["Science", "Art", "Oversize Science"]
+  expect section_names(tab) == ["Science", "Art", "Oversize Science"]
   expect totals(tab) == ["53 ft", "0 ft", "53 ft"]
   tab.click("Undo")
   tab.reload()
@@ -107,20 +106,9 @@ fn cell(tab: BrowserTab, name: Str, column: Int) -> Text {
 fn runs_out(tab: BrowserTab, name: Str) -> Text { cell(tab, name, 3) }
 fn tallest(tab: BrowserTab, name: Str) -> Text { cell(tab, name, 6) }
 
-fn open_sample_table() -> BrowserTab {
-  tab = open_plan(sample.plan(2027))
-  tab.click(role(:tab, "Subjects"))
-  tab
-}
-
-fn verdict(tab: BrowserTab) -> List<Text> {
-  tab.click(role(:tab, "Floor plan"))
-  tab.texts(css(".screen-title > *"))
-}
-
 test "a height in centimeters is shown in inches, and one Undo takes it back" {
   set_time_limit(240s)
-  tab = open_sample_table()
+  tab = open_table(sample.plan(2027))
   for text in ["23 cm", "23cm", "23 CM", "23 cm."] {
     enter_height(tab, "Literature", text)
     expect tallest(tab, "Literature") == "9.1 in" and runs_out(tab, "Literature") == "2047"
@@ -134,9 +122,10 @@ test "a height in centimeters is shown in inches, and one Undo takes it back" {
 
 test "the advice gives a height in centimeters as inches, and does so after a reload" {
   set_time_limit(120s)
-  tab = open_sample_table()
+  tab = open_table(sample.plan(2027))
   enter_height(tab, "Science", "33 cm")
   expect tallest(tab, "Science") == "13 in"
+  tab.click(role(:tab, "Floor plan"))
   said = verdict(tab)
   expect said[0] == "64 ft of books have no shelf in 2027"
   expect said[1].starts_with("Science will need 13-inch openings")
@@ -146,32 +135,33 @@ test "the advice gives a height in centimeters as inches, and does so after a re
 
 test "a book that's just as tall as its opening in centimeters fits, and one that's taller doesn't" {
   set_time_limit(120s)
-  tab = open_sample_table()
+  tab = open_table(sample.plan(2027))
   enter_height(tab, "Atlases", "50.8 cm")
   expect tallest(tab, "Atlases") == "20 in" and runs_out(tab, "Atlases") == "2039"
   expect cell(tab, "Atlases", 8) == "9"
   (text, shown) = each(("50.9 cm", "20.1 in"), ("152.4 cm", "60 in"))
   enter_height(tab, "Atlases", text)
   expect tallest(tab, "Atlases") == shown
-  expect verdict(tab)[0] == "17 ft of books have no shelf in 2027"
+  tab.click(role(:tab, "Floor plan"))
+  expect headline(tab) == "17 ft of books have no shelf in 2027"
 }
 
 test "an oversize height may be in centimeters, and saving the form again changes nothing" {
   set_time_limit(120s)
-  tab = open_sample_table()
+  tab = open_table(sample.plan(2027))
   tab.click("Change Art")
   enter_oversize(tab, "12", "0.4", "36 cm")
   expect tallest(tab, "Oversize Art") == "14.2 in" and tallest(tab, "Art") == "14.5 in"
-  saved = tab.stored(:local, "plan")
+  saved = kept(tab)
   tab.click("Change Art")
   expect tab.value(css("#oversize-height")) == "14.2"
   tab.click("Save")
-  expect tab.count(css("dialog")) == 0 and tab.stored(:local, "plan") == saved
+  expect tab.count(css("dialog")) == 0 and kept(tab) == saved
 }
 
 test "neither height takes another unit or an impossible figure, until it's mended" {
   set_time_limit(240s)
-  tab = open_sample_table()
+  tab = open_table(sample.plan(2027))
   tab.click("Change Art")
   field = each("#subject-height", "#oversize-height")
   tab.type(css("#oversize-length"), "12")
@@ -181,7 +171,7 @@ test "neither height takes another unit or an impossible figure, until it's mend
     tab.type(css(field), text)
     tab.click("Save")
     expect tab.count(css("{field}:invalid")) == 1 and tab.value(css(field)) == text
-    expect tab.stored(:local, "plan") == json.encode(sample.plan(2027))
+    expect kept(tab) == sample.plan(2027)
   }
 
   tab.type(css("#oversize-growth"), "0.5")
@@ -197,10 +187,10 @@ test "a bookcase's opening isn't taken in centimeters" {
   tab.click(css("#bookcase-1"))
   tab.type("Opening 1", "33 cm")
   tab.press("enter")
-  expect tab.stored(:local, "plan") == json.encode(sample.plan(2027))
+  expect kept(tab) == sample.plan(2027)
   tab.type("Opening 1", "13")
   tab.press("enter")
-  expect tab.stored(:local, "plan") != json.encode(sample.plan(2027))
+  expect kept(tab) != sample.plan(2027)
 }
 
 test "the heights' hints mention centimeters, and a phone offers letters for the unit" {
@@ -216,11 +206,7 @@ test "the heights' hints mention centimeters, and a phone offers letters for the
 test "the form and a paste read a height alike, with the decimal mark of the browser's language" {
   set_time_limit(240s)
   language = each("en", "fr")
-  tab = open_blank_tab()
-  tab.set_language(language)
-  tab.visit("/")
-  tab.store(:local, "plan", json.encode(Plan.empty(2027)))
-  tab.click(role(:tab, "Subjects"))
+  tab = open_table(Plan.empty(2027), language: language)
   with_comma: Text? = if language == "fr" { "9.5 in" } else { none }
   cases: List<(Text, Text?)> = [
     ("28 cm", "11.1 in"),
@@ -253,7 +239,7 @@ test "the form and a paste read a height alike, with the decimal mark of the bro
 
 test "a call number that only seems to be missing is refused as a missing one is" {
   set_time_limit(120s)
-  tab = open_sample_table()
+  tab = open_table(sample.plan(2027))
   tab.click("Change Art")
   for call in [" ", "\u{200b}", "\u{a0}\u{2060}", "-599", "\u{200b}-599"] {
     tab.type(css("#subject-call"), call)
@@ -263,13 +249,12 @@ test "a call number that only seems to be missing is refused as a missing one is
 
   tab.type(css("#subject-call"), "\u{200b}700–779\u{a0}")
   tab.click("Save")
-  expect tab.count(css("dialog")) == 0
-    and tab.stored(:local, "plan") == json.encode(sample.plan(2027))
+  expect tab.count(css("dialog")) == 0 and kept(tab) == sample.plan(2027)
 }
 
 test "a name with nothing to see is refused, since its row in the CSV wouldn't paste back" {
   set_time_limit(120s)
-  tab = open_sample_table()
+  tab = open_table(sample.plan(2027))
   tab.click("Change Art")
   tab.type(css("#subject-name"), "\u{200b}")
   tab.click("Save")

@@ -1,19 +1,12 @@
 import csv
-import json
 import test_tabs { BrowserTab, css, open_tab, role }
-import ../rules/fixtures { art_and_science, atlases }
+import ../rules/fixtures { art_and_science, atlases, small_plan }
 import ../rules/plan { Plan }
-import ../steps { heights, open_plan, open_small_plan, run_out_years, totals }
-
-with test_tabs
-
-fn open_subjects() -> BrowserTab {
-  tab = open_small_plan()
-  tab.click(role(:tab, "Subjects"))
-  tab
+import ../steps {
+  heights, kept, names, open_small_plan, open_table, run_out_years, store_plan, table_rows, totals,
 }
 
-fn names(tab: BrowserTab) -> List<Text> { tab.texts(css("button.subject")) }
+with test_tabs
 
 fn begin_poetry(tab: BrowserTab) {
   tab.click("Add subject")
@@ -23,10 +16,10 @@ fn begin_poetry(tab: BrowserTab) {
 }
 
 test "the table has each subject's figures" {
-  tab = open_subjects()
+  tab = open_table(small_plan())
   expect tab.texts(css(".screen-title"))
     == ["14 ft of books in 2030 4 subjects, +2.4 ft a year, on shelves filled to 80% at most"]
-  expect tab.texts(css("tr:has(.subject)")) == [
+  expect table_rows(tab) == [
     "Science 500-599 2035 5 ft +1 ft 10 in 1A 4 0 9.6 ft",
     "Cooking 641 2035 3 ft +1.5 ft 11 in 1B 4 0 9.6 ft",
     "Art 700-799 2033 4 ft +0.4 ft 14 in 2A 2 1 4.8 ft",
@@ -38,11 +31,10 @@ test "the table has each subject's figures" {
 test "the table has a row for each oversize section, after the regular ones" {
   var plan = art_and_science()
   plan.collection.put(atlases)
-  tab = open_plan(plan)
-  tab.click(role(:tab, "Subjects"))
+  tab = open_table(plan)
   expect tab.texts(css(".screen-title"))
     == ["61 ft of books in 2027 3 subjects, +3.25 ft a year, on shelves filled to 85% at most"]
-  expect tab.texts(css("tr:has(.subject)")) == [
+  expect table_rows(tab) == [
     "Science 500 2038 30 ft +1 ft 10 in 1A 16 0 40.8 ft",
     "Art 700 2038 20 ft +1 ft 10 in 1A 12 0 30.6 ft",
     "Oversize Science 500 2036 3 ft +0.25 ft 13 in 2A 2 0 5.1 ft",
@@ -57,7 +49,7 @@ test "the table has a row for each oversize section, after the regular ones" {
 }
 
 test "a row that has been sorted elsewhere still opens its own subject" {
-  tab = open_subjects()
+  tab = open_table(small_plan())
   tab.click(role(:button, "Runs out"))
   expect names(tab) == ["Art", "Science", "Cooking", "History"]
   tab.click("Change Art")
@@ -65,7 +57,7 @@ test "a row that has been sorted elsewhere still opens its own subject" {
 }
 
 test "a new subject is filed by its call number, and moves when that's changed" {
-  tab = open_subjects()
+  tab = open_table(small_plan())
   begin_poetry(tab)
   tab.click("Save")
   expect names(tab) == ["Poetry", "Science", "Cooking", "Art", "History"]
@@ -77,7 +69,7 @@ test "a new subject is filed by its call number, and moves when that's changed" 
 
 test "a form with a missing or impossible entry isn't saved, and is forgotten when it's canceled" {
   set_time_limit(120s)
-  tab = open_subjects()
+  tab = open_table(small_plan())
   begin_poetry(tab)
   (field, text) = each(
     ("name", " "),
@@ -98,7 +90,7 @@ test "a form with a missing or impossible entry isn't saved, and is forgotten wh
 }
 
 test "a range that ends before it begins isn't saved until it's mended" {
-  tab = open_subjects()
+  tab = open_table(small_plan())
   begin_poetry(tab)
   tab.type(css("#subject-call"), "930-99")
   tab.click("Save")
@@ -121,7 +113,7 @@ test "a subject can be removed from beside the floor plan, and brought back" {
 
 test "a form changes its own subject, even if another tab has moved it in the list" {
   set_time_limit(120s)
-  tab = open_subjects()
+  tab = open_table(small_plan())
   tab.click("Change Art")
   other = open_tab("/")
   begin_poetry(other)
@@ -148,7 +140,7 @@ test "a form doesn't count its subject twice, or undo a new length, after anothe
 }
 
 test "pasted rows are added or replace the rest, but only once they can all be read" {
-  tab = open_subjects()
+  tab = open_table(small_plan())
   tab.click("Paste rows")
   tab.type(css("textarea"), "811, Poetry, 2, x, 9")
   expect tab.is_visible("Line 1: “x” isn't a growth in feet, such as 2.75.")
@@ -166,7 +158,7 @@ test "pasted rows are added or replace the rest, but only once they can all be r
 }
 
 test "the table can be downloaded" {
-  tab = open_subjects()
+  tab = open_table(small_plan())
   tab.click("Download CSV")
   art = csv.rows(tab.downloads()[0].text(), ',')[3]
   expect art.join(" ") == "'700-799 Art 4.00 0.40 14.0 2A 2 1 4.80 2033"
@@ -174,13 +166,12 @@ test "the table can be downloaded" {
 
 test "a downloaded CSV can be pasted into an empty plan, unless an oversize figure is missing" {
   set_time_limit(120s)
-  tab = open_plan(art_and_science())
-  tab.click(role(:tab, "Subjects"))
+  tab = open_table(art_and_science())
   tab.click("Download CSV")
   sheet = tab.downloads()[0].text()
   expect csv.rows(sheet, ',').size == 3
 
-  tab.store(:local, "plan", json.encode(Plan.empty(2027)))
+  store_plan(tab, Plan.empty(2027))
   tab.click("Paste rows")
   tab.type(css("textarea"), sheet.replace("15.0", ""))
   expect tab.is_visible("Line 3: it needs all three oversize figures, or none.")
@@ -188,8 +179,7 @@ test "a downloaded CSV can be pasted into an empty plan, unless an oversize figu
   tab.type(css("textarea"), sheet)
   expect tab.is_visible("2 subjects, 59 ft in all.")
   tab.click("Shelve them")
-  expect tab.stored(:local, "plan")
-    == json.encode(Plan { ..Plan.empty(2027), collection: art_and_science().collection })
+  expect kept(tab) == Plan { ..Plan.empty(2027), collection: art_and_science().collection }
 }
 
 const catalog_rows = """
@@ -200,9 +190,7 @@ const catalog_rows = """
   """
 
 fn paste_into_empty_plan(rows: Str, browser: Str) -> BrowserTab {
-  tab = open_tab("/", browser: browser)
-  tab.store(:local, "plan", json.encode(Plan.empty(2027)))
-  tab.click(role(:tab, "Subjects"))
+  tab = open_table(Plan.empty(2027), browser: browser)
   tab.click("Paste rows")
   tab.type(css("textarea"), rows)
   tab
@@ -221,7 +209,7 @@ test "a paste may mix centimeters and inches, and its CSV is in inches and gives
 
   other = paste_into_empty_plan(sheet, "second")
   other.click("Shelve them")
-  expect other.stored(:local, "plan") == tab.stored(:local, "plan")
+  expect kept(other) == kept(tab)
 }
 
 test "a paste that has a height in another unit names its line, and adds nothing" {
@@ -230,7 +218,7 @@ test "a paste that has a height in another unit names its line, and adds nothing
     "Line 3: “380 mm” isn't a height from 1 to 60 inches or 2.6 to 152.4 cm, to a tenth, such as 11.5 or 23 cm.",
   ]
   expect tab.is_disabled("Shelve them")
-  expect tab.stored(:local, "plan") == json.encode(Plan.empty(2027))
+  expect kept(tab) == Plan.empty(2027)
 }
 
 test "no column is cut off on a laptop or on an upright sheet" {
