@@ -60,6 +60,31 @@ pub fn choose(tab: BrowserTab, choice: Str) {
   tab.click(choice)
 }
 
+// Opens a subject's form from the list beside the floor plan.
+pub fn open_section(tab: BrowserTab, name: Str) { tab.click(css(".section .name", text: name)) }
+
+// Types into the open form's fields that are named, and leaves the others as they are.
+pub fn fill_subject(
+  tab: BrowserTab,
+  call: Str? = none,
+  name: Str? = none,
+  length: Str? = none,
+  growth: Str? = none,
+  height: Str? = none,
+) {
+  for (field, given) in [
+    ("call", call), ("name", name), ("length", length), ("growth", growth), ("height", height),
+  ] {
+    if given is some(text) { tab.type(css("#subject-{field}"), text) }
+  }
+}
+
+pub fn fill_oversize(tab: BrowserTab, length: Str, growth: Str, height: Str) {
+  tab.type(css("#oversize-length"), length)
+  tab.type(css("#oversize-growth"), growth)
+  tab.type(css("#oversize-height"), height)
+}
+
 pub fn headline(tab: BrowserTab) -> Text { tab.texts(css("h2"))[0] }
 
 // The headline, and the advice under it.

@@ -5,7 +5,7 @@ import ../rules/collection { Subject }
 import ../rules/fixtures { art_and_science, figures, subject, wall_case_plan }
 import ../rules/plan { Plan }
 import ../rules/sample
-import ../steps { names, open_plan, open_small_plan, run_out_years, store_text }
+import ../steps { fill_subject, names, open_plan, open_small_plan, run_out_years, store_text }
 
 with test_tabs
 
@@ -88,10 +88,7 @@ fn add_math(tab: BrowserTab, plan: Plan, call: CallNumber, way: Str) {
   match way {
     "form" => {
       tab.click("Add subject")
-      for (field, text) in [("name", "Math"), ("length", "1"), ("growth", "0"), ("height", "9")] {
-        tab.type(css("#subject-{field}"), text)
-      }
-
+      fill_subject(tab, name: "Math", length: "1", growth: "0", height: "9")
       tab.paste(css("#subject-call"), call)
       tab.click("Save")
     }

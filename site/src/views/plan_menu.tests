@@ -3,8 +3,8 @@ import test_tabs { BrowserTab, css, open_tab, role, wait }
 import ../rules/collection { Collection }
 import ../rules/fixtures { small_plan, subject, third_floor, wall_case_plan }
 import ../steps {
-  choose, floor, kept, open_plan, open_saved, open_small_plan, run_out_years, store_plan,
-  store_text, totals,
+  choose, fill_subject, floor, kept, open_plan, open_saved, open_section, open_small_plan,
+  run_out_years, store_plan, store_text, totals,
 }
 
 with test_tabs
@@ -31,10 +31,7 @@ test "the page leads from an empty plan to a forecast" {
   tab.click(css("[role=menuitem]", showing: "Wall case"))
   expect tab.is_visible("Nothing to shelve yet")
   tab.click("Add subject")
-  for (field, text) in [("call", "K"), ("name", "Law"), ("length", "50"), ("growth", "2")] {
-    tab.type(css("#subject-{field}"), text)
-  }
-
+  fill_subject(tab, call: "K", name: "Law", length: "50", growth: "2")
   tab.click("Save")
   tab.click("Add to the route")
 
@@ -109,8 +106,8 @@ test "the file has a change that another tab made while the question showed" {
   tab = open_plan(third_floor())
   choose(tab, "Open the sample")
   other = open_tab("/")
-  other.click(css(".section", showing: "Law"))
-  other.type(css("#subject-length"), "25")
+  open_section(other, "Law")
+  fill_subject(other, length: "25")
   other.click("Save")
   tab.click("Save to a file and go on")
   tab.reload()

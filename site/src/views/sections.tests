@@ -1,6 +1,8 @@
 import test_tabs { BrowserTab, css, role, wait }
 import ../rules/fixtures { art_and_science, small_plan, subject, third_floor, wall_case_plan }
-import ../steps { open_plan, open_small_plan, run_out_years, section_names, store_plan, totals }
+import ../steps {
+  fill_subject, open_plan, open_small_plan, run_out_years, section_names, store_plan, totals,
+}
 
 with test_tabs
 
@@ -76,7 +78,7 @@ test "the focused subject is picked out again when the pointer or its form lets 
 
   tab.press("enter")
   expect in_color(tab, 2) == [0, 1]
-  tab.type(css("#subject-length"), "25")
+  fill_subject(tab, length: "25")
   tab.press("enter")
   expect tab.is_focused(row("Philosophy")) and in_color(tab, 2) == [0]
   tab.press("ctrl+z")

@@ -3,24 +3,21 @@ import ../rules/fixtures { art_and_science, figures }
 import ../rules/plan { Plan }
 import ../rules/sample
 import ../steps {
-  headline, heights, kept, open_plan, open_table, run_out_years, section_names, totals, verdict,
+  fill_oversize, fill_subject, headline, heights, kept, open_plan, open_section, open_table,
+  run_out_years, section_names, totals, verdict,
 }
 
 with test_tabs
 
-fn open_row(tab: BrowserTab, name: Str) { tab.click(css(".section .name", text: name)) }
-
 fn enter_oversize(tab: BrowserTab, length: Str, growth: Str, height: Str) {
-  tab.type(css("#oversize-length"), length)
-  tab.type(css("#oversize-growth"), growth)
-  tab.type(css("#oversize-height"), height)
+  fill_oversize(tab, length, growth, height)
   tab.click("Save")
 }
 
 test "either of a subject's rows opens its one form, which keeps the figures that aren't changed" {
   set_time_limit(120s)
   tab = open_plan(art_and_science())
-  open_row(tab, each("Art", "Oversize Art"))
+  open_section(tab, each("Art", "Oversize Art"))
   fields = ["subject-length", "oversize-length", "oversize-growth", "oversize-height"]
   expect fields.map(id => tab.value(css("#{id}"))) == ["20.00", "6.00", "1.00", "15.0"]
   tab.type(css("#oversize-height"), "17")
@@ -36,10 +33,7 @@ test "a subject that has only oversize books isn't saved until it has all three 
   set_time_limit(240s)
   tab = open_plan(art_and_science())
   tab.click("Add subject")
-  for (field, text) in [("call", "912"), ("name", "Atlases"), ("length", "0"), ("growth", "0")] {
-    tab.type(css("#subject-{field}"), text)
-  }
-
+  fill_subject(tab, call: "912", name: "Atlases", length: "0", growth: "0")
   for (length, growth, height) in [
     ("2", "0", ""), ("2", "", "16"), ("", "0", "16"), ("2", "", ""), ("", "0", ""), (" ", "", "16"),
   ] {
@@ -57,7 +51,7 @@ test "a subject that has only oversize books isn't saved until it has all three 
 test "oversize figures that are past the limits aren't saved, or taken for blanks" {
   set_time_limit(120s)
   tab = open_plan(art_and_science())
-  open_row(tab, "Art")
+  open_section(tab, "Art")
   for (length, growth, height) in [
     ("-1", "1", "15"), ("6", "100001", "15"), ("6", "1", "61"), ("lots", "", ""), ("x", "y", "z"),
   ] {
@@ -70,7 +64,7 @@ test "oversize figures that are past the limits aren't saved, or taken for blank
 test "blanking the oversize figures removes their section, which Undo brings back" {
   set_time_limit(120s)
   tab = open_plan(art_and_science())
-  open_row(tab, "Oversize Art")
+  open_section(tab, "Oversize Art")
   enter_oversize(tab, "", "", "")
   expect section_names(tab) == ["Science", "Art", "Oversize Science"]
   expect totals(tab) == ["53 ft", "0 ft", "53 ft"]
@@ -82,11 +76,11 @@ test "blanking the oversize figures removes their section, which Undo brings bac
 test "another tab's oversize figures are shown, and a form that was open can't undo them" {
   set_time_limit(120s)
   tab = open_plan(art_and_science())
-  open_row(tab, "Art")
+  open_section(tab, "Art")
   other = open_tab("/")
-  open_row(other, "Oversize Art")
+  open_section(other, "Oversize Art")
   enter_oversize(other, "7", "1", "15")
-  tab.type(css("#subject-length"), "25")
+  fill_subject(tab, length: "25")
   tab.click("Save")
   expect tab.has_text(css("dialog [role=alert]"), "Another tab")
   tab.click("Cancel")
@@ -95,7 +89,7 @@ test "another tab's oversize figures are shown, and a form that was open can't u
 
 fn enter_height(tab: BrowserTab, name: Str, height: Str) {
   tab.click("Change {name}")
-  tab.type(css("#subject-height"), height)
+  fill_subject(tab, height: height)
   tab.click("Save")
 }
 
@@ -164,9 +158,7 @@ test "neither height takes another unit or an impossible figure, until it's mend
   tab = open_table(sample.plan(2027))
   tab.click("Change Art")
   field = each("#subject-height", "#oversize-height")
-  tab.type(css("#oversize-length"), "12")
-  tab.type(css("#oversize-growth"), "0.4")
-  tab.type(css("#oversize-height"), "15")
+  fill_oversize(tab, "12", "0.4", "15")
   for text in ["153 cm", "2 cm", "-23 cm", "22.86 cm", "230 mm", "23 x 33 cm", "cm"] {
     tab.type(css(field), text)
     tab.click("Save")
@@ -195,7 +187,7 @@ test "a bookcase's opening isn't taken in centimeters" {
 
 test "the heights' hints mention centimeters, and a phone offers letters for the unit" {
   tab = open_plan(art_and_science())
-  open_row(tab, "Art")
+  open_section(tab, "Art")
   for field in ["#subject-height", "#oversize-height"] {
     expect tab.has_text(css("{field} + small"), "centimeters")
     expect tab.attribute(css(field), "inputmode") is none
@@ -220,8 +212,7 @@ test "the form and a paste read a height alike, with the decimal mark of the bro
   top = "Call\tName\tFeet\tGrowth\tTallest\tOversize feet\tOversize feet a year\tOversize tallest in inches"
   for (text, shown) in cases {
     tab.click("Add subject")
-    for field in ["call", "name", "length", "growth"] { tab.type(css("#subject-{field}"), "1") }
-    tab.type(css("#subject-height"), text)
+    fill_subject(tab, call: "1", name: "1", length: "1", growth: "1", height: text)
     enter_oversize(tab, "1", "1", text)
     if shown is none { tab.click("Cancel") }
     expected: List<Text> = if shown is some(height) { [height, height] } else { [] }
@@ -242,12 +233,12 @@ test "a call number that only seems to be missing is refused as a missing one is
   tab = open_table(sample.plan(2027))
   tab.click("Change Art")
   for call in [" ", "\u{200b}", "\u{a0}\u{2060}", "-599", "\u{200b}-599"] {
-    tab.type(css("#subject-call"), call)
+    fill_subject(tab, call: call)
     tab.click("Save")
     expect tab.count(css("#subject-call:invalid")) == 1
   }
 
-  tab.type(css("#subject-call"), "\u{200b}700–779\u{a0}")
+  fill_subject(tab, call: "\u{200b}700–779\u{a0}")
   tab.click("Save")
   expect tab.count(css("dialog")) == 0 and kept(tab) == sample.plan(2027)
 }
@@ -256,7 +247,7 @@ test "a name with nothing to see is refused, since its row in the CSV wouldn't p
   set_time_limit(120s)
   tab = open_table(sample.plan(2027))
   tab.click("Change Art")
-  tab.type(css("#subject-name"), "\u{200b}")
+  fill_subject(tab, name: "\u{200b}")
   tab.click("Save")
   expect tab.count(css("#subject-name:invalid")) == 1
 }

@@ -3,16 +3,15 @@ import test_tabs { BrowserTab, css, open_tab, role }
 import ../rules/fixtures { art_and_science, atlases, small_plan }
 import ../rules/plan { Plan }
 import ../steps {
-  heights, kept, names, open_small_plan, open_table, run_out_years, store_plan, table_rows, totals,
+  fill_subject, heights, kept, names, open_section, open_small_plan, open_table, run_out_years,
+  store_plan, table_rows, totals,
 }
 
 with test_tabs
 
 fn begin_poetry(tab: BrowserTab) {
   tab.click("Add subject")
-  for (field, text) in [("call", "92"), ("name", " Poetry "), ("length", "1.25"), ("growth", "0")] {
-    tab.type(css("#subject-{field}"), text)
-  }
+  fill_subject(tab, call: "92", name: " Poetry ", length: "1.25", growth: "0")
 }
 
 test "the table has each subject's figures" {
@@ -62,7 +61,7 @@ test "a new subject is filed by its call number, and moves when that's changed" 
   tab.click("Save")
   expect names(tab) == ["Poetry", "Science", "Cooking", "Art", "History"]
   tab.click("Change Poetry")
-  tab.type(css("#subject-call"), "811")
+  fill_subject(tab, call: "811")
   tab.press("enter")
   expect names(tab) == ["Science", "Cooking", "Art", "Poetry", "History"]
 }
@@ -92,19 +91,19 @@ test "a form with a missing or impossible entry isn't saved, and is forgotten wh
 test "a range that ends before it begins isn't saved until it's mended" {
   tab = open_table(small_plan())
   begin_poetry(tab)
-  tab.type(css("#subject-call"), "930-99")
+  fill_subject(tab, call: "930-99")
   tab.click("Save")
   expect tab.texts(css("dialog [role=alert]")) == [
     "“930-99” reads as a range that ends before it begins. Write 930-99 as 930-999, and SCI-FI as SCI FI.",
   ]
-  tab.type(css("#subject-call"), "930-999")
+  fill_subject(tab, call: "930-999")
   tab.click("Save")
   expect names(tab) == ["Science", "Cooking", "Art", "History", "Poetry"]
 }
 
 test "a subject can be removed from beside the floor plan, and brought back" {
   tab = open_small_plan()
-  tab.click(css(".section", showing: "Science"))
+  open_section(tab, "Science")
   tab.click("Remove")
   expect totals(tab) == ["9 ft", "0 ft", "9 ft"] and run_out_years(tab) == ["2041", "2033", "Never"]
   tab.click("Undo")
@@ -126,13 +125,13 @@ test "a form changes its own subject, even if another tab has moved it in the li
 test "a form doesn't count its subject twice, or undo a new length, after another tab's change" {
   set_time_limit(120s)
   tab = open_small_plan()
-  tab.click(css(".section", showing: "Art"))
+  open_section(tab, "Art")
   other = open_tab("/")
-  other.click(css(".section", showing: "Art"))
+  open_section(other, "Art")
   other.type("Name", each("Art", "Painting"))
-  other.type(css("#subject-length"), "4.5")
+  fill_subject(other, length: "4.5")
   other.click("Save")
-  tab.type(css("#subject-growth"), "1")
+  fill_subject(tab, growth: "1")
   tab.click("Save")
   expect totals(other) == ["14.5 ft", "0 ft", "14.5 ft"]
   expect tab.has_text(css("dialog [role=alert]"), "Another tab")
