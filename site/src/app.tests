@@ -1,7 +1,9 @@
 import test_tabs { css, open_tab, role, wait }
 import ./rules/fixtures { art_and_science, large_plan, small_plan, with_oversize }
 import ./rules/plan { Plan }
-import ./steps { open_plan, open_saved, open_small_plan, run_out_years, section_names, store_plan, totals, verdict }
+import ./steps {
+  open_plan, open_saved, open_small_plan, run_out_years, section_names, store_plan, totals, verdict,
+}
 
 with test_tabs
 

@@ -73,7 +73,11 @@ pub fn fill_subject(
   height: Str? = none,
 ) {
   for (field, given) in [
-    ("call", call), ("name", name), ("length", length), ("growth", growth), ("height", height),
+    ("call", call),
+    ("name", name),
+    ("length", length),
+    ("growth", growth),
+    ("height", height),
   ] {
     if given is some(text) { tab.type(css("#subject-{field}"), text) }
   }
@@ -101,5 +105,12 @@ pub fn run_out_years(tab: BrowserTab) -> List<Text> { tab.texts(css(".section .r
 pub fn table_rows(tab: BrowserTab) -> List<Text> { tab.texts(css("tr:has(.subject)")) }
 pub fn names(tab: BrowserTab) -> List<Text> { tab.texts(css("button.subject")) }
 pub fn heights(tab: BrowserTab) -> List<Text> { tab.texts(css("tr:has(.subject) > :nth-child(6)")) }
+
+// A bookcase's corner and size, as the plan draws it.
+pub fn outline(tab: BrowserTab, number: Int) -> Text {
+  ["x", "y", "width", "height"]
+    .filter_map(name => tab.attribute(css("#bookcase-{number} .carcass"), name))
+    .join(" ")
+}
 
 pub fn floor() -> Text { css("#floor") }

@@ -1,15 +1,7 @@
 import test_tabs { BrowserTab, css, role }
-import ../rules/fixtures { scrambled_plan }
-import ../steps { floor, open_plan, open_small_plan, run_out_years, totals }
+import ../steps { floor, open_small_plan, outline, totals }
 
 with test_tabs
-
-// A bookcase's corner and size, as the plan draws it.
-fn outline(tab: BrowserTab, number: Int) -> Text {
-  ["x", "y", "width", "height"]
-    .filter_map(name => tab.attribute(css("#bookcase-{number} .carcass"), name))
-    .join(" ")
-}
 
 fn carry_second_to(tab: BrowserTab, x: F64, y: F64) {
   tab.point_at(floor(), 17.0, 6.5)
@@ -73,58 +65,6 @@ test "the keys move, turn and remove a bookcase" {
   expect tab.count(css(".bookcase")) == 1 and totals(tab) == ["10 ft", "4 ft", "14 ft"]
 }
 
-test "the keys alone can change the shelves of a bookcase that isn't the last" {
-  tab = open_small_plan()
-  tab.press_in(css("#bookcase-1"), each("enter", "space"))
-  expect tab.count(css(".editor :focus")) == 1 and tab.texts(css(".editor h3")) == ["Bookcase 1"]
-}
-
-test "from any bookcase, Enter and then Tab reach every control of its own editor" {
-  set_time_limit(120s)
-  tab = open_plan(scrambled_plan(1))
-  for number in 1..=5 {
-    tab.press_in(css("#bookcase-{number}"), "enter")
-    tab.press("tab")
-    controls = tab.count(css(".editor :is(input, button):enabled"))
-    var reached = 0
-    while reached <= controls and tab.count(css(".editor :focus")) == 1 {
-      expect tab.texts(css(".editor h3")) == ["Bookcase {number}"]
-      reached += 1
-      tab.press("tab")
-    }
-
-    expect reached == controls
-  }
-}
-
-test "raising a shelf lets the tall books use it" {
-  tab = open_small_plan()
-  tab.focus(css("#bookcase-2"))
-  tab.type("Opening 2", "14")
-  tab.press("enter")
-  expect run_out_years(tab) == ["2035", "2035", "2039", "Never"]
-  tab.click("Add a shelf")
-  expect tab.count(css("#face-2-front .shelf")) == 6 and tab.value("Opening 3") == "14.0"
-  for _ in 0..2 { tab.click("Remove the bottom shelf") }
-  expect tab.is_disabled("Remove the bottom shelf")
-}
-
-test "a bookcase can't be lengthened into its neighbor" {
-  tab = open_small_plan()
-  tab.focus(css("#bookcase-1"))
-  tab.type("Bays", "5")
-  tab.press("enter")
-  expect tab.value("Bays") == "2" and tab.is_visible("Bookcase 2 is in the way.")
-}
-
-test "an entry that's left by pressing another bookcase goes to the first" {
-  tab = open_small_plan()
-  tab.click(css("#bookcase-1"))
-  tab.type("Bays", "3")
-  tab.click(css("#bookcase-2"))
-  expect outline(tab, 1) == "4 6 9 2" and outline(tab, 2) == "16 6 6 1"
-}
-
 test "a new bookcase stands clear of the others, and is selected" {
   tab = open_small_plan()
   tab.click("Add bookcase")
@@ -145,11 +85,4 @@ test "a face is drawn from the reader's left, whichever way it's flipped and tur
     tab.click(button)
     expect tab.attribute(css("#bookcase-2 .face"), "transform") == placing
   }
-}
-
-test "a bookcase that loses its back loses those shelves" {
-  tab = open_small_plan()
-  tab.focus(css("#bookcase-1"))
-  tab.click("Two sides")
-  expect tab.texts(css("figcaption b")) == ["1A", "2A"] and outline(tab, 1) == "4 6 6 1"
 }

@@ -1,12 +1,15 @@
+import csv
 import test_tabs { BrowserTab, css, role }
+import ../rules/fixtures { art_and_science, small_plan }
 import ../rules/plan { Plan }
 import ../rules/sample
-import ../steps { open_table, store_plan, table_rows }
+import ../steps { heights, kept, names, open_table, store_plan, table_rows }
 
 with test_tabs
 
-fn open_dialog(language: Str = "en") -> BrowserTab {
-  tab = open_table(Plan.empty(2027), language: language)
+// Opens the dialog over a plan that has no subjects.
+fn open_dialog(language: Str = "en", browser: Str = "tab") -> BrowserTab {
+  tab = open_table(Plan.empty(2027), language: language, browser: browser)
   tab.click("Paste rows")
   tab
 }
@@ -89,4 +92,75 @@ test "feet that could be read a thousand times wrong are refused, by the browser
   tab.click("Download CSV")
   tab.click("Paste rows")
   expect report_on(tab, tab.downloads()[0].text()).starts_with("14 subjects, 795 ft in all.")
+}
+
+test "pasted rows are added or replace the rest, but only once they can all be read" {
+  tab = open_table(small_plan())
+  tab.click("Paste rows")
+  tab.type(css("textarea"), "811, Poetry, 2, x, 9")
+  expect tab.is_visible("Line 1: “x” isn't a growth in feet, such as 2.75.")
+    and tab.is_disabled("Shelve them")
+  tab.type(css("textarea"), "811, Poetry, 2, 1, 9")
+  expect tab.is_visible("1 subject, 2 ft in all.")
+  tab.click("Shelve them")
+  expect names(tab) == ["Science", "Cooking", "Art", "Poetry", "History"]
+
+  tab.click("Paste rows")
+  tab.type(css("textarea"), "K, Law, 2, 1, 9")
+  tab.click("Replace the subjects that are there")
+  tab.click("Shelve them")
+  expect names(tab) == ["Law"]
+}
+
+test "a downloaded CSV can be pasted into an empty plan, unless an oversize figure is missing" {
+  set_time_limit(120s)
+  tab = open_table(art_and_science())
+  tab.click("Download CSV")
+  sheet = tab.downloads()[0].text()
+  expect csv.rows(sheet, ',').size == 3
+
+  store_plan(tab, Plan.empty(2027))
+  tab.click("Paste rows")
+  tab.type(css("textarea"), sheet.replace("15.0", ""))
+  expect tab.is_visible("Line 3: it needs all three oversize figures, or none.")
+  expect tab.is_disabled("Shelve them")
+  tab.type(css("textarea"), sheet)
+  expect tab.is_visible("2 subjects, 59 ft in all.")
+  tab.click("Shelve them")
+  expect kept(tab) == Plan { ..Plan.empty(2027), collection: art_and_science().collection }
+}
+
+const catalog_rows = """
+  Call,Subject,Feet,Growth,Tallest,Oversize feet,Oversize feet a year,Oversize tallest in inches
+  340,Law,20,1,25.4 cm,,,
+  780,Music,8,0.5,22 cm,1.5,0.1,38cm.
+  811,Poetry,6,0.2,9,,,
+  """
+
+test "a paste may mix centimeters and inches, and its CSV is in inches and gives the same subjects" {
+  set_time_limit(120s)
+  tab = open_dialog()
+  tab.type(css("textarea"), catalog_rows)
+  expect tab.has_text(css("dialog"), "in centimeters, such as 23 cm")
+  tab.click("Shelve them")
+  expect names(tab) == ["Law", "Music", "Poetry", "Oversize Music"]
+  expect heights(tab) == ["10 in", "8.7 in", "9 in", "15 in"]
+  tab.click("Download CSV")
+  sheet = tab.downloads()[0].text()
+  expect csv.rows(sheet, ',')[1..].map(row => "{row[4]}|{row[12]}") == ["10.0|", "8.7|15.0", "9.0|"]
+
+  other = open_dialog(browser: "another")
+  other.type(css("textarea"), sheet)
+  other.click("Shelve them")
+  expect kept(other) == kept(tab)
+}
+
+test "a paste that has a height in another unit names its line, and adds nothing" {
+  tab = open_dialog()
+  tab.type(css("textarea"), catalog_rows.replace("38cm.", "380 mm"))
+  expect tab.texts(css("dialog [role=status]")) == [
+    "Line 3: “380 mm” isn't a height from 1 to 60 inches or 2.6 to 152.4 cm, to a tenth, such as 11.5 or 23 cm.",
+  ]
+  expect tab.is_disabled("Shelve them")
+  expect kept(tab) == Plan.empty(2027)
 }

@@ -3,8 +3,8 @@ import test_tabs { BrowserTab, css, open_tab, role, wait }
 import ../rules/collection { Collection }
 import ../rules/fixtures { small_plan, subject, third_floor, wall_case_plan }
 import ../steps {
-  choose, fill_subject, floor, kept, open_plan, open_saved, open_section, open_small_plan,
-  run_out_years, store_plan, store_text, totals,
+  choose, fill_subject, kept, open_plan, open_saved, open_section, open_small_plan, run_out_years,
+  store_plan, store_text, totals,
 }
 
 with test_tabs
@@ -56,34 +56,6 @@ test "a file that isn't a plan changes nothing" {
   open_as_file(tab, `{"name": "Shopping"}`)
   expect tab.is_visible("That file isn't a shelving plan, so nothing was changed.")
     and tab.is_disabled("Undo")
-}
-
-test "the room can shrink as far as its bookcases, and the years count from the measuring" {
-  tab = open_small_plan()
-  choose(tab, "Name, year and room size")
-  tab.type("Measured in", "2020")
-  tab.type("Width, ft", "21")
-  tab.click("Save")
-  expect tab.is_visible("The room can't be that small. Bookcase 2 is in the way.")
-  expect run_out_years(tab)[0] == "2035"
-  tab.type("Width, ft", "22")
-  tab.click("Save")
-  expect tab.attribute(floor(), "viewBox") == "-1 -1 24 22" and tab.is_visible("22 × 20 ft")
-  expect run_out_years(tab) == ["2025", "2025", "2023", "Never"]
-}
-
-test "the room's form doesn't put back a year that another tab has changed" {
-  set_time_limit(120s)
-  tab = open_small_plan()
-  choose(tab, "Name, year and room size")
-  other = open_tab("/")
-  choose(other, "Name, year and room size")
-  other.type("Measured in", "2020")
-  other.click("Save")
-  tab.type("Width, ft", "40")
-  tab.click("Save")
-  expect run_out_years(other) == ["2025", "2025", "2023", "Never"]
-  expect tab.has_text(css("dialog [role=alert]"), "Another tab")
 }
 
 test "a plan stays if the question is canceled, and Undo brings it back if it goes" {

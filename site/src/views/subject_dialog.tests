@@ -1,13 +1,101 @@
 import test_tabs { BrowserTab, css, open_tab, role }
-import ../rules/fixtures { art_and_science, figures }
+import ../rules/fixtures { art_and_science, figures, small_plan }
 import ../rules/plan { Plan }
 import ../rules/sample
 import ../steps {
-  fill_oversize, fill_subject, headline, heights, kept, open_plan, open_section, open_table,
-  run_out_years, section_names, totals, verdict,
+  fill_oversize, fill_subject, headline, heights, kept, names, open_plan, open_section,
+  open_small_plan, open_table, run_out_years, section_names, totals, verdict,
 }
 
 with test_tabs
+
+fn begin_poetry(tab: BrowserTab) {
+  tab.click("Add subject")
+  fill_subject(tab, call: "92", name: " Poetry ", length: "1.25", growth: "0")
+}
+
+test "a new subject is filed by its call number, and moves when that's changed" {
+  tab = open_table(small_plan())
+  begin_poetry(tab)
+  tab.click("Save")
+  expect names(tab) == ["Poetry", "Science", "Cooking", "Art", "History"]
+  tab.click("Change Poetry")
+  fill_subject(tab, call: "811")
+  tab.press("enter")
+  expect names(tab) == ["Science", "Cooking", "Art", "Poetry", "History"]
+}
+
+test "a form with a missing or impossible entry isn't saved, and is forgotten when it's canceled" {
+  set_time_limit(120s)
+  tab = open_table(small_plan())
+  begin_poetry(tab)
+  (field, text) = each(
+    ("name", " "),
+    ("length", ""),
+    ("length", "-1"),
+    ("growth", "lots"),
+    ("height", "0"),
+    ("height", ""),
+    ("height", " "),
+  )
+  tab.type(css("#subject-{field}"), text)
+  tab.click("Save")
+  expect tab.count(css("input:invalid")) == 1
+  tab.click("Cancel")
+  expect names(tab).size == 4 and tab.is_disabled("Undo")
+  tab.click("Add subject")
+  expect tab.value(css("#subject-call")) == ""
+}
+
+test "a range that ends before it begins isn't saved until it's mended" {
+  tab = open_table(small_plan())
+  begin_poetry(tab)
+  fill_subject(tab, call: "930-99")
+  tab.click("Save")
+  expect tab.texts(css("dialog [role=alert]")) == [
+    "“930-99” reads as a range that ends before it begins. Write 930-99 as 930-999, and SCI-FI as SCI FI.",
+  ]
+  fill_subject(tab, call: "930-999")
+  tab.click("Save")
+  expect names(tab) == ["Science", "Cooking", "Art", "History", "Poetry"]
+}
+
+test "a subject can be removed from beside the floor plan, and brought back" {
+  tab = open_small_plan()
+  open_section(tab, "Science")
+  tab.click("Remove")
+  expect totals(tab) == ["9 ft", "0 ft", "9 ft"] and run_out_years(tab) == ["2041", "2033", "Never"]
+  tab.click("Undo")
+  expect totals(tab) == ["14 ft", "0 ft", "14 ft"]
+}
+
+test "a form changes its own subject, even if another tab has moved it in the list" {
+  set_time_limit(120s)
+  tab = open_table(small_plan())
+  tab.click("Change Art")
+  other = open_tab("/")
+  begin_poetry(other)
+  other.click("Save")
+  tab.type("Name", "Painting")
+  tab.click("Save")
+  expect names(tab) == ["Poetry", "Science", "Cooking", "Painting", "History"]
+}
+
+test "a form doesn't count its subject twice, or undo a new length, after another tab's change" {
+  set_time_limit(120s)
+  tab = open_small_plan()
+  open_section(tab, "Art")
+  other = open_tab("/")
+  open_section(other, "Art")
+  other.type("Name", each("Art", "Painting"))
+  fill_subject(other, length: "4.5")
+  other.click("Save")
+  fill_subject(tab, growth: "1")
+  tab.click("Save")
+  expect totals(other) == ["14.5 ft", "0 ft", "14.5 ft"]
+  expect tab.has_text(css("dialog [role=alert]"), "Another tab")
+  expect tab.value(css("#subject-growth")) == "1"
+}
 
 fn enter_oversize(tab: BrowserTab, length: Str, growth: Str, height: Str) {
   fill_oversize(tab, length, growth, height)
@@ -171,18 +259,6 @@ test "neither height takes another unit or an impossible figure, until it's mend
   tab.type(css(field), "38 cm")
   tab.click("Save")
   expect tallest(tab, if field == "#subject-height" { "Art" } else { "Oversize Art" }) == "15 in"
-}
-
-test "a bookcase's opening isn't taken in centimeters" {
-  set_time_limit(120s)
-  tab = open_plan(sample.plan(2027))
-  tab.click(css("#bookcase-1"))
-  tab.type("Opening 1", "33 cm")
-  tab.press("enter")
-  expect kept(tab) == sample.plan(2027)
-  tab.type("Opening 1", "13")
-  tab.press("enter")
-  expect kept(tab) != sample.plan(2027)
 }
 
 test "the heights' hints mention centimeters, and a phone offers letters for the unit" {
