@@ -88,8 +88,8 @@ test "two tabs keep each other's changes, and neither can undo the other's" {
   expect second.attribute("Evenly", "aria-pressed") == "true"
 }
 
-// The small plan, as it was saved before there were oversize books.
-const saved_earlier = `{"name":"Branch","year":2030,"limit":80,"spacing":"by_growth","collection":[`
+// The small plan, with no `oversize` or `oversize_route` in its text.
+const saved_without_oversize = `{"name":"Branch","year":2030,"limit":80,"spacing":"by_growth","collection":[`
   + `{"call":"500-599","name":"Science","length":5.00,"growth":1.00,"height":10.0},`
   + `{"call":"641","name":"Cooking","length":3.00,"growth":1.50,"height":11.0},`
   + `{"call":"700-799","name":"Art","length":4.00,"growth":0.40,"height":14.0},`
@@ -99,8 +99,8 @@ const saved_earlier = `{"name":"Branch","year":2030,"limit":80,"spacing":"by_gro
   + `[2,{"x":16,"y":6,"facing":"south","is_double_sided":false,"bays":2,"bay_width":36,"openings":[15.0,11.0]}]],`
   + `"route":[{"number":1,"side":"front"},{"number":1,"side":"back"},{"number":2,"side":"front"}]}}`
 
-test "a plan from before there were oversize books has the same answers, labels and CSV" {
-  tab = open_saved(saved_earlier)
+test "a saved plan needs no oversize fields to give its answers, labels and CSV" {
+  tab = open_saved(saved_without_oversize)
   expect verdict(tab) == [
     "Art will run out of room first, in 2033",
     "The year is the same whether the spare room is shared by growth or evenly.",

@@ -36,7 +36,7 @@ test "a saved collection that's out of order is put back in order" {
     == ["Religion", "Philosophy"]
 }
 
-test "a collection that was saved while second cutters were misfiled is read whole, and mended" {
+test "a saved collection is read whole, and filed by its second cutters" {
   figures = `"length":"10.00","growth":"1.50","height":"10.0"`
   saved = `[{"call":"QA76.C153","name":"C++",`
     + figures
@@ -47,7 +47,7 @@ test "a collection that was saved while second cutters were misfiled is read who
     == [named("QA76.C15K47", "C"), named("QA76.C153", "C++")]
 }
 
-test "so is one that was saved with prime marks, dotted letters or a dash for a call number" {
+test "a saved collection is read and filed with prime marks, dotted letters or a dash for a call number" {
   saved = ["641.5/945", "641.51", "REF 600", "Ref. 500", "—"].map(call => named(call, "Old"))
   expect json.decode<Collection>(json.encode(saved)).subjects.map(it => "{it.call}")
     == ["—", "641.51", "641.5/945", "Ref. 500", "REF 600"]

@@ -54,7 +54,7 @@ test "putting a face on one route takes it off the other" {
   expect floor.route.is_empty() and floor.oversize_route == [front(2)]
 }
 
-test "the oversize route loses a face that's taken away too" {
+test "the oversize route loses a face that's taken away, and keeps the others in order" {
   var floor = two_cases()
   floor.set_route(copy floor.route, kind: :oversize)
   floor.put(1, plain_case(2, [12]))

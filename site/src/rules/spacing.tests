@@ -29,7 +29,7 @@ test "a few tall books don't push a long subject off the route" {
   expect counts([figures(5, height: 14), figures(9)], [14, 12, 12, 12, 14]) == [1, 3]
 }
 
-test "nor do two tall subjects, though either would still skip ahead if only the other stopped" {
+test "two tall subjects both give way to a long one, though either would skip ahead if only the other stopped" {
   subjects = [figures(3, height: 14), figures(3, height: 14), figures(12)]
   expect counts(subjects, [12, 12, 12, 12, 14, 14]) == [0, 0, 4]
 }

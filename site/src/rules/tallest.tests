@@ -80,8 +80,7 @@ test "anything else is refused" {
   expect read_height(text) is none
 }
 
-// The form or the paste took each of these before they had one reader.
-test "inches may be written in all the ways that they could be before" {
+test "inches may have a sign, spare zeros, an exponent, direction marks or any script's digits" {
   text = each(
     "+9.5",
     "9.500",

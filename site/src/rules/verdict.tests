@@ -184,7 +184,7 @@ test "what's said of the other spacing is what switching to it shows" (drawn: Dr
   expect_true_advice(holding(drawn.map(subject_from)))
 }
 
-test "the other spacing is told of truly when there are two routes too" (
+test "with two routes, what's said of the other spacing is what switching to it shows" (
   regular: DrawnSubjects,
   oversize: DrawnSubjects,
 ) {
