@@ -2,7 +2,8 @@ import test_tabs { css, open_tab, role, wait }
 import ./rules/fixtures { art_and_science, large_plan, small_plan, with_oversize }
 import ./rules/plan { Plan }
 import ./steps {
-  open_plan, open_saved, open_small_plan, run_out_years, section_names, store_plan, totals, verdict,
+  fill_oversize, fill_subject, headline, open_plan, open_saved, open_section, open_small_plan,
+  run_out_years, section_names, store_plan, totals, verdict,
 }
 
 with test_tabs
@@ -11,6 +12,30 @@ test "a first visit shows the sample, measured this year" {
   tab = open_tab("/")
   expect tab.texts(css("h2")) == ["Art will run out of room first, in 2037"]
   expect tab.texts(css(".year")) == ["2027"] and totals(tab) == ["795 ft", "0 ft", "795 ft"]
+}
+
+// This is the example in README.md, step by step.
+test "the sample's Art lasts longer once its tall books have a route of their own" {
+  set_time_limit(120s)
+  tab = open_tab("/")
+  expect headline(tab) == "Art will run out of room first, in 2037"
+  open_section(tab, "Art")
+  fill_subject(tab, length: "100", growth: "3", height: "11")
+  fill_oversize(tab, "12", "0.4", "14.5")
+  tab.click("Save")
+  expect headline(tab) == "12 ft of books have no shelf in 2027"
+
+  tab.click("Draw oversize route")
+  expect tab.is_visible("Take from the main route")
+  tab.click("Take 8B from the main route")
+  expect headline(tab) == "Atlases will run out of room first, in 2039"
+  expect tab.texts(css(".section", showing: "Art"))
+    == ["700–779 Art 2043", "700–779 Oversize Art 2074"]
+  expect totals(tab) == ["795 ft", "0 ft", "795 ft"]
+
+  tab.click(role(:tab, "End labels"))
+  expect tab.texts(css(".end-label")).last()
+    == "8B Central Library, nonfiction Oversize 700 – 779 Art runs out 2074"
 }
 
 test "each section shows its year, and a bar that's as long as it lasts" {
@@ -89,15 +114,16 @@ test "two tabs keep each other's changes, and neither can undo the other's" {
 }
 
 // The small plan, with no `oversize` or `oversize_route` in its text.
-const saved_without_oversize = `{"name":"Branch","year":2030,"limit":80,"spacing":"by_growth","collection":[`
-  + `{"call":"500-599","name":"Science","length":5.00,"growth":1.00,"height":10.0},`
-  + `{"call":"641","name":"Cooking","length":3.00,"growth":1.50,"height":11.0},`
-  + `{"call":"700-799","name":"Art","length":4.00,"growth":0.40,"height":14.0},`
-  + `{"call":"900-999","name":"History","length":2.00,"growth":-0.50,"height":9.0}],`
-  + `"floor":{"room":{"width":30,"depth":20},"bookcases":[`
-  + `[1,{"x":4,"y":6,"facing":"south","is_double_sided":true,"bays":2,"bay_width":36,"openings":[11.0,11.0]}],`
-  + `[2,{"x":16,"y":6,"facing":"south","is_double_sided":false,"bays":2,"bay_width":36,"openings":[15.0,11.0]}]],`
-  + `"route":[{"number":1,"side":"front"},{"number":1,"side":"back"},{"number":2,"side":"front"}]}}`
+const saved_without_oversize =
+  `{"name":"Branch","year":2030,"limit":80,"spacing":"by_growth","collection":[`
+    + `{"call":"500-599","name":"Science","length":5.00,"growth":1.00,"height":10.0},`
+    + `{"call":"641","name":"Cooking","length":3.00,"growth":1.50,"height":11.0},`
+    + `{"call":"700-799","name":"Art","length":4.00,"growth":0.40,"height":14.0},`
+    + `{"call":"900-999","name":"History","length":2.00,"growth":-0.50,"height":9.0}],`
+    + `"floor":{"room":{"width":30,"depth":20},"bookcases":[`
+    + `[1,{"x":4,"y":6,"facing":"south","is_double_sided":true,"bays":2,"bay_width":36,"openings":[11.0,11.0]}],`
+    + `[2,{"x":16,"y":6,"facing":"south","is_double_sided":false,"bays":2,"bay_width":36,"openings":[15.0,11.0]}]],`
+    + `"route":[{"number":1,"side":"front"},{"number":1,"side":"back"},{"number":2,"side":"front"}]}}`
 
 test "a saved plan needs no oversize fields to give its answers, labels and CSV" {
   tab = open_saved(saved_without_oversize)

@@ -89,6 +89,13 @@ pub fn fill_oversize(tab: BrowserTab, length: Str, growth: Str, height: Str) {
   tab.type(css("#oversize-height"), height)
 }
 
+// Pastes these rows into the open dialog, and gives what it says of them.
+pub fn report_on(tab: BrowserTab, rows: Str) -> Text {
+  tab.type(css("textarea"), "")
+  tab.paste(css("textarea"), rows)
+  tab.texts(css("dialog [role=status]")).join(" ")
+}
+
 pub fn headline(tab: BrowserTab) -> Text { tab.texts(css("h2"))[0] }
 
 // The headline, and the advice under it.

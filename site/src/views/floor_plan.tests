@@ -1,6 +1,7 @@
 import test_tabs { BrowserTab, css }
-import ../rules/fixtures { art_and_science, figures }
-import ../steps { open_plan, open_small_plan }
+import ../rules/collection { Subject }
+import ../rules/fixtures { art_and_science, figures, subject, wall_case_plan }
+import ../steps { open_plan, open_small_plan, section_names }
 
 with test_tabs
 
@@ -14,6 +15,18 @@ test "the plan draws the route, and a sign where each subject begins" {
   expect tab.texts(css(".sign")) == ["500", "641", "700", "900"]
   expect tab.attribute(css(".sign", text: "641"), "transform") == "translate(9 5)"
   expect tab.attribute(css(".sign", text: "900"), "transform") == "translate(20 8)"
+}
+
+test "a sign that would cover an earlier one is left out, but its subject is listed and labeled" {
+  tab = open_plan(wall_case_plan([
+    Subject { ..subject("100", 2), name: "Philosophy" },
+    Subject { ..subject("200", 15), name: "Religion" },
+    Subject { ..subject("300", 2), name: "Law" },
+  ]))
+  expect tab.texts(css(".sign")) == ["100", "300"]
+  expect section_names(tab) == ["Philosophy", "Religion", "Law"]
+  tab.click("End labels")
+  expect tab.texts(css(".end-label li")) == ["Philosophy", "Religion", "Law"]
 }
 
 test "a bay's books lengthen as it fills, and turn red in the year that they run out" {

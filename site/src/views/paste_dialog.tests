@@ -3,7 +3,7 @@ import test_tabs { BrowserTab, css, role }
 import ../rules/fixtures { art_and_science, small_plan }
 import ../rules/plan { Plan }
 import ../rules/sample
-import ../steps { heights, kept, names, open_table, store_plan, table_rows }
+import ../steps { heights, kept, names, open_table, report_on, store_plan, table_rows }
 
 with test_tabs
 
@@ -12,13 +12,6 @@ fn open_dialog(language: Str = "en", browser: Str = "tab") -> BrowserTab {
   tab = open_table(Plan.empty(2027), language: language, browser: browser)
   tab.click("Paste rows")
   tab
-}
-
-// What the dialog says of these rows.
-fn report_on(tab: BrowserTab, rows: Str) -> Text {
-  tab.type(css("textarea"), "")
-  tab.paste(css("textarea"), rows)
-  tab.texts(css("dialog [role=status]")).join(" ")
 }
 
 const science = "500\tScience\t10\t1\t10"
@@ -30,6 +23,24 @@ test "a first row that's taken for headings is named" {
     == "1 subject, 10 ft in all. The row that begins “FIC” was taken for headings."
   expect report_on(tab, science) == "1 subject, 10 ft in all."
   expect not tab.has_text(css("dialog"), "heading")
+}
+
+test "a row of headings by itself can't be shelved, even in place of the subjects that are there" {
+  tab = open_table(small_plan())
+  tab.click("Paste rows")
+  expect report_on(tab, "Call numbers\tSubject\tFeet\tFeet a year\tTallest in inches")
+    == "0 subjects, 0 ft in all. The row that begins “Call numbers” was taken for headings."
+  expect tab.is_disabled("Shelve them")
+  tab.click("Replace the subjects that are there")
+  expect tab.is_disabled("Shelve them")
+}
+
+test "a height may have a direction mark, but a figure with another unseen character is refused" {
+  tab = open_dialog()
+  expect report_on(tab, "500\tScience\t10\t1\t\u{200e}9") == "1 subject, 10 ft in all."
+  for row in ["500\tScience\t10\t1\t\u{200b}9", "500\tScience\t10\u{a0}\t1\t9"] {
+    expect report_on(tab, row).starts_with("Line 1: ") and tab.is_disabled("Shelve them")
+  }
 }
 
 test "whatever the first row has, it's counted, or refused, or named as the headings" {

@@ -177,6 +177,17 @@ test "nothing is asked when nothing would be lost" {
   }
 }
 
+test "opening the plan that's open says so, and only puts back the year and the tool" {
+  tab = open_tab("/")
+  tab.type("Year", "10")
+  tab.click("Draw route")
+  expect tab.texts(css(".year")) == ["2037"]
+  choose(tab, "Open the sample")
+  expect question(tab) is none and tab.is_visible("That plan is open already.")
+  expect tab.texts(css(".year")) == ["2027"] and tab.is_disabled("Undo")
+  expect tab.texts(css("[aria-label=Tool] [aria-pressed=true]")) == ["Arrange"]
+}
+
 test "a tab that slept through another's work asks about it, and saves it" {
   (way, opened) = replacements()[each(0..3)]
   tab = open_tab("/")

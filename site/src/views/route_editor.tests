@@ -79,6 +79,21 @@ test "a face that's left out is pointed out, and can be worked in" {
   expect stops(tab) == ["1A", "1B", "2A"] and tab.count(css(".notice")) == 0
 }
 
+test "the notice names the first two faces that are missed, by number, and counts the rest" {
+  set_time_limit(120s)
+  tab = open_tab("/")
+  tab.click("Draw route")
+  tab.click("Leave out 12A")
+  for (button, missed) in [
+    ("Leave out 2B", "2B and 12A"),
+    ("Leave out 1A", "1A, 2B and 1 more"),
+    ("Start over", "1A, 2A and 17 more"),
+  ] {
+    tab.click(button)
+    expect tab.texts(css(".notice span")) == ["The route misses {missed}, so no books go there."]
+  }
+}
+
 test "a face that's pushed against a wall is pointed out" {
   tab = open_small_plan()
   for _ in 0..4 { tab.press_in(css("#bookcase-1"), "up") }

@@ -1,10 +1,11 @@
 import test_tabs { BrowserTab, css, open_tab, role }
-import ../rules/fixtures { art_and_science, figures, small_plan }
+import ../rules/collection { Subject }
+import ../rules/fixtures { art_and_science, figures, small_plan, subject, wall_case_plan }
 import ../rules/plan { Plan }
 import ../rules/sample
 import ../steps {
   fill_oversize, fill_subject, headline, heights, kept, names, open_plan, open_section,
-  open_small_plan, open_table, run_out_years, section_names, totals, verdict,
+  open_small_plan, open_table, report_on, run_out_years, section_names, table_rows, totals, verdict,
 }
 
 with test_tabs
@@ -95,6 +96,21 @@ test "a form doesn't count its subject twice, or undo a new length, after anothe
   expect totals(other) == ["14.5 ft", "0 ft", "14.5 ft"]
   expect tab.has_text(css("dialog [role=alert]"), "Another tab")
   expect tab.value(css("#subject-growth")) == "1"
+}
+
+test "a form doesn't remove a subject that another tab has changed" {
+  set_time_limit(120s)
+  tab = open_plan(wall_case_plan([Subject { ..subject("340", 20), name: "Law" }]))
+  open_section(tab, "Law")
+  other = open_tab("/")
+  open_section(other, "Law")
+  fill_subject(other, length: "25")
+  other.click("Save")
+  tab.click("Remove")
+  expect tab.texts(css("dialog [role=alert]"))
+    == ["Another tab has changed this since the form was opened. Cancel, and open it again."]
+  tab.click("Cancel")
+  expect totals(tab) == ["25 ft", "0 ft", "25 ft"]
 }
 
 fn enter_oversize(tab: BrowserTab, length: Str, growth: Str, height: Str) {
@@ -302,6 +318,22 @@ test "the form and a paste read a height alike, with the decimal mark of the bro
     expect heights(tab) == expected
     if shown is not none { tab.click("Undo") }
   }
+}
+
+test "the form takes feet with the language's decimal comma, and a paste doesn't" {
+  set_time_limit(120s)
+  tab = open_table(wall_case_plan([]), language: "de")
+  tab.click("Add subject")
+  fill_subject(tab, call: "500", name: "Science", length: "64,25", growth: "0,5")
+  enter_oversize(tab, "1,5", "0,25", "14,5")
+  expect table_rows(tab) == [
+    "Science 500 2042 64.25 ft +0.5 ft 10 in 1A 28 0 71.4 ft",
+    "Oversize Science 500 2027 1.5 ft +0.25 ft 14.5 in No shelves 0 0 0 ft",
+  ]
+
+  tab.click("Paste rows")
+  expect report_on(tab, "500\tScience\t64,25\t1\t11")
+    == "Line 1: “64,25” isn't a length in feet, such as 120.25."
 }
 
 test "a call number that only seems to be missing is refused as a missing one is" {

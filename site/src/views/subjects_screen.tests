@@ -1,7 +1,9 @@
 import csv
 import test_tabs { css, open_tab, role }
-import ../rules/fixtures { art_and_science, atlases, small_plan }
-import ../steps { names, open_table, table_rows }
+import ../rules/collection { Collection, Subject }
+import ../rules/fixtures { art_and_science, atlases, figures, small_plan, subject }
+import ../rules/plan { Plan }
+import ../steps { headline, names, open_plan, open_table, table_rows }
 
 with test_tabs
 
@@ -36,6 +38,15 @@ test "the table has a row for each oversize section, after the regular ones" {
     == tab.attribute(css("[aria-label='Change Art'] .swatch"), "style")
   tab.click("Change Oversize Art")
   expect tab.value("Name") == "Art" and tab.value(css("#subject-length")) == "20.00"
+}
+
+test "a subject's two sections are both named and marked when they run out first together" {
+  oversize = figures(10, growth: 0.45, height: 15)
+  art = Subject { ..subject("700", 60, growth: 1), name: "Art", oversize }
+  tab = open_plan(Plan { ..art_and_science(), collection: Collection([art]) })
+  expect headline(tab) == "Art and Oversize Art will run out of room first, in 2039"
+  tab.click(role(:tab, "Subjects"))
+  expect names(tab) == ["Art", "Oversize Art"] and tab.texts(css(".is-first")) == ["2039", "2039"]
 }
 
 test "a row that has been sorted elsewhere still opens its own subject" {
