@@ -49,7 +49,7 @@ pub fn small_plan() -> Plan {
   var floor = Floor(Room { width: 30, depth: 20 })
   floor.put(1, Bookcase { ..plain_case(2, [11, 11]), x: 4, y: 6, is_double_sided: true })
   floor.put(2, Bookcase { ..plain_case(2, [15, 11]), x: 16, y: 6 })
-  floor.set_route([front(1), back(1), front(2)])
+  floor.set_route([front(1), back(1), front(2)], :regular)
   collection = Collection([
     Subject { call: "700-799", name: "Art", length: 4, growth: 0.4, height: 14 },
     Subject { call: "500-599", name: "Science", length: 5, growth: 1, height: 10 },
@@ -64,7 +64,7 @@ pub fn small_plan() -> Plan {
 pub fn wall_case_plan(subjects: [Subject]) -> Plan {
   var plan = Plan { ..Plan.empty(2027), collection: Collection(subjects) }
   plan.floor.put(1, plain_case(4, [11; 7]))
-  plan.floor.set_route([front(1)])
+  plan.floor.set_route([front(1)], :regular)
   plan
 }
 
@@ -137,7 +137,7 @@ pub fn scrambled_plan(seed: u32) -> Plan {
 
   var faces = floor.faces()
   draw.shuffle(edit faces)
-  floor.set_route(faces[1..])
+  floor.set_route(faces[1..], :regular)
   subjects = [500, 100, 600, 300, 200, 400].map(
     call => subject(
       "{call}",
@@ -163,7 +163,7 @@ pub fn scrambled_two_routes(seed: u32) -> Plan {
   var plan = scrambled_plan(seed), draw = random.new(seed)
   var faces = plan.floor.faces()
   draw.shuffle(edit faces)
-  plan.floor.set_route(faces[1..3], kind: :oversize)
+  plan.floor.set_route(faces[1..3], :oversize)
   plan.collection = Collection(plan.collection.subjects.map(it => {
     oversize = figures(
       Feet.units(200 * draw.below(4)),
@@ -197,7 +197,7 @@ pub fn large_plan() -> Plan {
     })
   }
 
-  floor.set_route(floor.faces())
+  floor.set_route(floor.faces(), :regular)
   subjects = List.filled_by(
     100,
     i => subject(
@@ -229,7 +229,7 @@ pub fn finely_divided_plan(count: Int) -> Plan {
 pub fn with_oversize(take plan: Plan) -> Plan {
   var split = plan
   tall = plan.floor.route.filter(face => plan.floor.bookcase_of(face).openings[0] == 15)
-  split.floor.set_route(tall, kind: :oversize)
+  split.floor.set_route(tall, :oversize)
   split.collection = Collection(plan.collection.subjects.map(it => Subject {
     ..it,
     height: 10,

@@ -171,7 +171,7 @@ pub fn Floor.skip(edit self, face: Face) {
 }
 
 // The other route loses these faces, and no others.
-pub fn Floor.set_route(edit self, faces: [Face], kind: Kind = :regular) {
+pub fn Floor.set_route(edit self, faces: [Face], kind: Kind) {
   spec other = other_than(kind)
   claim every face: Face {
     @route_for(other).has(face) == ((old self).route_for(other).has(face) and not faces.has(face))

@@ -4,7 +4,7 @@ fn two_cases() -> Floor {
   var floor = Floor(Room { width: 20, depth: 10 })
   floor.put(1, Bookcase { ..plain_case(2, [12]), is_double_sided: true })
   floor.put(2, Bookcase { ..plain_case(2, [12]), x: 10 })
-  floor.set_route([back(1), front(2), front(1)])
+  floor.set_route([back(1), front(2), front(1)], :regular)
   floor
 }
 
@@ -29,7 +29,7 @@ test "the walls can't close in on a bookcase" {
 
 test "the route leaves out repeated faces, and ones that aren't there" {
   var floor = two_cases()
-  floor.set_route([front(2), back(2), front(2), front(3), back(1)])
+  floor.set_route([front(2), back(2), front(2), front(3), back(1)], :regular)
   expect floor.route == [front(2), back(1)]
   expect floor.faces() == [front(1), back(1), front(2)]
 }
@@ -46,17 +46,17 @@ test "putting a face on one route takes it off the other" {
   var floor = two_cases()
   floor.visit(front(2), :oversize)
   expect floor.route == [back(1), front(1)] and floor.oversize_route == [front(2)]
-  floor.set_route([front(1), front(3), front(2), front(1)], kind: :oversize)
+  floor.set_route([front(1), front(3), front(2), front(1)], :oversize)
   expect floor.route == [back(1)] and floor.oversize_route == [front(1), front(2)]
   floor.visit(front(1), :regular)
   expect floor.route == [back(1), front(1)] and floor.oversize_route == [front(2)]
-  floor.set_route([])
+  floor.set_route([], :regular)
   expect floor.route.is_empty() and floor.oversize_route == [front(2)]
 }
 
 test "the oversize route loses a face that's taken away, and keeps the others in order" {
   var floor = two_cases()
-  floor.set_route(copy floor.route, kind: :oversize)
+  floor.set_route(copy floor.route, :oversize)
   floor.put(1, plain_case(2, [12]))
   expect floor.oversize_route == [front(2), front(1)]
   floor.remove(2)

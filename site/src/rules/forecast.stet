@@ -99,7 +99,7 @@ pub type Forecast {
   }
   claim boxes_no_book_needlessly(@counts, @figures, @shelves, @plan.limit)
 
-pub fn Forecast.new(plan: Plan, kind: Kind = :regular) -> Forecast {
+pub fn Forecast.new(plan: Plan, kind: Kind) -> Forecast {
   claim identical(result.plan, plan) and result.kind == kind
   claim never panics
   claim terminates
@@ -199,7 +199,7 @@ pub fn Forecast.shelving_after(self, years: Years) -> Shelving {
       and shelved(result.loads, i) + result.overflow[i].units == subject.length_after(years).units
   }
 
-  // So the three totals on the screen add up too.
+  // So this route's totals add up too.
   claim result.loads.sum(load => load.length.units) + result.overflow.sum(it => it.units)
     == @figures.sum(subject => subject.length_after(years).units)
 
@@ -264,7 +264,7 @@ pub proof fn runs_out_at_first_overflow(forecast: Forecast, index: Size, years: 
   claim section.is_out_of_room(years) == (overflow > 0)
 }
 
-// The first year in which any section runs out.
+// The first year in which any section on this route runs out.
 pub fn Forecast.first_year(self) -> Int? {
   claim every section in @sections {
     if section.runs_out is some(year) { result is some(first) and first <= year }
@@ -275,7 +275,7 @@ pub fn Forecast.first_year(self) -> Int? {
   @sections.filter_map(section => section.runs_out).min()
 }
 
-// That year, which is the headline's, is the first in which any book has no shelf.
+// That year is the first in which any book of this kind has no shelf.
 pub proof fn first_year_is_first_overflow(forecast: Forecast, years: Years) {
   spec year = forecast.plan.year + years
   spec overflows = any length in forecast.shelving_after(years).overflow { length > 0 }

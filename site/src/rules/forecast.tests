@@ -7,7 +7,7 @@ import ./spacing { Spacing }
 import ./units { Height, Inches }
 
 test "each section has its shelves, its room and its year" {
-  forecast = Forecast(small_plan())
+  forecast = Forecast(small_plan(), :regular)
   expect forecast.sections.map(it => (it.usable.size, it.skipped))
     == [(4, 0), (4, 0), (2, 1), (1, 0)]
   expect forecast.sections.map(it => it.room) == [9.6, 9.6, 4.8, 2.4]
@@ -17,7 +17,7 @@ test "each section has its shelves, its room and its year" {
 }
 
 test "a section that's exactly full hasn't run out until the year after" {
-  forecast = Forecast(small_plan())
+  forecast = Forecast(small_plan(), :regular)
   expect forecast.shelving_after(2).overflow == [0, 0, 0, 0]
   expect forecast.shelving_after(3).overflow == [0, 0, 0.4, 0]
   expect forecast.shelving_after(5).overflow == [0.4, 0.9, 1.2, 0]
@@ -29,8 +29,8 @@ test "a subject that's too long today has run out, even if it's shrinking" {
 
 test "with no route, everything overflows at once" {
   var plan = small_plan()
-  plan.floor.set_route([])
-  forecast = Forecast(plan)
+  plan.floor.set_route([], :regular)
+  forecast = Forecast(plan, :regular)
   expect forecast.shelving_after(0) == Shelving { loads: [], overflow: [5, 3, 4, 2] }
   expect forecast.first_year() == 2030 and forecast.location(forecast.sections[0]) == "No shelves"
 }
@@ -39,7 +39,7 @@ test "with no route, everything overflows at once" {
 fn with_comics(spacing: Spacing, philosophy: Length, growth: Growth = 1) -> List<(Int, Text)> {
   plan =
     wall_case_plan([subject("100", philosophy, growth: 1), subject("741.5", 0, growth: growth)])
-  Forecast(Plan { ..plan, spacing }).sections
+  Forecast(Plan { ..plan, spacing }, :regular).sections
     .map(it => (it.usable.size, year_or_never(it.runs_out)))
 }
 
@@ -80,7 +80,7 @@ fn plan_from(drawn: DrawnPlan) -> Plan {
     })
   }
 
-  floor.set_route(floor.faces())
+  floor.set_route(floor.faces(), :regular)
   subjects = drawn.subjects.map(
     it => subject(
       "{it.call}",
@@ -102,7 +102,7 @@ fn plan_from(drawn: DrawnPlan) -> Plan {
 test "every shelf is counted, and a section's year is the first in which it overflows" (
   drawn: DrawnPlan,
 ) {
-  forecast = Forecast(plan_from(drawn))
+  forecast = Forecast(plan_from(drawn), :regular)
   cases = forecast.plan.floor.bookcases.values()
   expect forecast.shelves.size == cases.sum(it => it.bays * 3 * it.sides().size)
 
@@ -114,11 +114,11 @@ test "every shelf is counted, and a section's year is the first in which it over
 }
 
 test "a section that goes on to another face is found by both ends" {
-  forecast = Forecast(Plan { ..small_plan(), spacing: :evenly })
+  forecast = Forecast(Plan { ..small_plan(), spacing: :evenly }, :regular)
   expect forecast.location(forecast.sections[0]) == "1A to 1B"
 }
 
 test "Dewey's thousand sections are forecast in seconds" {
   set_time_limit(60s)
-  expect Forecast(finely_divided_plan(1000)).shelving_after(0).overflow.sum() == 0
+  expect Forecast(finely_divided_plan(1000), :regular).shelving_after(0).overflow.sum() == 0
 }

@@ -13,7 +13,7 @@ import ./spreadsheet { read_sheet }
 // The range on the label of a wall case that has these subjects.
 fn label_for(calls: [CallNumber]) -> Text {
   plan = wall_case_plan(calls.map(call => subject(call, 5, growth: 0.5)))
-  labels_of(Forecast(plan))[0].range
+  labels_of(Forecast(plan, :regular))[0].range
 }
 
 test "a label's range covers every subject on it" {
@@ -42,9 +42,9 @@ test "a label sends readers past a face that the subject skips" {
   var tall = copy plan.floor.bookcase_of(front(1))
   tall.openings = [20]
   plan.floor.put(1, tall)
-  plan.floor.set_route([front(1), front(2), back(1)])
+  plan.floor.set_route([front(1), front(2), back(1)], :regular)
   plan.collection = Collection([subject("912", 9, height: 18)])
-  labels = labels_of(Forecast(plan))
+  labels = labels_of(Forecast(plan, :regular))
   expect labels.map(it => "{it.face.name()}: {it.entries[0].directions()}")
     == ["1A: on to 1B", "1B: from 1A"]
 }
@@ -55,8 +55,8 @@ test "a label sends readers to the nearest sides of a long subject, and not to i
     plan.floor.put(number, Bookcase { ..plain_case(4, [11; 7]), y: 4 * number })
   }
 
-  plan.floor.set_route([2, 5, 1, 4, 3].map(front))
-  expect labels_of(Forecast(plan)).map(it => it.entries[0].directions())
+  plan.floor.set_route([2, 5, 1, 4, 3].map(front), :regular)
+  expect labels_of(Forecast(plan, :regular)).map(it => it.entries[0].directions())
     == ["on to 5A", "from 2A, on to 1A", "from 5A, on to 4A", "from 1A, on to 3A", "from 4A"]
 }
 
@@ -92,7 +92,7 @@ test "oversize books begin at their first shelf that's tall enough, and go on by
   var plan = art_and_science(science: figures(2, height: 13), art: figures(16, height: 15))
   plan.floor.put(3, Bookcase { ..plain_case(1, [13, 13]), x: 20, y: 12, is_double_sided: true })
   plan.floor.put(4, Bookcase { ..plain_case(1, [15]), x: 30, y: 12 })
-  plan.floor.set_route([front(3), front(4), back(3), front(2)], kind: :oversize)
+  plan.floor.set_route([front(3), front(4), back(3), front(2)], :oversize)
   expect printed(plan) == [
     "1A regular 500 – 700: Science at 3A; Art at 4A",
     "3A oversize 500: Science",

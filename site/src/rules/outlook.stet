@@ -13,7 +13,7 @@ pub type Outlook { forecasts: Both<Forecast> }
 pub fn Outlook.new(plan: Plan) -> Outlook {
   claim identical(result.plan(), plan)
 
-  Outlook { forecasts: both(kind => Forecast(plan, kind: kind)) }
+  Outlook { forecasts: both(kind => Forecast(plan, kind)) }
 }
 
 pub fn Outlook.plan(self) -> read Plan { @forecasts.regular.plan }

@@ -36,7 +36,7 @@ test "books never cross over, even to an empty shelf that's tall enough" {
   expect listed(plan)
     == ["Science 19 2046", "Art 15 2046", "Oversize Science 0 2027", "Oversize Art 0 2027"]
   expect totals(plan, 0) == (50, 9, 59)
-  plan.floor.set_route([front(1), front(2)], kind: :oversize)
+  plan.floor.set_route([front(1), front(2)], :oversize)
   expect totals(plan, 0) == (9, 50, 59)
 }
 
@@ -85,7 +85,7 @@ test "a thousand subjects that all have oversize books are forecast in seconds" 
 
 fn alone(plan: Plan, kind: Kind) -> Plan {
   var floor = copy plan.floor
-  floor.set_route(plan.floor.route_for(kind))
+  floor.set_route(plan.floor.route_for(kind), :regular)
   subjects = plan.collection.subjects.filter_map(it => match kind {
     :regular if it.oversize is not none and it.length == 0 and it.growth == 0 => none
     :regular => Subject { ..it, oversize: none }
@@ -117,7 +117,7 @@ test "each route is shelved just as it would be if it were the plan's only one" 
 ) {
   plan = scrambled_two_routes(seed)
   for kind in Kind.all {
-    (found, expected) = (Outlook(plan).of(kind), Forecast(alone(plan, kind)))
+    (found, expected) = (Outlook(plan).of(kind), Forecast(alone(plan, kind), :regular))
     expect placed(found, years % 40) == placed(expected, years % 40)
     expect found.listed_sections().map(it => (it.usable, it.skipped, it.room, it.runs_out))
       == expected.sections.map(it => (it.usable, it.skipped, it.room, it.runs_out))

@@ -56,7 +56,7 @@ pub fn left_out(floor: Floor) -> List<Face> {
 pub fn work_in(edit floor: Floor) {
   for face in left_out(floor) {
     sides = left_out(floor).filter(other => other.number == face.number)
-    if not sides.is_empty() { floor.set_route(shortest_route_with(floor, sides)) }
+    if not sides.is_empty() { floor.set_route(shortest_route_with(floor, sides), :regular) }
   }
 }
 

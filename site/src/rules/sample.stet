@@ -50,6 +50,6 @@ pub fn plan(year: Year) -> Plan {
     floor.put(i + 1, standing) catch _ { panic("the sample's bookcases don't fit") }
   }
 
-  floor.set_route(floor.faces())
+  floor.set_route(floor.faces(), :regular)
   Plan { name: "Central Library, nonfiction", year, collection: Collection(subjects), floor }
 }

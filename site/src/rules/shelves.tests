@@ -6,7 +6,7 @@ test "shelves go by the route, then from left to right, and then from the top do
   var floor = Floor(Room { width: 20, depth: 10 })
   floor.put(1, Bookcase { ..plain_case(2, [10, 14]), is_double_sided: true })
   floor.put(2, Bookcase { ..plain_case(1, [18]), x: 10, bay_width: 30 })
-  floor.set_route([front(2), back(1)])
+  floor.set_route([front(2), back(1)], :regular)
   expect along_route(floor, :regular)
       .map(it => "{it.stop} {it.bay} {it.level}: {it.width} by {it.opening}")
     == [

@@ -1,7 +1,7 @@
 import ./fixtures { small_plan }
 
 test "each stop has its own shelves, and a stretch for each subject in each bay" {
-  forecast = Forecast(small_plan())
+  forecast = Forecast(small_plan(), :regular)
   stops = stops_of(forecast, forecast.shelving_after(0))
   expect stops.map(stop => stop.subjects()) == [[0], [1], [2, 3]]
   expect stops[2].slots[1].use == :skipped(2)

@@ -120,10 +120,10 @@ test "books that have no route are told to draw one" {
   var plan = art_and_science()
   plan.floor.visit(front(2), :regular)
   expect said_of(plan) == "9 ft of books have no shelf in 2027. {draw_oversize}"
-  plan.floor.set_route([front(2)], kind: :oversize)
-  plan.floor.set_route([])
+  plan.floor.set_route([front(2)], :oversize)
+  plan.floor.set_route([], :regular)
   expect said_of(plan) == "50 ft of books have no shelf in 2027. {draw_main}"
-  plan.floor.set_route([], kind: :oversize)
+  plan.floor.set_route([], :oversize)
   expect said_of(plan) == "The books have no route to follow. {draw_main} {draw_oversize}"
   plan.collection = Collection([atlases])
   expect said_of(plan) == "The books have no route to follow. {draw_oversize}"
@@ -142,7 +142,7 @@ test "oversize books that are still to be bought need a route too" {
 
 test "a plan that has only oversize books needs no main route" {
   var plan = Plan { ..art_and_science(), collection: Collection([atlases]) }
-  plan.floor.set_route([])
+  plan.floor.set_route([], :regular)
   expect said_of(plan).starts_with("Nothing runs out of room.")
 }
 

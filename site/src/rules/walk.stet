@@ -23,7 +23,7 @@ type Grid { columns: Int, rows: Int, ground: List<Ground> }
 
 type Step { to: Point, heading: Direction, cost: Int, estimate: Int }
 
-pub fn legs_of(floor: Floor, kind: Kind = :regular) -> List<Leg> {
+pub fn legs_of(floor: Floor, kind: Kind) -> List<Leg> {
   var grid = grid_of(floor)
   for face in floor.route + floor.oversize_route {
     for point in frontage_of(floor.bookcase_of(face), face.side).lane() {

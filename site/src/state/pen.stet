@@ -64,7 +64,7 @@ pub fn cancel_stroke() {
 }
 
 fn Stroke.apply(self, edit floor: Floor) {
-  floor.set_route(redrawn(floor.route_for(@kind), @faces), kind: @kind)
+  floor.set_route(redrawn(floor.route_for(@kind), @faces), @kind)
 }
 
 fn Stroke.is_click(self) -> Bool {

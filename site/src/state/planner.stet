@@ -29,7 +29,7 @@ pub live current = @draft else @saved.value
 pub live saved_outlook = Outlook(@saved.value)
 pub live outlook = if @draft is some(shown) { Outlook(shown) } else { @saved_outlook }
 live floor = @current.floor
-pub live legs = both(kind => legs_of(@floor, kind: kind))
+pub live legs = both(kind => legs_of(@floor, kind))
 pub live can_undo = @history.can_undo()
 pub live can_redo = @history.can_redo()
 pub live is_unsaved = @saved.has_failed

@@ -19,7 +19,7 @@ pub view RouteEditor(kind: Kind) {
       <button
         class="small ghost"
         disabled={@route.is_empty()}
-        on.click={planner.change(plan => plan.floor.set_route([], kind: kind))}
+        on.click={planner.change(plan => plan.floor.set_route([], kind))}
       >
         "Start over"
       </button>
@@ -83,6 +83,6 @@ fn reorder(move: sortable.Move<Face>, kind: Kind) {
   planner.change(plan => {
     var route = plan.floor.route_for(kind).list()
     move.apply(edit route, face => face)
-    plan.floor.set_route(route, kind: kind)
+    plan.floor.set_route(route, kind)
   })
 }
