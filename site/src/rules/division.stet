@@ -11,70 +11,70 @@ pub spec data Division { cuts: List<Int> }
 // Each subject's part has room for all of its books, both today and after `years`.
 pub spec fn Division.holds(
   self,
-  subjects: [Figures],
+  figures: [Figures],
   years: Years,
   shelves: [Shelf],
   limit: FillLimit,
 ) -> Bool {
-  @cuts.size == subjects.size + 1 and @cuts[0] >= 0 and every i, subject in subjects {
+  @cuts.size == figures.size + 1 and @cuts[0] >= 0 and every i, books in figures {
     0 <= @cuts[i] <= @cuts[i + 1] <= shelves.size
-      and max(subject.length, subject.length_after(years)).units
-        <= room_on(shelves[@cuts[i]..@cuts[i + 1]], subject.height, limit)
+      and max(books.length, books.length_after(years)).units
+        <= room_on(shelves[@cuts[i]..@cuts[i + 1]], books.height, limit)
   }
 }
 
 pub spec fn can_hold(
-  subjects: [Figures],
+  figures: [Figures],
   years: Years,
   shelves: [Shelf],
   limit: FillLimit,
 ) -> Bool {
-  any division: Division { division.holds(subjects, years, shelves, limit) }
+  any division: Division { division.holds(figures, years, shelves, limit) }
 }
 
 // The room that one subject has, if each has the next `counts[i]` shelves.
 pub spec fn room_of(
   index: Int,
   counts: [Size],
-  subjects: [Figures],
+  figures: [Figures],
   shelves: [Shelf],
   limit: FillLimit,
 ) -> Int {
-  require 0 <= index < counts.size == subjects.size
+  require 0 <= index < counts.size == figures.size
 
-  room_on(offered(shelves, counts, index), subjects[index].height, limit)
+  room_on(offered(shelves, counts, index), figures[index].height, limit)
 }
 
 // The room that one subject's part has.
 pub spec fn Division.room_of(
   self,
   index: Int,
-  subjects: [Figures],
+  figures: [Figures],
   shelves: [Shelf],
   limit: FillLimit,
 ) -> Int {
-  require 0 <= index < subjects.size and @divides(subjects, shelves)
+  require 0 <= index < figures.size and @divides(figures, shelves)
 
-  room_on(shelves[@cuts[index]..@cuts[index + 1]], subjects[index].height, limit)
+  room_on(shelves[@cuts[index]..@cuts[index + 1]], figures[index].height, limit)
 }
 
-pub spec fn Division.divides(self, subjects: [Figures], shelves: [Shelf]) -> Bool {
-  @cuts.size == subjects.size + 1
+pub spec fn Division.divides(self, figures: [Figures], shelves: [Shelf]) -> Bool {
+  @cuts.size == figures.size + 1
     and @cuts[0] >= 0
-    and every i in 0..subjects.size { 0 <= @cuts[i] <= @cuts[i + 1] <= shelves.size }
+    and every i in 0..figures.size { 0 <= @cuts[i] <= @cuts[i + 1] <= shelves.size }
 }
 
 // The division leaves no more of any subject's present books in boxes than `counts` does.
 pub spec fn Division.boxes_no_more(
   self,
   counts: [Size],
-  subjects: [Figures],
+  figures: [Figures],
   shelves: [Shelf],
   limit: FillLimit,
 ) -> Bool {
-  counts.size == subjects.size and @divides(subjects, shelves) and every i, subject in subjects {
-    min(subject.length.units, room_of(i, counts, subjects, shelves, limit))
-      <= @room_of(i, subjects, shelves, limit)
+  counts.size == figures.size and @divides(figures, shelves) and every i, books in figures {
+    min(books.length.units, room_of(i, counts, figures, shelves, limit))
+      <= @room_of(i, figures, shelves, limit)
   }
 }
 
@@ -82,41 +82,41 @@ pub spec fn Division.boxes_no_more(
 // book is in a box for the sake of a first shelf, or of room to grow.
 pub spec fn boxes_no_book_needlessly(
   counts: [Size],
-  subjects: [Figures],
+  figures: [Figures],
   shelves: [Shelf],
   limit: FillLimit,
 ) -> Bool {
-  counts.size == subjects.size and every other: Division {
-    every i, subject in subjects {
-      if other.boxes_no_more(counts, subjects, shelves, limit) {
-        min(subject.length.units, other.room_of(i, subjects, shelves, limit))
-          <= room_of(i, counts, subjects, shelves, limit)
+  counts.size == figures.size and every other: Division {
+    every i, books in figures {
+      if other.boxes_no_more(counts, figures, shelves, limit) {
+        min(books.length.units, other.room_of(i, figures, shelves, limit))
+          <= room_of(i, counts, figures, shelves, limit)
       }
     }
   }
 }
 
 // The library is just starting this subject.
-pub spec fn is_new(subject: Figures) -> Bool { subject.length == 0 and subject.growth > 0 }
+pub spec fn is_new(books: Figures) -> Bool { books.length == 0 and books.growth > 0 }
 
 // A new subject only goes without a shelf if giving it one would put more of someone's books in
 // boxes, or leave an earlier new subject without its own.
 pub spec fn gives_first_shelves(
   counts: [Size],
-  subjects: [Figures],
+  figures: [Figures],
   shelves: [Shelf],
   limit: FillLimit,
 ) -> Bool {
-  counts.size == subjects.size and every other: Division {
-    every i, subject in subjects {
-      if is_new(subject)
-          and room_of(i, counts, subjects, shelves, limit) == 0
-          and other.boxes_no_more(counts, subjects, shelves, limit)
-          and other.room_of(i, subjects, shelves, limit) > 0 {
+  counts.size == figures.size and every other: Division {
+    every i, books in figures {
+      if is_new(books)
+          and room_of(i, counts, figures, shelves, limit) == 0
+          and other.boxes_no_more(counts, figures, shelves, limit)
+          and other.room_of(i, figures, shelves, limit) > 0 {
         any earlier in 0..i {
-          is_new(subjects[earlier])
-            and room_of(earlier, counts, subjects, shelves, limit) > 0
-            and other.room_of(earlier, subjects, shelves, limit) == 0
+          is_new(figures[earlier])
+            and room_of(earlier, counts, figures, shelves, limit) > 0
+            and other.room_of(earlier, figures, shelves, limit) == 0
         }
       }
     }
@@ -126,33 +126,33 @@ pub spec fn gives_first_shelves(
 // These loads have all of today's books, and keep the page's three rules.
 pub spec fn shelves_everything(
   loads: [Load],
-  subjects: [Figures],
+  figures: [Figures],
   shelves: [Shelf],
   limit: FillLimit,
 ) -> Bool {
   loads.size <= shelves.size
     and is_in_order(loads)
-    and (every i, subject in subjects { shelved(loads, i) == subject.length.units })
+    and (every i, books in figures { shelved(loads, i) == books.length.units })
     and every i, load in loads {
-      load.subject < subjects.size
-        and fits(load.length, subjects[load.subject].height, shelves[i], limit)
+      load.subject < figures.size
+        and fits(load.length, figures[load.subject].height, shelves[i], limit)
     }
 }
 
 // However the books might be shelved by those rules, a division holds them too.
-pub proof fn division_of(loads: [Load], subjects: [Figures], shelves: [Shelf], limit: FillLimit) {
-  require shelves_everything(loads, subjects, shelves, limit)
-  claim can_hold(subjects, 0, shelves, limit)
+pub proof fn division_of(loads: [Load], figures: [Figures], shelves: [Shelf], limit: FillLimit) {
+  require shelves_everything(loads, figures, shelves, limit)
+  claim can_hold(figures, 0, shelves, limit)
 
-  spec cuts = range_list(0, subjects.size + 1).map(i => first_load(loads, i))
-  prove every i, subject in subjects {
+  spec cuts = range_list(0, figures.size + 1).map(i => first_load(loads, i))
+  prove every i, books in figures {
     0 <= cuts[i] <= cuts[i + 1] <= loads.size
-      and shelved(loads, i) <= room_on(shelves[cuts[i]..cuts[i + 1]], subject.height, limit)
+      and shelved(loads, i) <= room_on(shelves[cuts[i]..cuts[i + 1]], books.height, limit)
   } by {
-    shelved_within(loads, i, subject.height, shelves, limit, cuts[i], cuts[i + 1])
+    shelved_within(loads, i, books.height, shelves, limit, cuts[i], cuts[i + 1])
   }
 
-  prove Division { cuts }.holds(subjects, 0, shelves, limit)
+  prove Division { cuts }.holds(figures, 0, shelves, limit)
 }
 
 spec fn first_load(loads: [Load], subject: Int) -> Int {

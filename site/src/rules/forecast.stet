@@ -52,10 +52,10 @@ spec fn Section.describes(self, plan: Plan, kind: Kind, index: Int, run: [Shelf]
     and if @figures.length == 0 and @figures.growth == 0 { @runs_out is none }
 }
 
-// `first` is the first year, from `today` on, in which the subject is longer than its room.
-spec fn is_first_overflow(first: Int?, today: Int, subject: Figures, room: Feet) -> Bool {
+// `first` is the first year, from `today` on, in which the books are longer than their room.
+spec fn is_first_overflow(first: Int?, today: Int, books: Figures, room: Feet) -> Bool {
   (if first is some(year) { year >= today }) and every years: Years {
-    if subject.length_after(years) > room {
+    if books.length_after(years) > room {
       first is some(year) and year <= today + years
     } else {
       not (first is some(year) and year == today + years)
@@ -154,25 +154,25 @@ fn sections_of(plan: Plan, kind: Kind, shelves: [Shelf], counts: [Size]) -> List
   sections
 }
 
-// Returns none if the subject always fits.
-fn years_until_overflow(subject: Figures, room: Feet) -> Int? {
+// Returns none if the books always fit.
+fn years_until_overflow(books: Figures, room: Feet) -> Int? {
   require room >= 0
 
   // Nobody is told that there's room in a year when there isn't, and the alarm is never false.
   claim every years: Years {
-    if subject.length_after(years) > room { result is some(first) and first <= years }
+    if books.length_after(years) > room { result is some(first) and first <= years }
   }
 
   claim every years: Years {
-    if result == years { subject.length_after(years) > room }
+    if result == years { books.length_after(years) > room }
   }
 
   claim if result is some(first) { first >= 0 }
-  claim if subject.length == 0 and subject.growth == 0 { result is none }
+  claim if books.length == 0 and books.growth == 0 { result is none }
 
-  if subject.length > room { return 0 }
-  if subject.growth <= 0 { return none }
-  (room - subject.length).units / subject.growth.units + 1
+  if books.length > room { return 0 }
+  if books.growth <= 0 { return none }
+  (room - books.length).units / books.growth.units + 1
 }
 
 // What's on every shelf some years on, if each subject stays in its section. The claims are those
@@ -194,14 +194,14 @@ pub fn Forecast.shelving_after(self, years: Years) -> Shelving {
     }
   }
 
-  claim every i, subject in @figures {
+  claim every i, books in @figures {
     result.overflow[i] >= 0
-      and shelved(result.loads, i) + result.overflow[i].units == subject.length_after(years).units
+      and shelved(result.loads, i) + result.overflow[i].units == books.length_after(years).units
   }
 
   // So this route's totals add up too.
   claim result.loads.sum(load => load.length.units) + result.overflow.sum(it => it.units)
-    == @figures.sum(subject => subject.length_after(years).units)
+    == @figures.sum(books => books.length_after(years).units)
 
   // The room that's shown for a section is what the shelves really take before it overflows.
   claim every i, section in @sections {

@@ -1,10 +1,11 @@
 // Pours the subjects onto the shelves. The page's three rules are claimed here, and they hold
 // however many shelves each subject is offered, so they don't depend on the search in spacing.stet.
+// `figures` has each subject's books of the route's kind, in call number order.
 import ./collection { Figures, Years }
 import ./shelves { FillLimit, Shelf, room_on }
 import ./units { Feet, Height }
 
-// What's on one shelf. `subject` is a place in the list of subjects. A shelf that's too low for
+// What's on one shelf. `subject` is a place in the collection. A shelf that's too low for
 // its subject is skipped, and has a length of 0.
 pub data Load { subject: Size, length: Feet }
 
@@ -72,60 +73,60 @@ pub proof fn load_is_in_section(
 }
 
 // How much of a subject these shelves have no room for, in hundredths of a foot.
-pub spec fn shortfall(subject: Figures, years: Years, shelves: [Shelf], limit: FillLimit) -> Int {
-  max(0, subject.length_after(years).units - room_on(shelves, subject.height, limit))
+pub spec fn shortfall(books: Figures, years: Years, shelves: [Shelf], limit: FillLimit) -> Int {
+  max(0, books.length_after(years).units - room_on(shelves, books.height, limit))
 }
 
 // Gives each subject the next `counts[i]` shelves, for the length that it has after `years`.
 pub fn pour(
-  subjects: [Figures],
+  figures: [Figures],
   years: Years,
   shelves: [Shelf],
   limit: FillLimit,
   counts: [Size],
 ) -> Shelving {
-  require counts.size == subjects.size
-  claim result.loads.size <= shelves.size and result.overflow.size == subjects.size
+  require counts.size == figures.size
+  claim result.loads.size <= shelves.size and result.overflow.size == figures.size
   claim is_in_order(result.loads)
-  claim every i, subject in subjects {
+  claim every i, books in figures {
     result.overflow[i] >= 0
-      and shelved(result.loads, i) + result.overflow[i].units == subject.length_after(years).units
+      and shelved(result.loads, i) + result.overflow[i].units == books.length_after(years).units
   }
 
   claim result.loads.sum(load => load.length.units) + result.overflow.sum(it => it.units)
-    == subjects.sum(subject => subject.length_after(years).units)
+    == figures.sum(books => books.length_after(years).units)
 
   claim every i, load in result.loads {
-    load.subject < subjects.size
-      and fits(load.length, subjects[load.subject].height, shelves[i], limit)
+    load.subject < figures.size
+      and fits(load.length, figures[load.subject].height, shelves[i], limit)
   }
 
   // A subject overflows by just what its own shelves have no room for.
-  claim every i, subject in subjects {
-    result.overflow[i].units == shortfall(subject, years, offered(shelves, counts, i), limit)
+  claim every i, books in figures {
+    result.overflow[i].units == shortfall(books, years, offered(shelves, counts, i), limit)
   }
 
   // Each section's shelves have its subject, and no other.
   claim result.loads.size == min(counts.sum(), shelves.size) and keeps_to(result.loads, counts)
 
   var loads = List<Load>(), overflow = List<Feet>()
-  for index, subject in subjects {
+  for index, books in figures {
     invariant is_in_order(loads) and every load in loads { load.subject < index }
 
     // Each subject that's been poured is all accounted for.
     invariant every i in 0..index {
-      shelved(loads, i) + overflow[i].units == subjects[i].length_after(years).units
+      shelved(loads, i) + overflow[i].units == figures[i].length_after(years).units
     }
 
     invariant loads.size == min(start_of(counts, index), shelves.size) and keeps_to(loads, counts)
     invariant every i in 0..index {
-      overflow[i].units == shortfall(subjects[i], years, offered(shelves, counts, i), limit)
+      overflow[i].units == shortfall(figures[i], years, offered(shelves, counts, i), limit)
     }
 
     start = loads.size
     end = min(start + counts[index], shelves.size)
     (lengths, left_over) =
-      spread(subject.length_after(years), subject.height, shelves[start..end], limit)
+      spread(books.length_after(years), books.height, shelves[start..end], limit)
     add_loads(edit loads, index, lengths)
     overflow.push(left_over)
   }

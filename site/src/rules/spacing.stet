@@ -1,6 +1,6 @@
 // Decides how many shelves each subject gets. First it finds room for today's books, then a shelf
 // for each new subject if the spacing is even, and then it shares out what's left. Lengths here are
-// in hundredths of a foot.
+// in hundredths of a foot, and `figures` has each subject's books of the route's kind.
 import json { Json }
 import ./collection { Figures, Years }
 import ./division {
@@ -46,54 +46,52 @@ type Request { room_before: List<Int>, length: Amount, weight: Amount, promised:
 
 // The number of shelves in each subject's section, including any that it skips.
 pub fn shelf_counts(
-  subjects: [Figures],
+  figures: [Figures],
   shelves: [Shelf],
   limit: FillLimit,
   spacing: Spacing,
 ) -> List<Size> {
   claim never panics
   claim terminates
-  claim result.size == subjects.size
+  claim result.size == figures.size
   claim result.sum() <= shelves.size
 
   // Everything is shelved today, if there's any way to do it.
-  claim if can_hold(subjects, 0, shelves, limit) {
-    every i, subject in subjects {
-      shortfall(subject, 0, offered(shelves, result, i), limit) == 0
-    }
+  claim if can_hold(figures, 0, shelves, limit) {
+    every i, books in figures { shortfall(books, 0, offered(shelves, result, i), limit) == 0 }
   }
 
   // By growth, nothing overflows in a year that any other division would reach, up to a century.
   claim every years in 0..=100 {
-    if spacing == :by_growth and can_hold(subjects, years, shelves, limit) {
-      every i, subject in subjects {
-        shortfall(subject, years, offered(shelves, result, i), limit) == 0
+    if spacing == :by_growth and can_hold(figures, years, shelves, limit) {
+      every i, books in figures {
+        shortfall(books, years, offered(shelves, result, i), limit) == 0
       }
     }
   }
 
-  claim if spacing == :evenly { gives_first_shelves(result, subjects, shelves, limit) }
-  claim boxes_no_book_needlessly(result, subjects, shelves, limit)
+  claim if spacing == :evenly { gives_first_shelves(result, figures, shelves, limit) }
+  claim boxes_no_book_needlessly(result, figures, shelves, limit)
 
-  var requests = subjects.map(subject => request_for(subject, shelves, limit, spacing))
-  proof possible_if_held(requests, subjects, 0, shelves, limit, lengths(requests))
+  var requests = figures.map(books => request_for(books, shelves, limit, spacing))
+  proof possible_if_held(requests, figures, 0, shelves, limit, lengths(requests))
   promise_room_for_today(edit requests)
   spec for_today = requests
-  if spacing == :evenly { promise_first_shelves(edit requests, subjects) }
+  if spacing == :evenly { promise_first_shelves(edit requests, figures) }
   spec before_growth = requests
-  proof years_are_steps(requests, subjects, shelves, limit)
+  proof years_are_steps(requests, figures, shelves, limit)
   promise_room_to_grow(edit requests)
   counts = counts_for(requests)
-  proof promises_are_kept(requests, subjects, shelves, limit, counts)
-  proof boxes_are_needed(for_today, subjects, shelves, limit, counts)
+  proof promises_are_kept(requests, figures, shelves, limit, counts)
+  proof boxes_are_needed(for_today, figures, shelves, limit, counts)
   proof if spacing == :evenly {
-    first_shelves_are_given(before_growth, promises(for_today), subjects, shelves, limit, counts)
+    first_shelves_are_given(before_growth, promises(for_today), figures, shelves, limit, counts)
   }
 
   counts
 }
 
-// Gives each subject the fewest shelves that have the room it was promised. Figures `i` has those
+// Gives each subject the fewest shelves that have the room it was promised. Subject `i` has those
 // from `result[i]` up to `result[i + 1]`.
 fn cuts_for(requests: [Request]) -> List<Int> {
   proved require can_keep_promises(requests)
@@ -127,22 +125,22 @@ fn counts_for(requests: [Request]) -> List<Size> {
   counts
 }
 
-fn request_for(subject: Figures, shelves: [Shelf], limit: FillLimit, spacing: Spacing) -> Request {
-  claim result.is_for(subject, shelves, limit)
-  claim if spacing == :by_growth { result.weight == max(0, subject.growth.units) }
+fn request_for(books: Figures, shelves: [Shelf], limit: FillLimit, spacing: Spacing) -> Request {
+  claim result.is_for(books, shelves, limit)
+  claim if spacing == :by_growth { result.weight == max(0, books.growth.units) }
 
   var room_before: List<Int> = [0], total = 0
   for shelf in shelves {
-    total += shelf.room_for(subject.height, limit).units
+    total += shelf.room_for(books.height, limit).units
     room_before.push(total)
   }
 
   weight = match spacing {
-    :by_growth => max(0, subject.growth.units)
-    :evenly => subject.length.units
+    :by_growth => max(0, books.growth.units)
+    :evenly => books.length.units
   }
 
-  Request { room_before, length: subject.length.units, weight }
+  Request { room_before, length: books.length.units, weight }
 }
 
 fn Request.room_between(self, start: Int, end: Int) -> Int {
@@ -326,20 +324,20 @@ fn Request.low_runs(self) -> List<LowRun> {
 
 // A share by length is nothing to a subject that has no books yet. So each one that's growing is
 // promised the least room there is, which takes one shelf that's tall enough.
-fn promise_first_shelves(edit requests: List<Request>, subjects: [Figures]) {
+fn promise_first_shelves(edit requests: List<Request>, figures: [Figures]) {
   spec today = promises(old requests)
   proved require can_keep_promises(requests) and is_for_today(requests, promises(requests))
-  proved require subjects.size == requests.size
-  proved require every i, request in requests { request.length == subjects[i].length.units }
+  proved require figures.size == requests.size
+  proved require every i, request in requests { request.length == figures[i].length.units }
   claim never panics
   claim are_alike(requests, old requests) and can_keep_promises(requests)
-  claim have_first_shelves(requests, today, subjects, subjects.size)
+  claim have_first_shelves(requests, today, figures, figures.size)
 
-  for i, subject in subjects {
+  for i, books in figures {
     invariant are_alike(requests, old requests) and can_keep_promises(requests)
-    invariant have_first_shelves(requests, today, subjects, i)
+    invariant have_first_shelves(requests, today, figures, i)
 
-    if subject.length == 0 and subject.growth > 0 and can_promise(requests, i, 1) {
+    if books.length == 0 and books.growth > 0 and can_promise(requests, i, 1) {
       promise(edit requests, i, 1)
     }
   }

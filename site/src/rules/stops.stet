@@ -20,18 +20,17 @@ pub data Stretch { subject: Size, bay: Size, from: Size, to: Int, length: Feet =
 
 // The slot is the route's shelf at `at`, with what was poured onto that shelf.
 spec fn Slot.shows(self, forecast: Forecast, loads: [Load], at: Int) -> Bool {
-  subjects = forecast.figures
   forecast.shelves.get(at) == @shelf
     and @capacity == @shelf.capacity(forecast.plan.limit)
     and match @use {
       :spare => at >= loads.size
       :skipped(index) => loads.get(at) is some(load)
         and load.subject == index
-        and subjects.get(index) is some(subject)
-        and subject.height > @shelf.opening
+        and forecast.figures.get(index) is some(books)
+        and books.height > @shelf.opening
       :books(load) => loads.get(at) == load
-        and subjects.get(load.subject) is some(subject)
-        and subject.height <= @shelf.opening
+        and forecast.figures.get(load.subject) is some(books)
+        and books.height <= @shelf.opening
     }
 }
 

@@ -1,20 +1,20 @@
 // The terms and lemmas for the proof of the search.
 part of spacing
 
-spec fn Request.is_for(self, subject: Figures, shelves: [Shelf], limit: FillLimit) -> Bool {
-  @length == subject.length.units
+spec fn Request.is_for(self, books: Figures, shelves: [Shelf], limit: FillLimit) -> Bool {
+  @length == books.length.units
     and @room_before.size == shelves.size + 1
-    and every i, room in @room_before { room == room_on(shelves[..i], subject.height, limit) }
+    and every i, room in @room_before { room == room_on(shelves[..i], books.height, limit) }
 }
 
 spec fn are_for(
   requests: [Request],
-  subjects: [Figures],
+  figures: [Figures],
   shelves: [Shelf],
   limit: FillLimit,
 ) -> Bool {
-  requests.size == subjects.size
-    and every i, request in requests { request.is_for(subjects[i], shelves, limit) }
+  requests.size == figures.size
+    and every i, request in requests { request.is_for(figures[i], shelves, limit) }
 }
 
 // The shelves from `start` up to `end` have this much room for the subject.
@@ -70,36 +70,36 @@ spec fn keeps_promises(counts: [Size], requests: [Request]) -> Bool {
 // The next two lemmas go from the shelves themselves to the requests' running totals, and back.
 proof fn possible_if_held(
   requests: [Request],
-  subjects: [Figures],
+  figures: [Figures],
   years: Years,
   shelves: [Shelf],
   limit: FillLimit,
   wanted: [Int],
 ) {
-  require are_for(requests, subjects, shelves, limit) and wanted.size == subjects.size
-  require every i, subject in subjects {
-    wanted[i] <= max(subject.length, subject.length_after(years)).units
+  require are_for(requests, figures, shelves, limit) and wanted.size == figures.size
+  require every i, books in figures {
+    wanted[i] <= max(books.length, books.length_after(years)).units
   }
 
-  claim if can_hold(subjects, years, shelves, limit) { is_possible(requests, wanted) }
+  claim if can_hold(figures, years, shelves, limit) { is_possible(requests, wanted) }
 }
 
 proof fn promises_are_kept(
   requests: [Request],
-  subjects: [Figures],
+  figures: [Figures],
   shelves: [Shelf],
   limit: FillLimit,
   counts: [Size],
 ) {
-  require are_for(requests, subjects, shelves, limit) and keeps_promises(counts, requests)
+  require are_for(requests, figures, shelves, limit) and keeps_promises(counts, requests)
   claim counts.sum() <= shelves.size by {
     prove if counts.size > 0 {
       start_of(counts, counts.size) < requests[counts.size - 1].room_before.size
     }
   }
 
-  claim every i, subject in subjects {
-    requests[i].promised <= room_on(offered(shelves, counts, i), subject.height, limit)
+  claim every i, books in figures {
+    requests[i].promised <= room_on(offered(shelves, counts, i), books.height, limit)
   }
 }
 
@@ -157,24 +157,24 @@ spec fn have_all_they_can(requests: [Request], count: Int) -> Bool {
 
 proof fn boxes_are_needed(
   requests: [Request],
-  subjects: [Figures],
+  figures: [Figures],
   shelves: [Shelf],
   limit: FillLimit,
   counts: [Size],
 ) {
-  require are_for(requests, subjects, shelves, limit) and counts.size == subjects.size
+  require are_for(requests, figures, shelves, limit) and counts.size == figures.size
   require is_for_today(requests, promises(requests)) and have_all_they_can(requests, requests.size)
   require every i, request in requests {
-    request.promised <= room_of(i, counts, subjects, shelves, limit)
+    request.promised <= room_of(i, counts, figures, shelves, limit)
   }
 
-  claim boxes_no_book_needlessly(counts, subjects, shelves, limit)
+  claim boxes_no_book_needlessly(counts, figures, shelves, limit)
 
   // A division that boxes no more would keep all of today's promises.
   prove every other: Division {
-    if other.boxes_no_more(counts, subjects, shelves, limit) {
+    if other.boxes_no_more(counts, figures, shelves, limit) {
       gives(other, requests, promises(requests))
-        and agree_on_room(requests, other, subjects, shelves, limit)
+        and agree_on_room(requests, other, figures, shelves, limit)
     }
   }
 }
@@ -184,18 +184,16 @@ proof fn boxes_are_needed(
 spec fn have_first_shelves(
   requests: [Request],
   today: [Int],
-  subjects: [Figures],
+  figures: [Figures],
   count: Int,
 ) -> Bool {
-  is_for_today(requests, today)
-    and subjects.size == requests.size
-    and every i, request in requests {
-      if i < count and is_new(subjects[i]) {
-        request.promised == 1 or (request.promised == 0 and is_crowded_out(requests, today, i))
-      } else {
-        request.promised == today[i]
-      }
+  is_for_today(requests, today) and figures.size == requests.size and every i, request in requests {
+    if i < count and is_new(figures[i]) {
+      request.promised == 1 or (request.promised == 0 and is_crowded_out(requests, today, i))
+    } else {
+      request.promised == today[i]
     }
+  }
 }
 
 // Any division that has today's room for all, and a shelf for this subject, breaks a promise to an
@@ -216,23 +214,23 @@ spec fn is_crowded_out(requests: [Request], today: [Int], index: Int) -> Bool {
 proof fn first_shelves_are_given(
   requests: [Request],
   today: [Int],
-  subjects: [Figures],
+  figures: [Figures],
   shelves: [Shelf],
   limit: FillLimit,
   counts: [Size],
 ) {
-  require are_for(requests, subjects, shelves, limit) and counts.size == subjects.size
-  require have_first_shelves(requests, today, subjects, subjects.size)
+  require are_for(requests, figures, shelves, limit) and counts.size == figures.size
+  require have_first_shelves(requests, today, figures, figures.size)
   require every i, request in requests {
-    request.promised <= room_of(i, counts, subjects, shelves, limit)
+    request.promised <= room_of(i, counts, figures, shelves, limit)
   }
 
-  claim gives_first_shelves(counts, subjects, shelves, limit)
+  claim gives_first_shelves(counts, figures, shelves, limit)
 
   // A division that boxes no more would keep all of today's promises.
   prove every other: Division {
-    if other.boxes_no_more(counts, subjects, shelves, limit) {
-      gives(other, requests, today) and agree_on_room(requests, other, subjects, shelves, limit)
+    if other.boxes_no_more(counts, figures, shelves, limit) {
+      gives(other, requests, today) and agree_on_room(requests, other, figures, shelves, limit)
     }
   }
 }
@@ -241,15 +239,15 @@ proof fn first_shelves_are_given(
 spec fn agree_on_room(
   requests: [Request],
   other: Division,
-  subjects: [Figures],
+  figures: [Figures],
   shelves: [Shelf],
   limit: FillLimit,
 ) -> Bool {
-  are_for(requests, subjects, shelves, limit)
-    and other.divides(subjects, shelves)
+  are_for(requests, figures, shelves, limit)
+    and other.divides(figures, shelves)
     and every i, request in requests {
       request.room_before[other.cuts[i + 1]] - request.room_before[other.cuts[i]]
-        == other.room_of(i, subjects, shelves, limit)
+        == other.room_of(i, figures, shelves, limit)
     }
 }
 
@@ -301,37 +299,37 @@ proof fn can_reach_less(
 // By growth, and once today's books all have room, a thousand steps are a year.
 proof fn years_are_steps(
   requests: [Request],
-  subjects: [Figures],
+  figures: [Figures],
   shelves: [Shelf],
   limit: FillLimit,
 ) {
-  require are_for(requests, subjects, shelves, limit)
+  require are_for(requests, figures, shelves, limit)
 
   spec applies = every i, request in requests {
-    request.promised == request.length and request.weight == max(0, subjects[i].growth.units)
+    request.promised == request.length and request.weight == max(0, figures[i].growth.units)
   }
 
   claim every years in 0..=100 {
-    if can_hold(subjects, years, shelves, limit) { can_hold(subjects, 0, shelves, limit) }
+    if can_hold(figures, years, shelves, limit) { can_hold(figures, 0, shelves, limit) }
   }
 
   claim every years in 0..=100 {
-    if applies and can_hold(subjects, years, shelves, limit) {
+    if applies and can_hold(figures, years, shelves, limit) {
       can_reach(requests, promises(requests), years * steps_per_weight)
         and every i, request in requests {
-          subjects[i].length_after(years).units
+          figures[i].length_after(years).units
             <= request.promised + spare(request.weight, years * steps_per_weight)
         }
     }
   } by {
     prove every i, request in requests {
       request.promised + spare(request.weight, years * steps_per_weight)
-        == max(subjects[i].length, subjects[i].length_after(years)).units
+        == max(figures[i].length, figures[i].length_after(years)).units
     }
 
     possible_if_held(
       requests,
-      subjects,
+      figures,
       years,
       shelves,
       limit,
