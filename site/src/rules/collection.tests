@@ -63,3 +63,12 @@ test "a subject that's changed from two forms isn't counted twice" {
   collection.remove(Subject { ..art, length: 20 })
   expect collection.subjects.is_empty()
 }
+
+test "a subject is saved with its regular figures beside its name, and its oversize ones apart" {
+  art = Subject { ..named("700", "Art"), oversize: Figures { length: 2, growth: 0.25, height: 15 } }
+  collection = Collection([named("500", "Science"), art])
+  saved = `[{"call":"500","name":"Science","length":10.00,"growth":1.50,"height":10.0},`
+    + `{"call":"700","name":"Art","length":10.00,"growth":1.50,"height":10.0,`
+    + `"oversize":{"length":2.00,"growth":0.25,"height":15.0}}]`
+  expect json.encode(collection) == saved and json.decode<Collection>(saved) == collection
+}
