@@ -30,8 +30,11 @@ pub fn Figures.length_after(self, years: Years) -> Feet {
   max(0, @length + @growth * years)
 }
 
-// The first three figures are those of the regular books, and `oversize` is in addition to them.
-pub data Subject is Json {
+// The oversize books are in addition to the regular ones.
+pub data Subject { call: CallNumber, name: Name, regular: Figures, oversize: Figures? = none }
+
+// A saved subject has its regular figures beside its name.
+pub data SavedSubject is Json {
   call: CallNumber,
   name: Name,
   length: Length,
@@ -40,26 +43,42 @@ pub data Subject is Json {
   oversize: Figures? = none,
 }
 
+pub Subject is StandIn {
+  fn stand_in(self) -> SavedSubject {
+    Figures { length, growth, height } = @regular
+    SavedSubject { call: @call, name: @name, length, growth, height, oversize: @oversize }
+  }
+
+  fn from_stand_in(take saved: SavedSubject) -> Subject? {
+    SavedSubject { call, name, length, growth, height, oversize } = take saved
+    Subject { call, name, regular: Figures { length, growth, height }, oversize }
+  }
+}
+
 // With no length and no growth, the height decides nothing.
 const no_books = Figures { length: 0, growth: 0, height: 1 }
 
 pub fn Subject.figures(self, kind: Kind) -> Figures {
   claim if kind == :regular {
-    (result.length, result.growth, result.height) == (@length, @growth, @height)
+    result == @regular
   } else {
     result == @oversize or (@oversize is none and result.length == 0 and result.growth == 0)
   }
 
   match kind {
-    :regular => Figures { length: @length, growth: @growth, height: @height }
+    :regular => @regular
     :oversize => @oversize else no_books
   }
 }
 
+// These two count the books of both kinds.
+pub fn Subject.total_length(self) -> Feet { Kind.all.sum(kind => @figures(kind).length) }
+pub fn Subject.total_growth(self) -> Feet { Kind.all.sum(kind => @figures(kind).growth) }
+
 // Whether the subject is listed among the sections of this kind.
 pub fn Subject.is_listed_as(self, kind: Kind) -> Bool {
   match kind {
-    :regular => @oversize is none or @length != 0 or @growth != 0
+    :regular => @oversize is none or @regular.length != 0 or @regular.growth != 0
     :oversize => @oversize is not none
   }
 }
@@ -147,9 +166,7 @@ pub fn Collection.figures(self, kind: Kind) -> List<Figures> {
 
 pub fn Collection.has_oversize(self) -> Bool { @subjects.any(it => it.oversize is not none) }
 
-pub fn Collection.growth(self) -> Feet {
-  @subjects.sum(it => it.figures(:regular).growth + it.figures(:oversize).growth)
-}
+pub fn Collection.growth(self) -> Feet { @subjects.sum(it => it.total_growth()) }
 
 // The length of all the books, of both kinds.
 pub fn Collection.length_after(self, years: Years) -> Feet {

@@ -1,5 +1,5 @@
 fn named(call: CallNumber, name: Name) -> Subject {
-  Subject { call, name, length: 10, growth: 1.5, height: 10 }
+  Subject { call, name, regular: Figures { length: 10, growth: 1.5, height: 10 } }
 }
 
 fn names(collection: Collection) -> List<Text> { collection.subjects.map(it => "{it.name}") }
@@ -24,7 +24,8 @@ test "long numbers, with prime marks or without, are filed by their value" {
 }
 
 test "a subject grows by the same length each year, and can't shrink below nothing" {
-  weeded = Subject { ..named("030", "Encyclopedias"), growth: -4 }
+  var weeded = named("030", "Encyclopedias")
+  weeded.regular.growth = -4
   collection = Collection([named("500", "Science"), weeded])
   expect collection.length_after(2) == 15
   expect collection.length_after(3) == 14.5
@@ -55,12 +56,15 @@ test "a saved collection is read and filed with prime marks, dotted letters or a
 
 test "a subject that's changed from two forms isn't counted twice" {
   art = named("700", "Art")
+  var (longer, longest) = (copy art, copy art)
+  longer.regular.length = 20
+  longest.regular.length = 30
   var collection = Collection([art])
-  collection.put(Subject { ..art, length: 20 }, replacing: art)
-  expect collection.put(Subject { ..art, length: 30 }, replacing: art) fails Outdated {}
+  collection.put(longer, replacing: art)
+  expect collection.put(longest, replacing: art) fails Outdated {}
   expect collection.remove(art) fails Outdated {}
   expect collection.length_after(0) == 20
-  collection.remove(Subject { ..art, length: 20 })
+  collection.remove(longer)
   expect collection.subjects.is_empty()
 }
 

@@ -21,7 +21,7 @@ pub fn subject(
   growth: Growth = 0,
   height: Height = 10,
 ) -> Subject {
-  Subject { call, name: "Class {call}", length, growth, height }
+  Subject { call, name: "Class {call}", regular: Figures { length, growth, height } }
 }
 
 pub fn figures(length: Length, growth: Growth = 0, height: Height = 10) -> Figures {
@@ -51,10 +51,10 @@ pub fn small_plan() -> Plan {
   floor.put(2, Bookcase { ..plain_case(2, [15, 11]), x: 16, y: 6 })
   floor.set_route([front(1), back(1), front(2)], :regular)
   collection = Collection([
-    Subject { call: "700-799", name: "Art", length: 4, growth: 0.4, height: 14 },
-    Subject { call: "500-599", name: "Science", length: 5, growth: 1, height: 10 },
-    Subject { call: "900-999", name: "History", length: 2, growth: -0.5, height: 9 },
-    Subject { call: "641", name: "Cooking", length: 3, growth: 1.5, height: 11 },
+    Subject { call: "700-799", name: "Art", regular: figures(4, growth: 0.4, height: 14) },
+    Subject { call: "500-599", name: "Science", regular: figures(5, growth: 1, height: 10) },
+    Subject { call: "900-999", name: "History", regular: figures(2, growth: -0.5, height: 9) },
+    Subject { call: "641", name: "Cooking", regular: figures(3, growth: 1.5, height: 11) },
   ])
 
   Plan { name: "Branch", year: 2030, limit: 80, collection, floor }
@@ -71,8 +71,8 @@ pub fn wall_case_plan(subjects: [Subject]) -> Plan {
 // Both subjects run out in 2038.
 pub fn third_floor(law: Length = 20) -> Plan {
   subjects = [
-    Subject { call: "100", name: "Philosophy", length: 30, growth: 1, height: 10 },
-    Subject { call: "340", name: "Law", length: law, growth: 1, height: 10 },
+    Subject { call: "100", name: "Philosophy", regular: figures(30, growth: 1, height: 10) },
+    Subject { call: "340", name: "Law", regular: figures(law, growth: 1, height: 10) },
   ]
   Plan { ..wall_case_plan(subjects), name: "Third floor" }
 }
@@ -83,8 +83,18 @@ pub fn art_and_science(
   art: Figures = figures(6, growth: 1, height: 15),
 ) -> Plan {
   var plan = wall_case_plan([
-    Subject { call: "500", name: "Science", length: 30, growth: 1, height: 10, oversize: science },
-    Subject { call: "700", name: "Art", length: 20, growth: 1, height: 10, oversize: art },
+    Subject {
+      call: "500",
+      name: "Science",
+      regular: figures(30, growth: 1, height: 10),
+      oversize: science,
+    },
+    Subject {
+      call: "700",
+      name: "Art",
+      regular: figures(20, growth: 1, height: 10),
+      oversize: art,
+    },
   ])
   plan.floor.put(2, Bookcase { ..plain_case(2, [16; 3]), x: 20, y: 6 })
   plan.floor.visit(front(2), :oversize)
@@ -103,15 +113,17 @@ pub fn split_sample() -> Plan {
   (science, art) = (copy plan.collection.subjects[5], copy plan.collection.subjects[8])
   plan.floor.visit(back(8), :oversize)
   plan.collection.put(
-    Subject { ..science, length: 62, growth: 2.5, oversize: figures(2, growth: 0.1, height: 13) },
+    Subject {
+      ..science,
+      regular: figures(62, growth: 2.5, height: 11),
+      oversize: figures(2, growth: 0.1, height: 13),
+    },
     replacing: science,
   )
   plan.collection.put(
     Subject {
       ..art,
-      length: 100,
-      growth: 3,
-      height: 11,
+      regular: figures(100, growth: 3, height: 11),
       oversize: figures(12, growth: 0.4, height: 14.5),
     },
     replacing: art,
@@ -173,7 +185,7 @@ pub fn scrambled_two_routes(seed: u32) -> Plan {
 
     match draw.below(4) {
       0 => it
-      1 => Subject { ..it, length: 0, growth: 0, oversize }
+      1 => Subject { ..it, regular: Figures { ..it.regular, length: 0, growth: 0 }, oversize }
       else => Subject { ..it, oversize }
     }
   }))
@@ -232,10 +244,10 @@ pub fn with_oversize(take plan: Plan) -> Plan {
   split.floor.set_route(tall, :oversize)
   split.collection = Collection(plan.collection.subjects.map(it => Subject {
     ..it,
-    height: 10,
+    regular: Figures { ..it.regular, height: 10 },
     oversize: figures(
-      Feet.units(it.length.units / 20),
-      growth: Feet.units(it.growth.units / 20),
+      Feet.units(it.regular.length.units / 20),
+      growth: Feet.units(it.regular.growth.units / 20),
       height: 14,
     ),
   }))

@@ -51,8 +51,8 @@ test "a subject that has only oversize books is listed only as oversize" {
 
 test "a subject keeps its regular section if that has a length or a growth, or is its only one" {
   kept = each(
-    Subject { ..atlases, length: 0.01 },
-    Subject { ..atlases, growth: 0.01 },
+    Subject { ..atlases, regular: figures(0.01) },
+    Subject { ..atlases, regular: figures(0, growth: 0.01) },
     Subject { ..atlases, oversize: none },
   )
   plan = Plan { ..art_and_science(), collection: Collection([kept]) }
@@ -87,15 +87,10 @@ fn alone(plan: Plan, kind: Kind) -> Plan {
   var floor = copy plan.floor
   floor.set_route(plan.floor.route_for(kind), :regular)
   subjects = plan.collection.subjects.filter_map(it => match kind {
-    :regular if it.oversize is not none and it.length == 0 and it.growth == 0 => none
+    :regular if it.oversize is not none and it.regular.length == 0 and it.regular.growth == 0 =>
+      none
     :regular => Subject { ..it, oversize: none }
-    :oversize => it.oversize.map(tall => Subject {
-      call: it.call,
-      name: it.name,
-      length: tall.length,
-      growth: tall.growth,
-      height: tall.height,
-    })
+    :oversize => it.oversize.map(tall => Subject { call: it.call, name: it.name, regular: tall })
   })
 
   Plan { ..plan, floor, collection: Collection(subjects) }
@@ -137,10 +132,9 @@ test "changing a subject's figures of one kind moves no book of the other, even 
   }))
 
   original = plan.collection.subjects[which % 6]
-  Figures { length, growth, height } = entered
   for (untouched, changed) in [
     (Kind.regular, Subject { ..original, oversize: if is_cleared { none } else { entered } }),
-    (Kind.oversize, Subject { ..original, length, growth, height }),
+    (Kind.oversize, Subject { ..original, regular: entered }),
   ] {
     var after = copy plan
     after.collection.put(changed, replacing: original)

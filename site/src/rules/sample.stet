@@ -1,25 +1,30 @@
 // The plan that a first visit shows.
 import ./bookcase { Bays, Bookcase, Coordinate, Openings }
-import ./collection { Collection, Subject }
+import ./call_number { CallNumber }
+import ./collection { Collection, Figures, Name, Subject }
 import ./floor { Floor, Room }
 import ./plan { Plan, Year }
 
 const subjects = [
-  Subject { call: "000–099", name: "Computing", length: 38, growth: 4.5, height: 10 },
-  Subject { call: "100–199", name: "Philosophy", length: 48, growth: 1.2, height: 9.5 },
-  Subject { call: "200–299", name: "Religion", length: 52, growth: -0.5, height: 9.5 },
-  Subject { call: "300–399", name: "Social sciences", length: 118, growth: 5.5, height: 10 },
-  Subject { call: "400–499", name: "Languages", length: 26, growth: 1.4, height: 10 },
-  Subject { call: "500–599", name: "Science", length: 64, growth: 2.6, height: 11 },
-  Subject { call: "600–639", name: "Medicine", length: 58, growth: 2.4, height: 10.5 },
-  Subject { call: "640–699", name: "Cooking", length: 46, growth: 3.8, height: 11 },
-  Subject { call: "700–779", name: "Art", length: 112, growth: 3.4, height: 14.5 },
-  Subject { call: "780–799", name: "Music and sport", length: 34, growth: 1.2, height: 11 },
-  Subject { call: "800–899", name: "Literature", length: 96, growth: 2, height: 9 },
-  Subject { call: "900–911", name: "World history", length: 24, growth: 0.8, height: 10 },
-  Subject { call: "912", name: "Atlases", length: 17, growth: 0.5, height: 19 },
-  Subject { call: "913–999", name: "Travel and history", length: 62, growth: 2.2, height: 10 },
+  subject("000–099", "Computing", Figures { length: 38, growth: 4.5, height: 10 }),
+  subject("100–199", "Philosophy", Figures { length: 48, growth: 1.2, height: 9.5 }),
+  subject("200–299", "Religion", Figures { length: 52, growth: -0.5, height: 9.5 }),
+  subject("300–399", "Social sciences", Figures { length: 118, growth: 5.5, height: 10 }),
+  subject("400–499", "Languages", Figures { length: 26, growth: 1.4, height: 10 }),
+  subject("500–599", "Science", Figures { length: 64, growth: 2.6, height: 11 }),
+  subject("600–639", "Medicine", Figures { length: 58, growth: 2.4, height: 10.5 }),
+  subject("640–699", "Cooking", Figures { length: 46, growth: 3.8, height: 11 }),
+  subject("700–779", "Art", Figures { length: 112, growth: 3.4, height: 14.5 }),
+  subject("780–799", "Music and sport", Figures { length: 34, growth: 1.2, height: 11 }),
+  subject("800–899", "Literature", Figures { length: 96, growth: 2, height: 9 }),
+  subject("900–911", "World history", Figures { length: 24, growth: 0.8, height: 10 }),
+  subject("912", "Atlases", Figures { length: 17, growth: 0.5, height: 19 }),
+  subject("913–999", "Travel and history", Figures { length: 62, growth: 2.2, height: 10 }),
 ]
+
+fn subject(call: CallNumber, name: Name, regular: Figures) -> Subject {
+  Subject { call, name, regular }
+}
 
 const standard: Openings = [11, 11, 11, 11, 11, 12]
 const tall: Openings = [12, 15, 15, 15, 15]

@@ -8,7 +8,7 @@ test "the sample fits today, and lasts longer when it's spaced by growth" {
 
 test "the sample's first three subjects overflow by themselves, if they're too tall for their place" {
   var subjects = copy plan(2027).collection.subjects
-  for i in 0..3 { subjects[i].height = 14 }
+  for i in 0..3 { subjects[i].regular.height = 14 }
   forecast = Forecast(Plan { ..plan(2027), collection: Collection(subjects) }, :regular)
   expect forecast.shelving_after(0).overflow[..3] == [38, 48, 52]
   expect forecast.shelving_after(0).overflow.sum() == 138

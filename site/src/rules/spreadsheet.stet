@@ -143,13 +143,10 @@ fn subject_of(cells: [Text], oversize_columns: [Int?], decimal_mark: Str, line: 
   if fault_in(call) is some(problem) { fail Unreadable { line, problem } }
   call_number = CallNumber.of(call) else fail Unreadable { line, problem: "it has no call number" }
   title = Name.of(name) else fail Unreadable { line, problem: "it has no name" }
-  regular = figures_of(length, growth, height, decimal_mark, line)
   Subject {
     call: call_number,
     name: title,
-    length: regular.length,
-    growth: regular.growth,
-    height: regular.height,
+    regular: figures_of(length, growth, height, decimal_mark, line),
     oversize: oversize_in(cells, oversize_columns, decimal_mark, line),
   }
 }
@@ -215,9 +212,9 @@ pub fn write_forecast(outlook: Outlook) -> Text {
     var row: List<Text> = [
       visible(subject.call),
       on_one_line(subject.name),
-      "{subject.length}",
-      "{subject.growth}",
-      "{subject.height}",
+      "{section.figures.length}",
+      "{section.figures.growth}",
+      "{section.figures.height}",
       regular.location(section),
       "{section.usable.size}",
       "{section.skipped}",

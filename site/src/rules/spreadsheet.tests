@@ -10,7 +10,12 @@ fn read_subjects(text: Str, decimal_mark: Str = ".") -> List<Subject> {
 }
 
 test "rows are read with tabs or commas, and with or without headings" {
-  law = Subject { call: "K", name: "Law, general", length: 1200.5, growth: -2, height: 11 }
+  law = Subject {
+    call: "K",
+    name: "Law, general",
+    regular: figures(1200.5, growth: -2, height: 11),
+  }
+
   expect read_subjects("K\tLaw, general\t1,200.5\t-2\t11\n\t\t\n") == [law]
   expect read_subjects(
     "Call,Name,Feet in 2027,Growth,Height\r\nK,\"Law, general\", 1200.5, -2, 11\r\n"
@@ -55,7 +60,7 @@ test "a call number that would be misfiled or mislabeled is refused" {
 
 test "a name may have an inch mark, and quotes may come after a space" {
   expect read_subjects("780\t12\" records\t5\t1\t13")[0].name == "12\" records"
-  expect read_subjects(`500-599, Science, "1,200", 2.6, 11`)[0].length == 1200
+  expect read_subjects(`500-599, Science, "1,200", 2.6, 11`)[0].regular.length == 1200
 }
 
 test "the forecast's sheet reads back as the same subjects" {
@@ -63,9 +68,7 @@ test "the forecast's sheet reads back as the same subjects" {
   plan.collection.put(Subject {
     call: "020",
     name: "=\"Libraries\", etc",
-    length: 1,
-    growth: -1,
-    height: 9,
+    regular: figures(1, growth: -1, height: 9),
   })
 
   expect read_subjects(write_forecast(Outlook(plan))) == plan.collection.subjects
@@ -99,13 +102,11 @@ const law_and_music = """
 
 test "oversize figures are found by their headings, and three blank cells mean none" {
   expect read_subjects(law_and_music) == [
-    Subject { call: "340", name: "Law", length: 20, growth: 1, height: 10 },
+    Subject { call: "340", name: "Law", regular: figures(20, growth: 1, height: 10) },
     Subject {
       call: "780",
       name: "Music",
-      length: 8,
-      growth: 0.5,
-      height: 11,
+      regular: figures(8, growth: 0.5, height: 11),
       oversize: figures(1.5, growth: 0.1, height: 14),
     },
   ]
@@ -165,10 +166,7 @@ test "a sheet with oversize books reads back as the same subjects" (
 ) {
   subjects = List.filled_by(3, i => {
     (regular, oversize) = drawn[i]
-    Subject {
-      ..subject("{i}00-{i}99", regular.length, growth: regular.growth, height: regular.height),
-      oversize,
-    }
+    Subject { call: "{i}00-{i}99", name: "Class {i}00-{i}99", regular, oversize }
   })
 
   plan = Plan { ..art_and_science(), collection: Collection(subjects + [atlases]) }
@@ -178,11 +176,11 @@ test "a sheet with oversize books reads back as the same subjects" (
 test "a height's unit goes with the figure, and not with its column's heading" {
   heading = each("Tallest in cm", "cm", "Tallest in inches")
   text = "Call,Subject,Feet,Growth,{heading}\n340,Law,20,1,23\n780,Music,8,0.5,23 cm"
-  expect read_subjects(text).map(it => "{it.height}") == ["23.0", "9.1"]
+  expect read_subjects(text).map(it => "{it.regular.height}") == ["23.0", "9.1"]
 }
 
 test "a first row whose height is in centimeters isn't dropped as headings" {
-  expect read_subjects("K\tLaw\t1\t1\t23 cm")[0].height == 9.1
+  expect read_subjects("K\tLaw\t1\t1\t23 cm")[0].regular.height == 9.1
   expect read_subjects("K\tLaw\t1\t1\tcm") fails Unreadable { line: 1, .. }
 }
 
@@ -202,15 +200,18 @@ fn subject_from(drawn: DrawnRow) -> Subject {
   Subject {
     call: if drawn.kind % 2 == 0 { "K" } else { "340-349" },
     name: names[Int(drawn.kind / 2) % names.size],
-    length: Feet.units(100 * Int(drawn.length % 5000)),
-    growth: Feet.units(25 * Int(drawn.growth % 8000)),
-    height: Inches.units(80 + Int(drawn.height)),
+    regular: Figures {
+      length: Feet.units(100 * Int(drawn.length % 5000)),
+      growth: Feet.units(25 * Int(drawn.growth % 8000)),
+      height: Inches.units(80 + Int(drawn.height)),
+    },
   }
 }
 
 fn typed(drawn: DrawnRow, separator: Str, is_quoted: Bool) -> Text {
   it = subject_from(drawn)
-  figures = ["{it.length}".with_commas(), "{it.growth}".with_commas(), "{it.height}"]
+  Figures { length, growth, height } = it.regular
+  figures = ["{length}".with_commas(), "{growth}".with_commas(), "{height}"]
   cells: List<Text> = ["{it.call}", "{it.name}"]
     + figures.map(figure => if drawn.is_measured { figure } else { "TBD" })
   cells.map(cell => if is_quoted and cell.has(',') { "\"{cell}\"" } else { cell }).join(separator)
@@ -254,8 +255,8 @@ fn numbered_row(n: Int, words: [Text], separator: Str) -> Text {
 }
 
 fn call_and_figures(it: Subject) -> Text {
-  tall = it.figures(:oversize)
-  "{it.call} {it.length} {it.growth} {it.height} {tall.length} {tall.growth} {tall.height}"
+  (regular, tall) = (it.regular, it.figures(:oversize))
+  "{it.call} {regular.length} {regular.growth} {regular.height} {tall.length} {tall.growth} {tall.height}"
 }
 
 test "wherever quotation marks fall, every row keeps its own figures, or the first unclear one is refused" {
@@ -416,12 +417,7 @@ test "the forecast's sheet reads back in any language, whatever the form has tak
   tall: Figures,
 ) {
   if visible(name).is_blank() { return }
-  entered = Subject {
-    ..subject("1.200", regular.length, growth: regular.growth, height: regular.height),
-    name,
-    oversize: tall,
-  }
-
+  entered = Subject { call: "1.200", name, regular, oversize: tall }
   sheet = write_forecast(Outlook(Plan { ..art_and_science(), collection: Collection([entered]) }))
   [read] = read_subjects(sheet, decimal_mark: each(".", ",")) else panic("there's one row")
   expect call_and_figures(read) == call_and_figures(entered)

@@ -188,9 +188,9 @@ test "with two routes, what's said of the other spacing is what switching to it 
   regular: DrawnSubjects,
   oversize: DrawnSubjects,
 ) {
-  var subjects = regular.map(it => Subject { ..subject_from(it), height: 10 })
+  var subjects = regular.map(it => subject_from(DrawnSubject { ..it, is_tall: false }))
   for i in 0..min(regular.size, oversize.size) {
-    subjects[i].oversize = subject_from(oversize[i]).figures(:regular)
+    subjects[i].oversize = subject_from(oversize[i]).regular
   }
 
   expect_true_advice(Plan { ..art_and_science(), collection: Collection(subjects) })

@@ -2,7 +2,7 @@
 // what was entered, and none of the forecast's code.
 import test_tabs { BrowserTab, css, role }
 import ../rules/collection { Figures }
-import ../rules/fixtures { figures, scrambled_plan, scrambled_two_routes }
+import ../rules/fixtures { scrambled_plan, scrambled_two_routes }
 import ../rules/floor { Face }
 import ../rules/plan { Plan }
 import ../rules/units { Feet, Height }
@@ -34,11 +34,10 @@ fn entered_in(plan: Plan) -> List<Entered> {
         figures: tall,
       })
 
-      if it.length == 0 and it.growth == 0 { continue }
+      if it.regular.length == 0 and it.regular.growth == 0 { continue }
     }
 
-    own = figures(it.length, growth: it.growth, height: it.height)
-    regular.push(Entered { name: it.name, call: it.call, is_oversize: false, figures: own })
+    regular.push(Entered { name: it.name, call: it.call, is_oversize: false, figures: it.regular })
   }
 
   regular + oversize

@@ -99,7 +99,7 @@ fn add_math(tab: BrowserTab, plan: Plan, call: CallNumber, way: Str) {
     }
     else => {
       // It's saved last, so that it has to be filed as the plan is read.
-      math = json.encode(Subject { call, name: "Math", length: 1, growth: 0, height: 9 })
+      math = json.encode(Subject { call, name: "Math", regular: figures(1, height: 9) })
       comma = if plan.collection.subjects.is_empty() { "" } else { "," }
       store_text(tab, json.encode(plan).replace(`],"floor"`, "{comma}{math}],\"floor\""))
       tab.reload()

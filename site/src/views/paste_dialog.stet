@@ -14,7 +14,7 @@ fn reading_of(text: Str) -> Reading {
     return Reading { report: "Line {e.line}: {e.problem}.", is_faulty: true }
   }
 
-  length = sheet.subjects.sum(it => it.length + it.figures(:oversize).length)
+  length = sheet.subjects.sum(it => it.total_length())
   Reading {
     report: "{sheet.subjects.size.with_noun("subject", "subjects")}, {show_feet(length)} in all.",
     sheet,

@@ -39,9 +39,9 @@ pub view SubjectDialog() {
 view SubjectForm(original: Subject?) {
   var call = VisibleCall.of(original?.call else "")
   var name = VisibleName.of(original?.name else "")
-  var length: Length? = original?.length
-  var growth: Growth? = original?.growth
-  var height = (original?.height else 10).text()
+  var length: Length? = original?.regular.length
+  var growth: Growth? = original?.regular.growth
+  var height = (original?.regular.height else 10).text()
   var oversize_length: Length? = original?.oversize?.length
   var oversize_growth: Growth? = original?.oversize?.growth
   var oversize_height = original?.oversize?.height.text() else ""
@@ -52,9 +52,7 @@ view SubjectForm(original: Subject?) {
     Subject {
       call: try call_in(try @call),
       name: try Name.of((try @name).trim()),
-      length: try @length,
-      growth: try @growth,
-      height: try height_in(@height),
+      regular: Figures { length: try @length, growth: try @growth, height: try height_in(@height) },
       oversize: entered_oversize(),
     }
   }
