@@ -6,12 +6,6 @@ import ./visible { visible }
 
 part proofs/call_number
 
-// Where a subject begins, as in "500", or its whole range, as in "500-599". Saved plans are held to
-// this, so it can't be made stricter. What's entered is checked by `fault_in` too.
-pub type CallNumber = Text
-  where not it.replace("–", "-").cut('-').0.trim().is_empty(),
-    "Enter a call number, such as 500, 500-599 or QA76."
-
 // What a call number is filed by, with the part that counts most first. `whole` is the count of its
 // digits and then the digits, so that QA9 comes before QA76 however long the number is. The digits
 // of `fraction` and `cutter` are decimals, which sort as text does.

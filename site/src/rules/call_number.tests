@@ -62,10 +62,6 @@ test "any other end is read as it's written" {
   expect last_of("{start}-{end}") == end
 }
 
-test "a call number has to begin with something" {
-  expect CallNumber.of(each("", "  ", "-599")) is none
-}
-
 test "any text is filed where its range begins" (text: Text) {
   expect filing_key(text) == filing_key(first_of(text))
 }

@@ -1,3 +1,6 @@
+import json
+import ./subject { CallNumber, Name }
+
 fn named(call: CallNumber, name: Name) -> Subject {
   Subject { call, name, regular: Figures { length: 10, growth: 1.5, height: 10 } }
 }

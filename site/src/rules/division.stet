@@ -1,8 +1,8 @@
 // Every way in which the shelves could be divided. Only claims use this, to say that the page finds
 // one that works whenever there is one.
-import ./collection { Figures, Years }
 import ./pour { Load, fits, is_in_order, offered, shelved }
 import ./shelves { FillLimit, Shelf, room_on }
+import ./subject { Figures, Years }
 import ./units { Height }
 
 // A way to divide the shelves, in which subject `i` has those from `cuts[i]` up to `cuts[i + 1]`.
@@ -23,12 +23,7 @@ pub spec fn Division.holds(
   }
 }
 
-pub spec fn can_hold(
-  figures: [Figures],
-  years: Years,
-  shelves: [Shelf],
-  limit: FillLimit,
-) -> Bool {
+pub spec fn can_hold(figures: [Figures], years: Years, shelves: [Shelf], limit: FillLimit) -> Bool {
   any division: Division { division.holds(figures, years, shelves, limit) }
 }
 

@@ -1,12 +1,12 @@
 // Short ways to write what the tests need.
 import random
 import ./bookcase { Bays, Bookcase, Openings }
-import ./call_number { CallNumber }
-import ./collection { Collection, Figures, Growth, Length, Subject }
+import ./collection { Collection }
 import ./floor { Face, Floor, Room }
 import ./plan { Plan }
 import ./sample
 import ./shelves { Shelf }
+import ./subject { CallNumber, Figures, Growth, Length, Subject }
 import ./units { Feet, Height, Inches }
 
 pub fn front(number: Int) -> Face { Face { number, side: :front } }
@@ -15,7 +15,7 @@ pub fn back(number: Int) -> Face { Face { number, side: :back } }
 // One side of three-foot bays, in the room's corner.
 pub fn plain_case(bays: Bays, openings: Openings) -> Bookcase { Bookcase { bays, openings } }
 
-pub fn subject(
+pub fn subject_at(
   call: CallNumber,
   length: Length,
   growth: Growth = 0,
@@ -102,7 +102,7 @@ pub fn art_and_science(
 }
 
 pub const atlases = Subject {
-  ..subject("912", 0),
+  ..subject_at("912", 0),
   name: "Atlases",
   oversize: figures(2, height: 16),
 }
@@ -151,7 +151,7 @@ pub fn scrambled_plan(seed: u32) -> Plan {
   draw.shuffle(edit faces)
   floor.set_route(faces[1..], :regular)
   subjects = [500, 100, 600, 300, 200, 400].map(
-    call => subject(
+    call => subject_at(
       "{call}",
       Feet.units(draw.below(2500)),
       growth: Feet.units(draw.below(150) - 30),
@@ -212,7 +212,7 @@ pub fn large_plan() -> Plan {
   floor.set_route(floor.faces(), :regular)
   subjects = List.filled_by(
     100,
-    i => subject(
+    i => subject_at(
       (i * 10).zero_pad(3),
       140,
       growth: Feet.units(100 * (i % 9)),
@@ -227,7 +227,7 @@ pub fn finely_divided_plan(count: Int) -> Plan {
   var draw = random.new(1)
   subjects = List.filled_by(
     count,
-    i => subject(
+    i => subject_at(
       "{i}",
       Feet.units(draw.below(2_800_000 / count)),
       growth: Feet.units(draw.below(80_000 / count)),

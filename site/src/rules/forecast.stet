@@ -1,7 +1,6 @@
 // What follows from a plan along one of its routes: each subject's section of the shelves, and when
 // it runs out of room.
 import ./call_number { filing_key }
-import ./collection { Figures, Subject, Years }
 import ./division {
   Division, boxes_no_book_needlessly, can_hold, division_of, gives_first_shelves,
   shelves_everything,
@@ -12,6 +11,7 @@ import ./plan { Plan }
 import ./pour { Load, Shelving, fits, load_is_in_section, offered, shelved, start_of }
 import ./shelves { Shelf, along_route, comes_before, is_on, room_on }
 import ./spacing { shelf_counts }
+import ./subject { Figures, Subject, Years }
 import ./units { Feet }
 
 // The shelves that are set aside for one subject's books of one kind, whose `figures` these are.

@@ -1,9 +1,10 @@
 import ./bookcase { BayWidth, Bookcase }
-import ./collection { Collection, Growth, Length }
-import ./fixtures { figures, finely_divided_plan, small_plan, subject, wall_case_plan }
+import ./collection { Collection }
+import ./fixtures { figures, finely_divided_plan, small_plan, subject_at, wall_case_plan }
 import ./floor { Floor, Room }
 import ./shelves { FillLimit }
 import ./spacing { Spacing }
+import ./subject { Growth, Length }
 import ./units { Height, Inches }
 
 test "each section has its shelves, its room and its year" {
@@ -37,8 +38,10 @@ test "with no route, everything overflows at once" {
 
 // The shelves and the year of Philosophy, and then of Comics, which has no books yet.
 fn with_comics(spacing: Spacing, philosophy: Length, growth: Growth = 1) -> List<(Int, Text)> {
-  plan =
-    wall_case_plan([subject("100", philosophy, growth: 1), subject("741.5", 0, growth: growth)])
+  plan = wall_case_plan([
+    subject_at("100", philosophy, growth: 1),
+    subject_at("741.5", 0, growth: growth),
+  ])
   Forecast(Plan { ..plan, spacing }, :regular).sections
     .map(it => (it.usable.size, year_or_never(it.runs_out)))
 }
@@ -82,7 +85,7 @@ fn plan_from(drawn: DrawnPlan) -> Plan {
 
   floor.set_route(floor.faces(), :regular)
   subjects = drawn.subjects.map(
-    it => subject(
+    it => subject_at(
       "{it.call}",
       Feet.units(7 * Int(it.length)),
       growth: Feet.units(it.growth),

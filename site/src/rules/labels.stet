@@ -1,10 +1,10 @@
 // What goes on the sign at the end of each side of a bookcase.
 import ./call_number { filing_key, first_of, last_of }
-import ./collection { Years }
 import ./floor { Face }
 import ./forecast { Forecast, Section }
 import ./kind { Kind }
 import ./outlook { Outlook }
+import ./subject { Years }
 
 // One section on a label, with the nearest faces before and after this one that also have it.
 pub data Entry { section: Section, comes_from: Face?, goes_on_to: Face? }

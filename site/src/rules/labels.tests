@@ -1,18 +1,18 @@
 import unicode
 import ./bookcase { Bookcase }
-import ./call_number { CallNumber }
 import ./collection { Collection }
 import ./fixtures {
-  art_and_science, atlases, back, figures, front, plain_case, small_plan, split_sample, subject,
+  art_and_science, atlases, back, figures, front, plain_case, small_plan, split_sample, subject_at,
   wall_case_plan,
 }
 import ./plan { Plan }
 import ./sample
 import ./spreadsheet { read_sheet }
+import ./subject { CallNumber }
 
 // The range on the label of a wall case that has these subjects.
 fn label_for(calls: [CallNumber]) -> Text {
-  plan = wall_case_plan(calls.map(call => subject(call, 5, growth: 0.5)))
+  plan = wall_case_plan(calls.map(call => subject_at(call, 5, growth: 0.5)))
   labels_of(Forecast(plan, :regular))[0].range
 }
 
@@ -43,14 +43,14 @@ test "a label sends readers past a face that the subject skips" {
   tall.openings = [20]
   plan.floor.put(1, tall)
   plan.floor.set_route([front(1), front(2), back(1)], :regular)
-  plan.collection = Collection([subject("912", 9, height: 18)])
+  plan.collection = Collection([subject_at("912", 9, height: 18)])
   labels = labels_of(Forecast(plan, :regular))
   expect labels.map(it => "{it.face.name()}: {it.entries[0].directions()}")
     == ["1A: on to 1B", "1B: from 1A"]
 }
 
 test "a label sends readers to the nearest sides of a long subject, and not to its ends" {
-  var plan = wall_case_plan([subject("800", 340)])
+  var plan = wall_case_plan([subject_at("800", 340)])
   for number in 2..=5 {
     plan.floor.put(number, Bookcase { ..plain_case(4, [11; 7]), y: 4 * number })
   }

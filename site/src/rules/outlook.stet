@@ -1,9 +1,10 @@
 // The forecasts for the two routes, taken together.
-import ./collection { Collection, Years }
+import ./collection { Collection }
 import ./forecast { Forecast, Section }
 import ./kind { Both, Kind, both }
 import ./plan { Plan }
 import ./pour { Shelving }
+import ./subject { Years }
 import ./units { Feet }
 
 pub type Outlook { forecasts: Both<Forecast> }

@@ -1,9 +1,10 @@
-import ./collection { Collection, Figures, Subject }
+import ./collection { Collection }
 import ./fixtures {
   art_and_science, atlases, figures, finely_divided_plan, front, with_oversize,
   scrambled_two_routes, split_sample,
 }
 import ./forecast { year_or_never }
+import ./subject { Figures, Subject }
 
 // Each section's name, shelves and year.
 fn listed(plan: Plan) -> List<Text> {

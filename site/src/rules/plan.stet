@@ -1,10 +1,11 @@
 // Everything that the librarian enters. This is what's saved, and all the rest follows from it.
 import json { Json }
-import ./collection { Collection, Name }
+import ./collection { Collection }
 import ./floor { Floor, Room }
 import ./kind { Kind }
 import ./shelves { FillLimit }
 import ./spacing { Spacing }
+import ./subject { Name }
 
 pub type Year = Int where 1900 <= it <= 2999, "Enter a year, such as 2027."
 

@@ -1,8 +1,8 @@
 // Pours the subjects onto the shelves. The page's three rules are claimed here, and they hold
 // however many shelves each subject is offered, so they don't depend on the search in spacing.stet.
 // `figures` has each subject's books of the route's kind, in call number order.
-import ./collection { Figures, Years }
 import ./shelves { FillLimit, Shelf, room_on }
+import ./subject { Figures, Years }
 import ./units { Feet, Height }
 
 // What's on one shelf. `subject` is a place in the collection. A shelf that's too low for

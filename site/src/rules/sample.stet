@@ -1,28 +1,28 @@
 // The plan that a first visit shows.
 import ./bookcase { Bays, Bookcase, Coordinate, Openings }
-import ./call_number { CallNumber }
-import ./collection { Collection, Figures, Name, Subject }
+import ./collection { Collection }
 import ./floor { Floor, Room }
 import ./plan { Plan, Year }
+import ./subject { CallNumber, Figures, Name, Subject }
 
 const subjects = [
-  subject("000–099", "Computing", Figures { length: 38, growth: 4.5, height: 10 }),
-  subject("100–199", "Philosophy", Figures { length: 48, growth: 1.2, height: 9.5 }),
-  subject("200–299", "Religion", Figures { length: 52, growth: -0.5, height: 9.5 }),
-  subject("300–399", "Social sciences", Figures { length: 118, growth: 5.5, height: 10 }),
-  subject("400–499", "Languages", Figures { length: 26, growth: 1.4, height: 10 }),
-  subject("500–599", "Science", Figures { length: 64, growth: 2.6, height: 11 }),
-  subject("600–639", "Medicine", Figures { length: 58, growth: 2.4, height: 10.5 }),
-  subject("640–699", "Cooking", Figures { length: 46, growth: 3.8, height: 11 }),
-  subject("700–779", "Art", Figures { length: 112, growth: 3.4, height: 14.5 }),
-  subject("780–799", "Music and sport", Figures { length: 34, growth: 1.2, height: 11 }),
-  subject("800–899", "Literature", Figures { length: 96, growth: 2, height: 9 }),
-  subject("900–911", "World history", Figures { length: 24, growth: 0.8, height: 10 }),
-  subject("912", "Atlases", Figures { length: 17, growth: 0.5, height: 19 }),
-  subject("913–999", "Travel and history", Figures { length: 62, growth: 2.2, height: 10 }),
+  regular_only("000–099", "Computing", Figures { length: 38, growth: 4.5, height: 10 }),
+  regular_only("100–199", "Philosophy", Figures { length: 48, growth: 1.2, height: 9.5 }),
+  regular_only("200–299", "Religion", Figures { length: 52, growth: -0.5, height: 9.5 }),
+  regular_only("300–399", "Social sciences", Figures { length: 118, growth: 5.5, height: 10 }),
+  regular_only("400–499", "Languages", Figures { length: 26, growth: 1.4, height: 10 }),
+  regular_only("500–599", "Science", Figures { length: 64, growth: 2.6, height: 11 }),
+  regular_only("600–639", "Medicine", Figures { length: 58, growth: 2.4, height: 10.5 }),
+  regular_only("640–699", "Cooking", Figures { length: 46, growth: 3.8, height: 11 }),
+  regular_only("700–779", "Art", Figures { length: 112, growth: 3.4, height: 14.5 }),
+  regular_only("780–799", "Music and sport", Figures { length: 34, growth: 1.2, height: 11 }),
+  regular_only("800–899", "Literature", Figures { length: 96, growth: 2, height: 9 }),
+  regular_only("900–911", "World history", Figures { length: 24, growth: 0.8, height: 10 }),
+  regular_only("912", "Atlases", Figures { length: 17, growth: 0.5, height: 19 }),
+  regular_only("913–999", "Travel and history", Figures { length: 62, growth: 2.2, height: 10 }),
 ]
 
-fn subject(call: CallNumber, name: Name, regular: Figures) -> Subject {
+fn regular_only(call: CallNumber, name: Name, regular: Figures) -> Subject {
   Subject { call, name, regular }
 }
 

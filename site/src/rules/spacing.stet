@@ -2,12 +2,12 @@
 // for each new subject if the spacing is even, and then it shares out what's left. Lengths here are
 // in hundredths of a foot, and `figures` has each subject's books of the route's kind.
 import json { Json }
-import ./collection { Figures, Years }
 import ./division {
   Division, boxes_no_book_needlessly, can_hold, gives_first_shelves, is_new, room_of,
 }
 import ./pour { offered, shortfall, start_of }
 import ./shelves { FillLimit, Shelf, room_on }
+import ./subject { Figures, Years }
 
 part proofs/spacing
 

@@ -1,9 +1,9 @@
 // Subjects that come from a spreadsheet, and the forecast that goes back to one.
 import csv
-import ./call_number { CallNumber, fault_in }
-import ./collection { Figures, Growth, Length, Name, Subject }
+import ./call_number { fault_in }
 import ./forecast { year_or_never }
 import ./outlook { Outlook }
+import ./subject { CallNumber, Figures, Growth, Length, Name, Subject }
 import ./tallest { heights_taken, read_height }
 import ./units { Feet }
 import ./visible { visible }

@@ -1,6 +1,6 @@
 import random
 import ./collection { Collection }
-import ./fixtures { art_and_science, atlases, disguises, figures, subject }
+import ./fixtures { art_and_science, atlases, disguises, figures, subject_at }
 import ./plan { Plan }
 import ./sample
 import ./units { Inches }
@@ -76,7 +76,7 @@ test "the forecast's sheet reads back as the same subjects" {
 
 test "oversize books add five columns, and each subject keeps to one row" {
   var plan = art_and_science()
-  plan.collection.add([subject("100", 0), atlases])
+  plan.collection.add([subject_at("100", 0), atlases])
   rows = csv.rows(write_forecast(Outlook(plan)), ',')
   expect rows[0][10..].join("|")
     == "Oversize feet|Oversize feet a year|Oversize tallest in inches|Oversize where|Oversize runs out"
@@ -137,7 +137,7 @@ test "oversize figures aren't dropped or guessed at when a heading is misspelled
 
 test "the first five columns are the regular figures, and later ones need a heading to be read" {
   top = each("", "Call\tName\tOversize feet\tOversize feet a year\tOversize tallest in inches")
-  expect read_subjects("{top}\n1\tClass 1\t5\t0\t10\t2\t1\t14") == [subject("1", 5)]
+  expect read_subjects("{top}\n1\tClass 1\t5\t0\t10\t2\t1\t14") == [subject_at("1", 5)]
 }
 
 test "the oversize columns may be in any order or case, among any others" (
@@ -158,7 +158,7 @@ test "the oversize columns may be in any order or case, among any others" (
   separator = each("\t", ",", ", ")
   row = ["1", "Class 1", "5", "0", "10"].map(it => "{it}") + columns.map(it => it.1)
   expect read_subjects("{top.join(separator)}\n{row.join(separator)}")
-    == [Subject { ..subject("1", 5), oversize: tall }]
+    == [Subject { ..subject_at("1", 5), oversize: tall }]
 }
 
 test "a sheet with oversize books reads back as the same subjects" (
@@ -330,7 +330,7 @@ test "a column that's headed as oversize is read as the figure that it names, or
 
       expect wrong.is_empty()
       expect subjects
-        == [Subject { ..subject("1", 5), oversize: figures(10, growth: 0.5, height: 15) }]
+        == [Subject { ..subject_at("1", 5), oversize: figures(10, growth: 0.5, height: 15) }]
     }
   }
 }

@@ -1,11 +1,11 @@
 // One year's shelving, divided among the route's stops for the drawings.
 import ./bookcase { Bookcase }
-import ./collection { Years }
 import ./floor { Face }
 import ./forecast { Forecast }
 import ./kind { Kind }
 import ./pour { Load, Shelving }
 import ./shelves { Shelf }
+import ./subject { Years }
 import ./units { Feet }
 
 pub type Use = spare | skipped(subject: Size) | books(Load)

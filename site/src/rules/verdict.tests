@@ -1,9 +1,10 @@
-import ./collection { Collection, Subject }
+import ./collection { Collection }
 import ./fixtures {
-  art_and_science, atlases, figures, front, small_plan, split_sample, subject, wall_case_plan,
+  art_and_science, atlases, figures, front, small_plan, split_sample, subject_at, wall_case_plan,
 }
 import ./sample
 import ./spacing { Spacing }
+import ./subject { Subject }
 import ./units { Feet }
 
 fn said_of(plan: Plan) -> Text {
@@ -17,7 +18,7 @@ fn holding(subjects: [Subject]) -> Plan {
 
 test "the verdict names who runs out first, and what the spacing is worth" {
   // By growth, the second subject has 11 shelves, or 26.4 feet. Evenly, it has 6, or 14.4 feet.
-  plan = holding([subject("1", 2), subject("2", 2, growth: 2)])
+  plan = holding([subject_at("1", 2), subject_at("2", 2, growth: 2)])
   expect said_of(plan)
     == "Class 2 will run out of room first, in 2043. That's 6 years later than if the spare room were shared evenly."
   expect said_of(Plan { ..plan, spacing: :evenly })
@@ -25,17 +26,17 @@ test "the verdict names who runs out first, and what the spacing is worth" {
 }
 
 test "sharing by growth is said to run out sooner, where its century falls short" {
-  plan = wall_case_plan([subject("340", 20, growth: 0.25)])
+  plan = wall_case_plan([subject_at("340", 20, growth: 0.25)])
   expect said_of(plan)
     == "Class 340 will run out of room first, in 2131. That's 102 years sooner than if the spare room were shared evenly, since sharing by growth stops at a century of room."
   expect said_of(Plan { ..plan, spacing: :evenly })
     == "Class 340 will run out of room first, in 2233. Sharing the spare room by growth would make that 102 years sooner, since it stops at a century of room."
-  expect said_of(wall_case_plan([subject("340", 20, growth: 0.5)]))
+  expect said_of(wall_case_plan([subject_at("340", 20, growth: 0.5)]))
     == "Class 340 will run out of room first, in 2130. That's so whether the spare room is shared by growth or evenly."
 }
 
 test "the other spacing isn't said to make no difference, when it changes who runs out" {
-  plan = wall_case_plan([subject("1", 27, growth: 1), subject("2", 25, growth: 1)])
+  plan = wall_case_plan([subject_at("1", 27, growth: 1), subject_at("2", 25, growth: 1)])
   expect said_of(plan).starts_with("Class 1 will run out of room first, in 2036.")
   expect said_of(Plan { ..plan, spacing: :evenly })
     == "Class 2 will run out of room first, in 2036. The year is the same whether the spare room is shared by growth or evenly."
@@ -47,24 +48,24 @@ test "the sample is said to last longer by growth" {
 }
 
 test "sections that run out together are named or counted" {
-  alike = ["1", "2", "3"].map(call => subject(call, 2, growth: 2))
+  alike = ["1", "2", "3"].map(call => subject_at(call, 2, growth: 2))
   expect said_of(holding(alike[..2]))
     .starts_with("Class 1 and Class 2 will run out of room first, in 2037. That's so whether")
   expect said_of(holding(alike)).starts_with("3 sections will run out of room first, in 2034.")
-  expect said_of(holding([subject("1", 2)])).starts_with("Nothing runs out of room.")
+  expect said_of(holding([subject_at("1", 2)])).starts_with("Nothing runs out of room.")
 }
 
 test "a shortage today comes with its cause" {
-  expect said_of(holding([subject("1", 30)]))
+  expect said_of(holding([subject_at("1", 30)]))
     == "1.2 ft of books have no shelf in 2030. Add a bookcase to the route, or raise the fill limit."
-  expect said_of(holding([subject("1", 5, height: 16)]))
+  expect said_of(holding([subject_at("1", 5, height: 16)]))
     .ends_with("will need 16-inch openings, and the route has none.")
-  expect said_of(holding([subject("1", 5, height: 15)]))
+  expect said_of(holding([subject_at("1", 5, height: 15)]))
     .ends_with("too few come at its place on the route.")
 }
 
 test "low shelves aren't blamed when there are too few shelves of any height" {
-  expect said_of(holding([subject("1", 30, height: 15)])).ends_with("or raise the fill limit.")
+  expect said_of(holding([subject_at("1", 30, height: 15)])).ends_with("or raise the fill limit.")
 }
 
 test "the verdict takes in both routes" {
@@ -85,7 +86,7 @@ test "a subject's two sections aren't taken for each other when the spacing chan
   // By growth, regular Science runs out in 2038. Evenly, it's Oversize Science, on three shelves.
   var plan = art_and_science()
   plan.collection = Collection([
-    Subject { ..subject("500", 66, growth: 0.5), oversize: figures(2.2, growth: 0.5) },
+    Subject { ..subject_at("500", 66, growth: 0.5), oversize: figures(2.2, growth: 0.5) },
     Subject { ..atlases, oversize: figures(2.2) },
   ])
   expect said_of(plan)
@@ -99,7 +100,7 @@ test "advice about books in boxes says which route is short" {
     == "0.8 ft of books have no shelf in 2027. Add a bookcase to the oversize route, or raise the fill limit."
 
   var plan = art_and_science()
-  plan.collection.put(subject("900", 21))
+  plan.collection.put(subject_at("900", 21))
   expect said_of(plan)
     == "0.6 ft of books have no shelf in 2027. Add a bookcase to the main route, or raise the fill limit."
   plan.collection.put(Subject { ..atlases, oversize: figures(2, height: 20) })
@@ -108,7 +109,7 @@ test "advice about books in boxes says which route is short" {
 }
 
 test "whether a route is long enough goes by its own books" {
-  var plan = holding([Subject { ..subject("1", 10), oversize: figures(5, height: 15) }])
+  var plan = holding([Subject { ..subject_at("1", 10), oversize: figures(5, height: 15) }])
   plan.floor.visit(front(2), :oversize)
   expect said_of(plan)
     == "0.2 ft of books have no shelf in 2030. Oversize Class 1 will need 15-inch openings, and too few come at its place on the oversize route."
@@ -127,16 +128,16 @@ test "books that have no route are told to draw one" {
   expect said_of(plan) == "The books have no route to follow. {draw_main} {draw_oversize}"
   plan.collection = Collection([atlases])
   expect said_of(plan) == "The books have no route to follow. {draw_oversize}"
-  plan.collection = Collection([subject("1", 5)])
+  plan.collection = Collection([subject_at("1", 5)])
   expect said_of(plan)
     == "The books have no route to follow. Draw the order in which readers walk the bookcases."
 }
 
 test "oversize books that are still to be bought need a route too" {
   new = Subject { ..atlases, oversize: figures(0, growth: 1) }
-  expect said_of(wall_case_plan([subject("1", 5), new]))
+  expect said_of(wall_case_plan([subject_at("1", 5), new]))
     == "Oversize Atlases will run out of room first, in 2028. Draw an oversize route for the oversize books."
-  expect said_of(wall_case_plan([subject("1", 72), new]))
+  expect said_of(wall_case_plan([subject_at("1", 72), new]))
     .ends_with("or raise the fill limit. Draw an oversize route for the oversize books.")
 }
 
@@ -172,7 +173,7 @@ type DrawnSubject { length: u8, growth: i8, is_slow: Bool, is_tall: Bool }
 type DrawnSubjects = List<DrawnSubject> where 1 <= it.size <= 4
 
 fn subject_from(drawn: DrawnSubject) -> Subject {
-  subject(
+  subject_at(
     "{drawn.length}",
     Feet.units(2 * Int(drawn.length)),
     growth: Feet.units(if drawn.is_slow { drawn.growth % 8 } else { drawn.growth }),

@@ -2,7 +2,9 @@ import test_tabs { BrowserTab, css, role }
 import ../rules/fixtures { scrambled_plan, small_plan }
 import ../rules/plan { Plan }
 import ../rules/sample
-import ../steps { floor, headline, kept, open_plan, open_small_plan, outline, run_out_years, store_plan }
+import ../steps {
+  floor, headline, kept, open_plan, open_small_plan, outline, run_out_years, store_plan,
+}
 
 with test_tabs
 

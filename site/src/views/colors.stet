@@ -1,7 +1,7 @@
 // What color the books are drawn in.
-import ../rules/collection { Subject }
 import ../rules/forecast { Section }
 import ../rules/kind { both }
+import ../rules/subject { Subject }
 import ../state/planner
 import ../state/timeline
 

@@ -1,10 +1,10 @@
 // Every face on the routes from the front, shelf by shelf. One unit of a drawing is an inch.
 import icons { Icon }
-import ../rules/collection { Subject }
 import ../rules/kind { Kind }
 import ../rules/outlook { overflow_in }
 import ../rules/pour { Load }
 import ../rules/stops { Slot, Stop }
+import ../rules/subject { Subject }
 import ../rules/units { Feet, Inches, show_feet, show_inches, show_opening }
 import ../state/planner
 import ../state/timeline

@@ -1,6 +1,6 @@
 import test_tabs { BrowserTab, css }
 import ../rules/collection { Collection }
-import ../rules/fixtures { art_and_science, figures, small_plan, subject, wall_case_plan }
+import ../rules/fixtures { art_and_science, figures, small_plan, subject_at, wall_case_plan }
 import ../rules/plan { Plan }
 import ../steps { open_plan, open_small_plan }
 
@@ -50,7 +50,7 @@ test "pointing at a section picks out its shelves" {
 }
 
 test "shelves that nobody needs are shown as spare" {
-  tab = open_plan(Plan { ..small_plan(), collection: Collection([subject("1", 10)]) })
+  tab = open_plan(Plan { ..small_plan(), collection: Collection([subject_at("1", 10)]) })
   expect tab.texts(css("figcaption")) == ["1A Class 1", "1B Class 1", "2A Spare"]
   expect tab.count(css(".shelf .books")) == 5 and tab.count(css(".shelf .skipped")) == 0
   expect drawn(tab, 1, "", "data-tip") == "Spare, 15-inch opening"
@@ -58,7 +58,7 @@ test "shelves that nobody needs are shown as spare" {
 
 test "a subject that's weeded back into its room is no longer shown as out of it" {
   // The case holds 71.4 feet.
-  tab = open_plan(wall_case_plan([subject("030", 80, growth: -5)]))
+  tab = open_plan(wall_case_plan([subject_at("030", 80, growth: -5)]))
   for (years, boxes, color) in [("1", 1, "#c62f22"), ("2", 0, "#3a7ca5")] {
     tab.type("Year", years)
     expect tab.count(css(".overflow li")) == boxes and tab.count(css(".section.is-out")) == boxes

@@ -1,6 +1,6 @@
 import test_tabs { BrowserTab, css }
-import ../rules/collection { Subject }
-import ../rules/fixtures { art_and_science, figures, subject, wall_case_plan }
+import ../rules/fixtures { art_and_science, figures, subject_at, wall_case_plan }
+import ../rules/subject { Subject }
 import ../steps { open_plan, open_small_plan, section_names }
 
 with test_tabs
@@ -19,9 +19,9 @@ test "the plan draws the route, and a sign where each subject begins" {
 
 test "a sign that would cover an earlier one is left out, but its subject is listed and labeled" {
   tab = open_plan(wall_case_plan([
-    Subject { ..subject("100", 2), name: "Philosophy" },
-    Subject { ..subject("200", 15), name: "Religion" },
-    Subject { ..subject("300", 2), name: "Law" },
+    Subject { ..subject_at("100", 2), name: "Philosophy" },
+    Subject { ..subject_at("200", 15), name: "Religion" },
+    Subject { ..subject_at("300", 2), name: "Law" },
   ]))
   expect tab.texts(css(".sign")) == ["100", "300"]
   expect section_names(tab) == ["Philosophy", "Religion", "Law"]

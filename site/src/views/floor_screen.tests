@@ -1,10 +1,10 @@
 // No claim says what a view draws. So these tests read the rules back from the screen, using only
 // what was entered, and none of the forecast's code.
 import test_tabs { BrowserTab, css, role }
-import ../rules/collection { Figures }
 import ../rules/fixtures { scrambled_plan, scrambled_two_routes }
 import ../rules/floor { Face }
 import ../rules/plan { Plan }
+import ../rules/subject { Figures }
 import ../rules/units { Feet, Height }
 import ../steps { headline, open_plan, run_out_years, section_names, totals }
 

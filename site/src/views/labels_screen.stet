@@ -1,8 +1,8 @@
 // The end labels, laid out to be printed and cut apart.
 import icons { Icon }
 import ../rules/call_number { fault_in }
-import ../rules/collection { Subject }
 import ../rules/labels { Label, all_labels }
+import ../rules/subject { Subject }
 import ../rules/visible { visible }
 import ../state/planner
 import ./colors { cloth }

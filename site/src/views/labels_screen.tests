@@ -1,10 +1,9 @@
 import json
 import test_tabs { BrowserTab, css }
-import ../rules/call_number { CallNumber }
-import ../rules/collection { Subject }
-import ../rules/fixtures { art_and_science, figures, subject, wall_case_plan }
+import ../rules/fixtures { art_and_science, figures, subject_at, wall_case_plan }
 import ../rules/plan { Plan }
 import ../rules/sample
+import ../rules/subject { CallNumber, Subject }
 import ../steps { fill_subject, names, open_plan, open_small_plan, run_out_years, store_text }
 
 with test_tabs
@@ -27,7 +26,7 @@ test "each label has its call numbers, its subjects and their years" {
 }
 
 test "a shortened range is in full on its label, and as it was typed in the table" {
-  tab = open_plan(wall_case_plan([subject("B A-Z", 5), subject("FIC A-D", 5)]))
+  tab = open_plan(wall_case_plan([subject_at("B A-Z", 5), subject_at("FIC A-D", 5)]))
   tab.click("End labels")
   expect tab.texts(css(".end-label h3")) == ["B A – FIC D"]
   tab.click("Subjects")
@@ -36,7 +35,7 @@ test "a shortened range is in full on its label, and as it was typed in the tabl
 
 test "a saved plan's backward range is pointed out before its label is printed" {
   (call, warnings) = each(("930-99", 1), ("930-999", 0))
-  tab = open_plan(wall_case_plan([subject("900-919", 5), subject(call, 5)]))
+  tab = open_plan(wall_case_plan([subject_at("900-919", 5), subject_at(call, 5)]))
   tab.click("End labels")
   expect tab.texts(css(".alert")).count(text => text.contains(call)) == warnings
 }
@@ -54,7 +53,10 @@ test "a printout has the labels or the table, and none of the controls" {
 }
 
 test "a subject that has no books yet is on the label when the spacing is even" {
-  tab = open_plan(wall_case_plan([subject("100", 30, growth: 1), subject("741.5", 0, growth: 1)]))
+  tab = open_plan(wall_case_plan([
+    subject_at("100", 30, growth: 1),
+    subject_at("741.5", 0, growth: 1),
+  ]))
   tab.click("Evenly")
   expect run_out_years(tab) == ["2066", "2030"]
   tab.click("End labels")
@@ -128,8 +130,8 @@ test "a no-break space doesn't change a label, however it got into the plan" {
 }
 
 test "a saved subject whose call number has nothing to see is named, and isn't on a label's range" {
-  unseen = Subject { ..subject("\u{a0}\u{200b}", 5), name: "Total" }
-  tab = open_plan(wall_case_plan([subject("900-919", 5), unseen]))
+  unseen = Subject { ..subject_at("\u{a0}\u{200b}", 5), name: "Total" }
+  tab = open_plan(wall_case_plan([subject_at("900-919", 5), unseen]))
   tab.click("End labels")
   expect tab.texts(css(".end-label h3")) == ["900 – 919"]
   expect tab.texts(css(".alert"))

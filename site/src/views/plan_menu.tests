@@ -1,7 +1,7 @@
 import json
 import test_tabs { BrowserTab, css, open_tab, role, wait }
 import ../rules/collection { Collection }
-import ../rules/fixtures { small_plan, subject, third_floor, wall_case_plan }
+import ../rules/fixtures { small_plan, subject_at, third_floor, wall_case_plan }
 import ../steps {
   choose, fill_subject, kept, open_plan, open_saved, open_section, open_small_plan, run_out_years,
   store_plan, store_text, totals,
@@ -138,7 +138,7 @@ fn barely_worked_on() -> List<Plan> {
     fewer_bookcases,
     shorter_route,
     wider_room,
-    Plan { ..Plan.empty(2027), collection: Collection([subject("1", 0)]) },
+    Plan { ..Plan.empty(2027), collection: Collection([subject_at("1", 0)]) },
     wall_case_plan([]),
   ]
 }

@@ -1,8 +1,9 @@
 // The form for the plan's name, its year and the size of its room.
 import widgets/dialog
-import ../rules/collection { Name, Outdated }
+import ../rules/collection { Outdated }
 import ../rules/floor { Refusal, Room, RoomFeet }
 import ../rules/plan { Plan, Year }
+import ../rules/subject { Name }
 import ../state/planner
 import ./subject_dialog { not_blank, outdated }
 

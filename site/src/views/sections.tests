@@ -1,6 +1,8 @@
 import test_tabs { BrowserTab, css, role, wait }
-import ../rules/fixtures { art_and_science, small_plan, subject, third_floor, wall_case_plan }
-import ../steps { fill_subject, open_plan, open_small_plan, run_out_years, section_names, store_plan, totals }
+import ../rules/fixtures { art_and_science, small_plan, subject_at, third_floor, wall_case_plan }
+import ../steps {
+  fill_subject, open_plan, open_small_plan, run_out_years, section_names, store_plan, totals,
+}
 
 with test_tabs
 
@@ -52,7 +54,7 @@ test "the keys pick out each subject in either direction, wherever the pointer i
 
 test "a row that the keys scroll under a resting pointer isn't picked out instead" {
   set_time_limit(120s)
-  tab = open_plan(wall_case_plan(List.filled_by(12, i => subject("{100 + i}", 1))))
+  tab = open_plan(wall_case_plan(List.filled_by(12, i => subject_at("{100 + i}", 1))))
   tab.resize(1280, 400)
   tab.hover(row("Class 101"))
   top = tab.bounding_box(row("Class 101")).y

@@ -2,8 +2,8 @@
 import browser
 import widgets/dialog
 import widgets/toasts
-import ../rules/call_number { CallNumber, fault_in }
-import ../rules/collection { Figures, Growth, Length, Name, Subject }
+import ../rules/call_number { fault_in }
+import ../rules/subject { CallNumber, Figures, Growth, Length, Name, Subject }
 import ../rules/tallest { heights_taken, read_height }
 import ../rules/units { Height }
 import ../rules/visible { visible }

@@ -1,8 +1,8 @@
 import test_tabs { BrowserTab, css, open_tab, role }
-import ../rules/collection { Subject }
-import ../rules/fixtures { art_and_science, figures, small_plan, subject, wall_case_plan }
+import ../rules/fixtures { art_and_science, figures, small_plan, subject_at, wall_case_plan }
 import ../rules/plan { Plan }
 import ../rules/sample
+import ../rules/subject { Subject }
 import ../steps {
   fill_oversize, fill_subject, headline, heights, kept, names, open_plan, open_section,
   open_small_plan, open_table, report_on, run_out_years, section_names, table_rows, totals, verdict,
@@ -100,7 +100,7 @@ test "a form doesn't count its subject twice, or undo a new length, after anothe
 
 test "a form doesn't remove a subject that another tab has changed" {
   set_time_limit(120s)
-  tab = open_plan(wall_case_plan([Subject { ..subject("340", 20), name: "Law" }]))
+  tab = open_plan(wall_case_plan([Subject { ..subject_at("340", 20), name: "Law" }]))
   open_section(tab, "Law")
   other = open_tab("/")
   open_section(other, "Law")

@@ -1,8 +1,9 @@
 import csv
 import test_tabs { css, open_tab, role }
-import ../rules/collection { Collection, Subject }
-import ../rules/fixtures { art_and_science, atlases, figures, small_plan, subject }
+import ../rules/collection { Collection }
+import ../rules/fixtures { art_and_science, atlases, figures, small_plan, subject_at }
 import ../rules/plan { Plan }
+import ../rules/subject { Subject }
 import ../steps { headline, names, open_plan, open_table, table_rows }
 
 with test_tabs
@@ -42,7 +43,7 @@ test "the table has a row for each oversize section, after the regular ones" {
 
 test "a subject's two sections are both named and marked when they run out first together" {
   oversize = figures(10, growth: 0.45, height: 15)
-  art = Subject { ..subject("700", 60, growth: 1), name: "Art", oversize }
+  art = Subject { ..subject_at("700", 60, growth: 1), name: "Art", oversize }
   tab = open_plan(Plan { ..art_and_science(), collection: Collection([art]) })
   expect headline(tab) == "Art and Oversize Art will run out of room first, in 2039"
   tab.click(role(:tab, "Subjects"))

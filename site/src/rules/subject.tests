@@ -1,0 +1,3 @@
+test "a call number has to begin with something" {
+  expect CallNumber.of(each("", "  ", "-599")) is none
+}
