@@ -5,13 +5,13 @@ import ./floor { Floor, Room }
 import ./kind { Kind }
 import ./shelves { FillLimit }
 import ./spacing { Spacing }
-import ./subject { Name }
 
+pub type PlanName = Text where not it.is_blank(), "Enter a name."
 pub type Year = Int where 1900 <= it <= 2999, "Enter a year, such as 2027."
 
 // `year` is when the subjects were measured.
 pub data Plan is Json {
-  name: Name,
+  name: PlanName,
   year: Year,
   limit: FillLimit = 85,
   spacing: Spacing = :by_growth,

@@ -1,12 +1,13 @@
 // Subjects that come from a spreadsheet, and the forecast that goes back to one.
 import csv
-import ./call_number { fault_in }
 import ./forecast { year_or_never }
 import ./outlook { Outlook }
-import ./subject { CallNumber, Figures, Growth, Length, Name, Subject }
+import ./subject {
+  Fault, Figures, Growth, Length, Subject, checked_call, checked_name, gives_oversize,
+}
 import ./tallest { heights_taken, read_height }
 import ./units { Feet }
-import ./visible { visible }
+import ./visible { looks_blank, visible }
 
 // `headings` is the first row if it was taken for those, and is otherwise empty.
 pub data Sheet { headings: List<Text> = [], subjects: List<Subject> = [] }
@@ -58,7 +59,9 @@ pub fn read_sheet(text: Str, decimal_mark: Str = ".") -> Sheet {
     }
 
     if separator == ',' { check_commas(cells, columns, line) }
-    sheet.subjects.push(subject_of(cells, oversize_columns, decimal_mark, line))
+    sheet.subjects.push(subject_of(cells, oversize_columns, decimal_mark, line) catch Fault(fault) {
+      fail Unreadable { line, problem: fault.said_of("it") }
+    })
   }
 
   sheet
@@ -79,7 +82,7 @@ fn cells_in(line: Str, separator: csv.Separator) -> List<Text>? {
 }
 
 fn contents_of(cell: Str) -> Text {
-  if visible(cell).is_blank() { "" } else { csv.unescape_formula(cell).trim() }
+  if looks_blank(cell) { "" } else { csv.unescape_formula(cell).trim() }
 }
 
 // The count of columns is the only sign that 1,200 was read as 1 and 200, or that two ditto marks
@@ -140,12 +143,9 @@ fn is_one_of(cell: Str, names: [Text]) -> Bool {
 fn subject_of(cells: [Text], oversize_columns: [Int?], decimal_mark: Str, line: Int) -> Subject {
   [call, name, length, growth, height, ..] = cells
     else fail Unreadable { line, problem: "it needs five columns" }
-  if fault_in(call) is some(problem) { fail Unreadable { line, problem } }
-  call_number = CallNumber.of(call) else fail Unreadable { line, problem: "it has no call number" }
-  title = Name.of(name) else fail Unreadable { line, problem: "it has no name" }
   Subject {
-    call: call_number,
-    name: title,
+    call: checked_call(call),
+    name: checked_name(name),
     regular: figures_of(length, growth, height, decimal_mark, line),
     oversize: oversize_in(cells, oversize_columns, decimal_mark, line),
   }
@@ -155,11 +155,8 @@ fn subject_of(cells: [Text], oversize_columns: [Int?], decimal_mark: Str, line: 
 fn oversize_in(cells: [Text], columns: [Int?], decimal_mark: Str, line: Int) -> Figures? {
   given =
     columns.filter_map(column => copy cells.get(try column)).filter(cell => not cell.is_empty())
-  match given {
-    [] => none
-    [length, growth, height] => figures_of(length, growth, height, decimal_mark, line)
-    else => fail Unreadable { line, problem: "it needs all three oversize figures, or none" }
-  }
+  if not gives_oversize(given.size) { return none }
+  figures_of(given[0], given[1], given[2], decimal_mark, line)
 }
 
 fn figures_of(length: Str, growth: Str, height: Str, decimal_mark: Str, line: Int) -> Figures {

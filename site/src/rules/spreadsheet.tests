@@ -3,6 +3,7 @@ import ./collection { Collection }
 import ./fixtures { art_and_science, atlases, disguises, figures, subject_at }
 import ./plan { Plan }
 import ./sample
+import ./subject { Name }
 import ./units { Inches }
 
 fn read_subjects(text: Str, decimal_mark: Str = ".") -> List<Subject> {

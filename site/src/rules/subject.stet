@@ -1,15 +1,17 @@
-// A subject, and what a saved plan may hold for one.
+// A subject, and what may be entered for one.
+//
+// The types that come first say what a saved plan may hold. They can't be made stricter, or some
+// plans would no longer open. What an entry must be besides comes last, from `Fault` on.
 import json { Json }
+import ./call_number { fault_in }
 import ./kind { Kind }
 import ./units { Feet, Height }
+import ./visible { looks_blank, visible }
 
-// Where a subject begins, as in "500", or its whole range, as in "500-599". Saved plans are held to
-// this, so it can't be made stricter. What's entered is checked by `fault_in` too.
-pub type CallNumber = Text
-  where not it.replace("–", "-").cut('-').0.trim().is_empty(),
-    "Enter a call number, such as 500, 500-599 or QA76."
+// Where a subject begins, as in "500", or its whole range, as in "500-599".
+pub type CallNumber = Text where not it.replace("–", "-").cut('-').0.trim().is_empty()
 
-pub type Name = Text where not it.is_blank(), "Enter a name."
+pub type Name = Text where not it.is_blank()
 pub type Length = Feet where 0 <= it <= 1_000_000, "Enter from 0 to 1,000,000 feet."
 
 // The feet that are bought in a year, less those that are discarded.
@@ -93,4 +95,62 @@ pub fn Subject.section_name(self, kind: Kind) -> Text {
     :regular => @name
     :oversize => "Oversize {@name}"
   }
+}
+
+// Why an entry is refused, though a saved plan might hold it. The form and a paste both go by the
+// functions below, and read their heights by tallest.stet.
+pub type Fault = no_call | bad_range(reason: Text) | no_name | partly_oversize
+
+// The fault of a pasted row or a saved subject, which `whose` names. It has no final stop.
+pub fn Fault.said_of(self, whose: Str) -> Text {
+  match self {
+    :no_call => "{whose} has no call number"
+    :bad_range(reason) => reason
+    :no_name => "{whose} has no name"
+    :partly_oversize => "{whose} needs all three oversize figures, or none"
+  }
+}
+
+// The fault as the form puts it.
+pub fn Fault.advice(self) -> Text {
+  match self {
+    :partly_oversize => "Enter all three oversize figures, or leave all three blank."
+    else => "{@said_of("It")}."
+  }
+}
+
+// The form's fields are tied to these, so that the browser points at the one that's missing. There,
+// a range that has nothing before its hyphen, such as -599, counts as missing too.
+pub type CallField = Text
+  where CallNumber.of(visible(it).trim()) is not none,
+    "Enter a call number, such as 500, 500-599 or QA76."
+
+pub type NameField = Text where not looks_blank(it), "Enter a name."
+
+// A call number needs something to see, and a range has to be one that can be filed and labeled.
+pub fn checked_call(text: Str) -> CallNumber {
+  if looks_blank(text) { fail Fault.no_call }
+  if fault_in(text) is some(reason) { fail Fault.bad_range(reason) }
+  CallNumber.of(text) else fail Fault.no_call
+}
+
+// A name needs something to see, or its row in the CSV wouldn't paste back.
+pub fn checked_name(text: Str) -> Name {
+  if looks_blank(text) { fail Fault.no_name }
+  Name.of(text.trim()) else fail Fault.no_name
+}
+
+// Whether an entry has oversize books, if this many of their three figures are filled in.
+pub fn gives_oversize(filled: Int) -> Bool {
+  match filled {
+    0 => false
+    3 => true
+    else => fail Fault.partly_oversize
+  }
+}
+
+// What would be misfiled or mislabeled in a saved subject's call number, if anything.
+pub fn Subject.call_fault(self) -> Text? {
+  _ = checked_call(@call) catch fault { return fault.said_of("“{@name}”") }
+  none
 }

@@ -19,6 +19,8 @@ pub fn read_height(text: Str, decimal_mark: Str = ".") -> Height? {
 }
 
 // Stet does much the same for a field that's tied to a number, but not for a paste, or with a unit.
+// This is stricter than `visible`, and lets by only the unseen characters that are listed here, and
+// spaces or a byte order mark at either end. So a zero-width space gets a height refused.
 fn respelled(text: Str, decimal_mark: Str) -> Text {
   var plain = ""
   for c in text.replace(decimal_mark, ".").chars {

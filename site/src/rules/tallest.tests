@@ -1,3 +1,5 @@
+import ./visible { visible }
+
 test "a height in centimeters may be written as any catalog has it" {
   text =
     each("23 cm", "23cm", "23 CM", "23 Cm", "23 cm.", "23CM.", "23.0 cm", " 23 cm ", "23\u{a0}cm")
@@ -99,4 +101,9 @@ test "inches may have a sign, spare zeros, an exponent, direction marks or any s
 
 test "a decimal comma is read where the language has one" {
   expect read_height("9,5", ",") == 9.5 and read_height("25,4 cm", ",") == 10
+}
+
+test "a height is refused for unseen characters that a call number may have" {
+  text = each("\u{200b}9", "9\u{2060}", "9\u{ad}", "\u{202a}9\u{202c}", "23\u{2009}cm")
+  expect read_height(text) is none and read_height(visible(text)) is not none
 }

@@ -1,4 +1,7 @@
 // Text as a reader sees it. What's copied from a web page often has more.
+//
+// Call numbers, names, headings and blank cells go by this. Figures don't: a height may have only
+// the few unseen characters that tallest.stet lists, and pasted feet may have none.
 import unicode
 
 // Any kind of space becomes a plain one, and a character that has no width is left out.
@@ -9,6 +12,14 @@ pub fn visible(text: Str) -> Text {
   }
 
   seen
+}
+
+pub fn looks_blank(text: Str) -> Bool {
+  for c in text.chars {
+    if not c.is_space() and has_width(c) { return false }
+  }
+
+  true
 }
 
 fn has_width(c: Char) -> Bool {

@@ -1,23 +1,16 @@
 // The end labels, laid out to be printed and cut apart.
 import icons { Icon }
-import ../rules/call_number { fault_in }
 import ../rules/labels { Label, all_labels }
-import ../rules/subject { Subject }
-import ../rules/visible { visible }
 import ../state/planner
 import ./colors { cloth }
 
 var shows_years = true
 
-// A file, or a plan that was saved earlier, may have a call number that the form would refuse.
-fn fault_of(subject: Subject) -> Text? {
-  if visible(subject.call).is_blank() { return "“{subject.name}” has no call number" }
-  fault_in(subject.call)
-}
-
 pub view LabelsScreen() {
   live cards = all_labels(planner.outlook)
-  live faults = planner.current.collection.subjects.filter_map(fault_of)
+
+  // A saved plan may have a call number that the form would refuse.
+  live faults = planner.current.collection.subjects.filter_map(subject => subject.call_fault())
 
   <header class="screen-header no-print">
     <hgroup class="screen-title">

@@ -2,16 +2,15 @@
 import widgets/dialog
 import ../rules/collection { Outdated }
 import ../rules/floor { Refusal, Room, RoomFeet }
-import ../rules/plan { Plan, Year }
-import ../rules/subject { Name }
+import ../rules/plan { Plan, PlanName, Year }
 import ../state/planner
-import ./subject_dialog { not_blank, outdated }
+import ./forms { not_blank, outdated }
 
-fn fields_of(plan: Plan) -> (Name, Year, Room) { (plan.name, plan.year, plan.floor.room) }
+fn fields_of(plan: Plan) -> (PlanName, Year, Room) { (plan.name, plan.year, plan.floor.room) }
 
 pub view RoomDialog(on.close) {
   var original = fields_of(planner.current)
-  var name: Name? = planner.current.name
+  var name: PlanName? = planner.current.name
   var year: Year? = planner.current.year
   var width: RoomFeet? = planner.current.floor.room.width
   var depth: RoomFeet? = planner.current.floor.room.depth

@@ -2,30 +2,19 @@
 import browser
 import widgets/dialog
 import widgets/toasts
-import ../rules/call_number { fault_in }
-import ../rules/subject { CallNumber, Figures, Growth, Length, Name, Subject }
+import ../rules/subject {
+  CallField, Figures, Growth, Length, NameField, Subject, checked_call, checked_name,
+  gives_oversize,
+}
 import ../rules/tallest { heights_taken, read_height }
 import ../rules/units { Height }
 import ../rules/visible { visible }
 import ../state/language
 import ../state/planner
-
-// A browser takes spaces for an answer to a required field, unless it has this pattern.
-pub const not_blank = `.*\S.*`
-
-pub const outdated =
-  "Another tab has changed this since the form was opened. Cancel, and open it again."
+import ./forms { not_blank, outdated }
 
 // A subject that's being changed is known by what it was, since its place in the list can move.
 data Editing { original: Subject? }
-
-// These go by what can be seen, as a paste does. A saved plan is held to less.
-type VisibleName = Text where not visible(it).is_blank(), "Enter a name."
-
-type VisibleCall = Text
-  where call_in(it) is not none, "Enter a call number, such as 500, 500-599 or QA76."
-
-fn call_in(text: Str) -> CallNumber? { CallNumber.of(visible(text).trim()) }
 
 var editing: Editing? = none
 
@@ -37,8 +26,8 @@ pub view SubjectDialog() {
 }
 
 view SubjectForm(original: Subject?) {
-  var call = VisibleCall.of(original?.call else "")
-  var name = VisibleName.of(original?.name else "")
+  var call = CallField.of(original?.call else "")
+  var name = NameField.of(original?.name else "")
   var length: Length? = original?.regular.length
   var growth: Growth? = original?.regular.growth
   var height = (original?.regular.height else 10).text()
@@ -49,11 +38,16 @@ view SubjectForm(original: Subject?) {
   live title = if original is none { "New subject" } else { "Change subject" }
 
   fn entered() -> Subject? {
+    filled = [
+      @oversize_length is not none,
+      @oversize_growth is not none,
+      not @oversize_height.is_blank(),
+    ]
     Subject {
-      call: try call_in(try @call),
-      name: try Name.of((try @name).trim()),
+      call: checked_call(visible(try @call).trim()),
+      name: checked_name(try @name),
       regular: Figures { length: try @length, growth: try @growth, height: try height_in(@height) },
-      oversize: entered_oversize(),
+      oversize: if gives_oversize(filled.count(it => it)) { try entered_oversize() } else { none },
     }
   }
 
@@ -66,18 +60,12 @@ view SubjectForm(original: Subject?) {
   }
 
   fn save() {
-    subject = entered() else return
-    if fault_in(subject.call) is some(fault) {
-      @problem = "{fault}."
+    found = entered() catch fault {
+      @problem = fault.advice()
       return
     }
 
-    is_blank = @oversize_length is none and @oversize_growth is none and @oversize_height.is_blank()
-    if subject.oversize is none and not is_blank {
-      @problem = "Enter all three oversize figures, or leave all three blank."
-      return
-    }
-
+    subject = found else return
     planner.change(plan => plan.collection.put(subject, replacing: original)) catch _ {
       @problem = outdated
       return
