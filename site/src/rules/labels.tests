@@ -7,7 +7,7 @@ import ./fixtures {
 }
 import ./plan { Plan }
 import ./sample
-import ./spreadsheet { read_sheet }
+import ./spreadsheet/paste { read_sheet }
 import ./subject { CallNumber }
 
 // The range on the label of a wall case that has these subjects.

@@ -1,7 +1,7 @@
 // Takes many subjects at once, from rows that were copied out of a spreadsheet.
 import widgets/dialog
 import ../rules/collection { Collection }
-import ../rules/spreadsheet { Sheet, read_sheet }
+import ../rules/spreadsheet/paste { Sheet, read_sheet }
 import ../rules/units { show_feet }
 import ../state/language
 import ../state/planner

@@ -4,7 +4,7 @@ import icons { Icon }
 import extra/data_table { column }
 import ../rules/forecast { year_or_never }
 import ../rules/schedule { Row, rows_of }
-import ../rules/spreadsheet { write_forecast }
+import ../rules/spreadsheet/download { write_forecast }
 import ../rules/units { Feet, show_feet, show_inches }
 import ../state/planner
 import ./colors { cloth }

@@ -1,13 +1,8 @@
 import random
-import ./collection { Collection }
-import ./fixtures { art_and_science, atlases, disguises, figures, subject_at }
-import ./plan { Plan }
-import ./sample
-import ./subject { Name }
-import ./units { Inches }
-
-fn read_subjects(text: Str, decimal_mark: Str = ".") -> List<Subject> {
-  read_sheet(text, decimal_mark: decimal_mark).subjects
+import ../fixtures { disguises, figures, subject_at }
+import ../units { Inches }
+import ./pasting {
+  call_and_figures, first_headings, harmless_words, marked_words, oversize_headings, read_subjects,
 }
 
 test "rows are read with tabs or commas, and with or without headings" {
@@ -62,37 +57,6 @@ test "a call number that would be misfiled or mislabeled is refused" {
 test "a name may have an inch mark, and quotes may come after a space" {
   expect read_subjects("780\t12\" records\t5\t1\t13")[0].name == "12\" records"
   expect read_subjects(`500-599, Science, "1,200", 2.6, 11`)[0].regular.length == 1200
-}
-
-test "the forecast's sheet reads back as the same subjects" {
-  var plan = sample.plan(2027)
-  plan.collection.put(Subject {
-    call: "020",
-    name: "=\"Libraries\", etc",
-    regular: figures(1, growth: -1, height: 9),
-  })
-
-  expect read_subjects(write_forecast(Outlook(plan))) == plan.collection.subjects
-}
-
-test "oversize books add five columns, and each subject keeps to one row" {
-  var plan = art_and_science()
-  plan.collection.add([subject_at("100", 0), atlases])
-  rows = csv.rows(write_forecast(Outlook(plan)), ',')
-  expect rows[0][10..].join("|")
-    == "Oversize feet|Oversize feet a year|Oversize tallest in inches|Oversize where|Oversize runs out"
-  expect rows[1..].map(row => row.join("|")) == [
-    "100|Class 100|0.00|0.00|10.0|No shelves|0|0|0.00|Never|||||",
-    "500|Science|30.00|1.00|10.0|1A|16|0|40.80|2038|3.00|0.25|13.0|2A|2036",
-    "700|Art|20.00|1.00|10.0|1A|12|0|30.60|2038|6.00|1.00|15.0|2A|2029",
-    "912|Atlases|0.00|0.00|10.0|No shelves|0|0|0.00|Never|2.00|0.00|16.0|2A|Never",
-  ]
-}
-
-test "an oversize route that has no books adds no columns" {
-  var plan = sample.plan(2027)
-  plan.floor.visit(copy plan.floor.route[0], :oversize)
-  expect csv.rows(write_forecast(Outlook(plan)), ',').all(row => row.size == 10)
 }
 
 const law_and_music = """
@@ -155,23 +119,11 @@ test "the oversize columns may be in any order or case, among any others" (
   ]
   var draw = random.new(seed)
   draw.shuffle(edit columns)
-  top = headings[..5] + columns.map(it => if is_shouted { it.0.upper_ascii() } else { it.0 })
+  top = first_headings + columns.map(it => if is_shouted { it.0.upper_ascii() } else { it.0 })
   separator = each("\t", ",", ", ")
   row = ["1", "Class 1", "5", "0", "10"].map(it => "{it}") + columns.map(it => it.1)
   expect read_subjects("{top.join(separator)}\n{row.join(separator)}")
     == [Subject { ..subject_at("1", 5), oversize: tall }]
-}
-
-test "a sheet with oversize books reads back as the same subjects" (
-  drawn: [(Figures, Figures?); 3],
-) {
-  subjects = List.filled_by(3, i => {
-    (regular, oversize) = drawn[i]
-    Subject { call: "{i}00-{i}99", name: "Class {i}00-{i}99", regular, oversize }
-  })
-
-  plan = Plan { ..art_and_science(), collection: Collection(subjects + [atlases]) }
-  expect read_subjects(write_forecast(Outlook(plan))) == plan.collection.subjects
 }
 
 test "a height's unit goes with the figure, and not with its column's heading" {
@@ -225,7 +177,7 @@ test "a paste gives just the subjects that were meant, and is refused only if it
 ) {
   separator = each("\t", ",", ", ")
   rows = drawn.map(it => typed(it, separator, is_quoted))
-  top = if has_headings { headings[..5].join(separator) } else { "" }
+  top = if has_headings { first_headings.join(separator) } else { "" }
   text = "{top}\n{rows.join("\n")}"
   has_loose_comma = not is_quoted and drawn.any(it => typed(it, "\t", false).has(','))
   if drawn.all(it => it.is_measured) and (separator == "\t" or not has_loose_comma) {
@@ -245,24 +197,14 @@ test "ditto marks don't swallow the row between them" {
   expect read_subjects(with_commas) fails Unreadable { line: 3, .. }
 }
 
-// What people write in a name or a note. All but the first few have a mark that could open or close
-// a quoted cell.
-const harmless_words: List<Text> = ["Maps", `12" records`, `"Maps, old"`, `"Chef" books`]
-const marked_words: List<Text> = [`"`, ` " `, `""`, `"""`, `"Big`, `up to 12"`, `"Big, old`, `a,"`]
-
 // Row `n` has figures that no other row or column has, so none can stand in for another.
 fn numbered_row(n: Int, words: [Text], separator: Str) -> Text {
   "{n}00|{words[0]}|1{n}|2{n}|3{n}|{words[1]}|4{n}|{n}|5{n}|{words[2]}".replace("|", separator)
 }
 
-fn call_and_figures(it: Subject) -> Text {
-  (regular, tall) = (it.regular, it.figures(:oversize))
-  "{it.call} {regular.length} {regular.growth} {regular.height} {tall.length} {tall.growth} {tall.height}"
-}
-
 test "wherever quotation marks fall, every row keeps its own figures, or the first unclear one is refused" {
   separator = each("\t", ",", ", ")
-  top = (headings[..5] + ["Notes"] + oversize_headings + ["More notes"]).join(separator)
+  top = (first_headings + ["Notes"] + oversize_headings + ["More notes"]).join(separator)
   expected = [1, 2, 3].map(n => "{n}00 1{n}.00 2{n}.00 3{n}.0 4{n}.00 {n}.00 5{n}.0")
   words = harmless_words + marked_words
   for first in 0..9 {
@@ -293,15 +235,6 @@ test "a quoted cell can't go on to a second line" {
   }
 }
 
-test "the forecast's sheet reads back whatever marks and breaks its names have" {
-  for name in harmless_words + marked_words + [", etc", "Law,\r\nold", "Law\told", "a\n\"\nb"] {
-    plan = Plan { ..art_and_science(), collection: Collection([Subject { ..atlases, name }; 2]) }
-    subjects = read_subjects(write_forecast(Outlook(plan)))
-    expect subjects.map(call_and_figures) == plan.collection.subjects.map(call_and_figures)
-    expect subjects.all(it => it.name.words().list() == name.words().list())
-  }
-}
-
 test "a column that's headed as oversize is read as the figure that it names, or is refused by name" {
   separator = each("\t", ",")
 
@@ -321,7 +254,7 @@ test "a column that's headed as oversize is read as the figure that it names, or
     // The fourth column may be left out.
     drawn = [1, 9, 81, 729].map(place => picks / place % 9)
     for chosen in [drawn[..3], drawn[..]] {
-      top = headings[..5] + ["Oversize where"] + chosen.map(i => columns[i].0)
+      top = first_headings + ["Oversize where"] + chosen.map(i => columns[i].0)
       row = ["1", "Class 1", "5", "0", "10", "2A"].map(it => "{it}") + chosen.map(i => columns[i].1)
       wrong = chosen.filter(i => i >= 6 or chosen.count(other => other / 2 == i / 2) > 1)
       subjects = read_subjects("{top.join(separator)}\n{row.join(separator)}") catch e {
@@ -338,7 +271,7 @@ test "a column that's headed as oversize is read as the figure that it names, or
 
 // The figure as it's read in each of the four columns that have feet, or none where it's refused.
 fn feet_read(figure: Str, decimal_mark: Str) -> List<Feet?> {
-  top = (headings[..5] + oversize_headings).join("\t")
+  top = (first_headings + oversize_headings).join("\t")
   List.filled_by(4, column => {
     feet = List.filled_by(4, i => if i == column { "{figure}" } else { "0" })
     row = "K\tLaw\t{feet[0]}\t{feet[1]}\t9\t{feet[2]}\t{feet[3]}\t15"
@@ -410,17 +343,4 @@ test "a paste goes by how its call numbers, its headings and its blank cells loo
       expect outcome(text.replace("@", written)) == outcome(text.replace("@", seen))
     }
   }
-}
-
-test "the forecast's sheet reads back in any language, whatever the form has taken" (
-  name: Name,
-  regular: Figures,
-  tall: Figures,
-) {
-  if visible(name).is_blank() { return }
-  entered = Subject { call: "1.200", name, regular, oversize: tall }
-  sheet = write_forecast(Outlook(Plan { ..art_and_science(), collection: Collection([entered]) }))
-  [read] = read_subjects(sheet, decimal_mark: each(".", ",")) else panic("there's one row")
-  expect call_and_figures(read) == call_and_figures(entered)
-  expect visible(read.name).trim() == visible(name).trim()
 }

@@ -1,39 +1,20 @@
-// Subjects that come from a spreadsheet, and the forecast that goes back to one.
+// Subjects that come from a spreadsheet.
 import csv
-import ./forecast { year_or_never }
-import ./outlook { Outlook }
-import ./subject {
+import ../subject {
   Fault, Figures, Growth, Length, Subject, checked_call, checked_name, gives_oversize,
 }
-import ./tallest { heights_taken, read_height }
-import ./units { Feet }
-import ./visible { looks_blank, visible }
+import ../tallest { heights_taken, read_height }
+import ../units { Feet }
+import ../visible { looks_blank, visible }
+import ./columns { Column, figure_columns }
 
 // `headings` is the first row if it was taken for those, and is otherwise empty.
 pub data Sheet { headings: List<Text> = [], subjects: List<Subject> = [] }
 
 pub data Unreadable { line: Int, problem: Text }
 
-const headings: List<Text> = [
-  "Call numbers", "Subject", "Feet", "Feet a year", "Tallest in inches",
-  "Where", "Shelves", "Too low", "Room in feet", "Runs out",
-]
-
 const columns_read = 5
 const digits = ascii_set("0123456789")
-
-// These are read too, wherever they come after those.
-const oversize_headings: List<Text> = [
-  "Oversize feet",
-  "Oversize feet a year",
-  "Oversize tallest in inches",
-]
-
-// The subject's form has these words for the same three figures.
-const oversize_form_words: List<Text> = ["Oversize length", "Oversize growth", "Oversize height"]
-
-// These are written, but not read.
-const oversize_forecast_headings: List<Text> = ["Oversize where", "Oversize runs out"]
 
 // A spreadsheet copies 12" records as it is, and people type a space after a comma.
 const leniency = csv.Leniency { quotes: :allow_stray, trim_around_quotes: true }
@@ -117,27 +98,23 @@ fn headings_in(cells: [Text]) -> List<Text>? {
 // Where the oversize length, growth and height are. A heading that only looks like one of theirs is
 // refused, since ignoring its column would lose books.
 fn oversize_columns_of(top: [Text], line: Int) -> List<Int?> {
-  known = oversize_headings + oversize_form_words + oversize_forecast_headings
   for cell in top {
-    if cell.lower_ascii().starts_with("oversize") and not is_one_of(cell, known) {
+    if cell.lower_ascii().starts_with("oversize")
+        and not Column.all.any(it => it.is_oversize_heading(cell)) {
       fail Unreadable { line, problem: "“{cell}” isn't one of the headings for oversize books" }
     }
   }
 
-  List.filled_by(3, i => column_headed([oversize_headings[i], oversize_form_words[i]], top, line))
+  figure_columns.map(column => column_headed(column, top, line))
 }
 
-fn column_headed(names: [Text], top: [Text], line: Int) -> Int? {
+fn column_headed(column: Column, top: [Text], line: Int) -> Int? {
   later = top[columns_read..]
-  if later.filter(cell => is_one_of(cell, names)) is [first, second, ..] {
+  if later.filter(cell => column.is_oversize_heading(cell)) is [first, second, ..] {
     fail Unreadable { line, problem: "one figure comes twice, as “{first}” and as “{second}”" }
   }
 
-  columns_read + try later.find_where(cell => is_one_of(cell, names))
-}
-
-fn is_one_of(cell: Str, names: [Text]) -> Bool {
-  names.any(name => cell.equals_no_case_ascii(name))
+  columns_read + try later.find_where(cell => column.is_oversize_heading(cell))
 }
 
 fn subject_of(cells: [Text], oversize_columns: [Int?], decimal_mark: Str, line: Int) -> Subject {
@@ -195,48 +172,4 @@ fn read_feet(cell: Str) -> Feet? {
   plain = cell.replace(",", "")
   length = try Feet.read(plain)
   if plain == cell or plain.with_commas() == cell { length } else { none }
-}
-
-// There's one row for each subject, even if it has two sections, so that the sheet reads back.
-pub fn write_forecast(outlook: Outlook) -> Text {
-  has_oversize = outlook.plan().collection.has_oversize()
-  (regular, oversize) = (outlook.of(:regular), outlook.of(:oversize))
-  more_headings = oversize_headings + oversize_forecast_headings
-  var sheet = csv.Writer.for_people(',', [:words, :words])
-  sheet.write_row(if has_oversize { headings + more_headings } else { headings })
-  for section in regular.sections {
-    subject = section.subject
-    var row: List<Text> = [
-      visible(subject.call),
-      on_one_line(subject.name),
-      "{section.figures.length}",
-      "{section.figures.growth}",
-      "{section.figures.height}",
-      regular.location(section),
-      "{section.usable.size}",
-      "{section.skipped}",
-      "{section.room}",
-      year_or_never(section.runs_out),
-    ]
-    if subject.oversize is some(tall) {
-      apart = oversize.sections[section.index]
-      row += [
-        "{tall.length}", "{tall.growth}", "{tall.height}",
-        oversize.location(apart), year_or_never(apart.runs_out),
-      ]
-    } else if has_oversize {
-      row.grow_by(more_headings.size, "")
-    }
-
-    sheet.write_row(row)
-  }
-
-  // Excel needs this mark to read the file as UTF-8.
-  "\u{feff}{sheet.take_text()}"
-}
-
-// A name in a saved plan may have a line break or a tab, which the page shows as a space. In a
-// paste, it would end the row or the cell.
-fn on_one_line(cell: Str) -> Text {
-  cell.replace("\r", " ").replace("\n", " ").replace("\t", " ")
 }
