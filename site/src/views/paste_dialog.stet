@@ -61,7 +61,9 @@ pub view PasteDialog(on.close) {
       </label>
       <p role="status" class.danger={@reading.is_faulty}>
         <span>{@reading.report}</span>
-        if @reading.sheet.headings.first() is some(cell) { " " <span>{headings_note(cell)}</span> }
+        if @reading.sheet.headings?.cells.first() is some(cell) {
+          " " <span>{headings_note(cell)}</span>
+        }
       </p>
       <label>
         <input type="checkbox" checked={edit @replaces}/>"Replace the subjects that are there"
