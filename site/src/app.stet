@@ -5,7 +5,7 @@ import widgets/tabs
 import widgets/toasts
 import widgets/tooltips
 import ./state/furniture
-import ./state/pen
+import ./state/gesture
 import ./state/planner
 import ./views/floor_screen { FloorScreen }
 import ./views/labels_screen { LabelsScreen }
@@ -33,8 +33,7 @@ const commands = [
 ]
 
 fn run(shortcut: Shortcut) {
-  furniture.cancel_drag()
-  pen.cancel_stroke()
+  gesture.cancel()
   match shortcut {
     :undo => planner.step_back()
     :redo => planner.step_forward()

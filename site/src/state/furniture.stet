@@ -3,13 +3,10 @@ import widgets/toasts
 import ../rules/arranging
 import ../rules/bookcase { Bookcase }
 import ../rules/frontage { Spot }
+import ./gesture { Drag }
 import ./planner
 
-// A bookcase that a pointer took hold of at `from`, and has since moved by whole feet.
-data Drag { pointer: Int, from: Spot, dx: Int = 0, dy: Int = 0 }
-
 var selected_number: Int? = none
-var drag: Drag? = none
 
 pub live selected = find_selected()
 
@@ -22,14 +19,14 @@ fn find_selected() -> (Int, Bookcase)? {
 }
 
 fn find_held() -> Bookcase? {
-  moving = try @drag
+  some(:drag(moving)) = gesture.current else return none
   (_, standing) = try @selected
   if moving.dx == 0 and moving.dy == 0 { return none }
   arranging.moved(standing, moving.dx, moving.dy, planner.current.floor.room)
 }
 
 pub fn select(number: Int?) {
-  if number != @selected_number { cancel_drag() }
+  if number != @selected_number { gesture.let_go() }
   @selected_number = number
 }
 
@@ -44,7 +41,7 @@ pub fn add(wanted: Bookcase) {
 
 pub fn alter(make_change: fn(edit Bookcase)) {
   (number, _) = @selected else return
-  cancel_drag()
+  gesture.let_go()
   planner.change(plan => {
     var standing = copy (plan.floor.bookcases.get(number) else return)
     make_change(edit standing)
@@ -73,23 +70,18 @@ pub fn remove() {
 }
 
 pub fn begin_drag(number: Int, pointer: Int, from: Spot) {
-  select(number)
-  @drag = Drag { pointer, from }
+  if gesture.hold(pointer, :drag(Drag { from })) { @selected_number = number }
 }
 
 pub fn continue_drag(pointer: Int, to: Spot) {
-  if edit @drag is some(moving) and moving.pointer == pointer {
-    moving.dx = whole_feet(to.x - moving.from.x)
-    moving.dy = whole_feet(to.y - moving.from.y)
-  }
+  some(:drag(Drag { from, .. })) = gesture.of(pointer) else return
+  (dx, dy) = (whole_feet(to.x - from.x), whole_feet(to.y - from.y))
+  gesture.hold(pointer, :drag(Drag { from, dx, dy }))
 }
 
 pub fn end_drag(pointer: Int) {
-  moving = @drag else return
-  if moving.pointer != pointer { return }
-  if @held is none { cancel_drag() } else { move(moving.dx, moving.dy) }
+  some(:drag(moving)) = gesture.of(pointer) else return
+  if @held is none { gesture.let_go() } else { move(moving.dx, moving.dy) }
 }
-
-pub fn cancel_drag() { @drag = none }
 
 fn whole_feet(distance: F64) -> Int { distance.round().to_int_clamped(-1_000, 1_000) }

@@ -43,7 +43,8 @@ pub fn change<E>(make_change: fn(edit Plan) fails E) fails E {
   @saved.set(changed)
 }
 
-// Shows a change without making it, in place of any that was being shown.
+// Shows a change without making it, in place of any that was being shown. Only gesture.stet calls
+// this.
 pub fn preview(make_change: fn(edit Plan)) {
   var changed = @saved.value
   make_change(edit changed)

@@ -4,8 +4,8 @@ import ../rules/floor { Floor, Room }
 import ../rules/kind { Kind }
 import ../rules/routing { face_at }
 import ../state/furniture
+import ../state/gesture
 import ../state/pen
-import ../state/pinch
 import ../state/planner
 import ./bookcase_top { BookcaseTop }
 import ./movable_bookcase { MovableBookcase }
@@ -86,11 +86,11 @@ view Drawing(floor: Floor, is_zoomed: Bool) {
       // While the plan is zoomed in, a press on the bare floor pans it.
       if is_zoomed and face_at(floor, spot_of(event)) is none { return }
       event.stop_propagation()
-      if event.button == 0 and not pinch.is_under_way { pen.begin_stroke(event.id, spot_of(event)) }
+      if event.button == 0 { pen.begin_stroke(event.id, spot_of(event)) }
     }
     on.pointermove={pen.continue_stroke(event.id, spot_of(event))}
     on.pointerup={pen.end_stroke(event.id)}
-    on.pointercancel={pen.cancel_stroke()}
+    on.pointercancel={gesture.cancel()}
     on.touchmove.prevent={}
     on.dblclick={event.stop_propagation()}
   />

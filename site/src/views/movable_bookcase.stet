@@ -2,7 +2,7 @@
 import widgets/shortcuts { Command }
 import ../rules/bookcase { Bookcase, Direction }
 import ../state/furniture
-import ../state/pinch
+import ../state/gesture
 import ../state/planner
 import ./bookcase_top { BookcaseTop }
 import ./pointing { spot_of }
@@ -53,14 +53,12 @@ pub view MovableBookcase(number: Int, standing: Bookcase) {
     on.focus={furniture.select(number)}
     on.pointerdown={
       event.stop_propagation()
-      if event.button == 0 and not pinch.is_under_way {
-        furniture.begin_drag(number, event.id, spot_of(event))
-      }
+      if event.button == 0 { furniture.begin_drag(number, event.id, spot_of(event)) }
     }
     on.pointermove={furniture.continue_drag(event.id, spot_of(event))}
     on.pointerup={furniture.end_drag(event.id)}
     on.touchmove.prevent={}
-    on.pointercancel={furniture.cancel_drag()}
+    on.pointercancel={gesture.let_go()}
     on.keydown={
       order = @listener.press(event, commands) else return
       event.stop_propagation()

@@ -4,7 +4,7 @@ import extra/sortable { Sortable }
 import ../rules/floor { Face }
 import ../rules/kind { Kind, other_than }
 import ../rules/routing { left_out }
-import ../state/pinch
+import ../state/gesture
 import ../state/planner
 
 pub view RouteEditor(kind: Kind) {
@@ -79,8 +79,7 @@ pub view RouteEditor(kind: Kind) {
 }
 
 fn reorder(move: sortable.Move<Face>, kind: Kind) {
-  if pinch.is_under_way { return }
-  planner.change(plan => {
+  gesture.change(plan => {
     var route = plan.floor.route_for(kind).list()
     move.apply(edit route, face => face)
     plan.floor.set_route(route, kind)

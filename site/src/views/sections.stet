@@ -2,7 +2,7 @@
 import icons { Icon }
 import ../rules/forecast { Section, year_or_never }
 import ../rules/spacing { Spacing }
-import ../state/pinch
+import ../state/gesture
 import ../state/planner
 import ../state/timeline
 import ./colors
@@ -86,8 +86,8 @@ view Settings() {
         min="10"
         max="100"
         value={planner.current.limit}
-        on.input={if not pinch.is_under_way { planner.preview(plan => plan.limit = value) }}
-        on.change={if not pinch.is_under_way { planner.change(plan => plan.limit = value) }}
+        on.input={gesture.preview(plan => plan.limit = value)}
+        on.change={gesture.change(plan => plan.limit = value)}
       />
       <output for="limit">"{planner.current.limit}%"</output>
     </div>
