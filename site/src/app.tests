@@ -1,7 +1,10 @@
 import test_tabs { css, open_tab, role, wait }
 import ./rules/fixtures { art_and_science, large_plan, small_plan, with_oversize }
 import ./rules/plan { Plan }
-import ./steps { fill_oversize, fill_subject, headline, open_plan, open_saved, open_section, open_small_plan, run_out_years, section_names, store_plan, totals, verdict }
+import ./steps {
+  fill_oversize, fill_subject, headline, open_plan, open_saved, open_section, open_small_plan,
+  run_out_years, section_names, store_plan, totals, verdict,
+}
 
 with test_tabs
 

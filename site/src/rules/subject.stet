@@ -62,6 +62,11 @@ pub Subject is StandIn {
   }
 }
 
+// Nothing is lost or swapped on the way to the saved fields and back.
+pub proof fn saving_keeps(subject: Subject) {
+  claim Subject.from_stand_in(subject.stand_in()) == subject
+}
+
 // With no length and no growth, the height decides nothing.
 const no_books = Figures { length: 0, growth: 0, height: 1 }
 
@@ -97,8 +102,8 @@ pub fn Subject.section_name(self, kind: Kind) -> Text {
   }
 }
 
-// Why an entry is refused, though a saved plan might hold it. The form and a paste both go by the
-// functions below, and read their heights by tallest.stet.
+// Why an entry is refused. The form and a paste both go by the functions below, and both read a
+// height by tallest.stet.
 pub type Fault = no_call | bad_range(reason: Text) | no_name | partly_oversize
 
 // The fault of a pasted row or a saved subject, which `whose` names. It has no final stop.

@@ -27,7 +27,7 @@ pub fn Typed.filled(self) -> Int {
 data Wording { id: Literal, length: Text, growth: Text, height: Text, height_hint: Text }
 
 table wording_for(kind: Kind) -> Wording {
-  :regular => Wording {
+  :regular  => Wording {
     id: "subject",
     length: "Length",
     growth: "Growth",

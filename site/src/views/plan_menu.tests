@@ -2,7 +2,10 @@ import json
 import test_tabs { BrowserTab, css, open_tab, role, wait }
 import ../rules/collection { Collection }
 import ../rules/fixtures { small_plan, subject_at, third_floor, wall_case_plan }
-import ../steps { choose, fill_subject, kept, open_plan, open_saved, open_section, open_small_plan, run_out_years, store_plan, store_text, totals }
+import ../steps {
+  choose, fill_subject, kept, open_plan, open_saved, open_section, open_small_plan, run_out_years,
+  store_plan, store_text, totals,
+}
 
 with test_tabs
 

@@ -1,6 +1,8 @@
 import test_tabs { BrowserTab, css, role, wait }
 import ../rules/fixtures { art_and_science, small_plan, subject_at, third_floor, wall_case_plan }
-import ../steps { fill_subject, open_plan, open_small_plan, run_out_years, section_names, store_plan, totals }
+import ../steps {
+  fill_subject, open_plan, open_small_plan, run_out_years, section_names, store_plan, totals,
+}
 
 with test_tabs
 

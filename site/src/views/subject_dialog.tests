@@ -3,7 +3,10 @@ import ../rules/fixtures { art_and_science, figures, small_plan, subject_at, wal
 import ../rules/plan { Plan }
 import ../rules/sample
 import ../rules/subject { Subject }
-import ../steps { fill_oversize, fill_subject, headline, heights, kept, names, open_plan, open_section, open_small_plan, open_table, report_on, run_out_years, section_names, table_rows, totals, verdict }
+import ../steps {
+  fill_oversize, fill_subject, headline, heights, kept, names, open_plan, open_section,
+  open_small_plan, open_table, report_on, run_out_years, section_names, table_rows, totals, verdict,
+}
 
 with test_tabs
 

@@ -1,4 +1,3 @@
-import random
 import ../fixtures { disguises, figures }
 import ../units { Inches }
 import ./pasting { call_and_figures, first_headings, read_subjects }

@@ -7,7 +7,9 @@ pub const first_headings: List<Text> = [
 ]
 
 pub const oversize_headings: List<Text> = [
-  "Oversize feet", "Oversize feet a year", "Oversize tallest in inches",
+  "Oversize feet",
+  "Oversize feet a year",
+  "Oversize tallest in inches",
 ]
 
 pub fn read_subjects(text: Str, decimal_mark: Str = ".") -> List<Subject> {
@@ -17,7 +19,17 @@ pub fn read_subjects(text: Str, decimal_mark: Str = ".") -> List<Subject> {
 // What people write in a name or a note. All but the first few have a mark that could open or close
 // a quoted cell.
 pub const harmless_words: List<Text> = ["Maps", `12" records`, `"Maps, old"`, `"Chef" books`]
-pub const marked_words: List<Text> = [`"`, ` " `, `""`, `"""`, `"Big`, `up to 12"`, `"Big, old`, `a,"`]
+
+pub const marked_words: List<Text> = [
+  `"`,
+  ` " `,
+  `""`,
+  `"""`,
+  `"Big`,
+  `up to 12"`,
+  `"Big, old`,
+  `a,"`,
+]
 
 pub fn call_and_figures(it: Subject) -> Text {
   (regular, tall) = (it.regular, it.figures(:oversize))
